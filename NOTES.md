@@ -1,0 +1,18 @@
+# Notes
+
+## Open questions about the spec
+- **What does an uncertainty mean?** It's taken as a hard limit, not a standard deviation. All errors may reach their limits at once, and nothing beyond them is forecast.
+- **Which layer wins where two planes cross?** The one that's listed first, as a younger bed cuts off older ones. Faults are listed youngest first too, and every fault displaces every layer.
+- **Which side of a fault does a described plane belong to?** The side where its given point lies today, by the best estimate of the fault. The fault's uncertainty doesn't move the point to the other side.
+- **What is "the same distance" for a flat face and a table of stretches?** The face at chainage N stands for the meter from N to N + 1, so a seam that's thinner than a meter can't hide between two faces.
+
+## Rules that must always hold
+1. The table covers every meter of the tunnel once, with no gaps or overlaps.
+2. Where uncertainty allows several kinds of rock, the most demanding of their support classes is shown.
+3. Face drawings and the table name the same rocks at the same distance.
+4. If the mountain is as described, within the stated uncertainties, the crew never meets a rock that the table doesn't name for that meter.
+5. A boundary is never met before its earliest distance or after its latest.
+6. A description with a gap in it, such as a rock with no support class, is refused and not guessed at.
+7. A run that fails never leaves half a sheet, and no run overwrites the site's description.
+
+## Other rules
