@@ -16,3 +16,4 @@
 7. A run that fails never leaves half a sheet, and no run overwrites the site's description.
 
 ## Other rules
+- A last part of a meter counts as a whole meter, with the last leg carried on.
