@@ -1,0 +1,39 @@
+import vectors { vec2, vec3 }
+import ./units { up }
+
+const east: Vector = vec3(1.0, 0.0, 0.0)
+const north: Vector = vec3(0.0, 1.0, 0.0)
+
+fn square(z: F64) -> List<Vector> {
+  [vec3(0.0, 0.0, z), vec3(4.0, 0.0, z), vec3(4.0, 4.0, z), vec3(0.0, 4.0, z)]
+}
+
+fn cube() -> Solid { Solid.prism(square(0.0), square(4.0)) }
+
+test "a plane cuts a cube in two" {
+  expect cube().above(up, 1.0) is some(top) and top.corners().all(p => p.z == 1.0 or p.z == 4.0)
+  expect cube().below(up, 1.0) is some(base) and base.corners().all(p => p.z == 0.0 or p.z == 1.0)
+}
+
+test "a plane that only touches leaves no sliver" {
+  expect cube().above(up, 4.0 - 1e-9) is none and cube().below(up, 1e-9) is none
+}
+
+test "a flat shape that lies in the plane isn't lost" {
+  expect Solid.flat(square(1.0)).side(up, 1.0) == :above
+}
+
+test "cuts are capped, so a core that touches no outer facet is found" {
+  core = cube().near(up, 2.0, 1.0)?.near(east, 2.0, 1.0)?.near(north, 2.0, 1.0)
+  expect core is some(found) and found.center == vec3(2.0, 2.0, 2.0) and found.corners().size == 24
+}
+
+test "a hull holds every point" (pairs: List<(i8, i8)>) {
+  points = pairs.map(((x, y)) => vec2(F64(x), F64(y)))
+  hull = convex_hull(points, point => point)
+  expect hull.size >= 2 or points.all(point => point == points[0])
+  for at, corner in hull {
+    edge = hull[(at + 1) % hull.size] - corner
+    expect points.has(corner) and points.all(point => edge.cross(point - corner) >= 0.0)
+  }
+}
