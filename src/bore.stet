@@ -1,0 +1,86 @@
+// The space that's dug out: an upright profile that's carried along the route.
+import json { Json }
+import math { pi }
+import vectors { vec2 }
+import ./route { Alignment, Route }
+import ./solid { Solid }
+import ./units { Point, Vector, up }
+
+const sides_of_half_circle = 24
+
+pub type Span = F64 where 0.1 <= it <= 1000.0, "must be from 0.1 to 1,000 meters"
+
+pub data Circle { diameter: Span }
+
+// A flat floor, upright walls and a round roof. The roof is flattened if the arch is too low for
+// half a circle.
+pub data Arch { width: Span, height: Span }
+
+// The route's axis passes through the middle of the profile's width and height.
+pub type Profile = circle(Circle) | arch(Arch)
+pub Profile is Json { tag = :member("shape") }
+
+// The corners of a polygon around the upper half of an ellipse, from right to left. Its sides touch
+// the ellipse from outside, so that no rock in the bore is missed.
+fn vault(half_width: F64, rise: F64) -> List<Point> {
+  step = pi / F64(sides_of_half_circle)
+  List.filled_by(sides_of_half_circle, index => {
+    angle = (F64(index) + 0.5) * step
+    vec2(half_width * angle.cos(), rise * angle.sin()) / (step / 2.0).cos()
+  })
+}
+
+fn Profile.outline(self) -> List<Point> {
+  match self {
+    :circle(circle) => {
+      roof = vault(circle.diameter / 2.0, circle.diameter / 2.0)
+      roof + roof.map(corner => -corner)
+    }
+    :arch(arch) => {
+      half = vec2(arch.width, arch.height) / 2.0
+      rise = min(half.x, arch.height)
+      roof = vault(half.x, rise).map(corner => corner + vec2(0.0, half.y - rise))
+      roof + [-half, vec2(half.x, -half.y)]
+    }
+  }
+}
+
+pub type Bore {
+  pub readonly route: Route,
+  pub readonly outline: List<Point>,
+  pub readonly width: F64,
+  pub readonly height: F64,
+}
+
+pub fn Bore.new(alignment: Alignment, profile: Profile) -> Bore {
+  (width, height) = match profile {
+    :circle(circle) => (circle.diameter, circle.diameter)
+    :arch(arch) => (arch.width, arch.height)
+  }
+
+  Bore { route: Route.new(alignment, width), outline: profile.outline(), width, height }
+}
+
+fn Bore.face(self, chainage: Int) -> List<Vector> {
+  station = @route.station(chainage)
+  right = station.right()
+  @outline.map(corner => station.center + right * corner.x + up * corner.y)
+}
+
+// What's dug out between chainages `meter` and `meter + 1`.
+pub fn Bore.slice(self, meter: Int) -> Solid { Solid.prism(@face(meter), @face(meter + 1)) }
+
+// A place in the bore, as the crew would give it.
+pub data Position { chainage: F64, on_face: Point }
+
+// The position of a place that's in the slice at `meter`.
+pub fn Bore.locate(self, meter: Int, place: Vector) -> Position {
+  front = @route.station(meter)
+  back = @route.station(meter + 1)
+  past_front = front.ahead().dot(place - front.center)
+  before_back = back.ahead().dot(back.center - place)
+  share = past_front / (past_front + before_back)
+  offset = place - front.center.mix(back.center, share)
+  right = front.right().mix(back.right(), share)
+  Position { chainage: F64(meter) + share, on_face: vec2(right.dot(offset), offset.z) }
+}
