@@ -17,3 +17,6 @@
 
 ## Other rules
 - A last part of a meter counts as a whole meter, with the last leg carried on.
+- Errors are added up without asking whether they can all happen together, so "possible" may name a rock a little earlier or later than it could really be met. An uncertain tilt is reckoned for the farthest part of each meter.
+- Where faults in doubt divide one meter into 64 blocks or more, each further fault is taken to have any slip from none to all of it. That can only name more rocks.
+- A plane's point that's within a millimeter of a fault that displaces it is refused.

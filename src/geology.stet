@@ -1,26 +1,136 @@
 // The mountain, and which rocks it has in a given piece of space.
+import ./fault { Fault, Wall }
 import ./plane { Plane, Reading }
 import ./rocks { RockId }
 import ./solid { Solid }
 
+// Each fault that may lie on either side of a solid doubles the blocks that it could be in. Past
+// this many, a fault's two walls are treated as one, which can name more rocks but never fewer.
+const max_blocks = 64
+
+// A point that's nearer than this to a fault doesn't say which wall it's in.
+const on_fault_distance = 0.001
+
 // The normal of a layer's base points into the layer.
 pub data Layer { name: Text, rock: RockId, base: Plane }
 
-// A place belongs to the first layer whose base it's above, or else to the basement. So every place
-// has just one rock, even where planes cross.
-pub data Geology { layers: List<Layer>, basement: RockId }
+// Faults cut the mountain into blocks. A block is named by its wall of each fault, youngest first.
+type Block = List<Wall>
+
+// A fault or a layer, with the block where its plane lies as it was described.
+data Placed<T> { item: T, home: Block }
+
+// A fault displaces every layer, and the faults after it. Outside the faults' zones, a place
+// belongs to the first layer whose base it's above, or else to the basement. So every place has
+// just one rock, even where planes cross.
+pub type Geology { faults: List<Placed<Fault>>, layers: List<Placed<Layer>>, basement: RockId }
+
+// A plane's known point is on a fault that displaces it.
+pub data OnFault { name: Text, fault: Text }
+
+pub fn Geology.new(faults: [Fault], layers: [Layer], basement: RockId) -> Geology {
+  var geology = Geology { faults: [], layers: [], basement }
+  for item in faults {
+    home = geology.home_of(item.name, item.plane)
+    geology.faults.push(Placed { item, home })
+  }
+
+  for item in layers {
+    home = geology.home_of(item.name, item.base)
+    geology.layers.push(Placed { item, home })
+  }
+
+  geology
+}
+
+fn Geology.home_of(self, name: Str, described: Plane) -> Block {
+  var block = Block()
+  for younger in @faults {
+    cutting = @carry(younger.item.plane, younger.home, block)
+    height = cutting.normal.dot(described.point - cutting.point)
+    if height.abs() < on_fault_distance and younger.item.slip is not none {
+      fail OnFault { name, fault: younger.item.name }
+    }
+
+    block.push(if height > 0.0 { :hanging_wall } else { :footwall })
+  }
+
+  block
+}
+
+// Where a plane that's known in the block `home` lies in another block.
+fn Geology.carry(self, described: Plane, home: [Wall], block: [Wall]) -> Plane {
+  var carried = described
+  for index, wall in home {
+    if wall != block[index] {
+      carried = @faults[index].item.carry(carried, wall, block[index])
+    }
+  }
+
+  carried
+}
 
 pub data Piece { rock: RockId, solid: Solid }
 
+// The part of a solid that may be in one block.
+data Part { solid: Solid, block: Block }
+
 // Divides a solid among the rocks. The pieces overlap where several rocks are possible.
 pub fn Geology.carve(self, solid: Solid, reading: Reading) -> List<Piece> {
-  var pieces = List<Piece>(), rest = solid
+  var pieces = List<Piece>(), parts: List<Part> = [Part { solid, block: [] }]
+  for index in 0..@faults.size { parts = @carve_fault(index, parts, reading, edit pieces) }
+  for part in parts { @carve_layers(part, reading, edit pieces) }
+  pieces
+}
+
+// Adds the fault's zone to the pieces, and returns the parts in its walls.
+fn Geology.carve_fault(
+  self,
+  index: Int,
+  take parts: List<Part>,
+  reading: Reading,
+  edit pieces: List<Piece>,
+) -> List<Part> {
+  Placed { item, home } = @faults[index]
+  is_crowded = reading is :possible and parts.size >= max_blocks
+  var walls = List<Part>()
+  for part in take parts {
+    Part { solid, block } = take part
+    split = item.split(solid, @carry(item.plane, home, block).band(solid, reading), reading)
+    if item.zone is some(zone) and split.zone is some(crushed) {
+      pieces.push(Piece { rock: zone.rock, solid: crushed })
+    }
+
+    match (split.hanging_wall, split.footwall) {
+      (none, none) => {}
+      (some(upper), none) => walls.push(in_wall(upper, block, :hanging_wall))
+      (none, some(lower)) => walls.push(in_wall(lower, block, :footwall))
+      (some(_), some(_)) if is_crowded => walls.push(in_wall(solid, block, :either))
+      (some(upper), some(lower)) => {
+        walls.push(in_wall(upper, block, :hanging_wall))
+        walls.push(in_wall(lower, block, :footwall))
+      }
+    }
+  }
+
+  walls
+}
+
+fn in_wall(solid: Solid, take block: Block, wall: Wall) -> Part {
+  block.push(wall)
+  Part { solid, block }
+}
+
+fn Geology.carve_layers(self, part: Part, reading: Reading, edit pieces: List<Piece>) {
+  var rest = part.solid
   for layer in @layers {
-    band = layer.base.band(rest, reading)
-    if band.above(rest) is some(inside) { pieces.push(Piece { rock: layer.rock, solid: inside }) }
-    rest = band.below(rest) else return pieces
+    band = @carry(layer.item.base, layer.home, part.block).band(rest, reading)
+    if band.above(rest) is some(inside) {
+      pieces.push(Piece { rock: layer.item.rock, solid: inside })
+    }
+
+    rest = band.below(rest) else return
   }
 
   pieces.push(Piece { rock: @basement, solid: rest })
-  pieces
 }

@@ -1,6 +1,7 @@
 import vectors { vec3 }
 import ./bore { Bore, Circle }
-import ./plane { Dip, upward_normal }
+import ./fault { Rake, Slip, Zone, slip_direction }
+import ./plane { Dip, Margin, upward_normal }
 import ./route { Alignment, Start, Straight }
 import ./units { Azimuth }
 
@@ -20,9 +21,9 @@ fn through(chainage: F64, dip: Dip, dip_direction: Azimuth) -> Plane {
 }
 
 // Each layer's rock is its number, and the basement has the next.
-fn layered(bases: [Plane]) -> Geology {
+fn layered(bases: [Plane], faults: [Fault] = []) -> Geology {
   layers = List.filled_by(bases.size, rock => Layer { name: "", rock, base: bases[rock] })
-  Geology { layers, basement: bases.size }
+  Geology.new(faults, layers, bases.size)
 }
 
 test "an upright boundary on a meter mark parts the rocks exactly there" {
@@ -59,4 +60,68 @@ test "an uncertain tilt grows with the distance from the known point" {
 
   // The floor is 505 m below the outcrop, and 505 m * tan 3 degrees is 26.5 m.
   expect mountain.extent(0, :possible) == (0, 127) and mountain.extent(1, :possible) == (73, 200)
+}
+
+fn level_at(elevation: F64, north: F64) -> Plane {
+  Plane { point: vec3(0.0, north, elevation), normal: upward_normal(0.0, 0.0) }
+}
+
+// An upright fault across the bore, whose hanging wall is the far side.
+fn cross_fault(chainage: F64, distance: Margin, rake: Rake, uncertainty: Margin = 0.0) -> Fault {
+  slip = Slip { direction: slip_direction(90.0, 0.0, rake), distance, uncertainty }
+  Fault { name: "F", plane: through(chainage, 90.0, 0.0), slip }
+}
+
+test "a normal fault drops the layer above into the bore, and a reverse fault lifts the one below" {
+  bases = [level_at(20.0, 0.0), level_at(-20.0, 0.0)]
+  expect layered(bases, [cross_fault(80.0, 30.0, -90.0)]).extent(0, :expected) == (80, 200)
+  expect layered(bases, [cross_fault(80.0, 30.0, 90.0)]).extent(2, :expected) == (80, 200)
+}
+
+test "a left-lateral fault moves the far side to the left" {
+  on_the_right = Plane { point: vec3(20.0, 0.0, 0.0), normal: upward_normal(90.0, 90.0) }
+  expect layered([on_the_right], [cross_fault(80.0, 30.0, 0.0)]).extent(0, :expected) == (80, 200)
+  expect layered([on_the_right], [cross_fault(80.0, 30.0, 180.0)]).extent(0, :possible) is none
+}
+
+test "a layer stays where it was seen, and is displaced in the other wall" {
+  mountain = layered([level_at(-10.0, 150.0)], [cross_fault(80.0, 30.0, -90.0)])
+  expect mountain.extent(1, :expected) == (0, 80) and mountain.extent(0, :expected) == (80, 200)
+}
+
+test "an uncertain slip matters only across the fault from where the layer was seen" {
+  mountain = layered([level_at(20.0, 0.0)], [cross_fault(80.0, 1.0, -90.0, uncertainty: 16.0)])
+  expect mountain.extent(0, :expected) is none and mountain.extent(0, :possible) == (80, 200)
+}
+
+test "a zone's uncertain width and place both widen it, and narrow its certain core" {
+  zone = Zone { rock: 2, width: 20.0, uncertainty: 4.0 }
+  middle = Plane { ..through(100.0, 90.0, 0.0), uncertainty: 3.0 }
+  mountain = layered([through(100.0, 90.0, 180.0)], [Fault { name: "F", plane: middle, zone }])
+  expect mountain.extent(2, :expected) == (90, 110) and mountain.extent(2, :possible) == (85, 115)
+  expect mountain.extent(0, :possible) == (0, 95) and mountain.extent(1, :possible) == (105, 200)
+}
+
+test "a younger fault displaces an older one, and not the other way around" {
+  older = Fault { name: "G", plane: level_at(30.0, 0.0), zone: Zone { rock: 1, width: 2.0 } }
+  younger = cross_fault(80.0, 30.0, -90.0)
+  expect layered([], [younger, older]).extent(1, :expected) == (80, 200)
+  expect layered([], [older, younger]).extent(1, :possible) is none
+}
+
+test "a point on a fault is refused, since it could be in either wall" {
+  expect layered([level_at(3.0, 80.0)], [cross_fault(80.0, 30.0, 90.0)]) fails OnFault {
+    fault: "F",
+    ..,
+  }
+}
+
+test "forty faults that are all in doubt at once are followed to their full throw" {
+  swarm = List.filled_by(40, index => {
+    step = cross_fault(100.0 + F64(index) / 100.0, 1.0, -90.0)
+    Fault { ..step, plane: Plane { ..step.plane, uncertainty: 3.0 } }
+  })
+
+  expect layered([level_at(44.5, 0.0)], swarm).extent(0, :possible) == (97, 200)
+  expect layered([level_at(45.5, 0.0)], swarm).extent(0, :possible) is none
 }

@@ -14,7 +14,7 @@ pub type Reading = expected | possible
 pub data Plane {
   point: Vector,
   normal: Vector,
-  uncertainty: Margin = 0.0,
+  uncertainty: F64 = 0.0,
   angle_uncertainty: AngleMargin = 0.0,
 }
 

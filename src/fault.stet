@@ -1,0 +1,78 @@
+// A fault: a plane along which the rock has moved, perhaps with a zone of crushed rock around it.
+import math { pi }
+import ./plane { AngleMargin, Band, Dip, Margin, Plane, Reading, upward_normal }
+import ./rocks { RockId }
+import ./solid { Solid }
+import ./units { Azimuth, Length, Vector, compass }
+
+pub type Rake = F64 where -180.0 <= it <= 180.0, "must be from -180 to 180 degrees"
+
+// How the hanging wall, which is the plane's upper side, has moved against the footwall.
+pub data Slip { direction: Vector, distance: Margin, uncertainty: Margin = 0.0 }
+
+// Follows Aki and Richards: a rake of 90 is a reverse fault, -90 a normal one and 0 left-lateral.
+pub fn slip_direction(dip: Dip, dip_direction: Azimuth, rake: Rake) -> Vector {
+  strike = compass(dip_direction.to_radians() - pi / 2.0)
+  up_dip = upward_normal(dip, dip_direction).cross(strike)
+  strike * rake.to_radians().cos() + up_dip * rake.to_radians().sin()
+}
+
+// The plane runs through the middle of the zone. `uncertainty` is that of its whole width.
+pub data Zone { rock: RockId, width: Length, uncertainty: Margin = 0.0 }
+
+pub data Fault { name: Text, plane: Plane, slip: Slip? = none, zone: Zone? = none }
+
+// The least and the most that the zone reaches to each side of the plane.
+fn Fault.half_widths(self, reading: Reading) -> (F64, F64) {
+  zone = @zone else return (0.0, 0.0)
+  match reading {
+    :expected => (zone.width / 2.0, zone.width / 2.0)
+    :possible => {
+      // A zone that's tilted is wider, measured square to the plane that was described.
+      widest = (zone.width + zone.uncertainty) / @plane.angle_uncertainty.to_radians().cos()
+      (max(zone.width - zone.uncertainty, 0.0) / 2.0, widest / 2.0)
+    }
+  }
+}
+
+// The parts of a solid on each side of a fault, and in its zone.
+pub data Split { hanging_wall: Solid?, zone: Solid?, footwall: Solid? }
+
+// `band` says where the fault's plane may lie, once younger faults have moved it.
+pub fn Fault.split(self, solid: Solid, band: Band, reading: Reading) -> Split {
+  (least, most) = @half_widths(reading)
+  Split {
+    hanging_wall: Band { ..band, level: band.level + least }.above(solid),
+    zone: if @zone is none {
+      none
+    } else {
+      solid.near(band.normal, band.level, band.margin + most)
+    },
+    footwall: Band { ..band, level: band.level - least }.below(solid),
+  }
+}
+
+// `either` stands for both walls at once, and for every slip in between.
+pub table Wall | share_of_slip: F64 | doubt: F64 {
+  footwall     | 0.0                | 0.0
+  hanging_wall | 1.0                | 0.0
+  either       | 0.5                | 0.5
+}
+
+// Where an older plane that's known in one wall continues in the other. It's less certain there.
+pub fn Fault.carry(self, older: Plane, from: Wall, to: Wall) -> Plane {
+  slip = @slip else return older
+  along_slip = slip.uncertainty + slip.distance * to.doubt
+
+  // A fault that's tilted slips in a direction that's tilted too.
+  any_way = (slip.distance + slip.uncertainty) * @plane.angle_uncertainty.to_radians()
+  across = along_slip * older.normal.dot(slip.direction).abs() + any_way
+
+  // An error along the older plane matters too, since it moves the point that it may tilt about.
+  by_tilt = (along_slip + any_way) * older.angle_uncertainty.to_radians().tan()
+  Plane {
+    ..older,
+    point: older.point + slip.direction * (slip.distance * (to.share_of_slip - from.share_of_slip)),
+    uncertainty: older.uncertainty + across + by_tilt,
+  }
+}
