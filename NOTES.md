@@ -20,3 +20,5 @@
 - Errors are added up without asking whether they can all happen together, so "possible" may name a rock a little earlier or later than it could really be met. An uncertain tilt is reckoned for the farthest part of each meter.
 - Where faults in doubt divide one meter into 64 blocks or more, each further fault is taken to have any slip from none to all of it. That can only name more rocks.
 - A plane's point that's within a millimeter of a fault that displaces it is refused.
+- Names are matched without regard to case. Two rocks, classes or faults can't share a name, and two classes can't share a demand.
+- Numbers are refused only outside ranges that no site comes near: a route of up to 1,000 km, grades of up to 100%, a profile of 0.1 to 1,000 m and coordinates within 100,000 km. A curve's radius has to be at least 1 m, and more than half the bore's width.

@@ -1,0 +1,35 @@
+// Sites that several modules' tests share.
+import ./site { Site }
+
+pub const hochjoch_json: Str = embed "../examples/hochjoch.json"
+
+pub fn hochjoch() -> Site { Site.read(hochjoch_json) }
+
+// A level bore, 10 m across, that runs 200 m north from the origin. The layers and the faults are
+// the items of JSON lists.
+pub fn straight_json(layers: Str, faults: Str = "") -> Text {
+  """
+    \{
+      "name": "Test drive",
+      "profile": \{ "shape": "circle", "diameter": 10 },
+      "route": \{
+        "start": \{ "east": 0, "north": 0, "elevation": 0, "azimuth": 0 },
+        "legs": [\{ "kind": "straight", "length": 200 }]
+      },
+      "support_classes": [
+        \{ "name": "heavy", "demand": 9, "measures": "Steel arches" },
+        \{ "name": "light", "demand": 1 },
+        \{ "name": "medium", "demand": 5 }
+      ],
+      "rocks": [
+        \{ "name": "Granite", "support_class": "light" },
+        \{ "name": "Gouge", "support_class": "heavy" },
+        \{ "name": "Schist", "support_class": "medium" }
+      ],
+      "layers": [{layers}],
+      "faults": [{faults}]
+    }
+    """
+}
+
+pub fn straight(layers: Str, faults: Str = "") -> Site { Site.read(straight_json(layers, faults)) }

@@ -1,0 +1,190 @@
+// Reads a site's description, and refuses one that leaves anything to be guessed.
+import json { Json }
+import scan
+import unicode
+import vectors { vec3 }
+import ./bore { Bore, Profile }
+import ./fault { Fault, Rake, Slip, Zone, slip_direction }
+import ./geology { Geology, Layer }
+import ./plane { AngleMargin, Dip, Margin, Plane, upward_normal }
+import ./rocks { Rock, RockId, SupportClass }
+import ./route { Alignment, Route }
+import ./units { Azimuth, Coordinate, Length }
+
+pub data Site {
+  name: Text,
+  bore: Bore,
+  classes: List<SupportClass>,
+  rocks: List<Rock>,
+  geology: Geology,
+}
+
+// What's wrong with a description, in words for its author.
+pub data Invalid { message: Text }
+
+type Line = Text
+  where not it.char_list().any(c => c.is_unsafe_to_print()), "can't hold control characters"
+
+type Name = Line where not it.is_blank(), "can't be blank"
+
+data Description {
+  name: Name,
+  profile: Profile,
+  route: Alignment,
+  support_classes: List<ClassEntry>,
+  rocks: List<RockEntry>,
+  layers: List<LayerEntry>,
+  faults: List<FaultEntry> = [],
+}
+
+Description is Json
+
+data ClassEntry { name: Name, demand: Int, measures: Line = "" }
+data RockEntry { name: Name, support_class: Name }
+data LayerEntry { rock: Name, name: Name?, base: PlaneEntry?, overturned: Bool = false }
+data FaultEntry { name: Name, plane: PlaneEntry, slip: SlipEntry?, zone: ZoneEntry? }
+
+// No `uncertainty` has a default, since one that was forgotten would pass for certainty.
+data SlipEntry { distance: Margin, rake: Rake, uncertainty: Margin }
+data ZoneEntry { rock: Name, width: Length, uncertainty: Margin }
+
+data PlaneEntry {
+  point: PointEntry?,
+  chainage: F64?,
+  dip: Dip,
+  dip_direction: Azimuth,
+  uncertainty: Margin,
+  angle_uncertainty: AngleMargin = 0.0,
+}
+
+data PointEntry { east: Coordinate, north: Coordinate, elevation: Coordinate }
+
+fn invalid(path: Str, reason: Str) -> Invalid { Invalid { message: "{path}: {reason}" } }
+
+pub fn Site.read(source: Str) -> Site {
+  described = json.decode_strict<Description>(source, accepts_non_finite: false) catch e {
+    fail Invalid { message: explain(e, source) }
+  }
+
+  tunnel = Bore.new(described.route, described.profile) catch e { fail invalid("route", e.message) }
+  classes = described.support_classes.map(entry => {
+    SupportClass { name: entry.name, demand: entry.demand, measures: entry.measures }
+  })
+
+  reader = Reader {
+    route: tunnel.route,
+    rocks: Names.new("rocks", described.rocks.map(rock => rock.name)),
+  }
+
+  Site {
+    name: described.name,
+    rocks: read_rocks(described.rocks, classes),
+    geology: reader.geology(described.faults, described.layers),
+    classes: classes.sorted_by(class => class.demand),
+    bore: tunnel,
+  }
+}
+
+fn explain(problem: json.Error, source: Str) -> Text {
+  reason = "{problem.reason}"
+  in_field = if problem.path.is_empty() { reason } else { "{problem.path}: {reason}" }
+  offset = problem.offset else return in_field
+  line = "line {scan.position(source, offset).line}"
+
+  // The library's reasons for a syntax error and for an unknown field already say where it is.
+  if reason.contains(line) { reason } else { "{line}: {in_field}" }
+}
+
+// The names in one of the description's lists, with their positions.
+type Names { list: Text, positions: Map<Text, Int> }
+
+fn Names.new(list: Str, names: [Name]) -> Names {
+  var positions = Map<Text, Int>()
+  for at, name in names {
+    key = unicode.name_key(name)
+    if positions.has(key) { fail invalid("{list}[{at}]", "\"{name}\" is listed twice") }
+    positions[key] = at
+  }
+
+  Names { list, positions }
+}
+
+fn Names.find(self, name: Str, path: Str) -> Int {
+  @positions.get(unicode.name_key(name)) else fail invalid(path, "\"{name}\" isn't in {@list}")
+}
+
+fn read_rocks(entries: [RockEntry], classes: [SupportClass]) -> List<Rock> {
+  names = Names.new("support_classes", classes.map(class => class.name))
+  for at, class in classes {
+    if classes[..at].first_where(other => other.demand == class.demand) is some(tied) {
+      fail invalid("support_classes[{at}]", "has the same demand as \"{tied.name}\"")
+    }
+  }
+
+  var found = List<Rock>()
+  for at, entry in entries {
+    class = names.find(entry.support_class, "rocks[{at}]")
+    found.push(Rock { name: entry.name, support: classes[class] })
+  }
+
+  found
+}
+
+// What the entries for layers and faults refer to.
+type Reader { route: read Route, rocks: Names }
+
+fn Reader.geology(self, fault_entries: [FaultEntry], layer_entries: [LayerEntry]) -> Geology {
+  _ = Names.new("faults", fault_entries.map(entry => entry.name))
+  var faults = List<Fault>(), layers = List<Layer>()
+  for at, entry in fault_entries { faults.push(@fault(entry, "faults[{at}]")) }
+
+  basement = layer_entries.last() else fail invalid("layers", "needs at least one layer")
+  last = layer_entries.size - 1
+  if basement.base is not none {
+    fail invalid("layers[{last}]", "has a base, so add a layer to say what lies beyond it")
+  }
+
+  for at, entry in layer_entries[..last] { layers.push(@layer(entry, "layers[{at}]")) }
+  rock = @rocks.find(basement.rock, "layers[{last}]")
+  Geology.new(faults, layers, rock) catch e {
+    fail invalid(e.name, "its point is on the fault \"{e.fault}\", so give one in either wall")
+  }
+}
+
+fn Reader.layer(self, entry: LayerEntry, path: Str) -> Layer {
+  described = entry.base else fail invalid(path, "needs a base, since it isn't the last layer")
+  var base = @plane(described, "{path}.base")
+  if entry.overturned { base.normal = -base.normal }
+  Layer { name: entry.name else entry.rock, rock: @rocks.find(entry.rock, path), base }
+}
+
+fn Reader.fault(self, entry: FaultEntry, path: Str) -> Fault {
+  var found = Fault { name: entry.name, plane: @plane(entry.plane, "{path}.plane") }
+  if entry.slip is some(slip) {
+    direction = slip_direction(entry.plane.dip, entry.plane.dip_direction, slip.rake)
+    found.slip = Slip { direction, distance: slip.distance, uncertainty: slip.uncertainty }
+  }
+
+  if entry.zone is some(zone) {
+    rock = @rocks.find(zone.rock, "{path}.zone")
+    found.zone = Zone { rock, width: zone.width, uncertainty: zone.uncertainty }
+  }
+
+  found
+}
+
+fn Reader.plane(self, entry: PlaneEntry, path: Str) -> Plane {
+  point = match (entry.point, entry.chainage) {
+    (some(place), none) => vec3(place.east, place.north, place.elevation)
+    (none, some(chainage)) => @route.place(chainage)
+      else fail invalid(path, "the chainage must be from {@route.start} to {@route.end}")
+    else => fail invalid(path, "needs a point or a chainage, but not both")
+  }
+
+  Plane {
+    point,
+    normal: upward_normal(entry.dip, entry.dip_direction),
+    uncertainty: entry.uncertainty,
+    angle_uncertainty: entry.angle_uncertainty,
+  }
+}

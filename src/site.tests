@@ -1,0 +1,69 @@
+import ./samples
+
+// What's said of the example, once `before` has been changed to `after`.
+fn complaint(before: Str, after: Str) -> Text {
+  expect samples.hochjoch_json.contains(before)
+  _ = Site.read(samples.hochjoch_json.replace(before, after)) catch e { return e.message }
+  "accepted"
+}
+
+test "each rock gets the site's own class" {
+  expect samples.hochjoch().rocks.map(rock => rock.support.name).join(" ")
+    == "SK2 SK3 SK2 SK4 SK1 SK5"
+}
+
+test "an overturned layer lies under its base" {
+  overturned = each(true, false)
+  base = `"base": { "point": { "east": 0, "north": 0, "elevation": 50 }, "dip": 0, "dip_direction": 0, "uncertainty": 0 }`
+  site = samples.straight(
+    "\{ \"rock\": \"Schist\", \"overturned\": {overturned}, {base} }, " + `{ "rock": "Granite" }`
+  )
+  found = site.geology.carve(site.bore.slice(0), :expected)
+  expect found.map(piece => site.rocks[piece.rock].name)
+    == [if overturned { "Schist" } else { "Granite" }]
+}
+
+test "a name has to mean just one thing" {
+  expect complaint(`"support_class": "SK5"`, `"support_class": "SK6"`)
+    == `rocks[5]: "SK6" isn't in support_classes`
+  expect complaint(`"rock": "Kakirite"`, `"rock": "Clay"`)
+    == `faults[0].zone: "Clay" isn't in rocks`
+  expect complaint(`"rock": "Gneiss"`, `"rock": "Clay"`) == `layers[4]: "Clay" isn't in rocks`
+  expect complaint(`"name": "Gneiss"`, `"name": "MARL"`) == `rocks[4]: "MARL" is listed twice`
+  expect complaint(`"rock": "Marl"`, `"rock": "marl"`) == "accepted"
+}
+
+test "two classes can't tie" {
+  expect complaint(`"demand": 5`, `"demand": 2`)
+    == `support_classes[4]: has the same demand as "SK2"`
+}
+
+test "every place has to have a rock" {
+  expect samples.straight("") fails Invalid { message: "layers: needs at least one layer" }
+  expect complaint(`{ "rock": "Gneiss" }`, `{ "rock": "Gneiss" }, { "rock": "Marl" }`)
+    == "layers[4]: needs a base, since it isn't the last layer"
+  expect complaint(",\n    " + `{ "rock": "Gneiss" }`, "")
+    == "layers[3]: has a base, so add a layer to say what lies beyond it"
+}
+
+test "a plane has to be fixed in one place" {
+  expect complaint(`"chainage": 1060,`, "")
+    == "layers[0].base: needs a point or a chainage, but not both"
+  expect complaint(`"dip": 50,`, `"dip": 50, "chainage": 1400,`)
+    == "layers[3].base: needs a point or a chainage, but not both"
+  expect complaint("1060", "60") == "layers[0].base: the chainage must be from 1000 to 1500"
+  expect complaint("1140", "1205")
+    == `Marl: its point is on the fault "Joch fault", so give one in either wall`
+}
+
+test "a wrong, missing or misspelled field is refused, with its line" {
+  expect complaint(`"dip": 35`, `"dip": 95`)
+    == "line 32: layers[0].base.dip: must be from 0 to 90 degrees"
+  expect complaint(`, "uncertainty": 6`, "") == "line 54: faults[0].plane.uncertainty: is needed"
+  expect complaint(`"faults"`, `"fualts"`)
+    == "line 51: fualts isn't allowed here. Did you mean faults?"
+  expect complaint(`"name": "Marl"`, `"name": "\u001b[2J"`)
+    == "line 23: rocks[1].name: can't hold control characters"
+  expect complaint(`"dip": 35,`, `"dip": 35`)
+    == "must be JSON, but has a syntax error at line 32, column 45"
+}
