@@ -33,3 +33,14 @@ pub fn straight_json(layers: Str, faults: Str = "") -> Text {
 }
 
 pub fn straight(layers: Str, faults: Str = "") -> Site { Site.read(straight_json(layers, faults)) }
+
+// Schist rises through the granite around 60 m, and a zone of gouge crosses the bore at 150 m.
+pub fn faulted_json() -> Text {
+  straight_json(
+    `{ "rock": "Granite", "base": `
+      + `{ "chainage": 60, "dip": 45, "dip_direction": 180, "uncertainty": 2 } }, `
+      + `{ "rock": "Schist" }`,
+    `{ "name": "F1", "zone": { "rock": "Gouge", "width": 4, "uncertainty": 0 }, `
+      + `"plane": { "chainage": 150, "dip": 90, "dip_direction": 0, "uncertainty": 5 } }`,
+  )
+}

@@ -1,0 +1,69 @@
+// What the crew should meet in each meter, and the distance table that sums it up.
+import ./geology { Piece }
+import ./plane { Reading }
+import ./rocks { Outlook, is_most_demanding }
+import ./site { Site }
+
+// The rock between chainages `meter` and `meter + 1`.
+pub fn pieces_at(site: Site, meter: Int, reading: Reading) -> List<Piece> {
+  site.geology.carve(site.bore.slice(meter), reading)
+}
+
+pub fn outlook_at(site: Site, meter: Int) -> Outlook {
+  claim is_most_demanding(site.rocks, result)
+
+  // No rock that was found goes unnamed, or gets less support than it needs.
+  claim every id, rock in site.rocks {
+    if pieces_at(site, meter, :expected).any(piece => piece.rock == id)
+        or pieces_at(site, meter, :possible).any(piece => piece.rock == id) {
+      result.names(id) and rock.support.demand <= result.support.demand
+    }
+  }
+
+  Outlook.of(
+    site.rocks,
+    pieces_at(site, meter, :expected).map(piece => piece.rock),
+    pieces_at(site, meter, :possible).map(piece => piece.rock),
+  )
+}
+
+// A stretch whose meters all have the same outlook. The next row starts at `to`.
+pub data Row { from: Int, to: Int, outlook: Outlook }
+
+pub fn Row.covers(self, meter: Int) -> Bool { @from <= meter < @to }
+
+pub fn distance_table(site: Site) -> List<Row> {
+  // Every meter is covered once.
+  claim run_end_to_end(result, site.bore.route.start, site.bore.route.end)
+  claim every meter in site.bore.route.start..site.bore.route.end {
+    result.count(row => row.from <= meter < row.to) == 1
+  }
+
+  // A row is true of each of its meters.
+  claim every row in result {
+    every meter in row.from..row.to { row.outlook == outlook_at(site, meter) }
+  }
+
+  claim every row in result { is_most_demanding(site.rocks, row.outlook) }
+
+  var rows = List<Row>()
+  for meter in site.bore.route.start..site.bore.route.end {
+    outlook = outlook_at(site, meter)
+    if rows.last() is some(last) and last.outlook == outlook {
+      rows[rows.size - 1].to = meter + 1
+    } else {
+      rows.push(Row { from: meter, to: meter + 1, outlook })
+    }
+  }
+
+  rows
+}
+
+// No row is empty, and each begins where the one before it ends.
+spec fn run_end_to_end(rows: [Row], start: Int, end: Int) -> Bool {
+  if rows.is_empty() { return start == end }
+  rows[0].from == start
+    and rows[rows.size - 1].to == end
+    and every row in rows { start <= row.from < row.to <= end }
+    and every at in 1..rows.size { rows[at].from == rows[at - 1].to }
+}

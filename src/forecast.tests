@@ -1,0 +1,26 @@
+import ./samples
+
+fn summary(site: Site) -> List<Text> {
+  distance_table(site).map(row => {
+    "{row.from}-{row.to} {row.outlook.expected} {row.outlook.possible} {row.outlook.support.name}"
+  })
+}
+
+test "one rock makes one row" {
+  expect summary(samples.straight(`{ "rock": "Granite" }`)) == ["0-200 [0] [] light"]
+}
+
+// The boundary is in the bore from 55 to 65, and its 2 m of uncertainty are 2.83 m along the axis.
+test "the class rises where a worse rock becomes possible, and falls when it's ruled out" {
+  expect summary(Site.read(samples.faulted_json())) == [
+    "0-52 [0] [] light",
+    "52-55 [0] [2] medium",
+    "55-65 [0, 2] [] medium",
+    "65-68 [2] [0] medium",
+    "68-143 [2] [] medium",
+    "143-148 [2] [1] heavy",
+    "148-152 [1] [2] heavy",
+    "152-157 [2] [1] heavy",
+    "157-200 [2] [] medium",
+  ]
+}
