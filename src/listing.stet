@@ -1,0 +1,54 @@
+// Tables as words, for the terminal and for spreadsheets.
+import csv
+import unicode { Align }
+import ./forecast { Row }
+import ./rocks { RockId }
+import ./site { Site }
+
+pub data Column { title: Text, align: Align = :left }
+
+pub data Listing { columns: List<Column>, lines: List<List<Text>> }
+
+pub fn Listing.aligned_text(self) -> Text {
+  titles = @columns.map(column => column.title)
+  unicode.format_table([titles] + @lines, @columns.map(column => column.align))
+}
+
+pub fn Listing.csv_text(self) -> Text {
+  // A spreadsheet would take a class such as 7/4 for a date, unless its column is marked as words.
+  formats =
+    @columns.map(column => if column.align is :left { csv.ColumnFormat.words } else { :general })
+  var writer = csv.Writer.for_people(',', formats)
+  writer.write_row(@columns.map(column => column.title))
+  for line in @lines { writer.write_row(line) }
+
+  // Without this mark, Excel garbles a name such as Bündnerschiefer.
+  "\u{feff}{writer.take_text()}"
+}
+
+fn rock_names(site: Site, ids: [RockId]) -> Text { ids.map(id => site.rocks[id].name).join("; ") }
+
+pub fn distances(site: Site, rows: [Row]) -> Listing {
+  Listing {
+    columns: [
+      Column { title: "From (m)", align: :right },
+      Column { title: "To (m)", align: :right },
+      Column { title: "Length (m)", align: :right },
+      Column { title: "Support" },
+      Column { title: "Expected" },
+      Column { title: "Also possible" },
+    ],
+    lines: rows.map(row => distance_line(site, row)),
+  }
+}
+
+fn distance_line(site: Site, row: Row) -> List<Text> {
+  [
+    "{row.from}",
+    "{row.to}",
+    "{row.to - row.from}",
+    row.outlook.support.name,
+    rock_names(site, row.outlook.expected),
+    rock_names(site, row.outlook.possible),
+  ]
+}

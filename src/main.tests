@@ -1,0 +1,69 @@
+// These tests run the real main on a simulated machine.
+import server/scenarios {
+  CommandResult, check_all_or_nothing, check_concurrent, read_file, run_command, write_file,
+}
+import ./samples
+
+fn with_tool(scene: fn()) {
+  scenarios.run(
+    main,
+    autostart: false,
+    files: [("site.json", samples.faulted_json()), ("old", "yesterday's sheet")],
+    scene,
+  )
+}
+
+fn refusal(exit_code: u8, message: Str) -> CommandResult {
+  CommandResult { exit_code, stderr: "facecast: {message}\n" }
+}
+
+test "the table is printed" with scenarios {
+  with_tool(() => {
+    printed = """
+      From (m)  To (m)  Length (m)  Support  Expected         Also possible
+             0      52          52  light    Granite
+            52      55           3  medium   Granite          Schist
+            55      65          10  medium   Granite; Schist
+            65      68           3  medium   Schist           Granite
+            68     143          75  medium   Schist
+           143     148           5  heavy    Schist           Gouge
+           148     152           4  heavy    Gouge            Schist
+           152     157           5  heavy    Schist           Gouge
+           157     200          43  medium   Schist
+      """
+    expect run_command("table site.json") == CommandResult { stdout: "{printed}\n" }
+  })
+}
+
+test "the table is saved as CSV" with scenarios {
+  with_tool(() => {
+    write_file(
+      "site.json",
+      samples.straight_json(`{ "rock": "Granite" }`).replace("Granite", "Granite, fresh"),
+    )
+    expect run_command("table site.json --csv --out t.csv") == CommandResult {}
+    expect read_file("t.csv")
+      == "\u{feff}From (m),To (m),Length (m),Support,Expected,Also possible\r\n"
+        + "0,200,200,light,\"Granite, fresh\",\r\n"
+  })
+}
+
+test "a run that fails says why, and changes no file" with scenarios {
+  with_tool(() => {
+    write_file("bad.json", samples.straight_json(`{ "rock": "Basalt" }`))
+    expect run_command("table bad.json -o old") == refusal(1, `layers[0]: "Basalt" isn't in rocks`)
+    expect run_command("table site.json -o ./site.json")
+      == refusal(2, "--out would overwrite the site's description")
+    expect run_command("table x.json -o old") == refusal(3, `"x.json": no such file or folder`)
+    expect read_file("old") == "yesterday's sheet"
+      and read_file("site.json") == samples.faulted_json()
+  })
+}
+
+test "whatever fails, the output is the old one or the new one" with scenarios {
+  with_tool(() => check_all_or_nothing("table site.json -o old"))
+}
+
+test "two runs that write one file don't mix" with scenarios {
+  with_tool(() => check_concurrent("table site.json -o old", "table site.json --csv -o old"))
+}
