@@ -125,3 +125,12 @@ test "forty faults that are all in doubt at once are followed to their full thro
   expect layered([level_at(44.5, 0.0)], swarm).extent(0, :possible) == (97, 200)
   expect layered([level_at(45.5, 0.0)], swarm).extent(0, :possible) is none
 }
+
+// The roof is 25 m under the base, and a tilt of 5 degrees closes that gap 286 m from the point.
+// The bore's radius is counted into the reach, which makes it 281 m.
+test "an uncertain slip along a layer gives its uncertain tilt a longer reach" {
+  base = Plane { ..level_at(30.0, 0.0), angle_uncertainty: 5.0 }
+  expect layered([base], [cross_fault(80.0, 0.0, 0.0)]).extent(0, :possible) is none
+  expect layered([base], [cross_fault(80.0, 0.0, 0.0, uncertainty: 100.0)]).extent(0, :possible)
+    == (181, 200)
+}
