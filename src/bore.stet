@@ -84,3 +84,26 @@ pub fn Bore.locate(self, meter: Int, place: Vector) -> Position {
   right = front.right().mix(back.right(), share)
   Position { chainage: F64(meter) + share, on_face: vec2(right.dot(offset), offset.z) }
 }
+
+type Third = low | middle | high
+
+fn third(offset: F64, span: F64) -> Third {
+  if offset < -span / 6.0 { :low } else if offset > span / 6.0 { :high } else { :middle }
+}
+
+table sector_name(upward: Third, rightward: Third) -> Str {
+  :high   | :low    => "upper left"
+  :high   | :middle => "crown"
+  :high   | :high   => "upper right"
+  :middle | :low    => "left wall"
+  :middle | :middle => "mid-face"
+  :middle | :high   => "right wall"
+  :low    | :low    => "lower left"
+  :low    | :middle => "floor"
+  :low    | :high   => "lower right"
+}
+
+// The crew's word for a part of the face.
+pub fn Bore.sector(self, on_face: Point) -> Text {
+  sector_name(third(on_face.y, @height), third(on_face.x, @width))
+}

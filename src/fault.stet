@@ -35,8 +35,8 @@ fn Fault.half_widths(self, reading: Reading) -> (F64, F64) {
   }
 }
 
-// The parts of a solid on each side of a fault, and in its zone.
-pub data Split { hanging_wall: Solid?, zone: Solid?, footwall: Solid? }
+// The parts of a solid on each side of a fault, in its zone, and touching its zone or its plane.
+pub data Split { hanging_wall: Solid?, zone: Solid?, footwall: Solid?, contact: Solid? }
 
 // `band` says where the fault's plane may lie, once younger faults have moved it.
 pub fn Fault.split(self, solid: Solid, band: Band, reading: Reading) -> Split {
@@ -49,6 +49,7 @@ pub fn Fault.split(self, solid: Solid, band: Band, reading: Reading) -> Split {
       solid.near(band.normal, band.level, band.margin + most)
     },
     footwall: Band { ..band, level: band.level - least }.below(solid),
+    contact: band.touching(solid, most),
   }
 }
 

@@ -70,26 +70,46 @@ fn Geology.carry(self, described: Plane, home: [Wall], block: [Wall]) -> Plane {
   carried
 }
 
+// A fault with its zone, or a layer's base, by its position in the site's list.
+pub type Boundary = fault(Int) | base(Int)
+
+pub fn Geology.name_of(self, boundary: Boundary) -> Text {
+  match boundary {
+    :fault(index) => @faults[index].item.name
+    :base(index) => "Base of {@layers[index].item.name}"
+  }
+}
+
 pub data Piece { rock: RockId, solid: Solid }
+pub data Contact { boundary: Boundary, solid: Solid }
+pub data Findings { pieces: List<Piece> = [], contacts: List<Contact> = [] }
+
+fn Findings.add_piece(edit self, rock: RockId, part: Solid?) {
+  if part is some(solid) { @pieces.push(Piece { rock, solid }) }
+}
+
+fn Findings.add_contact(edit self, boundary: Boundary, part: Solid?) {
+  if part is some(solid) { @contacts.push(Contact { boundary, solid }) }
+}
 
 // The part of a solid that may be in one block.
 data Part { solid: Solid, block: Block }
 
 // Divides a solid among the rocks. The pieces overlap where several rocks are possible.
-pub fn Geology.carve(self, solid: Solid, reading: Reading) -> List<Piece> {
-  var pieces = List<Piece>(), parts: List<Part> = [Part { solid, block: [] }]
-  for index in 0..@faults.size { parts = @carve_fault(index, parts, reading, edit pieces) }
-  for part in parts { @carve_layers(part, reading, edit pieces) }
-  pieces
+pub fn Geology.carve(self, solid: Solid, reading: Reading) -> Findings {
+  var found = Findings {}, parts: List<Part> = [Part { solid, block: [] }]
+  for index in 0..@faults.size { parts = @carve_fault(index, parts, reading, edit found) }
+  for part in parts { @carve_layers(part, reading, edit found) }
+  found
 }
 
-// Adds the fault's zone to the pieces, and returns the parts in its walls.
+// Adds the fault and its zone to what's found, and returns the parts in its walls.
 fn Geology.carve_fault(
   self,
   index: Int,
   take parts: List<Part>,
   reading: Reading,
-  edit pieces: List<Piece>,
+  edit found: Findings,
 ) -> List<Part> {
   Placed { item, home } = @faults[index]
   is_crowded = reading is :possible and parts.size >= max_blocks
@@ -97,9 +117,8 @@ fn Geology.carve_fault(
   for part in take parts {
     Part { solid, block } = take part
     split = item.split(solid, @carry(item.plane, home, block).band(solid, reading), reading)
-    if item.zone is some(zone) and split.zone is some(crushed) {
-      pieces.push(Piece { rock: zone.rock, solid: crushed })
-    }
+    found.add_contact(:fault(index), split.contact)
+    if item.zone is some(zone) { found.add_piece(zone.rock, split.zone) }
 
     match (split.hanging_wall, split.footwall) {
       (none, none) => {}
@@ -121,16 +140,14 @@ fn in_wall(solid: Solid, take block: Block, wall: Wall) -> Part {
   Part { solid, block }
 }
 
-fn Geology.carve_layers(self, part: Part, reading: Reading, edit pieces: List<Piece>) {
+fn Geology.carve_layers(self, part: Part, reading: Reading, edit found: Findings) {
   var rest = part.solid
-  for layer in @layers {
+  for index, layer in @layers {
     band = @carry(layer.item.base, layer.home, part.block).band(rest, reading)
-    if band.above(rest) is some(inside) {
-      pieces.push(Piece { rock: layer.item.rock, solid: inside })
-    }
-
+    found.add_contact(:base(index), band.touching(rest))
+    found.add_piece(layer.item.rock, band.above(rest))
     rest = band.below(rest) else return
   }
 
-  pieces.push(Piece { rock: @basement, solid: rest })
+  found.add_piece(@basement, rest)
 }

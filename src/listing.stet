@@ -1,6 +1,8 @@
 // Tables as words, for the terminal and for spreadsheets.
 import csv
 import unicode { Align }
+import ./bore { Position }
+import ./crossings { Crossing }
 import ./forecast { Row }
 import ./rocks { RockId }
 import ./site { Site }
@@ -51,4 +53,34 @@ fn distance_line(site: Site, row: Row) -> List<Text> {
     rock_names(site, row.outlook.expected),
     rock_names(site, row.outlook.possible),
   ]
+}
+
+pub fn boundaries(site: Site, found: [Crossing]) -> Listing {
+  Listing {
+    columns: [
+      Column { title: "Boundary" },
+      Column { title: "Earliest (m)", align: :right },
+      Column { title: "Enters (m)", align: :right },
+      Column { title: "Enters at" },
+      Column { title: "Leaves (m)", align: :right },
+      Column { title: "Leaves at" },
+      Column { title: "Latest (m)", align: :right },
+    ],
+    lines: found.map(crossing => boundary_line(site, crossing)),
+  }
+}
+
+fn boundary_line(site: Site, crossing: Crossing) -> List<Text> {
+  passage: List<Text> = match crossing.expected {
+    some(run) => position_cells(site, run.enters) + position_cells(site, run.leaves)
+    none => ["", "only possible", "", ""]
+  }
+
+  first: List<Text> = [site.geology.name_of(crossing.boundary), "{crossing.earliest}"]
+  first + passage + ["{crossing.latest}"]
+}
+
+fn position_cells(site: Site, position: Position) -> List<Text> {
+  // Rounding error at chainage 0 would otherwise show as -0.0.
+  [position.chainage.abs().to_fixed(1), site.bore.sector(position.on_face)]
 }

@@ -2,6 +2,7 @@
 import cli
 import io
 import system
+import ./crossings
 import ./forecast
 import ./listing { Listing }
 import ./site { Invalid, Site }
@@ -13,7 +14,8 @@ data Options {
 }
 
 type Command =
-  | distances(site: cli.File, Format)  // the rocks and the support class for every meter
+  | distances(site: cli.File, Format)   // the rocks and the support class for every meter
+  | boundaries(site: cli.File, Format)  // where each boundary enters and leaves the bore
 
 data Format {
   csv: Bool,  // write CSV for a spreadsheet
@@ -24,7 +26,7 @@ Command is cli.Cli { distances as "table" }
 
 fn Command.site_file(self) -> read cli.File {
   match self {
-    :distances(file, _) => file
+    :distances(file, _) | :boundaries(file, _) => file
   }
 }
 
@@ -35,6 +37,7 @@ fn Format.apply(self, shown: Listing) -> Text {
 fn Command.document(self, site: Site) -> Text {
   match self {
     :distances(_, format) => format.apply(listing.distances(site, forecast.distance_table(site)))
+    :boundaries(_, format) => format.apply(listing.boundaries(site, crossings.find(site)))
   }
 }
 

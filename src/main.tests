@@ -48,6 +48,17 @@ test "the table is saved as CSV" with scenarios {
   })
 }
 
+test "the boundaries are printed" with scenarios {
+  with_tool(() => {
+    printed = """
+      Boundary         Earliest (m)  Enters (m)  Enters at  Leaves (m)  Leaves at  Latest (m)
+      Base of Granite            52        55.0  floor            65.0  crown              68
+      F1                        143       148.0  mid-face        152.0  mid-face          157
+      """
+    expect run_command("boundaries site.json") == CommandResult { stdout: "{printed}\n" }
+  })
+}
+
 test "a run that fails says why, and changes no file" with scenarios {
   with_tool(() => {
     write_file("bad.json", samples.straight_json(`{ "rock": "Basalt" }`))

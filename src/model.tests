@@ -2,7 +2,9 @@
 // in turn. The model calls none of the program's geometry, and reaches the program only as JSON.
 import random { Rng }
 import vectors { Vec3, vec3 }
+import ./crossings
 import ./forecast
+import ./geology { Boundary }
 import ./site { Invalid, Site }
 
 const length = 40
@@ -274,6 +276,48 @@ test "a rock that's expected is really there" (seed: u32) {
       for corner in corners { middle = middle + (corner - portal) / F64(corners.size) }
       expect case.described.rock_at(middle) == piece.rock
       expect (middle - case.place(F64(meter) + 0.5, 0.0, 0.0)).length() < bore_radius + 0.11
+    }
+  }
+}
+
+// A boundary that the straight line between two places passes through, if there's any.
+fn Mountain.boundary_between(self, a: Place, b: Place) -> Boundary? {
+  var undone: Place = Vec3.zero()
+  for index, surface in @surfaces {
+    (first, second) = (@height(index, a - undone), @height(index, b - undone))
+    if first * second < 0.0 or min(first.abs(), second.abs()) < surface.width / 2.0 {
+      return if index < @faults { :fault(index) } else { :base(index - @faults) }
+    }
+
+    if first > 0.0 and index >= @faults { return none }
+    if first > 0.0 { undone = undone + surface.movement() }
+  }
+
+  none
+}
+
+test "a boundary is met only where it's listed" (seed: u32) {
+  var rng = random.new(seed)
+  case = any_case(edit rng)
+  site = case.site() else return
+  listed = crossings.find(site)
+  truths = List.filled_by(12, _ => case.any_truth(edit rng))
+  for meter in 0..length {
+    for _ in 0..6 {
+      a = case.any_place(meter, edit rng)
+      b = case.any_place(meter, edit rng)
+      if case.described.boundary_between(a, b) is some(met) {
+        expect listed.any(crossing => {
+          run = crossing.expected else return false
+          crossing.boundary == met and run.enters.chainage - 1.0 < F64(meter) < run.leaves.chainage
+        })
+      }
+
+      for met in truths.filter_map(truth => truth.boundary_between(a, b)) {
+        expect listed.any(
+          crossing => crossing.boundary == met and crossing.earliest <= meter < crossing.latest
+        )
+      }
     }
   }
 }

@@ -1,5 +1,5 @@
 // A tilted plane whose place and tilt aren't known exactly.
-import ./solid { Solid }
+import ./solid { Solid, tolerance }
 import ./units { Azimuth, Vector, compass, up }
 
 pub type Dip = F64 where 0.0 <= it <= 90.0, "must be from 0 to 90 degrees"
@@ -42,3 +42,8 @@ pub fn Plane.band(self, solid: Solid, reading: Reading) -> Band {
 // The part of a solid that may be above the plane. It overlaps the part that may be below.
 pub fn Band.above(self, solid: Solid) -> Solid? { solid.above(@normal, @level - @margin) }
 pub fn Band.below(self, solid: Solid) -> Solid? { solid.below(@normal, @level + @margin) }
+
+// The part of a solid that may be within `distance` of the plane, even if it only touches.
+pub fn Band.touching(self, solid: Solid, distance: F64 = 0.0) -> Solid? {
+  solid.near(@normal, @level, @margin + distance + 3.0 * tolerance)
+}
