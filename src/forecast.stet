@@ -20,6 +20,17 @@ pub fn outlook_at(site: Site, meter: Int) -> Outlook {
     }
   }
 
+  // And no other rock is named.
+  claim every id in 0..site.rocks.size {
+    result.expected.has(id) == pieces_at(site, meter, :expected).any(piece => piece.rock == id)
+  }
+
+  claim every id in 0..site.rocks.size {
+    if result.possible.has(id) {
+      pieces_at(site, meter, :possible).any(piece => piece.rock == id)
+    }
+  }
+
   Outlook.of(
     site.rocks,
     pieces_at(site, meter, :expected).map(piece => piece.rock),
