@@ -19,12 +19,12 @@
     { "name": "SK5", "demand": 5, "measures": "Pipe umbrella, face bolts, yielding steel arches" }
   ],
   "rocks": [
-    { "name": "Limestone", "support_class": "SK2" },
-    { "name": "Marl", "support_class": "SK3" },
-    { "name": "Dolomite", "support_class": "SK2" },
-    { "name": "Rauhwacke", "support_class": "SK4" },
-    { "name": "Gneiss", "support_class": "SK1" },
-    { "name": "Kakirite", "support_class": "SK5" }
+    { "name": "Limestone", "support_class": "SK2", "hatching": "bricks" },
+    { "name": "Marl", "support_class": "SK3", "hatching": "dashes" },
+    { "name": "Dolomite", "support_class": "SK2", "hatching": "slanted_bricks" },
+    { "name": "Rauhwacke", "support_class": "SK4", "hatching": "dots" },
+    { "name": "Gneiss", "support_class": "SK1", "hatching": "waves" },
+    { "name": "Kakirite", "support_class": "SK5", "hatching": "triangles" }
   ],
   "layers": [
     {

@@ -3,6 +3,8 @@ import cli
 import io
 import system
 import ./crossings
+import ./face { Face }
+import ./face_drawing
 import ./forecast
 import ./listing { Listing }
 import ./site { Invalid, Site }
@@ -14,8 +16,9 @@ data Options {
 }
 
 type Command =
-  | distances(site: cli.File, Format)   // the rocks and the support class for every meter
-  | boundaries(site: cli.File, Format)  // where each boundary enters and leaves the bore
+  | distances(site: cli.File, Format)    // the rocks and the support class for every meter
+  | boundaries(site: cli.File, Format)   // where each boundary enters and leaves the bore
+  | face(site: cli.File, chainage: Int)  // the digging face at one chainage, as SVG
 
 data Format {
   csv: Bool,  // write CSV for a spreadsheet
@@ -26,7 +29,7 @@ Command is cli.Cli { distances as "table" }
 
 fn Command.site_file(self) -> read cli.File {
   match self {
-    :distances(file, _) | :boundaries(file, _) => file
+    :distances(file, _) | :boundaries(file, _) | :face(file, _) => file
   }
 }
 
@@ -38,11 +41,21 @@ fn Command.document(self, site: Site) -> Text {
   match self {
     :distances(_, format) => format.apply(listing.distances(site, forecast.distance_table(site)))
     :boundaries(_, format) => format.apply(listing.boundaries(site, crossings.find(site)))
+    :face(_, chainage) => {
+      check_range("CHAINAGE", chainage, site.bore.route.start, site.bore.route.end - 1)
+      face_drawing.draw(site, Face.at(site, chainage)).xml()
+    }
   }
 }
 
 // A command line that's well formed, but can't be carried out.
 data BadRequest { message: Text }
+
+fn check_range(name: Str, value: Int, least: Int, most: Int) {
+  if not least <= value <= most {
+    fail BadRequest { message: "{name} must be from {least} to {most}" }
+  }
+}
 
 fn run(options: Options) {
   input = options.command.site_file().path()

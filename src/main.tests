@@ -59,6 +59,19 @@ test "the boundaries are printed" with scenarios {
   })
 }
 
+test "a face is drawn at any meter of the tunnel, and nowhere else" with scenarios {
+  with_tool(() => {
+    for chainage in [0, 199] {
+      expect run_command("face site.json {chainage}").stdout.contains(">Face at {chainage} m<")
+    }
+
+    for chainage in [-1, 200] {
+      expect run_command("face site.json {chainage}")
+        == refusal(2, "CHAINAGE must be from 0 to 199")
+    }
+  })
+}
+
 test "a run that fails says why, and changes no file" with scenarios {
   with_tool(() => {
     write_file("bad.json", samples.straight_json(`{ "rock": "Basalt" }`))

@@ -3,7 +3,34 @@
 // Of two classes, the one with the higher `demand` is the more demanding.
 pub data SupportClass { name: Text, demand: Int, measures: Text }
 
-pub data Rock { name: Text, support: SupportClass }
+pub type Color = Text where is_hex_color(it), "must be written as #rrggbb"
+
+fn is_hex_color(text: Str) -> Bool {
+  digits = text.strip_prefix("#") else return false
+  digits.size == 6 and digits.parse_digits(16) is not none
+}
+
+// Each path fills a tile of 16 by 16 pixels.
+pub table Hatching | path: Str {
+  bricks           | "M0 4H16M0 12H16M4 4V12M12 0V4M12 12V16"
+  slanted_bricks   | "M0 4H16M0 12H16M6 4L2 12M12 0L10 4M14 12L12 16"
+  dashes           | "M1 4H7M9 12H15"
+  dots             | "M3 4h1v1h-1ZM11 12h1v1h-1ZM12 3h1v1h-1ZM4 11h1v1h-1Z"
+  waves            | "M0 8Q4 3 8 8T16 8"
+  triangles        | "M2 7L7 6L4 2ZM10 10L14 11L11 15Z"
+  crosses          | "M2 4H6M4 2V6M10 12H14M12 10V14"
+  rising           | "M0 16L16 0"
+  falling          | "M0 0L16 16"
+  upright          | "M4 0V16M12 0V16"
+  lattice          | "M0 16L16 0M0 0L16 16"
+}
+
+pub data Rock {
+  name: Text,
+  support: SupportClass,
+  color: Color? = none,
+  hatching: Hatching? = none,
+}
 
 // A position in the site's list of rocks.
 pub type RockId = Int

@@ -7,7 +7,7 @@ import ./bore { Bore, Profile }
 import ./fault { Fault, Rake, Slip, Zone, slip_direction }
 import ./geology { Geology, Layer }
 import ./plane { AngleMargin, Dip, Margin, Plane, upward_normal }
-import ./rocks { Rock, RockId, SupportClass }
+import ./rocks { Color, Hatching, Rock, RockId, SupportClass }
 import ./route { Alignment, Route }
 import ./units { Azimuth, Coordinate, Length }
 
@@ -40,7 +40,7 @@ data Description {
 Description is Json
 
 data ClassEntry { name: Name, demand: Int, measures: Line = "" }
-data RockEntry { name: Name, support_class: Name }
+data RockEntry { name: Name, support_class: Name, color: Color?, hatching: Hatching? }
 data LayerEntry { rock: Name, name: Name?, base: PlaneEntry?, overturned: Bool = false }
 data FaultEntry { name: Name, plane: PlaneEntry, slip: SlipEntry?, zone: ZoneEntry? }
 
@@ -124,7 +124,12 @@ fn read_rocks(entries: [RockEntry], classes: [SupportClass]) -> List<Rock> {
   var found = List<Rock>()
   for at, entry in entries {
     class = names.find(entry.support_class, "rocks[{at}]")
-    found.push(Rock { name: entry.name, support: classes[class] })
+    found.push(Rock {
+      name: entry.name,
+      support: classes[class],
+      color: entry.color,
+      hatching: entry.hatching,
+    })
   }
 
   found

@@ -67,3 +67,9 @@ test "a wrong, missing or misspelled field is refused, with its line" {
   expect complaint(`"dip": 35,`, `"dip": 35`)
     == "must be JSON, but has a syntax error at line 32, column 45"
 }
+
+test "a color is six hex digits" {
+  expect complaint(`"name": "Marl"`, `"name": "Marl", "color": "#a0B1c2"`) == "accepted"
+  expect complaint(`"name": "Marl"`, `"name": "Marl", "color": "url(x)"`)
+    == "line 23: rocks[1].color: must be written as #rrggbb"
+}

@@ -1,0 +1,112 @@
+// Draws a face, with a key that names each rock and shows where it may turn up.
+import markup
+import vectors { vec2 }
+import ./canvas { Canvas, Paint, faint_ink, ink, rock_color, support_color }
+import ./face { Face, Patch, area }
+import ./rocks { RockId }
+import ./site { Site }
+import ./units { Point }
+
+const width = 560.0
+const margin = 16.0
+const profile_size = 250.0
+const thumbnail_size = 40.0
+const key_left = 290.0
+
+// Maps meters on the face to pixels.
+data View { center: Point, scale: F64 }
+
+fn View.fitting(site: Site, corner: Point, size: F64) -> View {
+  View {
+    center: corner + vec2(size, size) / 2.0,
+    scale: size / max(site.bore.width, site.bore.height),
+  }
+}
+
+fn View.point(self, on_face: Point) -> Point { @center + vec2(on_face.x, -on_face.y) * @scale }
+fn View.polygon(self, corners: [Point]) -> List<Point> { corners.map(corner => @point(corner)) }
+
+fn of_rock(patches: [Patch], rock: RockId) -> List<Patch> {
+  patches.filter(patch => patch.rock == rock)
+}
+
+pub fn draw(site: Site, face: Face) -> Html {
+  var picture = Canvas.new(site, "face{face.chainage}")
+  top = draw_heading(edit picture, site, face)
+  draw_profile(edit picture, site, face, View.fitting(site, vec2(margin, top), profile_size))
+
+  var key_bottom = top
+  for rock in face.outlook.expected + face.outlook.possible {
+    key_bottom = draw_key_entry(edit picture, site, face, rock, key_bottom)
+  }
+
+  bottom = max(top + profile_size, key_bottom) + margin
+  help = "Small faces show the next meter: colored where expected, dashed where possible."
+  picture.text(vec2(margin, bottom), help, :note)
+  picture.finish(width, bottom + margin)
+}
+
+// Returns where the heading ends.
+fn draw_heading(edit picture: Canvas, site: Site, face: Face) -> F64 {
+  support = face.outlook.support
+  inner = width - 2.0 * margin
+  picture.text(vec2(margin, 32.0), "Face at {face.chainage} m", :title)
+  top = picture.paragraph(vec2(margin, 50.0), inner, "{site.name}, looking ahead", :note) - 5.0
+  picture.box(vec2(margin, top), vec2(inner, 24.0), Paint { fill: support_color(site, support) })
+  picture.text(vec2(margin + 8.0, top + 17.0), "Support {support.name}", :strong)
+  picture.paragraph(vec2(margin + 8.0, top + 40.0), inner, support.measures, :plain)
+}
+
+fn draw_profile(edit picture: Canvas, site: Site, face: Face, view: View) {
+  for rock in face.outlook.expected {
+    exposed = of_rock(face.expected, rock).map(patch => view.polygon(patch.exposed))
+    fill = picture.hatching(rock)
+    picture.polygons(exposed, Paint { fill, stroke: ink })
+  }
+
+  picture.polygons([view.polygon(site.bore.outline)], Paint { stroke: ink, width: 2.5 })
+  for rock in face.outlook.expected {
+    patches = of_rock(face.expected, rock).filter(patch => not patch.exposed.is_empty())
+    largest = patches.max_by(patch => area(patch.exposed)) else continue
+    middle = view.point(centroid(largest.exposed))
+    picture.box(middle - vec2(11.0, 9.0), vec2(22.0, 18.0), Paint { fill: "white", stroke: ink })
+    picture.text(middle + vec2(0.0, 4.5), "{rock + 1}", :strong, :middle)
+  }
+}
+
+fn centroid(polygon: [Point]) -> Point {
+  var weighted = vec2(0.0, 0.0)
+  for at, corner in polygon {
+    next = polygon[(at + 1) % polygon.size]
+    weighted = weighted + (corner + next) * corner.cross(next)
+  }
+
+  weighted / (6.0 * area(polygon))
+}
+
+// Returns where the next entry begins.
+fn draw_key_entry(edit picture: Canvas, site: Site, face: Face, rock: RockId, top: F64) -> F64 {
+  view = View.fitting(site, vec2(key_left, top), thumbnail_size)
+  allowed = of_rock(face.allowed, rock).map(patch => view.polygon(patch.outline))
+  expected = of_rock(face.expected, rock).map(patch => view.polygon(patch.outline))
+
+  // The fill hides the dashes inside overlapping patches, and leaves those around them all.
+  picture.polygons(allowed, Paint { stroke: ink, width: 2.5, is_dashed: true })
+  picture.polygons(allowed, Paint { fill: "#e4e7eb" })
+  picture.polygons(expected, Paint { fill: rock_color(site, rock), stroke: ink, width: 0.5 })
+  picture.polygons([view.polygon(site.bore.outline)], Paint { stroke: faint_ink, width: 0.7 })
+
+  left = key_left + thumbnail_size + 10.0
+  name = "{rock + 1}. {site.rocks[rock].name}"
+  next = picture.paragraph(vec2(left, top + 17.0), width - left, name, :strong)
+  detail = "{site.rocks[rock].support.name}, {likelihood(face, rock)}"
+  picture.paragraph(vec2(left, next), width - left, detail, :plain)
+}
+
+fn likelihood(face: Face, rock: RockId) -> Text {
+  if not face.outlook.expected.has(rock) { return "possible" }
+  percent = 100.0 * face.share_of(rock)
+  if percent == 0.0 { return "expected within 1 m" }
+  if percent < 1.0 { return "under 1% of the face" }
+  "{percent.round()}% of the face"
+}
