@@ -9,6 +9,7 @@ import ./units { Point }
 
 pub const ink = "#1f2933"
 pub const faint_ink = "#5f6b7a"
+pub const possible_color = "#e4e7eb"
 
 // Rocks differ in hatching as well as color, since sheets get photocopied. The two lists' sizes
 // have no common factor, so the first 44 rocks all look different.

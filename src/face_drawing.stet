@@ -1,7 +1,7 @@
 // Draws a face, with a key that names each rock and shows where it may turn up.
 import markup
 import vectors { vec2 }
-import ./canvas { Canvas, Paint, faint_ink, ink, rock_color, support_color }
+import ./canvas { Canvas, Paint, faint_ink, ink, possible_color, rock_color, support_color }
 import ./face { Face, Patch, area }
 import ./rocks { RockId }
 import ./site { Site }
@@ -92,7 +92,7 @@ fn draw_key_entry(edit picture: Canvas, site: Site, face: Face, rock: RockId, to
 
   // The fill hides the dashes inside overlapping patches, and leaves those around them all.
   picture.polygons(allowed, Paint { stroke: ink, width: 2.5, is_dashed: true })
-  picture.polygons(allowed, Paint { fill: "#e4e7eb" })
+  picture.polygons(allowed, Paint { fill: possible_color })
   picture.polygons(expected, Paint { fill: rock_color(site, rock), stroke: ink, width: 0.5 })
   picture.polygons([view.polygon(site.bore.outline)], Paint { stroke: faint_ink, width: 0.7 })
 

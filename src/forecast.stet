@@ -78,3 +78,13 @@ spec fn run_end_to_end(rows: [Row], start: Int, end: Int) -> Bool {
     and every row in rows { start <= row.from < row.to <= end }
     and every at in 1..rows.size { rows[at].from == rows[at - 1].to }
 }
+
+// The part of the tunnel that's drawn.
+pub data Stretch { from: Int, to: Int } where from < to
+
+// The rows that reach into the stretch, cut off at its ends.
+pub fn Stretch.clip(self, rows: [Row]) -> List<Row> {
+  rows
+    .filter(row => row.from < @to and @from < row.to)
+    .map(row => Row { ..row, from: max(row.from, @from), to: min(row.to, @to) })
+}

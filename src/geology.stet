@@ -80,6 +80,8 @@ pub fn Geology.name_of(self, boundary: Boundary) -> Text {
   }
 }
 
+pub fn Geology.zone_rock(self, fault: Int) -> RockId? { @faults[fault].item.zone?.rock }
+
 pub data Piece { rock: RockId, solid: Solid }
 pub data Contact { boundary: Boundary, solid: Solid }
 pub data Findings { pieces: List<Piece> = [], contacts: List<Contact> = [] }

@@ -5,8 +5,9 @@ import system
 import ./crossings
 import ./face { Face }
 import ./face_drawing
-import ./forecast
+import ./forecast { Stretch }
 import ./listing { Listing }
+import ./section
 import ./site { Invalid, Site }
 
 // Forecasts the rock along a tunnel, from a site's description in JSON.
@@ -19,9 +20,15 @@ type Command =
   | distances(site: cli.File, Format)    // the rocks and the support class for every meter
   | boundaries(site: cli.File, Format)   // where each boundary enters and leaves the bore
   | face(site: cli.File, chainage: Int)  // the digging face at one chainage, as SVG
+  | section(site: cli.File, Ends)        // the lengthwise section, as SVG
 
 data Format {
   csv: Bool,  // write CSV for a spreadsheet
+}
+
+data Ends {
+  from: Int?,  // start drawing at this chainage
+  to: Int?,    // stop drawing at this chainage
 }
 
 Options is cli.Cli { out as "-o --out", command as "COMMAND" }
@@ -29,7 +36,7 @@ Command is cli.Cli { distances as "table" }
 
 fn Command.site_file(self) -> read cli.File {
   match self {
-    :distances(file, _) | :boundaries(file, _) | :face(file, _) => file
+    :distances(file, _) | :boundaries(file, _) | :face(file, _) | :section(file, _) => file
   }
 }
 
@@ -45,6 +52,10 @@ fn Command.document(self, site: Site) -> Text {
       check_range("CHAINAGE", chainage, site.bore.route.start, site.bore.route.end - 1)
       face_drawing.draw(site, Face.at(site, chainage)).xml()
     }
+    :section(_, ends) => {
+      stretch = choose_stretch(site, ends.from, ends.to)
+      section.draw(site, forecast.distance_table(site), stretch).xml()
+    }
   }
 }
 
@@ -55,6 +66,14 @@ fn check_range(name: Str, value: Int, least: Int, most: Int) {
   if not least <= value <= most {
     fail BadRequest { message: "{name} must be from {least} to {most}" }
   }
+}
+
+fn choose_stretch(site: Site, first: Int?, last: Int?) -> Stretch {
+  route = site.bore.route
+  (from, to) = (first else route.start, last else route.end)
+  check_range("--from", from, route.start, route.end - 1)
+  check_range("--to", to, from + 1, route.end)
+  Stretch { from, to }
 }
 
 fn run(options: Options) {

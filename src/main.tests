@@ -72,6 +72,16 @@ test "a face is drawn at any meter of the tunnel, and nowhere else" with scenari
   })
 }
 
+test "a section is drawn of the tunnel or of a stretch in it" with scenarios {
+  with_tool(() => {
+    expect run_command("section site.json").stdout.contains(">Section from 0 to 200 m<")
+    expect run_command("section site.json --from 199").stdout.contains("from 199 to 200 m<")
+    expect run_command("section site.json --from 200") == refusal(2, "--from must be from 0 to 199")
+    expect run_command("section site.json --from 9 --to 9")
+      == refusal(2, "--to must be from 10 to 200")
+  })
+}
+
 test "a run that fails says why, and changes no file" with scenarios {
   with_tool(() => {
     write_file("bad.json", samples.straight_json(`{ "rock": "Basalt" }`))
