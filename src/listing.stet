@@ -84,3 +84,16 @@ fn position_cells(site: Site, position: Position) -> List<Text> {
   // Rounding error at chainage 0 would otherwise show as -0.0.
   [position.chainage.abs().to_fixed(1), site.bore.sector(position.on_face)]
 }
+
+pub fn support_classes(site: Site) -> Listing {
+  var lines = List<List<Text>>()
+  for class in site.classes {
+    rocks = site.rocks.filter(rock => rock.support == class).map(rock => rock.name)
+    lines.push([class.name, class.measures, rocks.join("; ")])
+  }
+
+  Listing {
+    columns: [Column { title: "Class" }, Column { title: "Measures" }, Column { title: "Rocks" }],
+    lines,
+  }
+}

@@ -8,6 +8,7 @@ import ./face_drawing
 import ./forecast { Stretch }
 import ./listing { Listing }
 import ./section
+import ./sheets { Spacing }
 import ./site { Invalid, Site }
 
 // Forecasts the rock along a tunnel, from a site's description in JSON.
@@ -17,6 +18,7 @@ data Options {
 }
 
 type Command =
+  | sheets(site: cli.File, Selection)    // the section, the faces and the tables, as HTML
   | distances(site: cli.File, Format)    // the rocks and the support class for every meter
   | boundaries(site: cli.File, Format)   // where each boundary enters and leaves the bore
   | face(site: cli.File, chainage: Int)  // the digging face at one chainage, as SVG
@@ -31,12 +33,20 @@ data Ends {
   to: Int?,    // stop drawing at this chainage
 }
 
+data Selection {
+  from: Int?,         // start drawing at this chainage
+  to: Int?,           // stop drawing at this chainage
+  spacing: Spacing?,  // also draw a face every N meters
+}
+
+Selection is cli.Cli { spacing as "--every" }
 Options is cli.Cli { out as "-o --out", command as "COMMAND" }
 Command is cli.Cli { distances as "table" }
 
 fn Command.site_file(self) -> read cli.File {
   match self {
-    :distances(file, _) | :boundaries(file, _) | :face(file, _) | :section(file, _) => file
+    :distances(file, _) | :boundaries(file, _) => file
+    :sheets(file, _) | :face(file, _) | :section(file, _) => file
   }
 }
 
@@ -46,6 +56,10 @@ fn Format.apply(self, shown: Listing) -> Text {
 
 fn Command.document(self, site: Site) -> Text {
   match self {
+    :sheets(_, selection) => {
+      stretch = choose_stretch(site, selection.from, selection.to)
+      sheets.page(site, stretch, selection.spacing).into_text()
+    }
     :distances(_, format) => format.apply(listing.distances(site, forecast.distance_table(site)))
     :boundaries(_, format) => format.apply(listing.boundaries(site, crossings.find(site)))
     :face(_, chainage) => {

@@ -82,6 +82,14 @@ test "a section is drawn of the tunnel or of a stretch in it" with scenarios {
   })
 }
 
+test "the sheets are saved as one page" with scenarios {
+  with_tool(() => {
+    expect run_command("sheets site.json --to 20 --every 7 -o shift.html") == CommandResult {}
+    expect read_file("shift.html") is some(page) and page.count(">Face at ") == 4
+    expect run_command("sheets site.json --every 0").exit_code == 2
+  })
+}
+
 test "a run that fails says why, and changes no file" with scenarios {
   with_tool(() => {
     write_file("bad.json", samples.straight_json(`{ "rock": "Basalt" }`))
