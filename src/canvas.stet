@@ -112,7 +112,7 @@ pub fn Canvas.text(edit self, at: Point, text: Str, font: Font, anchor: Anchor =
 pub fn Canvas.paragraph(edit self, at: Point, width: F64, text: Str, font: Font) -> F64 {
   var baseline = at.y
   for line in wrapping.at_spaces(text, width, words => font.width_of(words)) {
-    @text(vec2(at.x, baseline), line, font)
+    if not line.is_empty() { @text(vec2(at.x, baseline), line, font) }
     baseline += font.size * 1.25
   }
 
