@@ -3,7 +3,7 @@
 ## Open questions about the spec
 - **What does an uncertainty mean?** It's taken as a hard limit, not a standard deviation. All errors may reach their limits at once, and nothing beyond them is forecast.
 - **Which layer wins where two planes cross?** The one that's listed first, as a younger bed cuts off older ones. Faults are listed youngest first too, and every fault displaces every layer.
-- **Which side of a fault does a described plane belong to?** The side where its given point lies today, by the best estimate of the fault. The fault's uncertainty doesn't move the point to the other side.
+- **Which side of a fault does a described plane belong to?** The side where its given point lies today, by the best estimate of the fault. The fault's uncertainty doesn't move the point to the other side, and a point that's within it gets a warning.
 - **What is "the same distance" for a flat face and a table of stretches?** The face at chainage N stands for the meter from N to N + 1, so a seam that's thinner than a meter can't hide between two faces.
 
 ## Rules that must always hold

@@ -42,7 +42,7 @@
     {
       "rock": "Rauhwacke",
       "base": {
-        "point": { "east": 2701165, "north": 1167940, "elevation": 1250 },
+        "point": { "east": 2701148, "north": 1168039, "elevation": 1130 },
         "dip": 50, "dip_direction": 350, "uncertainty": 2, "angle_uncertainty": 3
       }
     },

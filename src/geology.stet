@@ -8,8 +8,8 @@ import ./solid { Solid }
 // this many, a fault's two walls are treated as one, which can name more rocks but never fewer.
 const max_blocks = 64
 
-// A point that's nearer than this to a fault doesn't say which wall it's in.
-const on_fault_distance = 0.001
+// A point that's nearer than this to a plane isn't on either side of it.
+const on_plane_distance = 0.001
 
 // The normal of a layer's base points into the layer.
 pub data Layer { name: Text, rock: RockId, base: Plane }
@@ -47,8 +47,8 @@ fn Geology.home_of(self, name: Str, described: Plane) -> Block {
   var block = Block()
   for younger in @faults {
     cutting = @carry(younger.item.plane, younger.home, block)
-    height = cutting.normal.dot(described.point - cutting.point)
-    if height.abs() < on_fault_distance and younger.item.slip is not none {
+    height = cutting.height_of(described.point)
+    if height.abs() < on_plane_distance and younger.item.slip is not none {
       fail OnFault { name, fault: younger.item.name }
     }
 
@@ -68,6 +68,45 @@ fn Geology.carry(self, described: Plane, home: [Wall], block: [Wall]) -> Plane {
   }
 
   carried
+}
+
+// Signs that the description may not say what its author meant.
+pub fn Geology.warnings(self) -> List<Text> {
+  var found = List<Text>()
+  for older in @faults {
+    found += @wall_warnings(older.item.name, older.item.plane, older.home)
+  }
+
+  for index, layer in @layers {
+    name = @name_of(:base(index))
+    found += @wall_warnings(name, layer.item.base, layer.home)
+    cover = @layers[..index].first_where(earlier => {
+      base = @carry(earlier.item.base, earlier.home, layer.home)
+      base.height_of(layer.item.base.point) > on_plane_distance
+    }) else continue
+
+    found.push(
+      "{name}: its point is inside {cover.item.name}, which is listed earlier and hides it"
+    )
+  }
+
+  found
+}
+
+fn Geology.wall_warnings(self, name: Str, described: Plane, home: [Wall]) -> List<Text> {
+  var found = List<Text>()
+  for index, wall in home {
+    Placed { item: younger, home: its_home } = @faults[index]
+    cutting = @carry(younger.plane, its_home, home)
+    margin = cutting.band(Solid.flat([described.point]), :possible).margin
+    if younger.slip is none or cutting.height_of(described.point).abs() >= margin { continue }
+    taken = wall.name.replace("_", " ")
+    found.push(
+      "{name}: its point may be on either side of {younger.name}, but only the {taken} is allowed for"
+    )
+  }
+
+  found
 }
 
 // A fault with its zone, or a layer's base, by its position in the site's list.

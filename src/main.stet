@@ -98,6 +98,7 @@ fn run(options: Options) {
   }
 
   site = Site.read(io.read_text(input))
+  for warning in site.geology.warnings() { io.print_error("facecast: warning: {warning}") }
   document = options.command.document(site)
   io.save_or_print(output, add => add(document))
 }

@@ -90,6 +90,17 @@ test "the sheets are saved as one page" with scenarios {
   })
 }
 
+test "a warning is printed, and is on the sheets too" with scenarios {
+  with_tool(() => {
+    write_file("near.json", samples.hochjoch_json.replace(`"uncertainty": 6`, `"uncertainty": 50`))
+    warning = "Base of Marl: its point may be on either side of Joch fault, "
+      + "but only the footwall is allowed for"
+    ran = run_command("sheets near.json --to 1001")
+    expect ran.exit_code == 0 and ran.stderr == "facecast: warning: {warning}\n"
+    expect ran.stdout.contains(warning)
+  })
+}
+
 test "a run that fails says why, and changes no file" with scenarios {
   with_tool(() => {
     write_file("bad.json", samples.straight_json(`{ "rock": "Basalt" }`))

@@ -23,6 +23,8 @@ pub fn upward_normal(dip: Dip, dip_direction: Azimuth) -> Vector {
   compass(dip_direction.to_radians()) * dip.to_radians().sin() + up * dip.to_radians().cos()
 }
 
+pub fn Plane.height_of(self, place: Vector) -> F64 { @normal.dot(place - @point) }
+
 // Where a plane may lie as it passes one solid: within `margin` of `normal.dot(place) == level`.
 pub data Band { normal: Vector, level: F64, margin: F64 }
 

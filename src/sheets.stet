@@ -33,6 +33,8 @@ pub fn page(site: Site, stretch: Stretch, spacing: Spacing?) -> Html {
   faces =
     face_chainages(drawn_rows, spacing).map(meter => face_drawing.draw(site, Face.at(site, meter)))
   title = "{site.name}: forecast from {stretch.from} to {stretch.to} m"
+  var warnings = List<Html>()
+  for warning in site.geology.warnings() { warnings.push("<p><b>Warning.</b> {warning}.</p>\n") }
 
   // The crew's own stretch comes first, so that a long tunnel's table needn't be printed with it.
   whole_table: Html = if drawn_rows == rows {
@@ -51,7 +53,7 @@ pub fn page(site: Site, stretch: Stretch, spacing: Spacing?) -> Html {
     {style}</head>
     <body>
     <h1>{title}</h1>
-    {sections}
+    {warnings}{sections}
     {html_table("Distance table", listing.distances(site, drawn_rows))}
     {html_table("Support classes", listing.support_classes(site))}
     <h2>Faces</h2>

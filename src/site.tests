@@ -73,3 +73,9 @@ test "a color is six hex digits" {
   expect complaint(`"name": "Marl"`, `"name": "Marl", "color": "url(x)"`)
     == "line 23: rocks[1].color: must be written as #rrggbb"
 }
+
+test "layers that are out of order get a warning" {
+  expect samples.hochjoch().geology.warnings().is_empty()
+  expect Site.read(samples.hochjoch_json.replace("1140", "1030")).geology.warnings()
+    == ["Base of Marl: its point is inside Limestone, which is listed earlier and hides it"]
+}
