@@ -5,6 +5,7 @@ import ./canvas { Canvas, Paint, faint_ink, ink, possible_color, rock_color, sup
 import ./face { Face, Patch, area }
 import ./rocks { RockId }
 import ./site { Site }
+import ./solid { tolerance }
 import ./units { Point }
 
 const width = 560.0
@@ -87,7 +88,7 @@ fn centroid(polygon: [Point]) -> Point {
 // Returns where the next entry begins.
 fn draw_key_entry(edit picture: Canvas, site: Site, face: Face, rock: RockId, top: F64) -> F64 {
   view = View.fitting(site, vec2(key_left, top), thumbnail_size)
-  allowed = of_rock(face.allowed, rock).map(patch => view.polygon(patch.outline))
+  allowed = outermost(of_rock(face.allowed, rock)).map(patch => view.polygon(patch.outline))
   expected = of_rock(face.expected, rock).map(patch => view.polygon(patch.outline))
 
   // The fill hides the dashes inside overlapping patches, and leaves those around them all.
@@ -101,6 +102,26 @@ fn draw_key_entry(edit picture: Canvas, site: Site, face: Face, rock: RockId, to
   next = picture.paragraph(vec2(left, top + 17.0), width - left, name, :strong)
   detail = "{site.rocks[rock].support.name}, {likelihood(face, rock)}"
   picture.paragraph(vec2(left, next), width - left, detail, :plain)
+}
+
+// Leaves out the patches that lie inside a larger one. A swarm of faults makes hundreds of those.
+fn outermost(patches: [Patch]) -> List<Patch> {
+  var kept = List<Patch>()
+  for patch in patches.sorted_by(each_patch => -area(each_patch.outline)) {
+    is_hidden = kept.any(larger => patch.outline.all(corner => encloses(larger.outline, corner)))
+    if not is_hidden { kept.push(patch) }
+  }
+
+  kept
+}
+
+fn encloses(polygon: [Point], point: Point) -> Bool {
+  for at, corner in polygon {
+    edge = polygon[(at + 1) % polygon.size] - corner
+    if edge.cross(point - corner) < -tolerance { return false }
+  }
+
+  true
 }
 
 fn likelihood(face: Face, rock: RockId) -> Text {

@@ -30,3 +30,12 @@ test "a name can't break the picture" {
   site = Site.read(samples.faulted_json().replace("Granite", "<b>&"))
   expect draw(site, Face.at(site, 0)).xml().contains(">1. &lt;b&gt;&amp;<")
 }
+
+test "a patch is left out only if a larger one hides it" {
+  squares = [(1.0, 2.0), (3.0, 5.0), (0.0, 4.0), (0.0, 4.0)].map(((low, high)) => {
+    outline: List<Point> = [vec2(low, low), vec2(high, low), vec2(high, high), vec2(low, high)]
+    Patch { rock: 0, outline, exposed: [] }
+  })
+
+  expect outermost(squares) == [squares[2], squares[1]]
+}
