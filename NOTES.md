@@ -22,3 +22,8 @@
 - A plane's point that's within a millimeter of a fault that displaces it is refused.
 - Names are matched without regard to case. Two rocks, classes or faults can't share a name, and two classes can't share a demand.
 - Numbers are refused only outside ranges that no site comes near: a route of up to 1,000 km, grades of up to 100%, a profile of 0.1 to 1,000 m and coordinates within 100,000 km. A curve's radius has to be at least 1 m, and more than half the bore's width.
+- A layer's base whose point is hidden by an earlier layer gets a warning, since the layers may be out of order.
+- Rock that reaches less than a micrometer into a meter isn't counted there.
+- A boundary's earliest and latest distances are rounded outward to whole meters. A fault enters and leaves with the edges of its zone.
+- The section is cut into panels of at most 250 m. It's true to scale unless its caption says otherwise.
+- CSV is written for spreadsheets: it has a byte-order mark, and a name that would be taken for a formula or a date gets a leading apostrophe.
