@@ -153,7 +153,7 @@ fn Label.overlaps(self, other: Label) -> Bool {
 // Places on a shape where a label could stand. Those that are well inside it come first, and of
 // those the ones nearest to its middle.
 fn label_spots(strips: [List<Point>]) -> List<Point> {
-  var spots = List<(F64, Point)>(), total = vec2(0.0, 0.0)
+  var spots = List<(F64, Point)>(), total = vec2(0.0, 0.0), total_weight = 0.0
   for strip in strips {
     (some(upper), some(lower)) = (strip.min_by(point => point.y), strip.max_by(point => point.y))
       else panic("a polygon has corners")
@@ -161,11 +161,13 @@ fn label_spots(strips: [List<Point>]) -> List<Point> {
       spot = upper.mix(lower, share)
       clearance = min(spot.y - upper.y, lower.y - spot.y)
       spots.push((min((clearance / 10.0).floor(), 3.0), spot))
-      total = total + spot
+      weight = clearance + 1.0  // A fault's line has no thickness, but still has a middle.
+      total = total + spot * weight
+      total_weight += weight
     }
   }
 
-  middle = total / F64(spots.size)
+  middle = total / total_weight
   spots.sorted_by(((depth, spot)) => (-depth, (spot - middle).length())).map(((_, spot)) => spot)
 }
 
