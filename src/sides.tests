@@ -1,0 +1,150 @@
+// Planes whose given point may be on either side of a fault that displaces them.
+import ./crossings
+import ./face { Face }
+import ./face_drawing
+import ./forecast { Stretch, distance_table }
+import ./listing
+import ./samples
+import ./section
+import ./site { Site }
+
+// A plane that's known exactly. It rises ahead at 45 degrees, so it's met a meter later for each
+// meter that it's dropped.
+fn rising_at(chainage: F64) -> Text {
+  "\{ \"chainage\": {chainage}, " + `"dip": 45, "dip_direction": 180, "uncertainty": 0 }`
+}
+
+fn upright_at(chainage: F64, uncertainty: F64) -> Text {
+  "\{ \"chainage\": {chainage}, \"uncertainty\": {uncertainty}, "
+    + `"dip": 90, "dip_direction": 0 }`
+}
+
+fn normal_fault(name: Str, plane: Str, slip: F64) -> Text {
+  "\{ \"name\": \"{name}\", \"plane\": {plane}, "
+    + "\"slip\": \{ \"distance\": {slip}, \"rake\": -90, \"uncertainty\": 0 } }"
+}
+
+fn granite_over_schist(base: Str, faults: [Text]) -> Site {
+  samples.straight(
+    "\{ \"rock\": \"Granite\", \"base\": {base} }, " + `{ "rock": "Schist" }`,
+    faults.join(", "),
+  )
+}
+
+// The oldest fault has 2 m of gouge.
+fn gouge_in_granite(plane: Str, younger: [Text]) -> Site {
+  oldest = "\{ \"name\": \"Old\", \"plane\": {plane}, "
+    + `"zone": { "rock": "Gouge", "width": 2, "uncertainty": 0 } }`
+  samples.straight(`{ "rock": "Granite" }`, "{younger.join(", ")}, {oldest}")
+}
+
+fn table_lines(site: Site) -> List<Text> {
+  listing.distances(site, distance_table(site)).lines.map(cells => cells.join("|"))
+}
+
+// The fault is at 63, and drops the far side by 40 m.
+fn base_near_fault(base_chainage: F64, fault_uncertainty: F64) -> Site {
+  fault = normal_fault("F", upright_at(63.0, fault_uncertainty), 40.0)
+  granite_over_schist(rising_at(base_chainage), [fault])
+}
+
+test "a base's point that's expected in the footwall may be in the hanging wall" {
+  expect table_lines(base_near_fault(60.0, 6.0)) == [
+    "0|15|15|light|Granite|",
+    "15|55|40|medium|Granite|Schist",
+    "55|63|8|medium|Granite; Schist|",
+    "63|95|32|medium|Granite|Schist",
+    "95|105|10|medium|Granite; Schist|",
+    "105|200|95|medium|Schist|",
+  ]
+}
+
+test "a base's point that's expected in the hanging wall may be in the footwall" {
+  expect table_lines(base_near_fault(66.0, 6.0)) == [
+    "0|21|21|light|Granite|",
+    "21|31|10|medium|Granite; Schist|",
+    "31|63|32|medium|Schist|Granite",
+    "63|71|8|medium|Granite; Schist|",
+    "71|111|40|medium|Schist|Granite",
+    "111|200|89|medium|Schist|",
+  ]
+}
+
+test "a point that the fault can't pass stays on its side" {
+  site = base_near_fault(60.0, each(2.5, 3.0))
+  expect site.geology.warnings().is_empty()
+  expect table_lines(site) == [
+    "0|55|55|light|Granite|",
+    "55|63|8|medium|Granite; Schist|",
+    "63|66|3|medium|Granite|Schist",
+    "66|95|29|light|Granite|",
+    "95|105|10|medium|Granite; Schist|",
+    "105|200|95|medium|Schist|",
+  ]
+}
+
+test "a boundary is listed at each place where it may be, and not between them" {
+  site = base_near_fault(60.0, 6.0)
+  expect listing.boundaries(site, crossings.find(site)).lines.map(cells => cells.join("|")) == [
+    "Base of Granite|15||only possible|||25",
+    "Base of Granite|55|55.0|floor|63.0|crown|65",
+    "F|57|63.0|mid-face|63.0|mid-face|69",
+    "Base of Granite|95|95.0|floor|105.0|crown|105",
+  ]
+}
+
+test "the faces and the section's bars allow for both sides" {
+  site = base_near_fault(60.0, 6.0)
+  from = each(30, 80)
+  front = face_drawing.draw(site, Face.at(site, from)).xml()
+  bars = section.draw(site, distance_table(site), Stretch { from, to: from + 10 }).xml()
+  expect front.contains(">Support medium<") and front.contains(">3. Schist<")
+  expect front.contains(">medium, possible<")
+  expect bars.contains(">Support medium<") and bars.contains(">3. Schist<")
+}
+
+test "an older fault's zone is possible at each place, and not between them" {
+  site = gouge_in_granite(rising_at(97.0), [normal_fault("F", upright_at(100.0, 6.0), 40.0)])
+  expect table_lines(site) == [
+    "0|50|50|light|Granite|",
+    "50|64|14|heavy|Granite|Gouge",
+    "64|90|26|light|Granite|",
+    "90|100|10|heavy|Granite; Gouge|",
+    "100|104|4|heavy|Granite|Gouge",
+    "104|130|26|light|Granite|",
+    "130|144|14|heavy|Granite; Gouge|",
+    "144|200|56|light|Granite|",
+  ]
+}
+
+test "a fault's uncertain tilt can put a far point on its other side" {
+  base = `{ "point": { "east": 0, "north": 160, "elevation": 100 }, `
+    + `"dip": 45, "dip_direction": 180, "uncertainty": 0 }`
+  leaning =
+    `{ "chainage": 163, "dip": 90, "dip_direction": 0, "uncertainty": 0, "angle_uncertainty": 3 }`
+  expect table_lines(granite_over_schist(base, [normal_fault("F", leaning, 80.0)])) == [
+    "0|55|55|medium|Granite|Schist",
+    "55|65|10|medium|Granite; Schist|",
+    "65|200|135|medium|Schist|",
+  ]
+}
+
+test "two faults may be in doubt at once, and each gets a warning" {
+  site = granite_over_schist(rising_at(60.0), [
+    normal_fault("F", upright_at(63.0, 6.0), 40.0),
+    normal_fault("Old", upright_at(62.0, 6.0), 10.0),
+  ])
+  expect table_lines(site) == [
+    "0|5|5|light|Granite|",
+    "5|55|50|medium|Granite|Schist",
+    "55|62|7|medium|Granite; Schist|",
+    "62|105|43|medium|Granite|Schist",
+    "105|115|10|medium|Granite; Schist|",
+    "115|200|85|medium|Schist|",
+  ]
+  expect site.geology.warnings() == [
+    "Old: its point may be on either side of F, and both sides are allowed for",
+    "Base of Granite: its point may be on either side of F, and both sides are allowed for",
+    "Base of Granite: its point may be on either side of Old, and both sides are allowed for",
+  ]
+}
