@@ -67,6 +67,12 @@ fn Mountain.add(edit self, surface: Surface) {
   @moved_by.push(moved_by)
 }
 
+fn Mountain.of(surfaces: [Surface], faults: Int) -> Mountain {
+  var mountain = Mountain { surfaces: [], faults, moved_by: [] }
+  for surface in surfaces { mountain.add(surface) }
+  mountain
+}
+
 fn Mountain.rock_at(self, place: Place) -> Int {
   var restored = place
   for index, surface in @surfaces {
@@ -149,19 +155,35 @@ fn any_case(edit rng: Rng) -> Case {
   case
 }
 
-// A mountain that the description allows.
+// Gathers the points within a few meters, so that many may be on either side of a fault. It also
+// makes most estimates exact, since wide margins would hide a plane that's put in the wrong place.
+fn Case.cluster(edit self, edit rng: Rng) {
+  var surfaces = List<Surface>()
+  for index, surface in @described.surfaces {
+    point = @place(18.0 + rng.float() * 4.0, rng.float() * 4.0, rng.float() * 4.0)
+    surfaces.push(Surface { ..surface, point })
+    edit limit = @limits[index]
+    if rng.below(4) > 0 { limit = Surface { shift: limit.shift } }
+    if rng.below(3) == 0 { limit.shift = 0.0 }
+  }
+
+  @described = Mountain.of(surfaces, @described.faults)
+}
+
+// A mountain that the description allows. Its own faults decide which wall each point is in.
 fn Case.any_truth(self, edit rng: Rng) -> Mountain {
-  var truth = @described
+  var surfaces = List<Surface>()
   for index, limit in @limits {
-    edit surface = truth.surfaces[index]
+    var surface = @described.surfaces[index]
     surface.shift = between(edit rng, -limit.shift, limit.shift)
     surface.slip += between(edit rng, -limit.slip, limit.slip)
     surface.width += between(edit rng, -limit.width, limit.width)
     tilt = between(edit rng, -limit.dip, limit.dip)
     if rng.below(2) == 0 { surface.dip += tilt } else { surface.direction += tilt }
+    surfaces.push(surface)
   }
 
-  truth
+  Mountain.of(surfaces, @described.faults)
 }
 
 fn object(members: [(Text, Text)]) -> Text {
@@ -246,9 +268,9 @@ test "a point that falls on a fault by chance is refused" {
   expect any_case(edit rng).site() is none
 }
 
-test "no mountain that the description allows holds a surprise" (seed: u32) {
-  var rng = random.new(seed)
-  case = any_case(edit rng)
+test "no mountain that the description allows holds a surprise" (seed: u32, is_clustered: Bool) {
+  var rng = random.new(seed), case = any_case(edit rng)
+  if is_clustered { case.cluster(edit rng) }
   truths = List.filled_by(12, _ => case.any_truth(edit rng))
   site = case.site() else return
   for row in forecast.distance_table(site) {
@@ -296,9 +318,9 @@ fn Mountain.boundary_between(self, a: Place, b: Place) -> Boundary? {
   none
 }
 
-test "a boundary is met only where it's listed" (seed: u32) {
-  var rng = random.new(seed)
-  case = any_case(edit rng)
+test "a boundary is met only where it's listed" (seed: u32, is_clustered: Bool) {
+  var rng = random.new(seed), case = any_case(edit rng)
+  if is_clustered { case.cluster(edit rng) }
   site = case.site() else return
   listed = crossings.find(site)
   truths = List.filled_by(12, _ => case.any_truth(edit rng))

@@ -1,8 +1,9 @@
 // Planes whose given point may be on either side of a fault that displaces them.
+import random
 import ./crossings
 import ./face { Face }
 import ./face_drawing
-import ./forecast { Stretch, distance_table }
+import ./forecast { Stretch, distance_table, outlook_at }
 import ./listing
 import ./samples
 import ./section
@@ -147,4 +148,42 @@ test "two faults may be in doubt at once, and each gets a warning" {
     "Base of Granite: its point may be on either side of F, and both sides are allowed for",
     "Base of Granite: its point may be on either side of Old, and both sides are allowed for",
   ]
+}
+
+// G is 20 m above the bore before F, and 20 m below it after F. So the point is in the footwall of
+// both or in the hanging wall of both, and the zone is never moved by just one of their slips.
+test "a point's side of one fault can settle its side of an older one" {
+  level = `{ "point": { "east": 0, "north": 0, "elevation": 20 }, `
+    + `"dip": 0, "dip_direction": 0, "uncertainty": 0 }`
+  site = gouge_in_granite(rising_at(97.0), [
+    normal_fault("F", upright_at(100.0, 6.0), 40.0),
+    normal_fault("G", level, 20.0),
+  ])
+  expect table_lines(site).filter(line => line.contains("Gouge")) == [
+    "30|44|14|heavy|Granite|Gouge",
+    "90|100|10|heavy|Granite; Gouge|",
+    "100|104|4|heavy|Granite|Gouge",
+    "150|164|14|heavy|Granite; Gouge|",
+  ]
+}
+
+// The faults are all between 95 and 105, and each may be before or after the zone's point at 100.
+// So on both sides of them, the zone may be moved outward by the slips of any selection of them.
+test "a zone is named wherever it may be, and up to six faults nowhere else" (seed: u32) {
+  var rng = random.new(seed), faults = List<Text>(), throws: List<Int> = [0]
+  for number in 0..1 + rng.below(9) {
+    slip = 1 + rng.below(80)
+    chainage = 100.0 + F64(number + 1) * if rng.below(2) == 0 { 0.1 } else { -0.1 }
+    faults.push(normal_fault("F{number}", upright_at(chainage, 3.0), F64(slip)))
+    throws += throws.map(throw => throw + slip)
+  }
+
+  site = gouge_in_granite(rising_at(100.0), faults)
+  for away in 5..100 {
+    may_be_met = throws.any(throw => throw - 7 <= away < throw + 7)
+    for meter in [99 - away, 100 + away] {
+      is_named = outlook_at(site, meter).support.name == "heavy"
+      expect is_named == may_be_met or (is_named and faults.size > 6)
+    }
+  }
 }
