@@ -1,24 +1,22 @@
 # Notes
 
 ## Open questions about the spec
-- **What does an uncertainty mean?** It's taken as a hard limit, not a standard deviation. All errors may reach their limits at once, and nothing beyond them is forecast.
-- **Which layer wins where two planes cross?** The one that's listed first, as a younger bed cuts off older ones. Faults are listed youngest first too, and every fault displaces every layer.
-- **Which side of a fault does a described plane belong to?** The side where its given point lies today, by the best estimate of the fault. The fault's uncertainty doesn't move the point to the other side, and a point that's within it gets a warning.
-- **What is "the same distance" for a flat face and a table of stretches?** The face at chainage N stands for the meter from N to N + 1, so a seam that's thinner than a meter can't hide between two faces.
+- **When a plane is both shifted and tilted, is its `uncertainty` measured square to the described plane or to the tilted one?** Where it passes the bore, the described one is taken. The tilted one would reach farther, by 0.14% of the uncertainty at 3 degrees and 1.5% at 10. A point's side of a fault is judged by the tilted one, since a whole slip depends on it.
 
 ## Rules that must always hold
 1. The table covers every meter of the tunnel once, with no gaps or overlaps.
 2. Where uncertainty allows several kinds of rock, the most demanding of their support classes is shown.
 3. Face drawings and the table name the same rocks at the same distance.
-4. If the mountain is as described, within the stated uncertainties, the crew never meets a rock that the table doesn't name for that meter.
-5. A boundary is never met before its earliest distance or after its latest.
+4. If the mountain is as described, within the stated uncertainties, the crew never meets a rock that the table doesn't name for that meter, whichever side of a fault a given point turns out to be on.
+5. A boundary is met only within distances listed for it.
 6. A description with a gap in it, such as a rock with no support class, is refused and not guessed at.
 7. A run that fails never leaves half a sheet, and no run overwrites the site's description.
 
 ## Other rules
+- An uncertainty is a hard limit, not a standard deviation. All errors may reach their limits at once, and nothing beyond them is forecast.
 - A last part of a meter counts as a whole meter, with the last leg carried on.
 - Errors are added up without asking whether they can all happen together, so "possible" may name a rock a little earlier or later than it could really be met. An uncertain tilt is reckoned for the farthest part of each meter.
-- Where faults in doubt divide one meter into 64 blocks or more, each further fault is taken to have any slip from none to all of it. That can only name more rocks.
+- A point's side of a fault doesn't narrow down where that fault may be, or which side another point is on. That can only name more rocks.
 - A plane's point that's within a millimeter of a fault that displaces it is refused.
 - Names are matched without regard to case. Two rocks, classes or faults can't share a name, and two classes can't share a demand.
 - Numbers are refused only outside ranges that no site comes near: a route of up to 1,000 km, grades of up to 100%, a profile of 0.1 to 1,000 m and coordinates within 100,000 km. A curve's radius has to be at least 1 m, and more than half the bore's width.

@@ -52,6 +52,16 @@ Say where it is **today**, in any fault block: by the `chainage` where it crosse
 `point` with `east`, `north` and `elevation`. Its `uncertainty` is how far it may lie to either side,
 measured square to the plane, and its `angle_uncertainty`? is how far it may tilt about that point.
 
+If the uncertainties let that point lie on either side of a fault that displaces the plane, both
+sides are allowed for, with a warning. What's expected goes by the fault's best estimate. The
+boundary, or an older fault's zone, is possible at each place where it could lie, and not between
+them.
+
+The limit is six faults in doubt at once: six that one point, or one meter of the bore, may be on
+either side of. Once there are 64 combinations of sides, each further fault is taken to have any
+slip from none to all of it. That can name more rocks and longer stretches for a boundary, but never
+fewer or shorter.
+
 ## What's proved and what's tested
 
 Proved, for every table and face that the program works out:
@@ -63,8 +73,9 @@ Proved, for every table and face that the program works out:
 Only tested:
 - Finding the rocks. The route and the cutting are compared with cases worked out by hand. A separate
   model makes random mountains within the uncertainties, and checks that none has a rock or a
-  boundary where the tables don't list it. Each meter is taken as straight and a round wall as a
-  polygon just outside it, which in a usual tunnel is right to about a centimeter.
+  boundary where the tables don't list it, whichever side of its faults each point falls on. Each
+  meter is taken as straight and a round wall as a polygon just outside it, which in a usual tunnel
+  is right to about a centimeter.
 - Reading the description, including each rock's class, and turning rows and faces into text and
   pictures. The three rules are checked again on the finished sheets of a 57 km tunnel with 150
   layers and 60 faults, which take about six seconds to make.

@@ -1,6 +1,6 @@
 // A fault: a plane along which the rock has moved, perhaps with a zone of crushed rock around it.
 import math { pi }
-import ./plane { AngleMargin, Band, Dip, Margin, Plane, Reading, upward_normal }
+import ./plane { AngleMargin, Bands, Dip, Margin, Plane, Reading, upward_normal }
 import ./rocks { RockId }
 import ./solid { Solid }
 import ./units { Azimuth, Length, Vector, compass }
@@ -36,20 +36,16 @@ fn Fault.half_widths(self, reading: Reading) -> (F64, F64) {
 }
 
 // The parts of a solid on each side of a fault, in its zone, and touching its zone or its plane.
-pub data Split { hanging_wall: Solid?, zone: Solid?, footwall: Solid?, contact: Solid? }
+pub data Split { hanging_wall: Solid?, zone: List<Solid>, footwall: Solid?, contacts: List<Solid> }
 
-// `band` says where the fault's plane may lie, once younger faults have moved it.
-pub fn Fault.split(self, solid: Solid, band: Band, reading: Reading) -> Split {
+// `bands` says where the fault's plane may lie, once younger faults have moved it.
+pub fn Fault.split(self, solid: Solid, bands: Bands, reading: Reading) -> Split {
   (least, most) = @half_widths(reading)
   Split {
-    hanging_wall: Band { ..band, level: band.level + least }.above(solid),
-    zone: if @zone is none {
-      none
-    } else {
-      solid.near(band.normal, band.level, band.margin + most)
-    },
-    footwall: Band { ..band, level: band.level - least }.below(solid),
-    contact: band.touching(solid, most),
+    hanging_wall: bands.above(solid, least),
+    zone: if @zone is none { [] } else { bands.near(solid, most) },
+    footwall: bands.below(solid, least),
+    contacts: bands.touching(solid, most),
   }
 }
 
@@ -60,10 +56,25 @@ pub table Wall | share_of_slip: F64 | doubt: F64 {
   either       | 0.5                | 0.5
 }
 
+// The wall that a point is in, if the fault's plane is at one of `places`. A fault with no slip has
+// the same rocks in both walls, so its footwall stands for both.
+pub fn Fault.wall_at(self, point: Vector, places: [Plane]) -> Wall {
+  if @slip is none { return :footwall }
+  if places.any(place => place.leaves_in_doubt(point)) { return :either }
+  under_point = places.count(place => place.height_of(point) > 0.0)
+  if under_point == 0 {
+    :footwall
+  } else if under_point == places.size {
+    :hanging_wall
+  } else {
+    :either
+  }
+}
+
 // Where an older plane that's known in one wall continues in the other. It's less certain there.
 pub fn Fault.carry(self, older: Plane, from: Wall, to: Wall) -> Plane {
   slip = @slip else return older
-  along_slip = slip.uncertainty + slip.distance * to.doubt
+  along_slip = slip.uncertainty + slip.distance * (from.doubt + to.doubt)
 
   // A fault that's tilted slips in a direction that's tilted too.
   any_way = (slip.distance + slip.uncertainty) * @plane.angle_uncertainty.to_radians()

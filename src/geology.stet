@@ -1,11 +1,13 @@
 // The mountain, and which rocks it has in a given piece of space.
 import ./fault { Fault, Wall }
-import ./plane { Plane, Reading }
+import ./plane { Bands, Plane, Reading }
 import ./rocks { RockId }
 import ./solid { Solid }
+import ./units { Vector }
 
-// Each fault that may lie on either side of a solid doubles the blocks that it could be in. Past
-// this many, a fault's two walls are treated as one, which can name more rocks but never fewer.
+// Each fault that may lie on either side of a solid, or of a plane's point, doubles the blocks that
+// it could be in. Past this many, a fault's two walls are treated as one, which can name more rocks
+// but never fewer.
 const max_blocks = 64
 
 // A point that's nearer than this to a plane isn't on either side of it.
@@ -17,8 +19,12 @@ pub data Layer { name: Text, rock: RockId, base: Plane }
 // Faults cut the mountain into blocks. A block is named by its wall of each fault, youngest first.
 type Block = List<Wall>
 
-// A fault or a layer, with the block where its plane lies as it was described.
-data Placed<T> { item: T, home: Block }
+// A plane lies as it was described in the block that its point is in. That's `home` if every
+// estimate is right, and in any case it's among `possible_homes`.
+data Anchor { described: Plane, home: Block, possible_homes: List<Block> }
+
+// A fault with its plane's anchor, or a layer with its base's.
+data Placed<T> { item: T, anchor: Anchor }
 
 // A fault displaces every layer, and the faults after it. Outside the faults' zones, a place
 // belongs to the first layer whose base it's above, or else to the basement. So every place has
@@ -31,22 +37,26 @@ pub data OnFault { name: Text, fault: Text }
 pub fn Geology.new(faults: [Fault], layers: [Layer], basement: RockId) -> Geology {
   var geology = Geology { faults: [], layers: [], basement }
   for item in faults {
-    home = geology.home_of(item.name, item.plane)
-    geology.faults.push(Placed { item, home })
+    anchor = geology.anchor_of(item.name, item.plane)
+    geology.faults.push(Placed { item, anchor })
   }
 
   for item in layers {
-    home = geology.home_of(item.name, item.base)
-    geology.layers.push(Placed { item, home })
+    anchor = geology.anchor_of(item.name, item.base)
+    geology.layers.push(Placed { item, anchor })
   }
 
   geology
 }
 
+fn Geology.anchor_of(self, name: Str, described: Plane) -> Anchor {
+  Anchor { described, home: @home_of(name, described), possible_homes: @blocks_at(described.point) }
+}
+
 fn Geology.home_of(self, name: Str, described: Plane) -> Block {
   var block = Block()
   for younger in @faults {
-    cutting = @carry(younger.item.plane, younger.home, block)
+    cutting = @carry(younger.item.plane, younger.anchor.home, block)
     height = cutting.height_of(described.point)
     if height.abs() < on_plane_distance and younger.item.slip is not none {
       fail OnFault { name, fault: younger.item.name }
@@ -58,11 +68,48 @@ fn Geology.home_of(self, name: Str, described: Plane) -> Block {
   block
 }
 
+// Every block that the uncertainties let a point be in.
+fn Geology.blocks_at(self, point: Vector) -> List<Block> {
+  var blocks: List<Block> = [[]]
+  for younger in @faults {
+    var narrower = List<Block>()
+    for block in blocks {
+      wall = younger.item.wall_at(point, @places(younger.anchor, block))
+      if wall is :either and blocks.size < max_blocks {
+        narrower.push(block + [:hanging_wall])
+        narrower.push(block + [:footwall])
+      } else {
+        narrower.push(block + [wall])
+      }
+    }
+
+    blocks = narrower
+  }
+
+  blocks
+}
+
+// Each place where a plane may lie in one block.
+fn Geology.places(self, anchor: Anchor, block: [Wall]) -> List<Plane> {
+  anchor.possible_homes.map(home => @carry(anchor.described, home, block))
+}
+
+// Where a plane lies as it passes a solid in one block.
+fn Geology.bands(self, anchor: Anchor, block: [Wall], solid: Solid, reading: Reading) -> Bands {
+  if reading is :possible and anchor.possible_homes.size > 1 {
+    return Bands.any_of(@places(anchor, block), solid)
+  }
+
+  // This runs for nearly every plane in every meter, so it makes no list.
+  Bands.single(@carry(anchor.described, anchor.home, block), solid, reading)
+}
+
 // Where a plane that's known in the block `home` lies in another block.
 fn Geology.carry(self, described: Plane, home: [Wall], block: [Wall]) -> Plane {
   var carried = described
   for index, wall in home {
-    if wall != block[index] {
+    // Two blocks that are each in either wall may be in different ones.
+    if wall != block[index] or wall is :either {
       carried = @faults[index].item.carry(carried, wall, block[index])
     }
   }
@@ -73,15 +120,13 @@ fn Geology.carry(self, described: Plane, home: [Wall], block: [Wall]) -> Plane {
 // Signs that the description may not say what its author meant.
 pub fn Geology.warnings(self) -> List<Text> {
   var found = List<Text>()
-  for older in @faults {
-    found += @wall_warnings(older.item.name, older.item.plane, older.home)
-  }
+  for older in @faults { found += @wall_warnings(older.item.name, older.anchor) }
 
   for index, layer in @layers {
     name = @name_of(:base(index))
-    found += @wall_warnings(name, layer.item.base, layer.home)
+    found += @wall_warnings(name, layer.anchor)
     cover = @layers[..index].first_where(earlier => {
-      base = @carry(earlier.item.base, earlier.home, layer.home)
+      base = @carry(earlier.item.base, earlier.anchor.home, layer.anchor.home)
       base.height_of(layer.item.base.point) > on_plane_distance
     }) else continue
 
@@ -93,16 +138,16 @@ pub fn Geology.warnings(self) -> List<Text> {
   found
 }
 
-fn Geology.wall_warnings(self, name: Str, described: Plane, home: [Wall]) -> List<Text> {
+fn Geology.wall_warnings(self, name: Str, anchor: Anchor) -> List<Text> {
   var found = List<Text>()
-  for index, wall in home {
-    Placed { item: younger, home: its_home } = @faults[index]
-    cutting = @carry(younger.plane, its_home, home)
-    margin = cutting.band(Solid.flat([described.point]), :possible).margin
-    if younger.slip is none or cutting.height_of(described.point).abs() >= margin { continue }
-    taken = wall.name.replace("_", " ")
+  for index, expected in anchor.home {
+    younger = @faults[index].item
+    if younger.slip is none or anchor.possible_homes.all(home => home[index] == expected) {
+      continue
+    }
+
     found.push(
-      "{name}: its point may be on either side of {younger.name}, but only the {taken} is allowed for"
+      "{name}: its point may be on either side of {younger.name}, and both sides are allowed for"
     )
   }
 
@@ -129,8 +174,8 @@ fn Findings.add_piece(edit self, rock: RockId, part: Solid?) {
   if part is some(solid) { @pieces.push(Piece { rock, solid }) }
 }
 
-fn Findings.add_contact(edit self, boundary: Boundary, part: Solid?) {
-  if part is some(solid) { @contacts.push(Contact { boundary, solid }) }
+fn Findings.add_contacts(edit self, boundary: Boundary, parts: [Solid]) {
+  for solid in parts { @contacts.push(Contact { boundary, solid }) }
 }
 
 // The part of a solid that may be in one block.
@@ -152,14 +197,17 @@ fn Geology.carve_fault(
   reading: Reading,
   edit found: Findings,
 ) -> List<Part> {
-  Placed { item, home } = @faults[index]
+  Placed { item, anchor } = @faults[index]
   is_crowded = reading is :possible and parts.size >= max_blocks
   var walls = List<Part>()
   for part in take parts {
     Part { solid, block } = take part
-    split = item.split(solid, @carry(item.plane, home, block).band(solid, reading), reading)
-    found.add_contact(:fault(index), split.contact)
-    if item.zone is some(zone) { found.add_piece(zone.rock, split.zone) }
+    bands = @bands(anchor, block, solid, reading)
+    split = item.split(solid, bands, reading)
+    found.add_contacts(:fault(index), split.contacts)
+    if item.zone is some(zone) {
+      for crushed in split.zone { found.add_piece(zone.rock, crushed) }
+    }
 
     match (split.hanging_wall, split.footwall) {
       (none, none) => {}
@@ -184,10 +232,10 @@ fn in_wall(solid: Solid, take block: Block, wall: Wall) -> Part {
 fn Geology.carve_layers(self, part: Part, reading: Reading, edit found: Findings) {
   var rest = part.solid
   for index, layer in @layers {
-    band = @carry(layer.item.base, layer.home, part.block).band(rest, reading)
-    found.add_contact(:base(index), band.touching(rest))
-    found.add_piece(layer.item.rock, band.above(rest))
-    rest = band.below(rest) else return
+    bands = @bands(layer.anchor, part.block, rest, reading)
+    found.add_contacts(:base(index), bands.touching(rest))
+    found.add_piece(layer.item.rock, bands.above(rest))
+    rest = bands.below(rest) else return
   }
 
   found.add_piece(@basement, rest)

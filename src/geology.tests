@@ -94,6 +94,13 @@ test "an uncertain slip matters only across the fault from where the layer was s
   expect mountain.extent(0, :expected) is none and mountain.extent(0, :possible) == (80, 200)
 }
 
+test "an uncertain slip matters in both walls if the layer may have been seen in either" {
+  step = cross_fault(80.0, 1.0, -90.0, uncertainty: 17.0)
+  doubtful = Fault { ..step, plane: Plane { ..step.plane, uncertainty: 3.0 } }
+  mountain = layered([level_at(20.0, 79.0), level_at(-20.0, 79.0)], [doubtful])
+  expect mountain.extent(each(0, 2), :possible) == (0, 200)
+}
+
 test "a zone's uncertain width and place both widen it, and narrow its certain core" {
   zone = Zone { rock: 2, width: 20.0, uncertainty: 4.0 }
   middle = Plane { ..through(100.0, 90.0, 0.0), uncertainty: 3.0 }
@@ -116,14 +123,25 @@ test "a point on a fault is refused, since it could be in either wall" {
   }
 }
 
-test "forty faults that are all in doubt at once are followed to their full throw" {
-  swarm = List.filled_by(40, index => {
+// Faults at about 100 m, give or take 3, that each drop the far side by a meter.
+fn fault_swarm(count: Int) -> List<Fault> {
+  List.filled_by(count, index => {
     step = cross_fault(100.0 + F64(index) / 100.0, 1.0, -90.0)
     Fault { ..step, plane: Plane { ..step.plane, uncertainty: 3.0 } }
   })
+}
 
+test "forty faults that are all in doubt at once are followed to their full throw" {
+  swarm = fault_swarm(40)
   expect layered([level_at(44.5, 0.0)], swarm).extent(0, :possible) == (97, 200)
   expect layered([level_at(45.5, 0.0)], swarm).extent(0, :possible) is none
+}
+
+test "a point and a meter that are both among many faults in doubt may be the full throw apart" {
+  swarm = fault_swarm(10)
+  expect layered([level_at(14.5, 99.0)], swarm).extent(0, :possible) == (97, 200)
+  expect layered([level_at(-14.5, 99.0)], swarm).extent(1, :possible) == (0, 103)
+  expect layered([level_at(15.5, 99.0)], swarm).extent(0, :possible) is none
 }
 
 // The roof is 25 m under the base, and a tilt of 5 degrees closes that gap 286 m from the point.

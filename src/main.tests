@@ -94,7 +94,7 @@ test "a warning is printed, and is on the sheets too" with scenarios {
   with_tool(() => {
     write_file("near.json", samples.hochjoch_json.replace(`"uncertainty": 6`, `"uncertainty": 50`))
     warning = "Base of Marl: its point may be on either side of Joch fault, "
-      + "but only the footwall is allowed for"
+      + "and both sides are allowed for"
     ran = run_command("sheets near.json --to 1001")
     expect ran.exit_code == 0 and ran.stderr == "facecast: warning: {warning}\n"
     expect ran.stdout.contains(warning)

@@ -25,10 +25,26 @@ pub fn upward_normal(dip: Dip, dip_direction: Azimuth) -> Vector {
 
 pub fn Plane.height_of(self, place: Vector) -> F64 { @normal.dot(place - @point) }
 
-// Where a plane may lie as it passes one solid: within `margin` of `normal.dot(place) == level`.
-pub data Band { normal: Vector, level: F64, margin: F64 }
+// Whether the true plane may pass on either side of a place.
+pub fn Plane.leaves_in_doubt(self, place: Vector) -> Bool {
+  // This is how far the place is from the plane, once that's tilted toward it as far as it may be.
+  tilt = @angle_uncertainty.to_radians()
+  reach = @normal.cross(place - @point).length()
+  distance = @height_of(place).abs() * tilt.cos() - reach * tilt.sin()
+  distance < @uncertainty - tolerance
+}
 
-pub fn Plane.band(self, solid: Solid, reading: Reading) -> Band {
+// Where a plane may lie as it passes one solid: within `margin` of `normal.dot(place) == level`.
+data Band { level: F64, margin: F64 }
+
+fn Band.low(self) -> F64 { @level - @margin }
+fn Band.high(self) -> F64 { @level + @margin }
+
+fn Band.between(low: F64, high: F64) -> Band {
+  Band { level: (low + high) / 2.0, margin: (high - low) / 2.0 }
+}
+
+fn Plane.band(self, solid: Solid, reading: Reading) -> Band {
   margin = match reading {
     :expected => 0.0
     :possible => {
@@ -38,14 +54,56 @@ pub fn Plane.band(self, solid: Solid, reading: Reading) -> Band {
     }
   }
 
-  Band { normal: @normal, level: @normal.dot(@point), margin }
+  Band { level: @normal.dot(@point), margin }
 }
 
-// The part of a solid that may be above the plane. It overlaps the part that may be below.
-pub fn Band.above(self, solid: Solid) -> Solid? { solid.above(@normal, @level - @margin) }
-pub fn Band.below(self, solid: Solid) -> Solid? { solid.below(@normal, @level + @margin) }
+// A plane lies in one of these bands. They're in rising order, and don't overlap.
+pub type Bands { normal: Vector, lower: List<Band> = [], highest: Band }
 
-// The part of a solid that may be within `distance` of the plane, even if it only touches.
-pub fn Band.touching(self, solid: Solid, distance: F64 = 0.0) -> Solid? {
-  solid.near(@normal, @level, @margin + distance + 3.0 * tolerance)
+pub fn Bands.single(place: Plane, solid: Solid, reading: Reading) -> Bands {
+  Bands { normal: place.normal, highest: place.band(solid, reading) }
+}
+
+// `places` has each place where one plane may be, so they're parallel.
+pub fn Bands.any_of(places: [Plane], solid: Solid) -> Bands {
+  require not places.is_empty()
+
+  rising = places.map(place => place.band(solid, :possible)).sorted_by(band => band.low())
+  var lower = List<Band>(), highest = rising[0]
+  for band in rising[1..] {
+    if band.low() <= highest.high() {
+      highest = Band.between(highest.low(), max(highest.high(), band.high()))
+    } else {
+      lower.push(highest)
+      highest = band
+    }
+  }
+
+  Bands { normal: places[0].normal, lower, highest }
+}
+
+// The part of a solid that may be at least `distance` above the plane. It can overlap the part that
+// may be below.
+pub fn Bands.above(self, solid: Solid, distance: F64 = 0.0) -> Solid? {
+  lowest = @lower.first() else @highest
+  solid.above(@normal, lowest.level + distance - lowest.margin)
+}
+
+pub fn Bands.below(self, solid: Solid, distance: F64 = 0.0) -> Solid? {
+  solid.below(@normal, @highest.level - distance + @highest.margin)
+}
+
+// The parts of a solid that may be within `distance` of the plane.
+pub fn Bands.near(self, solid: Solid, distance: F64) -> List<Solid> {
+  var parts = @lower.filter_map(band => solid.near(@normal, band.level, band.margin + distance))
+  if solid.near(@normal, @highest.level, @highest.margin + distance) is some(part) {
+    parts.push(part)
+  }
+
+  parts
+}
+
+// The same, with the parts that only touch.
+pub fn Bands.touching(self, solid: Solid, distance: F64 = 0.0) -> List<Solid> {
+  @near(solid, distance + 3.0 * tolerance)
 }

@@ -7,7 +7,7 @@ import ./forecast { Stretch, distance_table, outlook_at }
 import ./listing
 import ./samples
 import ./section
-import ./site { Site }
+import ./site { Invalid, Site }
 
 // A plane that's known exactly. It rises ahead at 45 degrees, so it's met a meter later for each
 // meter that it's dropped.
@@ -130,6 +130,24 @@ test "a fault's uncertain tilt can put a far point on its other side" {
   ]
 }
 
+// A fault that's 2.9 m from 63 and tilted by 20 degrees crosses the axis 3.09 m from there.
+test "a fault's uncertain place and tilt together can take it past a point" {
+  leaning = upright_at(63.0, 2.9).replace(" }", `, "angle_uncertainty": 20 }`)
+  site = granite_over_schist(rising_at(60.0), [normal_fault("F", leaning, 40.0)])
+  expect outlook_at(site, 30).support.name == "medium"
+}
+
+test "a point's side of a fault with no slip doesn't matter" {
+  joint = "\{ \"name\": \"F\", \"plane\": {upright_at(63.0, 6.0)} }"
+  site = granite_over_schist(rising_at(60.0), [joint])
+  expect site.geology.warnings().is_empty()
+  expect table_lines(site) == table_lines(granite_over_schist(rising_at(60.0), []))
+}
+
+test "a point within a millimeter of an uncertain fault is refused" {
+  expect base_near_fault(each(62.9995, 63.0, 63.0005), 6.0) fails Invalid { .. }
+}
+
 test "two faults may be in doubt at once, and each gets a warning" {
   site = granite_over_schist(rising_at(60.0), [
     normal_fault("F", upright_at(63.0, 6.0), 40.0),
@@ -167,13 +185,26 @@ test "a point's side of one fault can settle its side of an older one" {
   ]
 }
 
+// Before F, G crosses the axis at 57 or at 97, and the zone's point is between those. G has moved
+// its hanging wall 21.2 m toward the portal, so if it's at 57, the zone is met again at 53.8.
+test "a point may be on either side of an exact fault whose own point is in doubt" {
+  site = gouge_in_granite(upright_at(75.0, 0.0), [
+    normal_fault("F", upright_at(100.0, 6.0), 40.0),
+    normal_fault("G", rising_at(97.0), 30.0),
+  ])
+  expect table_lines(site).filter(line => line.contains("Gouge")) == [
+    "52|55|3|heavy|Granite|Gouge",
+    "74|76|2|heavy|Gouge|Granite",
+    "95|98|3|heavy|Granite; Gouge|",
+  ]
+}
+
 // The faults are all between 95 and 105, and each may be before or after the zone's point at 100.
 // So on both sides of them, the zone may be moved outward by the slips of any selection of them.
-test "a zone is named wherever it may be, and up to six faults nowhere else" (seed: u32) {
-  var rng = random.new(seed), faults = List<Text>(), throws: List<Int> = [0]
-  for number in 0..1 + rng.below(9) {
-    slip = 1 + rng.below(80)
-    chainage = 100.0 + F64(number + 1) * if rng.below(2) == 0 { 0.1 } else { -0.1 }
+fn check_zone_among_faults(slips: [Int]) {
+  var faults = List<Text>(), throws: List<Int> = [0]
+  for number, slip in slips {
+    chainage = 100.0 + F64(number + 1) * if slip % 2 == 0 { 0.1 } else { -0.1 }
     faults.push(normal_fault("F{number}", upright_at(chainage, 3.0), F64(slip)))
     throws += throws.map(throw => throw + slip)
   }
@@ -183,7 +214,17 @@ test "a zone is named wherever it may be, and up to six faults nowhere else" (se
     may_be_met = throws.any(throw => throw - 7 <= away < throw + 7)
     for meter in [99 - away, 100 + away] {
       is_named = outlook_at(site, meter).support.name == "heavy"
-      expect is_named == may_be_met or (is_named and faults.size > 6)
+      expect is_named == may_be_met or (is_named and slips.size > 6)
     }
   }
+}
+
+test "a zone is named wherever it may be, and up to six faults nowhere else" (seed: u32) {
+  var rng = random.new(seed)
+  count = 1 + rng.below(9)
+  check_zone_among_faults(List.filled_by(count, _ => 1 + rng.below(80)))
+}
+
+test "the sixth fault in doubt still leaves the ground between a zone's places clear" {
+  check_zone_among_faults([20, 21, 40, 41, 60, 61])
 }
