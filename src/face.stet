@@ -39,7 +39,7 @@ pub fn Face.at(site: Site, chainage: Int) -> Face {
 pub proof fn agrees_with_table(site: Site, chainage: Int) {
   claim if Face.at(site, chainage) returns face {
     every row in distance_table(site) {
-      if row.covers(chainage) { face.outlook == row.outlook }
+      if row.from <= chainage < row.to { face.outlook == row.outlook }
     }
   }
 }

@@ -1,7 +1,7 @@
 // What the crew should meet in each meter, and the distance table that sums it up.
 import ./geology { Piece }
 import ./plane { Reading }
-import ./rocks { Outlook, is_most_demanding }
+import ./rocks { Outlook, is_most_demanding, names_each_once_in_order }
 import ./site { Site }
 
 // The rock between chainages `meter` and `meter + 1`.
@@ -11,6 +11,7 @@ pub fn pieces_at(site: Site, meter: Int, reading: Reading) -> List<Piece> {
 
 pub fn outlook_at(site: Site, meter: Int) -> Outlook {
   claim is_most_demanding(site.rocks, result)
+  claim names_each_once_in_order(site.rocks, result)
 
   // No rock that was found goes unnamed, or gets less support than it needs.
   claim every id, rock in site.rocks {
@@ -41,8 +42,6 @@ pub fn outlook_at(site: Site, meter: Int) -> Outlook {
 // A stretch whose meters all have the same outlook. The next row starts at `to`.
 pub data Row { from: Int, to: Int, outlook: Outlook }
 
-pub fn Row.covers(self, meter: Int) -> Bool { @from <= meter < @to }
-
 pub fn distance_table(site: Site) -> List<Row> {
   // Every meter is covered once.
   claim run_end_to_end(result, site.bore.route.start, site.bore.route.end)
@@ -56,6 +55,10 @@ pub fn distance_table(site: Site) -> List<Row> {
   }
 
   claim every row in result { is_most_demanding(site.rocks, row.outlook) }
+  claim every row in result { names_each_once_in_order(site.rocks, row.outlook) }
+
+  // A new row starts only where something changes.
+  claim every at in 1..result.size { result[at].outlook != result[at - 1].outlook }
 
   var rows = List<Row>()
   for meter in site.bore.route.start..site.bore.route.end {

@@ -52,6 +52,7 @@ pub fn Outlook.of(rocks: [Rock], expected: [RockId], allowed: [RockId]) -> Outlo
       and result.possible.has(id) == (allowed.has(id) and not expected.has(id))
   }
 
+  claim names_each_once_in_order(rocks, result)
   claim is_most_demanding(rocks, result)
 
   ids = List.filled_by(rocks.size, id => id)
@@ -61,6 +62,19 @@ pub fn Outlook.of(rocks: [Rock], expected: [RockId], allowed: [RockId]) -> Outlo
     expected: ids.filter(id => expected.has(id)),
     possible: ids.filter(id => allowed.has(id) and not expected.has(id)),
     support: rocks[worst].support,
+  }
+}
+
+// Only the site's rocks are named, each in just one list and just once, in the site's order.
+pub spec fn names_each_once_in_order(rocks: [Rock], outlook: Outlook) -> Bool {
+  is_in_site_order(rocks, outlook.expected)
+    and is_in_site_order(rocks, outlook.possible)
+    and every id in outlook.expected { not outlook.possible.has(id) }
+}
+
+spec fn is_in_site_order(rocks: [Rock], ids: [RockId]) -> Bool {
+  every id in ids { 0 <= id < rocks.size } and every later in 0..ids.size {
+    every earlier in 0..later { ids[earlier] < ids[later] }
   }
 }
 
