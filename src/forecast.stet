@@ -40,7 +40,7 @@ pub fn outlook_at(site: Site, meter: Int) -> Outlook {
 }
 
 // A stretch whose meters all have the same outlook. The next row starts at `to`.
-pub data Row { from: Int, to: Int, outlook: Outlook }
+pub data Row { from: Int, to: Int, outlook: Outlook } where from < to
 
 pub fn distance_table(site: Site) -> List<Row> {
   // Every meter is covered once.
@@ -87,7 +87,57 @@ pub data Stretch { from: Int, to: Int } where from < to
 
 // The rows that reach into the stretch, cut off at its ends.
 pub fn Stretch.clip(self, rows: [Row]) -> List<Row> {
-  rows
-    .filter(row => row.from < @to and @from < row.to)
-    .map(row => Row { ..row, from: max(row.from, @from), to: min(row.to, @to) })
+  // Each meter of the stretch is covered as often as it was, and no other meter is.
+  claim every meter: Int {
+    result.count(row => row.from <= meter < row.to)
+      == if @from <= meter < @to { rows.count(row => row.from <= meter < row.to) } else { 0 }
+  }
+
+  // A row keeps its rocks and its class.
+  claim every part in result {
+    any row in rows {
+      row.from <= part.from and part.to <= row.to and part.outlook == row.outlook
+    }
+  }
+
+  // A table that spans the stretch still runs end to end.
+  claim if @is_spanned_by(rows) { run_end_to_end(result, @from, @to) }
+
+  var parts = List<Row>()
+  for at, row in rows {
+    invariant if @is_spanned_by(rows) {
+      run_end_to_end(
+        parts,
+        @from,
+        if at == 0 { @from } else { max(@from, min(rows[at - 1].to, @to)) },
+      )
+    }
+
+    if row.from < @to and @from < row.to {
+      parts.push(Row { ..row, from: max(row.from, @from), to: min(row.to, @to) })
+    }
+  }
+
+  parts
+}
+
+spec fn Stretch.is_spanned_by(self, rows: [Row]) -> Bool {
+  if rows.is_empty() { return false }
+  (start, end) = (rows[0].from, rows[rows.size - 1].to)
+  run_end_to_end(rows, start, end) and start <= @from and @to <= end
+}
+
+// A shift's table covers each meter of its stretch once, with that meter's own rocks and class.
+pub proof fn clipped_table_is_true(site: Site, stretch: Stretch) {
+  require site.bore.route.start <= stretch.from and stretch.to <= site.bore.route.end
+
+  claim if distance_table(site) returns rows {
+    run_end_to_end(stretch.clip(rows), stretch.from, stretch.to)
+      and every meter in stretch.from..stretch.to {
+        stretch.clip(rows).count(row => row.from <= meter < row.to) == 1
+      }
+      and every row in stretch.clip(rows) {
+        every meter in row.from..row.to { row.outlook == outlook_at(site, meter) }
+      }
+  }
 }

@@ -83,6 +83,10 @@ fn check_range(name: Str, value: Int, least: Int, most: Int) {
 }
 
 fn choose_stretch(site: Site, first: Int?, last: Int?) -> Stretch {
+  claim if succeeds {
+    site.bore.route.start <= result.from and result.to <= site.bore.route.end
+  }
+
   route = site.bore.route
   (from, to) = (first else route.start, last else route.end)
   check_range("--from", from, route.start, route.end - 1)

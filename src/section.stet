@@ -19,6 +19,11 @@ const fault_color = "#c21f1f"
 
 // Divides a stretch into panels of about the same length, each short enough to read on one page.
 pub fn panels(stretch: Stretch) -> List<Stretch> {
+  // The panels run end to end.
+  claim result.size > 0 and result[0].from == stretch.from
+  claim result[result.size - 1].to == stretch.to
+  claim every at in 1..result.size { result[at].from == result[at - 1].to }
+
   length = stretch.to - stretch.from
   step = length.ceil_div(length.ceil_div(max_panel_meters)).round_up(10)
   List.filled_by(length.ceil_div(step), index => {
@@ -246,6 +251,12 @@ fn Plot.draw_axes(self, edit picture: Canvas) {
 
 // The unbroken stretches of rows that pass a test.
 fn runs(rows: [Row], is_wanted: fn(Row) -> Bool) -> List<Stretch> {
+  // A meter has a bar just when a row that covers it passes the test.
+  claim every meter: Int {
+    result.any(run => run.from <= meter < run.to)
+      == rows.any(row => row.from <= meter < row.to and is_wanted(row))
+  }
+
   var found = List<Stretch>()
   for row in rows {
     if not is_wanted(row) { continue }
