@@ -11,6 +11,19 @@ import ./section
 import ./sheets { Spacing }
 import ./site { Invalid, Site }
 
+// The only write is one all-or-nothing save, and it's never to the description that was read.
+claim never uses files except [io.is_same_file, io.read_text, io.save_or_print]
+claim before io.save_or_print(_, _) { not io.save_or_print called }
+
+claim before io.save_or_print(output, _) {
+  if output is some(path) {
+    any io.read_text(input, _) returned _ { io.is_same_file(input, path) returned false }
+  }
+}
+
+// Nothing is written unless the description was accepted.
+claim before io.save_or_print(_, _) { Site.read returned _ }
+
 // Forecasts the rock along a tunnel, from a site's description in JSON.
 data Options {
   out: cli.File?,  // write to this file, and not to standard output

@@ -99,8 +99,12 @@ fn explain(problem: json.Error, source: Str) -> Text {
 type Names { list: Text, positions: Map<Text, Int> }
 
 fn Names.new(list: Str, names: [Name]) -> Names {
+  claim if succeeds { points_into(result.positions, names) }
+
   var positions = Map<Text, Int>()
   for at, name in names {
+    invariant points_into(positions, names)
+
     key = unicode.name_key(name)
     if positions.has(key) { fail invalid("{list}[{at}]", "\"{name}\" is listed twice") }
     positions[key] = at
@@ -109,11 +113,31 @@ fn Names.new(list: Str, names: [Name]) -> Names {
   Names { list, positions }
 }
 
+spec fn points_into(positions: Map<Text, Int>, names: [Name]) -> Bool {
+  every key, at in positions { 0 <= at < names.size and unicode.name_key(names[at]) == key }
+}
+
 fn Names.find(self, name: Str, path: Str) -> Int {
   @positions.get(unicode.name_key(name)) else fail invalid(path, "\"{name}\" isn't in {@list}")
 }
 
 fn read_rocks(entries: [RockEntry], classes: [SupportClass]) -> List<Rock> {
+  // Each rock gets the class that its entry names.
+  claim if succeeds {
+    result.size == entries.size and every at, rock in result {
+      rock.name == entries[at].name
+        and classes.has(rock.support)
+        and unicode.name_key(rock.support.name) == unicode.name_key(entries[at].support_class)
+    }
+  }
+
+  // "The most demanding" has just one answer.
+  claim if succeeds {
+    every later in 0..classes.size {
+      every earlier in 0..later { classes[earlier].demand != classes[later].demand }
+    }
+  }
+
   names = Names.new("support_classes", classes.map(class => class.name))
   for at, class in classes {
     if classes[..at].first_where(other => other.demand == class.demand) is some(tied) {
@@ -123,6 +147,11 @@ fn read_rocks(entries: [RockEntry], classes: [SupportClass]) -> List<Rock> {
 
   var found = List<Rock>()
   for at, entry in entries {
+    invariant found.size == at
+    invariant every done, rock in found {
+      unicode.name_key(rock.support.name) == unicode.name_key(entries[done].support_class)
+    }
+
     class = names.find(entry.support_class, "rocks[{at}]")
     found.push(Rock {
       name: entry.name,

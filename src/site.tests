@@ -1,3 +1,4 @@
+import json { Tree }
 import ./samples
 
 // What's said of the example, once `before` has been changed to `after`.
@@ -78,4 +79,58 @@ test "layers that are out of order get a warning" {
   expect samples.hochjoch().geology.warnings().is_empty()
   expect Site.read(samples.hochjoch_json.replace("1140", "1030")).geology.warnings()
     == ["Base of Marl: its point is inside Limestone, which is listed earlier and hides it"]
+}
+
+// Each way to leave out one field, with that field's path. A path leaves out positions in lists.
+fn omissions(tree: Tree, path: Str) -> List<(Text, Tree)> {
+  var found = List<(Text, Tree)>()
+  if tree is :list(items) {
+    for at, item in items {
+      for (field, less) in omissions(item, path) {
+        var others = copy items
+        others[at] = less
+        found.push((field, :list(others)))
+      }
+    }
+  }
+
+  if tree is :object(fields) {
+    for at, name in fields.names {
+      var changed = copy tree
+      _ = changed.remove(name)
+      found.push(("{path}/{name}", changed))
+      for (field, less) in omissions(fields.values[at], "{path}/{name}") {
+        _ = changed.put(name, less)
+        found.push((field, changed))
+      }
+    }
+  }
+
+  found
+}
+
+test "a field may be left out only if README.md says so" {
+  // Without its starting chainage, this route would no longer reach the planes that are fixed on
+  // it.
+  long_enough = samples.hochjoch_json.replace(`"length": 140`, `"length": 1140`)
+  var optional = Set<Text>()
+  for (field, less) in omissions(json.parse(long_enough).tree(), "") {
+    _ = Site.read(less.json()) catch _ { continue }
+    optional.add(field)
+  }
+
+  expect optional.keys() == [
+    "/route/start/chainage",
+    "/route/legs/grade",
+    "/support_classes/measures",
+    "/rocks/hatching",
+    "/layers/base/angle_uncertainty",
+    "/faults",
+    "/faults/slip",
+    "/faults/zone",
+  ]
+}
+
+test "a field that's given twice is refused, so that neither value is lost" {
+  expect complaint(`"faults": [`, `"faults": [], "faults": [`) == "line 51: faults: appears twice"
 }
