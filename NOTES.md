@@ -1,7 +1,7 @@
 # Notes
 
 ## Open questions about the spec
-- **When a plane is both shifted and tilted, is its `uncertainty` measured square to the described plane or to the tilted one?** Where it passes the bore, the described one is taken. The tilted one would reach farther, by 0.14% of the uncertainty at 3 degrees and 1.5% at 10. A point's side of a fault is judged by the tilted one, since a whole slip depends on it.
+- **When a plane is both shifted and tilted, is its `uncertainty` measured square to the described plane or to the tilted one?** The tilted one is taken, since it reaches farther and so covers both: by 0.14% of the uncertainty at 3 degrees and 1.5% at 10. If the described one is meant, a rock may be named that much too early.
 
 ## Rules that must always hold
 1. The table covers every meter of the tunnel once, with no gaps or overlaps.

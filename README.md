@@ -50,7 +50,8 @@ A field marked ? may be left out.
 A plane has a `dip` and a `dip_direction`. The upper side of an upright one faces its dip direction.
 Say where it is **today**, in any fault block: by the `chainage` where it crosses the axis, or by a
 `point` with `east`, `north` and `elevation`. Its `uncertainty` is how far it may lie to either side,
-measured square to the plane, and its `angle_uncertainty`? is how far it may tilt about that point.
+measured square to the plane however that's tilted, and its `angle_uncertainty`? is how far it may
+tilt about that point.
 
 If the uncertainties let that point lie on either side of a fault that displaces the plane, both
 sides are allowed for, with a warning. What's expected goes by the fault's best estimate. The

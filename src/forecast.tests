@@ -24,3 +24,17 @@ test "the class rises where a worse rock becomes possible, and falls when it's r
     "157-200 [2] [] medium",
   ]
 }
+
+// Tilted by 10 degrees and then moved 20 m square to itself, the base crosses the axis 20.31 m from
+// 100, and the wall 0.88 m farther. Moved square to the described plane, it would stop at 20.88 m.
+test "a plane that's tilted may be moved square to its new tilt" {
+  base = `{ "chainage": 100, "dip": 90, "dip_direction": 180, `
+    + `"uncertainty": 20, "angle_uncertainty": 10 }`
+  site = samples.straight("\{ \"rock\": \"Granite\", \"base\": {base} }, " + `{ "rock": "Schist" }`)
+  expect summary(site) == [
+    "0-78 [0] [] light",
+    "78-100 [0] [2] medium",
+    "100-122 [2] [0] medium",
+    "122-200 [2] [] medium",
+  ]
+}

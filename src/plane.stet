@@ -9,8 +9,8 @@ pub type AngleMargin = F64 where 0.0 <= it < 90.0, "must be at least 0 and under
 // Whether to take every estimate as right, or to allow for all that uncertainty leaves open.
 pub type Reading = expected | possible
 
-// The true plane may be up to `uncertainty` meters to either side, and from there it may be tilted
-// about `point` by up to `angle_uncertainty` degrees, in any direction.
+// The true plane may cross `normal` up to `uncertainty` meters to either side of `point`, and be
+// tilted by up to `angle_uncertainty` degrees, in any direction.
 pub data Plane {
   point: Vector,
   normal: Vector,
@@ -25,13 +25,16 @@ pub fn upward_normal(dip: Dip, dip_direction: Azimuth) -> Vector {
 
 pub fn Plane.height_of(self, place: Vector) -> F64 { @normal.dot(place - @point) }
 
+// How far the true plane may be from this one, anywhere within `radius` of a place.
+fn Plane.margin_near(self, place: Vector, radius: F64) -> F64 {
+  // A tilt matters more, the farther along the plane it reaches from the known point.
+  reach = @normal.cross(place - @point).length() + radius
+  @uncertainty + reach * @angle_uncertainty.to_radians().tan()
+}
+
 // Whether the true plane may pass on either side of a place.
 pub fn Plane.leaves_in_doubt(self, place: Vector) -> Bool {
-  // This is how far the place is from the plane, once that's tilted toward it as far as it may be.
-  tilt = @angle_uncertainty.to_radians()
-  reach = @normal.cross(place - @point).length()
-  distance = @height_of(place).abs() * tilt.cos() - reach * tilt.sin()
-  distance < @uncertainty - tolerance
+  @height_of(place).abs() < @margin_near(place, 0.0) - tolerance
 }
 
 // Where a plane may lie as it passes one solid: within `margin` of `normal.dot(place) == level`.
@@ -47,11 +50,7 @@ fn Band.between(low: F64, high: F64) -> Band {
 fn Plane.band(self, solid: Solid, reading: Reading) -> Band {
   margin = match reading {
     :expected => 0.0
-    :possible => {
-      // A tilt matters more, the farther along the plane the solid reaches from the known point.
-      reach = @normal.cross(solid.center - @point).length() + solid.radius
-      @uncertainty + reach * @angle_uncertainty.to_radians().tan()
-    }
+    :possible => @margin_near(solid.center, solid.radius)
   }
 
   Band { level: @normal.dot(@point), margin }

@@ -218,7 +218,8 @@ fn Reader.plane(self, entry: PlaneEntry, path: Str) -> Plane {
   Plane {
     point,
     normal: upward_normal(entry.dip, entry.dip_direction),
-    uncertainty: entry.uncertainty,
+    // A plane that's tilted and then moved square to itself gets farther from the described one.
+    uncertainty: entry.uncertainty / entry.angle_uncertainty.to_radians().cos(),
     angle_uncertainty: entry.angle_uncertainty,
   }
 }
