@@ -2,7 +2,7 @@
 import json { Json }
 import math { pi }
 import vectors { vec2 }
-import ./route { Alignment, Route }
+import ./route { Alignment, Route, Station }
 import ./solid { Solid }
 import ./units { Point, Vector, up }
 
@@ -61,28 +61,39 @@ pub fn Bore.new(alignment: Alignment, profile: Profile) -> Bore {
   Bore { route: Route.new(alignment, width), outline: profile.outline(), width, height }
 }
 
-fn Bore.face(self, chainage: Int) -> List<Vector> {
-  station = @route.station(chainage)
+fn Bore.face(self, station: Station) -> List<Vector> {
   right = station.right()
   @outline.map(corner => station.center + right * corner.x + up * corner.y)
 }
 
-// What's dug out between chainages `meter` and `meter + 1`.
-pub fn Bore.slice(self, meter: Int) -> Solid { Solid.prism(@face(meter), @face(meter + 1)) }
+// What's dug out between chainages `meter` and `meter + 1`. A solid is convex, so the meter is
+// divided wherever the grade changes.
+pub fn Bore.slices(self, meter: Int) -> List<Solid> {
+  marks = @route.marks(meter)
+  List.filled_by(
+    marks.size - 1,
+    at => Solid.prism(@face(marks[at].station), @face(marks[at + 1].station)),
+  )
+}
 
 // A place in the bore, as the crew would give it.
 pub data Position { chainage: F64, on_face: Point }
 
-// The position of a place that's in the slice at `meter`.
+// The position of a place that's in one of the slices at `meter`.
 pub fn Bore.locate(self, meter: Int, place: Vector) -> Position {
-  front = @route.station(meter)
-  back = @route.station(meter + 1)
+  marks = @route.marks(meter)
+  passed = marks[1..marks.size - 1].count(
+    mark => mark.station.ahead().dot(place - mark.station.center) > 0.0
+  )
+  (from, to) = (marks[passed], marks[passed + 1])
+  (front, back) = (from.station, to.station)
   past_front = front.ahead().dot(place - front.center)
   before_back = back.ahead().dot(back.center - place)
   share = past_front / (past_front + before_back)
   offset = place - front.center.mix(back.center, share)
   right = front.right().mix(back.right(), share)
-  Position { chainage: F64(meter) + share, on_face: vec2(right.dot(offset), offset.z) }
+  chainage = from.chainage + share * (to.chainage - from.chainage)
+  Position { chainage, on_face: vec2(right.dot(offset), offset.z) }
 }
 
 type Third = low | middle | high

@@ -34,7 +34,9 @@ pub fn find(site: Site) -> List<Crossing> {
 fn passages(site: Site, reading: Reading) -> Map<Boundary, List<Passage>> {
   var by_boundary = Map<Boundary, List<Passage>>()
   for meter in site.bore.route.start..site.bore.route.end {
-    parts = site.geology.carve(site.bore.slice(meter), reading).contacts.map(contact => {
+    contacts =
+      site.bore.slices(meter).flat_map(slice => site.geology.carve(slice, reading).contacts)
+    parts = contacts.map(contact => {
       corners = contact.solid.corners().map(corner => site.bore.locate(meter, corner))
       (contact.boundary, Passage.of(corners))
     })

@@ -6,7 +6,7 @@ import ./site { Site }
 
 // The rock between chainages `meter` and `meter + 1`.
 pub fn pieces_at(site: Site, meter: Int, reading: Reading) -> List<Piece> {
-  site.geology.carve(site.bore.slice(meter), reading).pieces
+  site.bore.slices(meter).flat_map(slice => site.geology.carve(slice, reading).pieces)
 }
 
 pub fn outlook_at(site: Site, meter: Int) -> Outlook {

@@ -38,3 +38,21 @@ test "a plane that's tilted may be moved square to its new tilt" {
     "122-200 [2] [] medium",
   ]
 }
+
+// The axis falls to -5.05 m at 50.5 and climbs again. It's at -5 m at 50, and at -5.025 m at 51.
+fn in_a_sag(base: Str) -> Site {
+  legs = `"length": 50.5, "grade": -10 }, { "kind": "straight", "length": 149.5, "grade": 5`
+  layers = "\{ \"rock\": \"Granite\", \"base\": \{ {base}, "
+    + `"dip": 0, "dip_direction": 0, "uncertainty": 0 } }, { "rock": "Schist" }`
+  Site.read(samples.straight_json(layers).replace(`"length": 200`, legs))
+}
+
+// The floor climbs past -5.05 m at 150.5.
+test "a plane that's fixed where the grade changes passes through the axis there" {
+  expect summary(in_a_sag(`"chainage": 50.5`)) == ["0-151 [0, 2] [] medium", "151-200 [0] [] light"]
+}
+
+test "the floor is followed down to a change of grade that's inside a meter" {
+  expect summary(in_a_sag(`"point": { "east": 0, "north": 0, "elevation": -10.03 }`))
+    == ["0-50 [0] [] light", "50-51 [0, 2] [] medium", "51-200 [0] [] light"]
+}

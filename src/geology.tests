@@ -12,7 +12,9 @@ fn Geology.extent(self, rock: RockId, reading: Reading) -> (Int, Int)? {
   tunnel = Bore.new(alignment, :circle(Circle { diameter: 10.0 }))
   meters = List
     .filled_by(200, meter => meter)
-    .filter(meter => @carve(tunnel.slice(meter), reading).pieces.any(piece => piece.rock == rock))
+    .filter(
+      meter => @carve(tunnel.slices(meter)[0], reading).pieces.any(piece => piece.rock == rock)
+    )
   (try meters.first(), (try meters.last()) + 1)
 }
 

@@ -6,6 +6,9 @@ import ./units { Azimuth, Coordinate, Length, Vector, compass, up }
 
 const max_length = 1e6
 
+// A leg that begins this near to a whole chainage is taken to begin there.
+const on_mark_distance = 1e-5
+
 pub type Grade = F64 where -100.0 <= it <= 100.0, "must be from -100 to 100 percent"
 pub type Radius = F64 where 1.0 <= it <= 1e8, "must be from 1 meter to 100,000 km"
 pub type StartChainage = Int where 0 <= it <= 100_000_000
@@ -94,9 +97,17 @@ pub data Station { center: Vector, heading: F64 }
 pub fn Station.ahead(self) -> Vector { compass(@heading) }
 pub fn Station.right(self) -> Vector { compass(@heading + pi / 2.0) }
 
+pub data Mark { chainage: F64, station: Station }
+
+data PlacedLeg { curve: Curve, entry: Mark }
+
 // The axis, with a station at each whole chainage from `start` to `end`.
-pub type Route { pub readonly start: Int, pub readonly end: Int, stations: List<Station> }
-  where 0 <= start < end
+pub type Route {
+  pub readonly start: Int,
+  pub readonly end: Int,
+  stations: List<Station>,
+  legs: List<PlacedLeg>,
+} where 0 <= start < end
 
 pub fn Route.new(alignment: Alignment, bore_width: F64) -> Route {
   curves = alignment.legs.map(leg => leg.curve())
@@ -110,22 +121,19 @@ pub fn Route.new(alignment: Alignment, bore_width: F64) -> Route {
 
   // A last part of a meter counts as a whole one, unless it's only rounding error in the sum.
   meters = (length - 1e-6).ceil().to_int() else panic("the length is finite")
-  start = alignment.start
-  Route {
-    start: start.chainage,
-    end: start.chainage + meters,
-    stations: set_out(start, curves, meters),
-  }
+  set_out(alignment.start, curves, meters)
 }
 
-fn set_out(start: Start, curves: [Curve], meters: Int) -> List<Station> {
+fn set_out(start: Start, curves: [Curve], meters: Int) -> Route {
   var station = Station {
     center: vec3(start.east, start.north, start.elevation),
     heading: start.azimuth.to_radians(),
   }
 
-  var stations: List<Station> = [station], curve_start = 0.0
+  var stations: List<Station> = [station], legs = List<PlacedLeg>(), curve_start = 0.0
   for index, curve in curves {
+    entry = Mark { chainage: F64(start.chainage) + curve_start, station }
+    legs.push(PlacedLeg { curve, entry })
     var along = 0.0
     while stations.size <= meters {
       next = F64(stations.size) - curve_start
@@ -139,7 +147,7 @@ fn set_out(start: Start, curves: [Curve], meters: Int) -> List<Station> {
     curve_start += curve.length
   }
 
-  stations
+  Route { start: start.chainage, end: start.chainage + meters, stations, legs }
 }
 
 pub fn Route.station(self, chainage: Int) -> Station {
@@ -148,9 +156,33 @@ pub fn Route.station(self, chainage: Int) -> Station {
   @stations[chainage - @start]
 }
 
+fn Route.mark(self, chainage: Int) -> Mark {
+  Mark { chainage: F64(chainage), station: @station(chainage) }
+}
+
+// How many legs begin at or before a chainage.
+fn Route.legs_begun(self, chainage: F64) -> Int {
+  @legs.partition_point(leg => leg.entry.chainage <= chainage)
+}
+
+// The ends of a meter, and in between them each place where the grade changes.
+pub fn Route.marks(self, meter: Int) -> List<Mark> {
+  var found: List<Mark> = [@mark(meter)]
+  for at in @legs_begun(F64(meter) + on_mark_distance)..@legs_begun(
+    F64(meter + 1) - on_mark_distance
+  ) {
+    if @legs[at].curve.grade != @legs[at - 1].curve.grade { found.push(@legs[at].entry) }
+  }
+
+  found.push(@mark(meter + 1))
+  found
+}
+
 // The place on the axis at any chainage, or none if that's off the route.
 pub fn Route.place(self, chainage: F64) -> Vector? {
   if not F64(@start) <= chainage <= F64(@end) { return none }
-  meter = min(try chainage.floor().to_int(), @end - 1)
-  @station(meter).center.mix(@station(meter + 1).center, chainage - F64(meter))
+  PlacedLeg { curve, entry } = @legs[@legs_begun(chainage) - 1]
+  whole = @mark(try chainage.floor().to_int())
+  from = if whole.chainage < entry.chainage { entry } else { whole }
+  curve.advance(from.station, from.chainage - entry.chainage, chainage - entry.chainage).center
 }

@@ -47,3 +47,16 @@ test "a route that can't be dug is refused" {
   expect northward([straight(1e6), straight(1.0)]) fails :too_long
   expect northward([:arc(Arc { length: 9.0, turn: :left, radius: 5.0 })]) fails :too_tight
 }
+
+test "a place between two meter marks is on the axis, and not on the chord" {
+  dipping = northward([straight(50.5, -10.0), straight(49.5, 10.0)])
+  for (chainage, elevation) in [(1050.25, 494.975), (1050.5, 494.95), (1050.75, 494.975)] {
+    expect dipping.place(chainage) is some(place)
+      and is_near(place, vec3(0.0, chainage - 1000.0, elevation))
+  }
+
+  curving = northward([straight(0.25), :arc(Arc { length: 20.0, turn: :right, radius: 10.0 })])
+  along = each(0.25, 5.25)
+  on_circle = vec3(10.0 - 10.0 * (along / 10.0).cos(), 0.25 + 10.0 * (along / 10.0).sin(), 500.0)
+  expect curving.place(1000.25 + along) is some(place) and is_near(place, on_circle)
+}

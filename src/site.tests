@@ -19,7 +19,7 @@ test "an overturned layer lies under its base" {
   site = samples.straight(
     "\{ \"rock\": \"Schist\", \"overturned\": {overturned}, {base} }, " + `{ "rock": "Granite" }`
   )
-  found = site.geology.carve(site.bore.slice(0), :expected).pieces
+  found = site.geology.carve(site.bore.slices(0)[0], :expected).pieces
   expect found.map(piece => site.rocks[piece.rock].name)
     == [if overturned { "Schist" } else { "Granite" }]
 }
