@@ -5,12 +5,8 @@ import vectors { Vec3, vec3 }
 import ./crossings
 import ./forecast
 import ./geology { Boundary }
+import ./model_tunnel { Place, Tunnel, any_tunnel, between, coordinates, length, object }
 import ./site { Invalid, Site }
-
-const length = 40
-const bore_radius = 4.0
-
-type Place = Vec3<F64>
 
 // A fault or a layer's base. The same record holds how far each of these may be off.
 data Surface {
@@ -84,43 +80,11 @@ fn Mountain.rock_at(self, place: Place) -> Int {
   @surfaces.size
 }
 
-// The tunnel is one climbing arc that starts northward, at Swiss grid coordinates. It turns left if
-// the radius is negative.
-data Case {
-  radius: F64,
-  grade: F64,
-  described: Mountain,
-  limits: List<Surface>,
-  demands: List<Int>,
-}
-
-const portal: Place = vec3(2_700_000.0, 1_170_000.0, 900.0)
-
-fn Case.place(self, chainage: F64, right: F64, above: F64) -> Place {
-  (angle, arm) = (chainage / @radius, @radius - right)
-  portal + vec3(@radius - arm * angle.cos(), arm * angle.sin(), chainage * @grade / 100.0 + above)
-}
-
-// Any place in a meter, and often one at its edge. It keeps 5 mm from the wall, since the program
-// takes each meter as straight.
-fn Case.any_place(self, meter: Int, edit rng: Rng) -> Place {
-  (reach, angle) = (between(edit rng, 0.0, bore_radius - 0.005), rng.float() * 6.3)
-  @place(F64(meter) + between(edit rng, 0.001, 0.999), reach * angle.cos(), reach * angle.sin())
-}
-
-// Gives the ends half of the time, since mistakes are likeliest there.
-fn between(edit rng: Rng, low: F64, high: F64) -> F64 {
-  match rng.below(4) {
-    0 => low
-    1 => high
-    else => low + (high - low) * rng.float()
-  }
-}
+data Case { tunnel: Tunnel, described: Mountain, limits: List<Surface>, demands: List<Int> }
 
 fn any_case(edit rng: Rng) -> Case {
   var case = Case {
-    radius: between(edit rng, 40.0, 2000.0) * if rng.below(2) == 0 { 1.0 } else { -1.0 },
-    grade: between(edit rng, -12.0, 12.0),
+    tunnel: any_tunnel(edit rng),
     described: Mountain {
       surfaces: [],
       faults: [0, 1, 1, 2, 2, 3, 3, 9][rng.below(8)],
@@ -131,8 +95,9 @@ fn any_case(edit rng: Rng) -> Case {
   }
 
   for index in 0..case.described.faults + 1 + rng.below(3) {
+    chainage = F64(case.tunnel.start) + rng.float() * F64(length)
     var surface = Surface {
-      point: case.place(rng.float() * F64(length), rng.float() * 30.0 - 15.0, rng.float() * 9.0),
+      point: case.tunnel.place(chainage, rng.float() * 30.0 - 15.0, rng.float() * 9.0),
       dip: between(edit rng, 0.0, 90.0),
       direction: between(edit rng, 0.0, 360.0),
     }
@@ -160,7 +125,8 @@ fn any_case(edit rng: Rng) -> Case {
 fn Case.cluster(edit self, edit rng: Rng) {
   var surfaces = List<Surface>()
   for index, surface in @described.surfaces {
-    point = @place(18.0 + rng.float() * 4.0, rng.float() * 4.0, rng.float() * 4.0)
+    chainage = F64(@tunnel.start) + 18.0 + rng.float() * 4.0
+    point = @tunnel.place(chainage, rng.float() * 4.0, rng.float() * 4.0)
     surfaces.push(Surface { ..surface, point })
     edit limit = @limits[index]
     if rng.below(4) > 0 { limit = Surface { shift: limit.shift } }
@@ -184,14 +150,6 @@ fn Case.any_truth(self, edit rng: Rng) -> Mountain {
   }
 
   Mountain.of(surfaces, @described.faults)
-}
-
-fn object(members: [(Text, Text)]) -> Text {
-  "\{" + members.map(((name, value)) => "\"{name}\": {value}").join(", ") + "}"
-}
-
-fn coordinates(place: Place) -> List<(Text, Text)> {
-  [("east", "{place.x}"), ("north", "{place.y}"), ("elevation", "{place.z}")]
 }
 
 fn name(number: Int) -> Text { "\"N{number}\"" }
@@ -231,15 +189,6 @@ fn Case.json(self) -> Text {
   }
 
   layers.push(object([("rock", name(@limits.size))]))
-  turn = if @radius > 0.0 { `"right"` } else { `"left"` }
-  leg = object([
-    ("kind", `"arc"`),
-    ("length", "{length}"),
-    ("grade", "{@grade}"),
-    ("turn", turn),
-    ("radius", "{@radius.abs()}"),
-  ])
-  start = object(coordinates(portal) + [("azimuth", "0")])
   classes = @demands.map(demand => object([("name", name(demand)), ("demand", "{demand}")]))
   rocks = List.filled_by(@demands.size, id => object([
     ("name", name(id)),
@@ -247,8 +196,8 @@ fn Case.json(self) -> Text {
   ]))
   object([
     ("name", `"Model"`),
-    ("profile", object([("shape", `"circle"`), ("diameter", "{2.0 * bore_radius}")])),
-    ("route", object([("start", start), ("legs", "[{leg}]")])),
+    ("profile", @tunnel.profile_json()),
+    ("route", @tunnel.route_json()),
     ("support_classes", "[{classes.join(",")}]"),
     ("rocks", "[{rocks.join(",")}]"),
     ("layers", "[{layers.join(",")}]"),
@@ -263,9 +212,14 @@ fn Case.site(self) -> Site? {
   none
 }
 
-test "a point that falls on a fault by chance is refused" {
-  var rng = random.new(2528531309)
-  expect any_case(edit rng).site() is none
+test "a point that falls within a millimeter of a fault is refused" (seed: u32) {
+  var rng = random.new(seed), case = any_case(edit rng), surfaces = case.described.surfaces
+  fault = surfaces[0]
+  beside = fault.strike() * 3.0 + fault.down_dip().cross(fault.strike()) * each(-0.0009, 0.0009)
+  if case.described.faults == 0 { return }
+  surfaces[1].point = fault.point + beside
+  case.described = Mountain.of(surfaces, case.described.faults)
+  expect case.site() is none
 }
 
 test "no mountain that the description allows holds a surprise" (seed: u32, is_clustered: Bool) {
@@ -273,10 +227,12 @@ test "no mountain that the description allows holds a surprise" (seed: u32, is_c
   if is_clustered { case.cluster(edit rng) }
   truths = List.filled_by(12, _ => case.any_truth(edit rng))
   site = case.site() else return
-  for row in forecast.distance_table(site) {
+  rows = forecast.distance_table(site)
+  expect rows[0].from == case.tunnel.start and rows[rows.size - 1].to == case.tunnel.end()
+  for row in rows {
     for meter in row.from..row.to {
       for _ in 0..8 {
-        place = case.any_place(meter, edit rng)
+        place = case.tunnel.any_place(meter, edit rng)
         expect row.outlook.expected.has(case.described.rock_at(place))
         for truth in truths {
           met = truth.rock_at(place)
@@ -291,13 +247,13 @@ test "a rock that's expected is really there" (seed: u32) {
   var rng = random.new(seed)
   case = any_case(edit rng)
   site = case.site() else return
-  for meter in 0..length {
+  for meter in case.tunnel.start..case.tunnel.end() {
     for piece in forecast.pieces_at(site, meter, :expected) {
       corners = piece.solid.corners()
-      var middle = portal
-      for corner in corners { middle = middle + (corner - portal) / F64(corners.size) }
+      var middle = corners[0]
+      for corner in corners { middle = middle + (corner - corners[0]) / F64(corners.size) }
       expect case.described.rock_at(middle) == piece.rock
-      expect (middle - case.place(F64(meter) + 0.5, 0.0, 0.0)).length() < bore_radius + 0.11
+      expect case.tunnel.holds(meter, middle)
     }
   }
 }
@@ -324,10 +280,10 @@ test "a boundary is met only where it's listed" (seed: u32, is_clustered: Bool) 
   site = case.site() else return
   listed = crossings.find(site)
   truths = List.filled_by(12, _ => case.any_truth(edit rng))
-  for meter in 0..length {
+  for meter in case.tunnel.start..case.tunnel.end() {
     for _ in 0..6 {
-      a = case.any_place(meter, edit rng)
-      b = case.any_place(meter, edit rng)
+      a = case.tunnel.any_place(meter, edit rng)
+      b = case.tunnel.any_place(meter, edit rng)
       if case.described.boundary_between(a, b) is some(met) {
         expect listed.any(crossing => {
           run = crossing.expected else return false
