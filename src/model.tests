@@ -5,27 +5,39 @@ import vectors { Vec3, vec3 }
 import ./crossings
 import ./forecast
 import ./geology { Boundary }
-import ./model_tunnel { Place, Tunnel, any_tunnel, between, coordinates, length, object }
+import ./model_tunnel {
+  Place, Tunnel, any_chainage, any_tunnel, between, coordinates, length, object,
+}
 import ./site { Invalid, Site }
 
-// A fault or a layer's base. The same record holds how far each of these may be off.
+// A fault or a layer's base. The same record holds how far each of these may be off. If there's a
+// `chainage`, the description gives that in place of the point. `roll` is a tilt about the dip's
+// line.
 data Surface {
   point: Place = Vec3.zero(),
+  chainage: F64? = none,
+  is_overturned: Bool = false,
   shift: F64 = 0.0,
   dip: F64 = 0.0,
   direction: F64 = 0.0,
+  roll: F64 = 0.0,
   rake: F64 = 0.0,
   slip: F64 = 0.0,
   width: F64 = 0.0,
 }
 
 fn Surface.strike(self) -> Place {
-  vec3(-@direction.to_radians().cos(), @direction.to_radians().sin(), 0.0)
+  level = vec3(-@direction.to_radians().cos(), @direction.to_radians().sin(), 0.0)
+  level * @roll.to_radians().cos() + @down_dip().cross(level) * @roll.to_radians().sin()
 }
 
 fn Surface.down_dip(self) -> Place {
   (dip, direction) = (@dip.to_radians(), @direction.to_radians())
   vec3(dip.cos() * direction.sin(), dip.cos() * direction.cos(), -dip.sin())
+}
+
+fn Surface.normal(self) -> Place {
+  @down_dip().cross(@strike()) * if @is_overturned { -1.0 } else { 1.0 }
 }
 
 fn Surface.movement(self) -> Place {
@@ -46,7 +58,7 @@ fn Mountain.height(self, index: Int, restored: Place) -> F64 {
   surface = @surfaces[index]
   var origin = surface.point
   for younger in @moved_by[index] { origin = origin - @surfaces[younger].movement() }
-  surface.down_dip().cross(surface.strike()).dot(restored - origin) - surface.shift
+  surface.normal().dot(restored - origin) - surface.shift
 }
 
 fn Mountain.add(edit self, surface: Surface) {
@@ -82,6 +94,11 @@ fn Mountain.rock_at(self, place: Place) -> Int {
 
 data Case { tunnel: Tunnel, described: Mountain, limits: List<Surface>, demands: List<Int> }
 
+fn Surface.fix_at(edit self, tunnel: Tunnel, chainage: F64) {
+  @chainage = chainage
+  @point = tunnel.place(chainage, 0.0, 0.0)
+}
+
 fn any_case(edit rng: Rng) -> Case {
   var case = Case {
     tunnel: any_tunnel(edit rng),
@@ -102,13 +119,24 @@ fn any_case(edit rng: Rng) -> Case {
       direction: between(edit rng, 0.0, 360.0),
     }
 
-    var limit = Surface { shift: between(edit rng, 0.0, 4.0), dip: between(edit rng, 0.0, 8.0) }
+    if rng.below(3) == 0 {
+      surface.fix_at(case.tunnel, any_chainage(case.tunnel, edit rng))
+    }
+
+    most_tilt = if rng.below(8) == 0 { 30.0 } else { 8.0 }
+    var limit = Surface {
+      shift: between(edit rng, 0.0, 4.0),
+      dip: between(edit rng, 0.0, most_tilt),
+    }
+
     if index < case.described.faults {
       surface.rake = between(edit rng, -180.0, 180.0)
       surface.slip = between(edit rng, 0.0, 25.0)
       limit.slip = between(edit rng, 0.0, 5.0)
       surface.width = between(edit rng, 0.0, 6.0).floor()
       if surface.width > 0.0 { limit.width = between(edit rng, 0.0, 4.0) }
+    } else {
+      surface.is_overturned = rng.below(3) == 0
     }
 
     case.described.add(surface)
@@ -127,7 +155,9 @@ fn Case.cluster(edit self, edit rng: Rng) {
   for index, surface in @described.surfaces {
     chainage = F64(@tunnel.start) + 18.0 + rng.float() * 4.0
     point = @tunnel.place(chainage, rng.float() * 4.0, rng.float() * 4.0)
-    surfaces.push(Surface { ..surface, point })
+    var moved = Surface { ..surface, point }
+    if surface.chainage is not none { moved.fix_at(@tunnel, chainage) }
+    surfaces.push(moved)
     edit limit = @limits[index]
     if rng.below(4) > 0 { limit = Surface { shift: limit.shift } }
     if rng.below(3) == 0 { limit.shift = 0.0 }
@@ -145,7 +175,16 @@ fn Case.any_truth(self, edit rng: Rng) -> Mountain {
     surface.slip += between(edit rng, -limit.slip, limit.slip)
     surface.width += between(edit rng, -limit.width, limit.width)
     tilt = between(edit rng, -limit.dip, limit.dip)
-    if rng.below(2) == 0 { surface.dip += tilt } else { surface.direction += tilt }
+    match rng.below(3) {
+      0 => surface.dip += tilt
+      1 => surface.direction += tilt
+      else => {
+        toward = rng.float() * 6.3
+        surface.dip += tilt * toward.cos()
+        surface.roll = tilt * toward.sin()
+      }
+    }
+
     surfaces.push(surface)
   }
 
@@ -158,15 +197,24 @@ fn Case.json(self) -> Text {
   var faults = List<Text>(), layers = List<Text>()
   for index, surface in @described.surfaces {
     limit = @limits[index]
+    fixing: (Text, Text) = match surface.chainage {
+      some(chainage) => ("chainage", "{chainage}")
+      none => ("point", object(coordinates(surface.point)))
+    }
+
     plane = object([
-      ("point", object(coordinates(surface.point))),
+      fixing,
       ("dip", "{surface.dip}"),
       ("dip_direction", "{surface.direction}"),
       ("uncertainty", "{limit.shift}"),
       ("angle_uncertainty", "{limit.dip}"),
     ])
     if index >= @described.faults {
-      layers.push(object([("rock", name(index)), ("base", plane)]))
+      layers.push(object([
+        ("rock", name(index)),
+        ("base", plane),
+        ("overturned", "{surface.is_overturned}"),
+      ]))
       continue
     }
 
@@ -215,9 +263,9 @@ fn Case.site(self) -> Site? {
 test "a point that falls within a millimeter of a fault is refused" (seed: u32) {
   var rng = random.new(seed), case = any_case(edit rng), surfaces = case.described.surfaces
   fault = surfaces[0]
-  beside = fault.strike() * 3.0 + fault.down_dip().cross(fault.strike()) * each(-0.0009, 0.0009)
+  beside = fault.strike() * 3.0 + fault.normal() * each(-0.0009, 0.0009)
   if case.described.faults == 0 { return }
-  surfaces[1].point = fault.point + beside
+  surfaces[1] = Surface { ..surfaces[1], point: fault.point + beside, chainage: none }
   case.described = Mountain.of(surfaces, case.described.faults)
   expect case.site() is none
 }

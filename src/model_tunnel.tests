@@ -104,6 +104,15 @@ pub fn any_tunnel(edit rng: Rng) -> Tunnel {
   Tunnel { start: rng.below(2) * rng.below(60_000), legs, is_arch, width, height }
 }
 
+// Often a meter mark, which may be an end of the tunnel, or a chainage where two legs meet.
+pub fn any_chainage(tunnel: Tunnel, edit rng: Rng) -> F64 {
+  F64(tunnel.start) + match rng.below(4) {
+    0 => F64(rng.below(length + 1))
+    1 => tunnel.legs[rng.below(tunnel.legs.size)].from
+    else => rng.float() * F64(length)
+  }
+}
+
 // The place on the axis at a chainage, and the level directions ahead and to the right.
 fn Tunnel.frame(self, chainage: F64) -> (Place, Place, Place) {
   distance = chainage - F64(@start)
