@@ -13,7 +13,7 @@ import ./site { Invalid, Site }
 // A fault or a layer's base. The same record holds how far each of these may be off. If there's a
 // `chainage`, the description gives that in place of the point. `roll` is a tilt about the dip's
 // line.
-data Surface {
+pub data Surface {
   point: Place = Vec3.zero(),
   chainage: F64? = none,
   is_overturned: Bool = false,
@@ -36,17 +36,17 @@ fn Surface.down_dip(self) -> Place {
   vec3(dip.cos() * direction.sin(), dip.cos() * direction.cos(), -dip.sin())
 }
 
-fn Surface.normal(self) -> Place {
+pub fn Surface.normal(self) -> Place {
   @down_dip().cross(@strike()) * if @is_overturned { -1.0 } else { 1.0 }
 }
 
-fn Surface.movement(self) -> Place {
+pub fn Surface.movement(self) -> Place {
   (@strike() * @rake.to_radians().cos() - @down_dip() * @rake.to_radians().sin()) * @slip
 }
 
 // The faults come first. Each surface's rock has its number, and the basement has the next.
 // `moved_by` lists the faults that have moved each surface's point.
-data Mountain {
+pub data Mountain {
   surfaces: List<Surface>,
   faults: Int,
   moved_by: List<List<Int>>,
@@ -92,19 +92,19 @@ fn Mountain.rock_at(self, place: Place) -> Int {
   @surfaces.size
 }
 
-data Case { tunnel: Tunnel, described: Mountain, limits: List<Surface>, demands: List<Int> }
+pub data Case { tunnel: Tunnel, described: Mountain, limits: List<Surface>, demands: List<Int> }
 
 fn Surface.fix_at(edit self, tunnel: Tunnel, chainage: F64) {
   @chainage = chainage
   @point = tunnel.place(chainage, 0.0, 0.0)
 }
 
-fn any_case(edit rng: Rng) -> Case {
+pub fn any_case(edit rng: Rng, most_faults: Int = 9) -> Case {
   var case = Case {
     tunnel: any_tunnel(edit rng),
     described: Mountain {
       surfaces: [],
-      faults: [0, 1, 1, 2, 2, 3, 3, 9][rng.below(8)],
+      faults: [0, 1, 1, 2, 2, 3, 3, most_faults][rng.below(8)],
       moved_by: [],
     },
     limits: [],
@@ -150,7 +150,7 @@ fn any_case(edit rng: Rng) -> Case {
 
 // Gathers the points within a few meters, so that many may be on either side of a fault. It also
 // makes most estimates exact, since wide margins would hide a plane that's put in the wrong place.
-fn Case.cluster(edit self, edit rng: Rng) {
+pub fn Case.cluster(edit self, edit rng: Rng) {
   var surfaces = List<Surface>()
   for index, surface in @described.surfaces {
     chainage = F64(@tunnel.start) + 18.0 + rng.float() * 4.0
@@ -254,7 +254,7 @@ fn Case.json(self) -> Text {
 }
 
 // None if the description is one that has to be refused, and is.
-fn Case.site(self) -> Site? {
+pub fn Case.site(self) -> Site? {
   if not @described.has_point_on_fault { return Site.read(@json()) }
   expect Site.read(@json()) fails Invalid { .. }
   none

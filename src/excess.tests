@@ -1,0 +1,184 @@
+// Bounds the forecast from above, since naming every rock everywhere would surprise nobody either.
+// The program only proposes the place to look at. The model decides what may be there.
+import random { Rng }
+import ./crossings
+import ./forecast
+import ./geology { Boundary }
+import ./model { Case, Surface, any_case }
+import ./model_tunnel { Place }
+import ./plane { Reading }
+import ./site { Site }
+import ./solid { Solid }
+
+// Whether a place is in the hanging wall of each fault, youngest first.
+type Walls = List<Bool>
+
+// Adds up errors as NOTES.md allows, without asking whether they can all happen together. `homes`
+// has the walls that each surface's point may be in. Each surface gets `slack` meters more.
+data Leeway { case: Case, slack: F64, homes: List<List<Walls>> = [] }
+
+// The least and the most that a place may be above a surface, and the nearest that it may be to it.
+data Heights { least: F64, most: F64, nearest: F64 }
+
+// A tilt may be reckoned up to `blur` meters farther from the surface's point than the place is.
+fn Leeway.heights(self, index: Int, place: Place, walls: [Bool], blur: F64) -> Heights {
+  (surface, limit) = (@case.described.surfaces[index], @case.limits[index])
+  var found = Heights { least: F64.infinity(), most: -F64.infinity(), nearest: F64.infinity() }
+  for home in @homes[index] {
+    var offset = place - surface.point, across = @slack, along = blur
+    for younger, is_hanging in walls {
+      if is_hanging == home[younger] { continue }
+      (fault, error) = (@case.described.surfaces[younger], @case.limits[younger])
+      offset = offset + fault.movement() * if is_hanging { -1.0 } else { 1.0 }
+      swing = (fault.slip + error.slip) * error.dip.to_radians()
+      across += Surface { ..fault, slip: error.slip }.movement().dot(surface.normal()).abs() + swing
+      along += error.slip + swing
+    }
+
+    tilt = limit.dip.to_radians()
+    along += surface.normal().cross(offset).length()
+    height = surface.normal().dot(offset)
+    doubt = across + (limit.shift + along * tilt.sin()) / tilt.cos()
+    found.least = min(found.least, height - doubt)
+    found.most = max(found.most, height + doubt)
+    found.nearest = min(found.nearest, height.abs() - doubt)
+  }
+
+  found
+}
+
+// The walls that a place may be in, if it's at least `clearance` from the next fault.
+fn Heights.divide(self, walls: Walls, clearance: F64) -> List<Walls> {
+  var found = List<Walls>()
+  if @most > clearance { found.push(walls + [true]) }
+  if @least < -clearance { found.push(walls + [false]) }
+  found
+}
+
+fn Leeway.of(case: Case, slack: F64) -> Leeway {
+  var leeway = Leeway { case, slack }
+  for index, surface in case.described.surfaces {
+    var homes: List<Walls> = [[]]
+    for younger in 0..min(index, case.described.faults) {
+      homes = homes.flat_map(
+        walls => leeway.heights(younger, surface.point, walls, 0.0).divide(walls, 0.0)
+      )
+    }
+
+    leeway.homes.push(homes)
+  }
+
+  leeway
+}
+
+data Allowed { rocks: List<Int> = [], boundaries: List<Boundary> = [] }
+
+fn Leeway.allowed_at(self, place: Place) -> Allowed {
+  (surfaces, faults) = (@case.described.surfaces, @case.described.faults)
+  blur = @case.tunnel.width.hypot(@case.tunnel.height) + 1.0
+  var allowed = Allowed {}, blocks: List<Walls> = [[]]
+  for index, surface in surfaces {
+    limit = @case.limits[index]
+    widest = (surface.width + limit.width) / limit.dip.to_radians().cos()
+    var beyond = List<Walls>()
+    for walls in blocks {
+      heights = @heights(index, place, walls, blur)
+      if index < faults {
+        if heights.nearest < widest / 2.0 {
+          allowed.boundaries.push(:fault(index))
+          if surface.width > 0.0 { allowed.rocks.push(index) }
+        }
+
+        beyond += heights.divide(walls, max(surface.width - limit.width, 0.0) / 2.0)
+      } else {
+        if heights.nearest < 0.0 { allowed.boundaries.push(:base(index - faults)) }
+        if heights.most > 0.0 { allowed.rocks.push(index) }
+        if heights.least < 0.0 { beyond.push(walls) }
+      }
+    }
+
+    blocks = beyond
+  }
+
+  if not blocks.is_empty() { allowed.rocks.push(surfaces.size) }
+  allowed
+}
+
+// What's allowed at any corner of any of the solids, which has to be in that meter of the bore.
+fn Leeway.allowed_in(self, meter: Int, solids: [Solid], edit rng: Rng) -> Allowed {
+  expect not solids.is_empty()
+  corners = solids[rng.below(solids.size)].corners()
+  corner = corners[rng.below(corners.size)]
+  expect @case.tunnel.holds(meter, corner)
+  @allowed_at(corner)
+}
+
+fn contacts_at(site: Site, meter: Int, reading: Reading, boundary: Boundary) -> List<Solid> {
+  found = site.bore.slices(meter).flat_map(slice => site.geology.carve(slice, reading).contacts)
+  found.filter(contact => contact.boundary == boundary).map(contact => contact.solid)
+}
+
+// More than six faults in doubt may name more rocks, and sides.tests has five and six.
+fn any_bounded_case(is_clustered: Bool, edit rng: Rng) -> Case {
+  var case = any_case(edit rng, most_faults: 4)
+  if is_clustered { case.cluster(edit rng) }
+  case
+}
+
+test "a rock is possible only where the uncertainties add up to it" (
+  seed: u32,
+  is_clustered: Bool,
+) {
+  var rng = random.new(seed)
+  case = any_bounded_case(is_clustered, edit rng)
+  site = case.site() else return
+  leeway = Leeway.of(case, 0.001)
+  for row in forecast.distance_table(site) {
+    named = row.outlook.expected + row.outlook.possible
+    expect named.map(rock => case.demands[rock]).max() == row.outlook.support.demand
+    for meter in row.from..row.to {
+      pieces = forecast.pieces_at(site, meter, :possible)
+      for rock in named {
+        solids = pieces.filter(piece => piece.rock == rock).map(piece => piece.solid)
+        expect leeway.allowed_in(meter, solids, edit rng).rocks.has(rock)
+      }
+    }
+  }
+}
+
+test "a boundary is listed only where the uncertainties add up to it" (
+  seed: u32,
+  is_clustered: Bool,
+) {
+  var rng = random.new(seed)
+  case = any_bounded_case(is_clustered, edit rng)
+  site = case.site() else return
+  leeway = Leeway.of(case, 0.001)
+  for crossing in crossings.find(site) {
+    for meter in crossing.earliest..crossing.latest {
+      solids = contacts_at(site, meter, :possible, crossing.boundary)
+      expect leeway.allowed_in(meter, solids, edit rng).boundaries.has(crossing.boundary)
+    }
+  }
+}
+
+test "a boundary is really there where it enters, where it leaves and in between" (seed: u32) {
+  var rng = random.new(seed), case = any_case(edit rng)
+  site = case.site() else return
+  case.limits = case.limits.map(_ => Surface {})
+  exact = Leeway.of(case, 0.02)
+  for crossing in crossings.find(site) {
+    run = crossing.expected else continue
+    for end in [run.enters, run.leaves] {
+      place = case.tunnel.place(end.chainage, end.on_face.x, end.on_face.y)
+      expect exact.allowed_at(place).boundaries.has(crossing.boundary)
+      expect F64(crossing.earliest) - 0.001 <= end.chainage <= F64(crossing.latest) + 0.001
+    }
+
+    for meter in crossing.earliest..crossing.latest {
+      if not run.enters.chainage < F64(meter) + 0.5 < run.leaves.chainage { continue }
+      solids = contacts_at(site, meter, :expected, crossing.boundary)
+      expect exact.allowed_in(meter, solids, edit rng).boundaries.has(crossing.boundary)
+    }
+  }
+}
