@@ -1,12 +1,14 @@
 // Bounds the forecast from above, since naming every rock everywhere would surprise nobody either.
 // The program only proposes the place to look at. The model decides what may be there.
 import random { Rng }
+import vectors { vec3 }
 import ./crossings
 import ./forecast
 import ./geology { Boundary }
 import ./model { Case, Surface, any_case }
-import ./model_tunnel { Place }
+import ./model_tunnel { Place, between, coordinates, object }
 import ./plane { Reading }
+import ./samples
 import ./site { Site }
 import ./solid { Solid }
 
@@ -179,6 +181,58 @@ test "a boundary is really there where it enters, where it leaves and in between
       if not run.enters.chainage < F64(meter) + 0.5 < run.leaves.chainage { continue }
       solids = contacts_at(site, meter, :expected, crossing.boundary)
       expect exact.allowed_in(meter, solids, edit rng).boundaries.has(crossing.boundary)
+    }
+  }
+}
+
+// How far into one meter of the straight sample bore the rock on one side of a lone plane can get,
+// if the plane is tilted toward that meter and moved as far as it may be. The second number counts
+// the tilt from a bore's radius beyond the meter's middle, and the wall as a polygon.
+fn deepest_reach(point: Place, normal: Place, limit: Surface, meter: Int) -> (F64, F64) {
+  middle = vec3(0.0, F64(meter) + 0.5, 0.0) - point
+  to_edge = vec3(normal.x, 0.0, normal.z).normalize_or_zero() * 5.0
+    + vec3(0.0, if normal.y > 0.0 { 0.5 } else { -0.5 }, 0.0)
+  (height, tilt) = (normal.dot(middle + to_edge), limit.dip.to_radians())
+  shifted = height * tilt.cos() + limit.shift
+  (
+    shifted + normal.cross(middle + to_edge).length() * tilt.sin(),
+    shifted + (normal.cross(middle).length() + 5.04) * tilt.sin() + 0.011,
+  )
+}
+
+// Random mountains seldom have every error at its worst for one place, so this works that case out.
+test "a lone base's rocks and window reach as far as its worst case, and no farther" (seed: u32) {
+  var rng = random.new(seed)
+  base = Surface {
+    point: vec3(rng.float() * 60.0 - 30.0, rng.float() * 200.0, rng.float() * 60.0 - 30.0),
+    dip: between(edit rng, 0.0, 90.0),
+    direction: between(edit rng, 0.0, 360.0),
+  }
+
+  limit = Surface { shift: between(edit rng, 0.0, 30.0), dip: between(edit rng, 0.0, 15.0) }
+  plane = object([
+    ("point", object(coordinates(base.point))),
+    ("dip", "{base.dip}"),
+    ("dip_direction", "{base.direction}"),
+    ("uncertainty", "{limit.shift}"),
+    ("angle_uncertainty", "{limit.dip}"),
+  ])
+  site =
+    samples.straight(object([("rock", `"Granite"`), ("base", plane)]) + `, { "rock": "Schist" }`)
+  listed = crossings.find(site)
+  for row in forecast.distance_table(site) {
+    for meter in row.from..row.to {
+      granite = deepest_reach(base.point, base.normal(), limit, meter)
+      schist = deepest_reach(base.point, -base.normal(), limit, meter)
+      is_listed = listed.any(crossing => crossing.earliest <= meter < crossing.latest)
+      for (is_shown, least, most) in [
+        (row.outlook.names(0), granite.0, granite.1),
+        (row.outlook.names(2), schist.0, schist.1),
+        (row.outlook.support.name == "medium", schist.0, schist.1),
+        (is_listed, min(granite.0, schist.0), min(granite.1, schist.1)),
+      ] {
+        expect if is_shown { most > 0.0 } else { least < 0.001 }
+      }
     }
   }
 }
