@@ -154,3 +154,10 @@ test "an uncertain slip along a layer gives its uncertain tilt a longer reach" {
   expect layered([base], [cross_fault(80.0, 0.0, 0.0, uncertainty: 100.0)]).extent(0, :possible)
     == (181, 200)
 }
+
+// Tilted by 20 degrees, half of the zone takes 21.28 m of the axis, and the wall adds 1.82 m.
+test "a zone that may be tilted takes up more of the bore than its width" {
+  leaning = Plane { ..through(100.0, 90.0, 0.0), angle_uncertainty: 20.0 }
+  wide = Fault { name: "F", plane: leaning, zone: Zone { rock: 1, width: 40.0 } }
+  expect layered([], [wide]).extent(1, :possible) == (76, 124)
+}

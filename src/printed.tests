@@ -5,6 +5,7 @@ import ./forecast { Stretch, outlook_at }
 import ./model { any_case }
 import ./rocks { Outlook }
 import ./samples
+import ./section
 import ./sheets { Spacing }
 import ./site { Site }
 
@@ -90,7 +91,7 @@ fn check_panel(site: Site, drawing: Str) -> Stretch {
   var by_meter = List.filled(panel.to - panel.from, List<Text>())
   for track in parts(drawing, `stroke-width="0.3"`, "</svg>") {
     (left, right) = path_ends(track)
-    name = contents(track, "text")[0]
+    name = contents(track.cut_text("</text>").0, "text")[0]
     for bar in parts(track, "<path ", "/>") {
       if bar.starts_with(`fill="none"`) { continue }  // This begins the next guide line.
       (first, last) = path_ends(bar)
@@ -122,7 +123,10 @@ fn check_sheets(site: Site, stretch: Stretch, spacing: Spacing) {
   expect rows.all(row => faces.any(meter => row.from <= meter < row.to))
   expect faces.all(meter => stretch.from <= meter < stretch.to)
   for meter in stretch.from..stretch.to { expect meter % spacing != 0 or faces.has(meter) }
+  check_section(site, page, stretch)
+}
 
+fn check_section(site: Site, page: Str, stretch: Stretch) {
   var reached = stretch.from
   for drawing in parts(page, ">Section from ", "</svg>") {
     panel = check_panel(site, drawing)
@@ -143,7 +147,9 @@ test "the tables, the faces and the bars agree on any site and any stretch" (see
 }
 
 test "they agree on a stretch that takes several panels" {
-  check_sheets(samples.hochjoch(), Stretch { from: 1047, to: 1389 }, 50)
+  (site, stretch) = (samples.hochjoch(), Stretch { from: 1047, to: 1389 })
+  check_sheets(site, stretch, 50)
+  check_section(site, section.draw(site, forecast.distance_table(site), stretch).xml(), stretch)
 }
 
 test "a face is drawn as it's seen, with the roof at the top and the right wall on the right" {
