@@ -14,7 +14,7 @@
 
 ## Other rules
 - An uncertainty is a hard limit, not a standard deviation. All errors may reach their limits at once, and nothing beyond them is forecast.
-- A last part of a meter counts as a whole meter, with the last leg carried on.
+- A last part of a meter counts as a whole meter, with the last leg carried on at its final radius and grade.
 - Errors are added up without asking whether they can all happen together, so "possible" may name a rock a little earlier or later than it could really be met. An uncertain tilt is reckoned for the farthest part of a ball around each meter.
 - A point's side of a fault doesn't narrow down where that fault may be, or which side another point is on. That can only name more rocks.
 - A plane's point that's within a millimeter of a fault that displaces it is refused.

@@ -56,3 +56,13 @@ test "a curve brings a boundary through the bore again" {
     "Base of Granite|153|153.9|right wall|159.7|left wall|160",
   ]
 }
+
+// If it went on tightening up to the meter mark, this spiral would turn through half a circle.
+test "a short last spiral doesn't move a boundary that's before it" {
+  base = `"chainage": 20.3, "dip": 90, "dip_direction": 180, "uncertainty": 0`
+  legs = `"length": 20.5 }, { "kind": "spiral", "length": 0.001, "turn": "right", "end_radius": 40`
+  site = Site.read(granite_over_schist(base).replace(`"length": 200`, legs))
+  expect find(site) is [Crossing { earliest: 20, expected: some(run), latest: 21, .. }]
+    and (run.enters.chainage - 20.3).abs() < 0.03
+    and (run.leaves.chainage - 20.3).abs() < 0.03
+}

@@ -49,6 +49,7 @@ fn Leg.axis_at(self, along: F64) -> Place {
   @origin + moved
 }
 
+// The last of `legs` isn't in the description. It carries the route on to a whole meter.
 pub data Tunnel { start: Int, legs: List<Leg>, is_arch: Bool, width: F64, height: F64 }
 
 pub fn Tunnel.end(self) -> Int { @start + length }
@@ -98,6 +99,9 @@ pub fn any_tunnel(edit rng: Rng) -> Tunnel {
     origin = leg.axis_at(leg.length)
     heading = leg.heading_at(leg.length)
   }
+
+  final = legs[count - 1]
+  legs.push(Leg { ..final, from, origin, heading, length: 1.0, first_radius: final.last_radius })
 
   (is_arch, width) = (rng.below(2) == 0, between(edit rng, 4.0, 10.0))
   height = if is_arch { between(edit rng, 3.0, 10.0) } else { width }
@@ -194,7 +198,7 @@ pub fn Tunnel.route_json(self) -> Text {
     ("chainage", "{@start}"),
     ("azimuth", "{@legs[0].heading.to_degrees()}"),
   ]
-  legs = @legs.map(leg => leg.json()).join(", ")
+  legs = @legs[..@legs.size - 1].map(leg => leg.json()).join(", ")
   object([("start", object(coordinates(portal) + setting_out)), ("legs", "[{legs}]")])
 }
 

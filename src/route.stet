@@ -76,6 +76,12 @@ fn Leg.curve(self) -> Curve {
   }
 }
 
+// A meter more, to take the route to its last mark. A spiral that went on tightening could turn
+// more sharply than the bore allows.
+fn Curve.carried_on(self) -> Curve {
+  Curve { ..self, length: 1.0, start_curvature: @end_curvature }
+}
+
 // How many radians the curve has turned after `along` meters.
 fn Curve.turned(self, along: F64) -> F64 {
   along * (@start_curvature + (@end_curvature - @start_curvature) * along / (2.0 * @length))
@@ -121,7 +127,7 @@ pub fn Route.new(alignment: Alignment, bore_width: F64) -> Route {
 
   // A last part of a meter counts as a whole one, unless it's only rounding error in the sum.
   meters = (length - 1e-6).ceil().to_int() else panic("the length is finite")
-  set_out(alignment.start, curves, meters)
+  set_out(alignment.start, curves + [curves[curves.size - 1].carried_on()], meters)
 }
 
 fn set_out(start: Start, curves: [Curve], meters: Int) -> Route {
@@ -131,13 +137,13 @@ fn set_out(start: Start, curves: [Curve], meters: Int) -> Route {
   }
 
   var stations: List<Station> = [station], legs = List<PlacedLeg>(), curve_start = 0.0
-  for index, curve in curves {
+  for curve in curves {
     entry = Mark { chainage: F64(start.chainage) + curve_start, station }
     legs.push(PlacedLeg { curve, entry })
     var along = 0.0
     while stations.size <= meters {
       next = F64(stations.size) - curve_start
-      if next > curve.length and index < curves.size - 1 { break }
+      if next > curve.length { break }
       station = curve.advance(station, along, next)
       stations.push(station)
       along = next
