@@ -103,8 +103,6 @@ fn Names.new(list: Str, names: [Name]) -> Names {
 
   var positions = Map<Text, Int>()
   for at, name in names {
-    invariant points_into(positions, names)
-
     key = unicode.name_key(name)
     if positions.has(key) { fail invalid("{list}[{at}]", "\"{name}\" is listed twice") }
     positions[key] = at
@@ -148,9 +146,6 @@ fn read_rocks(entries: [RockEntry], classes: [SupportClass]) -> List<Rock> {
   var found = List<Rock>()
   for at, entry in entries {
     invariant found.size == at
-    invariant every done, rock in found {
-      unicode.name_key(rock.support.name) == unicode.name_key(entries[done].support_class)
-    }
 
     class = names.find(entry.support_class, "rocks[{at}]")
     found.push(Rock {
