@@ -66,18 +66,45 @@ fewer or shorter.
 ## What's proved and what's tested
 
 Proved, for every table and face that the program works out:
-- The table's rows run end to end, and cover every meter of the route once.
-- A row names just the rocks that were found in each of its meters, as expected or possible. Its
-  support class is that of one of them, and none of them has a more demanding one.
+- The table's rows run end to end, and cover every meter of the route once. A new row starts only
+  where something changes.
+- A row names just the rocks that were found in each of its meters, as expected or possible. Each is
+  named once, and both lists are in the site's order. The row's support class is that of one of
+  them, and none of them has a more demanding one.
 - A face has the same rocks and class as the table's row at that distance.
+- Cut down to a shift's stretch, the rows still run end to end and cover each of its meters once,
+  with the same rocks and class. The section's panels run end to end too, and joining rows into bars
+  adds no meter and loses none.
+
+Proved, for every run:
+- When the list of rocks is read, each gets the class that it names. A list of classes in which two
+  have the same demand is never accepted.
+- At most one file is saved, and only after the description was accepted and the system has said
+  that the output is a different file.
+
+The proofs begin after the rocks in a meter have been found, and end before rows and faces become
+text and pictures. They don't say that a run finishes without a panic.
 
 Only tested:
-- Finding the rocks. The route and the cutting are compared with cases worked out by hand. A separate
-  model makes random mountains within the uncertainties, and checks that none has a rock or a
-  boundary where the tables don't list it, whichever side of its faults each point falls on. Each
-  meter is taken as straight and a round wall as a polygon just outside it, which in a usual tunnel
-  is right to about a centimeter.
-- Reading the description, including each rock's class, and turning rows and faces into text and
-  pictures. The three rules are checked again on the finished sheets of a 57 km tunnel with 150
-  layers and 60 faults, which take about six seconds to make.
-- That a failed run leaves the old output whole, and that the description is never overwritten.
+- Finding the rocks and the boundaries. The route and the cutting are compared with cases worked out
+  by hand, and with a separate model of random sites. Those have a circle or an arch, up to four
+  straights, arcs and spirals, changes of grade, overturned layers, planes fixed by a point or a
+  chainage, and up to nine faults.
+  - Nothing is missed: no random mountain within the uncertainties has a rock or a boundary where
+    the tables don't list it, whichever side of its faults each point falls on.
+  - Nothing is added: with up to four faults, a rock or a boundary is listed only where the
+    uncertainties add up to it, as NOTES.md describes. With five or six, that's tested only for a
+    zone among upright faults.
+  - A lone base reaches as far as its worst case, with every error at its limit.
+- How closely the bore is followed. Each meter of a curve is taken as straight, and a round wall as
+  a polygon just outside it. With radii from 40 m, grades up to 12% and a bore up to 10 m across,
+  the model finds that right to 5 mm at the wall and 1 cm at a flat floor. On a tighter curve, more
+  can be missed at the outer wall: about 2 cm at a radius of 10 m.
+- The rest of reading a description. Each field of the example is left out in turn, and only those
+  marked ? above may be.
+- The text and the pictures, including which rows each bar is drawn for. The tables, the faces' keys
+  and the bars are read back from the sheets of random sites and stretches. The rock that's drawn in
+  a face or a section is checked only on fixed sites. The spec's three rules are checked again on
+  the sheets of a 57 km tunnel with 150 layers and 60 faults, which take about ten seconds to make.
+- That a failed save leaves the old output whole, and that the description is recognized under
+  another name or through a link.
