@@ -54,3 +54,7 @@ def check_time(**shape):
 
 
 check_time(seed=4, length=10_000, layers=30, faults=30, shift=20, tilt=5, slip=5)
+
+# Each kind of uncertainty can put a swarm of faults in doubt, for every point and every meter.
+for seed, (shift, tilt, slip) in enumerate([(40, 0, 0), (0, 15, 0), (1, 0, 30), (20, 10, 5)]):
+    check_time(seed=seed, length=250, layers=10, faults=20, shift=shift, tilt=tilt, slip=slip)
