@@ -1,6 +1,6 @@
 // A fault: a plane along which the rock has moved, perhaps with a zone of crushed rock around it.
 import math { pi }
-import ./plane { AngleMargin, Bands, Dip, Margin, Plane, Reading, upward_normal }
+import ./plane { Bands, Dip, Margin, Plane, Reading, upward_normal }
 import ./rocks { RockId }
 import ./solid { Solid }
 import ./units { Azimuth, Length, Vector, compass }
@@ -29,7 +29,7 @@ fn Fault.half_widths(self, reading: Reading) -> (F64, F64) {
     :expected => (zone.width / 2.0, zone.width / 2.0)
     :possible => {
       // A zone that's tilted is wider, measured square to the plane that was described.
-      widest = (zone.width + zone.uncertainty) / @plane.angle_uncertainty.to_radians().cos()
+      widest = (zone.width + zone.uncertainty) / @plane.tilt.cosine
       (max(zone.width - zone.uncertainty, 0.0) / 2.0, widest / 2.0)
     }
   }
@@ -77,11 +77,11 @@ pub fn Fault.carry(self, older: Plane, from: Wall, to: Wall) -> Plane {
   along_slip = slip.uncertainty + slip.distance * (from.doubt + to.doubt)
 
   // A fault that's tilted slips in a direction that's tilted too.
-  any_way = (slip.distance + slip.uncertainty) * @plane.angle_uncertainty.to_radians()
+  any_way = (slip.distance + slip.uncertainty) * @plane.tilt.radians
   across = along_slip * older.normal.dot(slip.direction).abs() + any_way
 
   // An error along the older plane matters too, since it moves the point that it may tilt about.
-  by_tilt = (along_slip + any_way) * older.angle_uncertainty.to_radians().tan()
+  by_tilt = (along_slip + any_way) * older.tilt.tangent
   Plane {
     ..older,
     point: older.point + slip.direction * (slip.distance * (to.share_of_slip - from.share_of_slip)),

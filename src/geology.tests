@@ -1,7 +1,7 @@
 import vectors { vec3 }
 import ./bore { Bore, Circle }
 import ./fault { Rake, Slip, Zone, slip_direction }
-import ./plane { Dip, Margin, upward_normal }
+import ./plane { Dip, Margin, Tilt, upward_normal }
 import ./route { Alignment, Start, Straight }
 import ./units { Azimuth }
 
@@ -57,8 +57,7 @@ test "uncertainty widens what's possible, and not what's expected" {
 
 test "an uncertain tilt grows with the distance from the known point" {
   outcrop = vec3(0.0, 100.0, 500.0)
-  mountain =
-    layered([Plane { ..through(0.0, 90.0, 180.0), point: outcrop, angle_uncertainty: 3.0 }])
+  mountain = layered([Plane { ..through(0.0, 90.0, 180.0), point: outcrop, tilt: Tilt.of(3.0) }])
 
   // The floor is 505 m below the outcrop, and 505 m * tan 3 degrees is 26.5 m.
   expect mountain.extent(0, :possible) == (0, 127) and mountain.extent(1, :possible) == (73, 200)
@@ -149,7 +148,7 @@ test "a point and a meter that are both among many faults in doubt may be the fu
 // The roof is 25 m under the base, and a tilt of 5 degrees closes that gap 286 m from the point.
 // The bore's radius is counted into the reach, which makes it 281 m.
 test "an uncertain slip along a layer gives its uncertain tilt a longer reach" {
-  base = Plane { ..level_at(30.0, 0.0), angle_uncertainty: 5.0 }
+  base = Plane { ..level_at(30.0, 0.0), tilt: Tilt.of(5.0) }
   expect layered([base], [cross_fault(80.0, 0.0, 0.0)]).extent(0, :possible) is none
   expect layered([base], [cross_fault(80.0, 0.0, 0.0, uncertainty: 100.0)]).extent(0, :possible)
     == (181, 200)
@@ -157,7 +156,7 @@ test "an uncertain slip along a layer gives its uncertain tilt a longer reach" {
 
 // Tilted by 20 degrees, half of the zone takes 21.28 m of the axis, and the wall adds 1.82 m.
 test "a zone that may be tilted takes up more of the bore than its width" {
-  leaning = Plane { ..through(100.0, 90.0, 0.0), angle_uncertainty: 20.0 }
+  leaning = Plane { ..through(100.0, 90.0, 0.0), tilt: Tilt.of(20.0) }
   wide = Fault { name: "F", plane: leaning, zone: Zone { rock: 1, width: 40.0 } }
   expect layered([], [wide]).extent(1, :possible) == (76, 124)
 }

@@ -9,14 +9,17 @@ pub type AngleMargin = F64 where 0.0 <= it < 90.0, "must be at least 0 and under
 // Whether to take every estimate as right, or to allow for all that uncertainty leaves open.
 pub type Reading = expected | possible
 
-// The true plane may cross `normal` up to `uncertainty` meters to either side of `point`, and be
-// tilted by up to `angle_uncertainty` degrees, in any direction.
-pub data Plane {
-  point: Vector,
-  normal: Vector,
-  uncertainty: F64 = 0.0,
-  angle_uncertainty: AngleMargin = 0.0,
+// An angle, with the ratios that every meter needs worked out once.
+pub data Tilt { radians: F64 = 0.0, tangent: F64 = 0.0, cosine: F64 = 1.0 }
+
+pub fn Tilt.of(degrees: AngleMargin) -> Tilt {
+  radians = degrees.to_radians()
+  Tilt { radians, tangent: radians.tan(), cosine: radians.cos() }
 }
+
+// The true plane may cross `normal` up to `uncertainty` meters to either side of `point`, and be
+// tilted by up to `tilt`, in any direction.
+pub data Plane { point: Vector, normal: Vector, uncertainty: F64 = 0.0, tilt: Tilt = Tilt {} }
 
 // The unit normal on a plane's upper side. An upright plane's upper side faces its dip direction.
 pub fn upward_normal(dip: Dip, dip_direction: Azimuth) -> Vector {
@@ -29,7 +32,7 @@ pub fn Plane.height_of(self, place: Vector) -> F64 { @normal.dot(place - @point)
 fn Plane.margin_near(self, place: Vector, radius: F64) -> F64 {
   // A tilt matters more, the farther along the plane it reaches from the known point.
   reach = @normal.cross(place - @point).length() + radius
-  @uncertainty + reach * @angle_uncertainty.to_radians().tan()
+  @uncertainty + reach * @tilt.tangent
 }
 
 // Whether the true plane may pass on either side of a place.

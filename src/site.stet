@@ -6,7 +6,7 @@ import vectors { vec3 }
 import ./bore { Bore, Profile }
 import ./fault { Fault, Rake, Slip, Zone, slip_direction }
 import ./geology { Geology, Layer }
-import ./plane { AngleMargin, Dip, Margin, Plane, upward_normal }
+import ./plane { AngleMargin, Dip, Margin, Plane, Tilt, upward_normal }
 import ./rocks { Color, Hatching, Rock, RockId, SupportClass }
 import ./route { Alignment, Route }
 import ./units { Azimuth, Coordinate, Length }
@@ -210,11 +210,12 @@ fn Reader.plane(self, entry: PlaneEntry, path: Str) -> Plane {
     else => fail invalid(path, "needs a point or a chainage, but not both")
   }
 
+  tilt = Tilt.of(entry.angle_uncertainty)
   Plane {
     point,
     normal: upward_normal(entry.dip, entry.dip_direction),
     // A plane that's tilted and then moved square to itself gets farther from the described one.
-    uncertainty: entry.uncertainty / entry.angle_uncertainty.to_radians().cos(),
-    angle_uncertainty: entry.angle_uncertainty,
+    uncertainty: entry.uncertainty / tilt.cosine,
+    tilt,
   }
 }
