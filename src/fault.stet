@@ -35,6 +35,9 @@ fn Fault.half_widths(self, reading: Reading) -> (F64, F64) {
   }
 }
 
+// The farthest that the zone may reach from the plane.
+pub fn Fault.reach(self) -> F64 { @half_widths(:possible).1 }
+
 // The parts of a solid on each side of a fault, in its zone, and touching its zone or its plane.
 pub data Split { hanging_wall: Solid?, zone: List<Solid>, footwall: Solid?, contacts: List<Solid> }
 

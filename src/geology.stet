@@ -19,9 +19,30 @@ pub data Layer { name: Text, rock: RockId, base: Plane }
 // Faults cut the mountain into blocks. A block is named by its wall of each fault, youngest first.
 type Block = List<Wall>
 
+// Some blocks, halved again and again down to single ones. `merged` stands for them all, and is in
+// either wall wherever they differ.
+data Group { merged: Block, halves: List<Group> }
+
+fn Group.of(blocks: [Block]) -> Group {
+  first = blocks[0]
+  if blocks.size == 1 { return Group { merged: first, halves: [] } }
+  merged = List.filled_by(first.size, index => {
+    if blocks.all(other => other[index] == first[index]) { first[index] } else { Wall.either }
+  })
+
+  middle = blocks.size / 2
+  Group { merged, halves: [Group.of(blocks[..middle]), Group.of(blocks[middle..])] }
+}
+
 // A plane lies as it was described in the block that its point is in. That's `home` if every
 // estimate is right, and in any case it's among `possible_homes`.
-data Anchor { described: Plane, home: Block, possible_homes: List<Block> }
+data Anchor {
+  described: Plane,
+  home: Block,
+  possible_homes: List<Block>,
+  grouped_homes: Group,
+  anywhere: Plane,  // so uncertain that it takes in the plane's places in every block
+}
 
 // A fault with its plane's anchor, or a layer with its base's.
 data Placed<T> { item: T, anchor: Anchor }
@@ -50,7 +71,11 @@ pub fn Geology.new(faults: [Fault], layers: [Layer], basement: RockId) -> Geolog
 }
 
 fn Geology.anchor_of(self, name: Str, described: Plane) -> Anchor {
-  Anchor { described, home: @home_of(name, described), possible_homes: @blocks_at(described.point) }
+  home = @home_of(name, described)
+  possible_homes = @blocks_at(described.point)
+  grouped_homes = Group.of(possible_homes)
+  anywhere = @carry(described, grouped_homes.merged, List.filled(home.size, Wall.either))
+  Anchor { described, home, possible_homes, grouped_homes, anywhere }
 }
 
 fn Geology.home_of(self, name: Str, described: Plane) -> Block {
@@ -94,14 +119,37 @@ fn Geology.places(self, anchor: Anchor, block: [Wall]) -> List<Plane> {
   anchor.possible_homes.map(home => @carry(anchor.described, home, block))
 }
 
-// Where a plane lies as it passes a solid in one block.
-fn Geology.bands(self, anchor: Anchor, block: [Wall], solid: Solid, reading: Reading) -> Bands {
-  if reading is :possible and anchor.possible_homes.size > 1 {
-    return Bands.any_of(@places(anchor, block), solid)
+// Where a plane lies as it passes a solid in one block. That's exact within `reach` of the solid.
+// Farther off, the bands only say which sides of it the plane may be on.
+fn Geology.bands(
+  self,
+  anchor: Anchor,
+  block: [Wall],
+  solid: Solid,
+  reading: Reading,
+  reach: F64 = 0.0,
+) -> Bands {
+  // Nearly every plane is far from nearly every meter.
+  if anchor.anywhere.overlap(solid, reach) is :clear {
+    return Bands.single(anchor.anywhere, solid, reading)
   }
 
-  // This runs for nearly every plane in every meter, so it makes no list.
-  Bands.single(@carry(anchor.described, anchor.home, block), solid, reading)
+  if reading is :expected or anchor.possible_homes.size == 1 {
+    return Bands.single(@carry(anchor.described, anchor.home, block), solid, reading)
+  }
+
+  var places = List<Plane>(), pending: List<read Group> = [anchor.grouped_homes]
+  while pending.pop() is some(group) {
+    place = @carry(anchor.described, group.merged, block)
+    match (place.overlap(solid, reach), group.halves) {
+      // One place that may be anywhere in the solid leaves nothing for the others to add.
+      (:full, []) => return Bands.single(place, solid, reading)
+      (:clear, _) | (:partial, []) => places.push(place)
+      else => for half in group.halves { pending.push(half) }
+    }
+  }
+
+  Bands.any_of(places, solid)
 }
 
 // Where a plane that's known in the block `home` lies in another block.
@@ -202,7 +250,7 @@ fn Geology.carve_fault(
   var walls = List<Part>()
   for part in take parts {
     Part { solid, block } = take part
-    bands = @bands(anchor, block, solid, reading)
+    bands = @bands(anchor, block, solid, reading, item.reach())
     split = item.split(solid, bands, reading)
     found.add_contacts(:fault(index), split.contacts)
     if item.zone is some(zone) {

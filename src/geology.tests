@@ -1,6 +1,8 @@
+import random
 import vectors { vec3 }
 import ./bore { Bore, Circle }
 import ./fault { Rake, Slip, Zone, slip_direction }
+import ./model { any_case }
 import ./plane { Dip, Margin, Tilt, upward_normal }
 import ./route { Alignment, Start, Straight }
 import ./units { Azimuth }
@@ -159,4 +161,56 @@ test "a zone that may be tilted takes up more of the bore than its width" {
   leaning = Plane { ..through(100.0, 90.0, 0.0), tilt: Tilt.of(20.0) }
   wide = Fault { name: "F", plane: leaning, zone: Zone { rock: 1, width: 40.0 } }
   expect layered([], [wide]).extent(1, :possible) == (76, 124)
+}
+
+// What bands make of each height in a solid: whether it may be above them, below them or near them.
+fn sides_by_height(bands: Bands, solid: Solid, normal: Vector, distance: F64) -> List<Bool> {
+  var above = List<Solid>(), below = List<Solid>(), found = List<Bool>()
+  if bands.above(solid, distance) is some(part) { above.push(part) }
+  if bands.below(solid, distance) is some(part) { below.push(part) }
+  for parts in [above, below, bands.touching(solid, distance)] {
+    heights = parts.map(part => part.corners().map(corner => normal.dot(corner - solid.center)))
+    for step in -20..=20 {
+      height = solid.radius * (F64(step) + 0.123) / 20.0
+      found.push(
+        heights.any(part => part.any(low => low < height) and part.any(high => high > height))
+      )
+    }
+  }
+
+  found
+}
+
+test "skipping a plane's far places changes nothing in the solid" (seed: u32, is_clustered: Bool) {
+  var rng = random.new(seed), case = any_case(edit rng)
+  if is_clustered { case.cluster(edit rng) }
+  site = case.site() else return
+  mountain = site.geology
+  anchors = mountain.faults.map(older => older.anchor) + mountain.layers.map(layer => layer.anchor)
+  for anchor in anchors {
+    for meter in case.tunnel.start..case.tunnel.end() {
+      // A small triangle fits between two places where a whole meter wouldn't.
+      corner = case.tunnel.any_place(meter, edit rng)
+      solid = if meter % 8 == 0 {
+        site.bore.slices(meter)[0]
+      } else {
+        Solid.flat([corner, corner + vec3(0.3, 0.1, 0.0), corner + vec3(0.0, 0.2, 0.3)])
+      }
+
+      kinds_of_wall = 2 + rng.below(2)
+      block = anchor.home.map(_ => Wall.all[rng.below(kinds_of_wall)])
+      reach = F64(rng.below(2)) * rng.float() * 9.0
+      for reading in Reading.all {
+        plain = match reading {
+          :expected =>
+            Bands.single(mountain.carry(anchor.described, anchor.home, block), solid, reading)
+          :possible => Bands.any_of(mountain.places(anchor, block), solid)
+        }
+
+        quick = mountain.bands(anchor, block, solid, reading, reach)
+        expect sides_by_height(quick, solid, anchor.described.normal, reach)
+          == sides_by_height(plain, solid, anchor.described.normal, reach)
+      }
+    }
+  }
 }

@@ -40,6 +40,16 @@ pub fn Plane.leaves_in_doubt(self, place: Vector) -> Bool {
   @height_of(place).abs() < @margin_near(place, 0.0) - tolerance
 }
 
+// Whether a plane may be nowhere in a solid or anywhere in it. If neither is plain, it's `partial`.
+pub type Overlap = clear | partial | full
+
+// `clear` and `full` both hold with more than `distance` to spare.
+pub fn Plane.overlap(self, solid: Solid, distance: F64) -> Overlap {
+  beyond_margin = @height_of(solid.center).abs() - @margin_near(solid.center, solid.radius)
+  spare = solid.radius + distance + 0.001  // The millimeter is for what only touches.
+  if beyond_margin > spare { :clear } else if beyond_margin < -spare { :full } else { :partial }
+}
+
 // Where a plane may lie as it passes one solid: within `margin` of `normal.dot(place) == level`.
 data Band { level: F64, margin: F64 }
 
