@@ -216,14 +216,29 @@ pub fn Geology.zone_rock(self, fault: Int) -> RockId? { @faults[fault].item.zone
 
 pub data Piece { rock: RockId, solid: Solid }
 pub data Contact { boundary: Boundary, solid: Solid }
-pub data Findings { pieces: List<Piece> = [], contacts: List<Contact> = [] }
+
+// Once a rock or a boundary has been found in the whole solid, no more parts are listed for it.
+// Faults in doubt would otherwise add one for each block.
+pub type Findings {
+  pub readonly pieces: List<Piece> = [],
+  pub readonly contacts: List<Contact> = [],
+  rocks_throughout: Set<RockId> = Set(),
+  boundaries_throughout: Set<Boundary> = Set(),
+}
 
 fn Findings.add_piece(edit self, rock: RockId, part: Solid?) {
-  if part is some(solid) { @pieces.push(Piece { rock, solid }) }
+  solid = part else return
+  if @rocks_throughout.has(rock) { return }
+  if solid.is_uncut { @rocks_throughout.add(rock) }
+  @pieces.push(Piece { rock, solid })
 }
 
 fn Findings.add_contacts(edit self, boundary: Boundary, parts: [Solid]) {
-  for solid in parts { @contacts.push(Contact { boundary, solid }) }
+  for solid in parts {
+    if @boundaries_throughout.has(boundary) { return }
+    if solid.is_uncut { @boundaries_throughout.add(boundary) }
+    @contacts.push(Contact { boundary, solid })
+  }
 }
 
 // The part of a solid that may be in one block.

@@ -214,3 +214,13 @@ test "skipping a plane's far places changes nothing in the solid" (seed: u32, is
     }
   }
 }
+
+test "what fills a meter in one block isn't listed again for the others" {
+  start = Start { east: 0.0, north: 100.0, elevation: 0.0, azimuth: 0.0 }
+  alignment = Alignment { start, legs: [:straight(Straight { length: 1.0 })] }
+  meter = Bore.new(alignment, :circle(Circle { diameter: 10.0 })).slices(0)[0]
+  base = Plane { ..level_at(0.0, 0.0), uncertainty: 20.0 }
+  found = layered([base], fault_swarm(6)).carve(meter, :possible)
+  expect found.pieces == [Piece { rock: 0, solid: meter }, Piece { rock: 1, solid: meter }]
+  expect found.contacts.size == 7 and found.contacts.all(contact => contact.solid == meter)
+}

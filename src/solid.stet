@@ -11,6 +11,7 @@ pub type Solid {
   facets: Frozen<List<List<Vector>>>,
   pub readonly center: Vector,
   pub readonly radius: F64,
+  pub readonly is_uncut: Bool = true,
 }
 
 fn of_facets(take facets: List<List<Vector>>) -> Solid {
@@ -117,7 +118,7 @@ fn Solid.cut(self, normal: Vector, level: F64) -> Solid {
   })
 
   if cap.size >= 3 { facets.push(cap) }
-  of_facets(facets)
+  Solid { ..of_facets(facets), is_uncut: false }
 }
 
 // The items on the outline of all of them, counterclockwise, by Andrew's monotone chain.
