@@ -79,20 +79,30 @@ pub fn Bore.slices(self, meter: Int) -> List<Solid> {
 // A place in the bore, as the crew would give it.
 pub data Position { chainage: F64, on_face: Point }
 
-// The position of a place that's in one of the slices at `meter`.
-pub fn Bore.locate(self, meter: Int, place: Vector) -> Position {
-  marks = @route.marks(meter)
-  passed = marks[1..marks.size - 1].count(
-    mark => mark.station.ahead().dot(place - mark.station.center) > 0.0
-  )
-  (from, to) = (marks[passed], marks[passed + 1])
-  (front, back) = (from.station, to.station)
-  past_front = front.ahead().dot(place - front.center)
-  before_back = back.ahead().dot(back.center - place)
+// A mark, with the level directions there.
+data Frame { chainage: F64, center: Vector, ahead: Vector, right: Vector }
+
+// The positions of places that are in the slices at `meter`.
+pub fn Bore.locate(self, meter: Int, places: [Vector]) -> List<Position> {
+  frames = @route.marks(meter).map(mark => Frame {
+    chainage: mark.chainage,
+    center: mark.station.center,
+    ahead: mark.station.ahead(),
+    right: mark.station.right(),
+  })
+
+  places.map(place => position_among(frames, place))
+}
+
+fn position_among(frames: [Frame], place: Vector) -> Position {
+  passed = frames[1..frames.size - 1].count(frame => frame.ahead.dot(place - frame.center) > 0.0)
+  (front, back) = (frames[passed], frames[passed + 1])
+  past_front = front.ahead.dot(place - front.center)
+  before_back = back.ahead.dot(back.center - place)
   share = past_front / (past_front + before_back)
   offset = place - front.center.mix(back.center, share)
-  right = front.right().mix(back.right(), share)
-  chainage = from.chainage + share * (to.chainage - from.chainage)
+  right = front.right.mix(back.right, share)
+  chainage = front.chainage + share * (back.chainage - front.chainage)
   Position { chainage, on_face: vec2(right.dot(offset), offset.z) }
 }
 

@@ -35,7 +35,7 @@ test "an arch is convex, and as wide and high as it's said to be" {
 test "a place on a curve is found by chainage and by where it is on the face" {
   bore = curving(:circle(Circle { diameter: 10.0 }))
   angle = 0.6025
-  found = bore.locate(60, vec3(100.0 - 97.0 * angle.cos(), 97.0 * angle.sin(), -2.0))
+  found = bore.locate(60, [vec3(100.0 - 97.0 * angle.cos(), 97.0 * angle.sin(), -2.0)])[0]
   expect (found.chainage - 60.25).abs() < 0.001
   expect (found.on_face - vec2(3.0, -2.0)).length() < 0.002
 }
@@ -50,7 +50,7 @@ test "a place is found by the axis beside it, where the grade changes inside a m
   bore = Bore.new(Alignment { start, legs }, :circle(Circle { diameter: 10.0 }))
   expect bore.slices(0).size == 3 and bore.slices(1).size == 1
   for (chainage, axis) in [(0.1, 0.05), (0.2, 0.1), (0.5, -0.05), (0.8, -0.1)] {
-    found = bore.locate(0, vec3(3.0, chainage, axis + 2.0))
+    found = bore.locate(0, [vec3(3.0, chainage, axis + 2.0)])[0]
     expect (found.chainage - chainage).abs() + (found.on_face - vec2(3.0, 2.0)).length() < 1e-9
   }
 }

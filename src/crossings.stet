@@ -37,7 +37,7 @@ fn passages(site: Site, reading: Reading) -> Map<Boundary, List<Passage>> {
     contacts =
       site.bore.slices(meter).flat_map(slice => site.geology.carve(slice, reading).contacts)
     parts = contacts.map(contact => {
-      corners = contact.solid.corners().map(corner => site.bore.locate(meter, corner))
+      corners = site.bore.locate(meter, contact.solid.corners())
       (contact.boundary, Passage.of(corners))
     })
 

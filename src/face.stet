@@ -47,7 +47,7 @@ pub proof fn agrees_with_table(site: Site, chainage: Int) {
 fn Patch.of(site: Site, chainage: Int, piece: Piece) -> Patch {
   claim result.rock == piece.rock
 
-  corners = piece.solid.corners().map(corner => site.bore.locate(chainage, corner))
+  corners = site.bore.locate(chainage, piece.solid.corners())
   in_front = corners.filter(corner => corner.chainage < F64(chainage) + tolerance)
   exposed = convex_hull(in_front.map(corner => corner.on_face), point => point)
   Patch {

@@ -83,7 +83,9 @@ fn Plot.caption(self) -> Text {
 
 // The outline of a flat shape that's in the strip at `meter`.
 fn Plot.polygon(self, meter: Int, shape: Solid) -> List<Point> {
-  shape.corners().map(corner => vec2(@x(@site.bore.locate(meter, corner).chainage), @y(corner.z)))
+  corners = shape.corners()
+  positions = @site.bore.locate(meter, corners)
+  List.filled_by(corners.size, at => vec2(@x(positions[at].chainage), @y(corners[at].z)))
 }
 
 fn Plot.strip(self, meter: Int) -> Solid {
