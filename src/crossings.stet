@@ -1,4 +1,5 @@
 // Where each boundary enters and leaves the bore.
+import parallel
 import ./bore { Position }
 import ./geology { Boundary }
 import ./plane { Reading }
@@ -31,17 +32,22 @@ pub fn find(site: Site) -> List<Crossing> {
   found.sorted_by(crossing => crossing.earliest)
 }
 
-fn passages(site: Site, reading: Reading) -> Map<Boundary, List<Passage>> {
-  var by_boundary = Map<Boundary, List<Passage>>()
-  for meter in site.bore.route.start..site.bore.route.end {
-    contacts =
-      site.bore.slices(meter).flat_map(slice => site.geology.carve(slice, reading).contacts)
-    parts = contacts.map(contact => {
-      corners = site.bore.locate(meter, contact.solid.corners())
-      (contact.boundary, Passage.of(corners))
-    })
+// The parts of boundaries that are in one meter, in the order in which they enter.
+fn parts_at(site: Site, meter: Int, reading: Reading) -> List<(Boundary, Passage)> {
+  contacts = site.bore.slices(meter).flat_map(slice => site.geology.carve(slice, reading).contacts)
+  parts = contacts.map(contact => {
+    corners = site.bore.locate(meter, contact.solid.corners())
+    (contact.boundary, Passage.of(corners))
+  })
 
-    for (boundary, part) in parts.sorted_by(entry => entry.1.enters.chainage) {
+  parts.sorted_by(entry => entry.1.enters.chainage)
+}
+
+fn passages(site: Site, reading: Reading) -> Map<Boundary, List<Passage>> {
+  (start, end) = (site.bore.route.start, site.bore.route.end)
+  var by_boundary = Map<Boundary, List<Passage>>()
+  for parts in parallel.filled_by(end - start, along => parts_at(site, start + along, reading)) {
+    for (boundary, part) in parts {
       edit runs = by_boundary.get_or_insert(boundary, [])
       if edit runs.last() is some(run) and part.enters.chainage <= run.leaves.chainage + slack {
         if part.leaves.chainage > run.leaves.chainage { run.leaves = part.leaves }

@@ -1,4 +1,5 @@
 // What the crew should meet in each meter, and the distance table that sums it up.
+import parallel
 import ./geology { Piece }
 import ./plane { Reading }
 import ./rocks { Outlook, is_most_demanding, names_each_once_in_order }
@@ -60,9 +61,11 @@ pub fn distance_table(site: Site) -> List<Row> {
   // A new row starts only where something changes.
   claim every at in 1..result.size { result[at].outlook != result[at - 1].outlook }
 
+  (start, end) = (site.bore.route.start, site.bore.route.end)
+  outlooks = parallel.filled_by(end - start, along => outlook_at(site, start + along))
   var rows = List<Row>()
-  for meter in site.bore.route.start..site.bore.route.end {
-    outlook = outlook_at(site, meter)
+  for meter in start..end {
+    outlook = outlooks[meter - start]
     if rows.last() is some(last) and last.outlook == outlook {
       rows[rows.size - 1].to = meter + 1
     } else {
