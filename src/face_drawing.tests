@@ -39,3 +39,10 @@ test "a patch is left out only if a larger one hides it" {
 
   expect outermost(squares) == [squares[2], squares[1]]
 }
+
+test "a long name with no spaces is wrapped in the key" {
+  name = "Granat-Staurolith-Glimmerschiefer"
+  site = Site.read(samples.faulted_json().replace("Granite", name))
+  drawn = draw(site, Face.at(site, 0)).xml()
+  expect drawn.contains(">1. Granat-Staurolith-<") and drawn.contains(">Glimmerschiefer<")
+}
