@@ -1,6 +1,8 @@
 // Reads the finished sheets back as the crew would, and holds every part against each meter's
 // rocks.
-import random
+import random { Rng }
+import ./face { Face }
+import ./face_drawing
 import ./forecast { Stretch, outlook_at }
 import ./model { any_case }
 import ./rocks { Outlook }
@@ -163,4 +165,58 @@ test "a face is drawn as it's seen, with the roof at the top and the right wall 
   }) else panic("there are two")
 
   expect granite[0] > schist[0] and granite[1] < schist[1]
+}
+
+fn number_after(text: Str, opening: Str) -> F64 {
+  parts(text, opening, `"`)[0].to_float() else panic("it's a number")
+}
+
+// Every line that starts at the left of a drawing ends before `right`, at the half of an em that a
+// letter takes on average. Returns all that the lines say, without the spaces.
+fn check_lines_fit(drawing: Str, right: F64) -> Text {
+  var said = ""
+  for line in parts(drawing, "<text", "</text>") {
+    (attributes, some(words)) = line.cut('>') else panic("a tag is closed")
+    if not attributes.contains(`text-anchor="start"`) { continue }
+    length = F64(words.char_count()) * number_after(attributes, `font-size="`) / 2.0
+    expect number_after(attributes, ` x="`) + length <= right
+    said += words.replace(" ", "")
+  }
+
+  said
+}
+
+// Up to 200 letters, in words that may be short or long, and parted by spaces or hyphens.
+fn any_name(edit rng: Rng) -> Text {
+  (gap, rarity) = (if rng.below(2) == 0 { " " } else { "-" }, 1 + rng.below(60))
+  var name = "N"
+  for _ in 0..rng.below(200) {
+    if rng.below(rarity) == 0 { name += gap }
+    name += ["a", "n", "ü", "S"][rng.below(4)]
+  }
+
+  name
+}
+
+test "any name can be read in full on a face and on the section" (seed: u32) {
+  var rng = random.new(seed), description = samples.faulted_json(), names = List<Text>()
+  for short in ["Test drive", "Gouge", "heavy", "Steel arches"] {
+    name = any_name(edit rng)
+    description = description.replace(short, name)
+    names.push(name.replace(" ", ""))
+  }
+
+  site = Site.read(description)
+  front = face_drawing.draw(site, Face.at(site, 150)).xml()
+  on_face = check_lines_fit(front, number_after(front, ` width="`))
+  expect names.all(name => on_face.contains(name))
+
+  side = section.draw(site, forecast.distance_table(site), Stretch { from: 145, to: 155 }).xml()
+  on_section = check_lines_fit(side, number_after(side, ` width="`))
+  expect names[..3].all(name => on_section.contains(name))
+
+  // A name beside the bars ends before their guide line begins.
+  for track in parts(side.cut_text(">Bars cover").0, `stroke-width="0.3"`, "<path ") {
+    _ = check_lines_fit(track, path_ends(track).0)
+  }
 }
