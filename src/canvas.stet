@@ -2,7 +2,7 @@
 import markup
 import unicode
 import vectors { vec2, vec3 }
-import unicode/wrapping
+import extra/ucd/breaks
 import ./rocks { Hatching, RockId, SupportClass }
 import ./site { Site }
 import ./units { Point }
@@ -45,6 +45,13 @@ pub table Font | size: F64 | weight: Str | color: Str {
 // A generous guess, since the viewer chooses the typeface.
 pub fn Font.width_of(self, text: Str) -> F64 {
   F64(unicode.display_width(text)) * @size * if @weight == "bold" { 0.72 } else { 0.6 }
+}
+
+pub fn Font.line_height(self) -> F64 { @size * 1.25 }
+
+// Breaks text at spaces and hyphens, and inside a word that's too wide for a line of its own.
+pub fn Font.wrap(self, text: Str, width: F64) -> List<Text> {
+  breaks.wrap_with_measure(text, width, words => @width_of(words)).map(row => row.to_text())
 }
 
 pub type Anchor = start | middle | end
@@ -111,9 +118,9 @@ pub fn Canvas.text(edit self, at: Point, text: Str, font: Font, anchor: Anchor =
 // Wraps text to a width, and returns the baseline of the line that would come next.
 pub fn Canvas.paragraph(edit self, at: Point, width: F64, text: Str, font: Font) -> F64 {
   var baseline = at.y
-  for line in wrapping.at_spaces(text, width, words => font.width_of(words)) {
+  for line in font.wrap(text, width) {
     if not line.is_empty() { @text(vec2(at.x, baseline), line, font) }
-    baseline += font.size * 1.25
+    baseline += font.line_height()
   }
 
   baseline

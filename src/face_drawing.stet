@@ -1,7 +1,7 @@
 // Draws a face, with a key that names each rock and shows where it may turn up.
 import markup
 import vectors { vec2 }
-import ./canvas { Canvas, Paint, faint_ink, ink, possible_color, rock_color, support_color }
+import ./canvas { Canvas, Font, Paint, faint_ink, ink, possible_color, rock_color, support_color }
 import ./face { Face, Patch, area }
 import ./rocks { RockId }
 import ./site { Site }
@@ -53,9 +53,11 @@ fn draw_heading(edit picture: Canvas, site: Site, face: Face) -> F64 {
   inner = width - 2.0 * margin
   picture.text(vec2(margin, 32.0), "Face at {face.chainage} m", :title)
   top = picture.paragraph(vec2(margin, 50.0), inner, "{site.name}, looking ahead", :note) - 5.0
-  picture.box(vec2(margin, top), vec2(inner, 24.0), Paint { fill: support_color(site, support) })
-  picture.text(vec2(margin + 8.0, top + 17.0), "Support {support.name}", :strong)
-  picture.paragraph(vec2(margin + 8.0, top + 40.0), inner, support.measures, :plain)
+  (class, room) = ("Support {support.name}", inner - 16.0)
+  height = 24.0 + Font.strong.line_height() * F64(Font.strong.wrap(class, room).size - 1)
+  picture.box(vec2(margin, top), vec2(inner, height), Paint { fill: support_color(site, support) })
+  _ = picture.paragraph(vec2(margin + 8.0, top + 17.0), room, class, :strong)
+  picture.paragraph(vec2(margin + 8.0, top + height + 16.0), inner, support.measures, :plain)
 }
 
 fn draw_profile(edit picture: Canvas, site: Site, face: Face, view: View) {

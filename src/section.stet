@@ -36,9 +36,11 @@ pub fn panels(stretch: Stretch) -> List<Stretch> {
 pub fn draw(site: Site, rows: [Row], stretch: Stretch) -> Html {
   var picture = Canvas.new(site, "section{stretch.from}"), top = 0.0
   for panel in panels(stretch) {
-    plot = Plot.new(site, panel, top + 76.0)
+    var plot = Plot.new(site, panel)
     picture.text(vec2(margin, top + 32.0), "Section from {panel.from} to {panel.to} m", :title)
-    picture.text(vec2(margin, top + 50.0), "{site.name}. {plot.caption()}", :note)
+    caption = "{site.name}. {plot.caption()}"
+    plot.top =
+      picture.paragraph(vec2(margin, top + 50.0), plot_left + plot_width, caption, :note) + 12.25
     plot.draw_rock(edit picture)
     plot.draw_bore(edit picture)
     plot.draw_axes(edit picture)
@@ -49,9 +51,16 @@ pub fn draw(site: Site, rows: [Row], stretch: Stretch) -> Html {
 }
 
 // Maps one panel's chainages and elevations to pixels. `scale` is in pixels for each meter.
-data Plot { site: read Site, panel: Stretch, top: F64, lowest: F64, highest: F64, scale: Point }
+data Plot {
+  site: read Site,
+  panel: Stretch,
+  lowest: F64,
+  highest: F64,
+  scale: Point,
+  top: F64 = 0.0,
+}
 
-fn Plot.new(site: Site, panel: Stretch, top: F64) -> Plot {
+fn Plot.new(site: Site, panel: Stretch) -> Plot {
   var low = F64.infinity(), high = -F64.infinity()
   for chainage in panel.from..=panel.to {
     elevation = site.bore.route.station(chainage).center.z
@@ -63,14 +72,7 @@ fn Plot.new(site: Site, panel: Stretch, top: F64) -> Plot {
   across = plot_width / F64(panel.to - panel.from)
   upward = min(across, plot_height / (high - low + 2.0 * site.bore.height))
   (middle, reach) = ((low + high) / 2.0, plot_height / upward / 2.0)
-  Plot {
-    site,
-    panel,
-    top,
-    lowest: middle - reach,
-    highest: middle + reach,
-    scale: vec2(across, upward),
-  }
+  Plot { site, panel, lowest: middle - reach, highest: middle + reach, scale: vec2(across, upward) }
 }
 
 fn Plot.x(self, chainage: F64) -> F64 { plot_left + (chainage - F64(@panel.from)) * @scale.x }

@@ -14,7 +14,7 @@ test "panels cover a stretch end to end" (from: u16, more: u16) {
 
 test "each rock takes up its share of the plot" {
   site = Site.read(samples.faulted_json())
-  shapes = Plot.new(site, Stretch { from: 0, to: 200 }, 0.0).shapes()
+  shapes = Plot.new(site, Stretch { from: 0, to: 200 }).shapes()
   for rock, meters in [60.0, 4.0, 136.0] {
     strips = shapes.rocks.get(rock) else panic("all three are drawn")
     share = strips.sum(strip => area(strip).abs()) / (plot_width * plot_height)
@@ -24,7 +24,7 @@ test "each rock takes up its share of the plot" {
 
 test "a boundary that dips toward the portal rises to the right" {
   site = Site.read(samples.faulted_json())
-  plot = Plot.new(site, Stretch { from: 0, to: 200 }, 0.0)
+  plot = Plot.new(site, Stretch { from: 0, to: 200 })
   line = plot.shapes().boundaries.get(:base(0)) else panic("it's drawn")
   on_axis = vec2(plot_left + plot_width * 60.0 / 200.0, plot_height / 2.0)
   for point in line.join([]) { expect (point - on_axis).dot(vec2(1.0, 1.0)).abs() < 0.01 }
@@ -32,7 +32,7 @@ test "a boundary that dips toward the portal rises to the right" {
 
 test "a steep bore stays inside the plot" {
   site = Site.read(samples.faulted_json().replace(`"length": 200`, `"length": 200, "grade": 80`))
-  plot = Plot.new(site, Stretch { from: 0, to: 200 }, 0.0)
+  plot = Plot.new(site, Stretch { from: 0, to: 200 })
   expect plot.lowest < -5.0 and plot.highest > 165.0 and plot.caption().contains("2.9 times")
 }
 
