@@ -120,9 +120,9 @@ fn contacts_at(site: Site, meter: Int, reading: Reading, boundary: Boundary) -> 
   found.filter(contact => contact.boundary == boundary).map(contact => contact.solid)
 }
 
-// More than six faults in doubt may name more rocks, and sides.tests has five and six.
+// More than six faults in doubt may name more rocks.
 fn any_bounded_case(is_clustered: Bool, edit rng: Rng) -> Case {
-  var case = any_case(edit rng, most_faults: 4)
+  var case = any_case(edit rng, most_faults: 4 + rng.below(3))
   if is_clustered { case.cluster(edit rng) }
   case
 }
