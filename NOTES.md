@@ -1,7 +1,9 @@
 # Notes
 
 ## Open questions about the spec
+- **Can a plane's own `uncertainty` put it on the other side of a fault?** It's taken not to: only the faults' uncertainties decide which side the given point is on. Take a base at 60, give or take 6, and an exact fault at 63 with 40 m of slip. The table has light support from 0 to 46 and from 63 to 86, with no warning. With the base at 66, Schist is expected from 21 onward. If "give or take 6" covers that, 48 meters get too little support. Allowing for it would name more rocks wherever a plane is given near a fault, and a flat-lying base's crossing can move far along the axis.
 - **When a plane is both shifted and tilted, is its `uncertainty` measured square to the described plane or to the tilted one?** The tilted one is taken, since it reaches farther and so covers both: by 0.14% of the uncertainty at 3 degrees and 1.5% at 10. If the described one is meant, a rock may be named that much too early.
+- **Does a graze of the outer wall on a curve count as meeting a rock?** Each meter is taken as straight, so rock that only cuts into the outer wall goes unnamed if it's shallow: up to 0.4 mm at a radius of 300 m, 4 mm at 40 m and 2 cm at 10 m. Rules 4 and 5 hold only to that depth. Widening the bore on curves would close the gap, and name a few rocks a meter earlier.
 
 ## Rules that must always hold
 1. The table covers every meter of the tunnel once, with no gaps or overlaps.
@@ -24,4 +26,5 @@
 - Rock that reaches less than a micrometer into a meter isn't counted there.
 - A boundary's earliest and latest distances are rounded outward to whole meters. A fault enters and leaves with the edges of its zone.
 - The section is cut into panels of at most 250 m. It's true to scale unless its caption says otherwise.
+- On the drawings, a long name is wrapped at spaces and hyphens, or else inside a word.
 - CSV is written for spreadsheets: it has a byte-order mark, and a name that would be taken for a formula or a date gets a leading apostrophe.

@@ -53,15 +53,22 @@ Say where it is **today**, in any fault block: by the `chainage` where it crosse
 measured square to the plane however that's tilted, and its `angle_uncertainty`? is how far it may
 tilt about that point.
 
-If the uncertainties let that point lie on either side of a fault that displaces the plane, both
-sides are allowed for, with a warning. What's expected goes by the fault's best estimate. The
+If a fault that displaces the plane is so uncertain that it may pass on either side of that point,
+both sides are allowed for, with a warning. What's expected goes by the fault's best estimate. The
 boundary, or an older fault's zone, is possible at each place where it could lie, and not between
 them.
+
+**The plane's own uncertainty doesn't take its point across a fault.** If you don't know which side
+of a fault the plane was found on, make the fault's uncertainty reach past the point.
 
 The limit is six faults in doubt at once: six that one point, or one meter of the bore, may be on
 either side of. Once there are 64 combinations of sides, each further fault is taken to have any
 slip from none to all of it. That can name more rocks and longer stretches for a boundary, but never
 fewer or shorter.
+
+Faults in doubt also take time. On four cores, the sheets of a 57 km tunnel with 150 layers and 60
+faults take about 3 seconds if the faults cross it nearly square, and about 25 if they strike in any
+direction, give or take 5 degrees.
 
 ## What's proved and what's tested
 
@@ -92,9 +99,8 @@ Only tested:
   chainage, and up to nine faults.
   - Nothing is missed: no random mountain within the uncertainties has a rock or a boundary where
     the tables don't list it, whichever side of its faults each point falls on.
-  - Nothing is added: with up to four faults, a rock or a boundary is listed only where the
-    uncertainties add up to it, as NOTES.md describes. With five or six, that's tested only for a
-    zone among upright faults.
+  - Nothing is added: with up to six faults, a rock or a boundary is listed only where the
+    uncertainties add up to it, as NOTES.md describes. The test adds them up by that same rule.
   - A lone base reaches as far as its worst case, with every error at its limit.
 - How closely the bore is followed. Each meter of a curve is taken as straight, and a round wall as
   a polygon just outside it. With radii from 40 m, grades up to 12% and a bore up to 10 m across,
@@ -104,7 +110,8 @@ Only tested:
   marked ? above may be.
 - The text and the pictures, including which rows each bar is drawn for. The tables, the faces' keys
   and the bars are read back from the sheets of random sites and stretches. The rock that's drawn in
-  a face or a section is checked only on fixed sites. The spec's three rules are checked again on
-  the sheets of a 57 km tunnel with 150 layers and 60 faults, which take about ten seconds to make.
+  a face or a section is checked only on fixed sites. Names of up to 200 letters fit on the
+  drawings. The spec's three rules are checked again on the sheets of a 57 km tunnel.
+- That the sheets take seconds, on sites with 20 or 30 faults of which many are in doubt at once.
 - That a failed save leaves the old output whole, and that the description is recognized under
   another name or through a link.
