@@ -2,7 +2,6 @@
 import markup
 import unicode
 import vectors { vec2, vec3 }
-import extra/ucd/breaks
 import ./rocks { Hatching, RockId, SupportClass }
 import ./site { Site }
 import ./units { Point }
@@ -51,7 +50,19 @@ pub fn Font.line_height(self) -> F64 { @size * 1.25 }
 
 // Breaks text at spaces and hyphens, and inside a word that's too wide for a line of its own.
 pub fn Font.wrap(self, text: Str, width: F64) -> List<Text> {
-  breaks.wrap_with_measure(text, width, words => @width_of(words)).map(row => row.to_text())
+  var lines = List<Text>(), line = ""
+  for letter in text.chars {
+    if letter != ' ' and @width_of("{line}{letter}") > width {
+      end = line.bytes.find_last_where(byte => byte is ' ' | '-').map(at => at + 1) else line.size
+      lines.push(line[..end].trim_end())
+      line = copy line[end..]
+    }
+
+    line.push_char(letter)
+  }
+
+  lines.push(line)
+  lines
 }
 
 pub type Anchor = start | middle | end
