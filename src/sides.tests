@@ -9,10 +9,11 @@ import ./samples
 import ./section
 import ./site { Invalid, Site }
 
-// A plane that's known exactly. It rises ahead at 45 degrees, so it's met a meter later for each
-// meter that it's dropped.
-fn rising_at(chainage: F64) -> Text {
-  "\{ \"chainage\": {chainage}, " + `"dip": 45, "dip_direction": 180, "uncertainty": 0 }`
+// A plane that rises ahead at 45 degrees, so it's met a meter later for each meter that it's
+// dropped.
+fn rising_at(chainage: F64, uncertainty: F64 = 0.0) -> Text {
+  "\{ \"chainage\": {chainage}, \"uncertainty\": {uncertainty}, "
+    + `"dip": 45, "dip_direction": 180 }`
 }
 
 fn upright_at(chainage: F64, uncertainty: F64) -> Text {
@@ -43,10 +44,18 @@ fn table_lines(site: Site) -> List<Text> {
   listing.distances(site, distance_table(site)).lines.map(cells => cells.join("|"))
 }
 
+fn boundary_lines(site: Site) -> List<Text> {
+  listing.boundaries(site, crossings.find(site)).lines.map(cells => cells.join("|"))
+}
+
+fn either_side(name: Str) -> Text {
+  "{name}: its point may be on either side of F, and both sides are allowed for"
+}
+
 // The fault is at 63, and drops the far side by 40 m.
-fn base_near_fault(base_chainage: F64, fault_uncertainty: F64) -> Site {
+fn base_near_fault(base_chainage: F64, fault_uncertainty: F64, own_uncertainty: F64 = 0.0) -> Site {
   fault = normal_fault("F", upright_at(63.0, fault_uncertainty), 40.0)
-  granite_over_schist(rising_at(base_chainage), [fault])
+  granite_over_schist(rising_at(base_chainage, own_uncertainty), [fault])
 }
 
 test "a base's point that's expected in the footwall may be in the hanging wall" {
@@ -86,7 +95,7 @@ test "a point that the fault can't pass stays on its side" {
 
 test "a boundary is listed at each place where it may be, and not between them" {
   site = base_near_fault(60.0, 6.0)
-  expect listing.boundaries(site, crossings.find(site)).lines.map(cells => cells.join("|")) == [
+  expect boundary_lines(site) == [
     "Base of Granite|15||only possible|||25",
     "Base of Granite|55|55.0|floor|63.0|crown|65",
     "F|57|63.0|mid-face|63.0|mid-face|69",
@@ -135,6 +144,82 @@ test "a fault's uncertain place and tilt together can take it past a point" {
   leaning = upright_at(63.0, 2.9).replace(" }", `, "angle_uncertainty": 20 }`)
   site = granite_over_schist(rising_at(60.0), [normal_fault("F", leaning, 40.0)])
   expect outlook_at(site, 30).support.name == "medium"
+}
+
+test "a base's own uncertainty can put its point across an exact fault" {
+  site = base_near_fault(60.0, 0.0, own_uncertainty: 6.0)
+  expect table_lines(site) == [
+    "0|6|6|light|Granite|",
+    "6|55|49|medium|Granite|Schist",
+    "55|63|8|medium|Granite; Schist|",
+    "63|95|32|medium|Granite|Schist",
+    "95|105|10|medium|Granite; Schist|",
+    "105|114|9|medium|Schist|Granite",
+    "114|200|86|medium|Schist|",
+  ]
+  expect site.geology.warnings() == [either_side("Base of Granite")]
+}
+
+test "a base's own uncertainty adds to the fault's" {
+  site = base_near_fault(60.0, 2.0, own_uncertainty: 2.0)
+  expect table_lines(site) == [
+    "0|12|12|light|Granite|",
+    "12|55|43|medium|Granite|Schist",
+    "55|63|8|medium|Granite; Schist|",
+    "63|95|32|medium|Granite|Schist",
+    "95|105|10|medium|Granite; Schist|",
+    "105|108|3|medium|Schist|Granite",
+    "108|200|92|medium|Schist|",
+  ]
+  expect boundary_lines(site) == [
+    "Base of Granite|12||only possible|||28",
+    "Base of Granite|52|55.0|floor|63.0|crown|68",
+    "F|61|63.0|mid-face|63.0|mid-face|65",
+    "Base of Granite|92|95.0|floor|105.0|crown|108",
+  ]
+  expect site.geology.warnings() == [either_side("Base of Granite")]
+}
+
+test "an older fault's own uncertainty can put its point across a younger one" {
+  site = gouge_in_granite(rising_at(97.0, 4.0), [normal_fault("F", upright_at(100.0, 0.0), 40.0)])
+  expect table_lines(site) == [
+    "0|44|44|light|Granite|",
+    "44|70|26|heavy|Granite|Gouge",
+    "70|84|14|light|Granite|",
+    "84|90|6|heavy|Granite|Gouge",
+    "90|100|10|heavy|Granite; Gouge|",
+    "100|110|10|heavy|Granite|Gouge",
+    "110|124|14|light|Granite|",
+    "124|130|6|heavy|Granite|Gouge",
+    "130|144|14|heavy|Granite; Gouge|",
+    "144|150|6|heavy|Granite|Gouge",
+    "150|200|50|light|Granite|",
+  ]
+  expect site.geology.warnings() == [either_side("Old")]
+}
+
+test "a point may be off along its own plane too" {
+  level = `{ "point": { "east": 0, "north": 60, "elevation": 20 }, `
+    + `"dip": 0, "dip_direction": 0, "uncertainty": 4 }`
+  site = granite_over_schist(level, [normal_fault("F", upright_at(63.0, 0.0), 40.0)])
+  expect table_lines(site) == ["0|63|63|medium|Schist|", "63|200|137|medium|Granite|Schist"]
+  expect site.geology.warnings() == [either_side("Base of Granite")]
+}
+
+// The base's crossing of the axis can move by 4.2 m, but its point only by 3.
+test "a point that only just reaches the fault stays on its side" {
+  site = base_near_fault(60.0, 0.0, own_uncertainty: 3.0)
+  expect site.geology.warnings().is_empty()
+  expect table_lines(site) == [
+    "0|50|50|light|Granite|",
+    "50|55|5|medium|Granite|Schist",
+    "55|63|8|medium|Granite; Schist|",
+    "63|90|27|light|Granite|",
+    "90|95|5|medium|Granite|Schist",
+    "95|105|10|medium|Granite; Schist|",
+    "105|110|5|medium|Schist|Granite",
+    "110|200|90|medium|Schist|",
+  ]
 }
 
 test "a point's side of a fault with no slip doesn't matter" {
