@@ -23,7 +23,15 @@ data Leeway { case: Case, slack: F64, homes: List<List<Walls>> = [] }
 data Heights { least: F64, most: F64, nearest: F64 }
 
 // A tilt may be reckoned up to `blur` meters farther from the surface's point than the place is.
-fn Leeway.heights(self, index: Int, place: Place, walls: [Bool], blur: F64) -> Heights {
+// The place itself may be off by `stray` meters.
+fn Leeway.heights(
+  self,
+  index: Int,
+  place: Place,
+  walls: [Bool],
+  blur: F64 = 0.0,
+  stray: F64 = 0.0,
+) -> Heights {
   (surface, limit) = (@case.described.surfaces[index], @case.limits[index])
   var found = Heights { least: F64.infinity(), most: -F64.infinity(), nearest: F64.infinity() }
   for home in @homes[index] {
@@ -40,7 +48,7 @@ fn Leeway.heights(self, index: Int, place: Place, walls: [Bool], blur: F64) -> H
     tilt = limit.dip.to_radians()
     along += surface.normal().cross(offset).length()
     height = surface.normal().dot(offset)
-    doubt = across + (limit.shift + along * tilt.sin()) / tilt.cos()
+    doubt = across + (limit.shift + stray + along * tilt.sin()) / tilt.cos()
     found.least = min(found.least, height - doubt)
     found.most = max(found.most, height + doubt)
     found.nearest = min(found.nearest, height.abs() - doubt)
@@ -60,10 +68,11 @@ fn Heights.divide(self, walls: Walls, clearance: F64) -> List<Walls> {
 fn Leeway.of(case: Case, slack: F64) -> Leeway {
   var leeway = Leeway { case, slack }
   for index, surface in case.described.surfaces {
+    stray = case.limits[index].shift
     var homes: List<Walls> = [[]]
     for younger in 0..min(index, case.described.faults) {
       homes = homes.flat_map(
-        walls => leeway.heights(younger, surface.point, walls, 0.0).divide(walls, 0.0)
+        walls => leeway.heights(younger, surface.point, walls, stray: stray).divide(walls, 0.0)
       )
     }
 
@@ -185,6 +194,16 @@ test "a boundary is really there where it enters, where it leaves and in between
   }
 }
 
+fn plane_json(surface: Surface, limit: Surface) -> Text {
+  object([
+    ("point", object(coordinates(surface.point))),
+    ("dip", "{surface.dip}"),
+    ("dip_direction", "{surface.direction}"),
+    ("uncertainty", "{limit.shift}"),
+    ("angle_uncertainty", "{limit.dip}"),
+  ])
+}
+
 // How far into one meter of the straight sample bore the rock on one side of a lone plane can get,
 // if the plane is tilted toward that meter and moved as far as it may be. The second number counts
 // the tilt from a bore's radius beyond the meter's middle, and the wall as a polygon.
@@ -210,13 +229,7 @@ test "a lone base's rocks and window reach as far as its worst case, and no fart
   }
 
   limit = Surface { shift: between(edit rng, 0.0, 30.0), dip: between(edit rng, 0.0, 15.0) }
-  plane = object([
-    ("point", object(coordinates(base.point))),
-    ("dip", "{base.dip}"),
-    ("dip_direction", "{base.direction}"),
-    ("uncertainty", "{limit.shift}"),
-    ("angle_uncertainty", "{limit.dip}"),
-  ])
+  plane = plane_json(base, limit)
   site =
     samples.straight(object([("rock", `"Granite"`), ("base", plane)]) + `, { "rock": "Schist" }`)
   listed = crossings.find(site)
@@ -235,4 +248,42 @@ test "a lone base's rocks and window reach as far as its worst case, and no fart
       }
     }
   }
+}
+
+// The fault is tilted toward the point and moved as far as it may be. The point is then set a
+// millimeter nearer to it than the point's own uncertainty, or just that far, or a millimeter more.
+test "a point is in doubt just when its own uncertainty reaches past a fault's worst case" (
+  seed: u32,
+) {
+  var rng = random.new(seed)
+  [fault, older] = List.filled_by(2, _ => Surface {
+    dip: between(edit rng, 0.0, 90.0),
+    direction: between(edit rng, 0.0, 360.0),
+  }) else panic("there are two")
+
+  [limit, own] = List.filled_by(2, _ => Surface {
+    shift: between(edit rng, 0.01, 30.0),
+    dip: between(edit rng, 0.0, 40.0),
+  }) else panic("there are two")
+
+  worst = Surface { ..fault, dip: fault.dip + limit.dip }
+  (gap, side) = (each(-0.001, 0.0, 0.001), each(-1.0, 1.0))
+  distance = limit.shift + own.shift + gap
+
+  // From here on, the point is up the dip, so the steepest fault is the one that comes nearest.
+  along = distance * limit.dip.to_radians().tan() + between(edit rng, 0.0, 100.0)
+  point =
+    (worst.normal() * distance + Surface { ..worst, rake: 90.0, slip: along }.movement()) * side
+  plane = plane_json(Surface { ..older, point }, own)
+  younger = object([
+    ("name", `"F"`),
+    ("plane", plane_json(fault, limit)),
+    ("slip", `{ "distance": 40, "rake": -90, "uncertainty": 3 }`),
+  ])
+  site = samples.straight(
+    object([("rock", `"Granite"`), ("base", plane)]) + `, { "rock": "Schist" }`,
+    younger + ", " + object([("name", `"Old"`), ("plane", plane)]),
+  )
+  in_doubt = site.geology.warnings().filter(warning => warning.contains("either side of F"))
+  expect in_doubt.size == if gap < 0.0 { 2 } else { 0 }
 }

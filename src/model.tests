@@ -12,9 +12,11 @@ import ./site { Invalid, Site }
 
 // A fault or a layer's base. The same record holds how far each of these may be off. If there's a
 // `chainage`, the description gives that in place of the point. `roll` is a tilt about the dip's
-// line.
+// line. `stray` leads from the point to where the surface was really found, which decides its
+// block.
 pub data Surface {
   point: Place = Vec3.zero(),
+  stray: Place = Vec3.zero(),
   chainage: F64? = none,
   is_overturned: Bool = false,
   shift: F64 = 0.0,
@@ -62,7 +64,7 @@ fn Mountain.height(self, index: Int, restored: Place) -> F64 {
 }
 
 fn Mountain.add(edit self, surface: Surface) {
-  var restored = surface.point, moved_by = List<Int>()
+  var restored = surface.point + surface.stray, moved_by = List<Int>()
   for index in 0..min(@faults, @surfaces.size) {
     height = @height(index, restored)
     if height.abs() < 0.001 { @has_point_on_fault = true }
@@ -166,7 +168,8 @@ pub fn Case.cluster(edit self, edit rng: Rng) {
   @described = Mountain.of(surfaces, @described.faults)
 }
 
-// A mountain that the description allows. Its own faults decide which wall each point is in.
+// A mountain that the description allows. Each point is anywhere within its plane's uncertainty,
+// and the mountain's own faults decide which wall it's in.
 fn Case.any_truth(self, edit rng: Rng) -> Mountain {
   var surfaces = List<Surface>()
   for index, limit in @limits {
@@ -185,6 +188,14 @@ fn Case.any_truth(self, edit rng: Rng) -> Mountain {
       }
     }
 
+    // Often square to an earlier surface, which is the shortest way across a fault.
+    way = if index > 0 and rng.below(2) == 0 {
+      surfaces[rng.below(index)].normal()
+    } else {
+      Surface { dip: rng.float() * 180.0, direction: rng.float() * 360.0 }.normal()
+    }
+
+    surface.stray = way * between(edit rng, -limit.shift, limit.shift)
     surfaces.push(surface)
   }
 
