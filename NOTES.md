@@ -1,7 +1,6 @@
 # Notes
 
 ## Open questions about the spec
-- **Can a plane's own `uncertainty` put it on the other side of a fault?** It's taken not to: only the faults' uncertainties decide which side the given point is on. Take a base at 60, give or take 6, and an exact fault at 63 with 40 m of slip. The table has light support from 0 to 46 and from 63 to 86, with no warning. With the base at 66, Schist is expected from 21 onward. If "give or take 6" covers that, 48 meters get too little support. Allowing for it would name more rocks wherever a plane is given near a fault, and a flat-lying base's crossing can move far along the axis.
 - **When a plane is both shifted and tilted, is its `uncertainty` measured square to the described plane or to the tilted one?** The tilted one is taken, since it reaches farther and so covers both: by 0.14% of the uncertainty at 3 degrees and 1.5% at 10. If the described one is meant, a rock may be named that much too early.
 - **Does a graze of the outer wall on a curve count as meeting a rock?** Each meter is taken as straight, so rock that only cuts into the outer wall goes unnamed if it's shallow: up to 0.4 mm at a radius of 300 m, 4 mm at 40 m and 2 cm at 10 m. Rules 4 and 5 hold only to that depth. Widening the bore on curves would close the gap, and name a few rocks a meter earlier.
 
@@ -9,8 +8,8 @@
 1. The table covers every meter of the tunnel once, with no gaps or overlaps.
 2. Where uncertainty allows several kinds of rock, the most demanding of their support classes is shown.
 3. Face drawings and the table name the same rocks at the same distance.
-4. If the mountain is as described, within the stated uncertainties, the crew never meets a rock that the table doesn't name for that meter, whichever side of a fault a given point turns out to be on.
-5. A boundary is met only within distances listed for it.
+4. If the mountain is as described, within the stated uncertainties, the crew never meets a rock that the table doesn't name for that meter, whichever side of a fault a given point turns out to be on, even if it's the plane's own uncertainty that puts it there.
+5. On the same terms, a boundary is met only within distances listed for it.
 6. A description with a gap in it, such as a rock with no support class, is refused and not guessed at.
 7. A run that fails never leaves half a sheet, and no run overwrites the site's description.
 
@@ -18,7 +17,7 @@
 - An uncertainty is a hard limit, not a standard deviation. All errors may reach their limits at once, and nothing beyond them is forecast.
 - A last part of a meter counts as a whole meter, with the last leg carried on at its final radius and grade.
 - Errors are added up without asking whether they can all happen together, so "possible" may name a rock a little earlier or later than it could really be met. An uncertain tilt is reckoned for the farthest part of a ball around each meter.
-- A point's side of a fault doesn't narrow down where that fault may be, or which side another point is on. That can only name more rocks.
+- A point's side of a fault doesn't narrow down where that fault may be, where the point's own plane may be, or which side another point is on. Nor does its side of one fault use up its uncertainty for the next. That can only name more rocks.
 - A plane's point that's within a millimeter of a fault that displaces it is refused.
 - Names are matched without regard to case. Two rocks, classes or faults can't share a name, and two classes can't share a demand.
 - Numbers are refused only outside ranges that no site comes near: a route of up to 1,000 km, grades of up to 100%, a profile of 0.1 to 1,000 m and coordinates within 100,000 km. A curve's radius has to be at least 1 m, and more than half the bore's width.

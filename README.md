@@ -53,13 +53,16 @@ Say where it is **today**, in any fault block: by the `chainage` where it crosse
 measured square to the plane however that's tilted, and its `angle_uncertainty`? is how far it may
 tilt about that point.
 
-If a fault that displaces the plane is so uncertain that it may pass on either side of that point,
-both sides are allowed for, with a warning. What's expected goes by the fault's best estimate. The
-boundary, or an older fault's zone, is possible at each place where it could lie, and not between
-them.
+To decide which side of a fault that point is on, it's taken to be anywhere within the plane's own
+`uncertainty`, in any direction. That adds to the fault's uncertainties. If the point may then be on
+either side of a fault that displaces the plane, both sides are allowed for, with a warning, and on
+each the plane keeps its whole uncertainty. Only just reaching the fault isn't crossing it. What's
+expected goes by the best estimates. The boundary, or an older fault's zone, is possible at each
+place where it could lie, and not between them.
 
-**The plane's own uncertainty doesn't take its point across a fault.** If you don't know which side
-of a fault the plane was found on, make the fault's uncertainty reach past the point.
+**The point is taken to be no farther off than the plane's `uncertainty`,** even where a flat-lying
+base's crossing could move much farther along the axis. If the plane may have been found beyond a
+fault that's farther away than that, raise either uncertainty until the two reach past each other.
 
 The limit is six faults in doubt at once: six that one point, or one meter of the bore, may be on
 either side of. Once there are 64 combinations of sides, each further fault is taken to have any
@@ -98,10 +101,12 @@ Only tested:
   straights, arcs and spirals, changes of grade, overturned layers, planes fixed by a point or a
   chainage, and up to nine faults.
   - Nothing is missed: no random mountain within the uncertainties has a rock or a boundary where
-    the tables don't list it, whichever side of its faults each point falls on.
+    the tables don't list it, with each point anywhere within its plane's uncertainty, on whichever
+    side of a fault that is.
   - Nothing is added: with up to six faults, a rock or a boundary is listed only where the
     uncertainties add up to it, as NOTES.md describes. The test adds them up by that same rule.
-  - A lone base reaches as far as its worst case, with every error at its limit.
+  - A lone base reaches as far as its worst case, with every error at its limit. So does the doubt
+    about a point's side of a lone fault, to the millimeter.
 - How closely the bore is followed. Each meter of a curve is taken as straight, and a round wall as
   a polygon just outside it. With radii from 40 m, grades up to 12% and a bore up to 10 m across,
   the model finds that right to 5 mm at the wall and 1 cm at a flat floor. On a tighter curve, more

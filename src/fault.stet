@@ -59,11 +59,12 @@ pub table Wall | share_of_slip: F64 | doubt: F64 {
   either       | 0.5                | 0.5
 }
 
-// The wall that a point is in, if the fault's plane is at one of `places`. A fault with no slip has
-// the same rocks in both walls, so its footwall stands for both.
-pub fn Fault.wall_at(self, point: Vector, places: [Plane]) -> Wall {
+// The wall that an older plane's point is in, if the fault's plane is at one of `places`. A fault
+// with no slip has the same rocks in both walls, so its footwall stands for both.
+pub fn Fault.wall_of(self, older: Plane, places: [Plane]) -> Wall {
   if @slip is none { return :footwall }
-  if places.any(place => place.leaves_in_doubt(point)) { return :either }
+  (point, stray) = (older.point, older.point_uncertainty())
+  if places.any(place => place.leaves_in_doubt(point, stray)) { return :either }
   under_point = places.count(place => place.height_of(point) > 0.0)
   if under_point == 0 {
     :footwall

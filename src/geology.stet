@@ -72,7 +72,7 @@ pub fn Geology.new(faults: [Fault], layers: [Layer], basement: RockId) -> Geolog
 
 fn Geology.anchor_of(self, name: Str, described: Plane) -> Anchor {
   home = @home_of(name, described)
-  possible_homes = @blocks_at(described.point)
+  possible_homes = @possible_homes_of(described)
   grouped_homes = Group.of(possible_homes)
   anywhere = @carry(described, grouped_homes.merged, List.filled(home.size, Wall.either))
   Anchor { described, home, possible_homes, grouped_homes, anywhere }
@@ -93,13 +93,13 @@ fn Geology.home_of(self, name: Str, described: Plane) -> Block {
   block
 }
 
-// Every block that the uncertainties let a point be in.
-fn Geology.blocks_at(self, point: Vector) -> List<Block> {
+// Every block that the uncertainties let a plane's point be in.
+fn Geology.possible_homes_of(self, described: Plane) -> List<Block> {
   var blocks: List<Block> = [[]]
   for younger in @faults {
     var narrower = List<Block>()
     for block in blocks {
-      wall = younger.item.wall_at(point, @places(younger.anchor, block))
+      wall = younger.item.wall_of(described, @places(younger.anchor, block))
       if wall is :either and blocks.size < max_blocks {
         narrower.push(block + [:hanging_wall])
         narrower.push(block + [:footwall])

@@ -35,9 +35,13 @@ fn Plane.margin_near(self, place: Vector, radius: F64) -> F64 {
   @uncertainty + reach * @tilt.tangent
 }
 
-// Whether the true plane may pass on either side of a place.
-pub fn Plane.leaves_in_doubt(self, place: Vector) -> Bool {
-  @height_of(place).abs() < @margin_near(place, 0.0) - tolerance
+// How far off the point may be, in any direction: the uncertainty, square to the tilted plane.
+pub fn Plane.point_uncertainty(self) -> F64 { @uncertainty * @tilt.cosine }
+
+// Whether a place that may be off by `stray` meters can be on either side of the true plane.
+pub fn Plane.leaves_in_doubt(self, place: Vector, stray: F64) -> Bool {
+  // The shortest way across is square to the tilted plane, and heights are square to this one.
+  @height_of(place).abs() < @margin_near(place, 0.0) + stray / @tilt.cosine - tolerance
 }
 
 // Whether a plane may be nowhere in a solid or anywhere in it. If neither is plain, it's `partial`.
