@@ -1,5 +1,7 @@
+import ./crossings
 import ./face { area }
 import ./forecast { distance_table }
+import ./listing
 import ./samples
 
 test "panels cover a stretch end to end" (from: u16, more: u16) {
@@ -28,6 +30,22 @@ test "a boundary that dips toward the portal rises to the right" {
   line = plot.shapes().boundaries.get(:base(0)) else panic("it's drawn")
   on_axis = vec2(plot_left + plot_width * 60.0 / 200.0, plot_height / 2.0)
   for point in line.join([]) { expect (point - on_axis).dot(vec2(1.0, 1.0)).abs() < 0.01 }
+}
+
+fn whole_section(site: Site) -> Text {
+  draw(site, distance_table(site), Stretch { from: 0, to: 200 }).xml()
+}
+
+const along_axis = `{ "point": { "east": 0, "north": 100, "elevation": 0 }, `
+  + `"dip": 90, "dip_direction": 90, "uncertainty": 0 }`
+
+test "a fault that runs along the axis leaves the section plain, and is still listed" {
+  granite = `{ "rock": "Granite" }`
+  site = samples.straight(granite, `{ "name": "F", "plane": ` + along_axis + " }")
+  expect not whole_section(site).contains(fault_color)
+  expect whole_section(site) == whole_section(samples.straight(granite))
+  expect listing.boundaries(site, crossings.find(site)).lines.map(cells => cells.join("|"))
+    == ["F|0|0.0|mid-face|200.0|mid-face|200"]
 }
 
 test "a steep bore stays inside the plot" {
