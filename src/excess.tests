@@ -17,7 +17,7 @@ type Walls = List<Bool>
 
 // Adds up errors as NOTES.md allows, without asking whether they can all happen together. `homes`
 // has the walls that each surface's point may be in. Each surface gets `slack` meters more.
-data Leeway { case: Case, slack: F64, homes: List<List<Walls>> = [] }
+pub data Leeway { case: Case, slack: F64, homes: List<List<Walls>> = [] }
 
 // The least and the most that a place may be above a surface, and the nearest that it may be to it.
 data Heights { least: F64, most: F64, nearest: F64 }
@@ -82,9 +82,14 @@ fn Leeway.of(case: Case, slack: F64) -> Leeway {
   leeway
 }
 
-data Allowed { rocks: List<Int> = [], boundaries: List<Boundary> = [] }
+// Takes every estimate as right.
+pub fn Leeway.exact(case: Case, slack: F64) -> Leeway {
+  Leeway.of(Case { ..case, limits: case.limits.map(_ => Surface {}) }, slack)
+}
 
-fn Leeway.allowed_at(self, place: Place) -> Allowed {
+pub data Allowed { rocks: List<Int> = [], boundaries: List<Boundary> = [] }
+
+pub fn Leeway.allowed_at(self, place: Place) -> Allowed {
   (surfaces, faults) = (@case.described.surfaces, @case.described.faults)
   blur = @case.tunnel.width.hypot(@case.tunnel.height) + 1.0
   var allowed = Allowed {}, blocks: List<Walls> = [[]]
@@ -174,10 +179,10 @@ test "a boundary is listed only where the uncertainties add up to it" (
 }
 
 test "a boundary is really there where it enters, where it leaves and in between" (seed: u32) {
-  var rng = random.new(seed), case = any_case(edit rng)
+  var rng = random.new(seed)
+  case = any_case(edit rng)
   site = case.site() else return
-  case.limits = case.limits.map(_ => Surface {})
-  exact = Leeway.of(case, 0.02)
+  exact = Leeway.exact(case, 0.02)
   for crossing in crossings.find(site) {
     run = crossing.expected else continue
     for end in [run.enters, run.leaves] {

@@ -94,6 +94,10 @@ fn Mountain.rock_at(self, place: Place) -> Int {
   @surfaces.size
 }
 
+fn Mountain.boundary(self, index: Int) -> Boundary {
+  if index < @faults { :fault(index) } else { :base(index - @faults) }
+}
+
 pub data Case { tunnel: Tunnel, described: Mountain, limits: List<Surface>, demands: List<Int> }
 
 fn Surface.fix_at(edit self, tunnel: Tunnel, chainage: F64) {
@@ -101,9 +105,9 @@ fn Surface.fix_at(edit self, tunnel: Tunnel, chainage: F64) {
   @point = tunnel.place(chainage, 0.0, 0.0)
 }
 
-pub fn any_case(edit rng: Rng, most_faults: Int = 9) -> Case {
+pub fn any_case(edit rng: Rng, most_faults: Int = 9, is_straight: Bool = false) -> Case {
   var case = Case {
-    tunnel: any_tunnel(edit rng),
+    tunnel: any_tunnel(edit rng, is_straight),
     described: Mountain {
       surfaces: [],
       faults: [0, 1, 1, 2, 2, 3, 3, most_faults][rng.below(8)],
@@ -166,6 +170,21 @@ pub fn Case.cluster(edit self, edit rng: Rng) {
   }
 
   @described = Mountain.of(surfaces, @described.faults)
+}
+
+// Stands one surface upright along the axis of a straight tunnel, facing either way. Returns it.
+pub fn Case.lay_one_along_axis(edit self, edit rng: Rng) -> Boundary {
+  var surfaces = @described.surfaces
+  index = rng.below(surfaces.size)
+  edit surface = surfaces[index]
+  surface.fix_at(@tunnel, any_chainage(@tunnel, edit rng))
+  facing = @tunnel.place(F64(@tunnel.start), if rng.below(2) == 0 { 1.0 } else { -1.0 }, 0.0)
+    - @tunnel.place(F64(@tunnel.start), 0.0, 0.0)
+  surface.shift = -1e-5  // The axis counts as above it, whatever the rounding.
+  surface.dip = 90.0
+  surface.direction = (facing.x.atan2(facing.y).to_degrees() + 360.0) % 360.0
+  @described = Mountain.of(surfaces, @described.faults)
+  @described.boundary(index)
 }
 
 // A mountain that the description allows. Each point is anywhere within its plane's uncertainty,
@@ -318,12 +337,12 @@ test "a rock that's expected is really there" (seed: u32) {
 }
 
 // A boundary that the straight line between two places passes through, if there's any.
-fn Mountain.boundary_between(self, a: Place, b: Place) -> Boundary? {
+pub fn Mountain.boundary_between(self, a: Place, b: Place) -> Boundary? {
   var undone: Place = Vec3.zero()
   for index, surface in @surfaces {
     (first, second) = (@height(index, a - undone), @height(index, b - undone))
     if first * second < 0.0 or min(first.abs(), second.abs()) < surface.width / 2.0 {
-      return if index < @faults { :fault(index) } else { :base(index - @faults) }
+      return @boundary(index)
     }
 
     if first > 0.0 and index >= @faults { return none }

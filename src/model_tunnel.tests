@@ -55,7 +55,7 @@ pub data Tunnel { start: Int, legs: List<Leg>, is_arch: Bool, width: F64, height
 pub fn Tunnel.end(self) -> Int { @start + length }
 
 // Up to four legs of any kind, which may meet inside a meter. The last may stop short of its mark.
-pub fn any_tunnel(edit rng: Rng) -> Tunnel {
+pub fn any_tunnel(edit rng: Rng, is_straight: Bool) -> Tunnel {
   var legs = List<Leg>(), from = 0.0, origin = portal, heading = rng.float() * 6.28
   count = 1 + rng.below(4)
   for number in 1..=count {
@@ -75,7 +75,7 @@ pub fn any_tunnel(edit rng: Rng) -> Tunnel {
       (first, none),
       (first, last),
     ]
-    (first_radius, last_radius) = radii[rng.below(radii.size)]
+    (first_radius, last_radius) = radii[if is_straight { 0 } else { rng.below(radii.size) }]
     grade = if rng.below(4) == 0 {
       legs.last()?.grade else 0.0
     } else {

@@ -5,17 +5,12 @@ import ./face { Face }
 import ./face_drawing
 import ./forecast { Stretch, outlook_at }
 import ./model { any_case }
+import ./pictures { number_in, parts }
 import ./rocks { Outlook }
 import ./samples
 import ./section
 import ./sheets { Spacing }
 import ./site { Site }
-
-// The parts of a text that follow each `opening`, up to the next `closing` or `opening`.
-fn parts(text: Str, opening: Str, closing: Str) -> List<Text> {
-  found: List<Text> = text.split_text(opening).map(part => copy part.cut_text(closing).0)
-  copy found[1..]
-}
 
 // What's in each element of one kind.
 fn contents(text: Str, tag: Str) -> List<Text> {
@@ -167,10 +162,6 @@ test "a face is drawn as it's seen, with the roof at the top and the right wall 
   expect granite[0] > schist[0] and granite[1] < schist[1]
 }
 
-fn number_after(text: Str, opening: Str) -> F64 {
-  parts(text, opening, `"`)[0].to_float() else panic("it's a number")
-}
-
 // Every line that starts at the left of a drawing ends before `right`, at the half of an em that a
 // letter takes on average. Returns all that the lines say, without the spaces.
 fn check_lines_fit(drawing: Str, right: F64) -> Text {
@@ -178,8 +169,8 @@ fn check_lines_fit(drawing: Str, right: F64) -> Text {
   for line in parts(drawing, "<text", "</text>") {
     (attributes, some(words)) = line.cut('>') else panic("a tag is closed")
     if not attributes.contains(`text-anchor="start"`) { continue }
-    length = F64(words.char_count()) * number_after(attributes, `font-size="`) / 2.0
-    expect number_after(attributes, ` x="`) + length <= right
+    length = F64(words.char_count()) * number_in(attributes, "font-size") / 2.0
+    expect number_in(attributes, "x") + length <= right
     said += words.replace(" ", "")
   }
 
@@ -208,11 +199,11 @@ test "any name can be read in full on a face and on the section" (seed: u32) {
 
   site = Site.read(description)
   front = face_drawing.draw(site, Face.at(site, 150)).xml()
-  on_face = check_lines_fit(front, number_after(front, ` width="`))
+  on_face = check_lines_fit(front, number_in(front, "width"))
   expect names.all(name => on_face.contains(name))
 
   side = section.draw(site, forecast.distance_table(site), Stretch { from: 145, to: 155 }).xml()
-  on_section = check_lines_fit(side, number_after(side, ` width="`))
+  on_section = check_lines_fit(side, number_in(side, "width"))
   expect names[..3].all(name => on_section.contains(name))
 
   // A name beside the bars ends before their guide line begins.

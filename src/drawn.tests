@@ -1,0 +1,69 @@
+// Holds what the finished pictures show at each spot against the plain model's mountain.
+import random { Rng }
+import vectors { vec2, vec3 }
+import ./canvas { ink }
+import ./excess { Leeway }
+import ./forecast { Stretch }
+import ./geology { Boundary }
+import ./model { Case, any_case }
+import ./model_tunnel { Place }
+import ./pictures { Panel, rounding }
+import ./sheets
+import ./site { Site }
+import ./units { Point }
+
+fn whole_page(site: Site) -> Text {
+  stretch = Stretch { from: site.bore.route.start, to: site.bore.route.end }
+  sheets.page(site, stretch, none).into_text()
+}
+
+// The place in the section at a chainage and an elevation.
+fn in_section(case: Case, meters: Point) -> Place {
+  axis = case.tunnel.place(meters.x, 0.0, 0.0)
+  vec3(axis.x, axis.y, meters.y)
+}
+
+// A chainage and an elevation that are clear of the panel's frame.
+fn any_meters(panel: Panel, edit rng: Rng) -> Point {
+  shares = vec2(0.01 + 0.98 * rng.float(), 0.01 + 0.98 * rng.float())
+  panel.low + (panel.high - panel.low).times(shares)
+}
+
+fn line_color(boundary: Boundary) -> Str {
+  if boundary is :fault(_) { "#c21f1f" } else { ink }
+}
+
+test "the section has a line just where a boundary crosses it" (seed: u32, is_straight: Bool) {
+  var rng = random.new(seed), case = any_case(edit rng, most_faults: 4, is_straight: is_straight)
+  var lengthwise: Boundary? = none
+  if is_straight { lengthwise = case.lay_one_along_axis(edit rng) }
+  site = case.site() else return
+  [panel] = pictures.panels(whole_page(site)) else panic("40 m take one panel")
+  lines = panel.marks.filter(mark => mark.fill == "none")
+  exact = Leeway.exact(case, panel.scale.slack())
+  for line in lines {
+    for corner in line.polygons.join([]) {
+      there = exact.allowed_at(in_section(case, panel.scale.meters(corner))).boundaries
+      expect there.any(met => some(met) != lengthwise and line_color(met) == line.stroke)
+    }
+  }
+
+  for _ in 0..20 {
+    var a = any_meters(panel, edit rng), b = any_meters(panel, edit rng)
+
+    // Closes in on a boundary between the two, if there's any.
+    for _ in 0..14 {
+      middle = a.mix(b, 0.5)
+      if crossed(case, a, middle) is none { a = middle } else { b = middle }
+    }
+
+    met = crossed(case, a, b) else continue
+    expect some(met) == lengthwise or lines.any(line => {
+      line.stroke == line_color(met) and line.covers(panel.scale.spot(a), 1.5)
+    })
+  }
+}
+
+fn crossed(case: Case, a: Point, b: Point) -> Boundary? {
+  case.described.boundary_between(in_section(case, a), in_section(case, b))
+}

@@ -1,0 +1,87 @@
+// Reads a finished picture back: what's painted at each spot, and where that is by the picture's own
+// scales.
+import vectors { vec2 }
+import ./units { Point }
+
+// The parts of a text that follow each `opening`, up to the next `closing` or `opening`.
+pub fn parts(text: Str, opening: Str, closing: Str) -> List<Text> {
+  found: List<Text> = text.split_text(opening).map(part => copy part.cut_text(closing).0)
+  copy found[1..]
+}
+
+fn attribute(element: Str, name: Str) -> Text { parts(element, " {name}=\"", `"`)[0] }
+fn number(text: Str) -> F64 { text.to_float() else panic("it's a number") }
+pub fn number_in(element: Str, name: Str) -> F64 { number(attribute(element, name)) }
+
+// Corners are written to a tenth of a pixel, and so are the marks that give the scale.
+pub const rounding = 0.3
+
+// One path of a picture.
+pub data Mark { fill: Text, stroke: Text, polygons: List<List<Point>> }
+
+fn Mark.read(element: Str) -> Mark {
+  polygons = parts(attribute(element, "d"), "M", "Z").map(steps => {
+    numbers = steps.words().map(word => number(word))
+    List.filled_by(numbers.size / 2, at => vec2(numbers[2 * at], numbers[2 * at + 1]))
+  })
+
+  Mark { fill: attribute(element, "fill"), stroke: attribute(element, "stroke"), polygons }
+}
+
+fn marks_in(drawing: Str) -> List<Mark> { parts(drawing, "<path", "/>").map(path => Mark.read(path)) }
+
+// Whether a spot is inside the mark, by SVG's nonzero rule, or within `spare` pixels of its edge.
+pub fn Mark.covers(self, spot: Point, spare: F64 = 0.0) -> Bool {
+  var winding = 0
+  for polygon in @polygons {
+    for at, corner in polygon {
+      (edge, offset) = (polygon[(at + 1) % polygon.size] - corner, spot - corner)
+      share = (edge.dot(offset) / max(edge.length_squared(), 1e-9)).clamp(0.0, 1.0)
+      if (offset - edge * share).length() < spare { return true }
+      if 0.0 <= offset.y < edge.y and edge.cross(offset) > 0.0 { winding += 1 }
+      if edge.y <= offset.y < 0.0 and edge.cross(offset) < 0.0 { winding -= 1 }
+    }
+  }
+
+  winding != 0
+}
+
+// Maps meters to pixels. `unit` is the pixels in a meter, to the right and upward.
+pub data Scale { origin: Point, unit: Point }
+
+pub fn Scale.spot(self, meters: Point) -> Point { @origin + meters.times(@unit) }
+pub fn Scale.meters(self, spot: Point) -> Point { (spot - @origin).over(@unit) }
+
+// How many meters a corner may be from where it's written.
+pub fn Scale.slack(self) -> F64 { rounding / min(@unit.x.abs(), @unit.y.abs()) }
+
+// Where zero is on one axis, and the pixels in a meter, by the numbers that are written along it.
+fn read_axis(drawing: Str, anchor: Str, coordinate: Str) -> (F64, F64) {
+  ticks = parts(drawing, "<text", "</text>").filter_map(element => {
+    if attribute(element, "text-anchor") != anchor { return none }
+    value = try (try element.cut('>').1).to_int()
+    some((F64(value), number_in(element, coordinate)))
+  })
+
+  [first, .., last] = ticks else panic("an axis has two numbers")
+  unit = (last.1 - first.1) / (last.0 - first.0)
+  (first.1 - first.0 * unit, unit)
+}
+
+// One panel of the section. Its meters are a chainage and an elevation. `marks` has what's drawn
+// under the bore, and `low` and `high` are the corners of its frame, in meters.
+pub data Panel { scale: Scale, low: Point, high: Point, marks: List<Mark> }
+
+pub fn panels(page: Str) -> List<Panel> {
+  parts(page, ">Section from ", "</svg>").map(drawing => {
+    (across, upward) = (read_axis(drawing, "middle", "x"), read_axis(drawing, "end", "y"))
+
+    // An elevation's baseline is 4 pixels under its tick.
+    scale = Scale { origin: vec2(across.0, upward.0 - 4.0), unit: vec2(across.1, upward.1) }
+    marks = marks_in(drawing)
+    bore = marks.find_where(mark => mark.fill.starts_with("rgba")) else panic("the bore is drawn")
+    [a, _, b, _] = marks[bore + 1].polygons[0].map(corner => scale.meters(corner))
+      else panic("the frame comes next")
+    Panel { scale, low: a.min(b), high: a.max(b), marks: copy marks[..bore] }
+  })
+}
