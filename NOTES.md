@@ -25,5 +25,6 @@
 - Rock that reaches less than a micrometer into a meter isn't counted there.
 - A boundary's earliest and latest distances are rounded outward to whole meters. A fault enters and leaves with the edges of its zone.
 - The section is cut into panels of at most 250 m. It's true to scale unless its caption says otherwise.
+- A fault or a base that lies in the section's own surface, to within a centimeter in a kilometer, gets no line there, and the section shows the rock on its upper side. A zone that the section runs along is hatched and named, with no line. A line may mark where the route curves out of such a plane or zone.
 - On the drawings, a long name is wrapped at spaces and hyphens, or else inside a word.
 - CSV is written for spreadsheets: it has a byte-order mark, and a name that would be taken for a formula or a date gets a leading apostrophe.

@@ -212,6 +212,14 @@ pub fn Geology.name_of(self, boundary: Boundary) -> Text {
   }
 }
 
+// A fault moves a plane without turning it, so this is the same in every block.
+pub fn Geology.normal_of(self, boundary: Boundary) -> Vector {
+  match boundary {
+    :fault(index) => @faults[index].item.plane.normal
+    :base(index) => @layers[index].item.base.normal
+  }
+}
+
 pub fn Geology.zone_rock(self, fault: Int) -> RockId? { @faults[fault].item.zone?.rock }
 
 pub data Piece { rock: RockId, solid: Solid }

@@ -1,5 +1,5 @@
-// Reads a finished picture back: what's painted at each spot, and where that is by the picture's own
-// scales.
+// Reads a finished picture back: what's painted at each spot, and where that is by the picture's
+// own scales.
 import vectors { vec2 }
 import ./units { Point }
 
@@ -28,7 +28,9 @@ fn Mark.read(element: Str) -> Mark {
   Mark { fill: attribute(element, "fill"), stroke: attribute(element, "stroke"), polygons }
 }
 
-fn marks_in(drawing: Str) -> List<Mark> { parts(drawing, "<path", "/>").map(path => Mark.read(path)) }
+fn marks_in(drawing: Str) -> List<Mark> {
+  parts(drawing, "<path", "/>").map(path => Mark.read(path))
+}
 
 // Whether a spot is inside the mark, by SVG's nonzero rule, or within `spare` pixels of its edge.
 pub fn Mark.covers(self, spot: Point, spare: F64 = 0.0) -> Bool {

@@ -3,7 +3,7 @@ import markup
 import vectors { vec2 }
 import ./canvas { Canvas, Font, Paint, faint_ink, ink, possible_color, support_color }
 import ./forecast { Row, Stretch }
-import ./geology { Boundary }
+import ./geology { Boundary, Contact, Piece }
 import ./rocks { RockId }
 import ./site { Site }
 import ./solid { Solid }
@@ -16,6 +16,9 @@ const plot_width = 900.0
 const plot_height = 280.0
 const bar_height = 20.0
 const fault_color = "#c21f1f"
+
+// A plane that parts from the section by less than a centimeter in a kilometer runs along it.
+const parallel_sine = 1e-5
 
 // Divides a stretch into panels of about the same length, each short enough to read on one page.
 pub fn panels(stretch: Stretch) -> List<Stretch> {
@@ -98,10 +101,26 @@ fn Plot.strip(self, meter: Int) -> Solid {
   }))
 }
 
-// Each rock's area and each boundary's line, in pixels, as a polygon for every meter.
+fn Plot.runs_along(self, meter: Int, boundary: Boundary) -> Bool {
+  route = @site.bore.route
+  step = route.station(meter + 1).center - route.station(meter).center
+  facing = step.cross(up).normalize() else panic("a route isn't plumb")
+  facing.cross(@site.geology.normal_of(boundary)).length() < parallel_sine
+}
+
+// What each rock and each boundary takes up, in pixels, as a polygon for every meter. `lines` has
+// the part of each boundary that crosses the section.
 data Shapes {
   rocks: Map<RockId, List<List<Point>>> = Map(),
   boundaries: Map<Boundary, List<List<Point>>> = Map(),
+  lines: Map<Boundary, List<List<Point>>> = Map(),
+}
+
+// Whether a contact is filled with its fault's crushed rock.
+fn Plot.shows_zone(self, contact: Contact, pieces: [Piece]) -> Bool {
+  :fault(index) = contact.boundary else return false
+  rock = @site.geology.zone_rock(index) else return false
+  pieces.has(Piece { rock, solid: contact.solid })
 }
 
 fn Plot.shapes(self) -> Shapes {
@@ -113,7 +132,15 @@ fn Plot.shapes(self) -> Shapes {
     }
 
     for contact in found.contacts {
-      shapes.boundaries.get_or_insert(contact.boundary, []).push(@polygon(meter, contact.solid))
+      Contact { boundary, solid } = contact
+      polygon = @polygon(meter, solid)
+      if not @runs_along(meter, boundary) {
+        shapes.lines.get_or_insert(boundary, []).push(polygon)
+      } else if not @shows_zone(contact, found.pieces) {
+        continue
+      }
+
+      shapes.boundaries.get_or_insert(boundary, []).push(polygon)
     }
   }
 
@@ -127,7 +154,8 @@ fn Plot.draw_rock(self, edit picture: Canvas) {
     picture.polygons(strips, Paint { fill })
   }
 
-  for boundary, line in shapes.boundaries {
+  for boundary, strips in shapes.boundaries {
+    line = shapes.lines.get(boundary) else []
     match boundary {
       :base(_) => picture.polygons(line, Paint { stroke: ink })
       :fault(index) => {
@@ -135,15 +163,15 @@ fn Plot.draw_rock(self, edit picture: Canvas) {
 
         // Painting a zone again hides the strokes between its strips, and leaves its edges.
         fill = picture.hatching(@site.geology.zone_rock(index) else continue)
-        picture.polygons(line, Paint { fill })
+        picture.polygons(strips, Paint { fill })
       }
     }
   }
 
   var taken = List<Label>()
-  for boundary, line in shapes.boundaries {
+  for boundary, strips in shapes.boundaries {
     if boundary is :fault(_) {
-      @draw_label(edit picture, @site.geology.name_of(boundary), line, fault_color, edit taken)
+      @draw_label(edit picture, @site.geology.name_of(boundary), strips, fault_color, edit taken)
     }
   }
 

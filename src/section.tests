@@ -2,6 +2,7 @@ import ./crossings
 import ./face { area }
 import ./forecast { distance_table }
 import ./listing
+import ./pictures
 import ./samples
 
 test "panels cover a stretch end to end" (from: u16, more: u16) {
@@ -46,6 +47,59 @@ test "a fault that runs along the axis leaves the section plain, and is still li
   expect whole_section(site) == whole_section(samples.straight(granite))
   expect listing.boundaries(site, crossings.find(site)).lines.map(cells => cells.join("|"))
     == ["F|0|0.0|mid-face|200.0|mid-face|200"]
+}
+
+fn count_red_strips(site: Site) -> Int {
+  marks = pictures.panels(whole_section(site))[0].marks
+  marks
+    .filter(mark => mark.stroke == fault_color and mark.fill == "none")
+    .sum(mark => mark.polygons.size)
+}
+
+test "a fault that's only just askew still gets its one line" {
+  askew =
+    along_axis.replace(`"dip_direction": 90`, `"dip_direction": 90.01`).replace("100", "100.5")
+  site = samples.straight(`{ "rock": "Granite" }`, `{ "name": "F", "plane": ` + askew + " }")
+  expect count_red_strips(site) == 1
+}
+
+fn zone_along_axis(east: F64) -> Text {
+  plane = along_axis.replace(`"east": 0`, "\"east\": {east}")
+  samples.straight_json(
+    `{ "rock": "Granite" }`,
+    `{ "name": "F", "zone": { "rock": "Gouge", "width": 2, "uncertainty": 0 }, "plane": `
+      + plane
+      + " }",
+  )
+}
+
+test "a zone along the axis is hatched and named, with no line" {
+  site = Site.read(zone_along_axis(each(0.0, 0.5)))
+  drawn = whole_section(site)
+  expect count_red_strips(site) == 0
+  expect drawn.contains(">F<") and drawn.contains(">Gouge<") and not drawn.contains(">Granite<")
+}
+
+test "a zone whose edge is in the section isn't painted over the wall rock" {
+  marks = pictures.panels(whole_section(Site.read(zone_along_axis(-1.0))))[0].marks
+  expect marks.map(mark => mark.fill) == ["url(#section0-rock0)", "white"]
+}
+
+// The arc takes the axis a meter aside, and so out of the zone, at 124.5.
+test "a zone that the route curves out of has a line at its edge alone" {
+  curved = `"length": 100 }, { "kind": "arc", "turn": "left", "radius": 300, "length": 100 }`
+  site = Site.read(zone_along_axis(0.0).replace(`"length": 200 }`, curved))
+  [panel] = pictures.panels(whole_section(site)) else panic("200 m take one panel")
+  var red = List<Int>()
+  for quarter in 1..800 {
+    spot = panel.scale.spot(vec2(F64(quarter) / 4.0 + 0.05, 0.0))
+    top = panel.marks.last_where(
+      mark => mark.covers(spot, if mark.stroke == "none" { 0.0 } else { 1.5 })
+    )
+    if top?.stroke == fault_color { red.push_unique(quarter / 4) }
+  }
+
+  expect red == [124]
 }
 
 test "a steep bore stays inside the plot" {
