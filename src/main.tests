@@ -113,6 +113,14 @@ test "a run that fails says why, and changes no file" with scenarios {
   })
 }
 
+test "a description in Latin-1 is a mistake in the description" with scenarios {
+  with_tool(() => {
+    (before, some(after)) = samples.faulted_json().cut_text("Test drive") else panic("it's named")
+    write_file("latin.json", concat([before, "Gr", [0xfc], "ntal", after]))
+    expect run_command("table latin.json") == refusal(1, `"latin.json": it isn't UTF-8 text`)
+  })
+}
+
 test "whatever fails, the output is the old one or the new one" with scenarios {
   with_tool(() => check_all_or_nothing("table site.json -o old"))
 }
