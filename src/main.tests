@@ -121,6 +121,25 @@ test "a description in Latin-1 is a mistake in the description" with scenarios {
   })
 }
 
+fn is_site(text: Str) -> Bool {
+  _ = Site.read(text) catch _ { return false }
+  true
+}
+
+test "whatever bytes a file holds, a refusal of them exits with 1" (junk: List<u8>, at: u16)
+    with scenarios {
+  with_tool(() => {
+    sound = samples.faulted_json()
+    cut = Int(at) % (sound.size + 1)
+    bytes = concat([sound.bytes[..cut], junk, sound.bytes[cut..]])
+    write_file("odd.json", bytes)
+    ran = run_command("table odd.json -o old")
+    is_accepted = bytes.utf8() is some(text) and is_site(text)
+    expect ran.exit_code == if is_accepted { 0 } else { 1 }
+    expect is_accepted or read_file("old") == "yesterday's sheet"
+  })
+}
+
 test "whatever fails, the output is the old one or the new one" with scenarios {
   with_tool(() => check_all_or_nothing("table site.json -o old"))
 }
