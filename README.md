@@ -25,8 +25,8 @@ A rock is *expected* if it's anywhere in the bore when every estimate is right, 
 uncertainty could bring it there. The support class is the most demanding of both kinds. The face at
 1207 stands for the meter from 1207 to 1208.
 
-The exit code is 1 for a mistake in the description, 2 for one on the command line, and 3 if a file
-can't be read or written. Warnings go to standard error and onto the sheets.
+The exit code is 1 for a mistake in the description, which has to be UTF-8, 2 for one on the command
+line, and 3 if a file can't be read or written. Warnings go to standard error and onto the sheets.
 
 ## Describing a site
 

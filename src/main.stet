@@ -130,7 +130,8 @@ fn main() -> u8 {
     return match e {
       Invalid(problem) => report(1, problem.message)
       BadRequest(problem) => report(2, problem.message)
-      io.Error(problem) => report(3, "{problem}")
+      // A file that isn't UTF-8 could be read, so the mistake is in the description.
+      io.Error(problem) => report(if problem.reason is :not_utf8 { 1 } else { 3 }, "{problem}")
     }
   }
 
