@@ -12,6 +12,7 @@
 5. On the same terms, a boundary is met only within distances listed for it.
 6. A description with a gap in it, such as a rock with no support class, is refused and not guessed at.
 7. A run that fails never leaves half a sheet, and no run overwrites the site's description.
+8. Wherever a face or the section shows a rock's hatching, that rock is expected at that spot.
 
 ## Other rules
 - An uncertainty is a hard limit, not a standard deviation. All errors may reach their limits at once, and nothing beyond them is forecast.

@@ -1,13 +1,15 @@
 // Holds what the finished pictures show at each spot against the plain model's mountain.
 import random { Rng }
 import vectors { vec2, vec3 }
-import ./canvas { ink }
+import ./canvas { ink, rock_color }
 import ./excess { Leeway }
 import ./forecast { Stretch }
 import ./geology { Boundary }
 import ./model { Case, any_case }
 import ./model_tunnel { Place }
-import ./pictures { Panel, rounding }
+import ./pictures { Mark, Panel, fill_at }
+import ./rocks { RockId }
+import ./samples
 import ./sheets
 import ./site { Site }
 import ./units { Point }
@@ -15,6 +17,28 @@ import ./units { Point }
 fn whole_page(site: Site) -> Text {
   stretch = Stretch { from: site.bore.route.start, to: site.bore.route.end }
   sheets.page(site, stretch, none).into_text()
+}
+
+// The rock whose hatching shows at a spot. No site here has two rocks of one color.
+fn hatched_at(site: Site, marks: [Mark], spot: Point) -> RockId? {
+  color = try (try fill_at(marks, spot)).hatching
+  List.filled_by(site.rocks.size, id => rock_color(site, id)).find(color)
+}
+
+fn name_at(site: Site, marks: [Mark], spot: Point) -> Text? {
+  site.rocks[try hatched_at(site, marks, spot)].name
+}
+
+// Schist rises through the granite around 60 m, and gouge through the schist around 140 m.
+fn three_layers() -> Site {
+  rising = `"dip": 45, "dip_direction": 180, "uncertainty": 2 } }, `
+  samples.straight(
+    `{ "rock": "Granite", "base": { "chainage": 60, `
+      + rising
+      + `{ "rock": "Schist", "base": { "chainage": 140, `
+      + rising
+      + `{ "rock": "Gouge" }`
+  )
 }
 
 // The place in the section at a chainage and an elevation.
@@ -66,4 +90,33 @@ test "the section has a line just where a boundary crosses it" (seed: u32, is_st
 
 fn crossed(case: Case, a: Point, b: Point) -> Boundary? {
   case.described.boundary_between(in_section(case, a), in_section(case, b))
+}
+
+test "along the axis, the section has each layer's hatching in turn" {
+  site = three_layers()
+  [panel] = pictures.panels(whole_page(site)) else panic("200 m take one panel")
+  for meter in 0..200 {
+    rock = if meter < 60 { "Granite" } else if meter < 140 { "Schist" } else { "Gouge" }
+    for along in [0.1, 0.9] {
+      expect name_at(site, panel.marks, panel.scale.spot(vec2(F64(meter) + along, 0.0))) == rock
+    }
+  }
+}
+
+test "every spot of the section has the hatching of the rock that's expected there" (
+  seed: u32,
+  is_straight: Bool,
+) {
+  var rng = random.new(seed), case = any_case(edit rng, most_faults: 6, is_straight: is_straight)
+  if is_straight { _ = case.lay_one_along_axis(edit rng) }
+  site = case.site() else return
+  from = case.tunnel.start + rng.below(2) * rng.below(30)
+  page = sheets.page(site, Stretch { from, to: case.tunnel.end() }, none).into_text()
+  [panel] = pictures.panels(page) else panic("40 m take one panel")
+  exact = Leeway.exact(case, panel.scale.slack())
+  for _ in 0..200 {
+    meters = any_meters(panel, edit rng)
+    shown = hatched_at(site, panel.marks, panel.scale.spot(meters))
+    expect shown is some(rock) and exact.allowed_at(in_section(case, meters)).rocks.has(rock)
+  }
 }

@@ -14,26 +14,32 @@ fn number(text: Str) -> F64 { text.to_float() else panic("it's a number") }
 pub fn number_in(element: Str, name: Str) -> F64 { number(attribute(element, name)) }
 
 // Corners are written to a tenth of a pixel, and so are the marks that give the scale.
-pub const rounding = 0.3
+const rounding = 0.4
 
-// One path of a picture.
-pub data Mark { fill: Text, stroke: Text, polygons: List<List<Point>> }
+// One path of a picture. If it's filled with a hatching, `hatching` is that pattern's color.
+pub data Mark { fill: Text, hatching: Text?, stroke: Text, polygons: List<List<Point>> }
 
-fn Mark.read(element: Str) -> Mark {
-  polygons = parts(attribute(element, "d"), "M", "Z").map(steps => {
-    numbers = steps.words().map(word => number(word))
-    List.filled_by(numbers.size / 2, at => vec2(numbers[2 * at], numbers[2 * at + 1]))
-  })
-
-  Mark { fill: attribute(element, "fill"), stroke: attribute(element, "stroke"), polygons }
+// As in a browser, a fill refers to the first pattern on the whole page that has its id.
+fn pattern_color(page: Str, fill: Str) -> Text? {
+  id = (try fill.strip_prefix("url(#")).trim_suffix(")")
+  pattern = page.cut_text("<pattern id=\"{id}\"").1 else panic("the pattern is defined")
+  attribute(pattern.cut_text("</pattern>").0, "fill")
 }
 
-fn marks_in(drawing: Str) -> List<Mark> {
-  parts(drawing, "<path", "/>").map(path => Mark.read(path))
+fn marks_in(page: Str, drawing: Str) -> List<Mark> {
+  parts(drawing, "<path", "/>").map(element => {
+    polygons = parts(attribute(element, "d"), "M", "Z").map(steps => {
+      numbers = steps.words().map(word => number(word))
+      List.filled_by(numbers.size / 2, at => vec2(numbers[2 * at], numbers[2 * at + 1]))
+    })
+
+    fill = attribute(element, "fill")
+    Mark { fill, hatching: pattern_color(page, fill), stroke: attribute(element, "stroke"), polygons }
+  })
 }
 
 // Whether a spot is inside the mark, by SVG's nonzero rule, or within `spare` pixels of its edge.
-pub fn Mark.covers(self, spot: Point, spare: F64 = 0.0) -> Bool {
+pub fn Mark.covers(self, spot: Point, spare: F64) -> Bool {
   var winding = 0
   for polygon in @polygons {
     for at, corner in polygon {
@@ -46,6 +52,12 @@ pub fn Mark.covers(self, spot: Point, spare: F64 = 0.0) -> Bool {
   }
 
   winding != 0
+}
+
+// The fill that shows at a spot, or would if no label stood there. Rounding can leave a hairline
+// between two polygons, so each counts as a tenth of a pixel wider.
+pub fn fill_at(marks: [Mark], spot: Point) -> read Mark? {
+  marks.last_where(mark => mark.fill != "none" and mark.fill != "white" and mark.covers(spot, 0.1))
 }
 
 // Maps meters to pixels. `unit` is the pixels in a meter, to the right and upward.
@@ -80,7 +92,7 @@ pub fn panels(page: Str) -> List<Panel> {
 
     // An elevation's baseline is 4 pixels under its tick.
     scale = Scale { origin: vec2(across.0, upward.0 - 4.0), unit: vec2(across.1, upward.1) }
-    marks = marks_in(drawing)
+    marks = marks_in(page, drawing)
     bore = marks.find_where(mark => mark.fill.starts_with("rgba")) else panic("the bore is drawn")
     [a, _, b, _] = marks[bore + 1].polygons[0].map(corner => scale.meters(corner))
       else panic("the frame comes next")
