@@ -7,7 +7,7 @@ import ./forecast { Stretch }
 import ./geology { Boundary }
 import ./model { Case, any_case }
 import ./model_tunnel { Place }
-import ./pictures { Mark, Panel, fill_at }
+import ./pictures { Front, Mark, Panel, fill_at }
 import ./rocks { RockId }
 import ./samples
 import ./sheets
@@ -118,5 +118,46 @@ test "every spot of the section has the hatching of the rock that's expected the
     meters = any_meters(panel, edit rng)
     shown = hatched_at(site, panel.marks, panel.scale.spot(meters))
     expect shown is some(rock) and exact.allowed_at(in_section(case, meters)).rocks.has(rock)
+  }
+}
+
+fn sample_front(site: Site, chainage: Int) -> Front {
+  fronts = pictures.fronts(whole_page(site), vec2(10.0, 10.0))
+  fronts.first_where(front => front.chainage == chainage) else panic("it's in the middle of a row")
+}
+
+test "a face has granite's hatching in its upper half, and schist's in its lower" {
+  site = three_layers()
+  front = sample_front(site, 60)
+  for right in -10..10 {
+    for above in -10..10 {
+      meters = vec2(F64(right) + 0.5, F64(above) + 0.5) / 2.0
+      shown = name_at(site, front.marks, front.scale.spot(meters))
+      if meters.length() > 5.0 {
+        expect shown is none
+      } else {
+        expect shown == if meters.y > 0.0 { "Granite" } else { "Schist" }
+      }
+    }
+  }
+}
+
+fn case_fronts(case: Case, site: Site) -> List<Front> {
+  pictures.fronts(whole_page(site), vec2(case.tunnel.width, case.tunnel.height))
+}
+
+test "every spot of a face has the hatching of the rock that's expected there" (seed: u32) {
+  var rng = random.new(seed)
+  case = any_case(edit rng, most_faults: 6)
+  site = case.site() else return
+  fronts = case_fronts(case, site)
+  exact = Leeway.exact(case, fronts[0].scale.slack())
+  for front in fronts {
+    for _ in 0..40 {
+      meters = case.tunnel.any_spot(edit rng)
+      place = case.tunnel.place(F64(front.chainage), meters.x, meters.y)
+      shown = hatched_at(site, front.marks, front.scale.spot(meters))
+      expect shown is some(rock) and exact.allowed_at(place).rocks.has(rock)
+    }
   }
 }

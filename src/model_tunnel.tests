@@ -1,6 +1,6 @@
 // The plain model's tunnel: a random route and profile. It calls none of the program's geometry.
 import random { Rng }
-import vectors { Vec3, vec3 }
+import vectors { Vec2, Vec3, vec2, vec3 }
 
 pub const length = 40
 
@@ -137,18 +137,24 @@ fn Tunnel.roof(self) -> (F64, F64) {
   (rise, @height / 2.0 - rise)
 }
 
-// Any place in a meter, and often one at its edge. The program takes each meter of a curve as
-// straight, so it keeps 5 mm from the wall, and 1 cm from a flat floor, which a climbing curve
-// twists.
-pub fn Tunnel.any_place(self, meter: Int, edit rng: Rng) -> Place {
+// Any spot on the face, to the right of the axis and above it, and often one at its edge. The
+// program takes each meter of a curve as straight, so it keeps 5 mm from the wall, and 1 cm from a
+// flat floor, which a climbing curve twists.
+pub fn Tunnel.any_spot(self, edit rng: Rng) -> Vec2<F64> {
   (rise, spring) = @roof()
   (half, floor) = (@width / 2.0 - 0.005, -@height / 2.0 + 0.01)
-  chainage = F64(meter) + between(edit rng, 0.001, 0.999)
   (reach, angle) = (between(edit rng, 0.001, 1.0), rng.float() * 6.3)
   (right, above) = (reach * half * angle.cos(), spring + reach * (rise - 0.005) * angle.sin())
-  if not @is_arch { return @place(chainage, right, above) }
-  if angle.sin() > 0.0 { return @place(chainage, right, max(above, floor)) }
-  @place(chainage, between(edit rng, -half, half), between(edit rng, floor, max(spring, floor)))
+  if not @is_arch { return vec2(right, above) }
+  if angle.sin() > 0.0 { return vec2(right, max(above, floor)) }
+  vec2(between(edit rng, -half, half), between(edit rng, floor, max(spring, floor)))
+}
+
+// Any place in a meter, and often one at its edge.
+pub fn Tunnel.any_place(self, meter: Int, edit rng: Rng) -> Place {
+  chainage = F64(meter) + between(edit rng, 0.001, 0.999)
+  spot = @any_spot(edit rng)
+  @place(chainage, spot.x, spot.y)
 }
 
 // Whether a place is in a meter of the bore, or in the 2 cm around it that the program may add.

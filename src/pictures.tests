@@ -99,3 +99,33 @@ pub fn panels(page: Str) -> List<Panel> {
     Panel { scale, low: a.min(b), high: a.max(b), marks: copy marks[..bore] }
   })
 }
+
+// The corners of the box around some points.
+pub fn bounds(points: [Point]) -> (Point, Point) {
+  var low = points[0], high = low
+  for point in points {
+    low = low.min(point)
+    high = high.max(point)
+  }
+
+  (low, high)
+}
+
+// The scale of a face, by its outline and the bore's width and height. Its meters are to the right
+// of the axis and above it.
+fn Mark.scale(self, size: Point) -> Scale {
+  (low, high) = bounds(@polygons.join([]))
+  Scale { origin: low.mix(high, 0.5), unit: (high - low).over(vec2(size.x, -size.y)) }
+}
+
+// The drawing of one face. `scale` is that of the large face.
+pub data Front { chainage: Int, scale: Scale, marks: List<Mark> }
+
+pub fn fronts(page: Str, size: Point) -> List<Front> {
+  parts(page, ">Face at ", "</svg>").map(drawing => {
+    chainage = drawing.cut(' ').0.to_int() else panic("the title has the chainage")
+    marks = marks_in(page, drawing)
+    outlines = marks.filter(mark => mark.fill == "none")
+    Front { chainage, scale: outlines[0].scale(size), marks }
+  })
+}
