@@ -111,12 +111,19 @@ Only tested:
   a polygon just outside it. With radii from 40 m, grades up to 12% and a bore up to 10 m across,
   the model finds that right to 5 mm at the wall and 1 cm at a flat floor. On a tighter curve, more
   can be missed at the outer wall: about 2 cm at a radius of 10 m.
-- The rest of reading a description. Each field of the example is left out in turn, and only those
-  marked ? above may be.
+- The rest of reading a description, and the exit codes. Each field of the example is left out in
+  turn, and only those marked ? above may be.
 - The text and the pictures, including which rows each bar is drawn for. The tables, the faces' keys
-  and the bars are read back from the sheets of random sites and stretches. The rock that's drawn in
-  a face or a section is checked only on fixed sites. Names of up to 200 letters fit on the
-  drawings. The spec's three rules are checked again on the sheets of a 57 km tunnel.
+  and the bars are read back from the sheets of random sites and stretches. Names of up to 200
+  letters fit on the drawings. The spec's three rules are checked again on the sheets of a 57 km
+  tunnel.
+- That the drawings show each rock where the forecast has it. On random sites with up to six faults,
+  spots of the finished pictures are compared with the model, to within about a pixel. A hatching is
+  told from the others by its color.
+  - A face and the section have the hatching of the rock that's expected at each spot.
+  - A small face is colored where its rock is expected and dashed where it may be met, and nowhere
+    that the uncertainties don't add up to.
+  - The section has a line just where a boundary crosses it. That's tried with up to four faults.
 - That the sheets take seconds, on sites with 20 or 30 faults of which many are in doubt at once.
 - That a failed save leaves the old output whole, and that the description is recognized under
   another name or through a link.

@@ -1,13 +1,13 @@
 // Holds what the finished pictures show at each spot against the plain model's mountain.
 import random { Rng }
 import vectors { vec2, vec3 }
-import ./canvas { ink, rock_color }
+import ./canvas { ink, possible_color, rock_color }
 import ./excess { Leeway }
-import ./forecast { Stretch }
+import ./forecast { Stretch, outlook_at }
 import ./geology { Boundary }
 import ./model { Case, any_case }
-import ./model_tunnel { Place }
-import ./pictures { Front, Mark, Panel, fill_at }
+import ./model_tunnel { Place, between }
+import ./pictures { Front, Mark, Panel, SmallFace, bounds, fill_at, rounding }
 import ./rocks { RockId }
 import ./samples
 import ./sheets
@@ -158,6 +158,87 @@ test "every spot of a face has the hatching of the rock that's expected there" (
       place = case.tunnel.place(F64(front.chainage), meters.x, meters.y)
       shown = hatched_at(site, front.marks, front.scale.spot(meters))
       expect shown is some(rock) and exact.allowed_at(place).rocks.has(rock)
+    }
+  }
+}
+
+fn small_face(site: Site, front: Front, rock: RockId) -> read SmallFace {
+  name = "{rock + 1}. {site.rocks[rock].name}"
+  front.key.first_where(small => small.name == name) else panic("the key has the rock")
+}
+
+// The base may be 2.83 m nearer, so by 54 it may have risen 1.83 m from the floor.
+test "a rock that's only possible has a dashed patch where it may be, and no colored one" {
+  site = three_layers()
+  front = sample_front(site, 53)
+  schist = small_face(site, front, 2)
+  [dashes, fill] = schist.patches else panic("it has just an outline and a fill")
+  expect dashes.is_dashed and fill.fill == possible_color and fill.polygons == dashes.polygons
+  (low, high) = bounds(dashes.polygons.join([]).map(corner => schist.scale.meters(corner)))
+  expect (low.y + 5.0).abs() < 0.03 and (high.y + 5.0 - 1.83).abs() < 0.03
+}
+
+// Whether a rock is allowed at a spot of the face, anywhere along one meter.
+fn is_allowed_along(leeway: Leeway, meter: Int, meters: Point, rock: RockId) -> Bool {
+  for step in 0..=20 {
+    place = leeway.case.tunnel.place(F64(meter) + F64(step) / 20.0, meters.x, meters.y)
+    if leeway.allowed_at(place).rocks.has(rock) { return true }
+  }
+
+  false
+}
+
+test "a small face is colored where its rock is expected, and dashed where it may be met" (
+  seed: u32,
+) {
+  var rng = random.new(seed)
+  case = any_case(edit rng, most_faults: 6)
+  site = case.site() else return
+  truths = List.filled_by(6, _ => case.any_truth(edit rng))
+  for front in case_fronts(case, site) {
+    for _ in 0..20 {
+      meters = case.tunnel.any_spot(edit rng)
+      chainage = F64(front.chainage) + between(edit rng, 0.001, 0.999)
+      place = case.tunnel.place(chainage, meters.x, meters.y)
+      rock = case.described.rock_at(place)
+      own = small_face(site, front, rock)
+      top = own.patches.last_where(patch => patch.covers(own.scale.spot(meters), rounding))
+      expect top?.fill == rock_color(site, rock)
+      for truth in truths {
+        small = small_face(site, front, truth.rock_at(place))
+        expect small.patches.any(
+          patch => patch.is_dashed and patch.covers(small.scale.spot(meters), rounding)
+        )
+      }
+    }
+  }
+}
+
+// More than six faults in doubt may make the dashed patches larger.
+test "a small face is colored or dashed nowhere else" (seed: u32) {
+  var rng = random.new(seed)
+  case = any_case(edit rng, most_faults: 6)
+  site = case.site() else return
+  fronts = case_fronts(case, site)
+
+  // A place is at most half a step from one that's tried.
+  slack = fronts[0].key[0].scale.slack() + 0.03
+  (exact, uncertain) = (Leeway.exact(case, slack), Leeway.of(case, slack))
+  for front in fronts {
+    outlook = outlook_at(site, front.chainage)
+    for rock in outlook.expected + outlook.possible {
+      small = small_face(site, front, rock)
+      for patch in small.patches {
+        corners = patch.polygons.join([])
+        meters = small.scale.meters(corners[rng.below(corners.size)])
+        is_colored = not patch.is_dashed and patch.fill != possible_color
+        expect is_allowed_along(
+          if is_colored { exact } else { uncertain },
+          front.chainage,
+          meters,
+          rock,
+        )
+      }
     }
   }
 }

@@ -65,7 +65,7 @@ fn Heights.divide(self, walls: Walls, clearance: F64) -> List<Walls> {
   found
 }
 
-fn Leeway.of(case: Case, slack: F64) -> Leeway {
+pub fn Leeway.of(case: Case, slack: F64) -> Leeway {
   var leeway = Leeway { case, slack }
   for index, surface in case.described.surfaces {
     stray = case.limits[index].shift

@@ -83,7 +83,7 @@ fn Mountain.of(surfaces: [Surface], faults: Int) -> Mountain {
   mountain
 }
 
-fn Mountain.rock_at(self, place: Place) -> Int {
+pub fn Mountain.rock_at(self, place: Place) -> Int {
   var restored = place
   for index, surface in @surfaces {
     height = @height(index, restored)
@@ -189,7 +189,7 @@ pub fn Case.lay_one_along_axis(edit self, edit rng: Rng) -> Boundary {
 
 // A mountain that the description allows. Each point is anywhere within its plane's uncertainty,
 // and the mountain's own faults decide which wall it's in.
-fn Case.any_truth(self, edit rng: Rng) -> Mountain {
+pub fn Case.any_truth(self, edit rng: Rng) -> Mountain {
   var surfaces = List<Surface>()
   for index, limit in @limits {
     var surface = @described.surfaces[index]

@@ -14,10 +14,16 @@ fn number(text: Str) -> F64 { text.to_float() else panic("it's a number") }
 pub fn number_in(element: Str, name: Str) -> F64 { number(attribute(element, name)) }
 
 // Corners are written to a tenth of a pixel, and so are the marks that give the scale.
-const rounding = 0.4
+pub const rounding = 0.4
 
 // One path of a picture. If it's filled with a hatching, `hatching` is that pattern's color.
-pub data Mark { fill: Text, hatching: Text?, stroke: Text, polygons: List<List<Point>> }
+pub data Mark {
+  fill: Text,
+  hatching: Text?,
+  stroke: Text,
+  is_dashed: Bool,
+  polygons: List<List<Point>>,
+}
 
 // As in a browser, a fill refers to the first pattern on the whole page that has its id.
 fn pattern_color(page: Str, fill: Str) -> Text? {
@@ -34,7 +40,13 @@ fn marks_in(page: Str, drawing: Str) -> List<Mark> {
     })
 
     fill = attribute(element, "fill")
-    Mark { fill, hatching: pattern_color(page, fill), stroke: attribute(element, "stroke"), polygons }
+    Mark {
+      fill,
+      hatching: pattern_color(page, fill),
+      stroke: attribute(element, "stroke"),
+      is_dashed: attribute(element, "stroke-dasharray") != "none",
+      polygons,
+    }
   })
 }
 
@@ -118,14 +130,32 @@ fn Mark.scale(self, size: Point) -> Scale {
   Scale { origin: low.mix(high, 0.5), unit: (high - low).over(vec2(size.x, -size.y)) }
 }
 
+// A rock's small face in the key, with the first line of the name that stands beside it.
+pub data SmallFace { name: Text, scale: Scale, patches: List<Mark> }
+
+fn SmallFace.read(drawing: Str, marks: [Mark], outline: Mark, size: Point) -> SmallFace {
+  (low, high) = bounds(outline.polygons.join([]))
+  middle = low.mix(high, 0.5)
+  texts = parts(drawing, "<text", "</text>").filter(text => number_in(text, "x") > high.x)
+  beside = texts.min_by(text => (number_in(text, "y") - middle.y).abs()) else panic("it's named")
+  patches = marks.filter(mark => {
+    corner = mark.polygons[0][0]
+    mark != outline and (corner - corner.max(low).min(high)).length() < rounding
+  })
+
+  name = beside.cut('>').1 else panic("a tag is closed")
+  SmallFace { name, scale: outline.scale(size), patches }
+}
+
 // The drawing of one face. `scale` is that of the large face.
-pub data Front { chainage: Int, scale: Scale, marks: List<Mark> }
+pub data Front { chainage: Int, scale: Scale, marks: List<Mark>, key: List<SmallFace> }
 
 pub fn fronts(page: Str, size: Point) -> List<Front> {
   parts(page, ">Face at ", "</svg>").map(drawing => {
     chainage = drawing.cut(' ').0.to_int() else panic("the title has the chainage")
     marks = marks_in(page, drawing)
-    outlines = marks.filter(mark => mark.fill == "none")
-    Front { chainage, scale: outlines[0].scale(size), marks }
+    outlines = marks.filter(mark => mark.fill == "none" and not mark.is_dashed)
+    key = outlines[1..].map(outline => SmallFace.read(drawing, marks, outline, size))
+    Front { chainage, scale: outlines[0].scale(size), marks, key }
   })
 }
