@@ -1,21 +1,21 @@
 # Notes
 
 ## Open questions about the spec
-- **When a plane is both shifted and tilted, is its `uncertainty` measured square to the described plane or to the tilted one?** The tilted one is taken, since it reaches farther and so covers both: by 0.14% of the uncertainty at 3 degrees and 1.5% at 10. If the described one is meant, a rock may be named that much too early.
-- **Does a graze of the outer wall on a curve count as meeting a rock?** Each meter is taken as straight, so rock that only cuts into the outer wall goes unnamed if it's shallow: up to 0.4 mm at a radius of 300 m, 4 mm at 40 m and 2 cm at 10 m. Rules 4 and 5 hold only to that depth. Widening the bore on curves would close the gap, and name a few rocks a meter earlier.
+None.
 
 ## Rules that must always hold
 1. The table covers every meter of the tunnel once, with no gaps or overlaps.
 2. Where uncertainty allows several kinds of rock, the most demanding of their support classes is shown.
 3. Face drawings and the table name the same rocks at the same distance.
-4. If the mountain is as described, within the stated uncertainties, the crew never meets a rock that the table doesn't name for that meter, whichever side of a fault a given point turns out to be on, even if it's the plane's own uncertainty that puts it there.
-5. On the same terms, a boundary is met only within distances listed for it.
+4. If the mountain is as described, within the stated uncertainties, the crew never meets a rock that the table doesn't name for that meter, whichever side of a fault a given point turns out to be on, even if it's the plane's own uncertainty that puts it there. On a curve, this holds for rock that reaches deeper into the outer wall than (R + W/2) / 8R² meters, where R is the radius and W the bore's width. In a bore 10 m across, that's about 0.4 mm at a radius of 300 m, 4 mm at 40 m and 2 cm at 10 m. A grade adds to it: at 12% and a radius of 40 m, allow 5 mm at the wall and 1 cm at a flat floor.
+5. On the same terms, a boundary is met only within distances listed for it. On a curve, this holds to the same depth: about 0.4 mm into the outer wall at a radius of 300 m, 4 mm at 40 m and 2 cm at 10 m.
 6. A description with a gap in it, such as a rock with no support class, is refused and not guessed at.
 7. A run that fails never leaves half a sheet, and no run overwrites the site's description.
 8. Wherever a face or the section shows a rock's hatching, that rock is expected at that spot.
 
 ## Other rules
 - An uncertainty is a hard limit, not a standard deviation. All errors may reach their limits at once, and nothing beyond them is forecast.
+- Each meter of a curve is taken as straight, and the bore isn't widened to make up for that.
 - A last part of a meter counts as a whole meter, with the last leg carried on at its final radius and grade.
 - Errors are added up without asking whether they can all happen together, so "possible" may name a rock a little earlier or later than it could really be met. An uncertain tilt is reckoned for the farthest part of a ball around each meter.
 - A point's side of a fault doesn't narrow down where that fault may be, where the point's own plane may be, or which side another point is on. Nor does its side of one fault use up its uncertainty for the next. That can only name more rocks.
