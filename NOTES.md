@@ -1,17 +1,19 @@
 # Notes
 
 ## Open questions about the spec
-None.
+- Should a log be refused if each find agrees when it's taken, but together they leave their plane nowhere in some other place? That takes points that may be on either side of a fault. It isn't a conflict as the ticket defines one, so today the forecast is written, and in that place only the description limits the plane.
 
 ## Rules that must always hold
 1. The table covers every meter of the tunnel once, with no gaps or overlaps.
 2. Where uncertainty allows several kinds of rock, the most demanding of their support classes is shown.
 3. Face drawings and the table name the same rocks at the same distance.
-4. If the mountain is as described, within the stated uncertainties, the crew never meets a rock that the table doesn't name for that meter, whichever side of a fault a given point turns out to be on, even if it's the plane's own uncertainty that puts it there. On a curve, this holds for rock that reaches deeper into the outer wall than (R + W/2) / 8R² meters, where R is the radius and W the bore's width. In a bore 10 m across, that's about 0.4 mm at a radius of 300 m, 4 mm at 40 m and 2 cm at 10 m. A grade adds to it: at 12% and a radius of 40 m, allow 5 mm at the wall and 1 cm at a flat floor.
+4. If the mountain is as described and logged, within the stated uncertainties, the crew never meets a rock that the table doesn't name for that meter, whichever side of a fault a given point turns out to be on, even if it's the plane's own uncertainty that puts it there. On a curve, this holds for rock that reaches deeper into the outer wall than (R + W/2) / 8R² meters, where R is the radius and W the bore's width. In a bore 10 m across, that's about 0.4 mm at a radius of 300 m, 4 mm at 40 m and 2 cm at 10 m. A grade adds to it: at 12% and a radius of 40 m, allow 5 mm at the wall and 1 cm at a flat floor.
 5. On the same terms, a boundary is met only within distances listed for it. On a curve, this holds to the same depth: about 0.4 mm into the outer wall at a radius of 300 m, 4 mm at 40 m and 2 cm at 10 m.
 6. A description with a gap in it, such as a rock with no support class, is refused and not guessed at.
 7. A run that fails never leaves half a sheet, and no run overwrites the site's description.
 8. Wherever a face or the section shows a rock's hatching, that rock is expected at that spot.
+9. If the mountain is as described and logged, within the stated uncertainties, no entry of the log conflicts.
+10. No forecast is ever written from a description that its own log conflicts with.
 
 ## Other rules
 - An uncertainty is a hard limit, not a standard deviation. All errors may reach their limits at once, and nothing beyond them is forecast.
@@ -19,10 +21,15 @@ None.
 - A last part of a meter counts as a whole meter, with the last leg carried on at its final radius and grade.
 - Errors are added up without asking whether they can all happen together, so "possible" may name a rock a little earlier or later than it could really be met. An uncertain tilt is reckoned for the farthest part of a ball around each meter.
 - A point's side of a fault doesn't narrow down where that fault may be, where the point's own plane may be, or which side another point is on. Nor does its side of one fault use up its uncertainty for the next. That can only name more rocks.
-- A plane's point that's within a millimeter of a fault that displaces it is refused.
-- Names are matched without regard to case. Two rocks, classes or faults can't share a name, and two classes can't share a demand.
+- A plane's point, or a find's place, that's within a millimeter of where a fault that displaces it is expected is refused, by `log` too. The fault's own finds count in that.
+- A find that may be on either side of a fault agrees if it does on any of them. Its block, for what's expected and for "Off by", is the one that the best estimates put it in.
+- A fault with no slip doesn't divide blocks, so an expected plane never steps at one.
+- Where a tilt is uncertain, how near the expected plane may pass to a find is judged at that find's place. Elsewhere, it may then lie outside what the finds allow. It's possible there too, but not in between.
+- A find that conflicts gets no warning, and a run that's stopped by conflicts prints only those.
+- An entry that has a `rock` can't have a `boundary` or an `uncertainty`.
+- Names are matched without regard to case. Two rocks, classes, faults or entries of the log can't share a name, and two classes can't share a demand.
 - Numbers are refused only outside ranges that no site comes near: a route of up to 1,000 km, grades of up to 100%, a profile of 0.1 to 1,000 m and coordinates within 100,000 km. A curve's radius has to be at least 1 m, and more than half the bore's width.
-- A layer's base whose point is hidden by an earlier layer gets a warning, since the layers may be out of order.
+- A layer's base whose point is hidden by an earlier layer gets a warning, since the layers may be out of order. Both bases are taken where their finds make them expected. A find's own place gets no such warning.
 - Rock that reaches less than a micrometer into a meter isn't counted there.
 - A boundary's earliest and latest distances are rounded outward to whole meters. A fault enters and leaves with the edges of its zone.
 - The section is cut into panels of at most 250 m. It's true to scale unless its caption says otherwise.
