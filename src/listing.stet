@@ -4,6 +4,7 @@ import unicode { Align }
 import ./bore { Position }
 import ./crossings { Crossing }
 import ./forecast { Row }
+import ./logbook { Checked }
 import ./rocks { RockId }
 import ./site { Site }
 
@@ -96,4 +97,24 @@ pub fn support_classes(site: Site) -> Listing {
     columns: [Column { title: "Class" }, Column { title: "Measures" }, Column { title: "Rocks" }],
     lines,
   }
+}
+
+pub fn log(site: Site) -> Listing {
+  Listing {
+    columns: [
+      Column { title: "Entry" },
+      Column { title: "Met" },
+      Column { title: "Off by (m)", align: :right },
+      Column { title: "Result" },
+    ],
+    lines: site.log.map(checked => log_line(site, checked)),
+  }
+}
+
+fn log_line(site: Site, checked: Checked) -> List<Text> {
+  met = match checked.entry.met {
+    :rock(rock) => site.rocks[rock].name
+  }
+
+  [checked.entry.name, met, "", if checked.agrees { "agrees" } else { "conflicts" }]
 }

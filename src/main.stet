@@ -36,6 +36,7 @@ type Command =
   | boundaries(site: cli.File, Format)   // where each boundary enters and leaves the bore
   | face(site: cli.File, chainage: Int)  // the digging face at one chainage, as SVG
   | section(site: cli.File, Ends)        // the lengthwise section, as SVG
+  | log(site: cli.File, Format)          // what was met, and whether it agrees with the description
 
 data Format {
   csv: Bool,  // write CSV for a spreadsheet
@@ -58,7 +59,7 @@ Command is cli.Cli { distances as "table" }
 
 fn Command.site_file(self) -> read cli.File {
   match self {
-    :distances(file, _) | :boundaries(file, _) => file
+    :distances(file, _) | :boundaries(file, _) | :log(file, _) => file
     :sheets(file, _) | :face(file, _) | :section(file, _) => file
   }
 }
@@ -83,6 +84,7 @@ fn Command.document(self, site: Site) -> Text {
       stretch = choose_stretch(site, ends.from, ends.to)
       section.draw(site, forecast.distance_table(site), stretch).xml()
     }
+    :log(_, format) => format.apply(listing.log(site))
   }
 }
 

@@ -147,3 +147,25 @@ test "whatever fails, the output is the old one or the new one" with scenarios {
 test "two runs that write one file don't mix" with scenarios {
   with_tool(() => check_concurrent("table site.json -o old", "table site.json --csv -o old"))
 }
+
+fn write_logged(entries: [Text]) {
+  write_file("site.json", samples.with_log(samples.faulted_json(), entries))
+}
+
+test "the log is listed, even with conflicts" with scenarios {
+  with_tool(() => {
+    expect run_command("log site.json")
+      == CommandResult { stdout: "Entry  Met  Off by (m)  Result\n" }
+    write_logged([samples.rock_entry("B", "granite", 20.0), samples.rock_entry("A", "Gouge", 30.0)])
+    printed = """
+      Entry  Met      Off by (m)  Result
+      B      Granite              agrees
+      A      Gouge                conflicts
+      """
+    expect run_command("log site.json") == CommandResult { stdout: "{printed}\n" }
+    expect run_command("log site.json --csv --out log.csv") == CommandResult {}
+    expect read_file("log.csv")
+      == "\u{feff}Entry,Met,Off by (m),Result\r\nB,Granite,,agrees\r\nA,Gouge,,conflicts\r\n"
+    expect run_command("log site.json -o site.json").exit_code == 2
+  })
+}

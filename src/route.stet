@@ -184,11 +184,12 @@ pub fn Route.marks(self, meter: Int) -> List<Mark> {
   found
 }
 
-// The place on the axis at any chainage, or none if that's off the route.
-pub fn Route.place(self, chainage: F64) -> Vector? {
+// The place at any chainage, `right` of the axis and `above` it, or none if that's off the route.
+pub fn Route.place(self, chainage: F64, right: F64 = 0.0, above: F64 = 0.0) -> Vector? {
   if not F64(@start) <= chainage <= F64(@end) { return none }
   PlacedLeg { curve, entry } = @legs[@legs_begun(chainage) - 1]
   whole = @mark(try chainage.floor().to_int())
   from = if whole.chainage < entry.chainage { entry } else { whole }
-  curve.advance(from.station, from.chainage - entry.chainage, chainage - entry.chainage).center
+  station = curve.advance(from.station, from.chainage - entry.chainage, chainage - entry.chainage)
+  station.center + station.right() * right + up * above
 }

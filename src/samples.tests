@@ -34,6 +34,20 @@ pub fn straight_json(layers: Str, faults: Str = "") -> Text {
 
 pub fn straight(layers: Str, faults: Str = "") -> Site { Site.read(straight_json(layers, faults)) }
 
+// A description, with a log of these entries.
+pub fn with_log(description: Str, entries: [Text]) -> Text {
+  "{description.trim_end().trim_suffix("}")}, \"log\": [{entries.join(", ")}] }"
+}
+
+// `more` has any other fields of the place, each after a comma.
+pub fn rock_entry(name: Str, rock: Str, chainage: F64, more: Str = "") -> Text {
+  "\{ \"name\": \"{name}\", \"rock\": \"{rock}\", \"chainage\": {chainage}{more} }"
+}
+
+pub fn hole(depth: F64, azimuth: F64 = 0.0, rise: F64 = 0.0) -> Text {
+  ", \"hole\": \{ \"depth\": {depth}, \"azimuth\": {azimuth}, \"rise\": {rise} }"
+}
+
 // Schist rises through the granite around 60 m, and a zone of gouge crosses the bore at 150 m.
 pub fn faulted_json() -> Text {
   straight_json(

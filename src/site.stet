@@ -6,10 +6,11 @@ import vectors { vec3 }
 import ./bore { Bore, Profile }
 import ./fault { Fault, Rake, Slip, Zone, slip_direction }
 import ./geology { Geology, Layer }
+import ./logbook { Checked, Entry, Met }
 import ./plane { AngleMargin, Dip, Margin, Plane, Tilt, upward_normal }
 import ./rocks { Color, Hatching, Rock, RockId, SupportClass }
 import ./route { Alignment, Route }
-import ./units { Azimuth, Coordinate, Length }
+import ./units { Azimuth, Coordinate, Length, Vector, compass, up }
 
 pub data Site {
   name: Text,
@@ -17,6 +18,7 @@ pub data Site {
   classes: List<SupportClass>,
   rocks: List<Rock>,
   geology: Geology,
+  log: List<Checked>,
 }
 
 // What's wrong with a description, in words for its author.
@@ -35,6 +37,7 @@ data Description {
   rocks: List<RockEntry>,
   layers: List<LayerEntry>,
   faults: List<FaultEntry> = [],
+  log: List<LogEntry> = [],
 }
 
 Description is Json
@@ -59,6 +62,19 @@ data PlaneEntry {
 
 data PointEntry { east: Coordinate, north: Coordinate, elevation: Coordinate }
 
+data LogEntry {
+  name: Name,
+  rock: Name,
+  chainage: F64,
+  right: Coordinate = 0.0,
+  up: Coordinate = 0.0,
+  hole: HoleEntry?,
+}
+
+type Rise = F64 where -90.0 <= it <= 90.0, "must be from -90 to 90 degrees"
+
+data HoleEntry { depth: Margin, azimuth: Azimuth, rise: Rise }
+
 fn invalid(path: Str, reason: Str) -> Invalid { Invalid { message: "{path}: {reason}" } }
 
 pub fn Site.read(source: Str) -> Site {
@@ -76,10 +92,13 @@ pub fn Site.read(source: Str) -> Site {
     rocks: Names.new("rocks", described.rocks.map(rock => rock.name)),
   }
 
+  rocks = read_rocks(described.rocks, classes)
+  geology = reader.geology(described.faults, described.layers)
   Site {
     name: described.name,
-    rocks: read_rocks(described.rocks, classes),
-    geology: reader.geology(described.faults, described.layers),
+    rocks,
+    log: logbook.check(geology, reader.log(described.log)),
+    geology,
     classes: classes.sorted_by(class => class.demand),
     bore: tunnel,
   }
@@ -159,7 +178,7 @@ fn read_rocks(entries: [RockEntry], classes: [SupportClass]) -> List<Rock> {
   found
 }
 
-// What the entries for layers and faults refer to.
+// What the entries for layers, faults and the log refer to.
 type Reader { route: read Route, rocks: Names }
 
 fn Reader.geology(self, fault_entries: [FaultEntry], layer_entries: [LayerEntry]) -> Geology {
@@ -205,8 +224,7 @@ fn Reader.fault(self, entry: FaultEntry, path: Str) -> Fault {
 fn Reader.plane(self, entry: PlaneEntry, path: Str) -> Plane {
   point = match (entry.point, entry.chainage) {
     (some(place), none) => vec3(place.east, place.north, place.elevation)
-    (none, some(chainage)) => @route.place(chainage)
-      else fail invalid(path, "the chainage must be from {@route.start} to {@route.end}")
+    (none, some(chainage)) => @place(chainage, path)
     else => fail invalid(path, "needs a point or a chainage, but not both")
   }
 
@@ -218,4 +236,26 @@ fn Reader.plane(self, entry: PlaneEntry, path: Str) -> Plane {
     uncertainty: entry.uncertainty / tilt.cosine,
     tilt,
   }
+}
+
+fn Reader.place(self, chainage: F64, path: Str, right: F64 = 0.0, above: F64 = 0.0) -> Vector {
+  @route.place(chainage, right, above)
+    else fail invalid(path, "the chainage must be from {@route.start} to {@route.end}")
+}
+
+fn Reader.log(self, entries: [LogEntry]) -> List<Entry> {
+  _ = Names.new("log", entries.map(entry => entry.name))
+  var found = List<Entry>()
+  for at, entry in entries {
+    path = "log[{at}] ({entry.name})"
+    var place = @place(entry.chainage, path, entry.right, entry.up)
+    if entry.hole is some(hole) { place = place + hole.direction() * hole.depth }
+    found.push(Entry { name: entry.name, place, met: Met.rock(@rocks.find(entry.rock, path)) })
+  }
+
+  found
+}
+
+fn HoleEntry.direction(self) -> Vector {
+  compass(@azimuth.to_radians()) * @rise.to_radians().cos() + up * @rise.to_radians().sin()
 }

@@ -134,3 +134,41 @@ test "a field may be left out only if README.md says so" {
 test "a field that's given twice is refused, so that neither value is lost" {
   expect complaint(`"faults": [`, `"faults": [], "faults": [`) == "line 51: faults: appears twice"
 }
+
+fn logged(entries: [Text]) -> Site { Site.read(samples.with_log(samples.faulted_json(), entries)) }
+
+fn log_complaint(entries: [Text]) -> Text {
+  _ = logged(entries) catch e { return e.message }
+  "accepted"
+}
+
+test "an entry's place is measured from the axis, looking ahead, and then along its hole" {
+  // The route runs east, and climbs.
+  description = samples.faulted_json()
+    .replace(`"azimuth": 0`, `"azimuth": 90`)
+    .replace(`"length": 200`, `"length": 200, "grade": 10`)
+  beside = `, "right": 2, "up": -3`
+  site = Site.read(samples.with_log(description, [
+    samples.rock_entry("A", "Granite", 20.5, beside),
+    samples.rock_entry("B", "Granite", 20.5, beside + samples.hole(40.0, 180.0, -30.0)),
+  ]))
+  expect (site.log[0].entry.place - vec3(20.5, -2.0, -0.95)).length() < 1e-9
+  expect (site.log[1].entry.place - vec3(20.5, -2.0 - 1200.0.sqrt(), -20.95)).length() < 1e-9
+}
+
+test "a mistake in the log is named" {
+  sound = samples.rock_entry("P1", "Granite", 20.0)
+  expect log_complaint([sound, sound.replace("P1", "p1")]) == `log[1]: "p1" is listed twice`
+  expect log_complaint([sound.replace("Granite", "Clay")]) == `log[0] (P1): "Clay" isn't in rocks`
+  expect log_complaint([sound.replace("20", "200.5")])
+    == "log[0] (P1): the chainage must be from 0 to 200"
+  expect log_complaint([samples.rock_entry("P1", "Granite", 20.0, samples.hole(5.0, rise: 91.0))])
+    == "line 20: log[0].hole.rise: must be from -90 to 90 degrees"
+}
+
+test "an entry may leave out only its offsets and its whole hole" {
+  entry = samples.rock_entry("P1", "Granite", 20.0, `, "right": 1, "up": 1` + samples.hole(5.0))
+  optional = omissions(json.parse(entry).tree(), "")
+    .filter(((_, less)) => log_complaint([less.json()]) == "accepted")
+  expect optional.map(((field, _)) => field) == ["/right", "/up", "/hole"]
+}

@@ -1,9 +1,12 @@
 // Convex shapes that planes can cut: a meter of the bore, or a flat strip of the section.
-import ./units { Point, Vector }
+import math { pi }
+import ./units { Point, Vector, compass, up }
 
 // Distances under a micrometer are rounding error. A plane that only touches a shape doesn't cut
 // it, so a boundary that's exactly on a meter mark leaves no sliver in the meter before.
 pub const tolerance = 1e-6
+
+const bands_of_ball = 16
 
 // A convex shape, as the polygons of its surface. A flat shape has just one. It lies within
 // `radius` of `center`, which settles most cuts without a look at its corners.
@@ -38,14 +41,33 @@ pub fn Solid.flat(take corners: List<Vector>) -> Solid { of_facets([corners]) }
 pub fn Solid.prism(take front: List<Vector>, take back: List<Vector>) -> Solid {
   require front.size == back.size
 
+  var facets = sides_between(front, back)
+  facets.push(front)
+  facets.push(back)
+  of_facets(facets)
+}
+
+fn sides_between(front: [Vector], back: [Vector]) -> List<List<Vector>> {
   var facets = List<List<Vector>>()
   for at in 0..front.size {
     next = (at + 1) % front.size
     facets.push([front[at], front[next], back[next], back[at]])
   }
 
-  facets.push(front)
-  facets.push(back)
+  facets
+}
+
+// A shape whose facets enclose a ball, and stay within a hundredth of its radius from it.
+pub fn Solid.ball(center: Vector, radius: F64) -> Solid {
+  step = pi / F64(bands_of_ball)
+  outer = radius / (step / 2.0).cos().powi(2)
+  rings = List.filled_by(bands_of_ball + 1, ring => {
+    (across, height) = (outer * (F64(ring) * step).sin(), outer * (F64(ring) * step).cos())
+    List.filled_by(2 * bands_of_ball, at => center + compass(F64(at) * step) * across + up * height)
+  })
+
+  var facets = List<List<Vector>>()
+  for ring in 0..bands_of_ball { facets += sides_between(rings[ring], rings[ring + 1]) }
   of_facets(facets)
 }
 

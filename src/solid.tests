@@ -37,3 +37,10 @@ test "a hull holds every point" (pairs: List<(i8, i8)>) {
     expect points.has(corner) and points.all(point => edge.cross(point - corner) >= 0.0)
   }
 }
+
+test "a ball reaches its radius in every direction, and not a hundredth more" (a: u16, b: u16) {
+  way = compass(F64(a)) * F64(b).cos() + up * F64(b).sin()
+  ball = Solid.ball(up * 7.0, 2.0)
+  reach = ball.corners().map(corner => way.dot(corner - up * 7.0)).max()
+  expect reach is some(meters) and 2.0 <= meters < 2.02
+}
