@@ -24,6 +24,9 @@ claim before io.save_or_print(output, _) {
 // Nothing is written unless the description was accepted.
 claim before io.save_or_print(_, _) { Site.read returned _ }
 
+// Nor unless it agrees with its log, or the command is `log`.
+claim before io.save_or_print(_, _) { Command.check_log returned _ }
+
 // Forecasts the rock along a tunnel, from a site's description in JSON.
 data Options {
   out: cli.File?,  // write to this file, and not to standard output
@@ -66,6 +69,20 @@ fn Command.site_file(self) -> read cli.File {
 
 fn Format.apply(self, shown: Listing) -> Text {
   if @csv { shown.csv_text() } else { shown.aligned_text() }
+}
+
+// The entries of the log that the description conflicts with.
+data Conflicts { names: List<Text> }
+
+// A crew mustn't dig by a forecast that's known to be wrong.
+fn Command.check_log(self, site: Site) {
+  claim fails == (self is not :log(_, _) and site.log.any(checked => not checked.agrees))
+
+  if self is :log(_, _) { return }
+  conflicting = site.log.filter(checked => not checked.agrees)
+  if not conflicting.is_empty() {
+    fail Conflicts { names: conflicting.map(checked => checked.entry.name) }
+  }
 }
 
 fn Command.document(self, site: Site) -> Text {
@@ -117,6 +134,7 @@ fn run(options: Options) {
   }
 
   site = Site.read(io.read_text(input))
+  options.command.check_log(site)
   for warning in site.geology.warnings() { io.print_error("facecast: warning: {warning}") }
   document = options.command.document(site)
   io.save_or_print(output, add => add(document))
@@ -126,11 +144,20 @@ fn report(exit_code: u8, message: Str) -> u8 {
   io.report(exit_code, "facecast: {system.unquoted_line(message)}")
 }
 
+fn report_conflicts(conflicts: Conflicts) -> u8 {
+  for name in conflicts.names {
+    io.print_error("facecast: {name}: conflicts with the forecast")
+  }
+
+  report(1, "nothing is forecast while the log has conflicts, which `facecast log` lists")
+}
+
 fn main() -> u8 {
   options = cli.read<Options>("facecast") catch e { return cli.report(e) }
   run(options) catch e {
     return match e {
       Invalid(problem) => report(1, problem.message)
+      Conflicts(conflicts) => report_conflicts(conflicts)
       BadRequest(problem) => report(2, problem.message)
       // A file that isn't UTF-8 could be read, so the mistake is in the description.
       io.Error(problem) => report(if problem.reason is :not_utf8 { 1 } else { 3 }, "{problem}")

@@ -169,3 +169,42 @@ test "the log is listed, even with conflicts" with scenarios {
     expect run_command("log site.json -o site.json").exit_code == 2
   })
 }
+
+test "with any conflict, each forecast is refused, and each conflict is named" with scenarios {
+  with_tool(() => {
+    write_logged([
+      samples.rock_entry("Face 10", "Schist", 10.0),
+      samples.rock_entry("Face 20", "Granite", 20.0),
+      samples.rock_entry("Face 30", "Gouge", 30.0),
+    ])
+    stderr = """
+      facecast: Face 10: conflicts with the forecast
+      facecast: Face 30: conflicts with the forecast
+      facecast: nothing is forecast while the log has conflicts, which `facecast log` lists\n
+      """
+    for command in [
+      "sheets site.json",
+      "table site.json",
+      "boundaries site.json --csv",
+      "face site.json 100",
+      "section site.json --from 100",
+    ] {
+      for out in ["", " -o old", " -o new"] {
+        expect run_command("{command}{out}") == CommandResult { exit_code: 1, stderr }
+      }
+    }
+
+    expect read_file("old") == "yesterday's sheet" and read_file("new") is none
+  })
+}
+
+test "a rock that agrees narrows nothing" with scenarios {
+  with_tool(() => {
+    before = run_command("table site.json")
+    write_logged([
+      samples.rock_entry("A", "Granite", 62.0),
+      samples.rock_entry("B", "Gouge", 144.0),
+    ])
+    expect run_command("table site.json") == before
+  })
+}
