@@ -59,8 +59,12 @@ pub table Wall | share_of_slip: F64 | doubt: F64 {
   either       | 0.5                | 0.5
 }
 
-// The wall that an older plane's point is in, if the fault's plane is at one of `places`. A fault
-// with no slip has the same rocks in both walls, so its footwall stands for both.
+// A fault with no slip has the same rocks in both walls, so its footwall stands for both.
+pub fn Fault.counts_as(self, wall: Wall) -> Wall {
+  if @slip is none { :footwall } else { wall }
+}
+
+// The wall that an older plane's point is in, if the fault's plane is at one of `places`.
 pub fn Fault.wall_of(self, older: Plane, places: [Plane]) -> Wall {
   if @slip is none { return :footwall }
   (point, stray) = (older.point, older.point_uncertainty())

@@ -1,6 +1,8 @@
 // The mountain, and which rocks it has in a given piece of space.
+part finds
+
 import ./fault { Fault, Wall }
-import ./plane { Bands, Plane, Reading }
+import ./plane { Bands, Margin, Plane, Reading }
 import ./rocks { RockId }
 import ./solid { Solid }
 import ./units { Vector }
@@ -15,6 +17,8 @@ const on_plane_distance = 0.001
 
 // The normal of a layer's base points into the layer.
 pub data Layer { name: Text, rock: RockId, base: Plane }
+
+pub fn Layer.base_name(self) -> Text { "Base of {@name}" }
 
 // Faults cut the mountain into blocks. A block is named by its wall of each fault, youngest first.
 type Block = List<Wall>
@@ -44,27 +48,39 @@ data Anchor {
   anywhere: Plane,  // so uncertain that it takes in the plane's places in every block
 }
 
-// A fault with its plane's anchor, or a layer with its base's.
-data Placed<T> { item: T, anchor: Anchor }
+// A fault with what's known of its plane, or a layer with what's known of its base.
+data Placed<T> { item: T, evidence: Evidence }
 
 // A fault displaces every layer, and the faults after it. Outside the faults' zones, a place
 // belongs to the first layer whose base it's above, or else to the basement. So every place has
 // just one rock, even where planes cross.
-pub type Geology { faults: List<Placed<Fault>>, layers: List<Placed<Layer>>, basement: RockId }
+pub type Geology {
+  faults: List<Placed<Fault>>,
+  layers: List<Placed<Layer>>,
+  basement: RockId,
+  verdicts: Map<Text, Verdict> = Map(),
+}
 
 // A plane's known point is on a fault that displaces it.
 pub data OnFault { name: Text, fault: Text }
 
-pub fn Geology.new(faults: [Fault], layers: [Layer], basement: RockId) -> Geology {
+pub fn Geology.new(
+  faults: [Fault],
+  layers: [Layer],
+  basement: RockId,
+  finds: [Find] = [],
+) -> Geology {
   var geology = Geology { faults: [], layers: [], basement }
-  for item in faults {
-    anchor = geology.anchor_of(item.name, item.plane)
-    geology.faults.push(Placed { item, anchor })
+  for index, item in faults {
+    own = finds.filter(find => find.boundary == :fault(index))
+    evidence = geology.gather(item.name, item.plane, own)
+    geology.faults.push(Placed { item, evidence })
   }
 
-  for item in layers {
-    anchor = geology.anchor_of(item.name, item.base)
-    geology.layers.push(Placed { item, anchor })
+  for index, item in layers {
+    own = finds.filter(find => find.boundary == :base(index))
+    evidence = geology.gather(item.name, item.base, own)
+    geology.layers.push(Placed { item, evidence })
   }
 
   geology
@@ -81,13 +97,12 @@ fn Geology.anchor_of(self, name: Str, described: Plane) -> Anchor {
 fn Geology.home_of(self, name: Str, described: Plane) -> Block {
   var block = Block()
   for younger in @faults {
-    cutting = @carry(younger.item.plane, younger.anchor.home, block)
-    height = cutting.height_of(described.point)
+    height = @expected_in(younger.evidence, block).height_of(described.point)
     if height.abs() < on_plane_distance and younger.item.slip is not none {
       fail OnFault { name, fault: younger.item.name }
     }
 
-    block.push(if height > 0.0 { :hanging_wall } else { :footwall })
+    block.push(younger.item.counts_as(if height > 0.0 { :hanging_wall } else { :footwall }))
   }
 
   block
@@ -99,7 +114,7 @@ fn Geology.possible_homes_of(self, described: Plane) -> List<Block> {
   for younger in @faults {
     var narrower = List<Block>()
     for block in blocks {
-      wall = younger.item.wall_of(described, @places(younger.anchor, block))
+      wall = younger.item.wall_of(described, @places_passing(younger.evidence, block, described))
       if wall is :either and blocks.size < max_blocks {
         narrower.push(block + [:hanging_wall])
         narrower.push(block + [:footwall])
@@ -168,14 +183,16 @@ fn Geology.carry(self, described: Plane, home: [Wall], block: [Wall]) -> Plane {
 // Signs that the description may not say what its author meant.
 pub fn Geology.warnings(self) -> List<Text> {
   var found = List<Text>()
-  for older in @faults { found += @wall_warnings(older.item.name, older.anchor) }
+  for older in @faults { found += @side_warnings(older.item.name, older.evidence) }
 
   for index, layer in @layers {
     name = @name_of(:base(index))
-    found += @wall_warnings(name, layer.anchor)
+    found += @side_warnings(name, layer.evidence)
+    (home, given) = (layer.evidence.description.home, layer.item.base.point)
+    base = @expected_in(layer.evidence, home)
+    point = given - base.normal * base.height_of(given)
     cover = @layers[..index].first_where(earlier => {
-      base = @carry(earlier.item.base, earlier.anchor.home, layer.anchor.home)
-      base.height_of(layer.item.base.point) > on_plane_distance
+      @expected_in(earlier.evidence, home).height_of(point) > on_plane_distance
     }) else continue
 
     found.push(
@@ -186,14 +203,16 @@ pub fn Geology.warnings(self) -> List<Text> {
   found
 }
 
+fn Geology.side_warnings(self, name: Str, evidence: Evidence) -> List<Text> {
+  @wall_warnings(name, evidence.description)
+    + evidence.finds.flat_map(find => @wall_warnings(find.name, find.anchor))
+}
+
 fn Geology.wall_warnings(self, name: Str, anchor: Anchor) -> List<Text> {
   var found = List<Text>()
   for index, expected in anchor.home {
     younger = @faults[index].item
-    if younger.slip is none or anchor.possible_homes.all(home => home[index] == expected) {
-      continue
-    }
-
+    if anchor.possible_homes.all(home => home[index] == expected) { continue }
     found.push(
       "{name}: its point may be on either side of {younger.name}, and both sides are allowed for"
     )
@@ -208,7 +227,7 @@ pub type Boundary = fault(Int) | base(Int)
 pub fn Geology.name_of(self, boundary: Boundary) -> Text {
   match boundary {
     :fault(index) => @faults[index].item.name
-    :base(index) => "Base of {@layers[index].item.name}"
+    :base(index) => @layers[index].item.base_name()
   }
 }
 
@@ -257,6 +276,15 @@ pub fn Geology.carve(self, solid: Solid, reading: Reading) -> Findings {
   var found = Findings {}, parts: List<Part> = [Part { solid, block: [] }]
   for index in 0..@faults.size { parts = @carve_fault(index, parts, reading, edit found) }
   for part in parts { @carve_layers(part, reading, edit found) }
+
+  // What's expected counts as possible. A block that stands for both walls of a fault can miss it,
+  // since finds may put a plane somewhere else in each.
+  if reading is :possible and not @verdicts.is_empty() {
+    expected = @carve(solid, :expected)
+    for piece in expected.pieces { found.add_piece(piece.rock, piece.solid) }
+    for contact in expected.contacts { found.add_contacts(contact.boundary, [contact.solid]) }
+  }
+
   found
 }
 
@@ -268,12 +296,12 @@ fn Geology.carve_fault(
   reading: Reading,
   edit found: Findings,
 ) -> List<Part> {
-  Placed { item, anchor } = @faults[index]
+  Placed { item, evidence } = @faults[index]
   is_crowded = reading is :possible and parts.size >= max_blocks
   var walls = List<Part>()
   for part in take parts {
     Part { solid, block } = take part
-    bands = @bands(anchor, block, solid, reading, item.reach())
+    bands = @best_bands(evidence, block, solid, reading, item.reach())
     split = item.split(solid, bands, reading)
     found.add_contacts(:fault(index), split.contacts)
     if item.zone is some(zone) {
@@ -282,12 +310,12 @@ fn Geology.carve_fault(
 
     match (split.hanging_wall, split.footwall) {
       (none, none) => {}
-      (some(upper), none) => walls.push(in_wall(upper, block, :hanging_wall))
-      (none, some(lower)) => walls.push(in_wall(lower, block, :footwall))
-      (some(_), some(_)) if is_crowded => walls.push(in_wall(solid, block, :either))
+      (some(upper), none) => walls.push(in_wall(upper, block, item, :hanging_wall))
+      (none, some(lower)) => walls.push(in_wall(lower, block, item, :footwall))
+      (some(_), some(_)) if is_crowded => walls.push(in_wall(solid, block, item, :either))
       (some(upper), some(lower)) => {
-        walls.push(in_wall(upper, block, :hanging_wall))
-        walls.push(in_wall(lower, block, :footwall))
+        walls.push(in_wall(upper, block, item, :hanging_wall))
+        walls.push(in_wall(lower, block, item, :footwall))
       }
     }
   }
@@ -295,15 +323,15 @@ fn Geology.carve_fault(
   walls
 }
 
-fn in_wall(solid: Solid, take block: Block, wall: Wall) -> Part {
-  block.push(wall)
+fn in_wall(solid: Solid, take block: Block, fault: Fault, wall: Wall) -> Part {
+  block.push(fault.counts_as(wall))
   Part { solid, block }
 }
 
 fn Geology.carve_layers(self, part: Part, reading: Reading, edit found: Findings) {
   var rest = part.solid
   for index, layer in @layers {
-    bands = @bands(layer.anchor, part.block, rest, reading)
+    bands = @best_bands(layer.evidence, part.block, rest, reading)
     found.add_contacts(:base(index), bands.touching(rest))
     found.add_piece(layer.item.rock, bands.above(rest))
     rest = bands.below(rest) else return

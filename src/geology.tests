@@ -186,7 +186,8 @@ test "skipping a plane's far places changes nothing in the solid" (seed: u32, is
   if is_clustered { case.cluster(edit rng) }
   site = case.site() else return
   mountain = site.geology
-  anchors = mountain.faults.map(older => older.anchor) + mountain.layers.map(layer => layer.anchor)
+  anchors = mountain.faults.map(older => older.evidence.description)
+    + mountain.layers.map(layer => layer.evidence.description)
   for anchor in anchors {
     for meter in case.tunnel.start..case.tunnel.end() {
       // A small triangle fits between two places where a whole meter wouldn't.

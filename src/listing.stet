@@ -114,7 +114,9 @@ pub fn log(site: Site) -> Listing {
 fn log_line(site: Site, checked: Checked) -> List<Text> {
   met = match checked.entry.met {
     :rock(rock) => site.rocks[rock].name
+    :boundary(boundary, _) => site.geology.name_of(boundary)
   }
 
-  [checked.entry.name, met, "", if checked.agrees { "agrees" } else { "conflicts" }]
+  off_by = checked.off_by.map(meters => meters.to_fixed(1)) else ""
+  [checked.entry.name, met, off_by, if checked.agrees { "agrees" } else { "conflicts" }]
 }

@@ -1,6 +1,7 @@
 // The log of what was met, held against the mountain.
 import parallel
-import ./geology { Geology }
+import ./geology { Boundary, Find, Geology }
+import ./plane { Margin }
 import ./rocks { RockId }
 import ./solid { Solid, tolerance }
 import ./units { Vector }
@@ -8,15 +9,28 @@ import ./units { Vector }
 // A rock agrees if it's possible this near to its place.
 const rock_distance = 0.001
 
-pub type Met = rock(RockId)
+pub type Met = rock(RockId) | boundary(Boundary, uncertainty: Margin)
 
 pub data Entry { name: Text, place: Vector, met: Met }
 
-pub data Checked { entry: Entry, agrees: Bool }
+// Only a find has an `off_by`.
+pub data Checked { entry: Entry, off_by: F64? = none, agrees: Bool }
 
+pub fn finds(entries: [Entry]) -> List<Find> {
+  entries.filter_map(entry => {
+    :boundary(boundary, uncertainty) = entry.met else return none
+    Find { name: entry.name, boundary, place: entry.place, uncertainty }
+  })
+}
+
+// `geology` has to have been made with these entries' finds.
 pub fn check(geology: Geology, entries: [Entry]) -> List<Checked> {
   parallel.map(entries, entry => match entry.met {
     :rock(rock) => Checked { entry, agrees: is_possible(geology, rock, entry.place) }
+    :boundary(_, _) => {
+      verdict = geology.verdict_on(entry.name)
+      Checked { entry, off_by: verdict.off_by, agrees: verdict.agrees }
+    }
   })
 }
 

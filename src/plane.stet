@@ -26,13 +26,23 @@ pub fn upward_normal(dip: Dip, dip_direction: Azimuth) -> Vector {
   compass(dip_direction.to_radians()) * dip.to_radians().sin() + up * dip.to_radians().cos()
 }
 
+// The same plane, known at another point instead.
+pub fn Plane.through(self, point: Vector, uncertainty: Margin) -> Plane {
+  // A plane that's tilted and then moved square to itself gets farther from the described one.
+  Plane { ..self, point, uncertainty: uncertainty / @tilt.cosine }
+}
+
 pub fn Plane.height_of(self, place: Vector) -> F64 { @normal.dot(place - @point) }
 
-// How far the true plane may be from this one, anywhere within `radius` of a place.
-fn Plane.margin_near(self, place: Vector, radius: F64) -> F64 {
+// How far its tilt may take the true plane from this one, anywhere within `radius` of a place.
+pub fn Plane.sway_near(self, place: Vector, radius: F64) -> F64 {
   // A tilt matters more, the farther along the plane it reaches from the known point.
-  reach = @normal.cross(place - @point).length() + radius
-  @uncertainty + reach * @tilt.tangent
+  (@normal.cross(place - @point).length() + radius) * @tilt.tangent
+}
+
+// The same, with the plane's own uncertainty.
+fn Plane.margin_near(self, place: Vector, radius: F64) -> F64 {
+  @uncertainty + @sway_near(place, radius)
 }
 
 // How far off the point may be, in any direction: the uncertainty, square to the tilted plane.
@@ -84,7 +94,11 @@ pub fn Bands.single(place: Plane, solid: Solid, reading: Reading) -> Bands {
 pub fn Bands.any_of(places: [Plane], solid: Solid) -> Bands {
   require not places.is_empty()
 
-  rising = places.map(place => place.band(solid, :possible)).sorted_by(band => band.low())
+  joined(places[0].normal, places.map(place => place.band(solid, :possible)))
+}
+
+fn joined(normal: Vector, bands: [Band]) -> Bands {
+  rising = bands.sorted_by(band => band.low())
   var lower = List<Band>(), highest = rising[0]
   for band in rising[1..] {
     if band.low() <= highest.high() {
@@ -95,7 +109,45 @@ pub fn Bands.any_of(places: [Plane], solid: Solid) -> Bands {
     }
   }
 
-  Bands { normal: places[0].normal, lower, highest }
+  Bands { normal, lower, highest }
+}
+
+fn Bands.each_band(self) -> List<Band> { @lower + [@highest] }
+
+pub fn Bands.union(self, other: Bands) -> Bands {
+  joined(@normal, @each_band() + other.each_band())
+}
+
+// Where both let the plane lie, if there's any such place. Bands that only just meet have one.
+pub fn Bands.intersection(self, other: Bands) -> Bands? {
+  var common = List<Band>()
+  others = other.each_band()
+  for own in @each_band() {
+    for band in others {
+      (low, high) = (max(own.low(), band.low()), min(own.high(), band.high()))
+      if low <= high + tolerance { common.push(Band.between(min(low, high), max(low, high))) }
+    }
+  }
+
+  if common.is_empty() { none } else { joined(@normal, common) }
+}
+
+// The plane at one level, known at its nearest point to a place.
+fn Bands.plane_at(self, level: F64, place: Vector) -> Plane {
+  Plane { point: place + @normal * (level - @normal.dot(place)), normal: @normal }
+}
+
+// The plane that lies in one of the bands, and passes as near as it can to a place.
+pub fn Bands.nearest_to(self, place: Vector) -> Plane {
+  wanted = @normal.dot(place)
+  levels = @each_band().map(band => wanted.clamp(band.low(), band.high()))
+  nearest = levels.min_by(level => (level - wanted).abs()) else panic("there's a highest band")
+  @plane_at(nearest, place)
+}
+
+// Each band as an uncertain plane, if these are the bands at `place`.
+pub fn Bands.places(self, place: Vector, tilt: Tilt) -> List<Plane> {
+  @each_band().map(band => Plane { ..@plane_at(band.level, place), uncertainty: band.margin, tilt })
 }
 
 // The part of a solid that may be at least `distance` above the plane. It can overlap the part that

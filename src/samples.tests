@@ -44,6 +44,11 @@ pub fn rock_entry(name: Str, rock: Str, chainage: F64, more: Str = "") -> Text {
   "\{ \"name\": \"{name}\", \"rock\": \"{rock}\", \"chainage\": {chainage}{more} }"
 }
 
+pub fn find(name: Str, boundary: Str, chainage: F64, uncertainty: F64, more: Str = "") -> Text {
+  "\{ \"name\": \"{name}\", \"boundary\": \"{boundary}\", \"chainage\": {chainage}, "
+    + "\"uncertainty\": {uncertainty}{more} }"
+}
+
 pub fn hole(depth: F64, azimuth: F64 = 0.0, rise: F64 = 0.0) -> Text {
   ", \"hole\": \{ \"depth\": {depth}, \"azimuth\": {azimuth}, \"rise\": {rise} }"
 }

@@ -5,7 +5,7 @@ import unicode
 import vectors { vec3 }
 import ./bore { Bore, Profile }
 import ./fault { Fault, Rake, Slip, Zone, slip_direction }
-import ./geology { Geology, Layer }
+import ./geology { Boundary, Geology, Layer }
 import ./logbook { Checked, Entry, Met }
 import ./plane { AngleMargin, Dip, Margin, Plane, Tilt, upward_normal }
 import ./rocks { Color, Hatching, Rock, RockId, SupportClass }
@@ -64,7 +64,9 @@ data PointEntry { east: Coordinate, north: Coordinate, elevation: Coordinate }
 
 data LogEntry {
   name: Name,
-  rock: Name,
+  rock: Name?,
+  boundary: Name?,
+  uncertainty: Margin?,
   chainage: F64,
   right: Coordinate = 0.0,
   up: Coordinate = 0.0,
@@ -93,12 +95,12 @@ pub fn Site.read(source: Str) -> Site {
   }
 
   rocks = read_rocks(described.rocks, classes)
-  geology = reader.geology(described.faults, described.layers)
+  (geology, log) = reader.mountain(described.faults, described.layers, described.log)
   Site {
     name: described.name,
     rocks,
-    log: logbook.check(geology, reader.log(described.log)),
     geology,
+    log,
     classes: classes.sorted_by(class => class.demand),
     bore: tunnel,
   }
@@ -181,7 +183,12 @@ fn read_rocks(entries: [RockEntry], classes: [SupportClass]) -> List<Rock> {
 // What the entries for layers, faults and the log refer to.
 type Reader { route: read Route, rocks: Names }
 
-fn Reader.geology(self, fault_entries: [FaultEntry], layer_entries: [LayerEntry]) -> Geology {
+fn Reader.mountain(
+  self,
+  fault_entries: [FaultEntry],
+  layer_entries: [LayerEntry],
+  log_entries: [LogEntry],
+) -> (Geology, List<Checked>) {
   _ = Names.new("faults", fault_entries.map(entry => entry.name))
   var faults = List<Fault>(), layers = List<Layer>()
   for at, entry in fault_entries { faults.push(@fault(entry, "faults[{at}]")) }
@@ -194,9 +201,13 @@ fn Reader.geology(self, fault_entries: [FaultEntry], layer_entries: [LayerEntry]
 
   for at, entry in layer_entries[..last] { layers.push(@layer(entry, "layers[{at}]")) }
   rock = @rocks.find(basement.rock, "layers[{last}]")
-  Geology.new(faults, layers, rock) catch e {
+  log = @log(log_entries, Boundaries.of(faults, layers))
+  geology = Geology.new(faults, layers, rock, logbook.finds(log)) catch e {
     fail invalid(e.name, "its point is on the fault \"{e.fault}\", so give one in either wall")
   }
+
+  checked = logbook.check(geology, log)
+  (geology, checked)
 }
 
 fn Reader.layer(self, entry: LayerEntry, path: Str) -> Layer {
@@ -228,14 +239,8 @@ fn Reader.plane(self, entry: PlaneEntry, path: Str) -> Plane {
     else => fail invalid(path, "needs a point or a chainage, but not both")
   }
 
-  tilt = Tilt.of(entry.angle_uncertainty)
-  Plane {
-    point,
-    normal: upward_normal(entry.dip, entry.dip_direction),
-    // A plane that's tilted and then moved square to itself gets farther from the described one.
-    uncertainty: entry.uncertainty / tilt.cosine,
-    tilt,
-  }
+  normal = upward_normal(entry.dip, entry.dip_direction)
+  Plane { point, normal, tilt: Tilt.of(entry.angle_uncertainty) }.through(point, entry.uncertainty)
 }
 
 fn Reader.place(self, chainage: F64, path: Str, right: F64 = 0.0, above: F64 = 0.0) -> Vector {
@@ -243,14 +248,46 @@ fn Reader.place(self, chainage: F64, path: Str, right: F64 = 0.0, above: F64 = 0
     else fail invalid(path, "the chainage must be from {@route.start} to {@route.end}")
 }
 
-fn Reader.log(self, entries: [LogEntry]) -> List<Entry> {
+// The boundaries that each name fits. Two layers may have the same name.
+type Boundaries { by_name: Map<Text, List<Boundary>> }
+
+fn Boundaries.of(faults: [Fault], layers: [Layer]) -> Boundaries {
+  var by_name = Map<Text, List<Boundary>>()
+  for at, fault in faults {
+    by_name.get_or_insert(unicode.name_key(fault.name), []).push(:fault(at))
+  }
+
+  for at, layer in layers {
+    by_name.get_or_insert(unicode.name_key(layer.base_name()), []).push(:base(at))
+  }
+
+  Boundaries { by_name }
+}
+
+fn Boundaries.find(self, name: Str, path: Str) -> Boundary {
+  fitting = @by_name.get(unicode.name_key(name))
+    else fail invalid(path, "\"{name}\" isn't a fault, or \"Base of\" a layer that has one")
+  [only] = fitting
+    else fail invalid(path, "\"{name}\" fits several boundaries, so give each layer its own name")
+  only
+}
+
+fn Reader.log(self, entries: [LogEntry], boundaries: Boundaries) -> List<Entry> {
   _ = Names.new("log", entries.map(entry => entry.name))
   var found = List<Entry>()
   for at, entry in entries {
     path = "log[{at}] ({entry.name})"
     var place = @place(entry.chainage, path, entry.right, entry.up)
     if entry.hole is some(hole) { place = place + hole.direction() * hole.depth }
-    found.push(Entry { name: entry.name, place, met: Met.rock(@rocks.find(entry.rock, path)) })
+    met: Met = match (entry.rock, entry.boundary, entry.uncertainty) {
+      (some(rock), none, none) => :rock(@rocks.find(rock, path))
+      (none, some(name), some(uncertainty)) => :boundary(boundaries.find(name, path), uncertainty)
+      (none, some(_), none) => fail invalid(path, "needs an uncertainty, since it has a boundary")
+      (some(_), none, some(_)) => fail invalid(path, "has a rock, so it can't have an uncertainty")
+      else => fail invalid(path, "needs a rock or a boundary, but not both")
+    }
+
+    found.push(Entry { name: entry.name, place, met })
   }
 
   found

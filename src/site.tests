@@ -172,3 +172,17 @@ test "an entry may leave out only its offsets and its whole hole" {
     .filter(((_, less)) => log_complaint([less.json()]) == "accepted")
   expect optional.map(((field, _)) => field) == ["/right", "/up", "/hole"]
 }
+
+test "an entry has either a rock, or a known boundary and its uncertainty" {
+  sound = samples.find("P1", "F1", 150.0, 2.0)
+  expect log_complaint([sound]) == "accepted"
+  expect log_complaint([sound.replace(`, "uncertainty": 2`, "")])
+    == "log[0] (P1): needs an uncertainty, since it has a boundary"
+  expect log_complaint([sound.replace(`"boundary": "F1"`, `"rock": "Gouge"`)])
+    == "log[0] (P1): has a rock, so it can't have an uncertainty"
+  expect log_complaint([
+    sound.replace(`"boundary": "F1",`, each("", `"boundary": "F1", "rock": "Gouge",`)),
+  ]) == "log[0] (P1): needs a rock or a boundary, but not both"
+  expect log_complaint([sound.replace("F1", "Base of Schist")])
+    == `log[0] (P1): "Base of Schist" isn't a fault, or "Base of" a layer that has one`
+}

@@ -35,6 +35,7 @@ fn of_facets(take facets: List<List<Vector>>) -> Solid {
   Solid { facets: Frozen.of(facets), center, radius: farthest.sqrt() }
 }
 
+pub fn Solid.point(place: Vector) -> Solid { of_facets([[place]]) }
 pub fn Solid.flat(take corners: List<Vector>) -> Solid { of_facets([corners]) }
 
 // The shape between two polygons whose corners correspond.

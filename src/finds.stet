@@ -1,0 +1,120 @@
+// Narrows down where a plane may lie, by the places where it was found.
+part of geology
+
+// A boundary passes within `uncertainty` of `place`. No two finds have the same name.
+pub data Find { name: Text, boundary: Boundary, place: Vector, uncertainty: Margin }
+
+// `off_by` is a find's distance from its plane, as that was expected just before it was taken.
+pub data Verdict { off_by: F64, agrees: Bool }
+
+// A find describes its plane once more.
+data Sighting { name: Text, anchor: Anchor }
+
+// All that's known of where one plane lies. Finds that conflict are left out.
+data Evidence {
+  description: Anchor,
+  finds: List<Sighting> = [],
+  last_in_block: Map<Block, Int> = Map(),
+  drift: F64 = 0.0,  // the most that the expected plane lies outside what the description allows
+}
+
+// Takes a plane's finds in turn. Every fault that displaces it has to have been placed already.
+fn Geology.gather(edit self, name: Str, described: Plane, finds: [Find]) -> Evidence {
+  var evidence = Evidence { description: @anchor_of(name, described) }
+  for find in finds {
+    anchor = @anchor_of(find.name, described.through(find.place, find.uncertainty))
+    off_by = @expected_in(evidence, anchor.home).height_of(find.place).abs()
+    agrees = @leaves_room_for(evidence, anchor)
+    @verdicts[find.name] = Verdict { off_by, agrees }
+    if agrees { @admit(edit evidence, Sighting { name: find.name, anchor }) }
+  }
+
+  evidence
+}
+
+pub fn Geology.verdict_on(self, find_name: Str) -> Verdict {
+  @verdicts.get(find_name) else panic("every find was taken")
+}
+
+// Whether the plane may pass a find, in any block that the find may be in.
+fn Geology.leaves_room_for(self, evidence: Evidence, find: Anchor) -> Bool {
+  spot = Solid.point(find.described.point)
+  own = Bands.single(find.described, spot, :possible)
+  find.possible_homes.any(home => @allowed(evidence, home, spot)?.intersection(own) is not none)
+}
+
+fn Geology.admit(self, edit evidence: Evidence, take find: Sighting) {
+  // The expected plane is within what the description allows at one of the finds.
+  rough = @roughly(evidence.description, find.anchor.home)
+  evidence.drift = max(evidence.drift, rough.sway_near(find.anchor.described.point, 0.0))
+  evidence.last_in_block[find.anchor.home] = evidence.finds.size
+  evidence.finds.push(find)
+}
+
+// One place that's so uncertain that it takes in all of a plane's places in a block.
+fn Geology.roughly(self, anchor: Anchor, block: [Wall]) -> Plane {
+  @carry(anchor.described, anchor.grouped_homes.merged, block)
+}
+
+// Where the description and all the finds let a plane lie, as it passes a solid in one block.
+fn Geology.allowed(self, evidence: Evidence, block: [Wall], solid: Solid) -> Bands? {
+  var bands = Bands.any_of(@places(evidence.description, block), solid)
+  for find in evidence.finds {
+    bands = try bands.intersection(Bands.any_of(@places(find.anchor, block), solid))
+  }
+
+  bands
+}
+
+// Finds that may be on either side of a fault can each agree where they are, and still leave no
+// room somewhere else. The plane has to be somewhere, so there they don't count.
+fn Geology.narrowed(self, evidence: Evidence, block: [Wall], solid: Solid) -> Bands {
+  @allowed(evidence, block, solid) else Bands.any_of(@places(evidence.description, block), solid)
+}
+
+// Where a plane is expected in one block.
+fn Geology.expected_in(self, evidence: Evidence, block: [Wall]) -> Plane {
+  if evidence.finds.is_empty() {
+    return @carry(evidence.description.described, evidence.description.home, block)
+  }
+
+  find = evidence.finds[evidence.last_in_block.get(block) else evidence.finds.size - 1].anchor
+  place = @carry(find.described, find.home, block).point
+  @narrowed(evidence, block, Solid.point(place)).nearest_to(place)
+}
+
+// As `bands`, for a plane that may have finds.
+fn Geology.best_bands(
+  self,
+  evidence: Evidence,
+  block: [Wall],
+  solid: Solid,
+  reading: Reading,
+  reach: F64 = 0.0,
+) -> Bands {
+  description = evidence.description
+  if evidence.finds.is_empty() { return @bands(description, block, solid, reading, reach) }
+
+  if description.anywhere.overlap(solid, reach + evidence.drift) is :clear {
+    return Bands.single(description.anywhere, solid, reading)
+  }
+
+  rough = @roughly(description, block)
+  if rough.overlap(solid, reach + evidence.drift) is :clear {
+    return Bands.single(rough, solid, reading)
+  }
+
+  expected = Bands.single(@expected_in(evidence, block), solid, :expected)
+  match reading {
+    :expected => expected
+    :possible => @narrowed(evidence, block, solid).union(expected)
+  }
+}
+
+// Each place where a fault may lie in one block, as it passes an older plane's point.
+fn Geology.places_passing(self, evidence: Evidence, block: [Wall], older: Plane) -> List<Plane> {
+  if evidence.finds.is_empty() { return @places(evidence.description, block) }
+  tilt = evidence.description.described.tilt
+  reach = older.point_uncertainty() / tilt.cosine
+  @best_bands(evidence, block, Solid.point(older.point), :possible, reach).places(older.point, tilt)
+}

@@ -1,0 +1,179 @@
+// Finds, in cases that were worked out by hand.
+import ./crossings
+import ./forecast { distance_table }
+import ./listing
+import ./samples { find, hole, rock_entry }
+import ./site { Invalid, Site }
+
+const base = "Base of Granite"
+
+// The granite comes first. At a dip of 45, it's met a meter later for each meter that it's dropped.
+fn plane(chainage: F64, dip: F64, uncertainty: F64, tilt: F64 = 0.0) -> Text {
+  "\{ \"chainage\": {chainage}, \"dip\": {dip}, \"dip_direction\": 180, "
+    + "\"uncertainty\": {uncertainty}, \"angle_uncertainty\": {tilt} }"
+}
+
+// An upright fault. `more` has its other fields, each after a comma.
+fn fault(name: Str, chainage: F64, uncertainty: F64, more: Str = "") -> Text {
+  upright = plane(chainage, 90.0, uncertainty).replace(": 180", ": 0")
+  "\{ \"name\": \"{name}\", \"plane\": {upright}{more} }"
+}
+
+// The far side is dropped.
+fn slip(distance: F64, uncertainty: F64 = 0.0) -> Text {
+  ", \"slip\": \{ \"distance\": {distance}, \"rake\": -90, \"uncertainty\": {uncertainty} }"
+}
+
+fn layer(rock: Str, its_base: Str) -> Text { "\{ \"rock\": \"{rock}\", \"base\": {its_base} }" }
+
+fn layered(layers: [Text], faults: [Text], log: [Text]) -> Site {
+  all_layers = layers.join(", ") + `, { "rock": "Schist" }`
+  Site.read(samples.with_log(samples.straight_json(all_layers, faults.join(", ")), log))
+}
+
+fn granite(its_base: Str, faults: [Text], log: [Text]) -> Site {
+  layered([layer("Granite", its_base)], faults, log)
+}
+
+fn lines(shown: listing.Listing) -> List<Text> { shown.lines.map(cells => cells.join("|")) }
+fn table_lines(site: Site) -> List<Text> { lines(listing.distances(site, distance_table(site))) }
+
+fn boundary_lines(site: Site) -> List<Text> {
+  lines(listing.boundaries(site, crossings.find(site)))
+}
+
+fn log_lines(site: Site) -> List<Text> { lines(listing.log(site)) }
+
+test "a plane lies where all its finds allow, and is expected as near as it can be to the last" {
+  site = granite(
+    plane(60.0, 90.0, 6.0),
+    [],
+    [find("P1", base, 30.0, 2.0, hole(33.0)), find("P2", base, 40.0, 4.0, hole(27.0))],
+  )
+  expect table_lines(site)
+    == ["0|63|63|light|Granite|", "63|65|2|medium|Granite|Schist", "65|200|135|medium|Schist|"]
+}
+
+test "finding a fault settles which side a point is on" {
+  site = granite(
+    plane(60.0, 45.0, 0.0),
+    [fault("F", 63.0, 6.0, slip(40.0))],
+    [find("P1", "F", 50.0, 1.0, `, "right": 2` + hole(16.0))],
+  )
+  expect site.geology.warnings().is_empty()
+  expect table_lines(site) == [
+    "0|55|55|light|Granite|",
+    "55|65|10|medium|Granite; Schist|",
+    "65|66|1|medium|Schist|Granite",
+    "66|67|1|medium|Granite|Schist",
+    "67|95|28|light|Granite|",
+    "95|105|10|medium|Granite; Schist|",
+    "105|200|95|medium|Schist|",
+  ]
+}
+
+test "each block follows its own last find, or else the last of all" {
+  faults = [fault("F", 80.5, 0.0, slip(40.0, 6.0)), fault("G", 130.5, 0.0, slip(50.0, 2.0))]
+  site = granite(plane(60.0, 45.0, 4.0), faults, [
+    find("P1", base, 70.0, 0.5, hole(34.0)),
+    find("Face58", base, 58.0, 0.5, `, "up": -3`),
+  ])
+  expect boundary_lines(site) == [
+    "Base of Granite|55|56.0|floor|66.0|crown|67",
+    "F|80|80.5|mid-face|80.5|mid-face|81",
+    "Base of Granite|98|99.0|floor|109.0|crown|110",
+    "G|130|130.5|mid-face|130.5|mid-face|131",
+    "Base of Granite|146|146.3|floor|156.3|crown|162",
+  ]
+}
+
+test "one probe hole cuts the example's heaviest support to 21 m" {
+  site = Site.read(samples.with_log(samples.hochjoch_json, [
+    find("P1", "Joch fault", 1160.0, 0.5, `, "right": 2, "up": 1` + hole(48.0, 172.0, 3.0)),
+    find("P2", "Base of Rauhwacke", 1372.0, 0.5, `, "right": -3` + hole(50.3, 212.0, -2.0)),
+  ]))
+  expect listing.distances(site, distance_table(site)).aligned_text() == """
+    From (m)  To (m)  Length (m)  Support  Expected                             Also possible
+        1000    1043          43  SK2      Limestone
+        1043    1049           6  SK3      Limestone                            Marl
+        1049    1068          19  SK3      Limestone; Marl
+        1068    1074           6  SK3      Marl                                 Limestone
+        1074    1121          47  SK3      Marl
+        1121    1130           9  SK3      Marl                                 Dolomite
+        1130    1148          18  SK3      Marl; Dolomite
+        1148    1157           9  SK3      Dolomite                             Marl
+        1157    1200          43  SK2      Dolomite
+        1200    1202           2  SK5      Dolomite                             Kakirite
+        1202    1206           4  SK5      Dolomite; Kakirite
+        1206    1208           2  SK5      Dolomite; Kakirite                   Limestone; Marl
+        1208    1213           5  SK5      Limestone; Marl; Dolomite; Kakirite
+        1213    1214           1  SK5      Marl; Dolomite; Kakirite             Limestone
+        1214    1216           2  SK5      Marl; Kakirite                       Limestone; Dolomite
+        1216    1219           3  SK5      Marl; Kakirite                       Limestone
+        1219    1221           2  SK5      Marl                                 Limestone; Kakirite
+        1221    1228           7  SK3      Marl                                 Limestone
+        1228    1274          46  SK3      Marl
+        1274    1295          21  SK3      Marl                                 Dolomite
+        1295    1328          33  SK3      Marl; Dolomite
+        1328    1355          27  SK3      Dolomite                             Marl
+        1355    1366          11  SK2      Dolomite
+        1366    1375           9  SK4      Dolomite                             Rauhwacke
+        1375    1392          17  SK4      Dolomite; Rauhwacke
+        1392    1402          10  SK4      Rauhwacke                            Dolomite
+        1402    1416          14  SK4      Rauhwacke
+        1416    1418           2  SK4      Rauhwacke                            Gneiss
+        1418    1437          19  SK4      Rauhwacke; Gneiss
+        1437    1441           4  SK4      Gneiss                               Rauhwacke
+        1441    1500          59  SK1      Gneiss\n
+    """
+}
+
+test "a find that conflicts is left out, and rocks are held against the other finds" {
+  zone = `, "zone": { "rock": "Gouge", "width": 4, "uncertainty": 0 }`
+  site = granite(
+    plane(60.0, 90.0, 6.0),
+    [fault("F", 120.0, 5.0, zone)],
+    [
+      rock_entry("Face20", "Granite", 20.0),
+      rock_entry("Face64", "Schist", 64.0, `, "right": -2`),
+      find("P1", "base of granite", 30.0, 2.0, hole(38.0)),
+      find("P2", base, 40.0, 1.0, hole(23.0)),
+      find("P3", "F", 100.0, 1.0, hole(34.0, rise: 60.0)),
+      rock_entry("Core1", "gouge", 100.0, hole(19.5)),
+    ],
+  )
+  expect log_lines(site) == [
+    "Face20|Granite||agrees",
+    "Face64|Schist||conflicts",
+    "P1|Base of Granite|8.0|agrees",
+    "P2|Base of Granite|3.0|conflicts",
+    "P3|F|3.0|agrees",
+    "Core1|Gouge||agrees",
+  ]
+}
+
+test "a fault's finds are taken before a base's, whatever the log's order" {
+  (near, faults) = (find("Face20", base, 20.0, 0.5), [fault("F", 63.0, 6.0, slip(40.0))])
+  expect log_lines(granite(plane(60.0, 45.0, 0.0), faults, [near]))
+    == ["Face20|Base of Granite|28.3|agrees"]
+  site = granite(plane(60.0, 45.0, 0.0), faults, [near, find("P1", "F", 20.0, 1.0, hole(46.0))])
+  expect log_lines(site) == ["Face20|Base of Granite|28.3|conflicts", "P1|F|3.0|agrees"]
+}
+
+test "a name that fits several boundaries is refused, but only if the log uses it" {
+  layers = [
+    layer("Granite", plane(40.0, 90.0, 2.0)),
+    layer("Schist", plane(80.0, 90.0, 2.0)),
+    layer("Granite", plane(120.0, 90.0, 2.0)),
+  ]
+  expect layered(layers, [], [find("Face81", "Base of Schist", 81.0, 0.5)]).log[0].agrees
+  expect layered(layers, [], [find("Face41", base, 41.0, 0.5)]) fails Invalid {
+    message: `log[0] (Face41): "Base of Granite" fits several boundaries, so give each layer its own name`,
+  }
+
+  expect layered(
+    layers[..1],
+    [fault(base, 99.0, 0.0)],
+    [find("A", base, 41.0, 0.5)],
+  ) fails Invalid { .. }
+}
