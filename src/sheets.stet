@@ -43,6 +43,8 @@ pub fn page(site: Site, stretch: Stretch, spacing: Spacing?) -> Html {
     html_table("Distance table for the whole tunnel", listing.distances(site, rows))
   }
 
+  log: Html = if site.log.is_empty() { "" } else { html_table("Log", listing.log(site)) }
+
   """
     <!doctype html>
     <html lang="en">
@@ -59,7 +61,7 @@ pub fn page(site: Site, stretch: Stretch, spacing: Spacing?) -> Html {
     <h2>Faces</h2>
     <div class="faces">{faces}</div>
     {html_table("Boundaries in the whole tunnel", listing.boundaries(site, crossings.find(site)))}
-    {whole_table}
+    {whole_table}{log}
     </body>
     </html>\n
     """

@@ -19,3 +19,18 @@ test "the sheets for the whole tunnel have its table once" {
   text = page(samples.hochjoch(), Stretch { from: 1000, to: 1500 }, none).into_text()
   expect text.count(">Distance table") == 1 and text.count(">Section from") == 2
 }
+
+test "the sheets end with the whole log, if it has entries" {
+  stretch = Stretch { from: 50, to: 66 }
+  logged = samples.with_log(samples.faulted_json(), [samples.find("<P1>", "f1", 152.26, 1.0)])
+  expect page(Site.read(logged), stretch, none)
+    .into_text()
+    .ends_with(
+      "<tbody>\n<tr><td class='left'>&lt;P1&gt;</td><td class='left'>F1</td>"
+        + "<td class='right'>2.3</td><td class='left'>agrees</td></tr>\n"
+        + "</tbody></table>\n</body>\n</html>\n"
+    )
+  empty = page(Site.read(samples.with_log(samples.faulted_json(), [])), stretch, none).into_text()
+  expect not empty.contains("Off by")
+  expect empty == page(Site.read(samples.faulted_json()), stretch, none).into_text()
+}
