@@ -177,3 +177,97 @@ test "a name that fits several boundaries is refused, but only if the log uses i
     [find("A", base, 41.0, 0.5)],
   ) fails Invalid { .. }
 }
+
+// With a tilt, both uncertainties are measured square to the tilted plane, so they reach 8.12 m.
+test "a find that only just reaches agrees" {
+  (tilt, reach) = each((0.0, 8.0), (10.0, 8.0 / 10.0.to_radians().cos()))
+  (side, gap) = (each(-1.0, 1.0), each(0.0, 0.0001))
+  log = [find("A", base, 60.0 + side * (reach + gap), 2.0)]
+  expect granite(plane(60.0, 90.0, 6.0, tilt), [], log).log[0].agrees == (gap == 0.0)
+}
+
+test "finds that only just meet leave the plane one place" {
+  site =
+    granite(plane(60.0, 90.0, 6.0), [], [find("A", base, 61.5, 1.0), find("B", base, 63.5, 1.0)])
+  expect boundary_lines(site) == ["Base of Granite|62|62.5|mid-face|62.5|mid-face|63"]
+}
+
+// The find is 100 m up, where a tilt of 10 degrees allows 17.6 m. At the bore, it allows as much.
+test "where a plane is expected counts as possible, and the ground in between doesn't" {
+  site = granite(plane(60.0, 90.0, 0.0, 10.0), [], [find("A", base, 75.5, 0.0, `, "up": 100`)])
+  expect boundary_lines(site) == [
+    "Base of Granite|59||only possible|||61",
+    "Base of Granite|75|75.5|mid-face|75.5|mid-face|76",
+  ]
+}
+
+test "a rock agrees where it's expected, even if the finds allow no such plane there" {
+  zone = `, "zone": { "rock": "Gouge", "width": 2, "uncertainty": 0 }`
+  leaning = "\{ \"name\": \"F\", \"plane\": {plane(60.0, 90.0, 0.0, 10.0)}{zone} }"
+  site = granite(
+    plane(150.0, 90.0, 0.0),
+    [leaning],
+    [
+      rock_entry("A", "Gouge", 75.0),
+      rock_entry("B", "Gouge", 68.0),
+      find("C", "F", 75.5, 0.0, `, "up": 100`),
+    ],
+  )
+  expect site.log.map(checked => checked.agrees) == [true, false, true]
+}
+
+test "an expected plane doesn't step at a fault with no slip" {
+  log = [find("A", base, 57.0, 4.0), find("B", base, 62.0, 4.0)]
+  site = granite(plane(60.0, 45.0, 4.0), [fault("F", 60.5, 0.0)], log)
+  expect table_lines(site) == table_lines(granite(plane(60.0, 45.0, 4.0), [], log))
+}
+
+test "a find near a fault gets a warning in its own name, unless it's left out" {
+  site = granite(
+    plane(40.0, 45.0, 2.0),
+    [fault("F", 63.0, 2.0, slip(40.0))],
+    [
+      find("Clear", base, 60.0, 1.0, `, "up": 20`),
+      find("Near", base, 60.0, 1.1, `, "up": 20`),
+      find("Wrong", base, 60.0, 1.1),
+    ],
+  )
+  expect site.geology.warnings()
+    == ["Near: its point may be on either side of F, and both sides are allowed for"]
+}
+
+test "a point on a fault is refused, once the fault's finds have moved it there" {
+  (faults, moved) = ([fault("F", 63.0, 6.0, slip(40.0))], find("P1", "F", 66.0, 1.0))
+  on_fault = `its point is on the fault "F", so give one in either wall`
+  expect granite(plane(40.0, 45.0, 2.0), faults, [
+    find("P2", base, 66.0005, 1.0),
+    moved,
+  ]) fails Invalid { message: `P2: its point is on the fault "F", so give one in either wall` }
+  expect granite(plane(66.0, 45.0, 2.0), faults, [moved]) fails Invalid {
+    message: "Granite: {on_fault}",
+  }
+
+  expect granite(plane(63.0, 45.0, 0.0), faults, [moved]).geology.warnings().is_empty()
+}
+
+test "the warning about layers that are out of order follows the finds" {
+  layers = [layer("Granite", plane(60.0, 90.0, 10.0)), layer("Gouge", plane(65.0, 90.0, 10.0))]
+  later = find("A", base, 68.0, 1.0)
+  expect layered(layers, [], [later]).geology.warnings()
+    == ["Base of Gouge: its point is inside Granite, which is listed earlier and hides it"]
+  expect layered(layers, [], [later, find("B", "Base of Gouge", 72.0, 1.0)]).geology
+    .warnings()
+    .is_empty()
+}
+
+// Before F, the description has the base cross the axis from 37.9 to 42.1, and A at 40 or 80.
+// Beyond G, those are 25 m less certain, so B agrees. But it puts that crossing past 41.3.
+test "where finds that agree leave a plane nowhere, its description alone limits it" {
+  faults = [fault("F", 63.0, 6.0, slip(40.0)), fault("G", 120.0, 0.0, slip(50.0, 25.0))]
+  site = granite(plane(40.0, 45.0, 1.5), faults, [
+    find("A", base, 62.0, 0.1, `, "up": -18`),
+    find("B", base, 156.5, 0.1),
+  ])
+  expect site.log.all(checked => checked.agrees)
+  expect boundary_lines(site)[0] == "Base of Granite|32|37.1|floor|47.1|crown|48"
+}
