@@ -83,6 +83,23 @@ fn Mountain.of(surfaces: [Surface], faults: Int) -> Mountain {
   mountain
 }
 
+// The nearest point to a place that's on a surface, unless a younger fault lies between them.
+pub fn Mountain.foot_on(self, index: Int, place: Place) -> Place? {
+  undone = @moved_at(index, place)
+  foot = place - @surfaces[index].normal() * @height(index, place - undone)
+  if @moved_at(index, foot) == undone { foot } else { none }
+}
+
+// How far the faults that displace a surface have moved the rock at a place.
+fn Mountain.moved_at(self, index: Int, place: Place) -> Place {
+  var moved: Place = Vec3.zero()
+  for younger in 0..min(index, @faults) {
+    if @height(younger, place - moved) > 0.0 { moved = moved + @surfaces[younger].movement() }
+  }
+
+  moved
+}
+
 pub fn Mountain.rock_at(self, place: Place) -> Int {
   var restored = place
   for index, surface in @surfaces {
@@ -94,7 +111,7 @@ pub fn Mountain.rock_at(self, place: Place) -> Int {
   @surfaces.size
 }
 
-fn Mountain.boundary(self, index: Int) -> Boundary {
+pub fn Mountain.boundary(self, index: Int) -> Boundary {
   if index < @faults { :fault(index) } else { :base(index - @faults) }
 }
 
@@ -223,7 +240,7 @@ pub fn Case.any_truth(self, edit rng: Rng) -> Mountain {
 
 fn name(number: Int) -> Text { "\"N{number}\"" }
 
-fn Case.json(self) -> Text {
+pub fn Case.json(self) -> Text {
   var faults = List<Text>(), layers = List<Text>()
   for index, surface in @described.surfaces {
     limit = @limits[index]

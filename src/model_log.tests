@@ -1,0 +1,89 @@
+// Logs what's met in the plain model's mountains, and holds the forecast against those mountains.
+import random { Rng }
+import ./crossings
+import ./forecast
+import ./model { Case, Mountain, Surface, any_case }
+import ./model_tunnel { Place, any_chainage, between }
+import ./samples
+import ./site { Site }
+
+// A find of one of the model's surfaces, or else the rock that has that number.
+pub data Logged { place: Place, number: Int, uncertainty: F64? = none }
+
+// Finds are up to their whole uncertainty off, often square to a surface.
+pub fn any_true_log(case: Case, truth: Mountain, size: Int, edit rng: Rng) -> List<Logged> {
+  var log = List<Logged>()
+  for _ in 0..size {
+    reach = if rng.below(4) == 0 { 80.0 } else { 10.0 }
+    (right, above) = (reach * (rng.float() - 0.5), reach * (rng.float() - 0.5))
+    near = case.tunnel.place(any_chainage(case.tunnel, edit rng), right, above)
+    if rng.below(3) == 0 {
+      log.push(Logged { place: near, number: truth.rock_at(near) })
+      continue
+    }
+
+    number = rng.below(truth.surfaces.size)
+    found = truth.foot_on(number, near) else continue
+    way = match rng.below(3) {
+      0 => truth.surfaces[number].normal()
+      1 => truth.surfaces[rng.below(number + 1)].normal()
+      else => Surface { dip: rng.float() * 180.0, direction: rng.float() * 360.0 }.normal()
+    }
+
+    uncertainty = between(edit rng, 0.0, 2.0)
+    place = found + way * between(edit rng, -uncertainty, uncertainty)
+    log.push(Logged { place, number, uncertainty })
+  }
+
+  log
+}
+
+// Reaches the place by a hole from anywhere in the tunnel.
+fn Logged.json(self, case: Case, name: Str, edit rng: Rng) -> Text {
+  chainage = any_chainage(case.tunnel, edit rng)
+  (right, above) = (between(edit rng, -5.0, 5.0), between(edit rng, -5.0, 5.0))
+  hole = @place - case.tunnel.place(chainage, right, above)
+  azimuth = (hole.x.atan2(hole.y).to_degrees() + 360.0) % 360.0
+  rise = hole.z.atan2(hole.x.hypot(hole.y)).to_degrees()
+  more = ", \"right\": {right}, \"up\": {above}" + samples.hole(hole.length(), azimuth, rise)
+  uncertainty = @uncertainty else return samples.rock_entry(name, "N{@number}", chainage, more)
+  boundary = if @number < case.described.faults { "N{@number}" } else { "Base of N{@number}" }
+  samples.find(name, boundary, chainage, uncertainty, more)
+}
+
+// None if a point is refused for being on a fault.
+pub fn logged_site(case: Case, log: [Logged], edit rng: Rng) -> Site? {
+  var entries = List<Text>()
+  for at, entry in log { entries.push(entry.json(case, "E{at}", edit rng)) }
+  Site.read(samples.with_log(case.json(), entries)) catch e {
+    expect e.message.contains("its point is on the fault")
+    return none
+  }
+}
+
+test "a true log never conflicts, and its mountain holds no surprise" (
+  seed: u32,
+  is_clustered: Bool,
+) {
+  var rng = random.new(seed), case = any_case(edit rng)
+  if is_clustered { case.cluster(edit rng) }
+  truth = case.any_truth(edit rng)
+  log = any_true_log(case, truth, rng.below(40), edit rng)
+  site = logged_site(case, log, edit rng) else return
+  expect site.log.size == log.size and site.log.all(checked => checked.agrees)
+
+  listed = crossings.find(site)
+  for row in forecast.distance_table(site) {
+    for meter in row.from..row.to {
+      for _ in 0..30 {
+        (a, b) = (case.tunnel.any_place(meter, edit rng), case.tunnel.any_place(meter, edit rng))
+        rock = truth.rock_at(a)
+        expect row.outlook.names(rock) and case.demands[rock] <= row.outlook.support.demand
+        met = truth.boundary_between(a, b) else continue
+        expect listed.any(
+          crossing => crossing.boundary == met and crossing.earliest <= meter < crossing.latest
+        )
+      }
+    }
+  }
+}
