@@ -13,16 +13,41 @@ import ./site { Site }
 import ./solid { Solid }
 
 // Whether a place is in the hanging wall of each fault, youngest first.
-type Walls = List<Bool>
+pub type Walls = List<Bool>
 
 // Adds up errors as NOTES.md allows, without asking whether they can all happen together. `homes`
 // has the walls that each surface's point may be in. Each surface gets `slack` meters more.
 pub data Leeway { case: Case, slack: F64, homes: List<List<Walls>> = [] }
 
 // The least and the most that a place may be above a surface, and the nearest that it may be to it.
-data Heights { least: F64, most: F64, nearest: F64 }
+pub data Heights { least: F64, most: F64, nearest: F64 }
 
-// A tilt may be reckoned up to `blur` meters farther from the surface's point than the place is.
+// How high a place is above a surface whose point is in `home`, and how far off that may be. A tilt
+// may be reckoned up to `blur` meters farther from the surface's point than the place is.
+pub fn height_and_doubt(
+  case: Case,
+  surface: Surface,
+  limit: Surface,
+  home: [Bool],
+  place: Place,
+  walls: [Bool],
+  blur: F64,
+) -> (F64, F64) {
+  var offset = place - surface.point, across = 0.0, along = blur
+  for younger, is_hanging in walls {
+    if is_hanging == home[younger] { continue }
+    (fault, error) = (case.described.surfaces[younger], case.limits[younger])
+    offset = offset + fault.movement() * if is_hanging { -1.0 } else { 1.0 }
+    swing = (fault.slip + error.slip) * error.dip.to_radians()
+    across += Surface { ..fault, slip: error.slip }.movement().dot(surface.normal()).abs() + swing
+    along += error.slip + swing
+  }
+
+  tilt = limit.dip.to_radians()
+  along += surface.normal().cross(offset).length()
+  (surface.normal().dot(offset), across + (limit.shift + along * tilt.sin()) / tilt.cos())
+}
+
 // The place itself may be off by `stray` meters.
 fn Leeway.heights(
   self,
@@ -33,32 +58,27 @@ fn Leeway.heights(
   stray: F64 = 0.0,
 ) -> Heights {
   (surface, limit) = (@case.described.surfaces[index], @case.limits[index])
-  var found = Heights { least: F64.infinity(), most: -F64.infinity(), nearest: F64.infinity() }
-  for home in @homes[index] {
-    var offset = place - surface.point, across = @slack, along = blur
-    for younger, is_hanging in walls {
-      if is_hanging == home[younger] { continue }
-      (fault, error) = (@case.described.surfaces[younger], @case.limits[younger])
-      offset = offset + fault.movement() * if is_hanging { -1.0 } else { 1.0 }
-      swing = (fault.slip + error.slip) * error.dip.to_radians()
-      across += Surface { ..fault, slip: error.slip }.movement().dot(surface.normal()).abs() + swing
-      along += error.slip + swing
-    }
+  Heights.of(@homes[index].map(home => {
+    (height, doubt) = height_and_doubt(@case, surface, limit, home, place, walls, blur)
+    spare = doubt + @slack + stray / limit.dip.to_radians().cos()
+    (height - spare, height + spare)
+  }))
+}
 
-    tilt = limit.dip.to_radians()
-    along += surface.normal().cross(offset).length()
-    height = surface.normal().dot(offset)
-    doubt = across + (limit.shift + stray + along * tilt.sin()) / tilt.cos()
-    found.least = min(found.least, height - doubt)
-    found.most = max(found.most, height + doubt)
-    found.nearest = min(found.nearest, height.abs() - doubt)
+// Each range is from a least height to a greatest.
+pub fn Heights.of(ranges: [(F64, F64)]) -> Heights {
+  var found = Heights { least: F64.infinity(), most: -F64.infinity(), nearest: F64.infinity() }
+  for (least, most) in ranges {
+    found.least = min(found.least, least)
+    found.most = max(found.most, most)
+    found.nearest = min(found.nearest, max(least, -most))
   }
 
   found
 }
 
 // The walls that a place may be in, if it's at least `clearance` from the next fault.
-fn Heights.divide(self, walls: Walls, clearance: F64) -> List<Walls> {
+pub fn Heights.divide(self, walls: Walls, clearance: F64) -> List<Walls> {
   var found = List<Walls>()
   if @most > clearance { found.push(walls + [true]) }
   if @least < -clearance { found.push(walls + [false]) }
@@ -90,15 +110,20 @@ pub fn Leeway.exact(case: Case, slack: F64) -> Leeway {
 pub data Allowed { rocks: List<Int> = [], boundaries: List<Boundary> = [] }
 
 pub fn Leeway.allowed_at(self, place: Place) -> Allowed {
-  (surfaces, faults) = (@case.described.surfaces, @case.described.faults)
-  blur = @case.tunnel.width.hypot(@case.tunnel.height) + 1.0
+  allowed_by(@case, (index, walls, blur) => @heights(index, place, walls, blur))
+}
+
+// What may be at a place, given its heights above each surface in each block, with a blur.
+pub fn allowed_by(case: Case, heights_of: fn(Int, [Bool], F64) -> Heights) -> Allowed {
+  (surfaces, faults) = (case.described.surfaces, case.described.faults)
+  blur = case.tunnel.width.hypot(case.tunnel.height) + 1.0
   var allowed = Allowed {}, blocks: List<Walls> = [[]]
   for index, surface in surfaces {
-    limit = @case.limits[index]
+    limit = case.limits[index]
     widest = (surface.width + limit.width) / limit.dip.to_radians().cos()
     var beyond = List<Walls>()
     for walls in blocks {
-      heights = @heights(index, place, walls, blur)
+      heights = heights_of(index, walls, blur)
       if index < faults {
         if heights.nearest < widest / 2.0 {
           allowed.boundaries.push(:fault(index))
@@ -129,13 +154,13 @@ fn Leeway.allowed_in(self, meter: Int, solids: [Solid], edit rng: Rng) -> Allowe
   @allowed_at(corner)
 }
 
-fn contacts_at(site: Site, meter: Int, reading: Reading, boundary: Boundary) -> List<Solid> {
+pub fn contacts_at(site: Site, meter: Int, reading: Reading, boundary: Boundary) -> List<Solid> {
   found = site.bore.slices(meter).flat_map(slice => site.geology.carve(slice, reading).contacts)
   found.filter(contact => contact.boundary == boundary).map(contact => contact.solid)
 }
 
 // More than six faults in doubt may name more rocks.
-fn any_bounded_case(is_clustered: Bool, edit rng: Rng) -> Case {
+pub fn any_bounded_case(is_clustered: Bool, edit rng: Rng) -> Case {
   var case = any_case(edit rng, most_faults: 4 + rng.below(3))
   if is_clustered { case.cluster(edit rng) }
   case

@@ -1,0 +1,224 @@
+// A slow model of the rules for finds. It shares no code with the program, and skips nothing.
+import random { Rng }
+import ./crossings
+import ./excess {
+  Allowed, Heights, Walls, allowed_by, any_bounded_case, contacts_at, height_and_doubt,
+}
+import ./forecast
+import ./model { Case, Surface }
+import ./model_log { Logged, any_true_log, logged_site }
+import ./model_tunnel { Place }
+import ./site { Site }
+import ./solid { Solid }
+
+const rounding = 1e-6
+
+// A surface's description, or a find of it.
+data Fix { point: Place, uncertainty: F64, home: Walls, homes: List<Walls> }
+
+// The least and the most that a place may be above a surface.
+type Range = (F64, F64)
+
+// Each surface's description comes first in its `fixes`. `verdicts` has how far off each find was,
+// and whether it agreed, by its position in the log.
+data Ledger {
+  case: Case,
+  fixes: List<List<Fix>> = [],
+  verdicts: Map<Int, (F64, Bool)> = Map(),
+  has_point_on_fault: Bool = false,
+}
+
+fn Ledger.range(
+  self,
+  index: Int,
+  fix: Fix,
+  home: [Bool],
+  place: Place,
+  walls: [Bool],
+  blur: F64,
+) -> Range {
+  surface = Surface { ..@case.described.surfaces[index], point: fix.point }
+  limit = Surface { ..@case.limits[index], shift: fix.uncertainty }
+  (height, doubt) = height_and_doubt(@case, surface, limit, home, place, walls, blur)
+  (height - doubt, height + doubt)
+}
+
+// The heights that all of `fixes` allow. Such a range begins and ends where one of theirs does.
+fn Ledger.common(
+  self,
+  index: Int,
+  fixes: [Fix],
+  place: Place,
+  walls: [Bool],
+  blur: F64 = 0.0,
+) -> List<Range> {
+  by_fix = fixes.map(fix => fix.homes.map(home => @range(index, fix, home, place, walls, blur)))
+  var ends = by_fix.flat_map(ranges => ranges.flat_map(((low, high)) => [low, high]))
+  var found = List<Range>()
+  ends.sort_by(end => end)
+  for at, end in ends {
+    for (low, high) in [(end, end), (end, ends.get(at + 1) else end)] {
+      if by_fix.all(
+        ranges => ranges.any(own => own.0 - rounding <= low and high <= own.1 + rounding)
+      ) {
+        found.push((low, high))
+      }
+    }
+  }
+
+  found
+}
+
+fn Ledger.ranges(self, index: Int, place: Place, walls: [Bool], blur: F64 = 0.0) -> List<Range> {
+  by_all = @common(index, @fixes[index], place, walls, blur)
+  if by_all.is_empty() { @common(index, @fixes[index][..1], place, walls, blur) } else { by_all }
+}
+
+// How high a place is above where a surface is expected.
+fn Ledger.height(self, index: Int, place: Place, walls: [Bool]) -> F64 {
+  fixes = @fixes[index]
+  last = fixes[1..].last_where(fix => fix.home == walls) else fixes[fixes.size - 1]
+  var carried = last.point
+  for younger, is_hanging in walls {
+    if is_hanging == last.home[younger] { continue }
+    carried = carried
+      + @case.described.surfaces[younger].movement() * if is_hanging { 1.0 } else { -1.0 }
+  }
+
+  missed_by = @ranges(index, carried, walls)
+      .map(((low, high)) => 0.0.clamp(low, high))
+      .min_by(height => height.abs())
+    else panic("a description allows something")
+  @case.described.surfaces[index].normal().dot(place - carried) + missed_by
+}
+
+fn Ledger.heights(self, index: Int, place: Place, walls: [Bool], blur: F64, spare: F64) -> Heights {
+  expected = @height(index, place, walls)
+  ranges = @ranges(index, place, walls, blur) + [(expected, expected)]
+  Heights.of(ranges.map(((low, high)) => (low - spare, high + spare)))
+}
+
+fn Ledger.fix(edit self, index: Int, point: Place, uncertainty: F64) -> Fix {
+  var home = Walls(), homes: List<Walls> = [[]]
+  for younger in 0..min(index, @case.described.faults) {
+    height = @height(younger, point, home)
+    if height.abs() < 0.001 { @has_point_on_fault = true }
+    home.push(height > 0.0)
+    stray = uncertainty / @case.limits[younger].dip.to_radians().cos()
+    homes =
+      homes.flat_map(walls => @heights(younger, point, walls, 0.0, stray).divide(walls, rounding))
+  }
+
+  Fix { point, uncertainty, home, homes }
+}
+
+fn Ledger.of(case: Case, log: [Logged]) -> Ledger {
+  var ledger = Ledger { case }
+  for index, surface in case.described.surfaces {
+    description = ledger.fix(index, surface.point, case.limits[index].shift)
+    ledger.fixes.push([description])
+    for at, entry in log {
+      uncertainty = entry.uncertainty else continue
+      if entry.number != index { continue }
+      find = ledger.fix(index, entry.place, uncertainty)
+      if ledger.has_point_on_fault { return ledger }
+      agrees = find.homes.any(walls => {
+        nearest = Heights.of(ledger.common(index, ledger.fixes[index], find.point, walls)).nearest
+        nearest * case.limits[index].dip.to_radians().cos() <= uncertainty + rounding
+      })
+
+      ledger.verdicts[at] = (ledger.height(index, find.point, find.home).abs(), agrees)
+      if agrees { ledger.fixes[index].push(find) }
+    }
+
+    if ledger.has_point_on_fault { return ledger }
+  }
+
+  ledger
+}
+
+// A tilt is reckoned with the blur of a whole meter, or else at just that place.
+fn Ledger.possible_at(self, place: Place, spare: F64, is_blurred: Bool) -> Allowed {
+  allowed_by(@case, (index, walls, blur) => {
+    @heights(index, place, walls, if is_blurred { blur } else { 0.0 }, spare)
+  })
+}
+
+fn Ledger.expected_at(self, place: Place) -> Allowed {
+  exact = Case { ..@case, limits: @case.limits.map(_ => Surface {}) }
+  allowed_by(exact, (index, walls, _) => {
+    height = @height(index, place, walls)
+    Heights.of([(height - 0.001, height + 0.001)])
+  })
+}
+
+// The entries come from two mountains, so some conflict. None if the site is rightly refused.
+fn any_ledger(is_clustered: Bool, edit rng: Rng) -> (Ledger, List<Logged>, Site)? {
+  case = any_bounded_case(is_clustered, edit rng)
+  var log = List<Logged>()
+  for most in [20, 6] {
+    truth = case.any_truth(edit rng)
+    log += any_true_log(case, truth, rng.below(most), edit rng)
+  }
+
+  rng.shuffle(edit log)
+  (ledger, site) = (Ledger.of(case, log), logged_site(case, log, edit rng))
+  expect (site is none) == ledger.has_point_on_fault
+  (ledger, log, try site)
+}
+
+test "each entry is as far off as the model says, and agrees just when it does there" (
+  seed: u32,
+  is_clustered: Bool,
+) {
+  var rng = random.new(seed)
+  (ledger, log, site) = any_ledger(is_clustered, edit rng) else return
+  for at, entry in log {
+    checked = site.log[at]
+    if ledger.verdicts.get(at) is some((off_by, agrees)) {
+      expect checked.agrees == agrees
+      expect checked.off_by is some(meters) and (meters - off_by).abs() < 1e-4
+    } else {
+      spare = if checked.agrees { 0.002 } else { 0.0 }
+      expect checked.agrees == ledger.possible_at(entry.place, spare, false).rocks.has(entry.number)
+    }
+  }
+}
+
+fn any_corner(solid: Solid, edit rng: Rng) -> Place {
+  corners = solid.corners()
+  corners[rng.below(corners.size)]
+}
+
+test "rocks and boundaries are expected and possible just where the finds put them" (
+  seed: u32,
+  is_clustered: Bool,
+) {
+  var rng = random.new(seed)
+  (ledger, _, site) = any_ledger(is_clustered, edit rng) else return
+  tunnel = ledger.case.tunnel
+  listed = crossings.find(site)
+  for _ in 0..4 {
+    meter = tunnel.start + rng.below(tunnel.end() - tunnel.start)
+    place = tunnel.any_place(meter, edit rng)
+    outlook = forecast.outlook_at(site, meter)
+    expect ledger.expected_at(place).rocks.any(rock => outlook.expected.has(rock))
+    expect ledger.possible_at(place, -0.001, false).rocks.all(rock => outlook.names(rock))
+    for piece in forecast.pieces_at(site, meter, :expected) {
+      expect ledger.expected_at(any_corner(piece.solid, edit rng)).rocks.has(piece.rock)
+    }
+
+    pieces = forecast.pieces_at(site, meter, :possible)
+    for rock in outlook.possible {
+      own = pieces.filter(piece => piece.rock == rock)
+      corner = any_corner(own[rng.below(own.size)].solid, edit rng)
+      expect ledger.possible_at(corner, 0.001, true).rocks.has(rock)
+    }
+
+    for crossing in listed.filter(crossing => crossing.earliest <= meter < crossing.latest) {
+      solids = contacts_at(site, meter, :possible, crossing.boundary)
+      corner = any_corner(solids[rng.below(solids.size)], edit rng)
+      expect ledger.possible_at(corner, 0.001, true).boundaries.has(crossing.boundary)
+    }
+  }
+}
