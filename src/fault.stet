@@ -59,6 +59,9 @@ pub table Wall | share_of_slip: F64 | doubt: F64 {
   either       | 0.5                | 0.5
 }
 
+// Faults cut the mountain into blocks. A block is named by its wall of each fault, youngest first.
+pub type Block = List<Wall>
+
 // A fault with no slip has the same rocks in both walls, so its footwall stands for both.
 pub fn Fault.counts_as(self, wall: Wall) -> Wall {
   if @slip is none { :footwall } else { wall }

@@ -13,6 +13,7 @@ data Sighting { name: Text, anchor: Anchor }
 // All that's known of where one plane lies. Finds that conflict are left out.
 data Evidence {
   description: Anchor,
+  fixes: Fixes,
   finds: List<Sighting> = [],
   last_in_block: Map<Block, Int> = Map(),
   drift: F64 = 0.0,  // the most that the expected plane lies outside what the description allows
@@ -20,9 +21,15 @@ data Evidence {
 
 // Takes a plane's finds in turn. Every fault that displaces it has to have been placed already.
 fn Geology.gather(edit self, name: Str, described: Plane, finds: [Find]) -> Evidence {
-  var evidence = Evidence { description: @anchor_of(name, described) }
-  for find in finds {
-    anchor = @anchor_of(find.name, described.through(find.place, find.uncertainty))
+  description = @anchor_of(name, described)
+  fixes = Fixes.new(described, description.possible_homes, @faults.map(younger => younger.item))
+  anchors = parallel.map(
+    finds,
+    find => @anchor_of(find.name, described.through(find.place, find.uncertainty)),
+  )
+  var evidence = Evidence { description, fixes }
+  for at, find in finds {
+    anchor = anchors[at]
     off_by = @expected_in(evidence, anchor.home).height_of(find.place).abs()
     agrees = @leaves_room_for(evidence, anchor)
     @verdicts[find.name] = Verdict { off_by, agrees }
@@ -40,7 +47,7 @@ pub fn Geology.verdict_on(self, find_name: Str) -> Verdict {
 fn Geology.leaves_room_for(self, evidence: Evidence, find: Anchor) -> Bool {
   spot = Solid.point(find.described.point)
   own = Bands.single(find.described, spot, :possible)
-  find.possible_homes.any(home => @allowed(evidence, home, spot)?.intersection(own) is not none)
+  find.possible_homes.any(home => evidence.fixes.allowed(home, spot, within: own) is not none)
 }
 
 fn Geology.admit(self, edit evidence: Evidence, take find: Sighting) {
@@ -48,6 +55,7 @@ fn Geology.admit(self, edit evidence: Evidence, take find: Sighting) {
   rough = @roughly(evidence.description, find.anchor.home)
   evidence.drift = max(evidence.drift, rough.sway_near(find.anchor.described.point, 0.0))
   evidence.last_in_block[find.anchor.home] = evidence.finds.size
+  evidence.fixes.add(find.anchor.described, find.anchor.possible_homes)
   evidence.finds.push(find)
 }
 
@@ -56,20 +64,11 @@ fn Geology.roughly(self, anchor: Anchor, block: [Wall]) -> Plane {
   @carry(anchor.described, anchor.grouped_homes.merged, block)
 }
 
-// Where the description and all the finds let a plane lie, as it passes a solid in one block.
-fn Geology.allowed(self, evidence: Evidence, block: [Wall], solid: Solid) -> Bands? {
-  var bands = Bands.any_of(@places(evidence.description, block), solid)
-  for find in evidence.finds {
-    bands = try bands.intersection(Bands.any_of(@places(find.anchor, block), solid))
-  }
-
-  bands
-}
-
 // Finds that may be on either side of a fault can each agree where they are, and still leave no
 // room somewhere else. The plane has to be somewhere, so there they don't count.
 fn Geology.narrowed(self, evidence: Evidence, block: [Wall], solid: Solid) -> Bands {
-  @allowed(evidence, block, solid) else Bands.any_of(@places(evidence.description, block), solid)
+  evidence.fixes.allowed(block, solid)
+    else Bands.any_of(@places(evidence.description, block), solid)
 }
 
 // Where a plane is expected in one block.
@@ -79,8 +78,12 @@ fn Geology.expected_in(self, evidence: Evidence, block: [Wall]) -> Plane {
   }
 
   find = evidence.finds[evidence.last_in_block.get(block) else evidence.finds.size - 1].anchor
-  place = @carry(find.described, find.home, block).point
-  @narrowed(evidence, block, Solid.point(place)).nearest_to(place)
+  carried = @carry(find.described, find.home, block)
+  spot = Solid.point(carried.point)
+
+  // There's nearly always room within the find's own uncertainty, and none farther off is nearer.
+  nearby = evidence.fixes.allowed(block, spot, within: Bands.single(carried, spot, :possible))
+  (nearby else @narrowed(evidence, block, spot)).nearest_to(carried.point)
 }
 
 // As `bands`, for a plane that may have finds.

@@ -1,7 +1,9 @@
 // The mountain, and which rocks it has in a given piece of space.
 part finds
 
-import ./fault { Fault, Wall }
+import parallel
+import ./fault { Block, Fault, Wall }
+import ./fixes { Fixes }
 import ./plane { Bands, Margin, Plane, Reading }
 import ./rocks { RockId }
 import ./solid { Solid }
@@ -19,9 +21,6 @@ const on_plane_distance = 0.001
 pub data Layer { name: Text, rock: RockId, base: Plane }
 
 pub fn Layer.base_name(self) -> Text { "Base of {@name}" }
-
-// Faults cut the mountain into blocks. A block is named by its wall of each fault, youngest first.
-type Block = List<Wall>
 
 // Some blocks, halved again and again down to single ones. `merged` stands for them all, and is in
 // either wall wherever they differ.

@@ -3,6 +3,7 @@ import vectors { vec3 }
 import ./bore { Bore, Circle }
 import ./fault { Rake, Slip, Zone, slip_direction }
 import ./model { any_case }
+import ./model_log { any_true_log, logged_site }
 import ./plane { Dip, Margin, Tilt, upward_normal }
 import ./route { Alignment, Start, Straight }
 import ./units { Azimuth }
@@ -224,4 +225,56 @@ test "what fills a meter in one block isn't listed again for the others" {
   found = layered([base], fault_swarm(6)).carve(meter, :possible)
   expect found.pieces == [Piece { rock: 0, solid: meter }, Piece { rock: 1, solid: meter }]
   expect found.contacts.size == 7 and found.contacts.all(contact => contact.solid == meter)
+}
+
+// Takes every place of every find in turn.
+fn Geology.plainly_allowed(self, evidence: Evidence, block: [Wall], solid: Solid) -> Bands {
+  var bands = Bands.any_of(@places(evidence.description, block), solid)
+  for find in evidence.finds {
+    bands = bands.intersection(Bands.any_of(@places(find.anchor, block), solid))
+      else panic("a true log leaves room for the truth")
+  }
+
+  bands
+}
+
+test "skipping finds changes nothing, in any block" (seed: u32, is_clustered: Bool) {
+  var rng = random.new(seed), case = any_case(edit rng)
+  if is_clustered { case.cluster(edit rng) }
+  truth = case.any_truth(edit rng)
+  log = any_true_log(case, truth, rng.below(250), edit rng)
+  site = logged_site(case, log, edit rng) else return
+  mountain = site.geology
+  for evidence in mountain.faults.map(older => older.evidence)
+      + mountain.layers.map(layer => layer.evidence) {
+    normal = evidence.description.described.normal
+    for _ in 0..8 {
+      meter = case.tunnel.start + rng.below(case.tunnel.end() - case.tunnel.start)
+      solid = site.bore.slices(meter)[0]
+      kinds_of_wall = 2 + rng.below(2)
+      block = evidence.description.home.map(_ => Wall.all[rng.below(kinds_of_wall)])
+      (plain, quick) = (
+        mountain.plainly_allowed(evidence, block, solid),
+        mountain.narrowed(evidence, block, solid),
+      )
+      for edge in plain.places(solid.center, Tilt {}) + quick.places(solid.center, Tilt {}) {
+        for side in [-1.0, 1.0] {
+          place = edge.point + normal * (side * edge.uncertainty)
+          expect [plain, quick].all(bands => bands.nearest_to(place).height_of(place).abs() < 1e-5)
+        }
+      }
+
+      expected = Bands.single(mountain.expected_in(evidence, block), solid, :expected)
+      reach = F64(rng.below(2)) * rng.float() * 9.0
+      if evidence.finds.is_empty() { continue }
+      for (reading, bands) in [
+        (Reading.expected, expected),
+        (Reading.possible, plain.union(expected)),
+      ] {
+        best = mountain.best_bands(evidence, block, solid, reading, reach)
+        expect sides_by_height(best, solid, normal, reach)
+          == sides_by_height(bands, solid, normal, reach)
+      }
+    }
+  }
 }

@@ -65,12 +65,12 @@ pub fn Plane.overlap(self, solid: Solid, distance: F64) -> Overlap {
 }
 
 // Where a plane may lie as it passes one solid: within `margin` of `normal.dot(place) == level`.
-data Band { level: F64, margin: F64 }
+pub data Band { level: F64, margin: F64 }
 
-fn Band.low(self) -> F64 { @level - @margin }
-fn Band.high(self) -> F64 { @level + @margin }
+pub fn Band.low(self) -> F64 { @level - @margin }
+pub fn Band.high(self) -> F64 { @level + @margin }
 
-fn Band.between(low: F64, high: F64) -> Band {
+pub fn Band.between(low: F64, high: F64) -> Band {
   Band { level: (low + high) / 2.0, margin: (high - low) / 2.0 }
 }
 
@@ -94,13 +94,16 @@ pub fn Bands.single(place: Plane, solid: Solid, reading: Reading) -> Bands {
 pub fn Bands.any_of(places: [Plane], solid: Solid) -> Bands {
   require not places.is_empty()
 
-  joined(places[0].normal, places.map(place => place.band(solid, :possible)))
+  Bands.of(places[0].normal, places.map(place => place.band(solid, :possible)))
+    else panic("a plane's margin isn't negative")
 }
 
-fn joined(normal: Vector, bands: [Band]) -> Bands {
-  rising = bands.sorted_by(band => band.low())
-  var lower = List<Band>(), highest = rising[0]
-  for band in rising[1..] {
+// Leaves out the bands that are upside down, and gives none if they all are.
+pub fn Bands.of(normal: Vector, take bands: List<Band>) -> Bands? {
+  bands.retain(band => band.margin >= 0.0)
+  bands.sort_by(band => band.low())
+  var lower = List<Band>(), highest = try bands.first()
+  for band in bands[1..] {
     if band.low() <= highest.high() {
       highest = Band.between(highest.low(), max(highest.high(), band.high()))
     } else {
@@ -114,8 +117,12 @@ fn joined(normal: Vector, bands: [Band]) -> Bands {
 
 fn Bands.each_band(self) -> List<Band> { @lower + [@highest] }
 
+fn Bands.any(self, is_wanted: fn(Band) -> Bool) -> Bool {
+  is_wanted(@highest) or @lower.any(is_wanted)
+}
+
 pub fn Bands.union(self, other: Bands) -> Bands {
-  joined(@normal, @each_band() + other.each_band())
+  Bands.of(@normal, @each_band() + other.each_band()) else panic("there's a highest band")
 }
 
 // Where both let the plane lie, if there's any such place. Bands that only just meet have one.
@@ -129,7 +136,25 @@ pub fn Bands.intersection(self, other: Bands) -> Bands? {
     }
   }
 
-  if common.is_empty() { none } else { joined(@normal, common) }
+  Bands.of(@normal, common)
+}
+
+// Whether these take in all of the others, but for rounding error.
+pub fn Bands.covers(self, others: Bands) -> Bool {
+  not others.any(other => {
+    not @any(own => (own.level - other.level).abs() + other.margin <= own.margin + tolerance / 10.0)
+  })
+}
+
+// How far these reach past all of `others`, on the side where that's farther.
+pub fn Bands.most_cut_by(self, others: [Band]) -> F64 {
+  var under = F64.infinity(), over = F64.infinity()
+  for other in others {
+    under = min(under, other.low() - (@lower.first() else @highest).low())
+    over = min(over, @highest.high() - other.high())
+  }
+
+  max(under, over)
 }
 
 // The plane at one level, known at its nearest point to a place.

@@ -1,0 +1,187 @@
+// Works out where a plane's description and all its finds let it lie. There may be thousands of
+// finds, and every meter asks, so they're kept in clusters that can be skipped where they rule
+// nothing out.
+import vectors { Vec3 }
+import ./fault { Block, Fault, Wall }
+import ./plane { Band, Bands, Plane }
+import ./solid { Solid }
+import ./units { Vector }
+
+// The position of a Wall, or `mixed` for points that aren't all in the same one.
+type Origin = u8 where it <= 3
+
+const mixed: Origin = 3
+
+fn mix_in(edit origins: [Origin], others: [Origin]) {
+  for at, other in others {
+    if origins[at] != other { origins[at] = mixed }
+  }
+}
+
+// What one fault does to the plane: how far it moves each wall, and the least that it adds to the
+// plane's uncertainty from each origin to each wall.
+data Step { movements: [Vector; 3], errors: [[F64; 3]; 4] }
+
+fn Step.of(fault: Fault, plane: Plane) -> Step {
+  exact = Plane { ..plane, point: Vec3.zero(), uncertainty: 0.0 }
+  var step = Step { movements: [Vec3.zero(); 3], errors: [[0.0; 3]; 4] }
+  for to in Wall.all {
+    step.movements[Int(to)] = fault.carry(exact, :footwall, to).point
+    for from in Wall.all {
+      if from != to or from is :either {
+        step.errors[Int(from)][Int(to)] = fault.carry(exact, from, to).uncertainty
+      }
+    }
+  }
+
+  step
+}
+
+// One choice of a block for each point of a cluster. With every fault undone, the points are then
+// within `radius` of `center`, and each allows the plane all of `band`. That's upside down if they
+// differ by more than their uncertainties.
+data Choice { origins: List<Origin>, center: Vector, radius: F64, band: Band }
+
+fn Choice.take_in(edit self, other: Choice) {
+  apart = other.center - @center
+  radius = max(max(@radius, other.radius), (@radius + apart.length() + other.radius) / 2.0)
+  @center = @center + apart.normalize_or_zero() * min(radius - @radius, apart.length())
+  @radius = radius
+  @band = Band.between(max(@band.low(), other.band.low()), min(@band.high(), other.band.high()))
+  mix_in(edit @origins, other.origins)
+}
+
+// Points where the plane is known, divided again and again down to single ones. A single point has
+// a choice for each block that it may be in. The choices differ only at the faults in `doubts`.
+data Cluster {
+  choices: List<Choice>,
+  shared: List<Origin>,
+  doubts: List<Int>,
+  parts: List<Frozen<Cluster>>,
+}
+
+fn Cluster.new(take choices: List<Choice>, take parts: List<Frozen<Cluster>>) -> Frozen<Cluster> {
+  choices.sort_by(choice => choice.band.level)
+  var shared = choices[0].origins
+  for choice in choices { mix_in(edit shared, choice.origins) }
+  doubts = List
+    .filled_by(shared.size, at => at)
+    .filter(at => { choices.any(choice => choice.origins[at] != shared[at]) })
+
+  Frozen.of(Cluster { choices, shared, doubts, parts })
+}
+
+fn Cluster.of(take singles: List<Frozen<Cluster>>) -> Frozen<Cluster> {
+  if singles is [only] { return only }
+  var least = singles[0].choices[0].center, most = least
+  for single in singles {
+    least = least.min(single.choices[0].center)
+    most = most.max(single.choices[0].center)
+  }
+
+  singles.sort_by(single => single.choices[0].center.component((most - least).dominant_axis()))
+  parts = singles.chunks(singles.size.ceil_div(4)).map(part => Cluster.of(copy part))
+
+  // Any choices of the parts go together, but those at the same level have the most in common.
+  fewest = parts.min_by(part => part.choices.size) else panic("there are several parts")
+  var choices = fewest.choices
+  for edit choice in choices {
+    level = choice.band.level
+    for part in parts {
+      nearest = part.choices.find_min_by(other => (other.band.level - level).abs())
+      choice.take_in(part.choices[nearest else panic("a point is in some block")])
+    }
+  }
+
+  Cluster.new(choices, parts)
+}
+
+// Each find is in `singles`, and in one of `clusters`.
+pub type Fixes {
+  plane: Plane,
+  steps: List<Step>,
+  description: Frozen<Cluster>,
+  singles: List<Frozen<Cluster>> = [],
+  clusters: List<Frozen<Cluster>> = [],
+}
+
+// `younger` has the faults that displace the plane, and `homes` each block that its point may be
+// in.
+pub fn Fixes.new(described: Plane, homes: [Block], younger: [Fault]) -> Fixes {
+  steps = younger.map(fault => Step.of(fault, described))
+  Fixes { plane: described, description: single(described, homes, steps), steps }
+}
+
+pub fn Fixes.add(edit self, find: Plane, homes: [Block]) {
+  @singles.push(single(find, homes, @steps))
+
+  // There's a cluster for each power of two in the number of finds, so each is seldom rebuilt.
+  joining = @singles.size.trailing_zeros()
+  @clusters.truncate(@clusters.size - joining)
+  @clusters.push(Cluster.of(copy @singles.last_items(1 << joining)))
+}
+
+fn single(known: Plane, homes: [Block], steps: [Step]) -> Frozen<Cluster> {
+  choices = homes.map(home => {
+    center = known.point - movement(steps, home)
+    band = Band { level: known.normal.dot(center), margin: known.uncertainty }
+    Choice { origins: home.map(wall => Origin(Int(wall))), center, radius: 0.0, band }
+  })
+
+  Cluster.new(choices, [])
+}
+
+// How far the faults have moved a block.
+fn movement(steps: [Step], block: [Wall]) -> Vector {
+  var moved: Vector = Vec3.zero()
+  for at, step in steps { moved = moved + step.movements[Int(block[at])] }
+  moved
+}
+
+// Where every point of a cluster lets the plane lie, as it passes a solid in a block that's been
+// `moved`. For a single point that's exact, and for several it may leave some out.
+fn Fixes.leeway(self, cluster: Cluster, block: [Wall], moved: Vector, solid: Solid) -> List<Band> {
+  var shared_error = 0.0
+  for at, step in @steps {
+    shared_error += step.errors[cluster.shared[at]][Int(block[at])]
+  }
+
+  (restored, rise) = (solid.center - moved, @plane.normal.dot(moved))
+  cluster.choices.map(choice => {
+    error = cluster.doubts.sum(at => @steps[at].errors[choice.origins[at]][Int(block[at])])
+    apart = @plane.normal.cross(restored - choice.center).length()
+    sway = (max(apart - choice.radius, 0.0) + solid.radius) * @plane.tilt.tangent
+    Band {
+      level: choice.band.level + rise,
+      margin: choice.band.margin + shared_error + error + sway,
+    }
+  })
+}
+
+// A cluster that hasn't been looked into yet. `cut` says roughly how much it may rule out.
+data Pending { parts: [Frozen<Cluster>], leeway: Bands?, cut: F64 }
+
+// Where the description and all the finds let the plane lie, as it passes a solid in one block.
+// It's quicker to ask about just what's `within` some bands.
+pub fn Fixes.allowed(self, block: [Wall], solid: Solid, within: Bands? = none) -> Bands? {
+  moved = movement(@steps, block)
+  var bands = try Bands.of(@plane.normal, @leeway(@description, block, moved, solid))
+  if within is some(wanted) { bands = try bands.intersection(wanted) }
+
+  var pending = List<Pending>(), opened: [Frozen<Cluster>] = @clusters
+  loop {
+    for cluster in opened {
+      leeway = @leeway(cluster, block, moved, solid)
+      cut = bands.most_cut_by(leeway)
+      pending.push(Pending { parts: cluster.parts, cut, leeway: Bands.of(@plane.normal, leeway) })
+    }
+
+    // The cluster that may cut off the most goes first, so that more of the rest can be skipped.
+    pending[pending.size - opened.size..].sort_by(waiting => waiting.cut)
+    opened = []
+    next = pending.pop() else return bands
+    if next.leeway is some(leeway) and leeway.covers(bands) { continue }
+    if next.parts.is_empty() { bands = try bands.intersection(try next.leeway) }
+    opened = next.parts
+  }
+}
