@@ -119,5 +119,12 @@ fn Geology.places_passing(self, evidence: Evidence, block: [Wall], older: Plane)
   if evidence.finds.is_empty() { return @places(evidence.description, block) }
   tilt = evidence.description.described.tilt
   reach = older.point_uncertainty() / tilt.cosine
-  @best_bands(evidence, block, Solid.point(older.point), :possible, reach).places(older.point, tilt)
+  bands = @best_bands(evidence, block, Solid.point(older.point), :possible, reach)
+
+  // A point that's on the fault is refused only if the fault is expected there. If it's on any
+  // other place of the fault, it could be in either wall.
+  bands.places(older.point, tilt).map(place => {
+    is_on_fault = place.height_of(older.point).abs() + place.uncertainty < on_plane_distance
+    if is_on_fault { Plane { ..place, uncertainty: 2.0 * on_plane_distance } } else { place }
+  })
 }

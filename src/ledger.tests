@@ -105,8 +105,12 @@ fn Ledger.fix(edit self, index: Int, point: Place, uncertainty: F64) -> Fix {
     if height.abs() < 0.001 { @has_point_on_fault = true }
     home.push(height > 0.0)
     stray = uncertainty / @case.limits[younger].dip.to_radians().cos()
-    homes =
-      homes.flat_map(walls => @heights(younger, point, walls, 0.0, stray).divide(walls, rounding))
+    homes = homes.flat_map(walls => {
+      is_on_fault = @fixes[younger].size > 1
+        and @ranges(younger, point, walls).all(((low, high)) => max(-low, high) < 0.001)
+      @heights(younger, point, walls, 0.0, if is_on_fault { stray + 0.002 } else { stray })
+        .divide(walls, rounding)
+    })
   }
 
   Fix { point, uncertainty, home, homes }

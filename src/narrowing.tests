@@ -271,3 +271,11 @@ test "where finds that agree leave a plane nowhere, its description alone limits
   expect site.log.all(checked => checked.agrees)
   expect boundary_lines(site)[0] == "Base of Granite|32|37.1|floor|47.1|crown|48"
 }
+
+// F is certain to pass through the base's point. Its tilt lets a find move where it's expected.
+test "a point that's on a fault is on either side, once the fault is expected elsewhere" {
+  leaning = "\{ \"name\": \"F\", \"plane\": {plane(60.0, 90.0, 0.0, 10.0)}{slip(40.0)} }"
+  log = [find("A", "F", each(55.0, 65.0), 0.0, `, "up": 100`)]
+  expect granite(plane(60.0, 45.0, 0.0), [leaning], log).geology.warnings()
+    == ["Base of Granite: its point may be on either side of F, and both sides are allowed for"]
+}
