@@ -22,6 +22,7 @@
 - Errors are added up without asking whether they can all happen together, so "possible" may name a rock a little earlier or later than it could really be met. An uncertain tilt is reckoned for the farthest part of a ball around each meter.
 - A point's side of a fault doesn't narrow down where that fault may be, where the point's own plane may be, or which side another point is on. Nor does its side of one fault use up its uncertainty for the next. That can only name more rocks.
 - A plane's point, or a find's place, that's within a millimeter of where a fault that displaces it is expected is refused, by `log` too. The fault's own finds count in that. If they move it off a point that it's still certain to pass through, that point may be on either side.
+- A find that falls short by no more than a hundredth of a millimeter counts as just reaching.
 - A find that may be on either side of a fault agrees if it does on any of them. Its block, for what's expected and for "Off by", is the one that the best estimates put it in.
 - A fault with no slip doesn't divide blocks, so an expected plane never steps at one.
 - Where a tilt is uncertain, how near the expected plane may pass to a find is judged at that find's place. Elsewhere, it may then lie outside what the finds allow. It's possible there too, but not in between.

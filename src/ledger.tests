@@ -12,6 +12,7 @@ import ./site { Site }
 import ./solid { Solid }
 
 const rounding = 1e-6
+const just_reaching = 1e-5
 
 // A surface's description, or a find of it.
 data Fix { point: Place, uncertainty: F64, home: Walls, homes: List<Walls> }
@@ -59,7 +60,7 @@ fn Ledger.common(
   for at, end in ends {
     for (low, high) in [(end, end), (end, ends.get(at + 1) else end)] {
       if by_fix.all(
-        ranges => ranges.any(own => own.0 - rounding <= low and high <= own.1 + rounding)
+        ranges => ranges.any(own => own.0 - just_reaching <= low and high <= own.1 + just_reaching)
       ) {
         found.push((low, high))
       }
@@ -128,7 +129,7 @@ fn Ledger.of(case: Case, log: [Logged]) -> Ledger {
       if ledger.has_point_on_fault { return ledger }
       agrees = find.homes.any(walls => {
         nearest = Heights.of(ledger.common(index, ledger.fixes[index], find.point, walls)).nearest
-        nearest * case.limits[index].dip.to_radians().cos() <= uncertainty + rounding
+        nearest * case.limits[index].dip.to_radians().cos() <= uncertainty + just_reaching
       })
 
       ledger.verdicts[at] = (ledger.height(index, find.point, find.home).abs(), agrees)

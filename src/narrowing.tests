@@ -279,3 +279,10 @@ test "a point that's on a fault is on either side, once the fault is expected el
   expect granite(plane(60.0, 45.0, 0.0), [leaning], log).geology.warnings()
     == ["Base of Granite: its point may be on either side of F, and both sides are allowed for"]
 }
+
+// A drawn log had two such finds, whose places came out 1.14 micrometers apart on a sharp spiral.
+test "exact finds agree if only rounding parts them" {
+  (gap, agrees) = each((0.00000114, true), (0.000009, true), (0.000011, false))
+  log = [find("A", base, 62.0, 0.0), find("B", base, 62.0 + gap, 0.0)]
+  expect granite(plane(60.0, 90.0, 6.0), [], log).log[1].agrees == agrees
+}

@@ -2,6 +2,10 @@
 import ./solid { Solid, tolerance }
 import ./units { Azimuth, Vector, compass, up }
 
+// Bands that are this near to each other meet. On a sharp spiral, a find's place is worked out only
+// to a micrometer or so.
+const meeting_distance = 1e-5
+
 pub type Dip = F64 where 0.0 <= it <= 90.0, "must be from 0 to 90 degrees"
 pub type Margin = F64 where 0.0 <= it <= 1e6, "must be from 0 to 1,000,000 meters"
 pub type AngleMargin = F64 where 0.0 <= it < 90.0, "must be at least 0 and under 90 degrees"
@@ -132,7 +136,9 @@ pub fn Bands.intersection(self, other: Bands) -> Bands? {
   for own in @each_band() {
     for band in others {
       (low, high) = (max(own.low(), band.low()), min(own.high(), band.high()))
-      if low <= high + tolerance { common.push(Band.between(min(low, high), max(low, high))) }
+      if low <= high + meeting_distance {
+        common.push(Band.between(min(low, high), max(low, high)))
+      }
     }
   }
 
