@@ -242,3 +242,15 @@ test "a small face is colored or dashed nowhere else" (seed: u32) {
     }
   }
 }
+
+// The find moves the base from 60 to 62.
+test "the section and the faces show a base where it was found" {
+  log = [samples.find("A", "Base of Granite", 62.0, 0.1)]
+  site = Site.read(samples.with_log(samples.faulted_json(), log))
+  [panel] = pictures.panels(whole_page(site)) else panic("200 m take one panel")
+  expect name_at(site, panel.marks, panel.scale.spot(vec2(61.7, 0.0))) == "Granite"
+  expect name_at(site, panel.marks, panel.scale.spot(vec2(62.3, 0.0))) == "Schist"
+  front = sample_front(site, 62)
+  expect name_at(site, front.marks, front.scale.spot(vec2(4.0, 0.25))) == "Granite"
+  expect name_at(site, front.marks, front.scale.spot(vec2(4.0, -0.25))) == "Schist"
+}

@@ -286,3 +286,12 @@ test "exact finds agree if only rounding parts them" {
   log = [find("A", base, 62.0, 0.0), find("B", base, 62.0 + gap, 0.0)]
   expect granite(plane(60.0, 90.0, 6.0), [], log).log[1].agrees == agrees
 }
+
+test "where a plane is expected is still listed among more than six faults in doubt" {
+  swarm = List.filled_by(8, n => fault("F{n}", 70.0 + F64(n) / 100.0, 10.0, slip(1.0)))
+  site = granite(plane(60.0, 90.0, 0.0, 10.0), swarm, [
+    find("A", base, 75.5, 0.0, `, "up": 100`),
+    find("B", base, 45.0, 0.0, `, "up": -100`),
+  ])
+  expect boundary_lines(site).has("Base of Granite|75|75.5|mid-face|75.5|mid-face|76")
+}
