@@ -278,3 +278,16 @@ test "skipping finds changes nothing, in any block" (seed: u32, is_clustered: Bo
     }
   }
 }
+
+// Six faults give 64 blocks, and the find may be in either wall of the other three.
+test "a find among many faults in doubt allows their full throw, in a block that's as doubtful" {
+  layer = Layer { name: "", rock: 0, base: Plane { ..level_at(0.0, 0.0), uncertainty: 50.0 } }
+  place = vec3(0.0, 99.0, 0.0)
+  find = Find { name: "A", boundary: :base(0), place, uncertainty: 0.5 }
+  mountain = Geology.new(fault_swarm(9), [layer], 1, [find])
+  block = List.filled(9, Wall.either)
+  [band] = mountain.narrowed(mountain.layers[0].evidence, block, Solid.point(place))
+      .places(place, Tilt {})
+    else panic("its places overlap")
+  expect band.point.z.abs() < 1e-9 and (band.uncertainty - 9.5).abs() < 1e-9
+}
