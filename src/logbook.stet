@@ -25,6 +25,10 @@ pub fn finds(entries: [Entry]) -> List<Find> {
 
 // `geology` has to have been made with these entries' finds.
 pub fn check(geology: Geology, entries: [Entry]) -> List<Checked> {
+  // No entry goes unchecked, and they keep their order.
+  claim result.size == entries.size
+    and every at, checked in result { identical(checked.entry, entries[at]) }
+
   parallel.map(entries, entry => match entry.met {
     :rock(rock) => Checked { entry, agrees: is_possible(geology, rock, entry.place) }
     :boundary(_, _) => {

@@ -25,7 +25,8 @@ claim before io.save_or_print(output, _) {
 claim before io.save_or_print(_, _) { Site.read returned _ }
 
 // Nor unless it agrees with its log, or the command is `log`.
-claim before io.save_or_print(_, _) { Command.check_log returned _ }
+claim before io.save_or_print(_, _) { Command.document returned _ }
+claim before Command.document(command, site) { Command.check_log(command, site) returned _ }
 
 // Forecasts the rock along a tunnel, from a site's description in JSON.
 data Options {

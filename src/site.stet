@@ -273,9 +273,16 @@ fn Boundaries.find(self, name: Str, path: Str) -> Boundary {
 }
 
 fn Reader.log(self, entries: [LogEntry], boundaries: Boundaries) -> List<Entry> {
+  // No entry is dropped.
+  claim if succeeds {
+    result.size == entries.size and every at, entry in result { entry.name == entries[at].name }
+  }
+
   _ = Names.new("log", entries.map(entry => entry.name))
   var found = List<Entry>()
   for at, entry in entries {
+    invariant found.size == at
+
     path = "log[{at}] ({entry.name})"
     var place = @place(entry.chainage, path, entry.right, entry.up)
     if entry.hole is some(hole) { place = place + hole.direction() * hole.depth }
