@@ -11,10 +11,12 @@ Build it with `stet build`, which writes the program to tmp/main. Then:
     tmp/main boundaries examples/hochjoch.json --csv
     tmp/main section examples/hochjoch.json --from 1100 --to 1300 --out tmp/section.svg
     tmp/main face examples/hochjoch.json 1207 --out tmp/face.svg
+    tmp/main log examples/hochjoch.json
 
 `sheets` puts everything on one page to print from a browser, with a face in the middle of each row
 of the table. `--from` and `--to` choose what's drawn, and the whole tunnel's table still follows at
-the end. The other commands each write one part. Without `--out`, they write to standard output.
+the end, with the log after it if that has entries. The other commands each write one part. Without
+`--out`, they write to standard output.
 
     From (m)  To (m)  Length (m)  Support  Expected                             Also possible
         1000    1043          43  SK2      Limestone
@@ -25,8 +27,9 @@ A rock is *expected* if it's anywhere in the bore when every estimate is right, 
 uncertainty could bring it there. The support class is the most demanding of both kinds. The face at
 1207 stands for the meter from 1207 to 1208.
 
-The exit code is 1 for a mistake in the description, which has to be UTF-8, 2 for one on the command
-line, and 3 if a file can't be read or written. Warnings go to standard error and onto the sheets.
+The exit code is 1 for a mistake in the description, which has to be UTF-8, or for a conflict with
+its log. It's 2 for a mistake on the command line, and 3 if a file can't be read or written. Warnings
+go to standard error and onto the sheets.
 
 ## Describing a site
 
@@ -46,6 +49,9 @@ A field marked ? may be left out.
 | `faults`? | Youngest first: `name`, `plane`, `slip`? and `zone`? A fault displaces every layer, and the faults after it. |
 | a `slip` | The `distance` that the hanging wall has moved, its `uncertainty`, and its `rake`: -90 for normal, 90 for reverse, 0 for left-lateral and 180 for right-lateral. |
 | a `zone` | The crushed `rock` around the plane, its whole `width`, and that width's `uncertainty`. |
+| `log`? | What was met: a unique `name`, a place, and either a `rock`, or a `boundary` and its `uncertainty`. |
+| a place | A `chainage`, meters `right`? of the axis and `up`? from it, looking ahead, and a `hole`? It may be outside the bore. |
+| a `hole` | The place is `depth` meters farther, straight toward `azimuth`, at `rise` degrees above level (-90 to 90). |
 
 A plane has a `dip` and a `dip_direction`. The upper side of an upright one faces its dip direction.
 Say where it is **today**, in any fault block: by the `chainage` where it crosses the axis, or by a
@@ -73,6 +79,48 @@ Faults in doubt also take time. On four cores, the sheets of a 57 km tunnel with
 faults take about 3 seconds if the faults cross it nearly square, and about 25 if they strike in any
 direction, give or take 5 degrees.
 
+## Logging what was met
+
+    "log": [
+      { "name": "Face 1020", "rock": "Limestone", "chainage": 1020, "up": -3 },
+      { "name": "P1", "boundary": "Joch fault", "uncertainty": 0.5, "chainage": 1160,
+        "right": 2, "up": 1, "hole": { "depth": 48, "azimuth": 172, "rise": 3 } }
+    ]
+
+An entry with a `boundary` is a *find*: that boundary passes within `uncertainty` of the place. For a
+fault, that's the middle of its zone. Name it as `boundaries` does. If two layers share a rock, give
+each a `name`, so that their bases can be told apart.
+
+A find describes its plane once more, with the same dip, dip direction and `angle_uncertainty`, and
+all that's said above about a point near a fault holds for it. The plane may then lie only where its
+description and all its finds allow. Across a fault, each of them is less certain. In the example,
+P1 cuts the heaviest support from 36 m to 21.
+
+The expected plane keeps its dip. In each fault block, it passes as near as it may to the last find
+in that block, or else to its last find of all, carried across by the slips. Where it's expected
+always counts as possible.
+
+**A rock narrows nothing, and nor does a hole that finds nothing.** A rock is only checked. Slips,
+widths and dips aren't narrowed either.
+
+Finds are taken fault by fault, youngest first, and then base by base, each boundary's in the log's
+order. A find *conflicts* if its plane, with the finds so far, can't come within its uncertainty of
+the place. It's then left out. Rocks are taken last, and one conflicts unless it's possible within a
+millimeter of its place. **With any conflict, every command but `log` exits with 1,** writes nothing
+and names each conflicting entry. `log` takes `--csv` too, and lists every entry:
+
+    Entry      Met         Off by (m)  Result
+    Face 1020  Limestone               agrees
+    P1         Joch fault         3.8  agrees
+
+"Off by" is a find's distance from its plane, as that was expected just before the find was taken,
+measured square to the plane.
+
+With 5,000 entries, the sheets of a 57 km tunnel whose faults cross it nearly square take 2 to 4
+seconds, or about 13 with 20 flat bases that follow it. Finds that may be on either side of many
+faults take longer. A site whose faults strike in any direction took 7 seconds with no log, about 20
+with finds of every plane, and about 70 with all of them on one flat base.
+
 ## What's proved and what's tested
 
 Proved, for every table and face that the program works out:
@@ -91,6 +139,9 @@ Proved, for every run:
   have the same demand is never accepted.
 - At most one file is saved, and only after the description was accepted and the system has said
   that the output is a different file.
+- No command but `log` goes on to work out its document, or saves one, if any entry of the log was
+  marked as conflicting. Reading the entries and marking them drops none. Deciding which ones
+  conflict is only tested.
 
 The proofs begin after the rocks in a meter have been found, and end before rows and faces become
 text and pictures. They don't say that a run finishes without a panic.
@@ -107,6 +158,12 @@ Only tested:
     uncertainties add up to it, as NOTES.md describes. The test adds them up by that same rule.
   - A lone base reaches as far as its worst case, with every error at its limit. So does the doubt
     about a point's side of a lone fault, to the millimeter.
+- What the log does, in cases worked out by hand and on the same random sites.
+  - A log that's true of a random mountain never conflicts, and that mountain has no rock or boundary
+    where the narrowed tables don't list it.
+  - With up to six faults, a slow model of the rules above gives the same results and the same "Off
+    by". At sampled places, it expects and allows the same rocks, and allows each listed boundary.
+  - The pictures are compared with a find in just one case.
 - How closely the bore is followed. Each meter of a curve is taken as straight, and a round wall as
   a polygon just outside it. With radii from 40 m, grades up to 12% and a bore up to 10 m across,
   the model finds that right to 5 mm at the wall and 1 cm at a flat floor. On a tighter curve, more
@@ -124,6 +181,7 @@ Only tested:
   - A small face is colored where its rock is expected and dashed where it may be met, and nowhere
     that the uncertainties don't add up to.
   - The section has a line just where a boundary crosses it. That's tried with up to four faults.
-- That the sheets take seconds, on sites with 20 or 30 faults of which many are in doubt at once.
+- That the sheets take seconds, on sites with 20 or 30 faults of which many are in doubt at once, and
+  on 57 km tunnels with 5,000 entries.
 - That a failed save leaves the old output whole, and that the description is recognized under
   another name or through a link.
