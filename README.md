@@ -28,8 +28,8 @@ uncertainty could bring it there. The support class is the most demanding of bot
 1207 stands for the meter from 1207 to 1208.
 
 The exit code is 1 for a mistake in the description, which has to be UTF-8, or for a conflict with
-its log. It's 2 for a mistake on the command line, and 3 if a file can't be read or written. Warnings
-go to standard error and onto the sheets.
+its log. It's 2 for a mistake on the command line, and 3 if a file can't be read or written.
+Warnings go to standard error and onto the sheets.
 
 ## Describing a site
 
@@ -87,9 +87,9 @@ direction, give or take 5 degrees.
         "right": 2, "up": 1, "hole": { "depth": 48, "azimuth": 172, "rise": 3 } }
     ]
 
-An entry with a `boundary` is a *find*: that boundary passes within `uncertainty` of the place. For a
-fault, that's the middle of its zone. Name it as `boundaries` does. If two layers share a rock, give
-each a `name`, so that their bases can be told apart.
+An entry with a `boundary` is a *find*: that boundary passes within `uncertainty` of the place. For
+a fault, that's the middle of its zone. Name it as `boundaries` does. If two layers share a rock,
+give each a `name`, so that their bases can be told apart.
 
 A find describes its plane once more, with the same dip, dip direction and `angle_uncertainty`, and
 all that's said above about a point near a fault holds for it. The plane may then lie only where its
@@ -140,8 +140,8 @@ Proved, for every run:
 - At most one file is saved, and only after the description was accepted and the system has said
   that the output is a different file.
 - No command but `log` goes on to work out its document, or saves one, if any entry of the log was
-  marked as conflicting. Reading the entries and marking them drops none. Deciding which ones
-  conflict is only tested.
+  marked as conflicting. Neither the step that reads the entries nor the one that marks them drops
+  any. Deciding which ones conflict, and handing them from step to step, is only tested.
 
 The proofs begin after the rocks in a meter have been found, and end before rows and faces become
 text and pictures. They don't say that a run finishes without a panic.
@@ -159,8 +159,8 @@ Only tested:
   - A lone base reaches as far as its worst case, with every error at its limit. So does the doubt
     about a point's side of a lone fault, to the millimeter.
 - What the log does, in cases worked out by hand and on the same random sites.
-  - A log that's true of a random mountain never conflicts, and that mountain has no rock or boundary
-    where the narrowed tables don't list it.
+  - A log that's true of a random mountain never conflicts, and that mountain has no rock or
+    boundary where the narrowed tables don't list it.
   - With up to six faults, a slow model of the rules above gives the same results and the same "Off
     by". At sampled places, it expects and allows the same rocks, and allows each listed boundary.
   - The pictures are compared with a find in just one case.
@@ -181,7 +181,7 @@ Only tested:
   - A small face is colored where its rock is expected and dashed where it may be met, and nowhere
     that the uncertainties don't add up to.
   - The section has a line just where a boundary crosses it. That's tried with up to four faults.
-- That the sheets take seconds, on sites with 20 or 30 faults of which many are in doubt at once, and
-  on 57 km tunnels with 5,000 entries.
+- That the sheets take seconds, on sites with 20 or 30 faults of which many are in doubt at once,
+  and on 57 km tunnels with 5,000 entries.
 - That a failed save leaves the old output whole, and that the description is recognized under
   another name or through a link.
