@@ -1,7 +1,7 @@
 # Notes
 
 ## Open questions about the spec
-- Should a log be refused if each find agrees when it's taken, but together they leave their plane nowhere in some other place? That takes points that may be on either side of a fault. It isn't a conflict as the ticket defines one, so today the forecast is written, and in that place only the description limits the plane.
+- Which block is an unconfirmed find in, if it's right on an expected fault that displaces it? A confirmed find is refused there, but an unconfirmed one has to leave the forecast as it is. So today it's accepted, and its "Off by" is measured in the footwall unless it's more than a micrometer into the hanging wall.
 
 ## Rules that must always hold
 1. The table covers every meter of the tunnel once, with no gaps or overlaps.
@@ -13,7 +13,8 @@
 7. A run that fails never leaves half a sheet, and no run overwrites the site's description.
 8. Wherever a face or the section shows a rock's hatching, that rock is expected at that spot.
 9. If the mountain is as described and logged, within the stated uncertainties, no entry of the log conflicts.
-10. No forecast is ever written from a description that its own log conflicts with.
+10. No forecast is ever written from a description that its own log conflicts with. A find that isn't confirmed never conflicts, however far off it is.
+11. No meter ever gets lighter support, or fewer rocks, because of a find that isn't confirmed. The tables, drawings and warnings, and the other entries' results, are just as they'd be without it.
 
 ## Other rules
 - An uncertainty is a hard limit, not a standard deviation. All errors may reach their limits at once, and nothing beyond them is forecast.
@@ -21,13 +22,14 @@
 - A last part of a meter counts as a whole meter, with the last leg carried on at its final radius and grade.
 - Errors are added up without asking whether they can all happen together, so "possible" may name a rock a little earlier or later than it could really be met. An uncertain tilt is reckoned for the farthest part of a ball around each meter.
 - A point's side of a fault doesn't narrow down where that fault may be, where the point's own plane may be, or which side another point is on. Nor does its side of one fault use up its uncertainty for the next. That can only name more rocks.
-- A plane's point, or a find's place, that's within a millimeter of where a fault that displaces it is expected is refused, by `log` too. The fault's own finds count in that. If they move it off a point that it's still certain to pass through, that point may be on either side.
+- A plane's point, or a confirmed find's place, that's within a millimeter of where a fault that displaces it is expected is refused, by `log` too. The fault's own finds count in that. If they move it off a point that it's still certain to pass through, that point may be on either side.
 - A find that falls short by no more than a hundredth of a millimeter counts as just reaching.
 - A find that may be on either side of a fault agrees if it does on any of them. Its block, for what's expected and for "Off by", is the one that the best estimates put it in.
 - A fault with no slip doesn't divide blocks, so an expected plane never steps at one.
 - Where a tilt is uncertain, how near the expected plane may pass to a find is judged at that find's place. Elsewhere, it may then lie outside what the finds allow. It's possible there too, but not in between.
 - A find that conflicts gets no warning, and a run that's stopped by conflicts prints only those.
-- An entry that has a `rock` can't have a `boundary` or an `uncertainty`.
+- An entry that has a `rock` can't have a `boundary`, an `uncertainty` or `confirmed`.
+- A `confirmed` of null is refused like any other value but true or false. It isn't taken as left out.
 - Names are matched without regard to case. Two rocks, classes, faults or entries of the log can't share a name, and two classes can't share a demand.
 - Numbers are refused only outside ranges that no site comes near: a route of up to 1,000 km, grades of up to 100%, a profile of 0.1 to 1,000 m and coordinates within 100,000 km. A curve's radius has to be at least 1 m, and more than half the bore's width.
 - A layer's base whose point is hidden by an earlier layer gets a warning, since the layers may be out of order. Both bases are taken where their finds make them expected. A find's own place gets no such warning.
