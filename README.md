@@ -103,6 +103,10 @@ always counts as possible.
 **A rock narrows nothing, and nor does a hole that finds nothing.** A rock is only checked. Slips,
 widths and dips aren't narrowed either.
 
+Finds that may be on either side of a fault can each agree, and still together leave their plane
+nowhere in some other place. That isn't a conflict, and gets no warning. **In that place, only the
+description limits the plane.**
+
 Finds are taken fault by fault, youngest first, and then base by base, each boundary's in the log's
 order. A find *conflicts* if its plane, with the finds so far, can't come within its uncertainty of
 the place. It's then left out. Rocks are taken last, and one conflicts unless it's possible within a
