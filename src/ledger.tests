@@ -181,11 +181,12 @@ test "each entry is as far off as the model says, and agrees just when it does t
   for at, entry in log {
     checked = site.log[at]
     if ledger.verdicts.get(at) is some((off_by, agrees)) {
-      expect checked.agrees == agrees
+      expect checked.outcome == if agrees { :agrees } else { :conflicts }
       expect checked.off_by is some(meters) and (meters - off_by).abs() < 1e-4
     } else {
-      spare = if checked.agrees { 0.002 } else { 0.0 }
-      expect checked.agrees == ledger.possible_at(entry.place, spare, false).rocks.has(entry.number)
+      spare = if checked.outcome is :agrees { 0.002 } else { 0.0 }
+      is_possible = ledger.possible_at(entry.place, spare, false).rocks.has(entry.number)
+      expect checked.outcome == if is_possible { :agrees } else { :conflicts }
     }
   }
 }

@@ -118,5 +118,5 @@ fn log_line(site: Site, checked: Checked) -> List<Text> {
   }
 
   off_by = checked.off_by.map(meters => meters.to_fixed(1)) else ""
-  [checked.entry.name, met, off_by, if checked.agrees { "agrees" } else { "conflicts" }]
+  [checked.entry.name, met, off_by, checked.outcome.name]
 }

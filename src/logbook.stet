@@ -13,8 +13,14 @@ pub type Met = rock(RockId) | boundary(Boundary, uncertainty: Margin)
 
 pub data Entry { name: Text, place: Vector, met: Met }
 
+pub type Outcome = agrees | conflicts
+
+fn Outcome.of(agrees: Bool) -> Outcome {
+  if agrees { :agrees } else { :conflicts }
+}
+
 // Only a find has an `off_by`.
-pub data Checked { entry: Entry, off_by: F64? = none, agrees: Bool }
+pub data Checked { entry: Entry, off_by: F64? = none, outcome: Outcome }
 
 pub fn finds(entries: [Entry]) -> List<Find> {
   entries.filter_map(entry => {
@@ -30,10 +36,10 @@ pub fn check(geology: Geology, entries: [Entry]) -> List<Checked> {
     and every at, checked in result { identical(checked.entry, entries[at]) }
 
   parallel.map(entries, entry => match entry.met {
-    :rock(rock) => Checked { entry, agrees: is_possible(geology, rock, entry.place) }
+    :rock(rock) => Checked { entry, outcome: Outcome.of(is_possible(geology, rock, entry.place)) }
     :boundary(_, _) => {
       verdict = geology.verdict_on(entry.name)
-      Checked { entry, off_by: verdict.off_by, agrees: verdict.agrees }
+      Checked { entry, off_by: verdict.off_by, outcome: Outcome.of(verdict.agrees) }
     }
   })
 }

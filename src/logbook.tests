@@ -4,7 +4,7 @@ import ./site { Site }
 fn logged(entries: [Text]) -> Site { Site.read(samples.with_log(samples.faulted_json(), entries)) }
 
 fn agrees(rock: Str, chainage: F64, more: Str = "") -> Bool {
-  logged([samples.rock_entry("A", rock, chainage, more)]).log[0].agrees
+  logged([samples.rock_entry("A", rock, chainage, more)]).log[0].outcome is :agrees
 }
 
 // The gouge may reach from 143 to 157.

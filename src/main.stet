@@ -77,10 +77,10 @@ data Conflicts { names: List<Text> }
 
 // A crew mustn't dig by a forecast that's known to be wrong.
 fn Command.check_log(self, site: Site) {
-  claim fails == (self is not :log(_, _) and site.log.any(checked => not checked.agrees))
+  claim fails == (self is not :log(_, _) and site.log.any(checked => checked.outcome is :conflicts))
 
   if self is :log(_, _) { return }
-  conflicting = site.log.filter(checked => not checked.agrees)
+  conflicting = site.log.filter(checked => checked.outcome is :conflicts)
   if not conflicting.is_empty() {
     fail Conflicts { names: conflicting.map(checked => checked.entry.name) }
   }

@@ -70,7 +70,7 @@ test "a true log never conflicts, and its mountain holds no surprise" (
   truth = case.any_truth(edit rng)
   log = any_true_log(case, truth, rng.below(40), edit rng)
   site = logged_site(case, log, edit rng) else return
-  expect site.log.size == log.size and site.log.all(checked => checked.agrees)
+  expect site.log.size == log.size and site.log.all(checked => checked.outcome is :agrees)
 
   listed = crossings.find(site)
   for row in forecast.distance_table(site) {

@@ -166,7 +166,8 @@ test "a name that fits several boundaries is refused, but only if the log uses i
     layer("Schist", plane(80.0, 90.0, 2.0)),
     layer("Granite", plane(120.0, 90.0, 2.0)),
   ]
-  expect layered(layers, [], [find("Face81", "Base of Schist", 81.0, 0.5)]).log[0].agrees
+  expect layered(layers, [], [find("Face81", "Base of Schist", 81.0, 0.5)]).log[0].outcome
+    is :agrees
   expect layered(layers, [], [find("Face41", base, 41.0, 0.5)]) fails Invalid {
     message: `log[0] (Face41): "Base of Granite" fits several boundaries, so give each layer its own name`,
   }
@@ -183,7 +184,8 @@ test "a find that only just reaches agrees" {
   (tilt, reach) = each((0.0, 8.0), (10.0, 8.0 / 10.0.to_radians().cos()))
   (side, gap) = (each(-1.0, 1.0), each(0.0, 0.0001))
   log = [find("A", base, 60.0 + side * (reach + gap), 2.0)]
-  expect granite(plane(60.0, 90.0, 6.0, tilt), [], log).log[0].agrees == (gap == 0.0)
+  expect granite(plane(60.0, 90.0, 6.0, tilt), [], log).log[0].outcome
+    == if gap == 0.0 { :agrees } else { :conflicts }
 }
 
 test "finds that only just meet leave the plane one place" {
@@ -213,7 +215,7 @@ test "a rock agrees where it's expected, even if the finds allow no such plane t
       find("C", "F", 75.5, 0.0, `, "up": 100`),
     ],
   )
-  expect site.log.map(checked => checked.agrees) == [true, false, true]
+  expect site.log.map(checked => checked.outcome) == [:agrees, :conflicts, :agrees]
 }
 
 test "an expected plane doesn't step at a fault with no slip" {
@@ -268,7 +270,7 @@ test "where finds that agree leave a plane nowhere, its description alone limits
     find("A", base, 62.0, 0.1, `, "up": -18`),
     find("B", base, 156.5, 0.1),
   ])
-  expect site.log.all(checked => checked.agrees)
+  expect site.log.all(checked => checked.outcome is :agrees)
   expect boundary_lines(site)[0] == "Base of Granite|32|37.1|floor|47.1|crown|48"
 }
 
@@ -282,9 +284,9 @@ test "a point that's on a fault is on either side, once the fault is expected el
 
 // A drawn log had two such finds, whose places came out 1.14 micrometers apart on a sharp spiral.
 test "exact finds agree if only rounding parts them" {
-  (gap, agrees) = each((0.00000114, true), (0.000009, true), (0.000011, false))
+  (gap, outcome) = each((0.00000114, "agrees"), (0.000009, "agrees"), (0.000011, "conflicts"))
   log = [find("A", base, 62.0, 0.0), find("B", base, 62.0 + gap, 0.0)]
-  expect granite(plane(60.0, 90.0, 6.0), [], log).log[1].agrees == agrees
+  expect granite(plane(60.0, 90.0, 6.0), [], log).log[1].outcome.name == outcome
 }
 
 test "where a plane is expected is still listed among more than six faults in doubt" {
