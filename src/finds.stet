@@ -43,6 +43,17 @@ pub fn Geology.verdict_on(self, find_name: Str) -> Verdict {
   @verdicts.get(find_name) else panic("every find was taken")
 }
 
+// How far a place is from a boundary's plane, as that's finally expected in the place's own block.
+pub fn Geology.distance_to(self, boundary: Boundary, place: Vector) -> F64 {
+  (evidence, younger) = match boundary {
+    :fault(index) => (@faults[index].evidence, @faults[..index])
+    :base(index) => (@layers[index].evidence, @faults[..])
+  }
+
+  (block, _) = @expected_block(place, younger)
+  @expected_in(evidence, block).height_of(place).abs()
+}
+
 // Whether the plane may pass a find, in any block that the find may be in.
 fn Geology.leaves_room_for(self, evidence: Evidence, find: Anchor) -> Bool {
   spot = Solid.point(find.described.point)

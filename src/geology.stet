@@ -6,7 +6,7 @@ import ./fault { Block, Fault, Wall }
 import ./fixes { Fixes }
 import ./plane { Bands, Margin, Plane, Reading }
 import ./rocks { RockId }
-import ./solid { Solid }
+import ./solid { Solid, tolerance }
 import ./units { Vector }
 
 // Each fault that may lie on either side of a solid, or of a plane's point, doubles the blocks that
@@ -94,17 +94,25 @@ fn Geology.anchor_of(self, name: Str, described: Plane) -> Anchor {
 }
 
 fn Geology.home_of(self, name: Str, described: Plane) -> Block {
-  var block = Block()
-  for younger in @faults {
-    height = @expected_in(younger.evidence, block).height_of(described.point)
-    if height.abs() < on_plane_distance and younger.item.slip is not none {
-      fail OnFault { name, fault: younger.item.name }
+  (block, on_fault) = @expected_block(described.point, @faults)
+  if on_fault is some(fault) { fail OnFault { name, fault } }
+  block
+}
+
+// The block that a place is in if every estimate is right, and the first fault with a slip that
+// it's on. `faults` begins with the youngest. A place that's exactly on one is in its footwall.
+fn Geology.expected_block(self, place: Vector, faults: [Placed<Fault>]) -> (Block, Text?) {
+  var block = Block(), on_fault: Text? = none
+  for younger in faults {
+    height = @expected_in(younger.evidence, block).height_of(place)
+    if on_fault is none and height.abs() < on_plane_distance and younger.item.slip is not none {
+      on_fault = younger.item.name
     }
 
-    block.push(younger.item.counts_as(if height > 0.0 { :hanging_wall } else { :footwall }))
+    block.push(younger.item.counts_as(if height > tolerance { :hanging_wall } else { :footwall }))
   }
 
-  block
+  (block, on_fault)
 }
 
 // Every block that the uncertainties let a plane's point be in.

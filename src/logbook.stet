@@ -9,11 +9,12 @@ import ./units { Vector }
 // A rock agrees if it's possible this near to its place.
 const rock_distance = 0.001
 
-pub type Met = rock(RockId) | boundary(Boundary, uncertainty: Margin)
+// A find that isn't confirmed limits nothing, so its uncertainty isn't kept.
+pub type Met = rock(RockId) | boundary(Boundary, uncertainty: Margin) | unconfirmed(Boundary)
 
 pub data Entry { name: Text, place: Vector, met: Met }
 
-pub type Outcome = agrees | conflicts
+pub type Outcome = agrees | conflicts | unconfirmed
 
 fn Outcome.of(agrees: Bool) -> Outcome {
   if agrees { :agrees } else { :conflicts }
@@ -22,6 +23,7 @@ fn Outcome.of(agrees: Bool) -> Outcome {
 // Only a find has an `off_by`.
 pub data Checked { entry: Entry, off_by: F64? = none, outcome: Outcome }
 
+// The confirmed finds, which are all that the mountain is told of the log.
 pub fn finds(entries: [Entry]) -> List<Find> {
   entries.filter_map(entry => {
     :boundary(boundary, uncertainty) = entry.met else return none
@@ -40,6 +42,9 @@ pub fn check(geology: Geology, entries: [Entry]) -> List<Checked> {
     :boundary(_, _) => {
       verdict = geology.verdict_on(entry.name)
       Checked { entry, off_by: verdict.off_by, outcome: Outcome.of(verdict.agrees) }
+    }
+    :unconfirmed(boundary) => {
+      Checked { entry, off_by: geology.distance_to(boundary, entry.place), outcome: :unconfirmed }
     }
   })
 }

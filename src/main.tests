@@ -208,3 +208,43 @@ test "a rock that agrees narrows nothing" with scenarios {
     expect run_command("table site.json") == before
   })
 }
+
+test "an unconfirmed find changes only the log's listing, however far off it is" with scenarios {
+  with_tool(() => {
+    commands = [
+      "table site.json",
+      "boundaries site.json",
+      "face site.json 146",
+      "section site.json",
+    ]
+    (before, sheets_before) =
+      (commands.map(command => run_command(command)), run_command("sheets site.json"))
+    write_logged([
+      samples.find("Night 1", "F1", 153.0, 0.5, samples.unconfirmed),
+      samples.find("Night 2", "F1", 20.0, 0.5, samples.unconfirmed),
+    ])
+    expect commands.map(command => run_command(command)) == before
+    printed = """
+      Entry    Met  Off by (m)  Result
+      Night 1  F1          3.0  unconfirmed
+      Night 2  F1        130.0  unconfirmed
+      """
+    expect run_command("log site.json") == CommandResult { stdout: "{printed}\n" }
+
+    page = run_command("sheets site.json").stdout
+    (forecast_part, some(log_part)) = page.cut_text("<h2>Log</h2>") else panic("the log is listed")
+    expect sheets_before.stdout == "{forecast_part}\n</body>\n</html>\n"
+    expect log_part.count(">unconfirmed<") == 2
+  })
+}
+
+test "a wrong use of `confirmed` exits with 1" with scenarios {
+  with_tool(() => {
+    write_logged([samples.rock_entry("Face 80", "Granite", 80.0, samples.unconfirmed)])
+    expect run_command("table site.json")
+      == refusal(1, `log[0] (Face 80): has a rock, so it can't have "confirmed"`)
+    write_logged([samples.find("Night 1", "F1", 150.0, 1.0, `, "confirmed": "no"`)])
+    expect run_command("table site.json")
+      == refusal(1, `log[0] (Night 1): "confirmed" must be true or false`)
+  })
+}

@@ -2,7 +2,7 @@
 import ./crossings
 import ./forecast { distance_table }
 import ./listing
-import ./samples { find, hole, rock_entry }
+import ./samples { find, hole, rock_entry, unconfirmed }
 import ./site { Invalid, Site }
 
 const base = "Base of Granite"
@@ -296,4 +296,96 @@ test "where a plane is expected is still listed among more than six faults in do
     find("B", base, 45.0, 0.0, `, "up": -100`),
   ])
   expect boundary_lines(site).has("Base of Granite|75|75.5|mid-face|75.5|mid-face|76")
+}
+
+test "an unconfirmed find narrows nothing, and is listed" {
+  site = granite(
+    plane(100.0, 90.0, 10.0),
+    [],
+    [find("Night 1", base, 80.0, 1.0, hole(24.0) + unconfirmed)],
+  )
+  expect log_lines(site) == ["Night 1|Base of Granite|4.0|unconfirmed"]
+  expect table_lines(site) == [
+    "0|90|90|light|Granite|",
+    "90|100|10|medium|Granite|Schist",
+    "100|110|10|medium|Schist|Granite",
+    "110|200|90|medium|Schist|",
+  ]
+}
+
+test "an unconfirmed find is measured from where a later, confirmed one puts its plane" {
+  site = granite(
+    plane(100.0, 90.0, 10.0),
+    [],
+    [
+      find("Night 1", base, 80.0, 1.0, hole(24.0) + unconfirmed),
+      rock_entry("Face 80", "Granite", 80.0),
+      find("Day 1", base, 82.0, 2.0, hole(20.5) + `, "confirmed": true`),
+    ],
+  )
+  expect log_lines(site) == [
+    "Night 1|Base of Granite|1.5|unconfirmed",
+    "Face 80|Granite||agrees",
+    "Day 1|Base of Granite|2.5|agrees",
+  ]
+  expect table_lines(site) == [
+    "0|100|100|light|Granite|",
+    "100|102|2|medium|Granite|Schist",
+    "102|103|1|medium|Granite; Schist|",
+    "103|105|2|medium|Schist|Granite",
+    "105|200|95|medium|Schist|",
+  ]
+}
+
+test "an unconfirmed find of a fault leaves its zone's support as it was" {
+  zone = `, "zone": { "rock": "Gouge", "width": 4, "uncertainty": 0 }`
+  description =
+    samples.straight_json(`{ "rock": "Granite" }`, fault("Main fault", 100.0, 6.0, zone))
+  site = Site.read(samples.with_log(description, [
+    find("Night 2", "Main fault", 70.0, 0.5, hole(33.0) + unconfirmed),
+  ]))
+  expect log_lines(site) == ["Night 2|Main fault|3.0|unconfirmed"]
+  expect table_lines(site) == [
+    "0|92|92|light|Granite|",
+    "92|98|6|heavy|Granite|Gouge",
+    "98|102|4|heavy|Gouge|Granite",
+    "102|108|6|heavy|Granite|Gouge",
+    "108|200|92|light|Granite|",
+  ]
+}
+
+test "an unconfirmed find is measured in its own block, square to the plane" {
+  site = granite(
+    plane(50.0, 45.0, 5.0),
+    [fault("Main fault", 100.0, 0.0, slip(80.0))],
+    [
+      find("Face 52", base, 52.0, 0.5),
+      find("Night 3", base, 110.0, 1.0, hole(23.0) + unconfirmed),
+      find("Night 4", base, 110.0, 1.0, hole(21.5) + unconfirmed),
+    ],
+  )
+  expect log_lines(site) == [
+    "Face 52|Base of Granite|1.4|agrees",
+    "Night 3|Base of Granite|0.7|unconfirmed",
+    "Night 4|Base of Granite|0.4|unconfirmed",
+  ]
+}
+
+// The base crosses the axis at 40 in the footwall, and at 80 in the hanging wall.
+test "an unconfirmed find on a fault isn't refused, and gets no warning" {
+  (chainage, off_by) = each((62.9995, "16.3"), (63.0, "16.3"), (63.0005, "12.0"))
+  site = granite(
+    plane(40.0, 45.0, 2.0),
+    [fault("F", 63.0, 6.0, slip(40.0))],
+    [find("A", base, chainage, 1.0, unconfirmed)],
+  )
+  expect log_lines(site) == ["A|Base of Granite|{off_by}|unconfirmed"]
+  expect site.geology.warnings().is_empty()
+}
+
+test "an unconfirmed find of a fault settles no point's side, even if it's at that point" {
+  log = [find("A", "F", each(60.0, 66.0), 1.0, unconfirmed)]
+  expect granite(plane(60.0, 45.0, 0.0), [fault("F", 63.0, 6.0, slip(40.0))], log).geology
+      .warnings()
+    == ["Base of Granite: its point may be on either side of F, and both sides are allowed for"]
 }

@@ -49,6 +49,8 @@ pub fn find(name: Str, boundary: Str, chainage: F64, uncertainty: F64, more: Str
     + "\"uncertainty\": {uncertainty}{more} }"
 }
 
+pub const unconfirmed = `, "confirmed": false`
+
 pub fn hole(depth: F64, azimuth: F64 = 0.0, rise: F64 = 0.0) -> Text {
   ", \"hole\": \{ \"depth\": {depth}, \"azimuth\": {azimuth}, \"rise\": {rise} }"
 }

@@ -67,6 +67,7 @@ data LogEntry {
   rock: Name?,
   boundary: Name?,
   uncertainty: Margin?,
+  confirmed: json.Tree?,  // A `Bool?` would take null as left out, and so as true.
   chainage: F64,
   right: Coordinate = 0.0,
   up: Coordinate = 0.0,
@@ -287,8 +288,15 @@ fn Reader.log(self, entries: [LogEntry], boundaries: Boundaries) -> List<Entry> 
     var place = @place(entry.chainage, path, entry.right, entry.up)
     if entry.hole is some(hole) { place = place + hole.direction() * hole.depth }
     met: Met = match (entry.rock, entry.boundary, entry.uncertainty) {
+      (some(_), none, _) if entry.confirmed is not none => {
+        fail invalid(path, "has a rock, so it can't have \"confirmed\"")
+      }
       (some(rock), none, none) => :rock(@rocks.find(rock, path))
-      (none, some(name), some(uncertainty)) => :boundary(boundaries.find(name, path), uncertainty)
+      (none, some(name), some(uncertainty)) => match entry.confirmed {
+        none | some(:bool(true)) => :boundary(boundaries.find(name, path), uncertainty)
+        some(:bool(false)) => :unconfirmed(boundaries.find(name, path))
+        else => fail invalid(path, "\"confirmed\" must be true or false")
+      }
       (none, some(_), none) => fail invalid(path, "needs an uncertainty, since it has a boundary")
       (some(_), none, some(_)) => fail invalid(path, "has a rock, so it can't have an uncertainty")
       else => fail invalid(path, "needs a rock or a boundary, but not both")

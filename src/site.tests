@@ -186,3 +186,28 @@ test "an entry has either a rock, or a known boundary and its uncertainty" {
   expect log_complaint([sound.replace("F1", "Base of Schist")])
     == `log[0] (P1): "Base of Schist" isn't a fault, or "Base of" a layer that has one`
 }
+
+test "`confirmed` is true or false, and never null" {
+  value = each(`"no"`, `"false"`, "0", "1", "null", "[]", `{}`)
+  expect log_complaint([samples.find("Night 1", "F1", 150.0, 2.0, ", \"confirmed\": {value}")])
+    == `log[0] (Night 1): "confirmed" must be true or false`
+}
+
+test "a rock can't have `confirmed`, whatever its value" {
+  value = each("true", "false", "null", `"no"`)
+  expect log_complaint([samples.rock_entry("Face 80", "Schist", 80.0, ", \"confirmed\": {value}")])
+    == `log[0] (Face 80): has a rock, so it can't have "confirmed"`
+}
+
+test "an unconfirmed find still needs all its fields, and a name of its own" {
+  sound = samples.find("P1", "F1", 150.0, 2.0, samples.unconfirmed)
+  optional = omissions(json.parse(sound).tree(), "")
+    .filter(((_, less)) => log_complaint([less.json()]) == "accepted")
+  expect optional.map(((field, _)) => field) == ["/confirmed"]
+  expect log_complaint([samples.find("p1", "F1", 150.0, 2.0), sound])
+    == `log[1]: "P1" is listed twice`
+  expect log_complaint([sound.replace("F1", "F2")])
+    == `log[0] (P1): "F2" isn't a fault, or "Base of" a layer that has one`
+  expect log_complaint([sound.replace("150", "201")])
+    == "log[0] (P1): the chainage must be from 0 to 200"
+}
