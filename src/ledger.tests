@@ -6,7 +6,7 @@ import ./excess {
 }
 import ./forecast
 import ./model { Case, Surface }
-import ./model_log { Logged, any_true_log, logged_site }
+import ./model_log { Logged, any_true_log, any_unconfirmed, logged_site }
 import ./model_tunnel { Place }
 import ./site { Site }
 import ./solid { Solid }
@@ -124,7 +124,7 @@ fn Ledger.of(case: Case, log: [Logged]) -> Ledger {
     ledger.fixes.push([description])
     for at, entry in log {
       uncertainty = entry.uncertainty else continue
-      if entry.number != index { continue }
+      if entry.number != index or not entry.is_confirmed { continue }
       find = ledger.fix(index, entry.place, uncertainty)
       if ledger.has_point_on_fault { return ledger }
       agrees = find.homes.any(walls => {
@@ -140,6 +140,16 @@ fn Ledger.of(case: Case, log: [Logged]) -> Ledger {
   }
 
   ledger
+}
+
+// How far an unconfirmed find is from its surface in its own block, with all the others taken.
+fn Ledger.final_distance(self, entry: Logged) -> F64 {
+  var walls = Walls()
+  for younger in 0..min(entry.number, @case.described.faults) {
+    walls.push(@height(younger, entry.place, walls) > rounding)
+  }
+
+  @height(entry.number, entry.place, walls).abs()
 }
 
 // A tilt is reckoned with the blur of a whole meter, or else at just that place.
@@ -166,6 +176,7 @@ fn any_ledger(is_clustered: Bool, edit rng: Rng) -> (Ledger, List<Logged>, Site)
     log += any_true_log(case, truth, rng.below(most), edit rng)
   }
 
+  log += any_unconfirmed(case, rng.below(8), edit rng)
   rng.shuffle(edit log)
   (ledger, site) = (Ledger.of(case, log), logged_site(case, log, edit rng))
   expect (site is none) == ledger.has_point_on_fault
@@ -180,7 +191,10 @@ test "each entry is as far off as the model says, and agrees just when it does t
   (ledger, log, site) = any_ledger(is_clustered, edit rng) else return
   for at, entry in log {
     checked = site.log[at]
-    if ledger.verdicts.get(at) is some((off_by, agrees)) {
+    if not entry.is_confirmed {
+      expect checked.outcome is :unconfirmed
+      expect checked.off_by is some(meters) and (meters - ledger.final_distance(entry)).abs() < 1e-4
+    } else if ledger.verdicts.get(at) is some((off_by, agrees)) {
       expect checked.outcome == if agrees { :agrees } else { :conflicts }
       expect checked.off_by is some(meters) and (meters - off_by).abs() < 1e-4
     } else {

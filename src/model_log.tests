@@ -8,7 +8,7 @@ import ./samples
 import ./site { Site }
 
 // A find of one of the model's surfaces, or else the rock that has that number.
-pub data Logged { place: Place, number: Int, uncertainty: F64? = none }
+pub data Logged { place: Place, number: Int, uncertainty: F64? = none, is_confirmed: Bool = true }
 
 // Finds are up to their whole uncertainty off, often square to a surface.
 pub fn any_true_log(case: Case, truth: Mountain, size: Int, edit rng: Rng) -> List<Logged> {
@@ -38,8 +38,21 @@ pub fn any_true_log(case: Case, truth: Mountain, size: Int, edit rng: Rng) -> Li
   log
 }
 
+// Reports of any surface, in a mountain of their own. Some are near it, and some are far off.
+pub fn any_unconfirmed(case: Case, size: Int, edit rng: Rng) -> List<Logged> {
+  rumor = case.any_truth(edit rng)
+  var reports = any_true_log(case, rumor, size, edit rng)
+  for edit report in reports {
+    if report.uncertainty is none { report.number = rng.below(rumor.surfaces.size) }
+    report.uncertainty = report.uncertainty else 0.0
+    report.is_confirmed = false
+  }
+
+  reports
+}
+
 // Reaches the place by a hole from anywhere in the tunnel.
-fn Logged.json(self, case: Case, name: Str, edit rng: Rng) -> Text {
+pub fn Logged.json(self, case: Case, name: Str, edit rng: Rng) -> Text {
   chainage = any_chainage(case.tunnel, edit rng)
   (right, above) = (between(edit rng, -5.0, 5.0), between(edit rng, -5.0, 5.0))
   hole = @place - case.tunnel.place(chainage, right, above)
@@ -48,13 +61,18 @@ fn Logged.json(self, case: Case, name: Str, edit rng: Rng) -> Text {
   more = ", \"right\": {right}, \"up\": {above}" + samples.hole(hole.length(), azimuth, rise)
   uncertainty = @uncertainty else return samples.rock_entry(name, "N{@number}", chainage, more)
   boundary = if @number < case.described.faults { "N{@number}" } else { "Base of N{@number}" }
-  samples.find(name, boundary, chainage, uncertainty, more)
+  state = if @is_confirmed { "" } else { samples.unconfirmed }
+  samples.find(name, boundary, chainage, uncertainty, more + state)
 }
 
 // None if a point is refused for being on a fault.
 pub fn logged_site(case: Case, log: [Logged], edit rng: Rng) -> Site? {
   var entries = List<Text>()
   for at, entry in log { entries.push(entry.json(case, "E{at}", edit rng)) }
+  site_with(case, entries)
+}
+
+pub fn site_with(case: Case, entries: [Text]) -> Site? {
   Site.read(samples.with_log(case.json(), entries)) catch e {
     expect e.message.contains("its point is on the fault")
     return none

@@ -1,3 +1,6 @@
+import random
+import ./model { any_case }
+import ./model_log { any_true_log, any_unconfirmed, site_with }
 import ./samples
 
 test "each row in the stretch gets a face, and so does each regular step" {
@@ -33,4 +36,40 @@ test "the sheets end with the whole log, if it has entries" {
   empty = page(Site.read(samples.with_log(samples.faulted_json(), [])), stretch, none).into_text()
   expect not empty.contains("Off by")
   expect empty == page(Site.read(samples.faulted_json()), stretch, none).into_text()
+}
+
+// The sheets have the warnings, the drawings and every table, and end with the log.
+fn before_log(site: Site) -> Text {
+  stretch = Stretch { from: site.bore.route.start, to: site.bore.route.end }
+  page(site, stretch, none).into_text().trim_suffix("\n</body>\n</html>\n").cut_text("<h2>Log<").0
+}
+
+test "unconfirmed finds add their own lines to the sheets, and change nothing else" (
+  seed: u32,
+  is_clustered: Bool,
+) {
+  var rng = random.new(seed), case = any_case(edit rng)
+  if is_clustered { case.cluster(edit rng) }
+
+  // The confirmed entries come from two mountains, so some conflict.
+  var log = any_unconfirmed(case, 1 + rng.below(12), edit rng)
+  for most in [6, 3] {
+    truth = case.any_truth(edit rng)
+    log += any_true_log(case, truth, rng.below(most), edit rng)
+  }
+
+  rng.shuffle(edit log)
+  var all = List<Text>(), confirmed = List<Text>()
+  for at, entry in log {
+    all.push(entry.json(case, "E{at}", edit rng))
+    if entry.is_confirmed { confirmed.push(all[at]) }
+  }
+
+  (reported, unreported) = (site_with(case, all), site_with(case, confirmed))
+  expect (reported is none) == (unreported is none)
+  (some(site), some(plain)) = (reported, unreported) else return
+  expect before_log(site) == before_log(plain)
+  lines = listing.log(site).lines
+  expect lines.map(cells => cells[0]) == List.filled_by(log.size, at => "E{at}")
+  expect lines.filter(cells => cells[3] != "unconfirmed") == listing.log(plain).lines
 }
