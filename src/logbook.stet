@@ -31,11 +31,25 @@ pub fn finds(entries: [Entry]) -> List<Find> {
   })
 }
 
+// Wherever it stands in the log, an unconfirmed find leaves the others just as they'd be without
+// it.
+pub proof fn unconfirmed_is_left_out(entries: [Entry], without: [Entry], at: Int) {
+  require 0 <= at < entries.size and entries[at].met is :unconfirmed(_)
+  require identical(without, entries[..at] + entries[at + 1..])
+
+  claim identical(finds(entries), finds(without))
+}
+
 // `geology` has to have been made with these entries' finds.
 pub fn check(geology: Geology, entries: [Entry]) -> List<Checked> {
   // No entry goes unchecked, and they keep their order.
   claim result.size == entries.size
     and every at, checked in result { identical(checked.entry, entries[at]) }
+
+  // An unconfirmed find is marked as that, so it never conflicts. No other entry is.
+  claim every checked in result {
+    (checked.outcome is :unconfirmed) == (checked.entry.met is :unconfirmed(_))
+  }
 
   parallel.map(entries, entry => match entry.met {
     :rock(rock) => Checked { entry, outcome: Outcome.of(is_possible(geology, rock, entry.place)) }

@@ -74,6 +74,8 @@ data LogEntry {
   hole: HoleEntry?,
 }
 
+spec fn LogEntry.is_unconfirmed(self) -> Bool { @confirmed is some(:bool(false)) }
+
 type Rise = F64 where -90.0 <= it <= 90.0, "must be from -90 to 90 degrees"
 
 data HoleEntry { depth: Margin, azimuth: Azimuth, rise: Rise }
@@ -190,6 +192,15 @@ fn Reader.mountain(
   layer_entries: [LayerEntry],
   log_entries: [LogEntry],
 ) -> (Geology, List<Checked>) {
+  // The mountain is worked out from confirmed finds alone.
+  claim if succeeds {
+    any Geology.new(_, _, _, finds) returned made {
+      identical(result.0, made) and every find in finds {
+        any entry in log_entries { entry.name == find.name and not entry.is_unconfirmed() }
+      }
+    }
+  }
+
   _ = Names.new("faults", fault_entries.map(entry => entry.name))
   var faults = List<Fault>(), layers = List<Layer>()
   for at, entry in fault_entries { faults.push(@fault(entry, "faults[{at}]")) }
@@ -277,6 +288,13 @@ fn Reader.log(self, entries: [LogEntry], boundaries: Boundaries) -> List<Entry> 
   // No entry is dropped.
   claim if succeeds {
     result.size == entries.size and every at, entry in result { entry.name == entries[at].name }
+  }
+
+  // Just those that say `"confirmed": false` are unconfirmed.
+  claim if succeeds {
+    every at, entry in result {
+      (entry.met is :unconfirmed(_)) == entries[at].is_unconfirmed()
+    }
   }
 
   _ = Names.new("log", entries.map(entry => entry.name))
