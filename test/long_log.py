@@ -112,7 +112,10 @@ def check_time(label, site):
         preexec_fn=lambda: resource.setrlimit(resource.RLIMIT_CPU, (MOST_SECONDS, MOST_SECONDS)))
     assert run.returncode >= 0, f"stopped after {MOST_SECONDS} s: {label}"
     assert run.returncode == 0, run.stderr
-    assert run.stdout.count(">agrees<") == ENTRIES
+    unconfirmed = sum(entry.get("confirmed") is False for entry in site["log"])
+    assert run.stdout.count(">unconfirmed<") == unconfirmed
+    assert run.stdout.count(">agrees<") == len(site["log"]) - unconfirmed
+    return run.stdout
 
 
 draw = random.Random(1)
@@ -129,3 +132,11 @@ check_time("finds in doubt", site)
 
 site["log"] = [{"name": f"E{n}", "rock": "Rock 0", "chainage": n * 11.4} for n in range(ENTRIES)]
 check_time("rocks", site)
+
+site = logged_site(crossed_by_faults(draw, 1), 1, False, draw)
+for entry in site["log"][::2]:
+    entry["confirmed"] = False
+reported = check_time("unconfirmed finds", site)
+site["log"] = site["log"][1::2]
+plain = check_time("just the confirmed ones", site)
+assert reported.split("<h2>Log<")[0] == plain.split("<h2>Log<")[0]
