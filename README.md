@@ -49,7 +49,7 @@ A field marked ? may be left out.
 | `faults`? | Youngest first: `name`, `plane`, `slip`? and `zone`? A fault displaces every layer, and the faults after it. |
 | a `slip` | The `distance` that the hanging wall has moved, its `uncertainty`, and its `rake`: -90 for normal, 90 for reverse, 0 for left-lateral and 180 for right-lateral. |
 | a `zone` | The crushed `rock` around the plane, its whole `width`, and that width's `uncertainty`. |
-| `log`? | What was met: a unique `name`, a place, and either a `rock`, or a `boundary` and its `uncertainty`. |
+| `log`? | What was met: a unique `name`, a place, and either a `rock`, or a `boundary` with its `uncertainty` and `confirmed`? |
 | a place | A `chainage`, meters `right`? of the axis and `up`? from it, looking ahead, and a `hole`? It may be outside the bore. |
 | a `hole` | The place is `depth` meters farther, straight toward `azimuth`, at `rise` degrees above level (-90 to 90). |
 
@@ -120,6 +120,19 @@ and names each conflicting entry. `log` takes `--csv` too, and lists every entry
 "Off by" is a find's distance from its plane, as that was expected just before the find was taken,
 measured square to the plane.
 
+A find with `"confirmed": false` is a report that no geologist has checked yet. Left out,
+`confirmed` is true. Any other value is refused, and so is a `rock` entry that has the field.
+
+    { "name": "Night 1", "boundary": "Joch fault", "uncertainty": 1, "chainage": 1180,
+      "hole": { "depth": 30, "azimuth": 172, "rise": 0 }, "confirmed": false }
+
+**An unconfirmed find is only listed.** It needs all its fields and a name of its own, but it
+narrows nothing, moves no plane, gets no warning and never conflicts. The tables, the drawings, the
+warnings and the other entries' lines are just as they'd be without it. Its Result is "unconfirmed".
+Its "Off by" is measured in its own fault block, square to its plane as that's finally expected,
+with every confirmed find taken, whether earlier or later in the log. Once it's confirmed, set the
+field to true or remove it, and the find counts like any other.
+
 With 5,000 entries, the sheets of a 57 km tunnel whose faults cross it nearly square take 2 to 4
 seconds, or about 13 with 20 flat bases that follow it. Finds that may be on either side of many
 faults take longer. A site whose faults strike in any direction took 7 seconds with no log, about 20
@@ -146,6 +159,10 @@ Proved, for every run:
 - No command but `log` goes on to work out its document, or saves one, if any entry of the log was
   marked as conflicting. Neither the step that reads the entries nor the one that marks them drops
   any. Deciding which ones conflict, and handing them from step to step, is only tested.
+- Just the entries that say `"confirmed": false` are read as unconfirmed, and such an entry is never
+  marked as conflicting. The mountain is given no find but in the name of one of the other entries.
+  Taking an unconfirmed find out of the log, as that was read, leaves the list of finds the same.
+  That every meter then keeps its rocks and its support is only tested.
 
 The proofs begin after the rocks in a meter have been found, and end before rows and faces become
 text and pictures. They don't say that a run finishes without a panic.
@@ -168,6 +185,9 @@ Only tested:
   - With up to six faults, a slow model of the rules above gives the same results and the same "Off
     by". At sampled places, it expects and allows the same rocks, and allows each listed boundary.
   - The pictures are compared with a find in just one case.
+  - With and without unconfirmed finds, the sheets are the same to the byte up to the log's listing,
+    and the other entries have the same lines there. That's also tried on a 57 km tunnel, up to the
+    listing. The slow model gives an unconfirmed find the same "Off by".
 - How closely the bore is followed. Each meter of a curve is taken as straight, and a round wall as
   a polygon just outside it. With radii from 40 m, grades up to 12% and a bore up to 10 m across,
   the model finds that right to 5 mm at the wall and 1 cm at a flat floor. On a tighter curve, more
