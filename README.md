@@ -141,34 +141,34 @@ with finds of every plane, and about 70 with all of them on one flat base.
 ## What's proved and what's tested
 
 Proved, for every table and face that the program works out:
-- The table's rows run end to end, and cover every meter of the route once. A new row starts only
-  where something changes.
-- A row names just the rocks that were found in each of its meters, as expected or possible. Each is
-  named once, and both lists are in the site's order. The row's support class is that of one of
-  them, and none of them has a more demanding one.
+- The table covers every meter once, from the route's start to its end. A new row starts only where
+  something changes.
+- A row names just the rocks that were worked out for each of its meters, as expected or possible.
+  Each is named once, in the site's order.
+- A row's support class is the most demanding of its rocks' classes.
 - A face has the same rocks and class as the table's row at that distance.
-- Cut down to a shift's stretch, the rows still run end to end and cover each of its meters once,
-  with the same rocks and class. The section's panels run end to end too, and joining rows into bars
-  adds no meter and loses none.
+- A shift's table covers each meter of its stretch once, with the whole table's rocks and class.
+- The section's panels cover its stretch with no gap or overlap. A bar under the section covers just
+  the meters of the rows that it's drawn for.
 
 Proved, for every run:
-- When the list of rocks is read, each gets the class that it names. A list of classes in which two
-  have the same demand is never accepted.
-- At most one file is saved, and only after the description was accepted and the system has said
-  that the output is a different file.
-- No command but `log` goes on to work out its document, or saves one, if any entry of the log was
-  marked as conflicting. Neither the step that reads the entries nor the one that marks them drops
-  any. Deciding which ones conflict, and handing them from step to step, is only tested.
-- Just the entries that say `"confirmed": false` are read as unconfirmed, and such an entry is never
-  marked as conflicting. The mountain is given no find but in the name of one of the other entries.
-  Taking an unconfirmed find out of the log, as that was read, leaves the list of finds the same.
-  That every meter then keeps its rocks and its support is only tested.
+- Each rock gets the class that it names, and two classes with the same demand are refused. Reading
+  each class's demand is only tested.
+- At most one file is saved, and only after the description was accepted and the operating system
+  has said that the output is a different file.
+- Every entry of the log is read, and every entry that's checked gets a result. If any result is
+  "conflicts", no command but `log` writes a document. Deciding which entries conflict, and passing
+  the log between these steps, is only tested.
+- An entry is unconfirmed just when it says `"confirmed": false`. It then never conflicts, and is left
+  out of the finds that narrow the forecast. That every meter keeps its rocks and its support is only
+  tested. So is that each confirmed find is used, with its own place and uncertainty.
 
-The proofs begin after the rocks in a meter have been found, and end before rows and faces become
-text and pictures. They don't say that a run finishes without a panic.
+No proof covers the geometry: where the route runs and ends, or which rocks and boundaries are in a
+meter. None covers turning rows and faces into text and pictures. Nor do they say that a good
+description is accepted, or that a run never crashes.
 
 Only tested:
-- Finding the rocks and the boundaries. The route and the cutting are compared with cases worked out
+- The geometry. The route, the rocks and the boundaries are compared with cases worked out
   by hand, and with a separate model of random sites. Those have a circle or an arch, up to four
   straights, arcs and spirals, changes of grade, overturned layers, planes fixed by a point or a
   chainage, and up to nine faults.
@@ -206,6 +206,7 @@ Only tested:
     that the uncertainties don't add up to.
   - The section has a line just where a boundary crosses it. That's tried with up to four faults.
 - That the sheets take seconds, on sites with 20 or 30 faults of which many are in doubt at once,
-  and on 57 km tunnels with 5,000 entries.
+  and on 57 km tunnels with 5,000 entries. A long log among many faults in doubt isn't tested, and
+  can take minutes: see [REVIEWS.md](REVIEWS.md).
 - That a failed save leaves the old output whole, and that the description is recognized under
   another name or through a link.
