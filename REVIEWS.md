@@ -82,3 +82,79 @@ Two limits that the owner has accepted are as described. Rock 3 mm into the oute
 a radius of 40 m, and 5 mm is found. A base that dips 5 degrees, at 60 give or take 1, is never taken
 to be beyond an exact fault at 64 with 40 m of slip. Described at 68, which is only 0.7 m off square
 to the plane, it gets heavier support on all 136 m past the fault. Neither run warns.
+
+## 2027-01-09, at 73d40c5
+
+One bug gives too little support, and two are small. The code is as it was for the review above, so
+its bugs and questions still stand.
+
+### What was tried
+- 1,000 random sites, each held against six exact descriptions within its uncertainties. With each
+  fault's `rake` kept as described, 32 sites missed a rock or a boundary, which is bug 1. With the
+  slip turned along with the plane instead, none did.
+- 3,000 sites with made-up logs, where the review above had true ones. None crashed. Repeating the
+  finds changed no table, and the table named every rock entry that agreed.
+- About 1,000 sites with round numbers and ties, moved to the national grid and turned by 37 degrees.
+  No expected rock changed. Turning moved what's possible by a meter or so on about 20 of them.
+- Seven pictures, seen through a rough renderer, and a face's percentages against the circle's formula.
+- Output through links, descriptors and a named pipe, eight runs saving to one file, odd command
+  lines, and odd characters in the SVG.
+- 1,000 km, 114,000 legs, 2,000 layers, ten faults along the bore, and a face at every meter of
+  57 km. None took over 10 s.
+- Not tried: real fonts and printing, for want of a browser.
+
+### Bugs, worst first
+Each input has a level straight that heads north from east, north and elevation 0, and a 10 m
+circle. Granite needs light support, and Schist medium.
+
+**1. A gently dipping fault that's tilted within its `angle_uncertainty` brings rock that the table
+doesn't name.** The straight is 600 m long.
+
+    "layers": [
+      { "rock": "Granite",
+        "base": { "point": { "east": 0, "north": 300, "elevation": -200 },
+                  "dip": 90, "dip_direction": 180, "uncertainty": 1 } },
+      { "rock": "Schist" }
+    ],
+    "faults": [
+      { "name": "Thrust",
+        "plane": { "point": { "east": 0, "north": 300, "elevation": -100 },
+                   "dip": 15, "dip_direction": 90, "uncertainty": 1, "angle_uncertainty": 5 },
+        "slip": { "distance": 200, "rake": 90, "uncertainty": 1 } }
+    ]
+
+- Right: Schist possible, with medium support, from 237 or earlier. A `dip_direction` of 71 tilts
+  the thrust by only 4.9 degrees. Given that, with an `angle_uncertainty` of 0 and the same slip and
+  rake, the program itself expects Schist from 237. So rules 4, 5 and 9 in NOTES.md cover that mountain.
+- Seen: Granite alone and light support up to 281, with no warning, so **44 m get too little
+  support.** The base is listed from 281 to 319. A true find of it at 237, give or take 0.5,
+  "conflicts", as does Schist at 250, and that stops every forecast.
+- With the thrust's dip at 10, 20, 30 and 40, the base can come about 77, 28, 11 and 2 m before its
+  "Earliest". At 45 and 60 it didn't. Neither README.md nor NOTES.md gives such a limit, or says that
+  a tilt changes the rake.
+
+**2. A boundary that comes in across the whole face is said to enter at one wall.** The straight is
+200 m long. Granite lies over Schist, with the base
+`{ "chainage": 100, "dip": 90, "dip_direction": 180, "uncertainty": 1 }`. A fault with no slip and no
+zone has its point at east 3, north 0 and elevation 0, `dip` 90, `dip_direction` 90 and `uncertainty` 0.
+- Right: the base enters and leaves at "mid-face", as it does without the fault, which moves nothing.
+- Seen: `boundaries` has "right wall" for both. With the same fault given as `dip_direction` 270, it
+  has "mid-face". On 47 of the sites with round numbers, just moving to the national grid changed
+  these words too. The distances stayed the same.
+
+**3. On a face, one rock's number hides another's.** The straight is 200 m long. Granite, Schist,
+Gouge and Granite lie flat, with exact bases at elevations 0.1, 0 and -0.1. Run `face` at 50.
+- Right: the numbers 1, 2 and 3 can all be read, since they tie the drawing to its key.
+- Seen: the white box of 3 covers the 2, so both thin beds read as rock 3. The key names all three.
+
+### For the owner to decide
+- **Does a normal fault stay normal if it may lean past upright?** On a 200 m straight, Granite lies
+  over Schist, with a flat base through east 0, north 20 and elevation -20, give or take 1. A fault at
+  100, give or take 1 m and 5 degrees, dips 88 toward 0, and has 40 m of slip at a rake of -90. The
+  table has Granite alone and light support throughout. Dipping 88 toward 180 is only 4 degrees off,
+  and with that rake Schist is expected on all of the last 100 m. Today the same side is always taken
+  to have dropped, and nothing warns of that.
+- **Should the log's order decide whether it conflicts?** Of the 3,000 made-up logs, 53 agreed in one
+  order and conflicted when reversed, and two finds were enough for that in 30. Each had a point that
+  may be on either side of a fault. It's close to the accepted limit on finds that leave their plane
+  nowhere, but a crew gets sheets from a log that the other order shows to be wrong.
