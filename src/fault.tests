@@ -1,6 +1,12 @@
 // How far a fault's uncertain tilt may take what the fault displaces.
+import math { tau }
+import random { Rng }
+import vectors { Vec3 }
 import ./forecast { distance_table }
 import ./listing
+import ./model { Surface }
+import ./model_tunnel { Place, between }
+import ./plane { Tilt }
 import ./samples { find, rock_entry }
 import ./site { Site }
 
@@ -45,4 +51,67 @@ test "a fault that may lean past upright keeps its hanging wall" {
       + `{ "chainage": 100, "dip": 88, "dip_direction": 0, "uncertainty": 1, "angle_uncertainty": 5 } }`,
   )
   expect lines(listing.distances(site, distance_table(site))) == ["0|200|200|light|Granite|"]
+}
+
+fn any_fault(edit rng: Rng) -> Surface {
+  Surface {
+    dip: between(edit rng, 0.0, 90.0),
+    direction: between(edit rng, 0.0, 360.0),
+    rake: between(edit rng, -180.0, 180.0),
+    slip: 1.0,
+  }
+}
+
+fn any_normal(edit rng: Rng) -> Place { any_fault(edit rng).normal() }
+
+// How far off an exact plane may be across a fault, if only the fault's tilt is uncertain.
+fn doubt_across(fault: Surface, tilt: F64, normal: Place) -> F64 {
+  plane = Plane { point: Vec3.zero(), normal: fault.normal(), tilt: Tilt.of(tilt) }
+  slip = Slip {
+    direction: slip_direction(fault.dip, fault.direction, fault.rake),
+    distance: fault.slip,
+  }
+
+  older = Plane { point: Vec3.zero(), normal }
+  Fault { name: "F", plane, slip }.carry(older, :footwall, :hanging_wall).uncertainty
+}
+
+// The farthest that keeping its rake changes a fault's movement square to a plane, by trying tilts.
+fn worst_across(fault: Surface, tilt: F64, normal: Place) -> F64 {
+  var worst = 0.0
+  for step in 0..360 {
+    var tried = [0.25, 0.5, 1.0].map(share => fault.tilted(share * tilt, F64(step) * tau / 360.0))
+    if fault.dip <= tilt {
+      tried.push(Surface { ..fault, dip: 0.0, direction: F64(step) })
+    }
+
+    for other in tried {
+      worst = max(worst, normal.dot(other.movement() - fault.movement()).abs())
+    }
+  }
+
+  worst
+}
+
+// Random mountains seldom have the worst tilt for a plane, so this looks for it.
+test "a plane may be wherever a kept rake or a turned slip takes it, and not much farther" (
+  seed: u32,
+  is_wild: Bool,
+) {
+  var rng = random.new(seed)
+  (fault, normal) = (any_fault(edit rng), any_normal(edit rng))
+  tilt = between(edit rng, 0.001, if is_wild { 89.9 } else { 15.0 })
+  (worst, turned) = (worst_across(fault, tilt, normal), tilt.to_radians())
+  expect max(worst, turned) - 1e-9 <= doubt_across(fault, tilt, normal) <= worst + 2.0 * turned
+}
+
+test "a flat fault whose tilt is exact slips just as it's described" (seed: u32) {
+  var rng = random.new(seed)
+  expect doubt_across(Surface { ..any_fault(edit rng), dip: 0.0 }, 0.0, any_normal(edit rng)) == 0.0
+}
+
+test "an upright fault's slip turns by no more than its tilt, up to 70 degrees" (seed: u32) {
+  var rng = random.new(seed)
+  (fault, tilt) = (Surface { ..any_fault(edit rng), dip: 90.0 }, between(edit rng, 0.0, 70.0))
+  expect doubt_across(fault, tilt, any_normal(edit rng)) == tilt.to_radians()
 }

@@ -46,6 +46,18 @@ pub fn Surface.movement(self) -> Place {
   (@strike() * @rake.to_radians().cos() - @down_dip() * @rake.to_radians().sin()) * @slip
 }
 
+// The surface tilted by `tilt` degrees, in a direction that's `toward` radians from its dip. It
+// keeps its rake, from its new strike. Past upright, its dip goes on beyond 90 degrees.
+pub fn Surface.tilted(self, tilt: F64, toward: F64) -> Surface {
+  lean = @down_dip() * toward.cos() + @strike() * toward.sin()
+  upper = @down_dip().cross(@strike()) * tilt.to_radians().cos() + lean * tilt.to_radians().sin()
+  Surface {
+    ..self,
+    dip: upper.x.hypot(upper.y).atan2(upper.z).to_degrees(),
+    direction: upper.x.atan2(upper.y).to_degrees(),
+  }
+}
+
 // The faults come first. Each surface's rock has its number, and the basement has the next.
 // `moved_by` lists the faults that have moved each surface's point.
 pub data Mountain {
@@ -214,9 +226,15 @@ pub fn Case.any_truth(self, edit rng: Rng) -> Mountain {
     surface.slip += between(edit rng, -limit.slip, limit.slip)
     surface.width += between(edit rng, -limit.width, limit.width)
     tilt = between(edit rng, -limit.dip, limit.dip)
-    match rng.below(3) {
+    match rng.below(6) {
+      _ if limit.dip == 0.0 => {}  // Even a flat fault then keeps its dip direction.
       0 => surface.dip += tilt
       1 => surface.direction += tilt
+      2 if surface.dip <= limit.dip => {
+        surface.dip = 0.0
+        surface.direction = rng.float() * 360.0
+      }
+      2 | 3 => surface = surface.tilted(tilt, rng.float() * 6.3)
       else => {
         toward = rng.float() * 6.3
         surface.dip += tilt * toward.cos()
