@@ -21,6 +21,8 @@
 - Each meter of a curve is taken as straight, and the bore isn't widened to make up for that.
 - A last part of a meter counts as a whole meter, with the last leg carried on at its final radius and grade.
 - Errors are added up without asking whether they can all happen together, so "possible" may name a rock a little earlier or later than it could really be met. An uncertain tilt is reckoned for the farthest part of a ball around each meter.
+- What a fault's tilt may do to its slip counts equally to both sides of an older plane. So across a fault that may be flat, a plane is possible up to twice the slip to each side of where it's expected, though it could only get that far on one.
+- The tilt of a fault that's described as upright moves its slip by no more than the tilt's own arc. The exception is an oblique slip with a tilt of over 72 degrees, where rule 4 needs a little more.
 - A point's side of a fault doesn't narrow down where that fault may be, where the point's own plane may be, or which side another point is on. Nor does its side of one fault use up its uncertainty for the next. That can only name more rocks.
 - A plane's point, or a confirmed find's place, that's within a millimeter of where a fault that displaces it is expected is refused, by `log` too. The fault's own finds count in that. If they move it off a point that it's still certain to pass through, that point may be on either side.
 - A find that falls short by no more than a hundredth of a millimeter counts as just reaching.

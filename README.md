@@ -59,6 +59,11 @@ Say where it is **today**, in any fault block: by the `chainage` where it crosse
 measured square to the plane however that's tilted, and its `angle_uncertainty`? is how far it may
 tilt about that point.
 
+A tilted fault's slip may be tilted along with it, or may keep its `rake`, measured from the tilted
+strike. Both are allowed for. On a gentle dip, that matters a lot: at a dip of 15, a tilt of 5
+degrees can turn the strike by 20. A fault that may be tilted flat may dip in any direction, and one
+that may lean past upright keeps its hanging wall.
+
 To decide which side of a fault that point is on, it's taken to be anywhere within the plane's own
 `uncertainty`, in any direction. That adds to the fault's uncertainties. If the point may then be on
 either side of a fault that displaces the plane, both sides are allowed for, with a warning, and on
@@ -174,11 +179,12 @@ Only tested:
   chainage, and up to nine faults.
   - Nothing is missed: no random mountain within the uncertainties has a rock or a boundary where
     the tables don't list it, with each point anywhere within its plane's uncertainty, on whichever
-    side of a fault that is.
+    side of a fault that is. A tilted fault there may keep its rake, or take its slip along.
   - Nothing is added: with up to six faults, a rock or a boundary is listed only where the
     uncertainties add up to it, as NOTES.md describes. The test adds them up by that same rule.
   - A lone base reaches as far as its worst case, with every error at its limit. So does the doubt
-    about a point's side of a lone fault, to the millimeter.
+    about a point's side of a lone fault, to the millimeter. Across a lone tilted fault, a plane is
+    allowed wherever a search of the tilts takes it, and at most twice the tilt's arc farther.
 - What the log does, in cases worked out by hand and on the same random sites.
   - A log that's true of a random mountain never conflicts, and that mountain has no rock or
     boundary where the narrowed tables don't list it.

@@ -22,6 +22,35 @@ pub data Leeway { case: Case, slack: F64, homes: List<List<Walls>> = [] }
 // The least and the most that a place may be above a surface, and the nearest that it may be to it.
 pub data Heights { least: F64, most: F64, nearest: F64 }
 
+// How far a tilt may move the end of a meter of slip: square to a surface, and in any direction.
+// The slip may be tilted along with its fault. Or it keeps its rake, and then a change of dip is
+// added to a turn of the strike, up to the most that the whole fault can be rotated.
+fn swings(fault: Surface, degrees: F64, normal: Place) -> (F64, F64) {
+  if degrees == 0.0 { return (0.0, 0.0) }
+  (unit, tilt) = (Surface { ..fault, slip: 1.0 }, degrees.to_radians())
+  way = unit.movement()
+  by_dip = (Surface { ..unit, dip: unit.dip + degrees }.movement() - way).length()
+  if fault.dip <= degrees {
+    by_strike = normal.xy().length() * way.xy().length() + normal.xy().dot(way.xy()).abs()
+    return (max(tilt, min(by_dip + by_strike, 2.0)), 2.0)
+  }
+
+  turn = (tilt.sin() / fault.dip.to_radians().sin()).asin()
+  [left, right] = [-turn, turn].map(radians => {
+    Surface { ..unit, direction: unit.direction + radians.to_degrees() }.movement() - way
+  }) else panic("there are two")
+
+  twist = if fault.dip == 90.0 {
+    1.0 - tilt.cos().sqrt()
+  } else {
+    2.0 * (turn / 2.0).sin() * (fault.dip - degrees / 2.0).to_radians().cos()
+  }
+
+  most = min(by_dip + left.length(), (2.0 - 2.0 * tilt.cos() + twist * twist).sqrt())
+  across = by_dip + max(normal.dot(left).abs(), normal.dot(right).abs())
+  (max(tilt, min(across, most)), max(tilt, most))
+}
+
 // How high a place is above a surface whose point is in `home`, and how far off that may be. A tilt
 // may be reckoned up to `blur` meters farther from the surface's point than the place is.
 pub fn height_and_doubt(
@@ -38,9 +67,10 @@ pub fn height_and_doubt(
     if is_hanging == home[younger] { continue }
     (fault, error) = (case.described.surfaces[younger], case.limits[younger])
     offset = offset + fault.movement() * if is_hanging { -1.0 } else { 1.0 }
-    swing = (fault.slip + error.slip) * error.dip.to_radians()
-    across += Surface { ..fault, slip: error.slip }.movement().dot(surface.normal()).abs() + swing
-    along += error.slip + swing
+    (square, any_way) = swings(fault, error.dip, surface.normal())
+    across += Surface { ..fault, slip: error.slip }.movement().dot(surface.normal()).abs()
+      + (fault.slip + error.slip) * square
+    along += error.slip + (fault.slip + error.slip) * any_way
   }
 
   tilt = limit.dip.to_radians()

@@ -1,20 +1,72 @@
 // A fault: a plane along which the rock has moved, perhaps with a zone of crushed rock around it.
 import math { pi }
-import ./plane { Bands, Dip, Margin, Plane, Reading, upward_normal }
+import ./plane { AngleMargin, Bands, Dip, Margin, Plane, Reading, upward_normal }
 import ./rocks { RockId }
 import ./solid { Solid }
-import ./units { Azimuth, Length, Vector, compass }
+import ./units { Azimuth, Length, Vector, compass, up }
 
 pub type Rake = F64 where -180.0 <= it <= 180.0, "must be from -180 to 180 degrees"
 
 // How the hanging wall, which is the plane's upper side, has moved against the footwall.
-pub data Slip { direction: Vector, distance: Margin, uncertainty: Margin = 0.0 }
+pub data Slip { direction: Vector, swing: Swing, distance: Margin, uncertainty: Margin = 0.0 }
 
 // Follows Aki and Richards: a rake of 90 is a reverse fault, -90 a normal one and 0 left-lateral.
 pub fn slip_direction(dip: Dip, dip_direction: Azimuth, rake: Rake) -> Vector {
   strike = compass(dip_direction.to_radians() - pi / 2.0)
   up_dip = upward_normal(dip, dip_direction).cross(strike)
   strike * rake.to_radians().cos() + up_dip * rake.to_radians().sin()
+}
+
+// How far a meter of slip may end from where it's described, if its fault is tilted and keeps its
+// rake. That's a change of dip, and then a turn of the strike about the plumb line.
+pub type Swing {
+  by_dip: F64,
+  turn: Turn,
+  most: F64,  // from both together, in any direction
+}
+
+type Turn = up_to(sine: F64, cosine: F64) | all_round
+
+// How far a turn moves the tip of an arrow that's a meter long.
+fn chord(radians: F64) -> F64 { 2.0 * (radians / 2.0).sin() }
+
+pub fn Swing.of(dip: Dip, rake: Rake, angle_uncertainty: AngleMargin) -> Swing {
+  (steepness, tilt) = (dip.to_radians(), angle_uncertainty.to_radians())
+  if tilt == 0.0 {
+    return Swing { by_dip: 0.0, turn: :up_to(0.0, 1.0), most: 0.0 }
+  }
+
+  by_dip = chord(tilt) * rake.to_radians().sin().abs()
+
+  // The gentler the dip, the farther a tilt turns the strike. A flat fault may have any strike.
+  sine = tilt.sin() / steepness.sin()
+  if sine >= 1.0 { return Swing { by_dip, turn: :all_round, most: 2.0 } }
+  turn = sine.asin()
+  by_strike = chord(turn) * slip_direction(dip, 0.0, rake).xy().length()
+
+  // Taken together, they're the tilt and a twist within the plane, at right angles to each other.
+  // The twist is the turn's chord times the cosine of the mean of the two dips. For an upright
+  // fault, the most that this comes to is known exactly.
+  twist = if dip == 90.0 {
+    1.0 - tilt.cos().sqrt()
+  } else {
+    chord(turn) * (steepness - tilt / 2.0).cos()
+  }
+
+  most = min(by_dip + by_strike, chord(tilt).hypot(twist))
+  Swing { by_dip, turn: :up_to(sine, turn.cos()), most }
+}
+
+// The part of the swing that's square to a plane.
+fn Slip.swing_across(self, normal: Vector) -> F64 {
+  sideways = normal.dot(up.cross(@direction)).abs()
+  backward = normal.xy().dot(@direction.xy()).abs()
+  by_strike = match @swing.turn {
+    :up_to(sine, cosine) => sideways * sine + backward * (1.0 - cosine)
+    :all_round => backward + (sideways * sideways + backward * backward).sqrt()
+  }
+
+  min(@swing.by_dip + by_strike, @swing.most)
 }
 
 // The plane runs through the middle of the zone. `uncertainty` is that of its whole width.
@@ -87,9 +139,11 @@ pub fn Fault.carry(self, older: Plane, from: Wall, to: Wall) -> Plane {
   slip = @slip else return older
   along_slip = slip.uncertainty + slip.distance * (from.doubt + to.doubt)
 
-  // A fault that's tilted slips in a direction that's tilted too.
-  any_way = (slip.distance + slip.uncertainty) * @plane.tilt.radians
-  across = along_slip * older.normal.dot(slip.direction).abs() + any_way
+  // A tilted fault's slip may be tilted along with it, or may keep its rake.
+  (longest, tilt) = (slip.distance + slip.uncertainty, @plane.tilt.radians)
+  any_way = longest * max(tilt, slip.swing.most)
+  across = along_slip * older.normal.dot(slip.direction).abs()
+    + longest * max(tilt, slip.swing_across(older.normal))
 
   // An error along the older plane matters too, since it moves the point that it may tilt about.
   by_tilt = (along_slip + any_way) * older.tilt.tangent

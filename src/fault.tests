@@ -69,6 +69,7 @@ fn doubt_across(fault: Surface, tilt: F64, normal: Place) -> F64 {
   plane = Plane { point: Vec3.zero(), normal: fault.normal(), tilt: Tilt.of(tilt) }
   slip = Slip {
     direction: slip_direction(fault.dip, fault.direction, fault.rake),
+    swing: Swing.of(fault.dip, fault.rake, tilt),
     distance: fault.slip,
   }
 
@@ -114,4 +115,18 @@ test "an upright fault's slip turns by no more than its tilt, up to 70 degrees" 
   var rng = random.new(seed)
   (fault, tilt) = (Surface { ..any_fault(edit rng), dip: 90.0 }, between(edit rng, 0.0, 70.0))
   expect doubt_across(fault, tilt, any_normal(edit rng)) == tilt.to_radians()
+}
+
+// This is where "the crew never meets a rock that the table doesn't name" has to come first.
+test "past 72 degrees, an upright fault's oblique slip may swing farther than its tilt" {
+  fault = Surface { dip: 90.0, rake: 45.0, slip: 1.0 }
+  swings = List.filled_by(360, step => {
+    fault.tilted(85.0, F64(step) * tau / 360.0).movement() - fault.movement()
+  })
+
+  farthest = swings.max_by(swing => swing.length()) else panic("there are some")
+  normal = farthest.normalize_or_zero()
+  expect 85.0.to_radians() < farthest.length() <= doubt_across(fault, 85.0, normal)
+  expect doubt_across(Surface { ..fault, rake: each(-90.0, 0.0, 90.0, 180.0) }, 85.0, normal)
+    == 85.0.to_radians()
 }
