@@ -298,6 +298,33 @@ test "where a plane is expected is still listed among more than six faults in do
   expect boundary_lines(site).has("Base of Granite|75|75.5|mid-face|75.5|mid-face|76")
 }
 
+// Beyond the granite, schist lies over gouge, with a flat base on the axis.
+fn behind_granite(its_base: Str, faults: [Text], log: [Text]) -> Site {
+  layers = [layer("Granite", its_base), layer("Schist", plane(150.0, 0.0, 1.0))]
+  description =
+    samples.straight_json(layers.join(", ") + `, { "rock": "Gouge" }`, faults.join(", "))
+  Site.read(samples.with_log(description, log))
+}
+
+test "a base that's found where an earlier layer is sure to hide it conflicts, and is left out" {
+  site = behind_granite(
+    plane(100.0, 90.0, 1.0),
+    [],
+    [
+      find("Face 40", "Base of Schist", 40.0, 0.5, `, "up": 0.5`),
+      find("Face 98", "Base of Schist", 98.0, 0.5),
+      find("Face 98.5", "Base of Schist", 98.5, 0.5),
+      find("Face 120", "Base of Schist", 120.0, 0.5, `, "up": -0.4`),
+    ],
+  )
+  expect log_lines(site) == [
+    "Face 40|Base of Schist|0.5|conflicts",
+    "Face 98|Base of Schist|0.0|conflicts",
+    "Face 98.5|Base of Schist|0.0|agrees",
+    "Face 120|Base of Schist|0.4|agrees",
+  ]
+}
+
 test "an unconfirmed find narrows nothing, and is listed" {
   site = granite(
     plane(100.0, 90.0, 10.0),
