@@ -347,3 +347,34 @@ test "a point is in doubt just when its own uncertainty reaches past a fault's w
   in_doubt = site.geology.warnings().filter(warning => warning.contains("either side of F"))
   expect in_doubt.size == if gap < 0.0 { 2 } else { 0 }
 }
+
+// The earlier base is tilted toward the find and moved as far as it may be. The find is then set a
+// millimeter nearer to it than the find's own uncertainty, or just that far, or a millimeter more.
+test "a find of a base conflicts just when it can't reach out of an earlier layer's worst case" (
+  seed: u32,
+) {
+  var rng = random.new(seed)
+  cover = Surface { dip: between(edit rng, 0.0, 90.0), direction: between(edit rng, 0.0, 360.0) }
+  limit = Surface { shift: between(edit rng, 0.0, 30.0), dip: between(edit rng, 0.0, 40.0) }
+  (uncertainty, gap) = (between(edit rng, 0.0, 5.0), each(-0.001, 0.0, 0.001))
+  toward = rng.float() * 6.3
+  worst = cover.tilted(limit.dip, toward)
+  distance = limit.shift + uncertainty + gap
+
+  // Along the worst case, away from the side that it leans to.
+  uphill = cover.tilted(limit.dip - 90.0, toward).normal()
+  along = distance * limit.dip.to_radians().tan() + between(edit rng, 0.0, 100.0)
+  to_find = worst.normal() * distance + uphill * along
+  found = vec3(0.0, 100.0, 0.0)
+  layers = [
+    object([
+      ("rock", `"Granite"`),
+      ("base", plane_json(Surface { ..cover, point: found - to_find }, limit)),
+    ]),
+    object([("rock", `"Schist"`), ("base", plane_json(Surface { point: found }, Surface {}))]),
+    `{ "rock": "Gouge" }`,
+  ]
+  log = [samples.find("A", "Base of Schist", 100.0, uncertainty)]
+  site = Site.read(samples.with_log(samples.straight_json(layers.join(", ")), log))
+  expect site.log[0].outcome == if gap > 0.0 { :conflicts } else { :agrees }
+}

@@ -243,7 +243,7 @@ test "skipping finds changes nothing, in any block" (seed: u32, is_clustered: Bo
   var rng = random.new(seed), case = any_case(edit rng)
   if is_clustered { case.cluster(edit rng) }
   truth = case.any_truth(edit rng)
-  log = any_true_log(case, truth, rng.below(250), edit rng)
+  log = any_true_log(case, truth, rng.below(250), edit rng, sees_hidden: true)
   site = logged_site(case, log, edit rng) else return
   mountain = site.geology
   for evidence in mountain.faults.map(older => older.evidence)

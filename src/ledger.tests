@@ -117,6 +117,19 @@ fn Ledger.fix(edit self, index: Int, point: Place, uncertainty: F64) -> Fix {
   Fix { point, uncertainty, home, homes }
 }
 
+// Whether a surface may be seen at a find, on one side of each fault. Heights are square to the
+// described surface, and a find's uncertainty is square to the tilted one.
+fn Ledger.agrees_in(self, index: Int, find: Fix, walls: [Bool]) -> Bool {
+  for earlier in @case.described.faults..max(index, @case.described.faults) {
+    inside_by = @heights(earlier, find.point, walls, 0.0, 0.0).least
+    cosine = @case.limits[earlier].dip.to_radians().cos()
+    if inside_by * cosine > find.uncertainty + just_reaching { return false }
+  }
+
+  nearest = Heights.of(@common(index, @fixes[index], find.point, walls)).nearest
+  nearest * @case.limits[index].dip.to_radians().cos() <= find.uncertainty + just_reaching
+}
+
 fn Ledger.of(case: Case, log: [Logged]) -> Ledger {
   var ledger = Ledger { case }
   for index, surface in case.described.surfaces {
@@ -127,11 +140,7 @@ fn Ledger.of(case: Case, log: [Logged]) -> Ledger {
       if entry.number != index or not entry.is_confirmed { continue }
       find = ledger.fix(index, entry.place, uncertainty)
       if ledger.has_point_on_fault { return ledger }
-      agrees = find.homes.any(walls => {
-        nearest = Heights.of(ledger.common(index, ledger.fixes[index], find.point, walls)).nearest
-        nearest * case.limits[index].dip.to_radians().cos() <= uncertainty + just_reaching
-      })
-
+      agrees = find.homes.any(walls => ledger.agrees_in(index, find, walls))
       ledger.verdicts[at] = (ledger.height(index, find.point, find.home).abs(), agrees)
       if agrees { ledger.fixes[index].push(find) }
     }
@@ -167,13 +176,14 @@ fn Ledger.expected_at(self, place: Place) -> Allowed {
   })
 }
 
-// The entries come from two mountains, so some conflict. None if the site is rightly refused.
+// The entries come from two mountains, and some finds are hidden there, so some conflict. None if
+// the site is rightly refused.
 fn any_ledger(is_clustered: Bool, edit rng: Rng) -> (Ledger, List<Logged>, Site)? {
   case = any_bounded_case(is_clustered, edit rng)
   var log = List<Logged>()
   for most in [20, 6] {
     truth = case.any_truth(edit rng)
-    log += any_true_log(case, truth, rng.below(most), edit rng)
+    log += any_true_log(case, truth, rng.below(most), edit rng, sees_hidden: true)
   }
 
   log += any_unconfirmed(case, rng.below(8), edit rng)

@@ -102,6 +102,15 @@ pub fn Mountain.foot_on(self, index: Int, place: Place) -> Place? {
   if @moved_at(index, foot) == undone { foot } else { none }
 }
 
+// Whether a surface is a base that can't be seen at a place, since an earlier layer is there.
+pub fn Mountain.hides(self, index: Int, place: Place) -> Bool {
+  for earlier in @faults..max(index, @faults) {
+    if @height(earlier, place - @moved_at(earlier, place)) > 0.0 { return true }
+  }
+
+  false
+}
+
 // How far the faults that displace a surface have moved the rock at a place.
 fn Mountain.moved_at(self, index: Int, place: Place) -> Place {
   var moved: Place = Vec3.zero()

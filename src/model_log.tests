@@ -10,8 +10,15 @@ import ./site { Site }
 // A find of one of the model's surfaces, or else the rock that has that number.
 pub data Logged { place: Place, number: Int, uncertainty: F64? = none, is_confirmed: Bool = true }
 
-// Finds are up to their whole uncertainty off, often square to a surface.
-pub fn any_true_log(case: Case, truth: Mountain, size: Int, edit rng: Rng) -> List<Logged> {
+// Finds are up to their whole uncertainty off, often square to a surface. With `sees_hidden`, the
+// log is no longer true: it also has bases where an earlier layer has taken their place.
+pub fn any_true_log(
+  case: Case,
+  truth: Mountain,
+  size: Int,
+  edit rng: Rng,
+  sees_hidden: Bool = false,
+) -> List<Logged> {
   var log = List<Logged>()
   for _ in 0..size {
     reach = if rng.below(4) == 0 { 80.0 } else { 10.0 }
@@ -24,6 +31,7 @@ pub fn any_true_log(case: Case, truth: Mountain, size: Int, edit rng: Rng) -> Li
 
     number = rng.below(truth.surfaces.size)
     found = truth.foot_on(number, near) else continue
+    if truth.hides(number, found) and not sees_hidden { continue }
     way = match rng.below(3) {
       0 => truth.surfaces[number].normal()
       1 => truth.surfaces[rng.below(number + 1)].normal()
@@ -41,7 +49,7 @@ pub fn any_true_log(case: Case, truth: Mountain, size: Int, edit rng: Rng) -> Li
 // Reports of any surface, in a mountain of their own. Some are near it, and some are far off.
 pub fn any_unconfirmed(case: Case, size: Int, edit rng: Rng) -> List<Logged> {
   rumor = case.any_truth(edit rng)
-  var reports = any_true_log(case, rumor, size, edit rng)
+  var reports = any_true_log(case, rumor, size, edit rng, sees_hidden: true)
   for edit report in reports {
     if report.uncertainty is none { report.number = rng.below(rumor.surfaces.size) }
     report.uncertainty = report.uncertainty else 0.0

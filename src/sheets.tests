@@ -55,7 +55,7 @@ test "unconfirmed finds add their own lines to the sheets, and change nothing el
   var log = any_unconfirmed(case, 1 + rng.below(12), edit rng)
   for most in [6, 3] {
     truth = case.any_truth(edit rng)
-    log += any_true_log(case, truth, rng.below(most), edit rng)
+    log += any_true_log(case, truth, rng.below(most), edit rng, sees_hidden: true)
   }
 
   rng.shuffle(edit log)
