@@ -26,7 +26,8 @@
 - A point's side of a fault doesn't narrow down where that fault may be, where the point's own plane may be, or which side another point is on. Nor does its side of one fault use up its uncertainty for the next. That can only name more rocks.
 - A plane's point, or a confirmed find's place, that's within a millimeter of where a fault that displaces it is expected is refused, by `log` too. The fault's own finds count in that. If they move it off a point that it's still certain to pass through, that point may be on either side.
 - A find that falls short by no more than a hundredth of a millimeter counts as just reaching.
-- A find that may be on either side of a fault agrees if it does on any of them. Its block, for what's expected and for "Off by", is the one that the best estimates put it in.
+- A find that may be on either side of a fault agrees if it does on any of them. On that one side, a base has to be both within reach and not hidden. Its block, for what's expected and for "Off by", is the one that the best estimates put it in.
+- Only a single earlier layer can make a find of a base conflict by hiding it. Two layers that only hide it together don't, and nor does a fault's zone.
 - A fault with no slip doesn't divide blocks, so an expected plane never steps at one.
 - Where a tilt is uncertain, how near the expected plane may pass to a find is judged at that find's place. Elsewhere, it may then lie outside what the finds allow. It's possible there too, but not in between.
 - A find that conflicts gets no warning, and a run that's stopped by conflicts prints only those.

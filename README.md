@@ -114,7 +114,9 @@ description limits the plane.**
 
 Finds are taken fault by fault, youngest first, and then base by base, each boundary's in the log's
 order. A find *conflicts* if its plane, with the finds so far, can't come within its uncertainty of
-the place. It's then left out. Rocks are taken last, and one conflicts unless it's possible within a
+the place. A find of a base also conflicts if one earlier layer, with its own finds taken, is sure to
+hide that base everywhere within that uncertainty. Just reaching out of the layer is enough to
+agree. A find that conflicts is left out. Rocks are taken last, and one conflicts unless it's possible within a
 millimeter of its place. **With any conflict, every command but `log` exits with 1,** writes nothing
 and names each conflicting entry. `log` takes `--csv` too, and lists every entry:
 
@@ -190,6 +192,7 @@ Only tested:
     boundary where the narrowed tables don't list it.
   - With up to six faults, a slow model of the rules above gives the same results and the same "Off
     by". At sampled places, it expects and allows the same rocks, and allows each listed boundary.
+  - A find is hidden just as far as a lone earlier layer's worst case, to the millimeter.
   - The pictures are compared with a find in just one case.
   - With and without unconfirmed finds, the sheets are the same to the byte up to the log's listing,
     and the other entries have the same lines there. That's also tried on a 57 km tunnel, up to the

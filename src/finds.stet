@@ -19,7 +19,8 @@ data Evidence {
   drift: F64 = 0.0,  // the most that the expected plane lies outside what the description allows
 }
 
-// Takes a plane's finds in turn. Every fault that displaces it has to have been placed already.
+// Takes a plane's finds in turn. Every fault that displaces it, and every layer that may hide it,
+// has to have been placed already.
 fn Geology.gather(edit self, name: Str, described: Plane, finds: [Find]) -> Evidence {
   description = @anchor_of(name, described)
   fixes = Fixes.new(described, description.possible_homes, @faults.map(younger => younger.item))
@@ -54,11 +55,21 @@ pub fn Geology.distance_to(self, boundary: Boundary, place: Vector) -> F64 {
   @expected_in(evidence, block).height_of(place).abs()
 }
 
-// Whether the plane may pass a find, in any block that the find may be in.
+// Whether the plane may be seen at a find, in any block that the find may be in.
 fn Geology.leaves_room_for(self, evidence: Evidence, find: Anchor) -> Bool {
   spot = Solid.point(find.described.point)
   own = Bands.single(find.described, spot, :possible)
-  find.possible_homes.any(home => evidence.fixes.allowed(home, spot, within: own) is not none)
+  find.possible_homes.any(home => {
+    evidence.fixes.allowed(home, spot, within: own) is not none
+      and not @layers.any(layer => @is_sure_to_hide(layer.evidence, home, find.described))
+  })
+}
+
+// Whether all that's within a find's uncertainty of its place is above a base, in one block.
+fn Geology.is_sure_to_hide(self, base: Evidence, block: [Wall], find: Plane) -> Bool {
+  // The shortest way out is square to the tilted base, and heights are square to the described one.
+  reach = find.point_uncertainty() / base.description.described.tilt.cosine
+  @best_bands(base, block, Solid.point(find.point), :possible, reach).are_under(find.point, reach)
 }
 
 fn Geology.admit(self, edit evidence: Evidence, take find: Sighting) {

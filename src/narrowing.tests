@@ -325,6 +325,32 @@ test "a base that's found where an earlier layer is sure to hide it conflicts, a
   ]
 }
 
+test "an earlier layer hides a base with its own finds taken, even if they're later in the log" {
+  (granite_base, hidden) = (plane(100.0, 90.0, 10.0), find("A", "Base of Schist", 95.0, 0.5))
+  expect behind_granite(granite_base, [], [hidden]).log[0].outcome is :agrees
+  expect behind_granite(granite_base, [], [hidden, find("B", base, 104.0, 1.0)]).log[0].outcome
+    is :conflicts
+}
+
+// Before F, granite reaches to 40 on the axis, and the schist's base is 30 m up. Beyond it, granite
+// reaches to 70. So on the axis near F, the base is only in the hanging wall, where it's hidden.
+test "a find has to be both near its base and out of hiding on the same side of a fault" {
+  (faults, granite_base) = ([fault("F", 63.0, 6.0, slip(30.0))], plane(40.0, 45.0, 0.0))
+  (chainage, outcome) = each((64.0, "conflicts"), (69.9, "agrees"))
+  log = [find("A", "Base of Schist", chainage, 0.5)]
+  expect behind_granite(granite_base, faults, log).log[0].outcome.name == outcome
+}
+
+// F drops the granite by 40 m, so beyond it that reaches to 80 on the axis. The schist's base is
+// upright, and stays at 64.
+test "a find that's hidden on one side of a fault agrees if it may be on the other" {
+  (uncertainty, outcome) = each((6.0, "agrees"), (0.1, "conflicts"))
+  layers = [layer("Granite", plane(40.0, 45.0, 0.0)), layer("Gouge", plane(64.0, 90.0, 0.0))]
+  log = [find("A", "Base of Gouge", 64.0, 0.5)]
+  expect layered(layers, [fault("F", 63.0, uncertainty, slip(40.0))], log).log[0].outcome.name
+    == outcome
+}
+
 test "an unconfirmed find narrows nothing, and is listed" {
   site = granite(
     plane(100.0, 90.0, 10.0),

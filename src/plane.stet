@@ -152,6 +152,11 @@ pub fn Bands.covers(self, others: Bands) -> Bool {
   })
 }
 
+// Whether the plane is sure to pass more than `distance` under a place.
+pub fn Bands.are_under(self, place: Vector, distance: F64) -> Bool {
+  @highest.high() + meeting_distance < @normal.dot(place) - distance
+}
+
 // How far these reach past all of `others`, on the side where that's farther.
 pub fn Bands.most_cut_by(self, others: [Band]) -> F64 {
   var under = F64.infinity(), over = F64.infinity()
