@@ -170,6 +170,24 @@ test "the log is listed, even with conflicts" with scenarios {
   })
 }
 
+fn check_all_refused(names: [Text]) {
+  stderr = names.map(name => "facecast: {name}: conflicts with the forecast\n").join("")
+    + "facecast: nothing is forecast while the log has conflicts, which `facecast log` lists\n"
+  for command in [
+    "sheets site.json",
+    "table site.json",
+    "boundaries site.json --csv",
+    "face site.json 100",
+    "section site.json --from 100",
+  ] {
+    for out in ["", " -o old", " -o new"] {
+      expect run_command("{command}{out}") == CommandResult { exit_code: 1, stderr }
+    }
+  }
+
+  expect read_file("old") == "yesterday's sheet" and read_file("new") is none
+}
+
 test "with any conflict, each forecast is refused, and each conflict is named" with scenarios {
   with_tool(() => {
     write_logged([
@@ -177,24 +195,16 @@ test "with any conflict, each forecast is refused, and each conflict is named" w
       samples.rock_entry("Face 20", "Granite", 20.0),
       samples.rock_entry("Face 30", "Gouge", 30.0),
     ])
-    stderr = """
-      facecast: Face 10: conflicts with the forecast
-      facecast: Face 30: conflicts with the forecast
-      facecast: nothing is forecast while the log has conflicts, which `facecast log` lists\n
-      """
-    for command in [
-      "sheets site.json",
-      "table site.json",
-      "boundaries site.json --csv",
-      "face site.json 100",
-      "section site.json --from 100",
-    ] {
-      for out in ["", " -o old", " -o new"] {
-        expect run_command("{command}{out}") == CommandResult { exit_code: 1, stderr }
-      }
-    }
+    check_all_refused(["Face 10", "Face 30"])
+  })
+}
 
-    expect read_file("old") == "yesterday's sheet" and read_file("new") is none
+test "an unconfirmed find that conflicts stops each forecast too" with scenarios {
+  with_tool(() => {
+    report = samples.hole(20.0) + samples.unconfirmed
+    write_logged([samples.find("Night 1", "Base of Granite", 10.0, 1.0, report)])
+    check_all_refused(["Night 1"])
+    expect run_command("log site.json").stdout.ends_with(" 21.2  conflicts\n")
   })
 }
 

@@ -312,6 +312,7 @@ test "a base that's found where an earlier layer is sure to hide it conflicts, a
     [],
     [
       find("Face 40", "Base of Schist", 40.0, 0.5, `, "up": 0.5`),
+      find("Night 1", "Base of Schist", 60.0, 0.5, unconfirmed),
       find("Face 98", "Base of Schist", 98.0, 0.5),
       find("Face 98.5", "Base of Schist", 98.5, 0.5),
       find("Face 120", "Base of Schist", 120.0, 0.5, `, "up": -0.4`),
@@ -319,6 +320,7 @@ test "a base that's found where an earlier layer is sure to hide it conflicts, a
   )
   expect log_lines(site) == [
     "Face 40|Base of Schist|0.5|conflicts",
+    "Night 1|Base of Schist|0.4|conflicts",
     "Face 98|Base of Schist|0.0|conflicts",
     "Face 98.5|Base of Schist|0.0|agrees",
     "Face 120|Base of Schist|0.4|agrees",
@@ -387,6 +389,25 @@ test "an unconfirmed find is measured from where a later, confirmed one puts its
     "102|103|1|medium|Granite; Schist|",
     "103|105|2|medium|Schist|Granite",
     "105|200|95|medium|Schist|",
+  ]
+}
+
+test "an unconfirmed find is checked against every confirmed one, and against no other" {
+  site = granite(
+    plane(100.0, 90.0, 10.0),
+    [],
+    [
+      find("Night 1", base, 80.0, 1.0, hole(24.0) + unconfirmed),
+      find("Night 2", base, 80.0, 1.0, hole(18.0) + unconfirmed),
+      find("Day 1", base, 82.0, 1.0, hole(14.0)),
+      find("Night 3", base, 84.0, 0.5, hole(10.7) + unconfirmed),
+    ],
+  )
+  expect log_lines(site) == [
+    "Night 1|Base of Granite|8.0|conflicts",
+    "Night 2|Base of Granite|2.0|unconfirmed",
+    "Day 1|Base of Granite|4.0|agrees",
+    "Night 3|Base of Granite|1.3|unconfirmed",
   ]
 }
 
