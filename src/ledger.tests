@@ -161,6 +161,18 @@ fn Ledger.final_distance(self, entry: Logged) -> F64 {
   @height(entry.number, entry.place, walls).abs()
 }
 
+// An unconfirmed find is checked with all the others taken. On a fault, it may be in either wall.
+fn Ledger.final_agrees(self, entry: Logged) -> Bool {
+  var scratch = copy self
+  uncertainty = entry.uncertainty else panic("it's a find")
+  var find = scratch.fix(entry.number, entry.place, uncertainty)
+  if scratch.has_point_on_fault {
+    find.homes = scratch.fix(entry.number, entry.place, max(uncertainty, 0.002)).homes
+  }
+
+  find.homes.any(walls => @agrees_in(entry.number, find, walls))
+}
+
 // A tilt is reckoned with the blur of a whole meter, or else at just that place.
 fn Ledger.possible_at(self, place: Place, spare: F64, is_blurred: Bool) -> Allowed {
   allowed_by(@case, (index, walls, blur) => {
@@ -202,7 +214,7 @@ test "each entry is as far off as the model says, and agrees just when it does t
   for at, entry in log {
     checked = site.log[at]
     if not entry.is_confirmed {
-      expect checked.outcome is :unconfirmed
+      expect checked.outcome == if ledger.final_agrees(entry) { :unconfirmed } else { :conflicts }
       expect checked.off_by is some(meters) and (meters - ledger.final_distance(entry)).abs() < 1e-4
     } else if ledger.verdicts.get(at) is some((off_by, agrees)) {
       expect checked.outcome == if agrees { :agrees } else { :conflicts }

@@ -2,6 +2,7 @@
 import random { Rng }
 import ./crossings
 import ./forecast
+import ./logbook { Outcome }
 import ./model { Case, Mountain, Surface, any_case }
 import ./model_tunnel { Place, any_chainage, between }
 import ./samples
@@ -94,9 +95,14 @@ test "a true log never conflicts, and its mountain holds no surprise" (
   var rng = random.new(seed), case = any_case(edit rng)
   if is_clustered { case.cluster(edit rng) }
   truth = case.any_truth(edit rng)
-  log = any_true_log(case, truth, rng.below(40), edit rng)
+  var log = any_true_log(case, truth, rng.below(40), edit rng)
+  for report in any_true_log(case, truth, rng.below(10), edit rng) {
+    if report.uncertainty is not none { log.push(Logged { ..report, is_confirmed: false }) }
+  }
+
   site = logged_site(case, log, edit rng) else return
-  expect site.log.size == log.size and site.log.all(checked => checked.outcome is :agrees)
+  expect site.log.map(checked => checked.outcome)
+    == log.map(entry => if entry.is_confirmed { Outcome.agrees } else { :unconfirmed })
 
   listed = crossings.find(site)
   for row in forecast.distance_table(site) {
@@ -111,5 +117,23 @@ test "a true log never conflicts, and its mountain holds no surprise" (
         )
       }
     }
+  }
+}
+
+test "an unconfirmed find conflicts just when it would if it were confirmed, and logged last" (
+  seed: u32,
+  is_clustered: Bool,
+) {
+  var rng = random.new(seed), case = any_case(edit rng)
+  if is_clustered { case.cluster(edit rng) }
+  truth = case.any_truth(edit rng)
+  log = any_true_log(case, truth, rng.below(20), edit rng)
+  reports = any_unconfirmed(case, 4, edit rng)
+  site = logged_site(case, reports + log, edit rng) else return
+  for at, report in reports {
+    // A confirmed find is refused if it's on a fault.
+    confirmed =
+      logged_site(case, log + [Logged { ..report, is_confirmed: true }], edit rng) else continue
+    expect (site.log[at].outcome is :conflicts) == (confirmed.log[log.size].outcome is :conflicts)
   }
 }
