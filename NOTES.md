@@ -1,7 +1,7 @@
 # Notes
 
 ## Open questions about the spec
-- Which block is an unconfirmed find in, if it's right on an expected fault that displaces it? A confirmed find is refused there, but an unconfirmed one has to leave the forecast as it is. So today it's accepted, and its "Off by" is measured in the footwall unless it's more than a micrometer into the hanging wall.
+- Should an upright fault with an oblique slip and a tilt of over 72 degrees keep its old forecast? The owner asked that upright faults keep theirs, but there a kept rake takes the slip a little past it. Today rule 4 comes first, so a little more is possible.
 
 ## Rules that must always hold
 1. The table covers every meter of the tunnel once, with no gaps or overlaps.
@@ -13,8 +13,8 @@
 7. A run that fails never leaves half a sheet, and no run overwrites the site's description.
 8. Wherever a face or the section shows a rock's hatching, that rock is expected at that spot.
 9. If the mountain is as described and logged, within the stated uncertainties, no entry of the log conflicts.
-10. No forecast is ever written from a description that its own log conflicts with. A find that isn't confirmed never conflicts, however far off it is.
-11. No meter ever gets lighter support, or fewer rocks, because of a find that isn't confirmed. The tables, drawings and warnings, and the other entries' results, are just as they'd be without it.
+10. No forecast is ever written from a description that its own log conflicts with, whether the entry is confirmed or not.
+11. No meter ever gets lighter support, or fewer rocks, because of a find that isn't confirmed. The other entries' results are just as they'd be without it, and unless it conflicts, so are the tables, drawings and warnings.
 
 ## Other rules
 - An uncertainty is a hard limit, not a standard deviation. All errors may reach their limits at once, and nothing beyond them is forecast.
@@ -22,9 +22,9 @@
 - A last part of a meter counts as a whole meter, with the last leg carried on at its final radius and grade.
 - Errors are added up without asking whether they can all happen together, so "possible" may name a rock a little earlier or later than it could really be met. An uncertain tilt is reckoned for the farthest part of a ball around each meter.
 - What a fault's tilt may do to its slip counts equally to both sides of an older plane. So across a fault that may be flat, a plane is possible up to twice the slip to each side of where it's expected, though it could only get that far on one.
-- The tilt of a fault that's described as upright moves its slip by no more than the tilt's own arc. The exception is an oblique slip with a tilt of over 72 degrees, where rule 4 needs a little more.
 - A point's side of a fault doesn't narrow down where that fault may be, where the point's own plane may be, or which side another point is on. Nor does its side of one fault use up its uncertainty for the next. That can only name more rocks.
 - A plane's point, or a confirmed find's place, that's within a millimeter of where a fault that displaces it is expected is refused, by `log` too. The fault's own finds count in that. If they move it off a point that it's still certain to pass through, that point may be on either side.
+- An unconfirmed find that's within a millimeter of such a fault isn't refused, and may be in either wall. Its "Off by" is measured in the footwall, unless it's more than a micrometer into the hanging wall.
 - A find that falls short by no more than a hundredth of a millimeter counts as just reaching.
 - A find that may be on either side of a fault agrees if it does on any of them. On that one side, a base has to be both within reach and not hidden. Its block, for what's expected and for "Off by", is the one that the best estimates put it in.
 - Only a single earlier layer can make a find of a base conflict by hiding it. Two layers that only hide it together don't, and nor does a fault's zone.

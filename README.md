@@ -133,12 +133,14 @@ A find with `"confirmed": false` is a report that no geologist has checked yet. 
     { "name": "Night 1", "boundary": "Joch fault", "uncertainty": 1, "chainage": 1180,
       "hole": { "depth": 30, "azimuth": 172, "rise": 0 }, "confirmed": false }
 
-**An unconfirmed find is only listed.** It needs all its fields and a name of its own, but it
-narrows nothing, moves no plane, gets no warning and never conflicts. The tables, the drawings, the
-warnings and the other entries' lines are just as they'd be without it. Its Result is "unconfirmed".
-Its "Off by" is measured in its own fault block, square to its plane as that's finally expected,
-with every confirmed find taken, whether earlier or later in the log. Once it's confirmed, set the
-field to true or remove it, and the find counts like any other.
+**An unconfirmed find is checked, but narrows nothing.** It needs all its fields and a name of its
+own. It's checked as a confirmed one would be, against its plane with every confirmed find taken,
+whether earlier or later in the log, but not against other unconfirmed finds. If it fails, it
+conflicts, and stops every forecast like any other conflict. Otherwise its Result is "unconfirmed":
+it moves no plane and gets no warning, and the tables, the drawings, the warnings and the other
+entries' lines are just as they'd be without it. Its "Off by" is measured in its own fault block,
+square to its plane as that's finally expected. Once it's confirmed, set the field to true or remove
+it, and the find counts like any other.
 
 With 5,000 entries, the sheets of a 57 km tunnel whose faults cross it nearly square take 2 to 4
 seconds, or about 13 with 20 flat bases that follow it. Finds that may be on either side of many
@@ -166,9 +168,10 @@ Proved, for every run:
 - Every entry of the log is read, and every entry that's checked gets a result. If any result is
   "conflicts", no command but `log` writes a document. Deciding which entries conflict, and passing
   the log between these steps, is only tested.
-- An entry is unconfirmed just when it says `"confirmed": false`. It then never conflicts, and is left
-  out of the finds that narrow the forecast. That every meter keeps its rocks and its support is only
-  tested. So is that each confirmed find is used, with its own place and uncertainty.
+- An entry is unconfirmed just when it says `"confirmed": false`. It's then left out of the finds
+  that narrow the forecast, and its result is "conflicts" just when it fails its check. The check
+  itself is only tested. So is that every meter keeps its rocks and its support, and that each find
+  is used with its own place and uncertainty.
 
 No proof covers the geometry: where the route runs and ends, or which rocks and boundaries are in a
 meter. None covers turning rows and faces into text and pictures. Nor do they say that a good
@@ -196,7 +199,8 @@ Only tested:
   - The pictures are compared with a find in just one case.
   - With and without unconfirmed finds, the sheets are the same to the byte up to the log's listing,
     and the other entries have the same lines there. That's also tried on a 57 km tunnel, up to the
-    listing. The slow model gives an unconfirmed find the same "Off by".
+    listing. The slow model gives an unconfirmed find the same result and "Off by", and it
+    conflicts just when it would if it were confirmed and logged last.
 - How closely the bore is followed. Each meter of a curve is taken as straight, and a round wall as
   a polygon just outside it. With radii from 40 m, grades up to 12% and a bore up to 10 m across,
   the model finds that right to 5 mm at the wall and 1 cm at a flat floor. On a tighter curve, more

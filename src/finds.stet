@@ -32,7 +32,7 @@ fn Geology.gather(edit self, name: Str, described: Plane, finds: [Find]) -> Evid
   for at, find in finds {
     anchor = anchors[at]
     off_by = @expected_in(evidence, anchor.home).height_of(find.place).abs()
-    agrees = @leaves_room_for(evidence, anchor)
+    agrees = @leaves_room_for(evidence, anchor.described, anchor.possible_homes, @layers)
     @verdicts[find.name] = Verdict { off_by, agrees }
     if agrees { @admit(edit evidence, Sighting { name: find.name, anchor }) }
   }
@@ -44,24 +44,42 @@ pub fn Geology.verdict_on(self, find_name: Str) -> Verdict {
   @verdicts.get(find_name) else panic("every find was taken")
 }
 
-// How far a place is from a boundary's plane, as that's finally expected in the place's own block.
-pub fn Geology.distance_to(self, boundary: Boundary, place: Vector) -> F64 {
-  (evidence, younger) = match boundary {
-    :fault(index) => (@faults[index].evidence, @faults[..index])
-    :base(index) => (@layers[index].evidence, @faults[..])
+// Checks a find against its plane with all the others taken, and doesn't take it.
+pub fn Geology.verdict_on_report(
+  self,
+  boundary: Boundary,
+  place: Vector,
+  uncertainty: Margin,
+) -> Verdict {
+  (evidence, younger, earlier) = match boundary {
+    :fault(index) => (@faults[index].evidence, @faults[..index], @layers[..0])
+    :base(index) => (@layers[index].evidence, @faults[..], @layers[..index])
   }
 
-  (block, _) = @expected_block(place, younger)
-  @expected_in(evidence, block).height_of(place).abs()
+  // A find that's taken is refused on a fault. This one may be in either wall, however exact it is.
+  (home, on_fault) = @expected_block(place, younger)
+  stray = if on_fault is none { uncertainty } else { max(uncertainty, 2.0 * on_plane_distance) }
+  described = evidence.description.described
+  homes = @possible_homes_of(described.through(place, stray), younger)
+  Verdict {
+    off_by: @expected_in(evidence, home).height_of(place).abs(),
+    agrees: @leaves_room_for(evidence, described.through(place, uncertainty), homes, earlier),
+  }
 }
 
-// Whether the plane may be seen at a find, in any block that the find may be in.
-fn Geology.leaves_room_for(self, evidence: Evidence, find: Anchor) -> Bool {
-  spot = Solid.point(find.described.point)
-  own = Bands.single(find.described, spot, :possible)
-  find.possible_homes.any(home => {
+// Whether the plane may be seen at a find, in any of the blocks that the find may be in.
+fn Geology.leaves_room_for(
+  self,
+  evidence: Evidence,
+  find: Plane,
+  homes: [Block],
+  earlier: [Placed<Layer>],
+) -> Bool {
+  spot = Solid.point(find.point)
+  own = Bands.single(find, spot, :possible)
+  homes.any(home => {
     evidence.fixes.allowed(home, spot, within: own) is not none
-      and not @layers.any(layer => @is_sure_to_hide(layer.evidence, home, find.described))
+      and not earlier.any(layer => @is_sure_to_hide(layer.evidence, home, find))
   })
 }
 

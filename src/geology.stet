@@ -87,7 +87,7 @@ pub fn Geology.new(
 
 fn Geology.anchor_of(self, name: Str, described: Plane) -> Anchor {
   home = @home_of(name, described)
-  possible_homes = @possible_homes_of(described)
+  possible_homes = @possible_homes_of(described, @faults)
   grouped_homes = Group.of(possible_homes)
   anywhere = @carry(described, grouped_homes.merged, List.filled(home.size, Wall.either))
   Anchor { described, home, possible_homes, grouped_homes, anywhere }
@@ -115,10 +115,10 @@ fn Geology.expected_block(self, place: Vector, faults: [Placed<Fault>]) -> (Bloc
   (block, on_fault)
 }
 
-// Every block that the uncertainties let a plane's point be in.
-fn Geology.possible_homes_of(self, described: Plane) -> List<Block> {
+// Every block that the uncertainties let a plane's point be in. `faults` begins with the youngest.
+fn Geology.possible_homes_of(self, described: Plane, faults: [Placed<Fault>]) -> List<Block> {
   var blocks: List<Block> = [[]]
-  for younger in @faults {
+  for younger in faults {
     var narrower = List<Block>()
     for block in blocks {
       wall = younger.item.wall_of(described, @places_passing(younger.evidence, block, described))

@@ -9,8 +9,10 @@ import ./units { Vector }
 // A rock agrees if it's possible this near to its place.
 const rock_distance = 0.001
 
-// A find that isn't confirmed limits nothing, so its uncertainty isn't kept.
-pub type Met = rock(RockId) | boundary(Boundary, uncertainty: Margin) | unconfirmed(Boundary)
+pub type Met =
+  | rock(RockId)
+  | boundary(Boundary, uncertainty: Margin)
+  | unconfirmed(Boundary, uncertainty: Margin)
 
 pub data Entry { name: Text, place: Vector, met: Met }
 
@@ -34,7 +36,7 @@ pub fn finds(entries: [Entry]) -> List<Find> {
 // Wherever it stands in the log, an unconfirmed find leaves the others just as they'd be without
 // it.
 pub proof fn unconfirmed_is_left_out(entries: [Entry], without: [Entry], at: Int) {
-  require 0 <= at < entries.size and entries[at].met is :unconfirmed(_)
+  require 0 <= at < entries.size and entries[at].met is :unconfirmed(_, _)
   require identical(without, entries[..at] + entries[at + 1..])
 
   claim identical(finds(entries), finds(without))
@@ -46,9 +48,18 @@ pub fn check(geology: Geology, entries: [Entry]) -> List<Checked> {
   claim result.size == entries.size
     and every at, checked in result { identical(checked.entry, entries[at]) }
 
-  // An unconfirmed find is marked as that, so it never conflicts. No other entry is.
+  // An unconfirmed find conflicts just when it fails its check, and is otherwise marked as
+  // unconfirmed. No other entry is.
   claim every checked in result {
-    (checked.outcome is :unconfirmed) == (checked.entry.met is :unconfirmed(_))
+    if checked.entry.met is :unconfirmed(boundary, uncertainty) {
+      if geology.verdict_on_report(boundary, checked.entry.place, uncertainty).agrees {
+        checked.outcome is :unconfirmed
+      } else {
+        checked.outcome is :conflicts
+      }
+    } else {
+      checked.outcome is not :unconfirmed
+    }
   }
 
   parallel.map(entries, entry => match entry.met {
@@ -57,8 +68,10 @@ pub fn check(geology: Geology, entries: [Entry]) -> List<Checked> {
       verdict = geology.verdict_on(entry.name)
       Checked { entry, off_by: verdict.off_by, outcome: Outcome.of(verdict.agrees) }
     }
-    :unconfirmed(boundary) => {
-      Checked { entry, off_by: geology.distance_to(boundary, entry.place), outcome: :unconfirmed }
+    :unconfirmed(boundary, uncertainty) => {
+      verdict = geology.verdict_on_report(boundary, entry.place, uncertainty)
+      outcome: Outcome = if verdict.agrees { :unconfirmed } else { :conflicts }
+      Checked { entry, off_by: verdict.off_by, outcome }
     }
   })
 }

@@ -219,7 +219,7 @@ test "a rock that agrees narrows nothing" with scenarios {
   })
 }
 
-test "an unconfirmed find changes only the log's listing, however far off it is" with scenarios {
+test "an unconfirmed find that doesn't conflict changes only the log's listing" with scenarios {
   with_tool(() => {
     commands = [
       "table site.json",
@@ -231,13 +231,13 @@ test "an unconfirmed find changes only the log's listing, however far off it is"
       (commands.map(command => run_command(command)), run_command("sheets site.json"))
     write_logged([
       samples.find("Night 1", "F1", 153.0, 0.5, samples.unconfirmed),
-      samples.find("Night 2", "F1", 20.0, 0.5, samples.unconfirmed),
+      samples.find("Night 2", "F1", 144.5, 0.5, samples.unconfirmed),
     ])
     expect commands.map(command => run_command(command)) == before
     printed = """
       Entry    Met  Off by (m)  Result
       Night 1  F1          3.0  unconfirmed
-      Night 2  F1        130.0  unconfirmed
+      Night 2  F1          5.5  unconfirmed
       """
     expect run_command("log site.json") == CommandResult { stdout: "{printed}\n" }
 

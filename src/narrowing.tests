@@ -453,6 +453,19 @@ test "an unconfirmed find on a fault isn't refused, and gets no warning" {
     [fault("F", 63.0, 6.0, slip(40.0))],
     [find("A", base, chainage, 1.0, unconfirmed)],
   )
+  expect log_lines(site) == ["A|Base of Granite|{off_by}|conflicts"]
+  expect site.geology.warnings().is_empty()
+}
+
+// The base meets the fault 23 m above the axis in the footwall, and 17 m under it in the other.
+test "an unconfirmed find on a fault may be in either wall, and is measured in the footwall" {
+  (above, off_by) = each((23.0, "0.0"), (-17.0, "28.3"))
+  uncertainty = each(0.0, 1.0)
+  site = granite(
+    plane(40.0, 45.0, 0.0),
+    [fault("F", 63.0, uncertainty, slip(40.0))],
+    [find("A", base, 63.0, uncertainty, ", \"up\": {above}" + unconfirmed)],
+  )
   expect log_lines(site) == ["A|Base of Granite|{off_by}|unconfirmed"]
   expect site.geology.warnings().is_empty()
 }

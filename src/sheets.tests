@@ -71,5 +71,6 @@ test "unconfirmed finds add their own lines to the sheets, and change nothing el
   expect before_log(site) == before_log(plain)
   lines = listing.log(site).lines
   expect lines.map(cells => cells[0]) == List.filled_by(log.size, at => "E{at}")
-  expect lines.filter(cells => cells[3] != "unconfirmed") == listing.log(plain).lines
+  others = List.filled_by(log.size, at => at).filter(at => log[at].is_confirmed)
+  expect others.map(at => lines[at]) == listing.log(plain).lines
 }

@@ -294,7 +294,7 @@ fn Reader.log(self, entries: [LogEntry], boundaries: Boundaries) -> List<Entry> 
   // Just those that say `"confirmed": false` are unconfirmed.
   claim if succeeds {
     every at, entry in result {
-      (entry.met is :unconfirmed(_)) == entries[at].is_unconfirmed()
+      (entry.met is :unconfirmed(_, _)) == entries[at].is_unconfirmed()
     }
   }
 
@@ -313,7 +313,7 @@ fn Reader.log(self, entries: [LogEntry], boundaries: Boundaries) -> List<Entry> 
       (some(rock), none, none) => :rock(@rocks.find(rock, path))
       (none, some(name), some(uncertainty)) => match entry.confirmed {
         none | some(:bool(true)) => :boundary(boundaries.find(name, path), uncertainty)
-        some(:bool(false)) => :unconfirmed(boundaries.find(name, path))
+        some(:bool(false)) => :unconfirmed(boundaries.find(name, path), uncertainty)
         else => fail invalid(path, "\"confirmed\" must be true or false")
       }
       (none, some(_), none) => fail invalid(path, "needs an uncertainty, since it has a boundary")
