@@ -1,5 +1,5 @@
 #!/usr/bin/env python3
-"""With 5,000 entries, the sheets of a 57 km tunnel with 150 layers and 60 faults take seconds."""
+"""With thousands of entries in the log, the sheets of a long tunnel take seconds."""
 import json
 import os
 import random
@@ -24,7 +24,8 @@ def moved(place, way, distance):
 class Mountain:
     """Lies as it's described, around a level route that runs north from the origin."""
 
-    def __init__(self):
+    def __init__(self, length=LENGTH):
+        self.length = length
         self.faults, self.layers, self.planes = [], [], []
 
     def restored(self, place, faults):
@@ -73,7 +74,7 @@ class Mountain:
             "name": "Base tunnel",
             "profile": {"shape": "circle", "diameter": 9.5},
             "route": {"start": {"east": 0, "north": 0, "elevation": 0, "azimuth": 0},
-                      "legs": [{"kind": "straight", "length": LENGTH}]},
+                      "legs": [{"kind": "straight", "length": self.length}]},
             "support_classes": [{"name": f"SK{demand}", "demand": demand} for demand in range(5)],
             "rocks": [{"name": f"Rock {n}", "support_class": f"SK{n % 5}"} for n in range(12)],
             "layers": self.layers + [{"rock": "Rock 0"}], "faults": self.faults, "log": log}
@@ -104,13 +105,27 @@ def logged_site(mountain, tilt, has_flat_base, draw):
     return mountain.description(log)
 
 
-def check_time(label, site):
+def site_in_doubt(draw, length, faults, tilt, finds):
+    """Faults strike in any direction, so each find of a flat base may be on either side of many."""
+    mountain, step, log = Mountain(length), length // faults, []
+    for n in range(faults):
+        mountain.add_fault(182 % step + step * n, 70 + n % 15, draw.uniform(0, 360), tilt,
+                           40 - 80 * (n % 2))
+    for n in range(faults):
+        mountain.add_layer(177 % step + step * n, 60 + n % 20 if n else 0, 190, tilt)
+    while len(log) < finds:
+        if entry := mountain.find(faults, draw.uniform(0, length), draw):
+            log.append({"name": f"E{len(log)}", **entry})
+    return mountain.description(log)
+
+
+def check_time(label, site, seconds=MOST_SECONDS, options=()):
     with open("site.json", "w") as file:
         json.dump(site, file)
     run = subprocess.run(
-        [os.environ["PROGRAM"], "sheets", "site.json"], capture_output=True, text=True,
-        preexec_fn=lambda: resource.setrlimit(resource.RLIMIT_CPU, (MOST_SECONDS, MOST_SECONDS)))
-    assert run.returncode >= 0, f"stopped after {MOST_SECONDS} s: {label}"
+        [os.environ["PROGRAM"], "sheets", "site.json", *options], capture_output=True, text=True,
+        preexec_fn=lambda: resource.setrlimit(resource.RLIMIT_CPU, (seconds, seconds)))
+    assert run.returncode >= 0, f"stopped after {seconds} s: {label}"
     assert run.returncode == 0, run.stderr
     unconfirmed = sum(entry.get("confirmed") is False for entry in site["log"])
     assert run.stdout.count(">unconfirmed<") == unconfirmed
@@ -140,3 +155,7 @@ reported = check_time("unconfirmed finds", site)
 site["log"] = site["log"][1::2]
 plain = check_time("just the confirmed ones", site)
 assert reported.split("<h2>Log<")[0] == plain.split("<h2>Log<")[0]
+
+# A shift's sheets get 30 seconds on four cores.
+check_time("a shift among faults in doubt", site_in_doubt(random.Random(1), 10_000, 30, 10, 2_000),
+           seconds=4 * 30, options=["--from", "5000", "--to", "5050"])
