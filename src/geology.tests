@@ -3,7 +3,7 @@ import vectors { vec3 }
 import ./bore { Bore, Circle }
 import ./fault { Rake, Slip, Swing, Zone, slip_direction }
 import ./model { any_case }
-import ./model_log { any_true_log, logged_site }
+import ./model_log { Logged, any_true_log, logged_site }
 import ./plane { Dip, Margin, Tilt, upward_normal }
 import ./route { Alignment, Start, Straight }
 import ./units { Azimuth }
@@ -276,6 +276,43 @@ test "skipping finds changes nothing, in any block" (seed: u32, is_clustered: Bo
         expect sides_by_height(best, solid, normal, reach)
           == sides_by_height(bands, solid, normal, reach)
       }
+    }
+  }
+}
+
+// The finds come from two mountains, so they may leave no room. A speck is far smaller than what
+// they allow, and is set anywhere from the middle of that to well outside it.
+test "what's far from a speck may be skipped, but it still gets every find's answer" (
+  seed: u32,
+  is_clustered: Bool,
+) {
+  var rng = random.new(seed), case = any_case(edit rng), log = List<Logged>()
+  if is_clustered { case.cluster(edit rng) }
+  for _ in 0..2 {
+    truth = case.any_truth(edit rng)
+    log += any_true_log(case, truth, rng.below(60), edit rng)
+  }
+
+  site = logged_site(case, log, edit rng) else return
+  mountain = site.geology
+  for evidence in mountain.faults.map(older => older.evidence)
+      + mountain.layers.map(layer => layer.evidence) {
+    if evidence.finds.is_empty() { continue }
+    normal = evidence.description.described.normal
+    for _ in 0..40 {
+      kinds_of_wall = 2 + rng.below(2)
+      block = evidence.description.home.map(_ => Wall.all[rng.below(kinds_of_wall)])
+      expected = mountain.expected_in(evidence, block)
+      place = case.tunnel.any_place(case.tunnel.start + rng.below(40), edit rng)
+      above = (rng.float() - 0.5) * [1.0, 8.0, 60.0][rng.below(3)]
+      corner = place + normal * (above - expected.height_of(place))
+      speck = Solid.flat([corner, corner + normal * 0.4, corner + vec3(0.1, 0.2, 0.1)])
+      reach = F64(rng.below(2)) * rng.float() * 3.0
+      plain =
+        mountain.narrowed(evidence, block, speck).union(Bands.single(expected, speck, :expected))
+      quick = mountain.best_bands(evidence, block, speck, :possible, reach)
+      expect sides_by_height(quick, speck, normal, reach)
+        == sides_by_height(plain, speck, normal, reach)
     }
   }
 }

@@ -5,7 +5,7 @@ import os
 import random
 import resource
 import subprocess
-from math import cos, radians, sin
+from math import ceil, cos, radians, sin
 
 LENGTH, ENTRIES = 57_000, 5_000
 
@@ -159,3 +159,19 @@ assert reported.split("<h2>Log<")[0] == plain.split("<h2>Log<")[0]
 # A shift's sheets get 30 seconds on four cores.
 check_time("a shift among faults in doubt", site_in_doubt(random.Random(1), 10_000, 30, 10, 2_000),
            seconds=4 * 30, options=["--from", "5000", "--to", "5050"])
+
+
+def seconds_for(label, site, seconds):
+    before = resource.getrusage(resource.RUSAGE_CHILDREN).ru_utime
+    check_time(label, site, seconds, options=["--to", "50"])
+    return resource.getrusage(resource.RUSAGE_CHILDREN).ru_utime - before
+
+
+# However many faults are in doubt, a log makes the sheets only a few times slower.
+for seed in range(6):
+    draw = random.Random(seed)
+    shape = {"faults": draw.randint(8, 25), "tilt": draw.randint(4, 15),
+             "finds": draw.randint(300, 1_500)}
+    site = site_in_doubt(draw, 1_000, **shape)
+    unlogged = seconds_for(f"no log, {shape}", {**site, "log": []}, MOST_SECONDS)
+    seconds_for(f"a log, {shape}", site, 2 + ceil(4 * unlogged))
