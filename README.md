@@ -143,9 +143,9 @@ square to its plane as that's finally expected. Once it's confirmed, set the fie
 it, and the find counts like any other.
 
 With 5,000 entries, the sheets of a 57 km tunnel whose faults cross it nearly square take 2 to 4
-seconds, or about 13 with 20 flat bases that follow it. Finds that may be on either side of many
-faults take longer. A site whose faults strike in any direction took 7 seconds with no log, about 20
-with finds of every plane, and about 70 with all of them on one flat base.
+seconds, or about 13 with 20 flat bases that follow it. Where many faults are in doubt, a long log
+makes the sheets up to a few times slower. With 30 faults of any strike in 10 km, give or take 10
+degrees, they take 3 seconds with no log, and 10 with 2,000 finds of one flat base.
 
 ## What's proved and what's tested
 
@@ -219,7 +219,7 @@ Only tested:
     that the uncertainties don't add up to.
   - The section has a line just where a boundary crosses it. That's tried with up to four faults.
 - That the sheets take seconds, on sites with 20 or 30 faults of which many are in doubt at once,
-  and on 57 km tunnels with 5,000 entries. A long log among many faults in doubt isn't tested, and
-  can take minutes: see [REVIEWS.md](REVIEWS.md).
+  and on 57 km tunnels with 5,000 entries. Among many faults in doubt, a log takes at most about
+  four times as long as none, and the 10 km site above at most 30 seconds on four cores.
 - That a failed save leaves the old output whole, and that the description is recognized under
   another name or through a link.

@@ -37,6 +37,7 @@ fn Geology.gather(edit self, name: Str, described: Plane, finds: [Find]) -> Evid
     if agrees { @admit(edit evidence, Sighting { name: find.name, anchor }) }
   }
 
+  evidence.fixes.finish()
   evidence
 }
 
@@ -120,6 +121,7 @@ fn Geology.expected_in(self, evidence: Evidence, block: [Wall]) -> Plane {
   find = evidence.finds[evidence.last_in_block.get(block) else evidence.finds.size - 1].anchor
   carried = @carry(find.described, find.home, block)
   spot = Solid.point(carried.point)
+  if evidence.fixes.plainly_allow(block, spot, carried.band(spot, :expected)) { return carried }
 
   // There's nearly always room within the find's own uncertainty, and none farther off is nearer.
   nearby = evidence.fixes.allowed(block, spot, within: Bands.single(carried, spot, :possible))
@@ -147,19 +149,55 @@ fn Geology.best_bands(
     return Bands.single(rough, solid, reading)
   }
 
-  expected = Bands.single(@expected_in(evidence, block), solid, :expected)
   match reading {
-    :expected => expected
-    :possible => @narrowed(evidence, block, solid).union(expected)
+    :expected => Bands.single(@expected_in(evidence, block), solid, :expected)
+    :possible => @possible_near(evidence, block, solid, reach)
   }
+}
+
+// What `narrowed` allows, with the expected plane. Among faults in doubt, that's hundreds of meters
+// wide, and its edges are slow to find. So those that are beyond `reach` of the solid are skipped.
+fn Geology.possible_near(
+  self,
+  evidence: Evidence,
+  block: [Wall],
+  solid: Solid,
+  reach: F64,
+) -> Bands {
+  (fixes, normal) = (evidence.fixes, evidence.description.described.normal)
+  margin = solid.radius + reach + 2.0 * on_plane_distance
+  near = Band { level: normal.dot(solid.center), margin }
+  if fixes.plainly_allow(block, solid, near) { return Bands.only(normal, near) }
+
+  expected = @expected_in(evidence, block).band(solid, :expected)
+  as_expected = Bands.only(normal, expected)
+  if not fixes.plainly_allow(block, solid, expected) {
+    return @narrowed(evidence, block, solid).union(as_expected)
+  }
+
+  // So the finds do leave room, and the expected plane stands for all that's far off on its side.
+  rough = @roughly(evidence.description, block).band(solid, :possible)
+  low = if expected.level < near.low() { near.low() } else { rough.low() }
+  high = if expected.level > near.high() { near.high() } else { rough.high() }
+  wanted = Bands.of(normal, [Band.between(low, high)]) else return as_expected
+  found = fixes.allowed(block, solid, within: wanted) else return as_expected
+  found.union(as_expected)
 }
 
 // Each place where a fault may lie in one block, as it passes an older plane's point.
 fn Geology.places_passing(self, evidence: Evidence, block: [Wall], older: Plane) -> List<Plane> {
-  if evidence.finds.is_empty() { return @places(evidence.description, block) }
   tilt = evidence.description.described.tilt
-  reach = older.point_uncertainty() / tilt.cosine
-  bands = @best_bands(evidence, block, Solid.point(older.point), :possible, reach)
+  (spot, reach) = (Solid.point(older.point), older.point_uncertainty() / tilt.cosine)
+  if evidence.finds.is_empty() {
+    rough = @roughly(evidence.description, block)
+    return if rough.overlap(spot, reach) is :clear {
+      [rough]
+    } else {
+      @places(evidence.description, block)
+    }
+  }
+
+  bands = @best_bands(evidence, block, spot, :possible, reach)
 
   // A point that's on the fault is refused only if the fault is expected there. If it's on any
   // other place of the fault, it could be in either wall.

@@ -121,6 +121,11 @@ pub fn Fixes.add(edit self, find: Plane, homes: [Block]) {
   @clusters.push(Cluster.of(copy @singles.last_items(1 << joining)))
 }
 
+// Once the last find has been added, one cluster for them all is quicker to ask.
+pub fn Fixes.finish(edit self) {
+  if @clusters.size > 1 { @clusters = [Cluster.of(@singles)] }
+}
+
 fn single(known: Plane, homes: [Block], steps: [Step]) -> Frozen<Cluster> {
   choices = homes.map(home => {
     center = known.point - movement(steps, home)
@@ -138,24 +143,58 @@ fn movement(steps: [Step], block: [Wall]) -> Vector {
   moved
 }
 
-// Where every point of a cluster lets the plane lie, as it passes a solid in a block that's been
-// `moved`. For a single point that's exact, and for several it may leave some out.
-fn Fixes.leeway(self, cluster: Cluster, block: [Wall], moved: Vector, solid: Solid) -> List<Band> {
-  var shared_error = 0.0
+// A solid in one block. With every fault undone, its middle is at `restored`, and the plane has
+// sunk by `rise`.
+data Query { block: [Wall], restored: Vector, radius: F64, rise: F64 }
+
+fn Fixes.query(self, block: [Wall], solid: Solid) -> Query {
+  moved = movement(@steps, block)
+  Query {
+    block,
+    restored: solid.center - moved,
+    radius: solid.radius,
+    rise: @plane.normal.dot(moved),
+  }
+}
+
+fn Fixes.shared_error(self, cluster: Cluster, query: Query) -> F64 {
+  var error = 0.0
   for at, step in @steps {
-    shared_error += step.errors[cluster.shared[at]][Int(block[at])]
+    error += step.errors[cluster.shared[at]][Int(query.block[at])]
   }
 
-  (restored, rise) = (solid.center - moved, @plane.normal.dot(moved))
-  cluster.choices.map(choice => {
-    error = cluster.doubts.sum(at => @steps[at].errors[choice.origins[at]][Int(block[at])])
-    apart = @plane.normal.cross(restored - choice.center).length()
-    sway = (max(apart - choice.radius, 0.0) + solid.radius) * @plane.tilt.tangent
-    Band {
-      level: choice.band.level + rise,
-      margin: choice.band.margin + shared_error + error + sway,
-    }
-  })
+  error
+}
+
+// Where every point of a cluster lets the plane lie, with one choice of their blocks.
+fn Fixes.band_of(self, cluster: Cluster, choice: Choice, shared_error: F64, query: Query) -> Band {
+  error = cluster.doubts.sum(at => @steps[at].errors[choice.origins[at]][Int(query.block[at])])
+  apart = @plane.normal.cross(query.restored - choice.center).length()
+  sway = (max(apart - choice.radius, 0.0) + query.radius) * @plane.tilt.tangent
+  Band {
+    level: choice.band.level + query.rise,
+    margin: choice.band.margin + shared_error + error + sway,
+  }
+}
+
+// The same for each choice. For a single point that's exact, and for several it may leave some out.
+fn Fixes.leeway(self, cluster: Cluster, query: Query) -> List<Band> {
+  shared_error = @shared_error(cluster, query)
+  cluster.choices.map(choice => @band_of(cluster, choice, shared_error, query))
+}
+
+// Whether the description and each find have one choice that takes in all of a band. That's far
+// quicker to tell than where the edges of what they allow are.
+pub fn Fixes.plainly_allow(self, block: [Wall], solid: Solid, wanted: Band) -> Bool {
+  query = @query(block, solid)
+  @takes_in(@description, query, wanted)
+    and @clusters.all(cluster => @takes_in(cluster, query, wanted))
+}
+
+fn Fixes.takes_in(self, cluster: Cluster, query: Query, wanted: Band) -> Bool {
+  shared_error = @shared_error(cluster, query)
+  cluster.choices.any(choice => @band_of(cluster, choice, shared_error, query).covers(wanted))
+    or (not cluster.parts.is_empty() and cluster.parts.all(part => @takes_in(part, query, wanted)))
 }
 
 // A cluster that hasn't been looked into yet. `cut` says roughly how much it may rule out.
@@ -164,15 +203,16 @@ data Pending { parts: [Frozen<Cluster>], leeway: Bands?, cut: F64 }
 // Where the description and all the finds let the plane lie, as it passes a solid in one block.
 // It's quicker to ask about just what's `within` some bands.
 pub fn Fixes.allowed(self, block: [Wall], solid: Solid, within: Bands? = none) -> Bands? {
-  moved = movement(@steps, block)
-  var bands = try Bands.of(@plane.normal, @leeway(@description, block, moved, solid))
+  query = @query(block, solid)
+  var bands = try Bands.of(@plane.normal, @leeway(@description, query))
   if within is some(wanted) { bands = try bands.intersection(wanted) }
 
   var pending = List<Pending>(), opened: [Frozen<Cluster>] = @clusters
   loop {
     for cluster in opened {
-      leeway = @leeway(cluster, block, moved, solid)
+      var leeway = @leeway(cluster, query)
       cut = bands.most_cut_by(leeway)
+      leeway.retain(band => bands.may_meet(band))
       pending.push(Pending { parts: cluster.parts, cut, leeway: Bands.of(@plane.normal, leeway) })
     }
 

@@ -4,7 +4,7 @@ part finds
 import parallel
 import ./fault { Block, Fault, Wall }
 import ./fixes { Fixes }
-import ./plane { Bands, Margin, Plane, Reading }
+import ./plane { Band, Bands, Margin, Plane, Reading }
 import ./rocks { RockId }
 import ./solid { Solid, tolerance }
 import ./units { Vector }

@@ -78,7 +78,12 @@ pub fn Band.between(low: F64, high: F64) -> Band {
   Band { level: (low + high) / 2.0, margin: (high - low) / 2.0 }
 }
 
-fn Plane.band(self, solid: Solid, reading: Reading) -> Band {
+// Whether this takes in all of the other, but for rounding error.
+pub fn Band.covers(self, other: Band) -> Bool {
+  (@level - other.level).abs() + other.margin <= @margin + tolerance / 10.0
+}
+
+pub fn Plane.band(self, solid: Solid, reading: Reading) -> Band {
   margin = match reading {
     :expected => 0.0
     :possible => @margin_near(solid.center, solid.radius)
@@ -93,6 +98,8 @@ pub type Bands { normal: Vector, lower: List<Band> = [], highest: Band }
 pub fn Bands.single(place: Plane, solid: Solid, reading: Reading) -> Bands {
   Bands { normal: place.normal, highest: place.band(solid, reading) }
 }
+
+pub fn Bands.only(normal: Vector, band: Band) -> Bands { Bands { normal, highest: band } }
 
 // `places` has each place where one plane may be, so they're parallel.
 pub fn Bands.any_of(places: [Plane], solid: Solid) -> Bands {
@@ -145,11 +152,14 @@ pub fn Bands.intersection(self, other: Bands) -> Bands? {
   Bands.of(@normal, common)
 }
 
-// Whether these take in all of the others, but for rounding error.
 pub fn Bands.covers(self, others: Bands) -> Bool {
-  not others.any(other => {
-    not @any(own => (own.level - other.level).abs() + other.margin <= own.margin + tolerance / 10.0)
-  })
+  not others.any(other => not @any(own => own.covers(other)))
+}
+
+// False if a band is clear of all of these, to one side.
+pub fn Bands.may_meet(self, band: Band) -> Bool {
+  (@lower.first() else @highest).low() <= band.high() + meeting_distance
+    and band.low() <= @highest.high() + meeting_distance
 }
 
 // Whether the plane is sure to pass more than `distance` under a place.
