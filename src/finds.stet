@@ -137,9 +137,9 @@ fn Geology.best_bands(
   reading: Reading,
   reach: F64 = 0.0,
 ) -> Bands {
-  description = evidence.description
-  if evidence.finds.is_empty() { return @bands(description, block, solid, reading, reach) }
+  if evidence.finds.is_empty() { return @bands(evidence, block, solid, reading, reach) }
 
+  description = evidence.description
   if description.anywhere.overlap(solid, reach + evidence.drift) is :clear {
     return Bands.single(description.anywhere, solid, reading)
   }

@@ -143,6 +143,20 @@ fn movement(steps: [Step], block: [Wall]) -> Vector {
   moved
 }
 
+// Where the described plane lies in a block, if its point is in `home`. Every meter asks this many
+// times, so it adds up the steps and doesn't ask each fault again.
+pub fn Fixes.carry_description(self, home: [Wall], block: [Wall]) -> Plane {
+  var carried = @plane
+  for at, step in @steps {
+    (from, to) = (home[at], block[at])
+    if from == to and from is not :either { continue }
+    carried.point = carried.point + (step.movements[Int(to)] - step.movements[Int(from)])
+    carried.uncertainty += step.errors[Int(from)][Int(to)]
+  }
+
+  carried
+}
+
 // A solid in one block. With every fault undone, its middle is at `restored`, and the plane has
 // sunk by `rise`.
 data Query { block: [Wall], restored: Vector, radius: F64, rise: F64 }

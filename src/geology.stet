@@ -141,16 +141,18 @@ fn Geology.places(self, anchor: Anchor, block: [Wall]) -> List<Plane> {
   anchor.possible_homes.map(home => @carry(anchor.described, home, block))
 }
 
-// Where a plane lies as it passes a solid in one block. That's exact within `reach` of the solid.
-// Farther off, the bands only say which sides of it the plane may be on.
+// Where its description puts a plane, as it passes a solid in one block. That's exact within
+// `reach` of the solid. Farther off, the bands only say which sides of it the plane may be on.
 fn Geology.bands(
   self,
-  anchor: Anchor,
+  evidence: Evidence,
   block: [Wall],
   solid: Solid,
   reading: Reading,
   reach: F64 = 0.0,
 ) -> Bands {
+  anchor = evidence.description
+
   // Nearly every plane is far from nearly every meter.
   if anchor.anywhere.overlap(solid, reach) is :clear {
     return Bands.single(anchor.anywhere, solid, reading)
@@ -162,7 +164,7 @@ fn Geology.bands(
 
   var places = List<Plane>(), pending: List<read Group> = [anchor.grouped_homes]
   while pending.pop() is some(group) {
-    place = @carry(anchor.described, group.merged, block)
+    place = evidence.fixes.carry_description(group.merged, block)
     match (place.overlap(solid, reach), group.halves) {
       // One place that may be anywhere in the solid leaves nothing for the others to add.
       (:full, []) => return Bands.single(place, solid, reading)

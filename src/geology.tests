@@ -188,9 +188,9 @@ test "skipping a plane's far places changes nothing in the solid" (seed: u32, is
   if is_clustered { case.cluster(edit rng) }
   site = case.site() else return
   mountain = site.geology
-  anchors = mountain.faults.map(older => older.evidence.description)
-    + mountain.layers.map(layer => layer.evidence.description)
-  for anchor in anchors {
+  for evidence in mountain.faults.map(older => older.evidence)
+      + mountain.layers.map(layer => layer.evidence) {
+    anchor = evidence.description
     for meter in case.tunnel.start..case.tunnel.end() {
       // A small triangle fits between two places where a whole meter wouldn't.
       corner = case.tunnel.any_place(meter, edit rng)
@@ -210,7 +210,7 @@ test "skipping a plane's far places changes nothing in the solid" (seed: u32, is
           :possible => Bands.any_of(mountain.places(anchor, block), solid)
         }
 
-        quick = mountain.bands(anchor, block, solid, reading, reach)
+        quick = mountain.bands(evidence, block, solid, reading, reach)
         expect sides_by_height(quick, solid, anchor.described.normal, reach)
           == sides_by_height(plain, solid, anchor.described.normal, reach)
       }
