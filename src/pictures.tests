@@ -147,8 +147,37 @@ fn SmallFace.read(drawing: Str, marks: [Mark], outline: Mark, size: Point) -> Sm
   SmallFace { name, scale: outline.scale(size), patches }
 }
 
+// A rock's number on the large face, and the corners of the white box that it's written in.
+pub data Tag { number: Int, low: Point, high: Point }
+
+pub fn Tag.overlaps(self, other: Tag) -> Bool {
+  common = @high.min(other.high) - @low.max(other.low)
+  common.x > 0.0 and common.y > 0.0
+}
+
+// Each number is written straight after its box.
+fn tags_in(drawing: Str, marks: [Mark]) -> List<Tag> {
+  boxes = marks.filter(mark => mark.fill == "white")
+  texts =
+    parts(drawing, "<text", "</text>").filter(text => attribute(text, "text-anchor") == "middle")
+  expect boxes.size == texts.size
+  List.filled_by(boxes.size, at => {
+    (low, high) = bounds(boxes[at].polygons.join([]))
+    written = vec2(number_in(texts[at], "x"), number_in(texts[at], "y"))
+    expect written == written.max(low).min(high)
+    number = texts[at].cut('>').1?.to_int() else panic("it's a whole number")
+    Tag { number, low, high }
+  })
+}
+
 // The drawing of one face. `scale` is that of the large face.
-pub data Front { chainage: Int, scale: Scale, marks: List<Mark>, key: List<SmallFace> }
+pub data Front {
+  chainage: Int,
+  scale: Scale,
+  marks: List<Mark>,
+  tags: List<Tag>,
+  key: List<SmallFace>,
+}
 
 pub fn fronts(page: Str, size: Point) -> List<Front> {
   parts(page, ">Face at ", "</svg>").map(drawing => {
@@ -156,6 +185,6 @@ pub fn fronts(page: Str, size: Point) -> List<Front> {
     marks = marks_in(page, drawing)
     outlines = marks.filter(mark => mark.fill == "none" and not mark.is_dashed)
     key = outlines[1..].map(outline => SmallFace.read(drawing, marks, outline, size))
-    Front { chainage, scale: outlines[0].scale(size), marks, key }
+    Front { chainage, scale: outlines[0].scale(size), marks, tags: tags_in(drawing, marks), key }
   })
 }
