@@ -155,6 +155,16 @@ pub fn Tag.overlaps(self, other: Tag) -> Bool {
   common.x > 0.0 and common.y > 0.0
 }
 
+// A line that leads from a number to a spot of its rock.
+pub data Pointer { from: Point, to: Point }
+
+fn pointers_in(drawing: Str) -> List<Pointer> {
+  parts(drawing, "<line", "/>").map(line => Pointer {
+    from: vec2(number_in(line, "x1"), number_in(line, "y1")),
+    to: vec2(number_in(line, "x2"), number_in(line, "y2")),
+  })
+}
+
 // Each number is written straight after its box.
 fn tags_in(drawing: Str, marks: [Mark]) -> List<Tag> {
   boxes = marks.filter(mark => mark.fill == "white")
@@ -176,6 +186,7 @@ pub data Front {
   scale: Scale,
   marks: List<Mark>,
   tags: List<Tag>,
+  pointers: List<Pointer>,
   key: List<SmallFace>,
 }
 
@@ -185,6 +196,13 @@ pub fn fronts(page: Str, size: Point) -> List<Front> {
     marks = marks_in(page, drawing)
     outlines = marks.filter(mark => mark.fill == "none" and not mark.is_dashed)
     key = outlines[1..].map(outline => SmallFace.read(drawing, marks, outline, size))
-    Front { chainage, scale: outlines[0].scale(size), marks, tags: tags_in(drawing, marks), key }
+    Front {
+      chainage,
+      scale: outlines[0].scale(size),
+      marks,
+      tags: tags_in(drawing, marks),
+      pointers: pointers_in(drawing),
+      key,
+    }
   })
 }
