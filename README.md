@@ -25,7 +25,8 @@ the end, with the log after it if that has entries. The other commands each writ
 
 A rock is *expected* if it's anywhere in the bore when every estimate is right, and *possible* if
 uncertainty could bring it there. The support class is the most demanding of both kinds. The face at
-1207 stands for the meter from 1207 to 1208.
+1207 stands for the meter from 1207 to 1208. Each rock on it has its number from the key. Where
+that doesn't fit on the rock, it stands left of the face, with a line to a dot in the rock.
 
 The exit code is 1 for a mistake in the description, which has to be UTF-8, or for a conflict with
 its log. It's 2 for a mistake on the command line, and 3 if a file can't be read or written.
@@ -217,6 +218,8 @@ Only tested:
   - A face and the section have the hatching of the rock that's expected at each spot.
   - A small face is colored where its rock is expected and dashed where it may be met, and nowhere
     that the uncertainties don't add up to.
+  - No two numbers on a face overlap, with up to 120 thin beds. Each is wholly on its rock, or has a
+    line to it that passes no other number.
   - The section has a line just where a boundary crosses it. That's tried with up to four faults.
 - That the sheets take seconds, on sites with 20 or 30 faults of which many are in doubt at once,
   and on 57 km tunnels with 5,000 entries. Among many faults in doubt, a log takes at most about

@@ -102,6 +102,16 @@ pub fn Canvas.line(edit self, points: [Point], paint: Paint) {
   @path("M" + points.map(point => "{pixels(point.x)} {pixels(point.y)}").join(" "), paint)
 }
 
+// A line that ends in a dot, whose white rim sets it off from the edges of a thin bed.
+pub fn Canvas.pointer(edit self, from: Point, to: Point) {
+  @marks.push("""
+    <line x1="{pixels(from.x)}" y1="{pixels(from.y)}" x2="{pixels(to.x)}" y2="{pixels(to.y)}"
+      stroke="{ink}"/>
+    <circle cx="{pixels(to.x)}" cy="{pixels(to.y)}" r="1.8" fill="{ink}" stroke="white"
+      stroke-width="0.6"/>\n
+    """)
+}
+
 fn Canvas.path(edit self, steps: Str, paint: Paint) {
   if steps.is_empty() { return }
   dashes = if paint.is_dashed { "5 3" } else { "none" }

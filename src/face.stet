@@ -64,6 +64,16 @@ pub fn area(polygon: [Point]) -> F64 {
   doubled / 2.0
 }
 
+// The corners have to run counterclockwise.
+pub fn encloses(polygon: [Point], point: Point) -> Bool {
+  for at, corner in polygon {
+    edge = polygon[(at + 1) % polygon.size] - corner
+    if edge.cross(point - corner) < -tolerance { return false }
+  }
+
+  true
+}
+
 // The share of the face itself, from 0 to 1, that a rock is expected to take up.
 pub fn Face.share_of(self, rock: RockId) -> F64 {
   own = @expected.filter(patch => patch.rock == rock)

@@ -2,10 +2,10 @@
 import markup
 import vectors { vec2 }
 import ./canvas { Canvas, Font, Paint, faint_ink, ink, possible_color, rock_color, support_color }
-import ./face { Face, Patch, area }
+import ./face { Face, Patch, area, encloses }
+import ./numbers { Outcrop, Tag }
 import ./rocks { RockId }
 import ./site { Site }
-import ./solid { tolerance }
 import ./units { Point }
 
 const width = 560.0
@@ -33,24 +33,31 @@ fn of_rock(patches: [Patch], rock: RockId) -> List<Patch> {
 
 pub fn draw(site: Site, face: Face) -> Html {
   var picture = Canvas.new(site, "face{face.chainage}")
-  top = draw_heading(edit picture, site, face)
-  draw_profile(edit picture, site, face, View.fitting(site, vec2(margin, top), profile_size))
 
+  // The picture is wider if any numbers stand beside the face.
+  tags = arrange_numbers(site, face)
+  indent = tags.map(tag => max(-profile_size / 2.0 - tag.corner().x, 0.0)).max() else 0.0
+  top = draw_heading(edit picture, site, face, width + indent)
+  view = View.fitting(site, vec2(margin + indent, top), profile_size)
+  draw_profile(edit picture, site, face, view)
+  for tag in tags { draw_number(edit picture, tag, view.center) }
+
+  // A rock takes more of the key's height than of the numbers' column.
   var key_bottom = top
   for rock in face.outlook.expected + face.outlook.possible {
-    key_bottom = draw_key_entry(edit picture, site, face, rock, key_bottom)
+    key_bottom = draw_key_entry(edit picture, site, face, rock, indent, key_bottom)
   }
 
   bottom = max(top + profile_size, key_bottom) + margin
   help = "Small faces show the next meter: colored where expected, dashed where possible."
   picture.text(vec2(margin, bottom), help, :note)
-  picture.finish(width, bottom + margin)
+  picture.finish(width + indent, bottom + margin)
 }
 
 // Returns where the heading ends.
-fn draw_heading(edit picture: Canvas, site: Site, face: Face) -> F64 {
+fn draw_heading(edit picture: Canvas, site: Site, face: Face, whole_width: F64) -> F64 {
   support = face.outlook.support
-  inner = width - 2.0 * margin
+  inner = whole_width - 2.0 * margin
   picture.text(vec2(margin, 32.0), "Face at {face.chainage} m", :title)
   top = picture.paragraph(vec2(margin, 50.0), inner, "{site.name}, looking ahead", :note) - 5.0
   (class, room) = ("Support {support.name}", inner - 16.0)
@@ -68,28 +75,38 @@ fn draw_profile(edit picture: Canvas, site: Site, face: Face, view: View) {
   }
 
   picture.polygons([view.polygon(site.bore.outline)], Paint { stroke: ink, width: 2.5 })
-  for rock in face.outlook.expected {
-    patches = of_rock(face.expected, rock).filter(patch => not patch.exposed.is_empty())
-    largest = patches.max_by(patch => area(patch.exposed)) else continue
-    middle = view.point(centroid(largest.exposed))
-    picture.box(middle - vec2(11.0, 9.0), vec2(22.0, 18.0), Paint { fill: "white", stroke: ink })
-    picture.text(middle + vec2(0.0, 4.5), "{rock + 1}", :strong, :middle)
-  }
 }
 
-fn centroid(polygon: [Point]) -> Point {
-  var weighted = vec2(0.0, 0.0)
-  for at, corner in polygon {
-    next = polygon[(at + 1) % polygon.size]
-    weighted = weighted + (corner + next) * corner.cross(next)
-  }
+// Where the numbers stand, from the middle of the large face.
+fn arrange_numbers(site: Site, face: Face) -> List<Tag> {
+  view = View.fitting(site, vec2(profile_size, profile_size) / -2.0, profile_size)
+  outcrops = face.outlook.expected.filter_map(rock => {
+    patches = of_rock(face.expected, rock).filter(patch => not patch.exposed.is_empty())
+    largest = try patches.max_by(patch => area(patch.exposed))
 
-  weighted / (6.0 * area(polygon))
+    // A picture's y runs down, which would make the area negative.
+    Outcrop { rock, outline: view.polygon(largest.exposed).reversed() }
+  })
+
+  numbers.arrange(outcrops, profile_size)
+}
+
+fn draw_number(edit picture: Canvas, tag: Tag, origin: Point) {
+  if tag.target is some(target) { picture.pointer(origin + tag.right_side(), origin + target) }
+  picture.box(origin + tag.corner(), tag.size(), Paint { fill: "white", stroke: ink })
+  picture.text(origin + tag.middle + vec2(0.0, 4.5), tag.text(), :strong, :middle)
 }
 
 // Returns where the next entry begins.
-fn draw_key_entry(edit picture: Canvas, site: Site, face: Face, rock: RockId, top: F64) -> F64 {
-  view = View.fitting(site, vec2(key_left, top), thumbnail_size)
+fn draw_key_entry(
+  edit picture: Canvas,
+  site: Site,
+  face: Face,
+  rock: RockId,
+  indent: F64,
+  top: F64,
+) -> F64 {
+  view = View.fitting(site, vec2(indent + key_left, top), thumbnail_size)
   allowed = outermost(of_rock(face.allowed, rock)).map(patch => view.polygon(patch.outline))
   expected = of_rock(face.expected, rock).map(patch => view.polygon(patch.outline))
 
@@ -101,9 +118,9 @@ fn draw_key_entry(edit picture: Canvas, site: Site, face: Face, rock: RockId, to
 
   left = key_left + thumbnail_size + 10.0
   name = "{rock + 1}. {site.rocks[rock].name}"
-  next = picture.paragraph(vec2(left, top + 17.0), width - left, name, :strong)
+  next = picture.paragraph(vec2(indent + left, top + 17.0), width - left, name, :strong)
   detail = "{site.rocks[rock].support.name}, {likelihood(face, rock)}"
-  picture.paragraph(vec2(left, next), width - left, detail, :plain)
+  picture.paragraph(vec2(indent + left, next), width - left, detail, :plain)
 }
 
 // Leaves out the patches that lie inside a larger one. A swarm of faults makes hundreds of those.
@@ -115,15 +132,6 @@ fn outermost(patches: [Patch]) -> List<Patch> {
   }
 
   kept
-}
-
-fn encloses(polygon: [Point], point: Point) -> Bool {
-  for at, corner in polygon {
-    edge = polygon[(at + 1) % polygon.size] - corner
-    if edge.cross(point - corner) < -tolerance { return false }
-  }
-
-  true
 }
 
 fn likelihood(face: Face, rock: RockId) -> Text {
