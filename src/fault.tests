@@ -79,11 +79,13 @@ fn doubt_across(fault: Surface, tilt: F64, normal: Place) -> F64 {
 
 // The farthest that keeping its rake changes a fault's movement square to a plane, by trying tilts.
 fn worst_across(fault: Surface, tilt: F64, normal: Place) -> F64 {
+  // Flat and dipping this way, the fault slips straight at the plane.
+  facing = normal.x.atan2(normal.y).to_degrees() + 90.0 + fault.rake
   var worst = 0.0
   for step in 0..360 {
     var tried = [0.25, 0.5, 1.0].map(share => fault.tilted(share * tilt, F64(step) * tau / 360.0))
     if fault.dip <= tilt {
-      tried.push(Surface { ..fault, dip: 0.0, direction: F64(step) })
+      tried.push(Surface { ..fault, dip: 0.0, direction: facing + F64(step) })
     }
 
     for other in tried {
