@@ -208,6 +208,26 @@ test "an unconfirmed find that conflicts stops each forecast too" with scenarios
   })
 }
 
+test "a find of a hidden base stops each forecast, and is named with the others" with scenarios {
+  with_tool(() => {
+    layers = `{ "rock": "Granite", "base": `
+      + `{ "chainage": 100, "dip": 90, "dip_direction": 180, "uncertainty": 10 } }, `
+      + `{ "rock": "Schist", "base": `
+      + `{ "chainage": 150, "dip": 0, "dip_direction": 0, "uncertainty": 1 } }, { "rock": "Gouge" }`
+    write_file("site.json", samples.with_log(samples.straight_json(layers), [
+      samples.find("Face 40", "Base of Schist", 40.0, 0.5),
+      samples.find(
+        "Night 1",
+        "Base of Granite",
+        50.0,
+        1.0,
+        samples.hole(20.0) + samples.unconfirmed,
+      ),
+    ]))
+    check_all_refused(["Face 40", "Night 1"])
+  })
+}
+
 test "a rock that agrees narrows nothing" with scenarios {
   with_tool(() => {
     before = run_command("table site.json")
