@@ -148,6 +148,23 @@ seconds, or about 13 with 20 flat bases that follow it. Where many faults are in
 makes the sheets up to a few times slower. With 30 faults of any strike in 10 km, give or take 10
 degrees, they take 3 seconds with no log, and 10 with 2,000 finds of one flat base.
 
+## Known limits
+
+[REVIEWS.md](REVIEWS.md) has an input for each of these.
+
+- Far along a base that lies in the section's own surface, the section may change to the rock on its
+  other side. The table is right.
+- An expected plane can step at a fault whose `slip` has a distance of 0. Leave `slip` out instead.
+- `boundaries` may name one wall for a boundary that comes in across the whole face, if a fault with
+  no slip runs along the bore. The distances are right.
+- In CSV, a name such as `Jan 8` gets no apostrophe, so a spreadsheet may take it for a date.
+- A confirmed find right on an expected fault is refused, even if it's true and the fault is
+  uncertain. Finding a fault at a base's own point is refused too, in the layer's name.
+- Where a tilt is uncertain, a later find far off can put the expected plane where an earlier one at
+  the face rules it out. What the finds allow is still possible.
+- With points that may be on either side of a fault, the log's order can decide whether it conflicts.
+- Warnings aren't grouped or kept to a shift's stretch, so a long log can bring thousands.
+
 ## What's proved and what's tested
 
 Proved, for every table and face that the program works out:
