@@ -115,11 +115,12 @@ description limits the plane.**
 
 Finds are taken fault by fault, youngest first, and then base by base, each boundary's in the log's
 order. A find *conflicts* if its plane, with the finds so far, can't come within its uncertainty of
-the place. A find of a base also conflicts if one earlier layer, with its own finds taken, is sure to
-hide that base everywhere within that uncertainty. Just reaching out of the layer is enough to
-agree. A find that conflicts is left out. Rocks are taken last, and one conflicts unless it's possible within a
-millimeter of its place. **With any conflict, every command but `log` exits with 1,** writes nothing
-and names each conflicting entry. `log` takes `--csv` too, and lists every entry:
+the place. A find of a base also conflicts if one earlier layer, with its own finds taken, is sure
+to hide that base everywhere within that uncertainty. Just reaching out of the layer is enough to
+agree. A find that conflicts is left out. Rocks are taken last, and one conflicts unless it's
+possible within a millimeter of its place. **With any conflict, every command but `log` exits with
+1,** writes nothing and names each conflicting entry. `log` takes `--csv` too, and lists every
+entry:
 
     Entry      Met         Off by (m)  Result
     Face 1020  Limestone               agrees
@@ -162,7 +163,8 @@ degrees, they take 3 seconds with no log, and 10 with 2,000 finds of one flat ba
   uncertain. Finding a fault at a base's own point is refused too, in the layer's name.
 - Where a tilt is uncertain, a later find far off can put the expected plane where an earlier one at
   the face rules it out. What the finds allow is still possible.
-- With points that may be on either side of a fault, the log's order can decide whether it conflicts.
+- With points that may be on either side of a fault, the log's order can decide whether it
+  conflicts.
 - Warnings aren't grouped or kept to a shift's stretch, so a long log can bring thousands.
 
 ## What's proved and what's tested
