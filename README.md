@@ -130,7 +130,8 @@ entry:
 measured square to the plane.
 
 A find with `"confirmed": false` is a report that no geologist has checked yet. Left out,
-`confirmed` is true. Any other value is refused, and so is a `rock` entry that has the field.
+`confirmed` is true. Any value but true or false is refused, even null, and so is a `rock` entry
+that has a `boundary`, an `uncertainty` or `confirmed`.
 
     { "name": "Night 1", "boundary": "Joch fault", "uncertainty": 1, "chainage": 1180,
       "hole": { "depth": 30, "azimuth": 172, "rise": 0 }, "confirmed": false }
@@ -151,8 +152,14 @@ degrees, they take 3 seconds with no log, and 10 with 2,000 finds of one flat ba
 
 ## Known limits
 
-[REVIEWS.md](REVIEWS.md) has an input for each of these.
+[REVIEWS.md](REVIEWS.md) has an input for each of these but the first two.
 
+- Numbers are refused only outside ranges that no site comes near: a route of up to 1,000 km, grades
+  of up to 100%, a profile of 0.1 to 1,000 m and coordinates within 100,000 km. A curve's radius has
+  to be at least 1 m, and more than half the bore's width.
+- Rock that only just reaches into a curve's outer wall can be missed. In a bore 10 m across, that's
+  up to about 0.4 mm deep at a radius of 300 m, 4 mm at 40 m and 2 cm at 10 m. At a grade of 12% and
+  a radius of 40 m, allow 5 mm at the wall and 1 cm at a flat floor.
 - Far along a base that lies in the section's own surface, the section may change to the rock on its
   other side. The table is right.
 - An expected plane can step at a fault whose `slip` has a distance of 0. Leave `slip` out instead.
