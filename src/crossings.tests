@@ -66,3 +66,13 @@ test "a short last spiral doesn't move a boundary that's before it" {
     and (run.enters.chainage - 20.3).abs() < 0.03
     and (run.leaves.chainage - 20.3).abs() < 0.03
 }
+
+test "on a left curve, a boundary enters an arch by the right wall, at the site's own chainage" {
+  base = `"point": { "east": 0, "north": 50, "elevation": 0 }, `
+    + `"dip": 90, "dip_direction": 180, "uncertainty": 3`
+  curving = granite_over_schist(base)
+    .replace(`"circle", "diameter": 10`, `"arch", "width": 8, "height": 6`)
+    .replace(`"azimuth": 0`, `"azimuth": 0, "chainage": 1000`)
+    .replace(`"straight"`, `"arc", "turn": "left", "radius": 100`)
+  expect lines(curving) == ["Base of Granite|1046|1050.2|lower right|1054.8|lower left|1059"]
+}

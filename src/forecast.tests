@@ -56,3 +56,28 @@ test "the floor is followed down to a change of grade that's inside a meter" {
   expect summary(in_a_sag(`"point": { "east": 0, "north": 0, "elevation": -10.03 }`))
     == ["0-50 [0] [] light", "50-51 [0, 2] [] medium", "51-200 [0] [] light"]
 }
+
+// The roof is at 11.25 m by 62.5, and the floor at 13.25 m by 182.5.
+test "a climbing bore passes through a flat base" {
+  layers = `{ "rock": "Granite", "base": { "point": { "east": 0, "north": 0, "elevation": 12.25 }, `
+    + `"dip": 0, "dip_direction": 0, "uncertainty": 1 } }, { "rock": "Schist" }`
+  climbing = samples.straight_json(layers).replace(`"length": 200`, `"length": 200, "grade": 10`)
+  expect summary(Site.read(climbing)) == [
+    "0-62 [2] [] medium",
+    "62-72 [2] [0] medium",
+    "72-173 [0, 2] [] medium",
+    "173-183 [0] [2] medium",
+    "183-200 [0] [] light",
+  ]
+}
+
+// The gouge begins 20 m to the right, and beyond the fault it's 22 m farther left.
+test "a sideways slip brings a rock from beside the bore into it" {
+  site = samples.straight(
+    `{ "rock": "Gouge", "base": { "point": { "east": 20, "north": 0, "elevation": 0 }, `
+      + `"dip": 90, "dip_direction": 90, "uncertainty": 1 } }, { "rock": "Granite" }`,
+    `{ "name": "F", "slip": { "distance": 22, "rake": 0, "uncertainty": 0 }, `
+      + `"plane": { "chainage": 80, "dip": 90, "dip_direction": 0, "uncertainty": 3 } }`,
+  )
+  expect summary(site) == ["0-77 [0] [] light", "77-80 [0] [1] heavy", "80-200 [0, 1] [] heavy"]
+}

@@ -48,6 +48,24 @@ test "the table is saved as CSV" with scenarios {
   })
 }
 
+test "a row of the CSV that lists several rocks is quoted whole" with scenarios {
+  with_tool(() => {
+    layers = `{ "rock": "Schist", "overturned": true, "base": `
+      + `{ "chainage": 60, "dip": 45, "dip_direction": 0, "uncertainty": 2 } }, { "rock": "Granite" }`
+    write_file("site.json", samples.straight_json(layers))
+    rows = [
+      "From (m),To (m),Length (m),Support,Expected,Also possible",
+      "0,52,52,medium,Schist,",
+      "52,55,3,medium,Schist,Granite",
+      `"55","65","10","medium","Granite; Schist",""`,
+      "65,68,3,medium,Granite,Schist",
+      "68,200,132,light,Granite,",
+    ]
+    expect run_command("table site.json --csv")
+      == CommandResult { stdout: "\u{feff}{rows.join("\r\n")}\r\n" }
+  })
+}
+
 test "the boundaries are printed" with scenarios {
   with_tool(() => {
     printed = """
@@ -98,6 +116,42 @@ test "a warning is printed, and is on the sheets too" with scenarios {
     ran = run_command("sheets near.json --to 1001")
     expect ran.exit_code == 0 and ran.stderr == "facecast: warning: {warning}\n"
     expect ran.stdout.contains(warning)
+  })
+}
+
+test "layers that are out of order get a warning, and the earlier one wins" with scenarios {
+  with_tool(() => {
+    upright = `"dip": 90, "dip_direction": 180, "uncertainty": 0 } }, `
+    layers = `{ "rock": "Granite", "base": { "chainage": 120, `
+      + upright
+      + `{ "rock": "Gouge", "base": { "chainage": 80, `
+      + upright
+      + `{ "rock": "Schist" }`
+    write_file("site.json", samples.straight_json(layers))
+    printed = """
+      From (m)  To (m)  Length (m)  Support  Expected  Also possible
+             0     120         120  light    Granite
+           120     200          80  medium   Schist
+      """
+    warning = "Base of Gouge: its point is inside Granite, which is listed earlier and hides it"
+    expect run_command("table site.json")
+      == CommandResult { stdout: "{printed}\n", stderr: "facecast: warning: {warning}\n" }
+  })
+}
+
+test "a base whose point is on a fault is a mistake in the description" with scenarios {
+  with_tool(() => {
+    write_file(
+      "site.json",
+      samples.straight_json(
+        `{ "rock": "Granite", "base": `
+          + `{ "chainage": 63, "dip": 45, "dip_direction": 180, "uncertainty": 2 } }, { "rock": "Schist" }`,
+        `{ "name": "F", "slip": { "distance": 40, "rake": -90, "uncertainty": 0 }, `
+          + `"plane": { "chainage": 63, "dip": 90, "dip_direction": 0, "uncertainty": 6 } }`,
+      ),
+    )
+    expect run_command("table site.json")
+      == refusal(1, `Granite: its point is on the fault "F", so give one in either wall`)
   })
 }
 

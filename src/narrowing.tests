@@ -327,6 +327,23 @@ test "a base that's found where an earlier layer is sure to hide it conflicts, a
   ]
 }
 
+test "unconfirmed finds of a base are measured from a hole's find, whether they're hidden or not" {
+  site = behind_granite(
+    plane(100.0, 90.0, 1.0),
+    [],
+    [
+      find("Night 1", "Base of Schist", 60.0, 0.5, unconfirmed),
+      find("Night 2", "Base of Schist", 120.0, 0.5, `, "up": -0.3` + unconfirmed),
+      find("Core 1", "Base of Schist", 130.0, 0.5, `, "up": 4` + hole(3.6, rise: -90.0)),
+    ],
+  )
+  expect log_lines(site) == [
+    "Night 1|Base of Schist|0.4|conflicts",
+    "Night 2|Base of Schist|0.7|unconfirmed",
+    "Core 1|Base of Schist|0.4|agrees",
+  ]
+}
+
 test "an earlier layer hides a base with its own finds taken, even if they're later in the log" {
   (granite_base, hidden) = (plane(100.0, 90.0, 10.0), find("A", "Base of Schist", 95.0, 0.5))
   expect behind_granite(granite_base, [], [hidden]).log[0].outcome is :agrees
