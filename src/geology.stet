@@ -1,5 +1,5 @@
-// The mountain, and which rocks it has in a given piece of space.
-part finds
+// The mountain: its faults and its layers, with what's known of where each one lies.
+part carving, finds, homes, warnings
 
 import parallel
 import ./fault { Block, Fault, Wall }
@@ -60,9 +60,6 @@ pub type Geology {
   verdicts: Map<Text, Verdict> = Map(),
 }
 
-// A plane's known point is on a fault that displaces it.
-pub data OnFault { name: Text, fault: Text }
-
 pub fn Geology.new(
   faults: [Fault],
   layers: [Layer],
@@ -83,57 +80,6 @@ pub fn Geology.new(
   }
 
   geology
-}
-
-fn Geology.anchor_of(self, name: Str, described: Plane) -> Anchor {
-  home = @home_of(name, described)
-  possible_homes = @possible_homes_of(described, @faults)
-  grouped_homes = Group.of(possible_homes)
-  anywhere = @carry(described, grouped_homes.merged, List.filled(home.size, Wall.either))
-  Anchor { described, home, possible_homes, grouped_homes, anywhere }
-}
-
-fn Geology.home_of(self, name: Str, described: Plane) -> Block {
-  (block, on_fault) = @expected_block(described.point, @faults)
-  if on_fault is some(fault) { fail OnFault { name, fault } }
-  block
-}
-
-// The block that a place is in if every estimate is right, and the first fault with a slip that
-// it's on. `faults` begins with the youngest. A place that's exactly on one is in its footwall.
-fn Geology.expected_block(self, place: Vector, faults: [Placed<Fault>]) -> (Block, Text?) {
-  var block = Block(), on_fault: Text? = none
-  for younger in faults {
-    height = @expected_in(younger.evidence, block).height_of(place)
-    if on_fault is none and height.abs() < on_plane_distance and younger.item.slip is not none {
-      on_fault = younger.item.name
-    }
-
-    block.push(younger.item.counts_as(if height > tolerance { :hanging_wall } else { :footwall }))
-  }
-
-  (block, on_fault)
-}
-
-// Every block that the uncertainties let a plane's point be in. `faults` begins with the youngest.
-fn Geology.possible_homes_of(self, described: Plane, faults: [Placed<Fault>]) -> List<Block> {
-  var blocks: List<Block> = [[]]
-  for younger in faults {
-    var narrower = List<Block>()
-    for block in blocks {
-      wall = younger.item.wall_of(described, @places_passing(younger.evidence, block, described))
-      if wall is :either and blocks.size < max_blocks {
-        narrower.push(block + [:hanging_wall])
-        narrower.push(block + [:footwall])
-      } else {
-        narrower.push(block + [wall])
-      }
-    }
-
-    blocks = narrower
-  }
-
-  blocks
 }
 
 // Each place where a plane may lie in one block.
@@ -189,47 +135,6 @@ fn Geology.carry(self, described: Plane, home: [Wall], block: [Wall]) -> Plane {
   carried
 }
 
-// Signs that the description may not say what its author meant.
-pub fn Geology.warnings(self) -> List<Text> {
-  var found = List<Text>()
-  for older in @faults { found += @side_warnings(older.item.name, older.evidence) }
-
-  for index, layer in @layers {
-    name = @name_of(:base(index))
-    found += @side_warnings(name, layer.evidence)
-    (home, given) = (layer.evidence.description.home, layer.item.base.point)
-    base = @expected_in(layer.evidence, home)
-    point = given - base.normal * base.height_of(given)
-    cover = @layers[..index].first_where(earlier => {
-      @expected_in(earlier.evidence, home).height_of(point) > on_plane_distance
-    }) else continue
-
-    found.push(
-      "{name}: its point is inside {cover.item.name}, which is listed earlier and hides it"
-    )
-  }
-
-  found
-}
-
-fn Geology.side_warnings(self, name: Str, evidence: Evidence) -> List<Text> {
-  @wall_warnings(name, evidence.description)
-    + evidence.finds.flat_map(find => @wall_warnings(find.name, find.anchor))
-}
-
-fn Geology.wall_warnings(self, name: Str, anchor: Anchor) -> List<Text> {
-  var found = List<Text>()
-  for index, expected in anchor.home {
-    younger = @faults[index].item
-    if anchor.possible_homes.all(home => home[index] == expected) { continue }
-    found.push(
-      "{name}: its point may be on either side of {younger.name}, and both sides are allowed for"
-    )
-  }
-
-  found
-}
-
 // A fault with its zone, or a layer's base, by its position in the site's list.
 pub type Boundary = fault(Int) | base(Int)
 
@@ -249,102 +154,3 @@ pub fn Geology.normal_of(self, boundary: Boundary) -> Vector {
 }
 
 pub fn Geology.zone_rock(self, fault: Int) -> RockId? { @faults[fault].item.zone?.rock }
-
-pub data Piece { rock: RockId, solid: Solid }
-pub data Contact { boundary: Boundary, solid: Solid }
-
-// Once a rock or a boundary has been found in the whole solid, no more parts are listed for it.
-// Faults in doubt would otherwise add one for each block.
-pub type Findings {
-  pub readonly pieces: List<Piece> = [],
-  pub readonly contacts: List<Contact> = [],
-  rocks_throughout: Set<RockId> = Set(),
-  boundaries_throughout: Set<Boundary> = Set(),
-}
-
-fn Findings.add_piece(edit self, rock: RockId, part: Solid?) {
-  solid = part else return
-  if @rocks_throughout.has(rock) { return }
-  if solid.is_uncut { @rocks_throughout.add(rock) }
-  @pieces.push(Piece { rock, solid })
-}
-
-fn Findings.add_contacts(edit self, boundary: Boundary, parts: [Solid]) {
-  for solid in parts {
-    if @boundaries_throughout.has(boundary) { return }
-    if solid.is_uncut { @boundaries_throughout.add(boundary) }
-    @contacts.push(Contact { boundary, solid })
-  }
-}
-
-// The part of a solid that may be in one block.
-data Part { solid: Solid, block: Block }
-
-// Divides a solid among the rocks. The pieces overlap where several rocks are possible.
-pub fn Geology.carve(self, solid: Solid, reading: Reading) -> Findings {
-  var found = Findings {}, parts: List<Part> = [Part { solid, block: [] }]
-  for index in 0..@faults.size { parts = @carve_fault(index, parts, reading, edit found) }
-  for part in parts { @carve_layers(part, reading, edit found) }
-
-  // What's expected counts as possible. A block that stands for both walls of a fault can miss it,
-  // since finds may put a plane somewhere else in each.
-  if reading is :possible and not @verdicts.is_empty() {
-    expected = @carve(solid, :expected)
-    for piece in expected.pieces { found.add_piece(piece.rock, piece.solid) }
-    for contact in expected.contacts { found.add_contacts(contact.boundary, [contact.solid]) }
-  }
-
-  found
-}
-
-// Adds the fault and its zone to what's found, and returns the parts in its walls.
-fn Geology.carve_fault(
-  self,
-  index: Int,
-  take parts: List<Part>,
-  reading: Reading,
-  edit found: Findings,
-) -> List<Part> {
-  Placed { item, evidence } = @faults[index]
-  is_crowded = reading is :possible and parts.size >= max_blocks
-  var walls = List<Part>()
-  for part in take parts {
-    Part { solid, block } = take part
-    bands = @best_bands(evidence, block, solid, reading, item.reach())
-    split = item.split(solid, bands, reading)
-    found.add_contacts(:fault(index), split.contacts)
-    if item.zone is some(zone) {
-      for crushed in split.zone { found.add_piece(zone.rock, crushed) }
-    }
-
-    match (split.hanging_wall, split.footwall) {
-      (none, none) => {}
-      (some(upper), none) => walls.push(in_wall(upper, block, item, :hanging_wall))
-      (none, some(lower)) => walls.push(in_wall(lower, block, item, :footwall))
-      (some(_), some(_)) if is_crowded => walls.push(in_wall(solid, block, item, :either))
-      (some(upper), some(lower)) => {
-        walls.push(in_wall(upper, block, item, :hanging_wall))
-        walls.push(in_wall(lower, block, item, :footwall))
-      }
-    }
-  }
-
-  walls
-}
-
-fn in_wall(solid: Solid, take block: Block, fault: Fault, wall: Wall) -> Part {
-  block.push(fault.counts_as(wall))
-  Part { solid, block }
-}
-
-fn Geology.carve_layers(self, part: Part, reading: Reading, edit found: Findings) {
-  var rest = part.solid
-  for index, layer in @layers {
-    bands = @best_bands(layer.evidence, part.block, rest, reading)
-    found.add_contacts(:base(index), bands.touching(rest))
-    found.add_piece(layer.item.rock, bands.above(rest))
-    rest = bands.below(rest) else return
-  }
-
-  found.add_piece(@basement, rest)
-}
