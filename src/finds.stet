@@ -12,7 +12,7 @@ data Sighting { name: Text, anchor: Anchor }
 
 // All that's known of where one plane lies. Finds that conflict are left out.
 data Evidence {
-  description: Anchor,
+  description: Described,
   fixes: Fixes,
   finds: List<Sighting> = [],
   last_in_block: Map<Block, Int> = Map(),
@@ -22,8 +22,8 @@ data Evidence {
 // Takes a plane's finds in turn. Every fault that displaces it, and every layer that may hide it,
 // has to have been placed already.
 fn Geology.gather(edit self, name: Str, described: Plane, finds: [Find]) -> Evidence {
-  description = @anchor_of(name, described)
-  fixes = Fixes.new(described, description.possible_homes, @faults.map(younger => younger.item))
+  description = Described.new(@anchor_of(name, described), @faults.map(younger => younger.item))
+  fixes = Fixes.new(described, description.anchor.possible_homes, description.displacement)
   anchors = parallel.map(
     finds,
     find => @anchor_of(find.name, described.through(find.place, find.uncertainty)),
@@ -32,7 +32,7 @@ fn Geology.gather(edit self, name: Str, described: Plane, finds: [Find]) -> Evid
   for at, find in finds {
     anchor = anchors[at]
     off_by = @expected_in(evidence, anchor.home).height_of(find.place).abs()
-    agrees = @leaves_room_for(evidence, anchor.described, anchor.possible_homes, @layers)
+    agrees = @leaves_room_for(evidence, anchor.plane, anchor.possible_homes, @layers)
     @verdicts[find.name] = Verdict { off_by, agrees }
     if agrees { @admit(edit evidence, Sighting { name: find.name, anchor }) }
   }
@@ -60,7 +60,7 @@ pub fn Geology.verdict_on_report(
   // A find that's taken is refused on a fault. This one may be in either wall, however exact it is.
   (home, on_fault) = @expected_block(place, younger)
   stray = if on_fault is none { uncertainty } else { max(uncertainty, 2.0 * on_plane_distance) }
-  described = evidence.description.described
+  described = evidence.description.anchor.plane
   homes = @possible_homes_of(described.through(place, stray), younger)
   Verdict {
     off_by: @expected_in(evidence, home).height_of(place).abs(),
@@ -87,39 +87,32 @@ fn Geology.leaves_room_for(
 // Whether all that's within a find's uncertainty of its place is above a base, in one block.
 fn Geology.is_sure_to_hide(self, base: Evidence, block: [Wall], find: Plane) -> Bool {
   // The shortest way out is square to the tilted base, and heights are square to the described one.
-  reach = find.point_uncertainty() / base.description.described.tilt.cosine
+  reach = find.point_uncertainty() / base.description.anchor.plane.tilt.cosine
   @best_bands(base, block, Solid.point(find.point), :possible, reach).are_under(find.point, reach)
 }
 
 fn Geology.admit(self, edit evidence: Evidence, take find: Sighting) {
   // The expected plane is within what the description allows at one of the finds.
-  rough = @roughly(evidence.description, find.anchor.home)
-  evidence.drift = max(evidence.drift, rough.sway_near(find.anchor.described.point, 0.0))
+  rough = evidence.description.rough_place(find.anchor.home)
+  evidence.drift = max(evidence.drift, rough.sway_near(find.anchor.plane.point, 0.0))
   evidence.last_in_block[find.anchor.home] = evidence.finds.size
-  evidence.fixes.add(find.anchor.described, find.anchor.possible_homes)
+  evidence.fixes.add(find.anchor.plane, find.anchor.possible_homes)
   evidence.finds.push(find)
-}
-
-// One place that's so uncertain that it takes in all of a plane's places in a block.
-fn Geology.roughly(self, anchor: Anchor, block: [Wall]) -> Plane {
-  @carry(anchor.described, anchor.grouped_homes.merged, block)
 }
 
 // Finds that may be on either side of a fault can each agree where they are, and still leave no
 // room somewhere else. The plane has to be somewhere, so there they don't count.
 fn Geology.narrowed(self, evidence: Evidence, block: [Wall], solid: Solid) -> Bands {
   evidence.fixes.allowed(block, solid)
-    else Bands.any_of(@places(evidence.description, block), solid)
+    else Bands.any_of(evidence.description.exact_places(block), solid)
 }
 
 // Where a plane is expected in one block.
 fn Geology.expected_in(self, evidence: Evidence, block: [Wall]) -> Plane {
-  if evidence.finds.is_empty() {
-    return @carry(evidence.description.described, evidence.description.home, block)
-  }
+  if evidence.finds.is_empty() { return evidence.description.expected_in(block) }
 
   find = evidence.finds[evidence.last_in_block.get(block) else evidence.finds.size - 1].anchor
-  carried = @carry(find.described, find.home, block)
+  carried = evidence.description.displacement.carry(find.plane, find.home, block)
   spot = Solid.point(carried.point)
   if evidence.fixes.plainly_allow(block, spot, carried.band(spot, :expected)) { return carried }
 
@@ -128,7 +121,7 @@ fn Geology.expected_in(self, evidence: Evidence, block: [Wall]) -> Plane {
   (nearby else @narrowed(evidence, block, spot)).nearest_to(carried.point)
 }
 
-// As `bands`, for a plane that may have finds.
+// As `Described.quick_bands`, for a plane that may have finds.
 fn Geology.best_bands(
   self,
   evidence: Evidence,
@@ -137,14 +130,16 @@ fn Geology.best_bands(
   reading: Reading,
   reach: F64 = 0.0,
 ) -> Bands {
-  if evidence.finds.is_empty() { return @bands(evidence, block, solid, reading, reach) }
+  if evidence.finds.is_empty() {
+    return evidence.description.quick_bands(block, solid, reading, reach)
+  }
 
   description = evidence.description
   if description.anywhere.overlap(solid, reach + evidence.drift) is :clear {
     return Bands.single(description.anywhere, solid, reading)
   }
 
-  rough = @roughly(description, block)
+  rough = description.rough_place(block)
   if rough.overlap(solid, reach + evidence.drift) is :clear {
     return Bands.single(rough, solid, reading)
   }
@@ -164,7 +159,7 @@ fn Geology.possible_near(
   solid: Solid,
   reach: F64,
 ) -> Bands {
-  (fixes, normal) = (evidence.fixes, evidence.description.described.normal)
+  (fixes, normal) = (evidence.fixes, evidence.description.anchor.plane.normal)
   margin = solid.radius + reach + 2.0 * on_plane_distance
   near = Band { level: normal.dot(solid.center), margin }
   if fixes.plainly_allow(block, solid, near) { return Bands.only(normal, near) }
@@ -176,7 +171,7 @@ fn Geology.possible_near(
   }
 
   // So the finds do leave room, and the expected plane stands for all that's far off on its side.
-  rough = @roughly(evidence.description, block).band(solid, :possible)
+  rough = evidence.description.rough_place(block).band(solid, :possible)
   low = if expected.level < near.low() { near.low() } else { rough.low() }
   high = if expected.level > near.high() { near.high() } else { rough.high() }
   wanted = Bands.of(normal, [Band.between(low, high)]) else return as_expected
@@ -186,16 +181,9 @@ fn Geology.possible_near(
 
 // Each place where a fault may lie in one block, as it passes an older plane's point.
 fn Geology.places_passing(self, evidence: Evidence, block: [Wall], older: Plane) -> List<Plane> {
-  tilt = evidence.description.described.tilt
+  tilt = evidence.description.anchor.plane.tilt
   (spot, reach) = (Solid.point(older.point), older.point_uncertainty() / tilt.cosine)
-  if evidence.finds.is_empty() {
-    rough = @roughly(evidence.description, block)
-    return if rough.overlap(spot, reach) is :clear {
-      [rough]
-    } else {
-      @places(evidence.description, block)
-    }
-  }
+  if evidence.finds.is_empty() { return evidence.description.quick_places(block, spot, reach) }
 
   bands = @best_bands(evidence, block, spot, :possible, reach)
 

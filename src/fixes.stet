@@ -1,40 +1,16 @@
 // Works out where a plane's description and all its finds let it lie. There may be thousands of
 // finds, and every meter asks, so they're kept in clusters that can be skipped where they rule
 // nothing out.
-import vectors { Vec3 }
-import ./fault { Block, Fault, Wall }
+import ./displacement { Displacement, Origin, mixed }
+import ./fault { Block, Wall }
 import ./plane { Band, Bands, Plane }
 import ./solid { Solid }
 import ./units { Vector }
-
-// The position of a Wall, or `mixed` for points that aren't all in the same one.
-type Origin = u8 where it <= 3
-
-const mixed: Origin = 3
 
 fn mix_in(edit origins: [Origin], others: [Origin]) {
   for at, other in others {
     if origins[at] != other { origins[at] = mixed }
   }
-}
-
-// What one fault does to the plane: how far it moves each wall, and the least that it adds to the
-// plane's uncertainty from each origin to each wall.
-data Step { movements: [Vector; 3], errors: [[F64; 3]; 4] }
-
-fn Step.of(fault: Fault, plane: Plane) -> Step {
-  exact = Plane { ..plane, point: Vec3.zero(), uncertainty: 0.0 }
-  var step = Step { movements: [Vec3.zero(); 3], errors: [[0.0; 3]; 4] }
-  for to in Wall.all {
-    step.movements[Int(to)] = fault.carry(exact, :footwall, to).point
-    for from in Wall.all {
-      if from != to or from is :either {
-        step.errors[Int(from)][Int(to)] = fault.carry(exact, from, to).uncertainty
-      }
-    }
-  }
-
-  step
 }
 
 // One choice of a block for each point of a cluster. With every fault undone, the points are then
@@ -99,21 +75,19 @@ fn Cluster.of(take singles: List<Frozen<Cluster>>) -> Frozen<Cluster> {
 // Each find is in `singles`, and in one of `clusters`.
 pub type Fixes {
   plane: Plane,
-  steps: List<Step>,
+  displacement: Displacement,
   description: Frozen<Cluster>,
   singles: List<Frozen<Cluster>> = [],
   clusters: List<Frozen<Cluster>> = [],
 }
 
-// `younger` has the faults that displace the plane, and `homes` each block that its point may be
-// in.
-pub fn Fixes.new(described: Plane, homes: [Block], younger: [Fault]) -> Fixes {
-  steps = younger.map(fault => Step.of(fault, described))
-  Fixes { plane: described, description: single(described, homes, steps), steps }
+// `homes` has each block that the description's point may be in.
+pub fn Fixes.new(described: Plane, homes: [Block], displacement: Displacement) -> Fixes {
+  Fixes { plane: described, description: single(described, homes, displacement), displacement }
 }
 
 pub fn Fixes.add(edit self, find: Plane, homes: [Block]) {
-  @singles.push(single(find, homes, @steps))
+  @singles.push(single(find, homes, @displacement))
 
   // There's a cluster for each power of two in the number of finds, so each is seldom rebuilt.
   joining = @singles.size.trailing_zeros()
@@ -126,9 +100,9 @@ pub fn Fixes.finish(edit self) {
   if @clusters.size > 1 { @clusters = [Cluster.of(@singles)] }
 }
 
-fn single(known: Plane, homes: [Block], steps: [Step]) -> Frozen<Cluster> {
+fn single(known: Plane, homes: [Block], displacement: Displacement) -> Frozen<Cluster> {
   choices = homes.map(home => {
-    center = known.point - movement(steps, home)
+    center = known.point - displacement.movement(home)
     band = Band { level: known.normal.dot(center), margin: known.uncertainty }
     Choice { origins: home.map(wall => Origin(Int(wall))), center, radius: 0.0, band }
   })
@@ -136,33 +110,12 @@ fn single(known: Plane, homes: [Block], steps: [Step]) -> Frozen<Cluster> {
   Cluster.new(choices, [])
 }
 
-// How far the faults have moved a block.
-fn movement(steps: [Step], block: [Wall]) -> Vector {
-  var moved: Vector = Vec3.zero()
-  for at, step in steps { moved = moved + step.movements[Int(block[at])] }
-  moved
-}
-
-// Where the described plane lies in a block, if its point is in `home`. Every meter asks this many
-// times, so it adds up the steps and doesn't ask each fault again.
-pub fn Fixes.carry_description(self, home: [Wall], block: [Wall]) -> Plane {
-  var carried = @plane
-  for at, step in @steps {
-    (from, to) = (home[at], block[at])
-    if from == to and from is not :either { continue }
-    carried.point = carried.point + (step.movements[Int(to)] - step.movements[Int(from)])
-    carried.uncertainty += step.errors[Int(from)][Int(to)]
-  }
-
-  carried
-}
-
 // A solid in one block. With every fault undone, its middle is at `restored`, and the plane has
 // sunk by `rise`.
 data Query { block: [Wall], restored: Vector, radius: F64, rise: F64 }
 
 fn Fixes.query(self, block: [Wall], solid: Solid) -> Query {
-  moved = movement(@steps, block)
+  moved = @displacement.movement(block)
   Query {
     block,
     restored: solid.center - moved,
@@ -173,7 +126,7 @@ fn Fixes.query(self, block: [Wall], solid: Solid) -> Query {
 
 fn Fixes.shared_error(self, cluster: Cluster, query: Query) -> F64 {
   var error = 0.0
-  for at, step in @steps {
+  for at, step in @displacement.steps {
     error += step.errors[cluster.shared[at]][Int(query.block[at])]
   }
 
@@ -182,7 +135,9 @@ fn Fixes.shared_error(self, cluster: Cluster, query: Query) -> F64 {
 
 // Where every point of a cluster lets the plane lie, with one choice of their blocks.
 fn Fixes.band_of(self, cluster: Cluster, choice: Choice, shared_error: F64, query: Query) -> Band {
-  error = cluster.doubts.sum(at => @steps[at].errors[choice.origins[at]][Int(query.block[at])])
+  error = cluster.doubts.sum(
+    at => @displacement.steps[at].errors[choice.origins[at]][Int(query.block[at])]
+  )
   apart = @plane.normal.cross(query.restored - choice.center).length()
   sway = (max(apart - choice.radius, 0.0) + query.radius) * @plane.tilt.tangent
   Band {

@@ -2,6 +2,7 @@
 part carving, finds, homes, warnings
 
 import parallel
+import ./described { Anchor, Described }
 import ./fault { Block, Fault, Wall }
 import ./fixes { Fixes }
 import ./plane { Band, Bands, Margin, Plane, Reading }
@@ -21,31 +22,6 @@ const on_plane_distance = 0.001
 pub data Layer { name: Text, rock: RockId, base: Plane }
 
 pub fn Layer.base_name(self) -> Text { "Base of {@name}" }
-
-// Some blocks, halved again and again down to single ones. `merged` stands for them all, and is in
-// either wall wherever they differ.
-data Group { merged: Block, halves: List<Group> }
-
-fn Group.of(blocks: [Block]) -> Group {
-  first = blocks[0]
-  if blocks.size == 1 { return Group { merged: first, halves: [] } }
-  merged = List.filled_by(first.size, index => {
-    if blocks.all(other => other[index] == first[index]) { first[index] } else { Wall.either }
-  })
-
-  middle = blocks.size / 2
-  Group { merged, halves: [Group.of(blocks[..middle]), Group.of(blocks[middle..])] }
-}
-
-// A plane lies as it was described in the block that its point is in. That's `home` if every
-// estimate is right, and in any case it's among `possible_homes`.
-data Anchor {
-  described: Plane,
-  home: Block,
-  possible_homes: List<Block>,
-  grouped_homes: Group,
-  anywhere: Plane,  // so uncertain that it takes in the plane's places in every block
-}
 
 // A fault with what's known of its plane, or a layer with what's known of its base.
 data Placed<T> { item: T, evidence: Evidence }
@@ -80,59 +56,6 @@ pub fn Geology.new(
   }
 
   geology
-}
-
-// Each place where a plane may lie in one block.
-fn Geology.places(self, anchor: Anchor, block: [Wall]) -> List<Plane> {
-  anchor.possible_homes.map(home => @carry(anchor.described, home, block))
-}
-
-// Where its description puts a plane, as it passes a solid in one block. That's exact within
-// `reach` of the solid. Farther off, the bands only say which sides of it the plane may be on.
-fn Geology.bands(
-  self,
-  evidence: Evidence,
-  block: [Wall],
-  solid: Solid,
-  reading: Reading,
-  reach: F64 = 0.0,
-) -> Bands {
-  anchor = evidence.description
-
-  // Nearly every plane is far from nearly every meter.
-  if anchor.anywhere.overlap(solid, reach) is :clear {
-    return Bands.single(anchor.anywhere, solid, reading)
-  }
-
-  if reading is :expected or anchor.possible_homes.size == 1 {
-    return Bands.single(@carry(anchor.described, anchor.home, block), solid, reading)
-  }
-
-  var places = List<Plane>(), pending: List<read Group> = [anchor.grouped_homes]
-  while pending.pop() is some(group) {
-    place = evidence.fixes.carry_description(group.merged, block)
-    match (place.overlap(solid, reach), group.halves) {
-      // One place that may be anywhere in the solid leaves nothing for the others to add.
-      (:full, []) => return Bands.single(place, solid, reading)
-      (:clear, _) | (:partial, []) => places.push(place)
-      else => for half in group.halves { pending.push(half) }
-    }
-  }
-
-  Bands.any_of(places, solid)
-}
-
-// Where a plane that's known in the block `home` lies in another block.
-fn Geology.carry(self, described: Plane, home: [Wall], block: [Wall]) -> Plane {
-  var carried = described
-  for index, wall in home {
-    // Two blocks that are each in either wall may be in different ones.
-    if wall != block[index] or wall is :either {
-      carried = @faults[index].item.carry(carried, wall, block[index])
-    }
-  }
-
-  carried
 }
 
 // A fault with its zone, or a layer's base, by its position in the site's list.

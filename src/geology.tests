@@ -190,7 +190,7 @@ test "skipping a plane's far places changes nothing in the solid" (seed: u32, is
   mountain = site.geology
   for evidence in mountain.faults.map(older => older.evidence)
       + mountain.layers.map(layer => layer.evidence) {
-    anchor = evidence.description
+    (anchor, displacement) = (evidence.description.anchor, evidence.description.displacement)
     for meter in case.tunnel.start..case.tunnel.end() {
       // A small triangle fits between two places where a whole meter wouldn't.
       corner = case.tunnel.any_place(meter, edit rng)
@@ -206,13 +206,13 @@ test "skipping a plane's far places changes nothing in the solid" (seed: u32, is
       for reading in Reading.all {
         plain = match reading {
           :expected =>
-            Bands.single(mountain.carry(anchor.described, anchor.home, block), solid, reading)
-          :possible => Bands.any_of(mountain.places(anchor, block), solid)
+            Bands.single(displacement.carry(anchor.plane, anchor.home, block), solid, reading)
+          :possible => Bands.any_of(evidence.description.exact_places(block), solid)
         }
 
-        quick = mountain.bands(evidence, block, solid, reading, reach)
-        expect sides_by_height(quick, solid, anchor.described.normal, reach)
-          == sides_by_height(plain, solid, anchor.described.normal, reach)
+        quick = evidence.description.quick_bands(block, solid, reading, reach)
+        expect sides_by_height(quick, solid, anchor.plane.normal, reach)
+          == sides_by_height(plain, solid, anchor.plane.normal, reach)
       }
     }
   }
@@ -229,10 +229,13 @@ test "what fills a meter in one block isn't listed again for the others" {
 }
 
 // Takes every place of every find in turn.
-fn Geology.plainly_allowed(self, evidence: Evidence, block: [Wall], solid: Solid) -> Bands {
-  var bands = Bands.any_of(@places(evidence.description, block), solid)
+fn plainly_allowed(evidence: Evidence, block: [Wall], solid: Solid) -> Bands {
+  displacement = evidence.description.displacement
+  var bands = Bands.any_of(evidence.description.exact_places(block), solid)
   for find in evidence.finds {
-    bands = bands.intersection(Bands.any_of(@places(find.anchor, block), solid))
+    anchor = find.anchor
+    places = anchor.possible_homes.map(home => displacement.carry(anchor.plane, home, block))
+    bands = bands.intersection(Bands.any_of(places, solid))
       else panic("a true log leaves room for the truth")
   }
 
@@ -248,16 +251,14 @@ test "skipping finds changes nothing, in any block" (seed: u32, is_clustered: Bo
   mountain = site.geology
   for evidence in mountain.faults.map(older => older.evidence)
       + mountain.layers.map(layer => layer.evidence) {
-    normal = evidence.description.described.normal
+    normal = evidence.description.anchor.plane.normal
     for _ in 0..8 {
       meter = case.tunnel.start + rng.below(case.tunnel.end() - case.tunnel.start)
       solid = site.bore.slices(meter)[0]
       kinds_of_wall = 2 + rng.below(2)
-      block = evidence.description.home.map(_ => Wall.all[rng.below(kinds_of_wall)])
-      (plain, quick) = (
-        mountain.plainly_allowed(evidence, block, solid),
-        mountain.narrowed(evidence, block, solid),
-      )
+      block = evidence.description.anchor.home.map(_ => Wall.all[rng.below(kinds_of_wall)])
+      (plain, quick) =
+        (plainly_allowed(evidence, block, solid), mountain.narrowed(evidence, block, solid))
       for edge in plain.places(solid.center, Tilt {}) + quick.places(solid.center, Tilt {}) {
         for side in [-1.0, 1.0] {
           place = edge.point + normal * (side * edge.uncertainty)
@@ -298,10 +299,10 @@ test "what's far from a speck may be skipped, but it still gets every find's ans
   for evidence in mountain.faults.map(older => older.evidence)
       + mountain.layers.map(layer => layer.evidence) {
     if evidence.finds.is_empty() { continue }
-    normal = evidence.description.described.normal
+    normal = evidence.description.anchor.plane.normal
     for _ in 0..40 {
       kinds_of_wall = 2 + rng.below(2)
-      block = evidence.description.home.map(_ => Wall.all[rng.below(kinds_of_wall)])
+      block = evidence.description.anchor.home.map(_ => Wall.all[rng.below(kinds_of_wall)])
       expected = mountain.expected_in(evidence, block)
       place = case.tunnel.any_place(case.tunnel.start + rng.below(40), edit rng)
       above = (rng.float() - 0.5) * [1.0, 8.0, 60.0][rng.below(3)]

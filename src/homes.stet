@@ -6,10 +6,7 @@ pub data OnFault { name: Text, fault: Text }
 
 fn Geology.anchor_of(self, name: Str, described: Plane) -> Anchor {
   home = @home_of(name, described)
-  possible_homes = @possible_homes_of(described, @faults)
-  grouped_homes = Group.of(possible_homes)
-  anywhere = @carry(described, grouped_homes.merged, List.filled(home.size, Wall.either))
-  Anchor { described, home, possible_homes, grouped_homes, anywhere }
+  Anchor { plane: described, home, possible_homes: @possible_homes_of(described, @faults) }
 }
 
 fn Geology.home_of(self, name: Str, described: Plane) -> Block {

@@ -9,7 +9,7 @@ pub fn Geology.warnings(self) -> List<Text> {
   for index, layer in @layers {
     name = @name_of(:base(index))
     found += @side_warnings(name, layer.evidence)
-    (home, given) = (layer.evidence.description.home, layer.item.base.point)
+    (home, given) = (layer.evidence.description.anchor.home, layer.item.base.point)
     base = @expected_in(layer.evidence, home)
     point = given - base.normal * base.height_of(given)
     cover = @layers[..index].first_where(earlier => {
@@ -25,7 +25,7 @@ pub fn Geology.warnings(self) -> List<Text> {
 }
 
 fn Geology.side_warnings(self, name: Str, evidence: Evidence) -> List<Text> {
-  @wall_warnings(name, evidence.description)
+  @wall_warnings(name, evidence.description.anchor)
     + evidence.finds.flat_map(find => @wall_warnings(find.name, find.anchor))
 }
 
