@@ -61,7 +61,7 @@ fn Geology.carve_fault(
   var walls = List<Part>()
   for part in take parts {
     Part { solid, block } = take part
-    bands = @best_bands(evidence, block, solid, reading, item.reach())
+    bands = evidence.quick_bands(block, solid, reading, item.reach())
     split = item.split(solid, bands, reading)
     found.add_contacts(:fault(index), split.contacts)
     if item.zone is some(zone) {
@@ -91,7 +91,7 @@ fn in_wall(solid: Solid, take block: Block, fault: Fault, wall: Wall) -> Part {
 fn Geology.carve_layers(self, part: Part, reading: Reading, edit found: Findings) {
   var rest = part.solid
   for index, layer in @layers {
-    bands = @best_bands(layer.evidence, part.block, rest, reading)
+    bands = layer.evidence.quick_bands(part.block, rest, reading)
     found.add_contacts(:base(index), bands.touching(rest))
     found.add_piece(layer.item.rock, bands.above(rest))
     rest = bands.below(rest) else return

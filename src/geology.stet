@@ -3,9 +3,9 @@ part carving, finds, homes, warnings
 
 import parallel
 import ./described { Anchor, Described }
+import ./evidence { Evidence, Sighting }
 import ./fault { Block, Fault, Wall }
-import ./fixes { Fixes }
-import ./plane { Band, Bands, Margin, Plane, Reading }
+import ./plane { Margin, Plane, Reading, on_plane_distance }
 import ./rocks { RockId }
 import ./solid { Solid, tolerance }
 import ./units { Vector }
@@ -14,9 +14,6 @@ import ./units { Vector }
 // it could be in. Past this many, a fault's two walls are treated as one, which can name more rocks
 // but never fewer.
 const max_blocks = 64
-
-// A point that's nearer than this to a plane isn't on either side of it.
-const on_plane_distance = 0.001
 
 // The normal of a layer's base points into the layer.
 pub data Layer { name: Text, rock: RockId, base: Plane }

@@ -4,7 +4,7 @@ import ./bore { Bore, Circle }
 import ./fault { Rake, Slip, Swing, Zone, slip_direction }
 import ./model { any_case }
 import ./model_log { Logged, any_true_log, logged_site }
-import ./plane { Dip, Margin, Tilt, upward_normal }
+import ./plane { Bands, Dip, Margin, Tilt, upward_normal }
 import ./route { Alignment, Start, Straight }
 import ./units { Azimuth }
 
@@ -251,14 +251,14 @@ test "skipping finds changes nothing, in any block" (seed: u32, is_clustered: Bo
   mountain = site.geology
   for evidence in mountain.faults.map(older => older.evidence)
       + mountain.layers.map(layer => layer.evidence) {
-    normal = evidence.description.anchor.plane.normal
+    normal = evidence.plane().normal
     for _ in 0..8 {
       meter = case.tunnel.start + rng.below(case.tunnel.end() - case.tunnel.start)
       solid = site.bore.slices(meter)[0]
       kinds_of_wall = 2 + rng.below(2)
       block = evidence.description.anchor.home.map(_ => Wall.all[rng.below(kinds_of_wall)])
       (plain, quick) =
-        (plainly_allowed(evidence, block, solid), mountain.narrowed(evidence, block, solid))
+        (plainly_allowed(evidence, block, solid), evidence.exact_bands_by_finds(block, solid))
       for edge in plain.places(solid.center, Tilt {}) + quick.places(solid.center, Tilt {}) {
         for side in [-1.0, 1.0] {
           place = edge.point + normal * (side * edge.uncertainty)
@@ -266,14 +266,14 @@ test "skipping finds changes nothing, in any block" (seed: u32, is_clustered: Bo
         }
       }
 
-      expected = Bands.single(mountain.expected_in(evidence, block), solid, :expected)
+      expected = Bands.single(evidence.expected_in(block), solid, :expected)
       reach = F64(rng.below(2)) * rng.float() * 9.0
       if evidence.finds.is_empty() { continue }
       for (reading, bands) in [
         (Reading.expected, expected),
         (Reading.possible, plain.union(expected)),
       ] {
-        best = mountain.best_bands(evidence, block, solid, reading, reach)
+        best = evidence.quick_bands(block, solid, reading, reach)
         expect sides_by_height(best, solid, normal, reach)
           == sides_by_height(bands, solid, normal, reach)
       }
@@ -299,19 +299,19 @@ test "what's far from a speck may be skipped, but it still gets every find's ans
   for evidence in mountain.faults.map(older => older.evidence)
       + mountain.layers.map(layer => layer.evidence) {
     if evidence.finds.is_empty() { continue }
-    normal = evidence.description.anchor.plane.normal
+    normal = evidence.plane().normal
     for _ in 0..40 {
       kinds_of_wall = 2 + rng.below(2)
       block = evidence.description.anchor.home.map(_ => Wall.all[rng.below(kinds_of_wall)])
-      expected = mountain.expected_in(evidence, block)
+      expected = evidence.expected_in(block)
       place = case.tunnel.any_place(case.tunnel.start + rng.below(40), edit rng)
       above = (rng.float() - 0.5) * [1.0, 8.0, 60.0][rng.below(3)]
       corner = place + normal * (above - expected.height_of(place))
       speck = Solid.flat([corner, corner + normal * 0.4, corner + vec3(0.1, 0.2, 0.1)])
       reach = F64(rng.below(2)) * rng.float() * 3.0
       plain =
-        mountain.narrowed(evidence, block, speck).union(Bands.single(expected, speck, :expected))
-      quick = mountain.best_bands(evidence, block, speck, :possible, reach)
+        evidence.exact_bands_by_finds(block, speck).union(Bands.single(expected, speck, :expected))
+      quick = evidence.quick_bands(block, speck, :possible, reach)
       expect sides_by_height(quick, speck, normal, reach)
         == sides_by_height(plain, speck, normal, reach)
     }
@@ -325,7 +325,7 @@ test "a find among many faults in doubt allows their full throw, in a block that
   find = Find { name: "A", boundary: :base(0), place, uncertainty: 0.5 }
   mountain = Geology.new(fault_swarm(9), [layer], 1, [find])
   block = List.filled(9, Wall.either)
-  [band] = mountain.narrowed(mountain.layers[0].evidence, block, Solid.point(place))
+  [band] = mountain.layers[0].evidence.exact_bands_by_finds(block, Solid.point(place))
       .places(place, Tilt {})
     else panic("its places overlap")
   expect band.point.z.abs() < 1e-9 and (band.uncertainty - 9.5).abs() < 1e-9

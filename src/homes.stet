@@ -20,7 +20,7 @@ fn Geology.home_of(self, name: Str, described: Plane) -> Block {
 fn Geology.expected_block(self, place: Vector, faults: [Placed<Fault>]) -> (Block, Text?) {
   var block = Block(), on_fault: Text? = none
   for younger in faults {
-    height = @expected_in(younger.evidence, block).height_of(place)
+    height = younger.evidence.expected_in(block).height_of(place)
     if on_fault is none and height.abs() < on_plane_distance and younger.item.slip is not none {
       on_fault = younger.item.name
     }
@@ -37,7 +37,7 @@ fn Geology.possible_homes_of(self, described: Plane, faults: [Placed<Fault>]) ->
   for younger in faults {
     var narrower = List<Block>()
     for block in blocks {
-      wall = younger.item.wall_of(described, @places_passing(younger.evidence, block, described))
+      wall = younger.item.wall_of(described, younger.evidence.quick_places(block, described))
       if wall is :either and blocks.size < max_blocks {
         narrower.push(block + [:hanging_wall])
         narrower.push(block + [:footwall])

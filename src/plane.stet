@@ -6,6 +6,9 @@ import ./units { Azimuth, Vector, compass, up }
 // to a micrometer or so.
 const meeting_distance = 1e-5
 
+// A point that's nearer than this to a plane isn't on either side of it.
+pub const on_plane_distance = 0.001
+
 pub type Dip = F64 where 0.0 <= it <= 90.0, "must be from 0 to 90 degrees"
 pub type Margin = F64 where 0.0 <= it <= 1e6, "must be from 0 to 1,000,000 meters"
 pub type AngleMargin = F64 where 0.0 <= it < 90.0, "must be at least 0 and under 90 degrees"

@@ -10,10 +10,10 @@ pub fn Geology.warnings(self) -> List<Text> {
     name = @name_of(:base(index))
     found += @side_warnings(name, layer.evidence)
     (home, given) = (layer.evidence.description.anchor.home, layer.item.base.point)
-    base = @expected_in(layer.evidence, home)
+    base = layer.evidence.expected_in(home)
     point = given - base.normal * base.height_of(given)
     cover = @layers[..index].first_where(earlier => {
-      @expected_in(earlier.evidence, home).height_of(point) > on_plane_distance
+      earlier.evidence.expected_in(home).height_of(point) > on_plane_distance
     }) else continue
 
     found.push(
