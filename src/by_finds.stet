@@ -11,18 +11,18 @@ const on_point_uncertainty = 2.0 * on_plane_distance
 // Finds that may be on either side of a fault can each agree where they are, and still leave no
 // room somewhere else. The plane has to be somewhere, so there they don't count.
 pub fn Evidence.exact_bands_by_finds(self, block: [Wall], solid: Solid) -> Bands {
-  @fixes.allowed(block, solid) else Bands.any_of(@description.exact_places(block), solid)
+  @index.allowed(block, solid) else Bands.any_of(@description.exact_places(block), solid)
 }
 
 // As near as it may be to the last find in the block, or else to the last of all.
 fn Evidence.expected_by_finds(self, block: [Wall]) -> Plane {
-  find = @finds[@last_in_block.get(block) else @finds.size - 1].anchor
+  find = @finds[@last_in_block.get(block) else @finds.size - 1]
   carried = @description.displacement.carry(find.plane, find.home, block)
   spot = Solid.point(carried.point)
-  if @fixes.plainly_allow(block, spot, carried.band(spot, :expected)) { return carried }
+  if @index.plainly_allow(block, spot, carried.band(spot, :expected)) { return carried }
 
   // There's nearly always room within the find's own uncertainty, and none farther off is nearer.
-  nearby = @fixes.allowed(block, spot, within: Bands.single(carried, spot, :possible))
+  nearby = @index.allowed(block, spot, within: Bands.single(carried, spot, :possible))
   (nearby else @exact_bands_by_finds(block, spot)).nearest_to(carried.point)
 }
 
@@ -53,11 +53,11 @@ fn Evidence.quick_possible_by_finds(self, block: [Wall], solid: Solid, reach: F6
   normal = @plane().normal
   margin = solid.radius + reach + skipped_edge_distance
   near = Band { level: normal.dot(solid.center), margin }
-  if @fixes.plainly_allow(block, solid, near) { return Bands.only(normal, near) }
+  if @index.plainly_allow(block, solid, near) { return Bands.only(normal, near) }
 
   expected = @expected_by_finds(block).band(solid, :expected)
   as_expected = Bands.only(normal, expected)
-  if not @fixes.plainly_allow(block, solid, expected) {
+  if not @index.plainly_allow(block, solid, expected) {
     return @exact_bands_by_finds(block, solid).union(as_expected)
   }
 
@@ -66,7 +66,7 @@ fn Evidence.quick_possible_by_finds(self, block: [Wall], solid: Solid, reach: F6
   low = if expected.level < near.low() { near.low() } else { rough.low() }
   high = if expected.level > near.high() { near.high() } else { rough.high() }
   wanted = Bands.of(normal, [Band.between(low, high)]) else return as_expected
-  found = @fixes.allowed(block, solid, within: wanted) else return as_expected
+  found = @index.allowed(block, solid, within: wanted) else return as_expected
   found.union(as_expected)
 }
 

@@ -5,8 +5,9 @@ import ./plane { Bands, Plane, Reading }
 import ./solid { Solid }
 
 // A plane that's known at one point, and lies just so in the block that this point is in. That's
-// `home` if every estimate is right, and in any case it's among `possible_homes`.
-pub data Anchor { plane: Plane, home: Block, possible_homes: List<Block> }
+// `home` if every estimate is right, and in any case it's among `possible_homes`. `name` is that of
+// the fault, the layer or the find that gives the point.
+pub data Anchor { name: Text, plane: Plane, home: Block, possible_homes: List<Block> }
 
 // Some blocks, halved again and again down to single ones. `merged` stands for them all, and is in
 // either wall wherever they differ.

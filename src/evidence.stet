@@ -10,18 +10,15 @@ part by_finds
 
 import ./described { Anchor, Described }
 import ./fault { Block, Wall }
-import ./fixes { Fixes }
+import ./find_index { FindIndex }
 import ./plane { Band, Bands, Plane, Reading, on_plane_distance }
 import ./solid { Solid }
 
-// A find describes its plane once more.
-pub data Sighting { name: Text, anchor: Anchor }
-
-// Finds that conflict are left out.
+// Each find describes the plane once more. Those that conflict or aren't confirmed are left out.
 pub type Evidence {
   pub readonly description: Described,
-  pub readonly finds: List<Sighting> = [],
-  fixes: Fixes,
+  pub readonly finds: List<Anchor> = [],
+  index: FindIndex,
   last_in_block: Map<Block, Int> = Map(),
   drift: F64 = 0.0,  // the most that the expected plane lies outside what the description allows
 }
@@ -29,22 +26,22 @@ pub type Evidence {
 pub fn Evidence.new(take description: Described) -> Evidence {
   anchor = description.anchor
   Evidence {
-    fixes: Fixes.new(anchor.plane, anchor.possible_homes, description.displacement),
+    index: FindIndex.new(anchor.plane, anchor.possible_homes, description.displacement),
     description,
   }
 }
 
-pub fn Evidence.admit(edit self, take find: Sighting) {
+pub fn Evidence.admit(edit self, take find: Anchor) {
   // The expected plane is within what the description allows at one of the finds.
-  rough = @description.rough_place(find.anchor.home)
-  @drift = max(@drift, rough.sway_near(find.anchor.plane.point, 0.0))
-  @last_in_block[find.anchor.home] = @finds.size
-  @fixes.add(find.anchor.plane, find.anchor.possible_homes)
+  rough = @description.rough_place(find.home)
+  @drift = max(@drift, rough.sway_near(find.plane.point, 0.0))
+  @last_in_block[find.home] = @finds.size
+  @index.add(find.plane, find.possible_homes)
   @finds.push(find)
 }
 
 // Makes it quicker to ask, once the last find has been admitted.
-pub fn Evidence.finish(edit self) { @fixes.finish() }
+pub fn Evidence.finish(edit self) { @index.finish() }
 
 // The plane as it was described.
 pub fn Evidence.plane(self) -> Plane { @description.anchor.plane }
@@ -52,7 +49,7 @@ pub fn Evidence.plane(self) -> Plane { @description.anchor.plane }
 // Whether the plane can come within a find's uncertainty of its place, in one block.
 pub fn Evidence.has_room_for(self, find: Plane, block: [Wall]) -> Bool {
   spot = Solid.point(find.point)
-  @fixes.allowed(block, spot, within: Bands.single(find, spot, :possible)) is not none
+  @index.allowed(block, spot, within: Bands.single(find, spot, :possible)) is not none
 }
 
 // Where the plane is expected in one block.

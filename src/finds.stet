@@ -24,24 +24,21 @@ fn Geology.gather(edit self, name: Str, described: Plane, finds: [Find]) -> Evid
     off_by = evidence.expected_in(anchor.home).height_of(find.place).abs()
     agrees = leaves_room_for(evidence, anchor.plane, anchor.possible_homes, @layers)
     @verdicts[find.name] = Verdict { off_by, agrees }
-    if agrees { evidence.admit(Sighting { name: find.name, anchor }) }
+    if agrees { evidence.admit(anchor) }
   }
 
   evidence.finish()
   evidence
 }
 
-pub fn Geology.verdict_on(self, find_name: Str) -> Verdict {
-  @verdicts.get(find_name) else panic("every find was taken")
+// A confirmed find was checked when its turn came.
+pub fn Geology.verdict_on_confirmed(self, find_name: Str) -> Verdict {
+  @verdicts.get(find_name) else panic("every confirmed find had its turn")
 }
 
-// Checks a find against its plane with all the others taken, and doesn't take it.
-pub fn Geology.verdict_on_report(
-  self,
-  boundary: Boundary,
-  place: Vector,
-  uncertainty: Margin,
-) -> Verdict {
+// Checks a find against its plane with all the confirmed ones taken, and doesn't take it.
+pub fn Geology.verdict_on_unconfirmed(self, find: Find) -> Verdict {
+  Find { boundary, place, uncertainty, .. } = find
   (evidence, younger, earlier) = match boundary {
     :fault(index) => (@faults[index].evidence, @faults[..index], @layers[..0])
     :base(index) => (@layers[index].evidence, @faults[..], @layers[..index])

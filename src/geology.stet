@@ -3,7 +3,7 @@ part carving, finds, homes, warnings
 
 import parallel
 import ./described { Anchor, Described }
-import ./evidence { Evidence, Sighting }
+import ./evidence { Evidence }
 import ./fault { Block, Fault, Wall }
 import ./plane { Margin, Plane, Reading, on_plane_distance }
 import ./rocks { RockId }

@@ -233,8 +233,7 @@ fn plainly_allowed(evidence: Evidence, block: [Wall], solid: Solid) -> Bands {
   displacement = evidence.description.displacement
   var bands = Bands.any_of(evidence.description.exact_places(block), solid)
   for find in evidence.finds {
-    anchor = find.anchor
-    places = anchor.possible_homes.map(home => displacement.carry(anchor.plane, home, block))
+    places = find.possible_homes.map(home => displacement.carry(find.plane, home, block))
     bands = bands.intersection(Bands.any_of(places, solid))
       else panic("a true log leaves room for the truth")
   }

@@ -6,7 +6,7 @@ pub data OnFault { name: Text, fault: Text }
 
 fn Geology.anchor_of(self, name: Str, described: Plane) -> Anchor {
   home = @home_of(name, described)
-  Anchor { plane: described, home, possible_homes: @possible_homes_of(described, @faults) }
+  Anchor { name, plane: described, home, possible_homes: @possible_homes_of(described, @faults) }
 }
 
 fn Geology.home_of(self, name: Str, described: Plane) -> Block {

@@ -14,17 +14,17 @@ import ./solid { Solid }
 const rounding = 1e-6
 const just_reaching = 1e-5
 
-// A surface's description, or a find of it.
-data Fix { point: Place, uncertainty: F64, home: Walls, homes: List<Walls> }
+// The point of a surface's description, or of a find of it.
+data KnownPoint { point: Place, uncertainty: F64, home: Walls, homes: List<Walls> }
 
 // The least and the most that a place may be above a surface.
 type Range = (F64, F64)
 
-// Each surface's description comes first in its `fixes`. `verdicts` has how far off each find was,
+// Each surface's description comes first in its `points`. `verdicts` has how far off each find was,
 // and whether it agreed, by its position in the log.
 data Ledger {
   case: Case,
-  fixes: List<List<Fix>> = [],
+  points: List<List<KnownPoint>> = [],
   verdicts: Map<Int, (F64, Bool)> = Map(),
   has_point_on_fault: Bool = false,
 }
@@ -32,34 +32,35 @@ data Ledger {
 fn Ledger.range(
   self,
   index: Int,
-  fix: Fix,
+  known: KnownPoint,
   home: [Bool],
   place: Place,
   walls: [Bool],
   blur: F64,
 ) -> Range {
-  surface = Surface { ..@case.described.surfaces[index], point: fix.point }
-  limit = Surface { ..@case.limits[index], shift: fix.uncertainty }
+  surface = Surface { ..@case.described.surfaces[index], point: known.point }
+  limit = Surface { ..@case.limits[index], shift: known.uncertainty }
   (height, doubt) = height_and_doubt(@case, surface, limit, home, place, walls, blur)
   (height - doubt, height + doubt)
 }
 
-// The heights that all of `fixes` allow. Such a range begins and ends where one of theirs does.
+// The heights that all of `points` allow. Such a range begins and ends where one of theirs does.
 fn Ledger.common(
   self,
   index: Int,
-  fixes: [Fix],
+  points: [KnownPoint],
   place: Place,
   walls: [Bool],
   blur: F64 = 0.0,
 ) -> List<Range> {
-  by_fix = fixes.map(fix => fix.homes.map(home => @range(index, fix, home, place, walls, blur)))
-  var ends = by_fix.flat_map(ranges => ranges.flat_map(((low, high)) => [low, high]))
+  by_each =
+    points.map(known => known.homes.map(home => @range(index, known, home, place, walls, blur)))
+  var ends = by_each.flat_map(ranges => ranges.flat_map(((low, high)) => [low, high]))
   var found = List<Range>()
   ends.sort_by(end => end)
   for at, end in ends {
     for (low, high) in [(end, end), (end, ends.get(at + 1) else end)] {
-      if by_fix.all(
+      if by_each.all(
         ranges => ranges.any(own => own.0 - just_reaching <= low and high <= own.1 + just_reaching)
       ) {
         found.push((low, high))
@@ -71,14 +72,14 @@ fn Ledger.common(
 }
 
 fn Ledger.ranges(self, index: Int, place: Place, walls: [Bool], blur: F64 = 0.0) -> List<Range> {
-  by_all = @common(index, @fixes[index], place, walls, blur)
-  if by_all.is_empty() { @common(index, @fixes[index][..1], place, walls, blur) } else { by_all }
+  by_all = @common(index, @points[index], place, walls, blur)
+  if by_all.is_empty() { @common(index, @points[index][..1], place, walls, blur) } else { by_all }
 }
 
 // How high a place is above where a surface is expected.
 fn Ledger.height(self, index: Int, place: Place, walls: [Bool]) -> F64 {
-  fixes = @fixes[index]
-  last = fixes[1..].last_where(fix => fix.home == walls) else fixes[fixes.size - 1]
+  points = @points[index]
+  last = points[1..].last_where(known => known.home == walls) else points[points.size - 1]
   var carried = last.point
   for younger, is_hanging in walls {
     if is_hanging == last.home[younger] { continue }
@@ -99,7 +100,7 @@ fn Ledger.heights(self, index: Int, place: Place, walls: [Bool], blur: F64, spar
   Heights.of(ranges.map(((low, high)) => (low - spare, high + spare)))
 }
 
-fn Ledger.fix(edit self, index: Int, point: Place, uncertainty: F64) -> Fix {
+fn Ledger.locate(edit self, index: Int, point: Place, uncertainty: F64) -> KnownPoint {
   var home = Walls(), homes: List<Walls> = [[]]
   for younger in 0..min(index, @case.described.faults) {
     height = @height(younger, point, home)
@@ -107,42 +108,42 @@ fn Ledger.fix(edit self, index: Int, point: Place, uncertainty: F64) -> Fix {
     home.push(height > 0.0)
     stray = uncertainty / @case.limits[younger].dip.to_radians().cos()
     homes = homes.flat_map(walls => {
-      is_on_fault = @fixes[younger].size > 1
+      is_on_fault = @points[younger].size > 1
         and @ranges(younger, point, walls).all(((low, high)) => max(-low, high) < 0.001)
       @heights(younger, point, walls, 0.0, if is_on_fault { stray + 0.002 } else { stray })
         .divide(walls, rounding)
     })
   }
 
-  Fix { point, uncertainty, home, homes }
+  KnownPoint { point, uncertainty, home, homes }
 }
 
 // Whether a surface may be seen at a find, on one side of each fault. Heights are square to the
 // described surface, and a find's uncertainty is square to the tilted one.
-fn Ledger.agrees_in(self, index: Int, find: Fix, walls: [Bool]) -> Bool {
+fn Ledger.agrees_in(self, index: Int, find: KnownPoint, walls: [Bool]) -> Bool {
   for earlier in @case.described.faults..max(index, @case.described.faults) {
     inside_by = @heights(earlier, find.point, walls, 0.0, 0.0).least
     cosine = @case.limits[earlier].dip.to_radians().cos()
     if inside_by * cosine > find.uncertainty + just_reaching { return false }
   }
 
-  nearest = Heights.of(@common(index, @fixes[index], find.point, walls)).nearest
+  nearest = Heights.of(@common(index, @points[index], find.point, walls)).nearest
   nearest * @case.limits[index].dip.to_radians().cos() <= find.uncertainty + just_reaching
 }
 
 fn Ledger.of(case: Case, log: [Logged]) -> Ledger {
   var ledger = Ledger { case }
   for index, surface in case.described.surfaces {
-    description = ledger.fix(index, surface.point, case.limits[index].shift)
-    ledger.fixes.push([description])
+    description = ledger.locate(index, surface.point, case.limits[index].shift)
+    ledger.points.push([description])
     for at, entry in log {
       uncertainty = entry.uncertainty else continue
       if entry.number != index or not entry.is_confirmed { continue }
-      find = ledger.fix(index, entry.place, uncertainty)
+      find = ledger.locate(index, entry.place, uncertainty)
       if ledger.has_point_on_fault { return ledger }
       agrees = find.homes.any(walls => ledger.agrees_in(index, find, walls))
       ledger.verdicts[at] = (ledger.height(index, find.point, find.home).abs(), agrees)
-      if agrees { ledger.fixes[index].push(find) }
+      if agrees { ledger.points[index].push(find) }
     }
 
     if ledger.has_point_on_fault { return ledger }
@@ -165,9 +166,9 @@ fn Ledger.final_distance(self, entry: Logged) -> F64 {
 fn Ledger.final_agrees(self, entry: Logged) -> Bool {
   var scratch = copy self
   uncertainty = entry.uncertainty else panic("it's a find")
-  var find = scratch.fix(entry.number, entry.place, uncertainty)
+  var find = scratch.locate(entry.number, entry.place, uncertainty)
   if scratch.has_point_on_fault {
-    find.homes = scratch.fix(entry.number, entry.place, max(uncertainty, 0.002)).homes
+    find.homes = scratch.locate(entry.number, entry.place, max(uncertainty, 0.002)).homes
   }
 
   find.homes.any(walls => @agrees_in(entry.number, find, walls))

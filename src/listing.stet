@@ -114,7 +114,7 @@ pub fn log(site: Site) -> Listing {
 fn log_line(site: Site, checked: Checked) -> List<Text> {
   met = match checked.entry.met {
     :rock(rock) => site.rocks[rock].name
-    :boundary(boundary, _) | :unconfirmed(boundary, _) => site.geology.name_of(boundary)
+    :find(boundary, _, _) => site.geology.name_of(boundary)
   }
 
   off_by = checked.off_by.map(meters => meters.to_fixed(1)) else ""

@@ -255,8 +255,8 @@ test "with any conflict, each forecast is refused, and each conflict is named" w
 
 test "an unconfirmed find that conflicts stops each forecast too" with scenarios {
   with_tool(() => {
-    report = samples.hole(20.0) + samples.unconfirmed
-    write_logged([samples.find("Night 1", "Base of Granite", 10.0, 1.0, report)])
+    more = samples.hole(20.0) + samples.unconfirmed
+    write_logged([samples.find("Night 1", "Base of Granite", 10.0, 1.0, more)])
     check_all_refused(["Night 1"])
     expect run_command("log site.json").stdout.ends_with(" 21.2  conflicts\n")
   })

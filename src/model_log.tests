@@ -47,17 +47,18 @@ pub fn any_true_log(
   log
 }
 
-// Reports of any surface, in a mountain of their own. Some are near it, and some are far off.
+// Unconfirmed finds of any surface, in a mountain of their own. Some are near it, and some are far
+// off.
 pub fn any_unconfirmed(case: Case, size: Int, edit rng: Rng) -> List<Logged> {
   rumor = case.any_truth(edit rng)
-  var reports = any_true_log(case, rumor, size, edit rng, sees_hidden: true)
-  for edit report in reports {
-    if report.uncertainty is none { report.number = rng.below(rumor.surfaces.size) }
-    report.uncertainty = report.uncertainty else 0.0
-    report.is_confirmed = false
+  var finds = any_true_log(case, rumor, size, edit rng, sees_hidden: true)
+  for edit find in finds {
+    if find.uncertainty is none { find.number = rng.below(rumor.surfaces.size) }
+    find.uncertainty = find.uncertainty else 0.0
+    find.is_confirmed = false
   }
 
-  reports
+  finds
 }
 
 // Reaches the place by a hole from anywhere in the tunnel.
@@ -96,8 +97,8 @@ test "a true log never conflicts, and its mountain holds no surprise" (
   if is_clustered { case.cluster(edit rng) }
   truth = case.any_truth(edit rng)
   var log = any_true_log(case, truth, rng.below(40), edit rng)
-  for report in any_true_log(case, truth, rng.below(10), edit rng) {
-    if report.uncertainty is not none { log.push(Logged { ..report, is_confirmed: false }) }
+  for find in any_true_log(case, truth, rng.below(10), edit rng) {
+    if find.uncertainty is not none { log.push(Logged { ..find, is_confirmed: false }) }
   }
 
   site = logged_site(case, log, edit rng) else return
@@ -128,12 +129,12 @@ test "an unconfirmed find conflicts just when it would if it were confirmed, and
   if is_clustered { case.cluster(edit rng) }
   truth = case.any_truth(edit rng)
   log = any_true_log(case, truth, rng.below(20), edit rng)
-  reports = any_unconfirmed(case, 4, edit rng)
-  site = logged_site(case, reports + log, edit rng) else return
-  for at, report in reports {
+  finds = any_unconfirmed(case, 4, edit rng)
+  site = logged_site(case, finds + log, edit rng) else return
+  for at, find in finds {
     // A confirmed find is refused if it's on a fault.
     confirmed =
-      logged_site(case, log + [Logged { ..report, is_confirmed: true }], edit rng) else continue
+      logged_site(case, log + [Logged { ..find, is_confirmed: true }], edit rng) else continue
     expect (site.log[at].outcome is :conflicts) == (confirmed.log[log.size].outcome is :conflicts)
   }
 }

@@ -65,9 +65,9 @@ test "unconfirmed finds add their own lines to the sheets, and change nothing el
     if entry.is_confirmed { confirmed.push(all[at]) }
   }
 
-  (reported, unreported) = (site_with(case, all), site_with(case, confirmed))
-  expect (reported is none) == (unreported is none)
-  (some(site), some(plain)) = (reported, unreported) else return
+  (with_all, without) = (site_with(case, all), site_with(case, confirmed))
+  expect (with_all is none) == (without is none)
+  (some(site), some(plain)) = (with_all, without) else return
   expect before_log(site) == before_log(plain)
   lines = listing.log(site).lines
   expect lines.map(cells => cells[0]) == List.filled_by(log.size, at => "E{at}")

@@ -214,7 +214,7 @@ fn Reader.mountain(
   for at, entry in layer_entries[..last] { layers.push(@layer(entry, "layers[{at}]")) }
   rock = @rocks.find(basement.rock, "layers[{last}]")
   log = @log(log_entries, Boundaries.of(faults, layers))
-  geology = Geology.new(faults, layers, rock, logbook.finds(log)) catch e {
+  geology = Geology.new(faults, layers, rock, logbook.confirmed_finds(log)) catch e {
     fail invalid(e.name, "its point is on the fault \"{e.fault}\", so give one in either wall")
   }
 
@@ -294,7 +294,7 @@ fn Reader.log(self, entries: [LogEntry], boundaries: Boundaries) -> List<Entry> 
   // Just those that say `"confirmed": false` are unconfirmed.
   claim if succeeds {
     every at, entry in result {
-      (entry.met is :unconfirmed(_, _)) == entries[at].is_unconfirmed()
+      (entry.met is :find(_, _, :unconfirmed)) == entries[at].is_unconfirmed()
     }
   }
 
@@ -312,8 +312,8 @@ fn Reader.log(self, entries: [LogEntry], boundaries: Boundaries) -> List<Entry> 
       }
       (some(rock), none, none) => :rock(@rocks.find(rock, path))
       (none, some(name), some(uncertainty)) => match entry.confirmed {
-        none | some(:bool(true)) => :boundary(boundaries.find(name, path), uncertainty)
-        some(:bool(false)) => :unconfirmed(boundaries.find(name, path), uncertainty)
+        none | some(:bool(true)) => :find(boundaries.find(name, path), uncertainty, :confirmed)
+        some(:bool(false)) => :find(boundaries.find(name, path), uncertainty, :unconfirmed)
         else => fail invalid(path, "\"confirmed\" must be true or false")
       }
       (none, some(_), none) => fail invalid(path, "needs an uncertainty, since it has a boundary")

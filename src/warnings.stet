@@ -26,7 +26,7 @@ pub fn Geology.warnings(self) -> List<Text> {
 
 fn Geology.side_warnings(self, name: Str, evidence: Evidence) -> List<Text> {
   @wall_warnings(name, evidence.description.anchor)
-    + evidence.finds.flat_map(find => @wall_warnings(find.name, find.anchor))
+    + evidence.finds.flat_map(find => @wall_warnings(find.name, find))
 }
 
 fn Geology.wall_warnings(self, name: Str, anchor: Anchor) -> List<Text> {

@@ -151,10 +151,10 @@ check_time("rocks", site)
 site = logged_site(crossed_by_faults(draw, 1), 1, False, draw)
 for entry in site["log"][::2]:
     entry["confirmed"] = False
-reported = check_time("unconfirmed finds", site)
+with_all = check_time("unconfirmed finds", site)
 site["log"] = site["log"][1::2]
 plain = check_time("just the confirmed ones", site)
-assert reported.split("<h2>Log<")[0] == plain.split("<h2>Log<")[0]
+assert with_all.split("<h2>Log<")[0] == plain.split("<h2>Log<")[0]
 
 # A shift's sheets get 30 seconds on four cores.
 check_time("a shift among faults in doubt", site_in_doubt(random.Random(1), 10_000, 30, 10, 2_000),

@@ -73,7 +73,7 @@ fn Cluster.of(take singles: List<Frozen<Cluster>>) -> Frozen<Cluster> {
 }
 
 // Each find is in `singles`, and in one of `clusters`.
-pub type Fixes {
+pub type FindIndex {
   plane: Plane,
   displacement: Displacement,
   description: Frozen<Cluster>,
@@ -82,11 +82,11 @@ pub type Fixes {
 }
 
 // `homes` has each block that the description's point may be in.
-pub fn Fixes.new(described: Plane, homes: [Block], displacement: Displacement) -> Fixes {
-  Fixes { plane: described, description: single(described, homes, displacement), displacement }
+pub fn FindIndex.new(described: Plane, homes: [Block], displacement: Displacement) -> FindIndex {
+  FindIndex { plane: described, description: single(described, homes, displacement), displacement }
 }
 
-pub fn Fixes.add(edit self, find: Plane, homes: [Block]) {
+pub fn FindIndex.add(edit self, find: Plane, homes: [Block]) {
   @singles.push(single(find, homes, @displacement))
 
   // There's a cluster for each power of two in the number of finds, so each is seldom rebuilt.
@@ -96,7 +96,7 @@ pub fn Fixes.add(edit self, find: Plane, homes: [Block]) {
 }
 
 // Once the last find has been added, one cluster for them all is quicker to ask.
-pub fn Fixes.finish(edit self) {
+pub fn FindIndex.finish(edit self) {
   if @clusters.size > 1 { @clusters = [Cluster.of(@singles)] }
 }
 
@@ -114,7 +114,7 @@ fn single(known: Plane, homes: [Block], displacement: Displacement) -> Frozen<Cl
 // sunk by `rise`.
 data Query { block: [Wall], restored: Vector, radius: F64, rise: F64 }
 
-fn Fixes.query(self, block: [Wall], solid: Solid) -> Query {
+fn FindIndex.query(self, block: [Wall], solid: Solid) -> Query {
   moved = @displacement.movement(block)
   Query {
     block,
@@ -124,7 +124,7 @@ fn Fixes.query(self, block: [Wall], solid: Solid) -> Query {
   }
 }
 
-fn Fixes.shared_error(self, cluster: Cluster, query: Query) -> F64 {
+fn FindIndex.shared_error(self, cluster: Cluster, query: Query) -> F64 {
   var error = 0.0
   for at, step in @displacement.steps {
     error += step.errors[cluster.shared[at]][Int(query.block[at])]
@@ -134,7 +134,13 @@ fn Fixes.shared_error(self, cluster: Cluster, query: Query) -> F64 {
 }
 
 // Where every point of a cluster lets the plane lie, with one choice of their blocks.
-fn Fixes.band_of(self, cluster: Cluster, choice: Choice, shared_error: F64, query: Query) -> Band {
+fn FindIndex.band_of(
+  self,
+  cluster: Cluster,
+  choice: Choice,
+  shared_error: F64,
+  query: Query,
+) -> Band {
   error = cluster.doubts.sum(
     at => @displacement.steps[at].errors[choice.origins[at]][Int(query.block[at])]
   )
@@ -147,20 +153,20 @@ fn Fixes.band_of(self, cluster: Cluster, choice: Choice, shared_error: F64, quer
 }
 
 // The same for each choice. For a single point that's exact, and for several it may leave some out.
-fn Fixes.leeway(self, cluster: Cluster, query: Query) -> List<Band> {
+fn FindIndex.leeway(self, cluster: Cluster, query: Query) -> List<Band> {
   shared_error = @shared_error(cluster, query)
   cluster.choices.map(choice => @band_of(cluster, choice, shared_error, query))
 }
 
 // Whether the description and each find have one choice that takes in all of a band. That's far
 // quicker to tell than where the edges of what they allow are.
-pub fn Fixes.plainly_allow(self, block: [Wall], solid: Solid, wanted: Band) -> Bool {
+pub fn FindIndex.plainly_allow(self, block: [Wall], solid: Solid, wanted: Band) -> Bool {
   query = @query(block, solid)
   @takes_in(@description, query, wanted)
     and @clusters.all(cluster => @takes_in(cluster, query, wanted))
 }
 
-fn Fixes.takes_in(self, cluster: Cluster, query: Query, wanted: Band) -> Bool {
+fn FindIndex.takes_in(self, cluster: Cluster, query: Query, wanted: Band) -> Bool {
   shared_error = @shared_error(cluster, query)
   cluster.choices.any(choice => @band_of(cluster, choice, shared_error, query).covers(wanted))
     or (not cluster.parts.is_empty() and cluster.parts.all(part => @takes_in(part, query, wanted)))
@@ -171,7 +177,7 @@ data Pending { parts: [Frozen<Cluster>], leeway: Bands?, cut: F64 }
 
 // Where the description and all the finds let the plane lie, as it passes a solid in one block.
 // It's quicker to ask about just what's `within` some bands.
-pub fn Fixes.allowed(self, block: [Wall], solid: Solid, within: Bands? = none) -> Bands? {
+pub fn FindIndex.allowed(self, block: [Wall], solid: Solid, within: Bands? = none) -> Bands? {
   query = @query(block, solid)
   var bands = try Bands.of(@plane.normal, @leeway(@description, query))
   if within is some(wanted) { bands = try bands.intersection(wanted) }
