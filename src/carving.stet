@@ -39,7 +39,7 @@ pub fn Geology.carve(self, solid: Solid, reading: Reading) -> Findings {
 
   // What's expected counts as possible. A block that stands for both walls of a fault can miss it,
   // since finds may put a plane somewhere else in each.
-  if reading is :possible and not @verdicts.is_empty() {
+  if reading is :possible and @has_finds {
     expected = @carve(solid, :expected)
     for piece in expected.pieces { found.add_piece(piece.rock, piece.solid) }
     for contact in expected.contacts { found.add_contacts(contact.boundary, [contact.solid]) }

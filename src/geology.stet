@@ -30,29 +30,35 @@ pub type Geology {
   faults: List<Placed<Fault>>,
   layers: List<Placed<Layer>>,
   basement: RockId,
-  verdicts: Map<Text, Verdict> = Map(),
+  has_finds: Bool,
+  verdicts: Map<Text, Verdict>,  // on each confirmed find, by its name
 }
 
+// `finds` has the confirmed ones.
 pub fn Geology.new(
   faults: [Fault],
   layers: [Layer],
   basement: RockId,
   finds: [Find] = [],
 ) -> Geology {
-  var geology = Geology { faults: [], layers: [], basement }
+  var placed_faults = List<Placed<Fault>>(), placed_layers = List<Placed<Layer>>()
+  var verdicts = Map<Text, Verdict>()
   for index, item in faults {
+    surroundings = Surroundings.of(:fault(index), placed_faults, placed_layers)
     own = finds.filter(find => find.boundary == :fault(index))
-    evidence = geology.gather(item.name, item.plane, own)
-    geology.faults.push(Placed { item, evidence })
+    evidence = surroundings.gather(item.name, item.plane, own, edit verdicts)
+    placed_faults.push(Placed { item, evidence })
   }
 
   for index, item in layers {
+    surroundings = Surroundings.of(:base(index), placed_faults, placed_layers)
     own = finds.filter(find => find.boundary == :base(index))
-    evidence = geology.gather(item.name, item.base, own)
-    geology.layers.push(Placed { item, evidence })
+    evidence = surroundings.gather(item.name, item.base, own, edit verdicts)
+    placed_layers.push(Placed { item, evidence })
   }
 
-  geology
+  has_finds = not finds.is_empty()
+  Geology { faults: placed_faults, layers: placed_layers, basement, has_finds, verdicts }
 }
 
 // A fault with its zone, or a layer's base, by its position in the site's list.

@@ -1,43 +1,55 @@
-// Works out which fault blocks a plane's known point may be in.
+// Works out which fault blocks a plane's known point may be in. Throughout, `younger` has the
+// faults that displace the plane, youngest first.
 part of geology
+
+// A point that's on a fault is taken to be at least this uncertain, so that it reaches both walls.
+const on_fault_uncertainty = 2.0 * on_plane_distance
 
 // A plane's known point is on a fault that displaces it.
 pub data OnFault { name: Text, fault: Text }
 
-fn Geology.anchor_of(self, name: Str, described: Plane) -> Anchor {
-  home = @home_of(name, described)
-  Anchor { name, plane: described, home, possible_homes: @possible_homes_of(described, @faults) }
+// Refuses a point that's on a fault, since nothing says which wall its plane is expected in.
+fn anchor_in_one_wall(name: Str, plane: Plane, younger: [Placed<Fault>]) -> Anchor {
+  (home, on_fault) = expected_home(plane.point, younger)
+  if on_fault is some(fault) { fail OnFault { name, fault } }
+  Anchor { name, plane, home, possible_homes: possible_homes(plane, younger) }
 }
 
-fn Geology.home_of(self, name: Str, described: Plane) -> Block {
-  (block, on_fault) = @expected_block(described.point, @faults)
-  if on_fault is some(fault) { fail OnFault { name, fault } }
-  block
+// Lets a point that's on a fault be in either wall, however exact it is.
+fn anchor_in_either_wall(name: Str, plane: Plane, younger: [Placed<Fault>]) -> Anchor {
+  (home, on_fault) = expected_home(plane.point, younger)
+  blurred = if on_fault is none {
+    plane
+  } else {
+    plane.through(plane.point, max(plane.point_uncertainty(), on_fault_uncertainty))
+  }
+
+  Anchor { name, plane, home, possible_homes: possible_homes(blurred, younger) }
 }
 
 // The block that a place is in if every estimate is right, and the first fault with a slip that
-// it's on. `faults` begins with the youngest. A place that's exactly on one is in its footwall.
-fn Geology.expected_block(self, place: Vector, faults: [Placed<Fault>]) -> (Block, Text?) {
+// it's on. A place that's exactly on one is in its footwall.
+fn expected_home(place: Vector, younger: [Placed<Fault>]) -> (Block, Text?) {
   var block = Block(), on_fault: Text? = none
-  for younger in faults {
-    height = younger.evidence.expected_in(block).height_of(place)
-    if on_fault is none and height.abs() < on_plane_distance and younger.item.slip is not none {
-      on_fault = younger.item.name
+  for fault in younger {
+    height = fault.evidence.expected_in(block).height_of(place)
+    if on_fault is none and height.abs() < on_plane_distance and fault.item.slip is not none {
+      on_fault = fault.item.name
     }
 
-    block.push(younger.item.counts_as(if height > tolerance { :hanging_wall } else { :footwall }))
+    block.push(fault.item.counts_as(if height > tolerance { :hanging_wall } else { :footwall }))
   }
 
   (block, on_fault)
 }
 
-// Every block that the uncertainties let a plane's point be in. `faults` begins with the youngest.
-fn Geology.possible_homes_of(self, described: Plane, faults: [Placed<Fault>]) -> List<Block> {
+// Every block that the uncertainties let a plane's point be in.
+fn possible_homes(plane: Plane, younger: [Placed<Fault>]) -> List<Block> {
   var blocks: List<Block> = [[]]
-  for younger in faults {
+  for fault in younger {
     var narrower = List<Block>()
     for block in blocks {
-      wall = younger.item.wall_of(described, younger.evidence.quick_places(block, described))
+      wall = fault.item.wall_of(plane, fault.evidence.quick_places(block, plane))
       if wall is :either and blocks.size < max_blocks {
         narrower.push(block + [:hanging_wall])
         narrower.push(block + [:footwall])
