@@ -3,10 +3,10 @@ import math { tau }
 import random { Rng }
 import vectors { Vec3 }
 import ./forecast { distance_table }
-import ./listing
 import ./model { Surface }
 import ./model_tunnel { Place, between }
 import ./plane { Tilt }
+import ./read_tables { log_lines, table_lines }
 import ./samples { find, rock_entry }
 import ./site { Site }
 
@@ -21,8 +21,6 @@ fn thrust_json(dip: F64, dip_direction: F64, tilt: F64) -> Text {
   samples.straight_json(layers, thrust).replace(`"length": 200`, `"length": 600`)
 }
 
-fn lines(shown: listing.Listing) -> List<Text> { shown.lines.map(cells => cells.join("|")) }
-
 test "a gently dipping thrust may keep its rake as it tilts" {
   rows = distance_table(Site.read(thrust_json(15.0, 90.0, 5.0)))
   expect 200 <= rows[0].to <= 234 and rows[1..].all(row => row.outlook.support.name == "medium")
@@ -35,10 +33,10 @@ test "what's met beyond a thrust that has kept its rake agrees" {
     rock_entry("Face 238", "Schist", 238.0),
     rock_entry("Face 362", "Granite", 362.0),
   ]
-  expect lines(listing.log(Site.read(samples.with_log(description, rocks))))
+  expect log_lines(Site.read(samples.with_log(description, rocks)))
     == ["Face 199|Schist||conflicts", "Face 238|Schist||agrees", "Face 362|Granite||agrees"]
   found = [find("Face 237", "Base of Granite", 237.0, 0.5)]
-  expect lines(listing.log(Site.read(samples.with_log(description, found))))
+  expect log_lines(Site.read(samples.with_log(description, found)))
     == ["Face 237|Base of Granite|63.0|agrees"]
 }
 
@@ -50,7 +48,7 @@ test "a fault that may lean past upright keeps its hanging wall" {
     `{ "name": "F", "slip": { "distance": 40, "rake": -90, "uncertainty": 0 }, "plane": `
       + `{ "chainage": 100, "dip": 88, "dip_direction": 0, "uncertainty": 1, "angle_uncertainty": 5 } }`,
   )
-  expect lines(listing.distances(site, distance_table(site))) == ["0|200|200|light|Granite|"]
+  expect table_lines(site) == ["0|200|200|light|Granite|"]
 }
 
 fn any_fault(edit rng: Rng) -> Surface {

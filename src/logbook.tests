@@ -1,7 +1,4 @@
-import ./samples
-import ./site { Site }
-
-fn logged(entries: [Text]) -> Site { Site.read(samples.with_log(samples.faulted_json(), entries)) }
+import ./samples { logged }
 
 fn agrees(rock: Str, chainage: F64, more: Str = "") -> Bool {
   logged([samples.rock_entry("A", rock, chainage, more)]).log[0].outcome is :agrees

@@ -1,7 +1,7 @@
 // Finds, in cases that were worked out by hand.
-import ./crossings
 import ./forecast { distance_table }
 import ./listing
+import ./read_tables { boundary_lines, log_lines, table_lines }
 import ./samples { find, hole, rock_entry, unconfirmed }
 import ./site { Invalid, Site }
 
@@ -34,15 +34,6 @@ fn layered(layers: [Text], faults: [Text], log: [Text]) -> Site {
 fn granite(its_base: Str, faults: [Text], log: [Text]) -> Site {
   layered([layer("Granite", its_base)], faults, log)
 }
-
-fn lines(shown: listing.Listing) -> List<Text> { shown.lines.map(cells => cells.join("|")) }
-fn table_lines(site: Site) -> List<Text> { lines(listing.distances(site, distance_table(site))) }
-
-fn boundary_lines(site: Site) -> List<Text> {
-  lines(listing.boundaries(site, crossings.find(site)))
-}
-
-fn log_lines(site: Site) -> List<Text> { lines(listing.log(site)) }
 
 test "a plane lies where all its finds allow, and is expected as near as it can be to the last" {
   site = granite(

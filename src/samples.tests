@@ -65,3 +65,6 @@ pub fn faulted_json() -> Text {
       + `"plane": { "chainage": 150, "dip": 90, "dip_direction": 0, "uncertainty": 5 } }`,
   )
 }
+
+// That site, with a log of these entries.
+pub fn logged(entries: [Text]) -> Site { Site.read(with_log(faulted_json(), entries)) }

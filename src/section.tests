@@ -1,8 +1,7 @@
-import ./crossings
 import ./face { area }
 import ./forecast { distance_table }
-import ./listing
 import ./pictures
+import ./read_tables { boundary_lines }
 import ./samples
 
 test "panels cover a stretch end to end" (from: u16, more: u16) {
@@ -45,8 +44,7 @@ test "a fault that runs along the axis leaves the section plain, and is still li
   site = samples.straight(granite, `{ "name": "F", "plane": ` + along_axis + " }")
   expect not whole_section(site).contains(fault_color)
   expect whole_section(site) == whole_section(samples.straight(granite))
-  expect listing.boundaries(site, crossings.find(site)).lines.map(cells => cells.join("|"))
-    == ["F|0|0.0|mid-face|200.0|mid-face|200"]
+  expect boundary_lines(site) == ["F|0|0.0|mid-face|200.0|mid-face|200"]
 }
 
 fn count_red_strips(site: Site) -> Int {

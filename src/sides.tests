@@ -1,10 +1,9 @@
 // Planes whose given point may be on either side of a fault that displaces them.
 import random
-import ./crossings
 import ./face { Face }
 import ./face_drawing
 import ./forecast { Stretch, distance_table, outlook_at }
-import ./listing
+import ./read_tables { boundary_lines, table_lines }
 import ./samples
 import ./section
 import ./site { Invalid, Site }
@@ -38,14 +37,6 @@ fn gouge_in_granite(plane: Str, younger: [Text]) -> Site {
   oldest = "\{ \"name\": \"Old\", \"plane\": {plane}, "
     + `"zone": { "rock": "Gouge", "width": 2, "uncertainty": 0 } }`
   samples.straight(`{ "rock": "Granite" }`, "{younger.join(", ")}, {oldest}")
-}
-
-fn table_lines(site: Site) -> List<Text> {
-  listing.distances(site, distance_table(site)).lines.map(cells => cells.join("|"))
-}
-
-fn boundary_lines(site: Site) -> List<Text> {
-  listing.boundaries(site, crossings.find(site)).lines.map(cells => cells.join("|"))
 }
 
 fn either_side(name: Str) -> Text {

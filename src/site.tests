@@ -1,5 +1,5 @@
 import json { Tree }
-import ./samples
+import ./samples { logged }
 
 // What's said of the example, once `before` has been changed to `after`.
 fn complaint(before: Str, after: Str) -> Text {
@@ -134,8 +134,6 @@ test "a field may be left out only if README.md says so" {
 test "a field that's given twice is refused, so that neither value is lost" {
   expect complaint(`"faults": [`, `"faults": [], "faults": [`) == "line 51: faults: appears twice"
 }
-
-fn logged(entries: [Text]) -> Site { Site.read(samples.with_log(samples.faulted_json(), entries)) }
 
 fn log_complaint(entries: [Text]) -> Text {
   _ = logged(entries) catch e { return e.message }
