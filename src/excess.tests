@@ -6,9 +6,9 @@ import ./crossings
 import ./forecast
 import ./geology { Boundary }
 import ./model { Case, Surface, any_case }
-import ./model_tunnel { Place, between, coordinates, object }
+import ./model_tunnel { Place, between }
 import ./plane { Reading }
-import ./samples
+import ./samples { granite_over_schist, layer, normal_slip }
 import ./site { Site }
 import ./solid { Solid }
 
@@ -254,16 +254,6 @@ test "a boundary is really there where it enters, where it leaves and in between
   }
 }
 
-fn plane_json(surface: Surface, limit: Surface) -> Text {
-  object([
-    ("point", object(coordinates(surface.point))),
-    ("dip", "{surface.dip}"),
-    ("dip_direction", "{surface.direction}"),
-    ("uncertainty", "{limit.shift}"),
-    ("angle_uncertainty", "{limit.dip}"),
-  ])
-}
-
 // How far into one meter of the straight sample bore the rock on one side of a lone plane can get,
 // if the plane is tilted toward that meter and moved as far as it may be. The second number counts
 // the tilt from a bore's radius beyond the meter's middle, and the wall as a polygon.
@@ -289,9 +279,7 @@ test "a lone base's rocks and window reach as far as its worst case, and no fart
   }
 
   limit = Surface { shift: between(edit rng, 0.0, 30.0), dip: between(edit rng, 0.0, 15.0) }
-  plane = plane_json(base, limit)
-  site =
-    samples.straight(object([("rock", `"Granite"`), ("base", plane)]) + `, { "rock": "Schist" }`)
+  site = granite_over_schist(base.plane_json(limit))
   listed = crossings.find(site)
   for row in forecast.distance_table(site) {
     for meter in row.from..row.to {
@@ -334,16 +322,9 @@ test "a point is in doubt just when its own uncertainty reaches past a fault's w
   along = distance * limit.dip.to_radians().tan() + between(edit rng, 0.0, 100.0)
   point =
     (worst.normal() * distance + Surface { ..worst, rake: 90.0, slip: along }.movement()) * side
-  plane = plane_json(Surface { ..older, point }, own)
-  younger = object([
-    ("name", `"F"`),
-    ("plane", plane_json(fault, limit)),
-    ("slip", `{ "distance": 40, "rake": -90, "uncertainty": 3 }`),
-  ])
-  site = samples.straight(
-    object([("rock", `"Granite"`), ("base", plane)]) + `, { "rock": "Schist" }`,
-    younger + ", " + object([("name", `"Old"`), ("plane", plane)]),
-  )
+  plane = Surface { ..older, point }.plane_json(own)
+  younger = samples.fault("F", fault.plane_json(limit), normal_slip(40.0, 3.0))
+  site = granite_over_schist(plane, [younger, samples.fault("Old", plane)])
   in_doubt = site.geology.warnings().filter(warning => warning.contains("either side of F"))
   expect in_doubt.size == if gap < 0.0 { 2 } else { 0 }
 }
@@ -367,11 +348,8 @@ test "a find of a base conflicts just when it can't reach out of an earlier laye
   to_find = worst.normal() * distance + uphill * along
   found = vec3(0.0, 100.0, 0.0)
   layers = [
-    object([
-      ("rock", `"Granite"`),
-      ("base", plane_json(Surface { ..cover, point: found - to_find }, limit)),
-    ]),
-    object([("rock", `"Schist"`), ("base", plane_json(Surface { point: found }, Surface {}))]),
+    layer("Granite", Surface { ..cover, point: found - to_find }.plane_json(limit)),
+    layer("Schist", Surface { point: found }.plane_json()),
     `{ "rock": "Gouge" }`,
   ]
   log = [samples.find("A", "Base of Schist", 100.0, uncertainty)]

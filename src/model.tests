@@ -5,9 +5,8 @@ import vectors { Vec3, vec3 }
 import ./crossings
 import ./forecast
 import ./geology { Boundary }
-import ./model_tunnel {
-  Place, Tunnel, any_chainage, any_tunnel, between, coordinates, length, object,
-}
+import ./model_tunnel { Place, Tunnel, any_chainage, any_tunnel, between, length }
+import ./samples { object, plane_at, plane_through }
 import ./site { Invalid, Site }
 
 // A fault or a layer's base. The same record holds how far each of these may be off. If there's a
@@ -267,22 +266,18 @@ pub fn Case.any_truth(self, edit rng: Rng) -> Mountain {
 
 fn name(number: Int) -> Text { "\"N{number}\"" }
 
+pub fn Surface.plane_json(self, limit: Surface = Surface {}) -> Text {
+  match @chainage {
+    some(chainage) => plane_at(chainage, @dip, limit.shift, limit.dip, @direction)
+    none => plane_through(@point, @dip, limit.shift, limit.dip, @direction)
+  }
+}
+
 pub fn Case.json(self) -> Text {
   var faults = List<Text>(), layers = List<Text>()
   for index, surface in @described.surfaces {
     limit = @limits[index]
-    fixing: (Text, Text) = match surface.chainage {
-      some(chainage) => ("chainage", "{chainage}")
-      none => ("point", object(coordinates(surface.point)))
-    }
-
-    plane = object([
-      fixing,
-      ("dip", "{surface.dip}"),
-      ("dip_direction", "{surface.direction}"),
-      ("uncertainty", "{limit.shift}"),
-      ("angle_uncertainty", "{limit.dip}"),
-    ])
+    plane = surface.plane_json(limit)
     if index >= @described.faults {
       layers.push(object([
         ("rock", name(index)),

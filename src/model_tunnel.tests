@@ -1,6 +1,7 @@
 // The plain model's tunnel: a random route and profile. It calls none of the program's geometry.
 import random { Rng }
 import vectors { Vec2, Vec3, vec2, vec3 }
+import ./samples { coordinates, object }
 
 pub const length = 40
 
@@ -173,14 +174,6 @@ pub fn Tunnel.holds(self, meter: Int, place: Place) -> Bool {
   (chainage - F64(meter) - 0.5).abs() < 0.501
     and across * across + upward * upward < 1.0
     and above > -@height / 2.0 - 0.02
-}
-
-pub fn object(members: [(Text, Text)]) -> Text {
-  "\{" + members.map(((name, value)) => "\"{name}\": {value}").join(", ") + "}"
-}
-
-pub fn coordinates(place: Place) -> List<(Text, Text)> {
-  [("east", "{place.x}"), ("north", "{place.y}"), ("elevation", "{place.z}")]
 }
 
 fn Leg.json(self) -> Text {

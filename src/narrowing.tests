@@ -2,42 +2,22 @@
 import ./forecast { distance_table }
 import ./listing
 import ./read_tables { boundary_lines, log_lines, table_lines }
-import ./samples { find, hole, rock_entry, unconfirmed }
+import ./samples {
+  fault, find, gouge_zone, granite_over_schist, hole, layer, normal_slip, plane_at, rock_entry,
+  unconfirmed, upright_fault,
+}
 import ./site { Invalid, Site }
 
 const base = "Base of Granite"
-
-// The granite comes first. At a dip of 45, it's met a meter later for each meter that it's dropped.
-fn plane(chainage: F64, dip: F64, uncertainty: F64, tilt: F64 = 0.0) -> Text {
-  "\{ \"chainage\": {chainage}, \"dip\": {dip}, \"dip_direction\": 180, "
-    + "\"uncertainty\": {uncertainty}, \"angle_uncertainty\": {tilt} }"
-}
-
-// An upright fault. `more` has its other fields, each after a comma.
-fn fault(name: Str, chainage: F64, uncertainty: F64, more: Str = "") -> Text {
-  upright = plane(chainage, 90.0, uncertainty).replace(": 180", ": 0")
-  "\{ \"name\": \"{name}\", \"plane\": {upright}{more} }"
-}
-
-// The far side is dropped.
-fn slip(distance: F64, uncertainty: F64 = 0.0) -> Text {
-  ", \"slip\": \{ \"distance\": {distance}, \"rake\": -90, \"uncertainty\": {uncertainty} }"
-}
-
-fn layer(rock: Str, its_base: Str) -> Text { "\{ \"rock\": \"{rock}\", \"base\": {its_base} }" }
 
 fn layered(layers: [Text], faults: [Text], log: [Text]) -> Site {
   all_layers = layers.join(", ") + `, { "rock": "Schist" }`
   Site.read(samples.with_log(samples.straight_json(all_layers, faults.join(", ")), log))
 }
 
-fn granite(its_base: Str, faults: [Text], log: [Text]) -> Site {
-  layered([layer("Granite", its_base)], faults, log)
-}
-
 test "a plane lies where all its finds allow, and is expected as near as it can be to the last" {
-  site = granite(
-    plane(60.0, 90.0, 6.0),
+  site = granite_over_schist(
+    plane_at(60.0, 90.0, 6.0),
     [],
     [find("P1", base, 30.0, 2.0, hole(33.0)), find("P2", base, 40.0, 4.0, hole(27.0))],
   )
@@ -46,9 +26,9 @@ test "a plane lies where all its finds allow, and is expected as near as it can 
 }
 
 test "finding a fault settles which side a point is on" {
-  site = granite(
-    plane(60.0, 45.0, 0.0),
-    [fault("F", 63.0, 6.0, slip(40.0))],
+  site = granite_over_schist(
+    plane_at(60.0, 45.0, 0.0),
+    [upright_fault("F", 63.0, 6.0, normal_slip(40.0))],
     [find("P1", "F", 50.0, 1.0, `, "right": 2` + hole(16.0))],
   )
   expect site.geology.warnings().is_empty()
@@ -64,8 +44,11 @@ test "finding a fault settles which side a point is on" {
 }
 
 test "each block follows its own last find, or else the last of all" {
-  faults = [fault("F", 80.5, 0.0, slip(40.0, 6.0)), fault("G", 130.5, 0.0, slip(50.0, 2.0))]
-  site = granite(plane(60.0, 45.0, 4.0), faults, [
+  faults = [
+    upright_fault("F", 80.5, 0.0, normal_slip(40.0, 6.0)),
+    upright_fault("G", 130.5, 0.0, normal_slip(50.0, 2.0)),
+  ]
+  site = granite_over_schist(plane_at(60.0, 45.0, 4.0), faults, [
     find("P1", base, 70.0, 0.5, hole(34.0)),
     find("Face58", base, 58.0, 0.5, `, "up": -3`),
   ])
@@ -120,10 +103,10 @@ test "one probe hole cuts the example's heaviest support to 21 m" {
 }
 
 test "a find that conflicts is left out, and rocks are held against the other finds" {
-  zone = `, "zone": { "rock": "Gouge", "width": 4, "uncertainty": 0 }`
-  site = granite(
-    plane(60.0, 90.0, 6.0),
-    [fault("F", 120.0, 5.0, zone)],
+  zone = gouge_zone(4.0)
+  site = granite_over_schist(
+    plane_at(60.0, 90.0, 6.0),
+    [upright_fault("F", 120.0, 5.0, zone)],
     [
       rock_entry("Face20", "Granite", 20.0),
       rock_entry("Face64", "Schist", 64.0, `, "right": -2`),
@@ -144,18 +127,22 @@ test "a find that conflicts is left out, and rocks are held against the other fi
 }
 
 test "a fault's finds are taken before a base's, whatever the log's order" {
-  (near, faults) = (find("Face20", base, 20.0, 0.5), [fault("F", 63.0, 6.0, slip(40.0))])
-  expect log_lines(granite(plane(60.0, 45.0, 0.0), faults, [near]))
+  (near, faults) =
+    (find("Face20", base, 20.0, 0.5), [upright_fault("F", 63.0, 6.0, normal_slip(40.0))])
+  expect log_lines(granite_over_schist(plane_at(60.0, 45.0, 0.0), faults, [near]))
     == ["Face20|Base of Granite|28.3|agrees"]
-  site = granite(plane(60.0, 45.0, 0.0), faults, [near, find("P1", "F", 20.0, 1.0, hole(46.0))])
+  site = granite_over_schist(plane_at(60.0, 45.0, 0.0), faults, [
+    near,
+    find("P1", "F", 20.0, 1.0, hole(46.0)),
+  ])
   expect log_lines(site) == ["Face20|Base of Granite|28.3|conflicts", "P1|F|3.0|agrees"]
 }
 
 test "a name that fits several boundaries is refused, but only if the log uses it" {
   layers = [
-    layer("Granite", plane(40.0, 90.0, 2.0)),
-    layer("Schist", plane(80.0, 90.0, 2.0)),
-    layer("Granite", plane(120.0, 90.0, 2.0)),
+    layer("Granite", plane_at(40.0, 90.0, 2.0)),
+    layer("Schist", plane_at(80.0, 90.0, 2.0)),
+    layer("Granite", plane_at(120.0, 90.0, 2.0)),
   ]
   expect layered(layers, [], [find("Face81", "Base of Schist", 81.0, 0.5)]).log[0].outcome
     is :agrees
@@ -165,7 +152,7 @@ test "a name that fits several boundaries is refused, but only if the log uses i
 
   expect layered(
     layers[..1],
-    [fault(base, 99.0, 0.0)],
+    [upright_fault(base, 99.0, 0.0)],
     [find("A", base, 41.0, 0.5)],
   ) fails Invalid { .. }
 }
@@ -175,19 +162,26 @@ test "a find that only just reaches agrees" {
   (tilt, reach) = each((0.0, 8.0), (10.0, 8.0 / 10.0.to_radians().cos()))
   (side, gap) = (each(-1.0, 1.0), each(0.0, 0.0001))
   log = [find("A", base, 60.0 + side * (reach + gap), 2.0)]
-  expect granite(plane(60.0, 90.0, 6.0, tilt), [], log).log[0].outcome
+  expect granite_over_schist(plane_at(60.0, 90.0, 6.0, tilt), [], log).log[0].outcome
     == if gap == 0.0 { :agrees } else { :conflicts }
 }
 
 test "finds that only just meet leave the plane one place" {
-  site =
-    granite(plane(60.0, 90.0, 6.0), [], [find("A", base, 61.5, 1.0), find("B", base, 63.5, 1.0)])
+  site = granite_over_schist(
+    plane_at(60.0, 90.0, 6.0),
+    [],
+    [find("A", base, 61.5, 1.0), find("B", base, 63.5, 1.0)],
+  )
   expect boundary_lines(site) == ["Base of Granite|62|62.5|mid-face|62.5|mid-face|63"]
 }
 
 // The find is 100 m up, where a tilt of 10 degrees allows 17.6 m. At the bore, it allows as much.
 test "where a plane is expected counts as possible, and the ground in between doesn't" {
-  site = granite(plane(60.0, 90.0, 0.0, 10.0), [], [find("A", base, 75.5, 0.0, `, "up": 100`)])
+  site = granite_over_schist(
+    plane_at(60.0, 90.0, 0.0, 10.0),
+    [],
+    [find("A", base, 75.5, 0.0, `, "up": 100`)],
+  )
   expect boundary_lines(site) == [
     "Base of Granite|59||only possible|||61",
     "Base of Granite|75|75.5|mid-face|75.5|mid-face|76",
@@ -195,10 +189,10 @@ test "where a plane is expected counts as possible, and the ground in between do
 }
 
 test "a rock agrees where it's expected, even if the finds allow no such plane there" {
-  zone = `, "zone": { "rock": "Gouge", "width": 2, "uncertainty": 0 }`
-  leaning = "\{ \"name\": \"F\", \"plane\": {plane(60.0, 90.0, 0.0, 10.0)}{zone} }"
-  site = granite(
-    plane(150.0, 90.0, 0.0),
+  zone = gouge_zone(2.0)
+  leaning = fault("F", plane_at(60.0, 90.0, 0.0, 10.0), zone)
+  site = granite_over_schist(
+    plane_at(150.0, 90.0, 0.0),
     [leaning],
     [
       rock_entry("A", "Gouge", 75.0),
@@ -211,14 +205,14 @@ test "a rock agrees where it's expected, even if the finds allow no such plane t
 
 test "an expected plane doesn't step at a fault with no slip" {
   log = [find("A", base, 57.0, 4.0), find("B", base, 62.0, 4.0)]
-  site = granite(plane(60.0, 45.0, 4.0), [fault("F", 60.5, 0.0)], log)
-  expect table_lines(site) == table_lines(granite(plane(60.0, 45.0, 4.0), [], log))
+  site = granite_over_schist(plane_at(60.0, 45.0, 4.0), [upright_fault("F", 60.5, 0.0)], log)
+  expect table_lines(site) == table_lines(granite_over_schist(plane_at(60.0, 45.0, 4.0), [], log))
 }
 
 test "a find near a fault gets a warning in its own name, unless it's left out" {
-  site = granite(
-    plane(40.0, 45.0, 2.0),
-    [fault("F", 63.0, 2.0, slip(40.0))],
+  site = granite_over_schist(
+    plane_at(40.0, 45.0, 2.0),
+    [upright_fault("F", 63.0, 2.0, normal_slip(40.0))],
     [
       find("Clear", base, 60.0, 1.0, `, "up": 20`),
       find("Near", base, 60.0, 1.1, `, "up": 20`),
@@ -230,21 +224,26 @@ test "a find near a fault gets a warning in its own name, unless it's left out" 
 }
 
 test "a point on a fault is refused, once the fault's finds have moved it there" {
-  (faults, moved) = ([fault("F", 63.0, 6.0, slip(40.0))], find("P1", "F", 66.0, 1.0))
+  (faults, moved) = ([upright_fault("F", 63.0, 6.0, normal_slip(40.0))], find("P1", "F", 66.0, 1.0))
   on_fault = `its point is on the fault "F", so give one in either wall`
-  expect granite(plane(40.0, 45.0, 2.0), faults, [
+  expect granite_over_schist(plane_at(40.0, 45.0, 2.0), faults, [
     find("P2", base, 66.0005, 1.0),
     moved,
   ]) fails Invalid { message: `P2: its point is on the fault "F", so give one in either wall` }
-  expect granite(plane(66.0, 45.0, 2.0), faults, [moved]) fails Invalid {
+  expect granite_over_schist(plane_at(66.0, 45.0, 2.0), faults, [moved]) fails Invalid {
     message: "Granite: {on_fault}",
   }
 
-  expect granite(plane(63.0, 45.0, 0.0), faults, [moved]).geology.warnings().is_empty()
+  expect granite_over_schist(plane_at(63.0, 45.0, 0.0), faults, [moved]).geology
+    .warnings()
+    .is_empty()
 }
 
 test "the warning about layers that are out of order follows the finds" {
-  layers = [layer("Granite", plane(60.0, 90.0, 10.0)), layer("Gouge", plane(65.0, 90.0, 10.0))]
+  layers = [
+    layer("Granite", plane_at(60.0, 90.0, 10.0)),
+    layer("Gouge", plane_at(65.0, 90.0, 10.0)),
+  ]
   later = find("A", base, 68.0, 1.0)
   expect layered(layers, [], [later]).geology.warnings()
     == ["Base of Gouge: its point is inside Granite, which is listed earlier and hides it"]
@@ -256,8 +255,11 @@ test "the warning about layers that are out of order follows the finds" {
 // Before F, the description has the base cross the axis from 37.9 to 42.1, and A at 40 or 80.
 // Beyond G, those are 25 m less certain, so B agrees. But it puts that crossing past 41.3.
 test "where finds that agree leave a plane nowhere, its description alone limits it" {
-  faults = [fault("F", 63.0, 6.0, slip(40.0)), fault("G", 120.0, 0.0, slip(50.0, 25.0))]
-  site = granite(plane(40.0, 45.0, 1.5), faults, [
+  faults = [
+    upright_fault("F", 63.0, 6.0, normal_slip(40.0)),
+    upright_fault("G", 120.0, 0.0, normal_slip(50.0, 25.0)),
+  ]
+  site = granite_over_schist(plane_at(40.0, 45.0, 1.5), faults, [
     find("A", base, 62.0, 0.1, `, "up": -18`),
     find("B", base, 156.5, 0.1),
   ])
@@ -267,9 +269,9 @@ test "where finds that agree leave a plane nowhere, its description alone limits
 
 // F is certain to pass through the base's point. Its tilt lets a find move where it's expected.
 test "a point that's on a fault is on either side, once the fault is expected elsewhere" {
-  leaning = "\{ \"name\": \"F\", \"plane\": {plane(60.0, 90.0, 0.0, 10.0)}{slip(40.0)} }"
+  leaning = fault("F", plane_at(60.0, 90.0, 0.0, 10.0), normal_slip(40.0))
   log = [find("A", "F", each(55.0, 65.0), 0.0, `, "up": 100`)]
-  expect granite(plane(60.0, 45.0, 0.0), [leaning], log).geology.warnings()
+  expect granite_over_schist(plane_at(60.0, 45.0, 0.0), [leaning], log).geology.warnings()
     == ["Base of Granite: its point may be on either side of F, and both sides are allowed for"]
 }
 
@@ -277,12 +279,13 @@ test "a point that's on a fault is on either side, once the fault is expected el
 test "exact finds agree if only rounding parts them" {
   (gap, outcome) = each((0.00000114, "agrees"), (0.000009, "agrees"), (0.000011, "conflicts"))
   log = [find("A", base, 62.0, 0.0), find("B", base, 62.0 + gap, 0.0)]
-  expect granite(plane(60.0, 90.0, 6.0), [], log).log[1].outcome.name == outcome
+  expect granite_over_schist(plane_at(60.0, 90.0, 6.0), [], log).log[1].outcome.name == outcome
 }
 
 test "where a plane is expected is still listed among more than six faults in doubt" {
-  swarm = List.filled_by(8, n => fault("F{n}", 70.0 + F64(n) / 100.0, 10.0, slip(1.0)))
-  site = granite(plane(60.0, 90.0, 0.0, 10.0), swarm, [
+  swarm =
+    List.filled_by(8, n => upright_fault("F{n}", 70.0 + F64(n) / 100.0, 10.0, normal_slip(1.0)))
+  site = granite_over_schist(plane_at(60.0, 90.0, 0.0, 10.0), swarm, [
     find("A", base, 75.5, 0.0, `, "up": 100`),
     find("B", base, 45.0, 0.0, `, "up": -100`),
   ])
@@ -291,7 +294,7 @@ test "where a plane is expected is still listed among more than six faults in do
 
 // Beyond the granite, schist lies over gouge, with a flat base on the axis.
 fn behind_granite(its_base: Str, faults: [Text], log: [Text]) -> Site {
-  layers = [layer("Granite", its_base), layer("Schist", plane(150.0, 0.0, 1.0))]
+  layers = [layer("Granite", its_base), layer("Schist", plane_at(150.0, 0.0, 1.0))]
   description =
     samples.straight_json(layers.join(", ") + `, { "rock": "Gouge" }`, faults.join(", "))
   Site.read(samples.with_log(description, log))
@@ -299,7 +302,7 @@ fn behind_granite(its_base: Str, faults: [Text], log: [Text]) -> Site {
 
 test "a base that's found where an earlier layer is sure to hide it conflicts, and is left out" {
   site = behind_granite(
-    plane(100.0, 90.0, 1.0),
+    plane_at(100.0, 90.0, 1.0),
     [],
     [
       find("Face 40", "Base of Schist", 40.0, 0.5, `, "up": 0.5`),
@@ -320,7 +323,7 @@ test "a base that's found where an earlier layer is sure to hide it conflicts, a
 
 test "unconfirmed finds of a base are measured from a hole's find, whether they're hidden or not" {
   site = behind_granite(
-    plane(100.0, 90.0, 1.0),
+    plane_at(100.0, 90.0, 1.0),
     [],
     [
       find("Night 1", "Base of Schist", 60.0, 0.5, unconfirmed),
@@ -336,7 +339,7 @@ test "unconfirmed finds of a base are measured from a hole's find, whether they'
 }
 
 test "an earlier layer hides a base with its own finds taken, even if they're later in the log" {
-  (granite_base, hidden) = (plane(100.0, 90.0, 10.0), find("A", "Base of Schist", 95.0, 0.5))
+  (granite_base, hidden) = (plane_at(100.0, 90.0, 10.0), find("A", "Base of Schist", 95.0, 0.5))
   expect behind_granite(granite_base, [], [hidden]).log[0].outcome is :agrees
   expect behind_granite(granite_base, [], [hidden, find("B", base, 104.0, 1.0)]).log[0].outcome
     is :conflicts
@@ -345,7 +348,8 @@ test "an earlier layer hides a base with its own finds taken, even if they're la
 // Before F, granite reaches to 40 on the axis, and the schist's base is 30 m up. Beyond it, granite
 // reaches to 70. So on the axis near F, the base is only in the hanging wall, where it's hidden.
 test "a find has to be both near its base and out of hiding on the same side of a fault" {
-  (faults, granite_base) = ([fault("F", 63.0, 6.0, slip(30.0))], plane(40.0, 45.0, 0.0))
+  (faults, granite_base) =
+    ([upright_fault("F", 63.0, 6.0, normal_slip(30.0))], plane_at(40.0, 45.0, 0.0))
   (chainage, outcome) = each((64.0, "conflicts"), (69.9, "agrees"))
   log = [find("A", "Base of Schist", chainage, 0.5)]
   expect behind_granite(granite_base, faults, log).log[0].outcome.name == outcome
@@ -355,15 +359,18 @@ test "a find has to be both near its base and out of hiding on the same side of 
 // upright, and stays at 64.
 test "a find that's hidden on one side of a fault agrees if it may be on the other" {
   (uncertainty, outcome) = each((6.0, "agrees"), (0.1, "conflicts"))
-  layers = [layer("Granite", plane(40.0, 45.0, 0.0)), layer("Gouge", plane(64.0, 90.0, 0.0))]
+  layers = [layer("Granite", plane_at(40.0, 45.0, 0.0)), layer("Gouge", plane_at(64.0, 90.0, 0.0))]
   log = [find("A", "Base of Gouge", 64.0, 0.5)]
-  expect layered(layers, [fault("F", 63.0, uncertainty, slip(40.0))], log).log[0].outcome.name
-    == outcome
+  expect layered(
+    layers,
+    [upright_fault("F", 63.0, uncertainty, normal_slip(40.0))],
+    log,
+  ).log[0].outcome.name == outcome
 }
 
 test "an unconfirmed find narrows nothing, and is listed" {
-  site = granite(
-    plane(100.0, 90.0, 10.0),
+  site = granite_over_schist(
+    plane_at(100.0, 90.0, 10.0),
     [],
     [find("Night 1", base, 80.0, 1.0, hole(24.0) + unconfirmed)],
   )
@@ -377,8 +384,8 @@ test "an unconfirmed find narrows nothing, and is listed" {
 }
 
 test "an unconfirmed find is measured from where a later, confirmed one puts its plane" {
-  site = granite(
-    plane(100.0, 90.0, 10.0),
+  site = granite_over_schist(
+    plane_at(100.0, 90.0, 10.0),
     [],
     [
       find("Night 1", base, 80.0, 1.0, hole(24.0) + unconfirmed),
@@ -401,8 +408,8 @@ test "an unconfirmed find is measured from where a later, confirmed one puts its
 }
 
 test "an unconfirmed find is checked against every confirmed one, and against no other" {
-  site = granite(
-    plane(100.0, 90.0, 10.0),
+  site = granite_over_schist(
+    plane_at(100.0, 90.0, 10.0),
     [],
     [
       find("Night 1", base, 80.0, 1.0, hole(24.0) + unconfirmed),
@@ -420,9 +427,9 @@ test "an unconfirmed find is checked against every confirmed one, and against no
 }
 
 test "an unconfirmed find of a fault leaves its zone's support as it was" {
-  zone = `, "zone": { "rock": "Gouge", "width": 4, "uncertainty": 0 }`
+  zone = gouge_zone(4.0)
   description =
-    samples.straight_json(`{ "rock": "Granite" }`, fault("Main fault", 100.0, 6.0, zone))
+    samples.straight_json(`{ "rock": "Granite" }`, upright_fault("Main fault", 100.0, 6.0, zone))
   site = Site.read(samples.with_log(description, [
     find("Night 2", "Main fault", 70.0, 0.5, hole(33.0) + unconfirmed),
   ]))
@@ -437,9 +444,9 @@ test "an unconfirmed find of a fault leaves its zone's support as it was" {
 }
 
 test "an unconfirmed find is measured in its own block, square to the plane" {
-  site = granite(
-    plane(50.0, 45.0, 5.0),
-    [fault("Main fault", 100.0, 0.0, slip(80.0))],
+  site = granite_over_schist(
+    plane_at(50.0, 45.0, 5.0),
+    [upright_fault("Main fault", 100.0, 0.0, normal_slip(80.0))],
     [
       find("Face 52", base, 52.0, 0.5),
       find("Night 3", base, 110.0, 1.0, hole(23.0) + unconfirmed),
@@ -456,9 +463,9 @@ test "an unconfirmed find is measured in its own block, square to the plane" {
 // The base crosses the axis at 40 in the footwall, and at 80 in the hanging wall.
 test "an unconfirmed find on a fault isn't refused, and gets no warning" {
   (chainage, off_by) = each((62.9995, "16.3"), (63.0, "16.3"), (63.0005, "12.0"))
-  site = granite(
-    plane(40.0, 45.0, 2.0),
-    [fault("F", 63.0, 6.0, slip(40.0))],
+  site = granite_over_schist(
+    plane_at(40.0, 45.0, 2.0),
+    [upright_fault("F", 63.0, 6.0, normal_slip(40.0))],
     [find("A", base, chainage, 1.0, unconfirmed)],
   )
   expect log_lines(site) == ["A|Base of Granite|{off_by}|conflicts"]
@@ -469,9 +476,9 @@ test "an unconfirmed find on a fault isn't refused, and gets no warning" {
 test "an unconfirmed find on a fault may be in either wall, and is measured in the footwall" {
   (above, off_by) = each((23.0, "0.0"), (-17.0, "28.3"))
   uncertainty = each(0.0, 1.0)
-  site = granite(
-    plane(40.0, 45.0, 0.0),
-    [fault("F", 63.0, uncertainty, slip(40.0))],
+  site = granite_over_schist(
+    plane_at(40.0, 45.0, 0.0),
+    [upright_fault("F", 63.0, uncertainty, normal_slip(40.0))],
     [find("A", base, 63.0, uncertainty, ", \"up\": {above}" + unconfirmed)],
   )
   expect log_lines(site) == ["A|Base of Granite|{off_by}|unconfirmed"]
@@ -480,7 +487,10 @@ test "an unconfirmed find on a fault may be in either wall, and is measured in t
 
 test "an unconfirmed find of a fault settles no point's side, even if it's at that point" {
   log = [find("A", "F", each(60.0, 66.0), 1.0, unconfirmed)]
-  expect granite(plane(60.0, 45.0, 0.0), [fault("F", 63.0, 6.0, slip(40.0))], log).geology
-      .warnings()
+  expect granite_over_schist(
+    plane_at(60.0, 45.0, 0.0),
+    [upright_fault("F", 63.0, 6.0, normal_slip(40.0))],
+    log,
+  ).geology.warnings()
     == ["Base of Granite: its point may be on either side of F, and both sides are allowed for"]
 }

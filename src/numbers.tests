@@ -4,16 +4,11 @@ import vectors { vec2, vec3 }
 import ./face { Face }
 import ./face_drawing
 import ./model { Surface, any_case }
-import ./model_tunnel { between, coordinates, object }
+import ./model_tunnel { between }
 import ./pictures { Front, Mark, Tag, number_in }
-import ./samples
+import ./samples { layer, object, plane_through }
 import ./site { Site }
 import ./units { Point }
-
-fn flat_bed(rock: Str, elevation: F64) -> Text {
-  "\{ \"rock\": \"{rock}\", \"base\": \{ \"dip\": 0, \"dip_direction\": 0, \"uncertainty\": 0, "
-    + "\"point\": \{ \"east\": 0, \"north\": 0, \"elevation\": {elevation} } } }, "
-}
 
 fn Tag.holds(self, spot: Point) -> Bool { spot == spot.max(@low).min(@high) }
 
@@ -62,8 +57,12 @@ fn check_numbers(site: Site, chainage: Int) -> List<Int> {
 }
 
 test "two beds that are 10 cm thick each have a number that can be read" {
-  beds = flat_bed("Granite", 0.1) + flat_bed("Schist", 0.0) + flat_bed("Gouge", -0.1)
-  expect check_numbers(samples.straight(beds + `{ "rock": "Granite" }`), 50) == [1, 2, 3]
+  beds = [("Granite", 0.1), ("Schist", 0.0), ("Gouge", -0.1)].map(((rock, elevation)) => {
+    layer(rock, plane_through(vec3(0.0, 0.0, elevation), 0.0, dip_direction: 0.0))
+  })
+
+  expect check_numbers(samples.straight(beds.join(", ") + `, { "rock": "Granite" }`), 50)
+    == [1, 2, 3]
 }
 
 test "on any site, every number can be read and plainly belongs to its rock" (
@@ -89,13 +88,7 @@ fn any_stack(count: Int, edit rng: Rng) -> Site {
   var rocks = "", layers = ""
   for number in 0..count {
     rocks += object([("name", "\"R{number}\""), ("support_class", `"light"`)]) + ", "
-    plane = object([
-      ("point", object(coordinates(point))),
-      ("dip", "{base.dip}"),
-      ("dip_direction", "{base.direction}"),
-      ("uncertainty", "0"),
-    ])
-    layers += object([("rock", "\"R{number}\""), ("base", plane)]) + ", "
+    layers += layer("R{number}", Surface { ..base, point }.plane_json()) + ", "
     point = point - base.normal() * between(edit rng, 0.005, thickest)
     base.dip = max(base.dip - fanning * rng.float(), 0.0)
   }

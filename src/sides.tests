@@ -1,41 +1,19 @@
 // Planes whose given point may be on either side of a fault that displaces them.
 import random
+import vectors { vec3 }
 import ./face { Face }
 import ./face_drawing
 import ./forecast { Stretch, distance_table, outlook_at }
 import ./read_tables { boundary_lines, table_lines }
-import ./samples
+import ./samples {
+  fault, gouge_zone, granite_over_schist, normal_slip, plane_at, plane_through, upright_fault,
+}
 import ./section
 import ./site { Invalid, Site }
 
-// A plane that rises ahead at 45 degrees, so it's met a meter later for each meter that it's
-// dropped.
-fn rising_at(chainage: F64, uncertainty: F64 = 0.0) -> Text {
-  "\{ \"chainage\": {chainage}, \"uncertainty\": {uncertainty}, "
-    + `"dip": 45, "dip_direction": 180 }`
-}
-
-fn upright_at(chainage: F64, uncertainty: F64) -> Text {
-  "\{ \"chainage\": {chainage}, \"uncertainty\": {uncertainty}, "
-    + `"dip": 90, "dip_direction": 0 }`
-}
-
-fn normal_fault(name: Str, plane: Str, slip: F64) -> Text {
-  "\{ \"name\": \"{name}\", \"plane\": {plane}, "
-    + "\"slip\": \{ \"distance\": {slip}, \"rake\": -90, \"uncertainty\": 0 } }"
-}
-
-fn granite_over_schist(base: Str, faults: [Text]) -> Site {
-  samples.straight(
-    "\{ \"rock\": \"Granite\", \"base\": {base} }, " + `{ "rock": "Schist" }`,
-    faults.join(", "),
-  )
-}
-
 // The oldest fault has 2 m of gouge.
 fn gouge_in_granite(plane: Str, younger: [Text]) -> Site {
-  oldest = "\{ \"name\": \"Old\", \"plane\": {plane}, "
-    + `"zone": { "rock": "Gouge", "width": 2, "uncertainty": 0 } }`
+  oldest = fault("Old", plane, gouge_zone(2.0))
   samples.straight(`{ "rock": "Granite" }`, "{younger.join(", ")}, {oldest}")
 }
 
@@ -45,8 +23,8 @@ fn either_side(name: Str) -> Text {
 
 // The fault is at 63, and drops the far side by 40 m.
 fn base_near_fault(base_chainage: F64, fault_uncertainty: F64, own_uncertainty: F64 = 0.0) -> Site {
-  fault = normal_fault("F", upright_at(63.0, fault_uncertainty), 40.0)
-  granite_over_schist(rising_at(base_chainage, own_uncertainty), [fault])
+  younger = upright_fault("F", 63.0, fault_uncertainty, normal_slip(40.0))
+  granite_over_schist(plane_at(base_chainage, 45.0, own_uncertainty), [younger])
 }
 
 test "a base's point that's expected in the footwall may be in the hanging wall" {
@@ -105,7 +83,7 @@ test "the faces and the section's bars allow for both sides" {
 }
 
 test "an older fault's zone is possible at each place, and not between them" {
-  site = gouge_in_granite(rising_at(97.0), [normal_fault("F", upright_at(100.0, 6.0), 40.0)])
+  site = gouge_in_granite(plane_at(97.0, 45.0), [upright_fault("F", 100.0, 6.0, normal_slip(40.0))])
   expect table_lines(site) == [
     "0|50|50|light|Granite|",
     "50|64|14|heavy|Granite|Gouge",
@@ -119,11 +97,9 @@ test "an older fault's zone is possible at each place, and not between them" {
 }
 
 test "a fault's uncertain tilt can put a far point on its other side" {
-  base = `{ "point": { "east": 0, "north": 160, "elevation": 100 }, `
-    + `"dip": 45, "dip_direction": 180, "uncertainty": 0 }`
-  leaning =
-    `{ "chainage": 163, "dip": 90, "dip_direction": 0, "uncertainty": 0, "angle_uncertainty": 3 }`
-  expect table_lines(granite_over_schist(base, [normal_fault("F", leaning, 80.0)])) == [
+  base = plane_through(vec3(0.0, 160.0, 100.0), 45.0)
+  leaning = plane_at(163.0, 90.0, tilt: 3.0, dip_direction: 0.0)
+  expect table_lines(granite_over_schist(base, [fault("F", leaning, normal_slip(80.0))])) == [
     "0|55|55|medium|Granite|Schist",
     "55|65|10|medium|Granite; Schist|",
     "65|200|135|medium|Schist|",
@@ -132,8 +108,8 @@ test "a fault's uncertain tilt can put a far point on its other side" {
 
 // A fault that's 2.9 m from 63 and tilted by 20 degrees crosses the axis 3.09 m from there.
 test "a fault's uncertain place and tilt together can take it past a point" {
-  leaning = upright_at(63.0, 2.9).replace(" }", `, "angle_uncertainty": 20 }`)
-  site = granite_over_schist(rising_at(60.0), [normal_fault("F", leaning, 40.0)])
+  leaning = plane_at(63.0, 90.0, 2.9, 20.0, dip_direction: 0.0)
+  site = granite_over_schist(plane_at(60.0, 45.0), [fault("F", leaning, normal_slip(40.0))])
   expect outlook_at(site, 30).support.name == "medium"
 }
 
@@ -172,7 +148,8 @@ test "a base's own uncertainty adds to the fault's" {
 }
 
 test "an older fault's own uncertainty can put its point across a younger one" {
-  site = gouge_in_granite(rising_at(97.0, 4.0), [normal_fault("F", upright_at(100.0, 0.0), 40.0)])
+  site =
+    gouge_in_granite(plane_at(97.0, 45.0, 4.0), [upright_fault("F", 100.0, 0.0, normal_slip(40.0))])
   expect table_lines(site) == [
     "0|44|44|light|Granite|",
     "44|70|26|heavy|Granite|Gouge",
@@ -190,9 +167,8 @@ test "an older fault's own uncertainty can put its point across a younger one" {
 }
 
 test "a point may be off along its own plane too" {
-  level = `{ "point": { "east": 0, "north": 60, "elevation": 20 }, `
-    + `"dip": 0, "dip_direction": 0, "uncertainty": 4 }`
-  site = granite_over_schist(level, [normal_fault("F", upright_at(63.0, 0.0), 40.0)])
+  level = plane_through(vec3(0.0, 60.0, 20.0), 0.0, 4.0, dip_direction: 0.0)
+  site = granite_over_schist(level, [upright_fault("F", 63.0, 0.0, normal_slip(40.0))])
   expect table_lines(site) == ["0|63|63|medium|Schist|", "63|200|137|medium|Granite|Schist"]
   expect site.geology.warnings() == [either_side("Base of Granite")]
 }
@@ -214,10 +190,10 @@ test "a point that only just reaches the fault stays on its side" {
 }
 
 test "a point's side of a fault with no slip doesn't matter" {
-  joint = "\{ \"name\": \"F\", \"plane\": {upright_at(63.0, 6.0)} }"
-  site = granite_over_schist(rising_at(60.0), [joint])
+  joint = upright_fault("F", 63.0, 6.0)
+  site = granite_over_schist(plane_at(60.0, 45.0), [joint])
   expect site.geology.warnings().is_empty()
-  expect table_lines(site) == table_lines(granite_over_schist(rising_at(60.0), []))
+  expect table_lines(site) == table_lines(granite_over_schist(plane_at(60.0, 45.0), []))
 }
 
 test "a point within a millimeter of an uncertain fault is refused" {
@@ -225,9 +201,9 @@ test "a point within a millimeter of an uncertain fault is refused" {
 }
 
 test "two faults may be in doubt at once, and each gets a warning" {
-  site = granite_over_schist(rising_at(60.0), [
-    normal_fault("F", upright_at(63.0, 6.0), 40.0),
-    normal_fault("Old", upright_at(62.0, 6.0), 10.0),
+  site = granite_over_schist(plane_at(60.0, 45.0), [
+    upright_fault("F", 63.0, 6.0, normal_slip(40.0)),
+    upright_fault("Old", 62.0, 6.0, normal_slip(10.0)),
   ])
   expect table_lines(site) == [
     "0|5|5|light|Granite|",
@@ -247,11 +223,10 @@ test "two faults may be in doubt at once, and each gets a warning" {
 // G is 20 m above the bore before F, and 20 m below it after F. So the point is in the footwall of
 // both or in the hanging wall of both, and the zone is never moved by just one of their slips.
 test "a point's side of one fault can settle its side of an older one" {
-  level = `{ "point": { "east": 0, "north": 0, "elevation": 20 }, `
-    + `"dip": 0, "dip_direction": 0, "uncertainty": 0 }`
-  site = gouge_in_granite(rising_at(97.0), [
-    normal_fault("F", upright_at(100.0, 6.0), 40.0),
-    normal_fault("G", level, 20.0),
+  level = plane_through(vec3(0.0, 0.0, 20.0), 0.0, dip_direction: 0.0)
+  site = gouge_in_granite(plane_at(97.0, 45.0), [
+    upright_fault("F", 100.0, 6.0, normal_slip(40.0)),
+    fault("G", level, normal_slip(20.0)),
   ])
   expect table_lines(site).filter(line => line.contains("Gouge")) == [
     "30|44|14|heavy|Granite|Gouge",
@@ -264,9 +239,9 @@ test "a point's side of one fault can settle its side of an older one" {
 // Before F, G crosses the axis at 57 or at 97, and the zone's point is between those. G has moved
 // its hanging wall 21.2 m toward the portal, so if it's at 57, the zone is met again at 53.8.
 test "a point may be on either side of an exact fault whose own point is in doubt" {
-  site = gouge_in_granite(upright_at(75.0, 0.0), [
-    normal_fault("F", upright_at(100.0, 6.0), 40.0),
-    normal_fault("G", rising_at(97.0), 30.0),
+  site = gouge_in_granite(plane_at(75.0, 90.0, dip_direction: 0.0), [
+    upright_fault("F", 100.0, 6.0, normal_slip(40.0)),
+    fault("G", plane_at(97.0, 45.0), normal_slip(30.0)),
   ])
   expect table_lines(site).filter(line => line.contains("Gouge")) == [
     "52|55|3|heavy|Granite|Gouge",
@@ -281,11 +256,11 @@ fn check_zone_among_faults(slips: [Int]) {
   var faults = List<Text>(), throws: List<Int> = [0]
   for number, slip in slips {
     chainage = 100.0 + F64(number + 1) * if slip % 2 == 0 { 0.1 } else { -0.1 }
-    faults.push(normal_fault("F{number}", upright_at(chainage, 3.0), F64(slip)))
+    faults.push(upright_fault("F{number}", chainage, 3.0, normal_slip(F64(slip))))
     throws += throws.map(throw => throw + slip)
   }
 
-  site = gouge_in_granite(rising_at(100.0), faults)
+  site = gouge_in_granite(plane_at(100.0, 45.0), faults)
   for away in 5..100 {
     may_be_met = throws.any(throw => throw - 7 <= away < throw + 7)
     for meter in [99 - away, 100 + away] {
