@@ -9,7 +9,7 @@ import ./model { Case, any_case }
 import ./model_tunnel { Place, between }
 import ./pictures { Front, Mark, Panel, SmallFace, bounds, fill_at, rounding }
 import ./rocks { RockId }
-import ./samples
+import ./samples { layer, plane_at }
 import ./sheets
 import ./site { Site }
 import ./units { Point }
@@ -31,14 +31,11 @@ fn name_at(site: Site, marks: [Mark], spot: Point) -> Text? {
 
 // Schist rises through the granite around 60 m, and gouge through the schist around 140 m.
 fn three_layers() -> Site {
-  rising = `"dip": 45, "dip_direction": 180, "uncertainty": 2 } }, `
-  samples.straight(
-    `{ "rock": "Granite", "base": { "chainage": 60, `
-      + rising
-      + `{ "rock": "Schist", "base": { "chainage": 140, `
-      + rising
-      + `{ "rock": "Gouge" }`
-  )
+  layers = [
+    layer("Granite", plane_at(60.0, 45.0, 2.0)),
+    layer("Schist", plane_at(140.0, 45.0, 2.0)),
+  ]
+  samples.straight(layers.join(", ") + `, { "rock": "Gouge" }`)
 }
 
 // The place in the section at a chainage and an elevation.

@@ -1,4 +1,4 @@
-import ./samples
+import ./samples { gouge_zone, granite_over_schist, plane_at, upright_fault }
 
 test "a layer that rises ahead comes in from the floor" {
   face = Face.at(Site.read(samples.faulted_json()), 60)
@@ -9,16 +9,14 @@ test "a layer that rises ahead comes in from the floor" {
 }
 
 test "what's east of a northward drive is on the right" {
-  base = `"base": { "chainage": 0, "dip": 90, "dip_direction": 90, "uncertainty": 0 }`
-  site = samples.straight(`{ "rock": "Granite", ` + base + ` }, { "rock": "Schist" }`)
+  site = granite_over_schist(plane_at(0.0, 90.0, dip_direction: 90.0))
   expect Face.at(site, 7).expected is [granite, _]
     and granite.rock == 0
     and granite.exposed.all(point => point.x > -1e-6)
 }
 
 test "a seam behind the face is named, though it isn't exposed" {
-  seam = `{ "name": "F", "zone": { "rock": "Gouge", "width": 0.1, "uncertainty": 0 }, `
-    + `"plane": { "chainage": 20.5, "dip": 90, "dip_direction": 0, "uncertainty": 0 } }`
+  seam = upright_fault("F", 20.5, 0.0, gouge_zone(0.1))
   face = Face.at(samples.straight(`{ "rock": "Granite" }`, seam), 20)
   expect face.outlook.expected == [0, 1] and face.outlook.support.name == "heavy"
   expect face.share_of(1) == 0.0

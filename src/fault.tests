@@ -1,24 +1,22 @@
 // How far a fault's uncertain tilt may take what the fault displaces.
 import math { tau }
 import random { Rng }
-import vectors { Vec3 }
+import vectors { Vec3, vec3 }
 import ./forecast { distance_table }
 import ./model { Surface }
 import ./model_tunnel { Place, between }
 import ./plane { Tilt }
 import ./read_tables { log_lines, table_lines }
-import ./samples { find, rock_entry }
+import ./samples { find, normal_slip, plane_at, plane_through, rock_entry }
 import ./site { Site }
 
 // The bore is 600 m long, and in the thrust's hanging wall. The base is known in its footwall.
 fn thrust_json(dip: F64, dip_direction: F64, tilt: F64) -> Text {
-  layers =
-    `{ "rock": "Granite", "base": { "point": { "east": 0, "north": 300, "elevation": -200 }, `
-      + `"dip": 90, "dip_direction": 180, "uncertainty": 1 } }, { "rock": "Schist" }`
-  thrust = `{ "name": "Thrust", "slip": { "distance": 200, "rake": 90, "uncertainty": 1 }, `
-    + `"plane": { "point": { "east": 0, "north": 300, "elevation": -100 }, "uncertainty": 1, `
-    + "\"dip\": {dip}, \"dip_direction\": {dip_direction}, \"angle_uncertainty\": {tilt} } }"
-  samples.straight_json(layers, thrust).replace(`"length": 200`, `"length": 600`)
+  base = plane_through(vec3(0.0, 300.0, -200.0), 90.0, 1.0)
+  plane = plane_through(vec3(0.0, 300.0, -100.0), dip, 1.0, tilt, dip_direction)
+  slip = `, "slip": { "distance": 200, "rake": 90, "uncertainty": 1 }`
+  samples.granite_over_schist_json(base, [samples.fault("Thrust", plane, slip)])
+    .replace(`"length": 200`, `"length": 600`)
 }
 
 test "a gently dipping thrust may keep its rake as it tilts" {
@@ -42,12 +40,9 @@ test "what's met beyond a thrust that has kept its rake agrees" {
 
 // Dipping 88 toward 180 with that rake, the fault would lift the schist into the bore.
 test "a fault that may lean past upright keeps its hanging wall" {
-  site = samples.straight(
-    `{ "rock": "Granite", "base": { "point": { "east": 0, "north": 20, "elevation": -20 }, `
-      + `"dip": 0, "dip_direction": 0, "uncertainty": 1 } }, { "rock": "Schist" }`,
-    `{ "name": "F", "slip": { "distance": 40, "rake": -90, "uncertainty": 0 }, "plane": `
-      + `{ "chainage": 100, "dip": 88, "dip_direction": 0, "uncertainty": 1, "angle_uncertainty": 5 } }`,
-  )
+  base = plane_through(vec3(0.0, 20.0, -20.0), 0.0, 1.0, dip_direction: 0.0)
+  leaning = plane_at(100.0, 88.0, 1.0, 5.0, dip_direction: 0.0)
+  site = samples.granite_over_schist(base, [samples.fault("F", leaning, normal_slip(40.0))])
   expect table_lines(site) == ["0|200|200|light|Granite|"]
 }
 

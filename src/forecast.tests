@@ -1,4 +1,7 @@
-import ./samples
+import vectors { vec3 }
+import ./samples {
+  granite_over_schist, granite_over_schist_json, layer, plane_at, plane_through, upright_fault,
+}
 
 fn summary(site: Site) -> List<Text> {
   distance_table(site).map(row => {
@@ -28,9 +31,7 @@ test "the class rises where a worse rock becomes possible, and falls when it's r
 // Tilted by 10 degrees and then moved 20 m square to itself, the base crosses the axis 20.31 m from
 // 100, and the wall 0.88 m farther. Moved square to the described plane, it would stop at 20.88 m.
 test "a plane that's tilted may be moved square to its new tilt" {
-  base = `{ "chainage": 100, "dip": 90, "dip_direction": 180, `
-    + `"uncertainty": 20, "angle_uncertainty": 10 }`
-  site = samples.straight("\{ \"rock\": \"Granite\", \"base\": {base} }, " + `{ "rock": "Schist" }`)
+  site = granite_over_schist(plane_at(100.0, 90.0, 20.0, 10.0))
   expect summary(site) == [
     "0-78 [0] [] light",
     "78-100 [0] [2] medium",
@@ -42,26 +43,24 @@ test "a plane that's tilted may be moved square to its new tilt" {
 // The axis falls to -5.05 m at 50.5 and climbs again. It's at -5 m at 50, and at -5.025 m at 51.
 fn in_a_sag(base: Str) -> Site {
   legs = `"length": 50.5, "grade": -10 }, { "kind": "straight", "length": 149.5, "grade": 5`
-  layers = "\{ \"rock\": \"Granite\", \"base\": \{ {base}, "
-    + `"dip": 0, "dip_direction": 0, "uncertainty": 0 } }, { "rock": "Schist" }`
-  Site.read(samples.straight_json(layers).replace(`"length": 200`, legs))
+  Site.read(granite_over_schist_json(base).replace(`"length": 200`, legs))
 }
 
 // The floor climbs past -5.05 m at 150.5.
 test "a plane that's fixed where the grade changes passes through the axis there" {
-  expect summary(in_a_sag(`"chainage": 50.5`)) == ["0-151 [0, 2] [] medium", "151-200 [0] [] light"]
+  expect summary(in_a_sag(plane_at(50.5, 0.0, dip_direction: 0.0)))
+    == ["0-151 [0, 2] [] medium", "151-200 [0] [] light"]
 }
 
 test "the floor is followed down to a change of grade that's inside a meter" {
-  expect summary(in_a_sag(`"point": { "east": 0, "north": 0, "elevation": -10.03 }`))
+  expect summary(in_a_sag(plane_through(vec3(0.0, 0.0, -10.03), 0.0, dip_direction: 0.0)))
     == ["0-50 [0] [] light", "50-51 [0, 2] [] medium", "51-200 [0] [] light"]
 }
 
 // The roof is at 11.25 m by 62.5, and the floor at 13.25 m by 182.5.
 test "a climbing bore passes through a flat base" {
-  layers = `{ "rock": "Granite", "base": { "point": { "east": 0, "north": 0, "elevation": 12.25 }, `
-    + `"dip": 0, "dip_direction": 0, "uncertainty": 1 } }, { "rock": "Schist" }`
-  climbing = samples.straight_json(layers).replace(`"length": 200`, `"length": 200, "grade": 10`)
+  base = plane_through(vec3(0.0, 0.0, 12.25), 0.0, 1.0, dip_direction: 0.0)
+  climbing = granite_over_schist_json(base).replace(`"length": 200`, `"length": 200, "grade": 10`)
   expect summary(Site.read(climbing)) == [
     "0-62 [2] [] medium",
     "62-72 [2] [0] medium",
@@ -73,11 +72,8 @@ test "a climbing bore passes through a flat base" {
 
 // The gouge begins 20 m to the right, and beyond the fault it's 22 m farther left.
 test "a sideways slip brings a rock from beside the bore into it" {
-  site = samples.straight(
-    `{ "rock": "Gouge", "base": { "point": { "east": 20, "north": 0, "elevation": 0 }, `
-      + `"dip": 90, "dip_direction": 90, "uncertainty": 1 } }, { "rock": "Granite" }`,
-    `{ "name": "F", "slip": { "distance": 22, "rake": 0, "uncertainty": 0 }, `
-      + `"plane": { "chainage": 80, "dip": 90, "dip_direction": 0, "uncertainty": 3 } }`,
-  )
+  base = plane_through(vec3(20.0, 0.0, 0.0), 90.0, 1.0, dip_direction: 90.0)
+  fault = upright_fault("F", 80.0, 3.0, `, "slip": { "distance": 22, "rake": 0, "uncertainty": 0 }`)
+  site = samples.straight(layer("Gouge", base) + `, { "rock": "Granite" }`, fault)
   expect summary(site) == ["0-77 [0] [] light", "77-80 [0] [1] heavy", "80-200 [0, 1] [] heavy"]
 }

@@ -2,7 +2,7 @@
 import server/scenarios {
   CommandResult, check_all_or_nothing, check_concurrent, read_file, run_command, write_file,
 }
-import ./samples
+import ./samples { layer, normal_slip, plane_at, upright_fault }
 
 fn with_tool(scene: fn()) {
   scenarios.run(
@@ -50,8 +50,8 @@ test "the table is saved as CSV" with scenarios {
 
 test "a row of the CSV that lists several rocks is quoted whole" with scenarios {
   with_tool(() => {
-    layers = `{ "rock": "Schist", "overturned": true, "base": `
-      + `{ "chainage": 60, "dip": 45, "dip_direction": 0, "uncertainty": 2 } }, { "rock": "Granite" }`
+    base = plane_at(60.0, 45.0, 2.0, dip_direction: 0.0)
+    layers = layer("Schist", base, `, "overturned": true`) + `, { "rock": "Granite" }`
     write_file("site.json", samples.straight_json(layers))
     rows = [
       "From (m),To (m),Length (m),Support,Expected,Also possible",
@@ -121,13 +121,8 @@ test "a warning is printed, and is on the sheets too" with scenarios {
 
 test "layers that are out of order get a warning, and the earlier one wins" with scenarios {
   with_tool(() => {
-    upright = `"dip": 90, "dip_direction": 180, "uncertainty": 0 } }, `
-    layers = `{ "rock": "Granite", "base": { "chainage": 120, `
-      + upright
-      + `{ "rock": "Gouge", "base": { "chainage": 80, `
-      + upright
-      + `{ "rock": "Schist" }`
-    write_file("site.json", samples.straight_json(layers))
+    layers = [layer("Granite", plane_at(120.0, 90.0)), layer("Gouge", plane_at(80.0, 90.0))]
+    write_file("site.json", samples.straight_json(layers.join(", ") + `, { "rock": "Schist" }`))
     printed = """
       From (m)  To (m)  Length (m)  Support  Expected  Also possible
              0     120         120  light    Granite
@@ -141,15 +136,8 @@ test "layers that are out of order get a warning, and the earlier one wins" with
 
 test "a base whose point is on a fault is a mistake in the description" with scenarios {
   with_tool(() => {
-    write_file(
-      "site.json",
-      samples.straight_json(
-        `{ "rock": "Granite", "base": `
-          + `{ "chainage": 63, "dip": 45, "dip_direction": 180, "uncertainty": 2 } }, { "rock": "Schist" }`,
-        `{ "name": "F", "slip": { "distance": 40, "rake": -90, "uncertainty": 0 }, `
-          + `"plane": { "chainage": 63, "dip": 90, "dip_direction": 0, "uncertainty": 6 } }`,
-      ),
-    )
+    fault = upright_fault("F", 63.0, 6.0, normal_slip(40.0))
+    write_file("site.json", samples.granite_over_schist_json(plane_at(63.0, 45.0, 2.0), [fault]))
     expect run_command("table site.json")
       == refusal(1, `Granite: its point is on the fault "F", so give one in either wall`)
   })
@@ -264,11 +252,12 @@ test "an unconfirmed find that conflicts stops each forecast too" with scenarios
 
 test "a find of a hidden base stops each forecast, and is named with the others" with scenarios {
   with_tool(() => {
-    layers = `{ "rock": "Granite", "base": `
-      + `{ "chainage": 100, "dip": 90, "dip_direction": 180, "uncertainty": 10 } }, `
-      + `{ "rock": "Schist", "base": `
-      + `{ "chainage": 150, "dip": 0, "dip_direction": 0, "uncertainty": 1 } }, { "rock": "Gouge" }`
-    write_file("site.json", samples.with_log(samples.straight_json(layers), [
+    layers = [
+      layer("Granite", plane_at(100.0, 90.0, 10.0)),
+      layer("Schist", plane_at(150.0, 0.0, 1.0, dip_direction: 0.0)),
+      `{ "rock": "Gouge" }`,
+    ]
+    write_file("site.json", samples.with_log(samples.straight_json(layers.join(", ")), [
       samples.find("Face 40", "Base of Schist", 40.0, 0.5),
       samples.find(
         "Night 1",

@@ -150,8 +150,7 @@ test "they agree on a stretch that takes several panels" {
 }
 
 test "a face is drawn as it's seen, with the roof at the top and the right wall on the right" {
-  base = `"base": { "chainage": 20, "dip": 45, "dip_direction": 90, "uncertainty": 0 }`
-  site = samples.straight(`{ "rock": "Granite", ` + base + ` }, { "rock": "Schist" }`)
+  site = samples.granite_over_schist(samples.plane_at(20.0, 45.0, dip_direction: 90.0))
   page = sheets.page(site, Stretch { from: 20, to: 21 }, none).into_text()
   texts = parts(parts(page, ">Face at ", "</svg>")[0], "<text ", "</text>")
   [granite, schist] = [">1", ">3"].map(number => {

@@ -82,7 +82,9 @@ pub fn plane_through(
   plane(("point", object(coordinates(point))), dip, dip_direction, uncertainty, tilt)
 }
 
-pub fn layer(rock: Str, base: Str) -> Text { "\{ \"rock\": \"{rock}\", \"base\": {base} }" }
+pub fn layer(rock: Str, base: Str, more: Str = "") -> Text {
+  "\{ \"rock\": \"{rock}\", \"base\": {base}{more} }"
+}
 
 // `more` has the fault's slip and its zone, each after a comma.
 pub fn fault(name: Str, its_plane: Str, more: Str = "") -> Text {
@@ -134,13 +136,9 @@ pub fn hole(depth: F64, azimuth: F64 = 0.0, rise: F64 = 0.0) -> Text {
 
 // Schist rises through the granite around 60 m, and a zone of gouge crosses the bore at 150 m.
 pub fn faulted_json() -> Text {
-  straight_json(
-    `{ "rock": "Granite", "base": `
-      + `{ "chainage": 60, "dip": 45, "dip_direction": 180, "uncertainty": 2 } }, `
-      + `{ "rock": "Schist" }`,
-    `{ "name": "F1", "zone": { "rock": "Gouge", "width": 4, "uncertainty": 0 }, `
-      + `"plane": { "chainage": 150, "dip": 90, "dip_direction": 0, "uncertainty": 5 } }`,
-  )
+  granite_over_schist_json(plane_at(60.0, 45.0, 2.0), [
+    upright_fault("F1", 150.0, 5.0, gouge_zone(4.0)),
+  ])
 }
 
 // That site, with a log of these entries.

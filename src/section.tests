@@ -1,8 +1,9 @@
+import vectors { vec3 }
 import ./face { area }
 import ./forecast { distance_table }
 import ./pictures
 import ./read_tables { boundary_lines }
-import ./samples
+import ./samples { fault, gouge_zone, plane_through }
 
 test "panels cover a stretch end to end" (from: u16, more: u16) {
   var reached = Int(from)
@@ -36,12 +37,14 @@ fn whole_section(site: Site) -> Text {
   draw(site, distance_table(site), Stretch { from: 0, to: 200 }).xml()
 }
 
-const along_axis = `{ "point": { "east": 0, "north": 100, "elevation": 0 }, `
-  + `"dip": 90, "dip_direction": 90, "uncertainty": 0 }`
+// An upright plane that runs along the bore, this far east of its axis.
+fn along_axis(east: F64) -> Text {
+  plane_through(vec3(east, 100.0, 0.0), 90.0, dip_direction: 90.0)
+}
 
 test "a fault that runs along the axis leaves the section plain, and is still listed" {
   granite = `{ "rock": "Granite" }`
-  site = samples.straight(granite, `{ "name": "F", "plane": ` + along_axis + " }")
+  site = samples.straight(granite, fault("F", along_axis(0.0)))
   expect not whole_section(site).contains(fault_color)
   expect whole_section(site) == whole_section(samples.straight(granite))
   expect boundary_lines(site) == ["F|0|0.0|mid-face|200.0|mid-face|200"]
@@ -55,20 +58,13 @@ fn count_red_strips(site: Site) -> Int {
 }
 
 test "a fault that's only just askew still gets its one line" {
-  askew =
-    along_axis.replace(`"dip_direction": 90`, `"dip_direction": 90.01`).replace("100", "100.5")
-  site = samples.straight(`{ "rock": "Granite" }`, `{ "name": "F", "plane": ` + askew + " }")
+  askew = plane_through(vec3(0.0, 100.5, 0.0), 90.0, dip_direction: 90.01)
+  site = samples.straight(`{ "rock": "Granite" }`, fault("F", askew))
   expect count_red_strips(site) == 1
 }
 
 fn zone_along_axis(east: F64) -> Text {
-  plane = along_axis.replace(`"east": 0`, "\"east\": {east}")
-  samples.straight_json(
-    `{ "rock": "Granite" }`,
-    `{ "name": "F", "zone": { "rock": "Gouge", "width": 2, "uncertainty": 0 }, "plane": `
-      + plane
-      + " }",
-  )
+  samples.straight_json(`{ "rock": "Granite" }`, fault("F", along_axis(east), gouge_zone(2.0)))
 }
 
 test "a zone along the axis is hatched and named, with no line" {

@@ -15,10 +15,9 @@ test "each rock gets the site's own class" {
 
 test "an overturned layer lies under its base" {
   overturned = each(true, false)
-  base = `"base": { "point": { "east": 0, "north": 0, "elevation": 50 }, "dip": 0, "dip_direction": 0, "uncertainty": 0 }`
-  site = samples.straight(
-    "\{ \"rock\": \"Schist\", \"overturned\": {overturned}, {base} }, " + `{ "rock": "Granite" }`
-  )
+  base = samples.plane_through(vec3(0.0, 0.0, 50.0), 0.0, dip_direction: 0.0)
+  schist = samples.layer("Schist", base, ", \"overturned\": {overturned}")
+  site = samples.straight(schist + `, { "rock": "Granite" }`)
   found = site.geology.carve(site.bore.slices(0)[0], :expected).pieces
   expect found.map(piece => site.rocks[piece.rock].name)
     == [if overturned { "Schist" } else { "Granite" }]
