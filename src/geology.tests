@@ -3,7 +3,7 @@ import vectors { vec3 }
 import ./bore { Bore, Circle }
 import ./fault { Rake, Slip, Swing, Zone, slip_direction }
 import ./model { any_case }
-import ./model_log { Logged, any_true_log, logged_site }
+import ./model_log { Logged, any_log_with_hidden_bases, any_true_log, logged_site }
 import ./plane { Bands, Dip, Margin, Tilt, upward_normal }
 import ./route { Alignment, Start, Straight }
 import ./units { Azimuth }
@@ -245,7 +245,7 @@ test "skipping finds changes nothing, in any block" (seed: u32, is_clustered: Bo
   var rng = random.new(seed), case = any_case(edit rng)
   if is_clustered { case.cluster(edit rng) }
   truth = case.any_truth(edit rng)
-  log = any_true_log(case, truth, rng.below(250), edit rng, sees_hidden: true)
+  log = any_log_with_hidden_bases(case, truth, rng.below(250), edit rng)
   site = logged_site(case, log, edit rng) else return
   mountain = site.geology
   for evidence in mountain.faults.map(older => older.evidence)

@@ -6,7 +6,7 @@ import ./excess {
 }
 import ./forecast
 import ./model { Case, Surface }
-import ./model_log { Logged, any_true_log, any_unconfirmed, logged_site }
+import ./model_log { Logged, any_log_with_hidden_bases, any_unconfirmed, logged_site }
 import ./model_tunnel { Place }
 import ./site { Site }
 import ./solid { Solid }
@@ -196,7 +196,7 @@ fn any_ledger(is_clustered: Bool, edit rng: Rng) -> (Ledger, List<Logged>, Site)
   var log = List<Logged>()
   for most in [20, 6] {
     truth = case.any_truth(edit rng)
-    log += any_true_log(case, truth, rng.below(most), edit rng, sees_hidden: true)
+    log += any_log_with_hidden_bases(case, truth, rng.below(most), edit rng)
   }
 
   log += any_unconfirmed(case, rng.below(8), edit rng)

@@ -11,14 +11,28 @@ import ./site { Site }
 // A find of one of the model's surfaces, or else the rock that has that number.
 pub data Logged { place: Place, number: Int, uncertainty: F64? = none, is_confirmed: Bool = true }
 
-// Finds are up to their whole uncertainty off, often square to a surface. With `sees_hidden`, the
-// log is no longer true: it also has bases where an earlier layer has taken their place.
-pub fn any_true_log(
+// Everything in it is really there.
+pub fn any_true_log(case: Case, truth: Mountain, size: Int, edit rng: Rng) -> List<Logged> {
+  any_log(case, truth, size, edit rng, sees_hidden: false)
+}
+
+// Also has finds of bases where an earlier layer has taken their place, so it may not be true.
+pub fn any_log_with_hidden_bases(
   case: Case,
   truth: Mountain,
   size: Int,
   edit rng: Rng,
-  sees_hidden: Bool = false,
+) -> List<Logged> {
+  any_log(case, truth, size, edit rng, sees_hidden: true)
+}
+
+// Finds are up to their whole uncertainty off, often square to a surface.
+fn any_log(
+  case: Case,
+  truth: Mountain,
+  size: Int,
+  edit rng: Rng,
+  sees_hidden: Bool,
 ) -> List<Logged> {
   var log = List<Logged>()
   for _ in 0..size {
@@ -51,7 +65,7 @@ pub fn any_true_log(
 // off.
 pub fn any_unconfirmed(case: Case, size: Int, edit rng: Rng) -> List<Logged> {
   rumor = case.any_truth(edit rng)
-  var finds = any_true_log(case, rumor, size, edit rng, sees_hidden: true)
+  var finds = any_log_with_hidden_bases(case, rumor, size, edit rng)
   for edit find in finds {
     if find.uncertainty is none { find.number = rng.below(rumor.surfaces.size) }
     find.uncertainty = find.uncertainty else 0.0

@@ -1,6 +1,6 @@
 import random
 import ./model { any_case }
-import ./model_log { any_true_log, any_unconfirmed, site_with }
+import ./model_log { any_log_with_hidden_bases, any_unconfirmed, site_with }
 import ./samples
 
 test "each row in the stretch gets a face, and so does each regular step" {
@@ -55,7 +55,7 @@ test "unconfirmed finds add their own lines to the sheets, and change nothing el
   var log = any_unconfirmed(case, 1 + rng.below(12), edit rng)
   for most in [6, 3] {
     truth = case.any_truth(edit rng)
-    log += any_true_log(case, truth, rng.below(most), edit rng, sees_hidden: true)
+    log += any_log_with_hidden_bases(case, truth, rng.below(most), edit rng)
   }
 
   rng.shuffle(edit log)
