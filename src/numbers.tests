@@ -5,7 +5,7 @@ import ./face { Face }
 import ./face_drawing
 import ./model { Surface, any_case }
 import ./model_tunnel { between }
-import ./pictures { Front, Mark, Tag, number_in }
+import ./read_pictures { Front, Mark, Tag, number_in }
 import ./samples { layer, object, plane_through }
 import ./site { Site }
 import ./units { Point }
@@ -37,7 +37,7 @@ fn check_belongs(tag: Tag, front: Front, hatched: [Mark]) {
 // Returns the numbers, once it has checked that each can be read, and belongs to its rock.
 fn check_numbers(site: Site, chainage: Int) -> List<Int> {
   drawing = face_drawing.draw(site, Face.at(site, chainage)).xml()
-  front = pictures.fronts(drawing, vec2(site.bore.width, site.bore.height))[0]
+  front = read_pictures.fronts(drawing, vec2(site.bore.width, site.bore.height))[0]
   hatched = front.marks.filter(mark => mark.hatching is not none)
   numbers = front.tags.map(tag => tag.number).sorted()
   expect numbers.size == hatched.size and Set.of(numbers).size == numbers.size

@@ -1,7 +1,7 @@
 import vectors { vec3 }
 import ./face { area }
 import ./forecast { distance_table }
-import ./pictures
+import ./read_pictures
 import ./read_tables { boundary_lines }
 import ./samples { fault, gouge_zone, plane_through }
 
@@ -51,7 +51,7 @@ test "a fault that runs along the axis leaves the section plain, and is still li
 }
 
 fn count_red_strips(site: Site) -> Int {
-  marks = pictures.panels(whole_section(site))[0].marks
+  marks = read_pictures.panels(whole_section(site))[0].marks
   marks
     .filter(mark => mark.stroke == fault_color and mark.fill == "none")
     .sum(mark => mark.polygons.size)
@@ -75,7 +75,7 @@ test "a zone along the axis is hatched and named, with no line" {
 }
 
 test "a zone whose edge is in the section isn't painted over the wall rock" {
-  marks = pictures.panels(whole_section(Site.read(zone_along_axis(-1.0))))[0].marks
+  marks = read_pictures.panels(whole_section(Site.read(zone_along_axis(-1.0))))[0].marks
   expect marks.map(mark => mark.fill) == ["url(#section0-rock0)", "white"]
 }
 
@@ -83,7 +83,7 @@ test "a zone whose edge is in the section isn't painted over the wall rock" {
 test "a zone that the route curves out of has a line at its edge alone" {
   curved = `"length": 100 }, { "kind": "arc", "turn": "left", "radius": 300, "length": 100 }`
   site = Site.read(zone_along_axis(0.0).replace(`"length": 200 }`, curved))
-  [panel] = pictures.panels(whole_section(site)) else panic("200 m take one panel")
+  [panel] = read_pictures.panels(whole_section(site)) else panic("200 m take one panel")
   var red = List<Int>()
   for quarter in 1..800 {
     spot = panel.scale.spot(vec2(F64(quarter) / 4.0 + 0.05, 0.0))

@@ -1,7 +1,7 @@
 // A slow model of the rules for finds. It shares no code with the program, and skips nothing.
 import random { Rng }
 import ./crossings
-import ./excess {
+import ./model_leeway {
   Allowed, Heights, Walls, allowed_by, any_bounded_case, contacts_at, height_and_doubt,
 }
 import ./forecast

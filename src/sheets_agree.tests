@@ -5,7 +5,7 @@ import ./face { Face }
 import ./face_drawing
 import ./forecast { Stretch, outlook_at }
 import ./model { any_case }
-import ./pictures { number_in, parts }
+import ./read_pictures { number_in, parts }
 import ./rocks { Outlook }
 import ./samples
 import ./section

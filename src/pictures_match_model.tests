@@ -2,12 +2,12 @@
 import random { Rng }
 import vectors { vec2, vec3 }
 import ./canvas { ink, possible_color, rock_color }
-import ./excess { Leeway }
+import ./model_leeway { Leeway }
 import ./forecast { Stretch, outlook_at }
 import ./geology { Boundary }
 import ./model { Case, any_case }
 import ./model_tunnel { Place, between }
-import ./pictures { Front, Mark, Panel, SmallFace, bounds, fill_at, rounding }
+import ./read_pictures { Front, Mark, Panel, SmallFace, bounds, fill_at, rounding }
 import ./rocks { RockId }
 import ./samples { layer, plane_at }
 import ./sheets
@@ -59,7 +59,7 @@ test "the section has a line just where a boundary crosses it" (seed: u32, is_st
   var lengthwise: Boundary? = none
   if is_straight { lengthwise = case.lay_one_along_axis(edit rng) }
   site = case.site() else return
-  [panel] = pictures.panels(whole_page(site)) else panic("40 m take one panel")
+  [panel] = read_pictures.panels(whole_page(site)) else panic("40 m take one panel")
   lines = panel.marks.filter(mark => mark.fill == "none")
   exact = Leeway.exact(case, panel.scale.slack())
   for line in lines {
@@ -91,7 +91,7 @@ fn crossed(case: Case, a: Point, b: Point) -> Boundary? {
 
 test "along the axis, the section has each layer's hatching in turn" {
   site = three_layers()
-  [panel] = pictures.panels(whole_page(site)) else panic("200 m take one panel")
+  [panel] = read_pictures.panels(whole_page(site)) else panic("200 m take one panel")
   for meter in 0..200 {
     rock = if meter < 60 { "Granite" } else if meter < 140 { "Schist" } else { "Gouge" }
     for along in [0.1, 0.9] {
@@ -109,7 +109,7 @@ test "every spot of the section has the hatching of the rock that's expected the
   site = case.site() else return
   from = case.tunnel.start + rng.below(2) * rng.below(30)
   page = sheets.page(site, Stretch { from, to: case.tunnel.end() }, none).into_text()
-  [panel] = pictures.panels(page) else panic("40 m take one panel")
+  [panel] = read_pictures.panels(page) else panic("40 m take one panel")
   exact = Leeway.exact(case, panel.scale.slack())
   for _ in 0..200 {
     meters = any_meters(panel, edit rng)
@@ -119,7 +119,7 @@ test "every spot of the section has the hatching of the rock that's expected the
 }
 
 fn sample_front(site: Site, chainage: Int) -> Front {
-  fronts = pictures.fronts(whole_page(site), vec2(10.0, 10.0))
+  fronts = read_pictures.fronts(whole_page(site), vec2(10.0, 10.0))
   fronts.first_where(front => front.chainage == chainage) else panic("it's in the middle of a row")
 }
 
@@ -140,7 +140,7 @@ test "a face has granite's hatching in its upper half, and schist's in its lower
 }
 
 fn case_fronts(case: Case, site: Site) -> List<Front> {
-  pictures.fronts(whole_page(site), vec2(case.tunnel.width, case.tunnel.height))
+  read_pictures.fronts(whole_page(site), vec2(case.tunnel.width, case.tunnel.height))
 }
 
 test "every spot of a face has the hatching of the rock that's expected there" (seed: u32) {
@@ -244,7 +244,7 @@ test "a small face is colored or dashed nowhere else" (seed: u32) {
 test "the section and the faces show a base where it was found" {
   log = [samples.find("A", "Base of Granite", 62.0, 0.1)]
   site = Site.read(samples.with_log(samples.faulted_json(), log))
-  [panel] = pictures.panels(whole_page(site)) else panic("200 m take one panel")
+  [panel] = read_pictures.panels(whole_page(site)) else panic("200 m take one panel")
   expect name_at(site, panel.marks, panel.scale.spot(vec2(61.7, 0.0))) == "Granite"
   expect name_at(site, panel.marks, panel.scale.spot(vec2(62.3, 0.0))) == "Schist"
   front = sample_front(site, 62)
