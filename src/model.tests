@@ -191,6 +191,13 @@ pub fn any_case(edit rng: Rng, most_faults: Int = 9, is_straight: Bool = false) 
   case
 }
 
+// More than six faults in doubt may name more rocks.
+pub fn any_bounded_case(is_clustered: Bool, edit rng: Rng) -> Case {
+  var case = any_case(edit rng, most_faults: 4 + rng.below(3))
+  if is_clustered { case.cluster(edit rng) }
+  case
+}
+
 // Gathers the points within a few meters, so that many may be on either side of a fault. It also
 // makes most estimates exact, since wide margins would hide a plane that's put in the wrong place.
 pub fn Case.cluster(edit self, edit rng: Rng) {

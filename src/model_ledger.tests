@@ -1,28 +1,21 @@
 // A slow model of the rules for finds. It shares no code with the program, and skips nothing.
-import random { Rng }
-import ./crossings
-import ./model_leeway {
-  Allowed, Heights, Walls, allowed_by, any_bounded_case, contacts_at, height_and_doubt,
-}
-import ./forecast
 import ./model { Case, Surface }
-import ./model_log { Logged, any_log_with_hidden_bases, any_unconfirmed, logged_site }
+import ./model_leeway { Allowed, Heights, Walls, allowed_by, height_and_doubt }
+import ./model_log { Logged }
 import ./model_tunnel { Place }
-import ./site { Site }
-import ./solid { Solid }
 
 const rounding = 1e-6
 const just_reaching = 1e-5
 
 // The point of a surface's description, or of a find of it.
-data KnownPoint { point: Place, uncertainty: F64, home: Walls, homes: List<Walls> }
+pub data KnownPoint { point: Place, uncertainty: F64, home: Walls, homes: List<Walls> }
 
 // The least and the most that a place may be above a surface.
 type Range = (F64, F64)
 
 // Each surface's description comes first in its `points`. `verdicts` has how far off each find was,
 // and whether it agreed, by its position in the log.
-data Ledger {
+pub data Ledger {
   case: Case,
   points: List<List<KnownPoint>> = [],
   verdicts: Map<Int, (F64, Bool)> = Map(),
@@ -131,7 +124,7 @@ fn Ledger.agrees_in(self, index: Int, find: KnownPoint, walls: [Bool]) -> Bool {
   nearest * @case.limits[index].dip.to_radians().cos() <= find.uncertainty + just_reaching
 }
 
-fn Ledger.of(case: Case, log: [Logged]) -> Ledger {
+pub fn Ledger.of(case: Case, log: [Logged]) -> Ledger {
   var ledger = Ledger { case }
   for index, surface in case.described.surfaces {
     description = ledger.locate(index, surface.point, case.limits[index].shift)
@@ -153,7 +146,7 @@ fn Ledger.of(case: Case, log: [Logged]) -> Ledger {
 }
 
 // How far an unconfirmed find is from its surface in its own block, with all the others taken.
-fn Ledger.final_distance(self, entry: Logged) -> F64 {
+pub fn Ledger.final_distance(self, entry: Logged) -> F64 {
   var walls = Walls()
   for younger in 0..min(entry.number, @case.described.faults) {
     walls.push(@height(younger, entry.place, walls) > rounding)
@@ -163,7 +156,7 @@ fn Ledger.final_distance(self, entry: Logged) -> F64 {
 }
 
 // An unconfirmed find is checked with all the others taken. On a fault, it may be in either wall.
-fn Ledger.final_agrees(self, entry: Logged) -> Bool {
+pub fn Ledger.final_agrees(self, entry: Logged) -> Bool {
   var scratch = copy self
   uncertainty = entry.uncertainty else panic("it's a find")
   var find = scratch.locate(entry.number, entry.place, uncertainty)
@@ -175,93 +168,16 @@ fn Ledger.final_agrees(self, entry: Logged) -> Bool {
 }
 
 // A tilt is reckoned with the blur of a whole meter, or else at just that place.
-fn Ledger.possible_at(self, place: Place, spare: F64, is_blurred: Bool) -> Allowed {
+pub fn Ledger.possible_at(self, place: Place, spare: F64, is_blurred: Bool) -> Allowed {
   allowed_by(@case, (index, walls, blur) => {
     @heights(index, place, walls, if is_blurred { blur } else { 0.0 }, spare)
   })
 }
 
-fn Ledger.expected_at(self, place: Place) -> Allowed {
+pub fn Ledger.expected_at(self, place: Place) -> Allowed {
   exact = Case { ..@case, limits: @case.limits.map(_ => Surface {}) }
   allowed_by(exact, (index, walls, _) => {
     height = @height(index, place, walls)
     Heights.of([(height - 0.001, height + 0.001)])
   })
-}
-
-// The entries come from two mountains, and some finds are hidden there, so some conflict. None if
-// the site is rightly refused.
-fn any_ledger(is_clustered: Bool, edit rng: Rng) -> (Ledger, List<Logged>, Site)? {
-  case = any_bounded_case(is_clustered, edit rng)
-  var log = List<Logged>()
-  for most in [20, 6] {
-    truth = case.any_truth(edit rng)
-    log += any_log_with_hidden_bases(case, truth, rng.below(most), edit rng)
-  }
-
-  log += any_unconfirmed(case, rng.below(8), edit rng)
-  rng.shuffle(edit log)
-  (ledger, site) = (Ledger.of(case, log), logged_site(case, log, edit rng))
-  expect (site is none) == ledger.has_point_on_fault
-  (ledger, log, try site)
-}
-
-test "each entry is as far off as the model says, and agrees just when it does there" (
-  seed: u32,
-  is_clustered: Bool,
-) {
-  var rng = random.new(seed)
-  (ledger, log, site) = any_ledger(is_clustered, edit rng) else return
-  for at, entry in log {
-    checked = site.log[at]
-    if not entry.is_confirmed {
-      expect checked.outcome == if ledger.final_agrees(entry) { :unconfirmed } else { :conflicts }
-      expect checked.off_by is some(meters) and (meters - ledger.final_distance(entry)).abs() < 1e-4
-    } else if ledger.verdicts.get(at) is some((off_by, agrees)) {
-      expect checked.outcome == if agrees { :agrees } else { :conflicts }
-      expect checked.off_by is some(meters) and (meters - off_by).abs() < 1e-4
-    } else {
-      spare = if checked.outcome is :agrees { 0.002 } else { 0.0 }
-      is_possible = ledger.possible_at(entry.place, spare, false).rocks.has(entry.number)
-      expect checked.outcome == if is_possible { :agrees } else { :conflicts }
-    }
-  }
-}
-
-fn any_corner(solid: Solid, edit rng: Rng) -> Place {
-  corners = solid.corners()
-  corners[rng.below(corners.size)]
-}
-
-test "rocks and boundaries are expected and possible just where the finds put them" (
-  seed: u32,
-  is_clustered: Bool,
-) {
-  var rng = random.new(seed)
-  (ledger, _, site) = any_ledger(is_clustered, edit rng) else return
-  tunnel = ledger.case.tunnel
-  listed = crossings.find(site)
-  for _ in 0..4 {
-    meter = tunnel.start + rng.below(tunnel.end() - tunnel.start)
-    place = tunnel.any_place(meter, edit rng)
-    outlook = forecast.outlook_at(site, meter)
-    expect ledger.expected_at(place).rocks.any(rock => outlook.expected.has(rock))
-    expect ledger.possible_at(place, -0.001, false).rocks.all(rock => outlook.names(rock))
-    for piece in forecast.pieces_at(site, meter, :expected) {
-      expect ledger.expected_at(any_corner(piece.solid, edit rng)).rocks.has(piece.rock)
-    }
-
-    pieces = forecast.pieces_at(site, meter, :possible)
-    for rock in outlook.possible {
-      own = pieces.filter(piece => piece.rock == rock)
-      corner = any_corner(own[rng.below(own.size)].solid, edit rng)
-      expect ledger.possible_at(corner, 0.001, true).rocks.has(rock)
-    }
-
-    for crossing in listed.filter(crossing => crossing.earliest <= meter < crossing.latest) {
-      solids = contacts_at(site, meter, :possible, crossing.boundary)
-      corner = any_corner(solids[rng.below(solids.size)], edit rng)
-      expect ledger.possible_at(corner, 0.001, true).boundaries.has(crossing.boundary)
-    }
-  }
 }
