@@ -1,9 +1,7 @@
-// Compares the forecast with a plain model, which finds the rock at one place by undoing each fault
-// in turn. The model calls none of the program's geometry, and reaches the program only as JSON.
+// A plain model of a random mountain, which finds the rock at one place by undoing each fault in
+// turn. It calls none of the program's geometry, and reaches the program only as JSON.
 import random { Rng }
 import vectors { Vec3, vec3 }
-import ./crossings
-import ./forecast
 import ./geology { Boundary }
 import ./model_tunnel { Place, Tunnel, any_chainage, any_tunnel, between, length }
 import ./samples { object, plane_at, plane_through }
@@ -27,7 +25,7 @@ pub data Surface {
   width: F64 = 0.0,
 }
 
-fn Surface.strike(self) -> Place {
+pub fn Surface.strike(self) -> Place {
   level = vec3(-@direction.to_radians().cos(), @direction.to_radians().sin(), 0.0)
   level * @roll.to_radians().cos() + @down_dip().cross(level) * @roll.to_radians().sin()
 }
@@ -88,7 +86,7 @@ fn Mountain.add(edit self, surface: Surface) {
   @moved_by.push(moved_by)
 }
 
-fn Mountain.of(surfaces: [Surface], faults: Int) -> Mountain {
+pub fn Mountain.of(surfaces: [Surface], faults: Int) -> Mountain {
   var mountain = Mountain { surfaces: [], faults, moved_by: [] }
   for surface in surfaces { mountain.add(surface) }
   mountain
@@ -133,6 +131,22 @@ pub fn Mountain.rock_at(self, place: Place) -> Int {
 
 pub fn Mountain.boundary(self, index: Int) -> Boundary {
   if index < @faults { :fault(index) } else { :base(index - @faults) }
+}
+
+// A boundary that the straight line between two places passes through, if there's any.
+pub fn Mountain.boundary_between(self, a: Place, b: Place) -> Boundary? {
+  var undone: Place = Vec3.zero()
+  for index, surface in @surfaces {
+    (first, second) = (@height(index, a - undone), @height(index, b - undone))
+    if first * second < 0.0 or min(first.abs(), second.abs()) < surface.width / 2.0 {
+      return @boundary(index)
+    }
+
+    if first > 0.0 and index >= @faults { return none }
+    if first > 0.0 { undone = undone + surface.movement() }
+  }
+
+  none
 }
 
 pub data Case { tunnel: Tunnel, described: Mountain, limits: List<Surface>, demands: List<Int> }
@@ -334,92 +348,4 @@ pub fn Case.site(self) -> Site? {
   if not @described.has_point_on_fault { return Site.read(@json()) }
   expect Site.read(@json()) fails Invalid { .. }
   none
-}
-
-test "a point that falls within a millimeter of a fault is refused" (seed: u32) {
-  var rng = random.new(seed), case = any_case(edit rng), surfaces = case.described.surfaces
-  fault = surfaces[0]
-  beside = fault.strike() * 3.0 + fault.normal() * each(-0.0009, 0.0009)
-  if case.described.faults == 0 { return }
-  surfaces[1] = Surface { ..surfaces[1], point: fault.point + beside, chainage: none }
-  case.described = Mountain.of(surfaces, case.described.faults)
-  expect case.site() is none
-}
-
-test "no mountain that the description allows holds a surprise" (seed: u32, is_clustered: Bool) {
-  var rng = random.new(seed), case = any_case(edit rng)
-  if is_clustered { case.cluster(edit rng) }
-  truths = List.filled_by(12, _ => case.any_truth(edit rng))
-  site = case.site() else return
-  rows = forecast.distance_table(site)
-  expect rows[0].from == case.tunnel.start and rows[rows.size - 1].to == case.tunnel.end()
-  for row in rows {
-    for meter in row.from..row.to {
-      for _ in 0..8 {
-        place = case.tunnel.any_place(meter, edit rng)
-        expect row.outlook.expected.has(case.described.rock_at(place))
-        for truth in truths {
-          met = truth.rock_at(place)
-          expect row.outlook.names(met) and case.demands[met] <= row.outlook.support.demand
-        }
-      }
-    }
-  }
-}
-
-test "a rock that's expected is really there" (seed: u32) {
-  var rng = random.new(seed)
-  case = any_case(edit rng)
-  site = case.site() else return
-  for meter in case.tunnel.start..case.tunnel.end() {
-    for piece in forecast.pieces_at(site, meter, :expected) {
-      corners = piece.solid.corners()
-      var middle = corners[0]
-      for corner in corners { middle = middle + (corner - corners[0]) / F64(corners.size) }
-      expect case.described.rock_at(middle) == piece.rock
-      expect case.tunnel.holds(meter, middle)
-    }
-  }
-}
-
-// A boundary that the straight line between two places passes through, if there's any.
-pub fn Mountain.boundary_between(self, a: Place, b: Place) -> Boundary? {
-  var undone: Place = Vec3.zero()
-  for index, surface in @surfaces {
-    (first, second) = (@height(index, a - undone), @height(index, b - undone))
-    if first * second < 0.0 or min(first.abs(), second.abs()) < surface.width / 2.0 {
-      return @boundary(index)
-    }
-
-    if first > 0.0 and index >= @faults { return none }
-    if first > 0.0 { undone = undone + surface.movement() }
-  }
-
-  none
-}
-
-test "a boundary is met only where it's listed" (seed: u32, is_clustered: Bool) {
-  var rng = random.new(seed), case = any_case(edit rng)
-  if is_clustered { case.cluster(edit rng) }
-  site = case.site() else return
-  listed = crossings.find(site)
-  truths = List.filled_by(12, _ => case.any_truth(edit rng))
-  for meter in case.tunnel.start..case.tunnel.end() {
-    for _ in 0..6 {
-      a = case.tunnel.any_place(meter, edit rng)
-      b = case.tunnel.any_place(meter, edit rng)
-      if case.described.boundary_between(a, b) is some(met) {
-        expect listed.any(crossing => {
-          run = crossing.expected else return false
-          crossing.boundary == met and run.enters.chainage - 1.0 < F64(meter) < run.leaves.chainage
-        })
-      }
-
-      for met in truths.filter_map(truth => truth.boundary_between(a, b)) {
-        expect listed.any(
-          crossing => crossing.boundary == met and crossing.earliest <= meter < crossing.latest
-        )
-      }
-    }
-  }
 }

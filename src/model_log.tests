@@ -1,9 +1,6 @@
-// Logs what's met in the plain model's mountains, and holds the forecast against those mountains.
+// Logs what's met in the plain model's mountains.
 import random { Rng }
-import ./crossings
-import ./forecast
-import ./logbook { Outcome }
-import ./model { Case, Mountain, Surface, any_case }
+import ./model { Case, Mountain, Surface }
 import ./model_tunnel { Place, any_chainage, between }
 import ./samples
 import ./site { Site }
@@ -100,55 +97,5 @@ pub fn site_with(case: Case, entries: [Text]) -> Site? {
   Site.read(samples.with_log(case.json(), entries)) catch e {
     expect e.message.contains("its point is on the fault")
     return none
-  }
-}
-
-test "a true log never conflicts, and its mountain holds no surprise" (
-  seed: u32,
-  is_clustered: Bool,
-) {
-  var rng = random.new(seed), case = any_case(edit rng)
-  if is_clustered { case.cluster(edit rng) }
-  truth = case.any_truth(edit rng)
-  var log = any_true_log(case, truth, rng.below(40), edit rng)
-  for find in any_true_log(case, truth, rng.below(10), edit rng) {
-    if find.uncertainty is not none { log.push(Logged { ..find, is_confirmed: false }) }
-  }
-
-  site = logged_site(case, log, edit rng) else return
-  expect site.log.map(checked => checked.outcome)
-    == log.map(entry => if entry.is_confirmed { Outcome.agrees } else { :unconfirmed })
-
-  listed = crossings.find(site)
-  for row in forecast.distance_table(site) {
-    for meter in row.from..row.to {
-      for _ in 0..30 {
-        (a, b) = (case.tunnel.any_place(meter, edit rng), case.tunnel.any_place(meter, edit rng))
-        rock = truth.rock_at(a)
-        expect row.outlook.names(rock) and case.demands[rock] <= row.outlook.support.demand
-        met = truth.boundary_between(a, b) else continue
-        expect listed.any(
-          crossing => crossing.boundary == met and crossing.earliest <= meter < crossing.latest
-        )
-      }
-    }
-  }
-}
-
-test "an unconfirmed find conflicts just when it would if it were confirmed, and logged last" (
-  seed: u32,
-  is_clustered: Bool,
-) {
-  var rng = random.new(seed), case = any_case(edit rng)
-  if is_clustered { case.cluster(edit rng) }
-  truth = case.any_truth(edit rng)
-  log = any_true_log(case, truth, rng.below(20), edit rng)
-  finds = any_unconfirmed(case, 4, edit rng)
-  site = logged_site(case, finds + log, edit rng) else return
-  for at, find in finds {
-    // A confirmed find is refused if it's on a fault.
-    confirmed =
-      logged_site(case, log + [Logged { ..find, is_confirmed: true }], edit rng) else continue
-    expect (site.log[at].outcome is :conflicts) == (confirmed.log[log.size].outcome is :conflicts)
   }
 }
