@@ -6,9 +6,10 @@ import os
 import subprocess
 from xml.etree import ElementTree
 
+from sites import DEMAND, ON_NATIONAL_GRID, describe
+
 LENGTH = 57_000
 SVG = "{http://www.w3.org/2000/svg}"
-DEMAND = {f"Rock {number}": number % 5 for number in range(12)}
 
 
 def plane(chainage, dip, dip_direction):
@@ -23,19 +24,14 @@ def leg(number):
             "turn": "left" if number % 4 == 1 else "right"}
 
 
-site = {
-    "name": "Base tunnel",
-    "profile": {"shape": "circle", "diameter": 9.5},
-    "route": {"start": {"east": 2_692_000, "north": 1_188_000, "elevation": 460, "azimuth": 180},
-              "legs": [leg(number) for number in range(LENGTH // 1000)]},
-    "support_classes": [{"name": f"SK{demand}", "demand": demand} for demand in range(5)],
-    "rocks": [{"name": name, "support_class": f"SK{demand}"} for name, demand in DEMAND.items()],
-    "layers": [{"rock": f"Rock {n % 12}", "base": plane(200 + 375 * n, 60 + n % 20, 10)}
-               for n in range(149)] + [{"rock": "Rock 0"}],
-    "faults": [{"name": f"F{n}", "plane": plane(513.5 + 940 * n, 70 + n % 15, 160 + n % 30),
-                "slip": {"distance": 40, "rake": 90 - 180 * (n % 2), "uncertainty": 2},
-                "zone": {"rock": "Rock 4", "width": 6, "uncertainty": 3}} for n in range(60)],
-}
+site = describe(
+    "Base tunnel", diameter=9.5, start=ON_NATIONAL_GRID,
+    legs=[leg(number) for number in range(LENGTH // 1000)],
+    layers=[{"rock": f"Rock {n % 12}", "base": plane(200 + 375 * n, 60 + n % 20, 10)}
+            for n in range(149)],
+    faults=[{"name": f"F{n}", "plane": plane(513.5 + 940 * n, 70 + n % 15, 160 + n % 30),
+             "slip": {"distance": 40, "rake": 90 - 180 * (n % 2), "uncertainty": 2},
+             "zone": {"rock": "Rock 4", "width": 6, "uncertainty": 3}} for n in range(60)])
 with open("site.json", "w") as file:
     json.dump(site, file)
 subprocess.run([os.environ["PROGRAM"], "sheets", "site.json", "--out", "sheets.html"], check=True)

@@ -1,12 +1,10 @@
 #!/usr/bin/env python3
 """The sheets take seconds, even where many faults are in doubt at once."""
-import json
-import os
 import random
-import resource
-import subprocess
 
-# Processor time, so that a busy machine doesn't count. No site needs much over a quarter of it.
+from sites import ON_NATIONAL_GRID, describe, sheets_within
+
+# No site needs much over a quarter of this processor time.
 MOST_SECONDS = 30
 
 
@@ -30,31 +28,20 @@ def any_site(seed, length, layers, faults, shift, tilt, slip):
                          "uncertainty": slip},
                 "zone": {"rock": "Rock 11", "width": 4, "uncertainty": 2}}
 
-    return {
-        "name": "Faulted ground",
-        "profile": {"shape": "circle", "diameter": 10},
-        "route": {"start": {"east": 2_692_000, "north": 1_188_000, "elevation": 460, "azimuth": 180},
-                  "legs": [{"kind": "straight", "length": length, "grade": 0.5}]},
-        "support_classes": [{"name": f"SK{demand}", "demand": demand} for demand in range(5)],
-        "rocks": [{"name": f"Rock {n}", "support_class": f"SK{n % 5}"} for n in range(12)],
-        "layers": [layer(number) for number in range(layers)] + [{"rock": "Rock 0"}],
-        "faults": [fault(number) for number in range(faults)],
-    }
+    return describe(
+        "Faulted ground", diameter=10, start=ON_NATIONAL_GRID,
+        legs=[{"kind": "straight", "length": length, "grade": 0.5}],
+        layers=[layer(number) for number in range(layers)],
+        faults=[fault(number) for number in range(faults)])
 
 
-def check_time(**shape):
-    with open("site.json", "w") as file:
-        json.dump(any_site(**shape), file)
-    run = subprocess.run(
-        [os.environ["PROGRAM"], "sheets", "site.json"], capture_output=True, text=True,
-        preexec_fn=lambda: resource.setrlimit(resource.RLIMIT_CPU, (MOST_SECONDS, MOST_SECONDS)))
-    assert run.returncode >= 0, f"stopped after {MOST_SECONDS} s: {shape}"
-    assert run.returncode == 0, run.stderr
+def check_site(**shape):
+    run = sheets_within(MOST_SECONDS, shape, any_site(**shape))
     assert "either side" in run.stderr and run.stdout.rstrip().endswith("</html>")
 
 
-check_time(seed=4, length=10_000, layers=30, faults=30, shift=20, tilt=5, slip=5)
+check_site(seed=4, length=10_000, layers=30, faults=30, shift=20, tilt=5, slip=5)
 
 # Each kind of uncertainty can put a swarm of faults in doubt, for every point and every meter.
 for seed, (shift, tilt, slip) in enumerate([(40, 0, 0), (0, 15, 0), (1, 0, 30), (20, 10, 5)]):
-    check_time(seed=seed, length=250, layers=10, faults=20, shift=shift, tilt=tilt, slip=slip)
+    check_site(seed=seed, length=250, layers=10, faults=20, shift=shift, tilt=tilt, slip=slip)

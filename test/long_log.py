@@ -1,15 +1,14 @@
 #!/usr/bin/env python3
 """With thousands of entries in the log, the sheets of a long tunnel take seconds."""
-import json
-import os
 import random
 import resource
-import subprocess
 from math import ceil, cos, radians, sin
+
+from sites import ORIGIN, describe, sheets_within
 
 LENGTH, ENTRIES = 57_000, 5_000
 
-# Processor time, so that a busy machine doesn't count. No site needs much over a quarter of it.
+# No site needs much over a quarter of this processor time.
 MOST_SECONDS = 45
 
 
@@ -70,14 +69,9 @@ class Mountain:
             return {"boundary": name, "uncertainty": 0.5, "chainage": chainage, "up": up}
 
     def description(self, log):
-        return {
-            "name": "Base tunnel",
-            "profile": {"shape": "circle", "diameter": 9.5},
-            "route": {"start": {"east": 0, "north": 0, "elevation": 0, "azimuth": 0},
-                      "legs": [{"kind": "straight", "length": self.length}]},
-            "support_classes": [{"name": f"SK{demand}", "demand": demand} for demand in range(5)],
-            "rocks": [{"name": f"Rock {n}", "support_class": f"SK{n % 5}"} for n in range(12)],
-            "layers": self.layers + [{"rock": "Rock 0"}], "faults": self.faults, "log": log}
+        return describe("Base tunnel", diameter=9.5, start=ORIGIN,
+                        legs=[{"kind": "straight", "length": self.length}],
+                        layers=self.layers, faults=self.faults, log=log)
 
 
 def crossed_by_faults(draw, tilt):
@@ -119,14 +113,8 @@ def site_in_doubt(draw, length, faults, tilt, finds):
     return mountain.description(log)
 
 
-def check_time(label, site, seconds=MOST_SECONDS, options=()):
-    with open("site.json", "w") as file:
-        json.dump(site, file)
-    run = subprocess.run(
-        [os.environ["PROGRAM"], "sheets", "site.json", *options], capture_output=True, text=True,
-        preexec_fn=lambda: resource.setrlimit(resource.RLIMIT_CPU, (seconds, seconds)))
-    assert run.returncode >= 0, f"stopped after {seconds} s: {label}"
-    assert run.returncode == 0, run.stderr
+def check_log(label, site, seconds=MOST_SECONDS, options=()):
+    run = sheets_within(seconds, label, site, options)
     unconfirmed = sum(entry.get("confirmed") is False for entry in site["log"])
     assert run.stdout.count(">unconfirmed<") == unconfirmed
     assert run.stdout.count(">agrees<") == len(site["log"]) - unconfirmed
@@ -134,36 +122,36 @@ def check_time(label, site, seconds=MOST_SECONDS, options=()):
 
 
 draw = random.Random(1)
-check_time("finds of every plane", logged_site(crossed_by_faults(draw, 1), 1, False, draw))
+check_log("finds of every plane", logged_site(crossed_by_faults(draw, 1), 1, False, draw))
 for tilt in (0, 1):
-    check_time("finds of one base", logged_site(crossed_by_faults(draw, tilt), tilt, True, draw))
+    check_log("finds of one base", logged_site(crossed_by_faults(draw, tilt), tilt, True, draw))
 
 # The tunnel follows a fault, so every find may be on either side of it.
 site = logged_site(Mountain(), 0, True, draw)
 site["faults"] = [{"name": "F", "slip": {"distance": 40, "rake": -90, "uncertainty": 2},
                    "plane": {"point": {"east": 3, "north": 0, "elevation": 0},
                              "dip": 90, "dip_direction": 90, "uncertainty": 10}}]
-check_time("finds in doubt", site)
+check_log("finds in doubt", site)
 
 site["log"] = [{"name": f"E{n}", "rock": "Rock 0", "chainage": n * 11.4} for n in range(ENTRIES)]
-check_time("rocks", site)
+check_log("rocks", site)
 
 site = logged_site(crossed_by_faults(draw, 1), 1, False, draw)
 for entry in site["log"][::2]:
     entry["confirmed"] = False
-with_all = check_time("unconfirmed finds", site)
+with_all = check_log("unconfirmed finds", site)
 site["log"] = site["log"][1::2]
-plain = check_time("just the confirmed ones", site)
+plain = check_log("just the confirmed ones", site)
 assert with_all.split("<h2>Log<")[0] == plain.split("<h2>Log<")[0]
 
 # A shift's sheets get 30 seconds on four cores.
-check_time("a shift among faults in doubt", site_in_doubt(random.Random(1), 10_000, 30, 10, 2_000),
-           seconds=4 * 30, options=["--from", "5000", "--to", "5050"])
+check_log("a shift among faults in doubt", site_in_doubt(random.Random(1), 10_000, 30, 10, 2_000),
+          seconds=4 * 30, options=["--from", "5000", "--to", "5050"])
 
 
 def seconds_for(label, site, seconds):
     before = resource.getrusage(resource.RUSAGE_CHILDREN).ru_utime
-    check_time(label, site, seconds, options=["--to", "50"])
+    check_log(label, site, seconds, options=["--to", "50"])
     return resource.getrusage(resource.RUSAGE_CHILDREN).ru_utime - before
 
 
