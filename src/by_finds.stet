@@ -5,8 +5,8 @@ part of evidence
 // `on_plane_distance`, or a wide band around a point would pass for a fault that's right on it.
 const skipped_edge_distance = 2.0 * on_plane_distance
 
-// A fault that's right on a point is given this uncertainty, so that it reaches past the point.
-const on_point_uncertainty = 2.0 * on_plane_distance
+// A fault that's right on a point is given this margin, so that it reaches past the point.
+const on_point_margin = 2.0 * on_plane_distance
 
 // Finds that may be on either side of a fault can each agree where they are, and still leave no
 // room somewhere else. The plane has to be somewhere, so there they don't count.
@@ -15,9 +15,9 @@ pub fn Evidence.exact_bands_by_finds(self, block: [Wall], solid: Solid) -> Bands
 }
 
 // As near as it may be to the last find in the block, or else to the last of all.
-fn Evidence.expected_by_finds(self, block: [Wall]) -> Plane {
+fn Evidence.expected_by_finds(self, block: [Wall]) -> Envelope {
   find = @finds[@last_in_block.get(block) else @finds.size - 1]
-  carried = @description.displacement.carry(find.plane, find.home, block)
+  carried = @description.displacement.carry(find.plane.envelope(), find.home, block)
   spot = Solid.point(carried.point)
   if @index.plainly_allow(block, spot, carried.band(spot, :expected)) { return carried }
 
@@ -70,13 +70,13 @@ fn Evidence.quick_possible_by_finds(self, block: [Wall], solid: Solid, reach: F6
   found.union(as_expected)
 }
 
-fn Evidence.quick_places_by_finds(self, block: [Wall], spot: Solid, reach: F64) -> List<Plane> {
+fn Evidence.quick_places_by_finds(self, block: [Wall], spot: Solid, reach: F64) -> List<Envelope> {
   bands = @quick_bands_by_finds(block, spot, :possible, reach)
 
   // A point that's on the fault is refused only if the fault is expected there. If it's on any
   // other place of the fault, it could be in either wall.
   bands.places(spot.center, @plane().tilt).map(place => {
-    is_on_fault = place.height_of(spot.center).abs() + place.uncertainty < on_plane_distance
-    if is_on_fault { Plane { ..place, uncertainty: on_point_uncertainty } } else { place }
+    is_on_fault = place.height_of(spot.center).abs() + place.margin < on_plane_distance
+    if is_on_fault { Envelope { ..place, margin: on_point_margin } } else { place }
   })
 }

@@ -1,7 +1,7 @@
 // Where a plane's description alone lets it lie. Nothing here counts its finds.
 import ./displacement { Displacement }
 import ./fault { Block, Fault, Wall }
-import ./plane { Bands, Plane, Reading }
+import ./plane { Bands, Envelope, Plane, Reading }
 import ./solid { Solid }
 
 // A plane that's known at one point, and lies just so in the block that this point is in. That's
@@ -28,7 +28,7 @@ pub type Described {
   pub readonly anchor: Anchor,
   pub readonly displacement: Displacement,
   // So uncertain that it takes in the plane's places in every block.
-  pub readonly anywhere: Plane,
+  pub readonly anywhere: Envelope,
   grouped_homes: Group,
 }
 
@@ -37,26 +37,26 @@ pub fn Described.new(take anchor: Anchor, take younger: List<Fault>) -> Describe
   any_block = List.filled(younger.size, Wall.either)
   displacement = Displacement.new(anchor.plane, younger)
   grouped_homes = Group.of(anchor.possible_homes)
-  anywhere = displacement.carry(anchor.plane, grouped_homes.merged, any_block)
+  anywhere = displacement.carry(anchor.plane.envelope(), grouped_homes.merged, any_block)
   Described { anchor, displacement, anywhere, grouped_homes }
 }
 
-pub fn Described.expected_in(self, block: [Wall]) -> Plane {
-  @displacement.carry(@anchor.plane, @anchor.home, block)
+pub fn Described.expected_in(self, block: [Wall]) -> Envelope {
+  @displacement.carry(@anchor.plane.envelope(), @anchor.home, block)
 }
 
 // Each place where the plane may lie in one block.
-pub fn Described.exact_places(self, block: [Wall]) -> List<Plane> {
-  @anchor.possible_homes.map(home => @displacement.carry(@anchor.plane, home, block))
+pub fn Described.exact_places(self, block: [Wall]) -> List<Envelope> {
+  @anchor.possible_homes.map(home => @displacement.carry(@anchor.plane.envelope(), home, block))
 }
 
 // One place that's so uncertain that it takes in all of those.
-pub fn Described.rough_place(self, block: [Wall]) -> Plane {
-  @displacement.carry(@anchor.plane, @grouped_homes.merged, block)
+pub fn Described.rough_place(self, block: [Wall]) -> Envelope {
+  @displacement.carry(@anchor.plane.envelope(), @grouped_homes.merged, block)
 }
 
 // The exact places, or else the rough one if even that is more than `reach` from the spot.
-pub fn Described.quick_places(self, block: [Wall], spot: Solid, reach: F64) -> List<Plane> {
+pub fn Described.quick_places(self, block: [Wall], spot: Solid, reach: F64) -> List<Envelope> {
   rough = @rough_place(block)
   if rough.overlap(spot, reach) is :clear { [rough] } else { @exact_places(block) }
 }
@@ -77,9 +77,10 @@ pub fn Described.quick_bands(
     return Bands.single(@expected_in(block), solid, reading)
   }
 
-  var places = List<Plane>(), pending: List<read Group> = [@grouped_homes]
+  at_home = @anchor.plane.envelope()
+  var places = List<Envelope>(), pending: List<read Group> = [@grouped_homes]
   while pending.pop() is some(group) {
-    place = @displacement.quick_carry(@anchor.plane, group.merged, block)
+    place = @displacement.quick_carry(at_home, group.merged, block)
     match (place.overlap(solid, reach), group.halves) {
       // One place that may be anywhere in the solid leaves nothing for the others to add.
       (:full, []) => return Bands.single(place, solid, reading)

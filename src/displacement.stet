@@ -1,7 +1,7 @@
 // Carries one plane from block to block, across the faults that displace it.
 import vectors { Vec3 }
 import ./fault { Fault, Wall }
-import ./plane { Plane }
+import ./plane { Envelope, Plane }
 import ./units { Vector }
 
 // The position of a Wall, or `mixed` for points that aren't all in the same one.
@@ -10,17 +10,17 @@ pub type Origin = u8 where it <= 3
 pub const mixed: Origin = 3
 
 // What one fault does to the plane: how far it moves each wall, and the least that it adds to the
-// plane's uncertainty from each origin to each wall.
+// plane's margin from each origin to each wall.
 pub data Step { movements: [Vector; 3], errors: [[F64; 3]; 4] }
 
 fn Step.of(fault: Fault, plane: Plane) -> Step {
-  exact = Plane { ..plane, point: Vec3.zero(), uncertainty: 0.0 }
+  exact = Envelope { point: Vec3.zero(), normal: plane.normal, tilt: plane.tilt }
   var step = Step { movements: [Vec3.zero(); 3], errors: [[0.0; 3]; 4] }
   for to in Wall.all {
     step.movements[Int(to)] = fault.carry(exact, :footwall, to).point
     for from in Wall.all {
       if from != to or from is :either {
-        step.errors[Int(from)][Int(to)] = fault.carry(exact, from, to).uncertainty
+        step.errors[Int(from)][Int(to)] = fault.carry(exact, from, to).margin
       }
     }
   }
@@ -37,7 +37,7 @@ pub fn Displacement.new(plane: Plane, take faults: List<Fault>) -> Displacement 
 }
 
 // Where the plane lies in a block, if it's known in the block `home`.
-pub fn Displacement.carry(self, known: Plane, home: [Wall], block: [Wall]) -> Plane {
+pub fn Displacement.carry(self, known: Envelope, home: [Wall], block: [Wall]) -> Envelope {
   var carried = known
   for index, wall in home {
     // Two blocks that are each in either wall may be in different ones.
@@ -51,13 +51,13 @@ pub fn Displacement.carry(self, known: Plane, home: [Wall], block: [Wall]) -> Pl
 
 // The same but for rounding, by adding up the steps. It's for the loop that every meter runs many
 // times, and is tested against `carry`, so the two have to stay apart.
-pub fn Displacement.quick_carry(self, known: Plane, home: [Wall], block: [Wall]) -> Plane {
+pub fn Displacement.quick_carry(self, known: Envelope, home: [Wall], block: [Wall]) -> Envelope {
   var carried = known
   for at, step in @steps {
     (from, to) = (home[at], block[at])
     if from == to and from is not :either { continue }
     carried.point = carried.point + (step.movements[Int(to)] - step.movements[Int(from)])
-    carried.uncertainty += step.errors[Int(from)][Int(to)]
+    carried.margin += step.errors[Int(from)][Int(to)]
   }
 
   carried

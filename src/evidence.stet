@@ -11,8 +11,9 @@ part by_finds
 import ./described { Anchor, Described }
 import ./fault { Block, Wall }
 import ./find_index { FindIndex }
-import ./plane { Band, Bands, Plane, Reading, on_plane_distance }
+import ./plane { Band, Bands, Envelope, Plane, Reading, on_plane_distance }
 import ./solid { Solid }
+import ./units { Vector }
 
 // Each find describes the plane once more. Those that conflict or aren't confirmed are left out.
 pub type Evidence {
@@ -49,11 +50,11 @@ pub fn Evidence.plane(self) -> Plane { @description.anchor.plane }
 // Whether the plane can come within a find's uncertainty of its place, in one block.
 pub fn Evidence.has_room_for(self, find: Plane, block: [Wall]) -> Bool {
   spot = Solid.point(find.point)
-  @index.allowed(block, spot, within: Bands.single(find, spot, :possible)) is not none
+  @index.allowed(block, spot, within: Bands.single(find.envelope(), spot, :possible)) is not none
 }
 
 // Where the plane is expected in one block.
-pub fn Evidence.expected_in(self, block: [Wall]) -> Plane {
+pub fn Evidence.expected_in(self, block: [Wall]) -> Envelope {
   if @finds.is_empty() { @description.expected_in(block) } else { @expected_by_finds(block) }
 }
 
@@ -72,9 +73,9 @@ pub fn Evidence.quick_bands(
   }
 }
 
-// Each place where a fault may lie in one block, as it passes an older plane's point.
-pub fn Evidence.quick_places(self, block: [Wall], older: Plane) -> List<Plane> {
-  (spot, reach) = (Solid.point(older.point), older.point_uncertainty() / @plane().tilt.cosine)
+// Each place where a fault may lie in one block, as it passes a point that may be off by `stray`.
+pub fn Evidence.quick_places(self, block: [Wall], point: Vector, stray: F64) -> List<Envelope> {
+  (spot, reach) = (Solid.point(point), @plane().tilt.as_height(stray))
   if @finds.is_empty() {
     @description.quick_places(block, spot, reach)
   } else {

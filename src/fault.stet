@@ -1,6 +1,6 @@
 // A fault: a plane along which the rock has moved, perhaps with a zone of crushed rock around it.
 import math { pi }
-import ./plane { AngleMargin, Bands, Dip, Margin, Plane, Reading, upward_normal }
+import ./plane { AngleMargin, Bands, Dip, Envelope, Margin, Plane, Reading, upward_normal }
 import ./rocks { RockId }
 import ./solid { Solid }
 import ./units { Azimuth, Length, Vector, compass, up }
@@ -80,8 +80,7 @@ fn Fault.half_widths(self, reading: Reading) -> (F64, F64) {
   match reading {
     :expected => (zone.width / 2.0, zone.width / 2.0)
     :possible => {
-      // A zone that's tilted is wider, measured square to the plane that was described.
-      widest = (zone.width + zone.uncertainty) / @plane.tilt.cosine
+      widest = @plane.tilt.as_height(zone.width + zone.uncertainty)
       (max(zone.width - zone.uncertainty, 0.0) / 2.0, widest / 2.0)
     }
   }
@@ -119,10 +118,10 @@ pub fn Fault.counts_as(self, wall: Wall) -> Wall {
   if @slip is none { :footwall } else { wall }
 }
 
-// The wall that an older plane's point is in, if the fault's plane is at one of `places`.
-pub fn Fault.wall_of(self, older: Plane, places: [Plane]) -> Wall {
+// The wall that a point that may be off by `stray` is in, if the fault's plane is at one of
+// `places`.
+pub fn Fault.wall_of(self, point: Vector, stray: F64, places: [Envelope]) -> Wall {
   if @slip is none { return :footwall }
-  (point, stray) = (older.point, older.point_uncertainty())
   if places.any(place => place.leaves_in_doubt(point, stray)) { return :either }
   under_point = places.count(place => place.height_of(point) > 0.0)
   if under_point == 0 {
@@ -135,7 +134,7 @@ pub fn Fault.wall_of(self, older: Plane, places: [Plane]) -> Wall {
 }
 
 // Where an older plane that's known in one wall continues in the other. It's less certain there.
-pub fn Fault.carry(self, older: Plane, from: Wall, to: Wall) -> Plane {
+pub fn Fault.carry(self, older: Envelope, from: Wall, to: Wall) -> Envelope {
   slip = @slip else return older
   along_slip = slip.uncertainty + slip.distance * (from.doubt + to.doubt)
 
@@ -147,9 +146,9 @@ pub fn Fault.carry(self, older: Plane, from: Wall, to: Wall) -> Plane {
 
   // An error along the older plane matters too, since it moves the point that it may tilt about.
   by_tilt = (along_slip + any_way) * older.tilt.tangent
-  Plane {
+  Envelope {
     ..older,
     point: older.point + slip.direction * (slip.distance * (to.share_of_slip - from.share_of_slip)),
-    uncertainty: older.uncertainty + across + by_tilt,
+    margin: older.margin + across + by_tilt,
   }
 }

@@ -66,8 +66,8 @@ fn doubt_across(fault: Surface, tilt: F64, normal: Place) -> F64 {
     distance: fault.slip,
   }
 
-  older = Plane { point: Vec3.zero(), normal }
-  Fault { name: "F", plane, slip }.carry(older, :footwall, :hanging_wall).uncertainty
+  older = Envelope { point: Vec3.zero(), normal }
+  Fault { name: "F", plane, slip }.carry(older, :footwall, :hanging_wall).margin
 }
 
 // The farthest that keeping its rake changes a fault's movement square to a plane, by trying tilts.

@@ -103,7 +103,7 @@ pub fn FindIndex.finish(edit self) {
 fn single(known: Plane, homes: [Block], displacement: Displacement) -> Frozen<Cluster> {
   choices = homes.map(home => {
     center = known.point - displacement.movement(home)
-    band = Band { level: known.normal.dot(center), margin: known.uncertainty }
+    band = Band { level: known.normal.dot(center), margin: known.envelope().margin }
     Choice { origins: home.map(wall => Origin(Int(wall))), center, radius: 0.0, band }
   })
 

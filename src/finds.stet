@@ -60,8 +60,7 @@ fn Surroundings.check(self, find: Anchor, evidence: Evidence) -> Verdict {
 
 // Whether all that's within a find's uncertainty of its place is above a base, in one block.
 fn is_sure_to_hide(base: Evidence, block: [Wall], find: Plane) -> Bool {
-  // The shortest way out is square to the tilted base, and heights are square to the described one.
-  reach = find.point_uncertainty() / base.plane().tilt.cosine
+  reach = base.plane().tilt.as_height(find.uncertainty)
   base.quick_bands(block, Solid.point(find.point), :possible, reach).are_under(find.point, reach)
 }
 

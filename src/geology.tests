@@ -205,8 +205,11 @@ test "skipping a plane's far places changes nothing in the solid" (seed: u32, is
       reach = F64(rng.below(2)) * rng.float() * 9.0
       for reading in Reading.all {
         plain = match reading {
-          :expected =>
-            Bands.single(displacement.carry(anchor.plane, anchor.home, block), solid, reading)
+          :expected => Bands.single(
+            displacement.carry(anchor.plane.envelope(), anchor.home, block),
+            solid,
+            reading,
+          )
           :possible => Bands.any_of(evidence.description.exact_places(block), solid)
         }
 
@@ -233,7 +236,7 @@ fn plainly_allowed(evidence: Evidence, block: [Wall], solid: Solid) -> Bands {
   displacement = evidence.description.displacement
   var bands = Bands.any_of(evidence.description.exact_places(block), solid)
   for find in evidence.finds {
-    places = find.possible_homes.map(home => displacement.carry(find.plane, home, block))
+    places = find.possible_homes.map(home => displacement.carry(find.plane.envelope(), home, block))
     bands = bands.intersection(Bands.any_of(places, solid))
       else panic("a true log leaves room for the truth")
   }
@@ -260,7 +263,7 @@ test "skipping finds changes nothing, in any block" (seed: u32, is_clustered: Bo
         (plainly_allowed(evidence, block, solid), evidence.exact_bands_by_finds(block, solid))
       for edge in plain.places(solid.center, Tilt {}) + quick.places(solid.center, Tilt {}) {
         for side in [-1.0, 1.0] {
-          place = edge.point + normal * (side * edge.uncertainty)
+          place = edge.point + normal * (side * edge.margin)
           expect [plain, quick].all(bands => bands.nearest_to(place).height_of(place).abs() < 1e-5)
         }
       }
@@ -327,5 +330,5 @@ test "a find among many faults in doubt allows their full throw, in a block that
   [band] = mountain.layers[0].evidence.exact_bands_by_finds(block, Solid.point(place))
       .places(place, Tilt {})
     else panic("its places overlap")
-  expect band.point.z.abs() < 1e-9 and (band.uncertainty - 9.5).abs() < 1e-9
+  expect band.point.z.abs() < 1e-9 and (band.margin - 9.5).abs() < 1e-9
 }

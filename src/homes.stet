@@ -12,19 +12,24 @@ pub data OnFault { name: Text, fault: Text }
 fn anchor_in_one_wall(name: Str, plane: Plane, younger: [Placed<Fault>]) -> Anchor {
   (home, on_fault) = expected_home(plane.point, younger)
   if on_fault is some(fault) { fail OnFault { name, fault } }
-  Anchor { name, plane, home, possible_homes: possible_homes(plane, younger) }
+  Anchor {
+    name,
+    plane,
+    home,
+    possible_homes: possible_homes(plane.point, plane.uncertainty, younger),
+  }
 }
 
 // Lets a point that's on a fault be in either wall, however exact it is.
 fn anchor_in_either_wall(name: Str, plane: Plane, younger: [Placed<Fault>]) -> Anchor {
   (home, on_fault) = expected_home(plane.point, younger)
-  blurred = if on_fault is none {
-    plane
+  stray = if on_fault is none {
+    plane.uncertainty
   } else {
-    plane.through(plane.point, max(plane.point_uncertainty(), on_fault_uncertainty))
+    max(plane.uncertainty, on_fault_uncertainty)
   }
 
-  Anchor { name, plane, home, possible_homes: possible_homes(blurred, younger) }
+  Anchor { name, plane, home, possible_homes: possible_homes(plane.point, stray, younger) }
 }
 
 // The block that a place is in if every estimate is right, and the first fault with a slip that
@@ -43,13 +48,13 @@ fn expected_home(place: Vector, younger: [Placed<Fault>]) -> (Block, Text?) {
   (block, on_fault)
 }
 
-// Every block that the uncertainties let a plane's point be in.
-fn possible_homes(plane: Plane, younger: [Placed<Fault>]) -> List<Block> {
+// Every block that a point may be in, if it may be off by `stray`.
+fn possible_homes(point: Vector, stray: F64, younger: [Placed<Fault>]) -> List<Block> {
   var blocks: List<Block> = [[]]
   for fault in younger {
     var narrower = List<Block>()
     for block in blocks {
-      wall = fault.item.wall_of(plane, fault.evidence.quick_places(block, plane))
+      wall = fault.item.wall_of(point, stray, fault.evidence.quick_places(block, point, stray))
       if wall is :either and blocks.size < max_blocks {
         narrower.push(block + [:hanging_wall])
         narrower.push(block + [:footwall])

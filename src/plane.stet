@@ -24,8 +24,13 @@ pub fn Tilt.of(degrees: AngleMargin) -> Tilt {
   Tilt { radians, tangent: radians.tan(), cosine: radians.cos() }
 }
 
-// The true plane may cross `normal` up to `uncertainty` meters to either side of `point`, and be
-// tilted by up to `tilt`, in any direction.
+// Uncertainties and widths are measured square to the true plane, and heights square to the
+// described one. This is the most height that such a distance can come to.
+pub fn Tilt.as_height(self, distance: F64) -> F64 { distance / @cosine }
+
+// A plane as its description or a find gives it. The true plane may be tilted about `point` by up
+// to `tilt`, in any direction, and then moved square to itself by up to `uncertainty` meters. The
+// point may be that far off too, in any direction.
 pub data Plane { point: Vector, normal: Vector, uncertainty: F64 = 0.0, tilt: Tilt = Tilt {} }
 
 // The unit normal on a plane's upper side. An upright plane's upper side faces its dip direction.
@@ -35,37 +40,41 @@ pub fn upward_normal(dip: Dip, dip_direction: Azimuth) -> Vector {
 
 // The same plane, known at another point instead.
 pub fn Plane.through(self, point: Vector, uncertainty: Margin) -> Plane {
-  // A plane that's tilted and then moved square to itself gets farther from the described one.
-  Plane { ..self, point, uncertainty: uncertainty / @tilt.cosine }
+  Plane { ..self, point, uncertainty }
 }
 
-pub fn Plane.height_of(self, place: Vector) -> F64 { @normal.dot(place - @point) }
+// One place where a plane may lie, as worked out from what's given. At `point`, the true plane is
+// within a height of `margin` from it. Farther along, its tilt adds to that.
+pub data Envelope { point: Vector, normal: Vector, margin: F64 = 0.0, tilt: Tilt = Tilt {} }
+
+// Where the plane may lie in the block that its point is in.
+pub fn Plane.envelope(self) -> Envelope {
+  Envelope { point: @point, normal: @normal, margin: @tilt.as_height(@uncertainty), tilt: @tilt }
+}
+
+pub fn Envelope.height_of(self, place: Vector) -> F64 { @normal.dot(place - @point) }
 
 // How far its tilt may take the true plane from this one, anywhere within `radius` of a place.
-pub fn Plane.sway_near(self, place: Vector, radius: F64) -> F64 {
+pub fn Envelope.sway_near(self, place: Vector, radius: F64) -> F64 {
   // A tilt matters more, the farther along the plane it reaches from the known point.
   (@normal.cross(place - @point).length() + radius) * @tilt.tangent
 }
 
-// The same, with the plane's own uncertainty.
-fn Plane.margin_near(self, place: Vector, radius: F64) -> F64 {
-  @uncertainty + @sway_near(place, radius)
+// The same, with the margin at its point.
+fn Envelope.margin_near(self, place: Vector, radius: F64) -> F64 {
+  @margin + @sway_near(place, radius)
 }
 
-// How far off the point may be, in any direction: the uncertainty, square to the tilted plane.
-pub fn Plane.point_uncertainty(self) -> F64 { @uncertainty * @tilt.cosine }
-
 // Whether a place that may be off by `stray` meters can be on either side of the true plane.
-pub fn Plane.leaves_in_doubt(self, place: Vector, stray: F64) -> Bool {
-  // The shortest way across is square to the tilted plane, and heights are square to this one.
-  @height_of(place).abs() < @margin_near(place, 0.0) + stray / @tilt.cosine - tolerance
+pub fn Envelope.leaves_in_doubt(self, place: Vector, stray: F64) -> Bool {
+  @height_of(place).abs() < @margin_near(place, 0.0) + @tilt.as_height(stray) - tolerance
 }
 
 // Whether a plane may be nowhere in a solid or anywhere in it. If neither is plain, it's `partial`.
 pub type Overlap = clear | partial | full
 
 // `clear` and `full` both hold with more than `distance` to spare.
-pub fn Plane.overlap(self, solid: Solid, distance: F64) -> Overlap {
+pub fn Envelope.overlap(self, solid: Solid, distance: F64) -> Overlap {
   beyond_margin = @height_of(solid.center).abs() - @margin_near(solid.center, solid.radius)
   spare = solid.radius + distance + 0.001  // The millimeter is for what only touches.
   if beyond_margin > spare { :clear } else if beyond_margin < -spare { :full } else { :partial }
@@ -86,7 +95,7 @@ pub fn Band.covers(self, other: Band) -> Bool {
   (@level - other.level).abs() + other.margin <= @margin + tolerance / 10.0
 }
 
-pub fn Plane.band(self, solid: Solid, reading: Reading) -> Band {
+pub fn Envelope.band(self, solid: Solid, reading: Reading) -> Band {
   margin = match reading {
     :expected => 0.0
     :possible => @margin_near(solid.center, solid.radius)
@@ -98,14 +107,14 @@ pub fn Plane.band(self, solid: Solid, reading: Reading) -> Band {
 // A plane lies in one of these bands. They're in rising order, and don't overlap.
 pub type Bands { normal: Vector, lower: List<Band> = [], highest: Band }
 
-pub fn Bands.single(place: Plane, solid: Solid, reading: Reading) -> Bands {
+pub fn Bands.single(place: Envelope, solid: Solid, reading: Reading) -> Bands {
   Bands { normal: place.normal, highest: place.band(solid, reading) }
 }
 
 pub fn Bands.only(normal: Vector, band: Band) -> Bands { Bands { normal, highest: band } }
 
 // `places` has each place where one plane may be, so they're parallel.
-pub fn Bands.any_of(places: [Plane], solid: Solid) -> Bands {
+pub fn Bands.any_of(places: [Envelope], solid: Solid) -> Bands {
   require not places.is_empty()
 
   Bands.of(places[0].normal, places.map(place => place.band(solid, :possible)))
@@ -182,21 +191,21 @@ pub fn Bands.most_cut_by(self, others: [Band]) -> F64 {
 }
 
 // The plane at one level, known at its nearest point to a place.
-fn Bands.plane_at(self, level: F64, place: Vector) -> Plane {
-  Plane { point: place + @normal * (level - @normal.dot(place)), normal: @normal }
+fn Bands.plane_at(self, level: F64, place: Vector) -> Envelope {
+  Envelope { point: place + @normal * (level - @normal.dot(place)), normal: @normal }
 }
 
 // The plane that lies in one of the bands, and passes as near as it can to a place.
-pub fn Bands.nearest_to(self, place: Vector) -> Plane {
+pub fn Bands.nearest_to(self, place: Vector) -> Envelope {
   wanted = @normal.dot(place)
   levels = @each_band().map(band => wanted.clamp(band.low(), band.high()))
   nearest = levels.min_by(level => (level - wanted).abs()) else panic("there's a highest band")
   @plane_at(nearest, place)
 }
 
-// Each band as an uncertain plane, if these are the bands at `place`.
-pub fn Bands.places(self, place: Vector, tilt: Tilt) -> List<Plane> {
-  @each_band().map(band => Plane { ..@plane_at(band.level, place), uncertainty: band.margin, tilt })
+// Each band as an envelope, if these are the bands at `place`.
+pub fn Bands.places(self, place: Vector, tilt: Tilt) -> List<Envelope> {
+  @each_band().map(band => Envelope { ..@plane_at(band.level, place), margin: band.margin, tilt })
 }
 
 // The part of a solid that may be at least `distance` above the plane. It can overlap the part that

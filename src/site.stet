@@ -253,7 +253,7 @@ fn Reader.plane(self, entry: PlaneEntry, path: Str) -> Plane {
   }
 
   normal = upward_normal(entry.dip, entry.dip_direction)
-  Plane { point, normal, tilt: Tilt.of(entry.angle_uncertainty) }.through(point, entry.uncertainty)
+  Plane { point, normal, uncertainty: entry.uncertainty, tilt: Tilt.of(entry.angle_uncertainty) }
 }
 
 fn Reader.place(self, chainage: F64, path: Str, right: F64 = 0.0, above: F64 = 0.0) -> Vector {
