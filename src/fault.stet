@@ -8,10 +8,27 @@ import ./units { Azimuth, Length, Vector, compass, up }
 pub type Rake = F64 where -180.0 <= it <= 180.0, "must be from -180 to 180 degrees"
 
 // How the hanging wall, which is the plane's upper side, has moved against the footwall.
-pub data Slip { direction: Vector, swing: Swing, distance: Margin, uncertainty: Margin = 0.0 }
+pub type Slip { direction: Vector, swing: Swing, distance: Margin, uncertainty: Margin }
+
+// The first three are those of the fault's plane.
+pub fn Slip.new(
+  dip: Dip,
+  dip_direction: Azimuth,
+  angle_uncertainty: AngleMargin,
+  rake: Rake,
+  distance: Margin,
+  uncertainty: Margin = 0.0,
+) -> Slip {
+  Slip {
+    direction: slip_direction(dip, dip_direction, rake),
+    swing: Swing.of(dip, rake, angle_uncertainty),
+    distance,
+    uncertainty,
+  }
+}
 
 // Follows Aki and Richards: a rake of 90 is a reverse fault, -90 a normal one and 0 left-lateral.
-pub fn slip_direction(dip: Dip, dip_direction: Azimuth, rake: Rake) -> Vector {
+fn slip_direction(dip: Dip, dip_direction: Azimuth, rake: Rake) -> Vector {
   strike = compass(dip_direction.to_radians() - pi / 2.0)
   up_dip = upward_normal(dip, dip_direction).cross(strike)
   strike * rake.to_radians().cos() + up_dip * rake.to_radians().sin()
@@ -19,7 +36,7 @@ pub fn slip_direction(dip: Dip, dip_direction: Azimuth, rake: Rake) -> Vector {
 
 // How far a meter of slip may end from where it's described, if its fault is tilted and keeps its
 // rake. That's a change of dip, and then a turn of the strike about the plumb line.
-pub type Swing {
+type Swing {
   by_dip: F64,
   turn: Turn,
   most: F64,  // from both together, in any direction
@@ -30,7 +47,7 @@ type Turn = up_to(sine: F64, cosine: F64) | all_round
 // How far a turn moves the tip of an arrow that's a meter long.
 fn chord(radians: F64) -> F64 { 2.0 * (radians / 2.0).sin() }
 
-pub fn Swing.of(dip: Dip, rake: Rake, angle_uncertainty: AngleMargin) -> Swing {
+fn Swing.of(dip: Dip, rake: Rake, angle_uncertainty: AngleMargin) -> Swing {
   (steepness, tilt) = (dip.to_radians(), angle_uncertainty.to_radians())
   if tilt == 0.0 {
     return Swing { by_dip: 0.0, turn: :up_to(0.0, 1.0), most: 0.0 }

@@ -60,12 +60,7 @@ fn any_normal(edit rng: Rng) -> Place { any_fault(edit rng).normal() }
 // How far off an exact plane may be across a fault, if only the fault's tilt is uncertain.
 fn doubt_across(fault: Surface, tilt: F64, normal: Place) -> F64 {
   plane = Plane { point: Vec3.zero(), normal: fault.normal(), tilt: Tilt.of(tilt) }
-  slip = Slip {
-    direction: slip_direction(fault.dip, fault.direction, fault.rake),
-    swing: Swing.of(fault.dip, fault.rake, tilt),
-    distance: fault.slip,
-  }
-
+  slip = Slip.new(fault.dip, fault.direction, tilt, fault.rake, fault.slip)
   older = Envelope { point: Vec3.zero(), normal }
   Fault { name: "F", plane, slip }.carry(older, :footwall, :hanging_wall).margin
 }

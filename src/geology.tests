@@ -1,7 +1,7 @@
 import random
 import vectors { vec3 }
 import ./bore { Bore, Circle }
-import ./fault { Rake, Slip, Swing, Zone, slip_direction }
+import ./fault { Rake, Slip, Zone }
 import ./model { any_case }
 import ./model_log { Logged, any_log_with_hidden_bases, any_true_log, logged_site }
 import ./plane { Bands, Dip, Margin, Tilt, upward_normal }
@@ -72,8 +72,7 @@ fn level_at(elevation: F64, north: F64) -> Plane {
 
 // An upright fault across the bore, whose hanging wall is the far side.
 fn cross_fault(chainage: F64, distance: Margin, rake: Rake, uncertainty: Margin = 0.0) -> Fault {
-  (direction, swing) = (slip_direction(90.0, 0.0, rake), Swing.of(90.0, rake, 0.0))
-  slip = Slip { direction, swing, distance, uncertainty }
+  slip = Slip.new(90.0, 0.0, 0.0, rake, distance, uncertainty)
   Fault { name: "F", plane: through(chainage, 90.0, 0.0), slip }
 }
 

@@ -4,7 +4,7 @@ import scan
 import unicode
 import vectors { vec3 }
 import ./bore { Bore, Profile }
-import ./fault { Fault, Rake, Slip, Swing, Zone, slip_direction }
+import ./fault { Fault, Rake, Slip, Zone }
 import ./geology { Boundary, Geology, Layer }
 import ./logbook { Checked, Entry, Met }
 import ./plane { AngleMargin, Dip, Margin, Plane, Tilt, upward_normal }
@@ -232,9 +232,8 @@ fn Reader.layer(self, entry: LayerEntry, path: Str) -> Layer {
 fn Reader.fault(self, entry: FaultEntry, path: Str) -> Fault {
   var found = Fault { name: entry.name, plane: @plane(entry.plane, "{path}.plane") }
   if entry.slip is some(slip) {
-    direction = slip_direction(entry.plane.dip, entry.plane.dip_direction, slip.rake)
-    swing = Swing.of(entry.plane.dip, slip.rake, entry.plane.angle_uncertainty)
-    found.slip = Slip { direction, swing, distance: slip.distance, uncertainty: slip.uncertainty }
+    PlaneEntry { dip, dip_direction, angle_uncertainty: tilt, .. } = entry.plane
+    found.slip = Slip.new(dip, dip_direction, tilt, slip.rake, slip.distance, slip.uncertainty)
   }
 
   if entry.zone is some(zone) {
