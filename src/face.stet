@@ -1,10 +1,10 @@
 // What the crew sees at one chainage, looking ahead into the next meter.
 import ./forecast { distance_table, outlook_at, pieces_at }
 import ./geology { Piece }
+import ./polygon { area, convex_hull }
 import ./rocks { Outlook, RockId }
 import ./site { Site }
-import ./solid { convex_hull, tolerance }
-import ./units { Point }
+import ./units { Point, tolerance }
 
 // A piece of rock, seen from the front. `exposed` is the part of it that's on the face itself, and
 // is empty if the piece begins farther into the meter.
@@ -55,23 +55,6 @@ fn Patch.of(site: Site, chainage: Int, piece: Piece) -> Patch {
     outline: convex_hull(corners.map(corner => corner.on_face), point => point),
     exposed: if area(exposed) > tolerance { exposed } else { [] },
   }
-}
-
-// The corners have to run counterclockwise.
-pub fn area(polygon: [Point]) -> F64 {
-  var doubled = 0.0
-  for at, corner in polygon { doubled += corner.cross(polygon[(at + 1) % polygon.size]) }
-  doubled / 2.0
-}
-
-// The corners have to run counterclockwise.
-pub fn encloses(polygon: [Point], point: Point) -> Bool {
-  for at, corner in polygon {
-    edge = polygon[(at + 1) % polygon.size] - corner
-    if edge.cross(point - corner) < -tolerance { return false }
-  }
-
-  true
 }
 
 // The share of the face itself, from 0 to 1, that a rock is expected to take up.

@@ -2,8 +2,9 @@
 import markup
 import vectors { vec2 }
 import ./canvas { Canvas, Font, Paint, faint_ink, ink, possible_color, rock_color, support_color }
-import ./face { Face, Patch, area, encloses }
+import ./face { Face, Patch }
 import ./numbers { Outcrop, Tag }
+import ./polygon { area, encloses }
 import ./rocks { RockId }
 import ./site { Site }
 import ./units { Point }

@@ -7,8 +7,8 @@ import ./evidence { Evidence }
 import ./fault { Block, Fault, Wall }
 import ./plane { Margin, Plane, Reading, on_plane_distance }
 import ./rocks { RockId }
-import ./solid { Solid, tolerance }
-import ./units { Vector }
+import ./solid { Solid }
+import ./units { Vector, tolerance }
 
 // Each fault that may lie on either side of a solid, or of a plane's point, doubles the blocks that
 // it could be in. Past this many, a fault's two walls are treated as one, which can name more rocks

@@ -3,8 +3,8 @@ import parallel
 import ./geology { Boundary, Find, Geology }
 import ./plane { Margin }
 import ./rocks { RockId }
-import ./solid { Solid, tolerance }
-import ./units { Vector }
+import ./solid { Solid }
+import ./units { Vector, tolerance }
 
 // A rock agrees if it's possible this near to its place.
 const rock_distance = 0.001

@@ -2,7 +2,7 @@
 // a column to the left, with a line to that rock. Places are in pixels from the face's middle.
 import vectors { vec2 }
 import ./canvas { Font }
-import ./face { area, encloses }
+import ./polygon { centroid, encloses, spot_near }
 import ./rocks { RockId }
 import ./units { Point }
 
@@ -66,7 +66,7 @@ fn column(outcrops: [Outcrop], size: F64) -> List<Tag> {
   List.filled_by(downward.size, at => {
     var tag = downward[at].own_tag()
     tag.middle = vec2(-size / 2.0 - gap - tag.size().x / 2.0, levels[at])
-    tag.target = downward[at].spot_near(tag.right_side())
+    tag.target = spot_near(downward[at].outline, tag.right_side())
     tag
   })
 }
@@ -81,35 +81,4 @@ fn spread(wanted: [F64], size: F64) -> List<F64> {
     lowest = size / 2.0 - pitch * (F64(wanted.size - at) - 0.5)
     max(min((lowered[at] + raised[at]) / 2.0, lowest), highest)
   })
-}
-
-// A spot that's halfway across the outcrop, and as near to a place along it as its ends allow.
-fn Outcrop.spot_near(self, place: Point) -> Point {
-  start = @farthest_from(centroid(@outline))
-  lengthwise = @farthest_from(start) - start
-  share = (lengthwise.dot(place - start) / lengthwise.length_squared()).clamp(0.15, 0.85)
-  heights = @outline.map(corner => lengthwise.dot(corner - start - lengthwise * share))
-  var total = vec2(0.0, 0.0), crossings = 0.0
-  for at, corner in @outline {
-    next = (at + 1) % @outline.size
-    if (heights[at] > 0.0) == (heights[next] > 0.0) { continue }
-    total = total + corner.mix(@outline[next], heights[at] / (heights[at] - heights[next]))
-    crossings += 1.0
-  }
-
-  total / crossings
-}
-
-fn Outcrop.farthest_from(self, place: Point) -> Point {
-  @outline.max_by(corner => (corner - place).length_squared()) else panic("it has corners")
-}
-
-fn centroid(polygon: [Point]) -> Point {
-  var weighted = vec2(0.0, 0.0)
-  for at, corner in polygon {
-    next = polygon[(at + 1) % polygon.size]
-    weighted = weighted + (corner + next) * corner.cross(next)
-  }
-
-  weighted / (6.0 * area(polygon))
 }

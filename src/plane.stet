@@ -1,6 +1,6 @@
 // A tilted plane whose place and tilt aren't known exactly.
-import ./solid { Solid, tolerance }
-import ./units { Azimuth, Vector, compass, up }
+import ./solid { Solid }
+import ./units { Azimuth, Vector, compass, tolerance, up }
 
 // Bands that are this near to each other meet. On a sharp spiral, a find's place is worked out only
 // to a micrometer or so.

@@ -1,6 +1,6 @@
 import vectors { vec3 }
-import ./face { area }
 import ./forecast { distance_table }
+import ./polygon { area }
 import ./read_pictures
 import ./read_tables { boundary_lines }
 import ./samples { fault, gouge_zone, plane_through }

@@ -1,10 +1,7 @@
 // Convex shapes that planes can cut: a meter of the bore, or a flat strip of the section.
 import math { pi }
-import ./units { Point, Vector, compass, up }
-
-// Distances under a micrometer are rounding error. A plane that only touches a shape doesn't cut
-// it, so a boundary that's exactly on a meter mark leaves no sliver in the meter before.
-pub const tolerance = 1e-6
+import ./polygon { convex_hull }
+import ./units { Point, Vector, compass, tolerance, up }
 
 const bands_of_ball = 16
 
@@ -142,28 +139,4 @@ fn Solid.cut(self, normal: Vector, level: F64) -> Solid {
 
   if cap.size >= 3 { facets.push(cap) }
   Solid { ..of_facets(facets), is_uncut: false }
-}
-
-// The items on the outline of all of them, counterclockwise, by Andrew's monotone chain.
-pub fn convex_hull<T: Plain>(items: [T], position: fn(T) -> Point) -> List<T> {
-  var sorted = items.map(item => (position(item), item))
-  sorted.sort_by(((point, _)) => (point.x, point.y))
-
-  var hull = List<T>()
-  for _ in 0..2 {
-    var chain = List<(Point, T)>()
-    for entry in sorted {
-      while chain is [.., (before, _), (last, _)] and (last - before).cross(entry.0 - last) <= 0.0 {
-        _ = chain.pop()
-      }
-
-      chain.push(entry)
-    }
-
-    _ = chain.pop()  // The other chain starts here.
-    for (_, item) in chain { hull.push(item) }
-    sorted.reverse()
-  }
-
-  hull
 }

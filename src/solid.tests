@@ -1,4 +1,4 @@
-import vectors { vec2, vec3 }
+import vectors { vec3 }
 import ./units { up }
 
 const east: Vector = vec3(1.0, 0.0, 0.0)
@@ -26,16 +26,6 @@ test "a flat shape that lies in the plane isn't lost" {
 test "cuts are capped, so a core that touches no outer facet is found" {
   core = cube().near(up, 2.0, 1.0)?.near(east, 2.0, 1.0)?.near(north, 2.0, 1.0)
   expect core is some(found) and found.center == vec3(2.0, 2.0, 2.0) and found.corners().size == 24
-}
-
-test "a hull holds every point" (pairs: List<(i8, i8)>) {
-  points = pairs.map(((x, y)) => vec2(F64(x), F64(y)))
-  hull = convex_hull(points, point => point)
-  expect hull.size >= 2 or points.all(point => point == points[0])
-  for at, corner in hull {
-    edge = hull[(at + 1) % hull.size] - corner
-    expect points.has(corner) and points.all(point => edge.cross(point - corner) >= 0.0)
-  }
 }
 
 test "a ball reaches its radius in every direction, and not a hundredth more" (a: u16, b: u16) {
