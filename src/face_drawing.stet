@@ -3,7 +3,8 @@ import markup
 import vectors { vec2 }
 import ./canvas { Canvas, Font, Paint, faint_ink, ink, possible_color, rock_color, support_color }
 import ./face { Face, Patch }
-import ./numbers { Outcrop, Tag }
+import ./label { Label }
+import ./numbers { Outcrop }
 import ./polygon { area, encloses }
 import ./rocks { RockId }
 import ./site { Site }
@@ -36,12 +37,12 @@ pub fn draw(site: Site, face: Face) -> Html {
   var picture = Canvas.new(site, "face{face.chainage}")
 
   // The picture is wider if any numbers stand beside the face.
-  tags = arrange_numbers(site, face)
-  indent = tags.map(tag => max(-profile_size / 2.0 - tag.corner().x, 0.0)).max() else 0.0
+  labels = arrange_numbers(site, face)
+  indent = labels.map(number => max(-profile_size / 2.0 - number.corner().x, 0.0)).max() else 0.0
   top = draw_heading(edit picture, site, face, width + indent)
   view = View.fitting(site, vec2(margin + indent, top), profile_size)
   draw_profile(edit picture, site, face, view)
-  for tag in tags { draw_number(edit picture, tag, view.center) }
+  for number in labels { number.draw(edit picture, ink, view.center) }
 
   // A rock takes more of the key's height than of the numbers' column.
   var key_bottom = top
@@ -79,7 +80,7 @@ fn draw_profile(edit picture: Canvas, site: Site, face: Face, view: View) {
 }
 
 // Where the numbers stand, from the middle of the large face.
-fn arrange_numbers(site: Site, face: Face) -> List<Tag> {
+fn arrange_numbers(site: Site, face: Face) -> List<Label> {
   view = View.fitting(site, vec2(profile_size, profile_size) / -2.0, profile_size)
   outcrops = face.outlook.expected.filter_map(rock => {
     patches = of_rock(face.expected, rock).filter(patch => not patch.exposed.is_empty())
@@ -90,12 +91,6 @@ fn arrange_numbers(site: Site, face: Face) -> List<Tag> {
   })
 
   numbers.arrange(outcrops, profile_size)
-}
-
-fn draw_number(edit picture: Canvas, tag: Tag, origin: Point) {
-  if tag.target is some(target) { picture.pointer(origin + tag.right_side(), origin + target) }
-  picture.box(origin + tag.corner(), tag.size(), Paint { fill: "white", stroke: ink })
-  picture.text(origin + tag.middle + vec2(0.0, 4.5), tag.text(), :strong, :middle)
 }
 
 // Returns where the next entry begins.

@@ -1,12 +1,12 @@
 // Finds room for the rocks' numbers on a face. A number that doesn't fit on its own rock stands in
 // a column to the left, with a line to that rock. Places are in pixels from the face's middle.
 import vectors { vec2 }
-import ./canvas { Font }
+import ./label { Label }
 import ./polygon { centroid, encloses, spot_near }
 import ./rocks { RockId }
 import ./units { Point }
 
-const box_height = 18.0
+// From one number in the column to the next.
 const pitch = 24.0
 
 // From the right of the column to the face.
@@ -15,59 +15,38 @@ const gap = 20.0
 // A rock's largest part of the face. That's convex, with a positive area.
 pub data Outcrop { rock: RockId, outline: List<Point> }
 
-// The box that a rock's number is written in. If that's in the column, it points to `target`.
-pub data Tag { rock: RockId, middle: Point, target: Point? = none }
-
-pub fn Tag.text(self) -> Text { "{@rock + 1}" }
-
-pub fn Tag.size(self) -> Point {
-  vec2(max(Font.strong.width_of(@text()) + 3.0, 22.0), box_height)
-}
-
-pub fn Tag.corner(self) -> Point { @middle - @size() / 2.0 }
-
-// Where its line begins.
-pub fn Tag.right_side(self) -> Point { @middle + vec2(@size().x / 2.0, 0.0) }
-
 // The face is within a square of `size`. A long column goes on below that.
-pub fn arrange(outcrops: [Outcrop], size: F64) -> List<Tag> {
-  var inside = outcrops.filter(outcrop => outcrop.holds(outcrop.own_tag()))
+pub fn arrange(outcrops: [Outcrop], size: F64) -> List<Label> {
+  var inside = outcrops.filter(outcrop => outcrop.holds(outcrop.own_number()))
   loop {
     outside = column(outcrops.filter(outcrop => not inside.has(outcrop)), size)
 
     // A number that's in the way of a line joins the column too.
-    clear = inside.filter(outcrop => not outside.any(tag => tag.line_meets(outcrop.own_tag())))
-    if clear.size == inside.size { return inside.map(outcrop => outcrop.own_tag()) + outside }
+    clear =
+      inside.filter(outcrop => not outside.any(number => number.line_meets(outcrop.own_number())))
+    if clear.size == inside.size { return inside.map(outcrop => outcrop.own_number()) + outside }
     inside = clear
   }
 }
 
-fn Outcrop.own_tag(self) -> Tag { Tag { rock: @rock, middle: centroid(@outline) } }
-
-fn Outcrop.holds(self, tag: Tag) -> Bool {
-  corners = [vec2(0.0, 0.0), vec2(1.0, 0.0), vec2(0.0, 1.0), vec2(1.0, 1.0)]
-  corners.all(corner => encloses(@outline, tag.corner() + tag.size().times(corner)))
+fn Outcrop.own_number(self) -> Label {
+  Label.new("{@rock + 1}", :number_of_rock, centroid(@outline))
 }
 
-fn Tag.line_meets(self, other: Tag) -> Bool {
-  (from, to) = (@right_side(), @target else return false)
-  (half_line, half_box) = ((to - from) / 2.0, other.size() / 2.0 + vec2(2.0, 2.0))
-  apart = other.middle - from.mix(to, 0.5)
-  beyond = apart.abs() - half_box - half_line.abs()
-  beyond.x < 0.0
-    and beyond.y < 0.0
-    and half_line.cross(apart).abs() < half_line.perpendicular().abs().dot(half_box)
+fn Outcrop.holds(self, number: Label) -> Bool {
+  corners = [vec2(0.0, 0.0), vec2(1.0, 0.0), vec2(0.0, 1.0), vec2(1.0, 1.0)]
+  corners.all(corner => encloses(@outline, number.corner() + number.size.times(corner)))
 }
 
 // Each number is about level with its rock.
-fn column(outcrops: [Outcrop], size: F64) -> List<Tag> {
+fn column(outcrops: [Outcrop], size: F64) -> List<Label> {
   downward = outcrops.sorted_by(outcrop => centroid(outcrop.outline).y)
   levels = spread(downward.map(outcrop => centroid(outcrop.outline).y), size)
   List.filled_by(downward.size, at => {
-    var tag = downward[at].own_tag()
-    tag.middle = vec2(-size / 2.0 - gap - tag.size().x / 2.0, levels[at])
-    tag.target = spot_near(downward[at].outline, tag.right_side())
-    tag
+    var number = downward[at].own_number()
+    number.middle = vec2(-size / 2.0 - gap - number.size.x / 2.0, levels[at])
+    number.target = spot_near(downward[at].outline, number.right_side())
+    number
   })
 }
 

@@ -4,6 +4,7 @@ import vectors { vec2 }
 import ./canvas { Canvas, Font, Paint, faint_ink, ink, possible_color, support_color }
 import ./forecast { Row, Stretch }
 import ./geology { Boundary, Contact, Piece }
+import ./label { Label }
 import ./rocks { RockId }
 import ./site { Site }
 import ./solid { Solid }
@@ -180,13 +181,6 @@ fn Plot.draw_rock(self, edit picture: Canvas) {
   }
 }
 
-data Label { middle: Point, size: Point }
-
-fn Label.overlaps(self, other: Label) -> Bool {
-  gap = (@middle - other.middle).abs() - (@size + other.size) / 2.0
-  gap.x < 0.0 and gap.y < 0.0
-}
-
 // Places on a shape where a label could stand. Those that are well inside it come first, and of
 // those the ones nearest to its middle.
 fn label_spots(strips: [List<Point>]) -> List<Point> {
@@ -227,14 +221,15 @@ fn Plot.draw_label(
   border: Str,
   edit taken: List<Label>,
 ) {
-  size = vec2(Font.plain.width_of(name) + 6.0, 18.0)
-  choices = label_spots(strips).map(middle => Label { middle, size })
-  label = choices.first_where(
-    choice => @has_room_for(choice) and not taken.any(other => other.overlaps(choice))
-  ) else return
-  picture.box(label.middle - size / 2.0, size, Paint { fill: "white", stroke: border })
-  picture.text(label.middle + vec2(0.0, 4.0), name, :plain, :middle)
-  taken.push(label)
+  var label = Label.new(name, :name_of_shape, vec2(0.0, 0.0))
+  for spot in label_spots(strips) {
+    label.middle = spot
+    if @has_room_for(label) and not taken.any(other => other.overlaps(label)) {
+      label.draw(edit picture, border)
+      taken.push(label)
+      return
+    }
+  }
 }
 
 fn Plot.draw_bore(self, edit picture: Canvas) {
