@@ -13,10 +13,22 @@ import ./solid { Solid }
 import ./units { Point, up }
 
 const max_panel_meters = 250
+
+// The layout is in pixels. The room left of the plot is for the elevations and the bars' names.
 const margin = 16.0
 const plot_left = 170.0
 const plot_width = 900.0
 const plot_height = 280.0
+
+// From a panel's top down to the baselines of its title and its caption, and from the caption's
+// last baseline down to the plot.
+const title_drop = 32.0
+const caption_drop = 50.0
+const caption_to_plot = 26.0
+
+// From the middle of plain text down to its baseline.
+const half_letter = 4.0
+
 const fault_color = "#c21f1f"
 
 // Divides a stretch into panels of about the same length, each short enough to read on one page.
@@ -39,10 +51,7 @@ pub fn draw(site: Site, rows: [Row], stretch: Stretch) -> Html {
   var picture = Canvas.new(site, "section{stretch.from}"), top = 0.0
   for panel in panels(stretch) {
     var plot = Plot.new(site, panel)
-    picture.text(vec2(margin, top + 32.0), "Section from {panel.from} to {panel.to} m", :title)
-    caption = "{site.name}. {plot.caption()}"
-    plot.top =
-      picture.paragraph(vec2(margin, top + 50.0), plot_left + plot_width, caption, :note) + 12.25
+    plot.top = plot.draw_heading(edit picture, top)
     shapes = plot.shapes()
     plot.draw_rock(edit picture, shapes)
     plot.draw_labels(edit picture, shapes)
@@ -85,6 +94,19 @@ fn Plot.y(self, elevation: F64) -> F64 { @top + (@highest - elevation) * @scale.
 fn Plot.caption(self) -> Text {
   if @scale.y == @scale.x { return "Expected rock along the axis, true to scale." }
   "Expected rock along the axis, with lengths stretched {(@scale.x / @scale.y).to_fixed(1)} times."
+}
+
+// Returns where the plot begins.
+fn Plot.draw_heading(self, edit picture: Canvas, top: F64) -> F64 {
+  picture.text(
+    vec2(margin, top + title_drop),
+    "Section from {@panel.from} to {@panel.to} m",
+    :title,
+  )
+  caption = "{@site.name}. {@caption()}"
+  next_line =
+    picture.paragraph(vec2(margin, top + caption_drop), plot_left + plot_width, caption, :note)
+  next_line - Font.note.line_height() + caption_to_plot
 }
 
 fn Plot.draw_bore(self, edit picture: Canvas) {

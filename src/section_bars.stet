@@ -3,6 +3,15 @@ part of section
 
 const bar_height = 20.0
 
+// From the plot to the first bars, which leaves room for the chainages, from the classes' bars to
+// the rocks', and from those to the baseline of the note that explains them.
+const plot_to_bars = 32.0
+const classes_to_rocks = 8.0
+const bars_to_help = 12.0
+
+// The next row of bars begins this far above where another line of a name would have its baseline.
+const name_overlap = 6.0
+
 // The unbroken stretches of rows that pass a test.
 fn runs(rows: [Row], is_wanted: fn(Row) -> Bool) -> List<Stretch> {
   // A meter has a bar just when a row that covers it passes the test.
@@ -35,7 +44,7 @@ fn Plot.draw_bar(self, edit picture: Canvas, run: Stretch, top: F64, paint: Pain
 // Draws the table's rows as bars under the plot, with a line for each support class and each rock.
 // Returns where they end.
 fn Plot.draw_bars(self, edit picture: Canvas, rows: [Row]) -> F64 {
-  var top = @top + plot_height + 32.0
+  var top = @top + plot_height + plot_to_bars
   for class in reverse @site.classes {
     needed = runs(rows, row => row.outlook.support == class)
     if needed.is_empty() { continue }
@@ -45,7 +54,7 @@ fn Plot.draw_bars(self, edit picture: Canvas, rows: [Row]) -> F64 {
     top = next
   }
 
-  top += 8.0
+  top += classes_to_rocks
   for id, rock in @site.rocks {
     named = runs(rows, row => row.outlook.names(id))
     if named.is_empty() { continue }
@@ -62,8 +71,8 @@ fn Plot.draw_bars(self, edit picture: Canvas, rows: [Row]) -> F64 {
 
   help =
     "Bars cover the bore's whole width: colored where a rock is expected, dashed where possible."
-  picture.text(vec2(plot_left, top + 12.0), help, :note)
-  top + 12.0
+  picture.text(vec2(plot_left, top + bars_to_help), help, :note)
+  top + bars_to_help
 }
 
 // Draws the name and the guide line for a row of bars, and returns where the next row begins.
@@ -74,5 +83,5 @@ fn draw_track(edit picture: Canvas, top: F64, name: Str, font: Font) -> F64 {
     width: 0.3,
   })
 
-  picture.paragraph(vec2(margin, y + 4.0), plot_left - margin, name, font) - 6.0
+  picture.paragraph(vec2(margin, y + half_letter), plot_left - margin, name, font) - name_overlap
 }

@@ -1,6 +1,11 @@
 // Writes the names of faults and rocks on a panel of the section.
 part of section
 
+// How far inside its shape a spot lies is counted in steps of this many pixels, up to a limit, so
+// that among spots that are about as deep, the most central one wins.
+const depth_step = 10.0
+const most_depth_steps = 3.0
+
 // The faults get first choice of the room.
 fn Plot.draw_labels(self, edit picture: Canvas, shapes: Shapes) {
   var taken = List<Label>()
@@ -25,7 +30,7 @@ fn label_spots(strips: [List<Point>]) -> List<Point> {
     for share in [0.15, 0.3, 0.5, 0.7, 0.85] {
       spot = upper.mix(lower, share)
       clearance = min(spot.y - upper.y, lower.y - spot.y)
-      spots.push((min((clearance / 10.0).floor(), 3.0), spot))
+      spots.push((min((clearance / depth_step).floor(), most_depth_steps), spot))
       weight = clearance + 1.0  // A fault's line has no thickness, but still has a middle.
       total = total + spot * weight
       total_weight += weight
