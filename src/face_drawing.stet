@@ -10,6 +10,7 @@ import ./rocks { RockId }
 import ./site { Site }
 import ./units { Point }
 
+// The layout is in pixels. These hold if no number stands beside the face.
 const width = 560.0
 const margin = 16.0
 const profile_size = 250.0
@@ -33,50 +34,64 @@ fn of_rock(patches: [Patch], rock: RockId) -> List<Patch> {
   patches.filter(patch => patch.rock == rock)
 }
 
-pub fn draw(site: Site, face: Face) -> Html {
-  var picture = Canvas.new(site, "face{face.chainage}")
+// One face's drawing. Numbers that stand left of the face push it and its key right by `indent`,
+// and make the picture that much wider.
+data Layout { site: read Site, face: read Face, numbers: List<Label>, indent: F64 }
 
-  // The picture is wider if any numbers stand beside the face.
+fn Layout.of(site: Site, face: Face) -> Layout {
   labels = arrange_numbers(site, face)
   indent = labels.map(number => max(-profile_size / 2.0 - number.corner().x, 0.0)).max() else 0.0
-  top = draw_heading(edit picture, site, face, width + indent)
-  view = View.fitting(site, vec2(margin + indent, top), profile_size)
-  draw_profile(edit picture, site, face, view)
-  for number in labels { number.draw(edit picture, ink, view.center) }
+  Layout { site, face, numbers: labels, indent }
+}
 
-  // A rock takes more of the key's height than of the numbers' column.
+fn Layout.whole_width(self) -> F64 { width + @indent }
+
+// A place in the face or its key, by where it would be with no indent.
+fn Layout.indented(self, left: F64, top: F64) -> Point { vec2(@indent + left, top) }
+
+pub fn draw(site: Site, face: Face) -> Html {
+  var picture = Canvas.new(site, "face{face.chainage}")
+  layout = Layout.of(site, face)
+  top = layout.draw_heading(edit picture)
+  layout.draw_profile(edit picture, top)
   var key_bottom = top
   for rock in face.outlook.expected + face.outlook.possible {
-    key_bottom = draw_key_entry(edit picture, site, face, rock, indent, key_bottom)
+    key_bottom = layout.draw_key_entry(edit picture, rock, key_bottom)
   }
 
+  // A long column of numbers reaches below the face, and yet isn't counted here. That relies on the
+  // key reaching farther: each number's rock has an entry there, which is taller than the `pitch`
+  // in numbers.stet.
   bottom = max(top + profile_size, key_bottom) + margin
   help = "Small faces show the next meter: colored where expected, dashed where possible."
   picture.text(vec2(margin, bottom), help, :note)
-  picture.finish(width + indent, bottom + margin)
+  picture.finish(layout.whole_width(), bottom + margin)
 }
 
 // Returns where the heading ends.
-fn draw_heading(edit picture: Canvas, site: Site, face: Face, whole_width: F64) -> F64 {
-  support = face.outlook.support
-  inner = whole_width - 2.0 * margin
-  picture.text(vec2(margin, 32.0), "Face at {face.chainage} m", :title)
-  top = picture.paragraph(vec2(margin, 50.0), inner, "{site.name}, looking ahead", :note) - 5.0
+fn Layout.draw_heading(self, edit picture: Canvas) -> F64 {
+  support = @face.outlook.support
+  inner = @whole_width() - 2.0 * margin
+  picture.text(vec2(margin, 32.0), "Face at {@face.chainage} m", :title)
+  top = picture.paragraph(vec2(margin, 50.0), inner, "{@site.name}, looking ahead", :note) - 5.0
   (class, room) = ("Support {support.name}", inner - 16.0)
   height = 24.0 + Font.strong.line_height() * F64(Font.strong.wrap(class, room).size - 1)
-  picture.box(vec2(margin, top), vec2(inner, height), Paint { fill: support_color(site, support) })
+  picture.box(vec2(margin, top), vec2(inner, height), Paint { fill: support_color(@site, support) })
   _ = picture.paragraph(vec2(margin + 8.0, top + 17.0), room, class, :strong)
   picture.paragraph(vec2(margin + 8.0, top + height + 16.0), inner, support.measures, :plain)
 }
 
-fn draw_profile(edit picture: Canvas, site: Site, face: Face, view: View) {
-  for rock in face.outlook.expected {
-    exposed = of_rock(face.expected, rock).map(patch => view.polygon(patch.exposed))
+// The large face, with its numbers.
+fn Layout.draw_profile(self, edit picture: Canvas, top: F64) {
+  view = View.fitting(@site, @indented(margin, top), profile_size)
+  for rock in @face.outlook.expected {
+    exposed = of_rock(@face.expected, rock).map(patch => view.polygon(patch.exposed))
     fill = picture.hatching(rock)
     picture.polygons(exposed, Paint { fill, stroke: ink })
   }
 
-  picture.polygons([view.polygon(site.bore.outline)], Paint { stroke: ink, width: 2.5 })
+  picture.polygons([view.polygon(@site.bore.outline)], Paint { stroke: ink, width: 2.5 })
+  for number in @numbers { number.draw(edit picture, ink, view.center) }
 }
 
 // Where the numbers stand, from the middle of the large face.
@@ -94,29 +109,22 @@ fn arrange_numbers(site: Site, face: Face) -> List<Label> {
 }
 
 // Returns where the next entry begins.
-fn draw_key_entry(
-  edit picture: Canvas,
-  site: Site,
-  face: Face,
-  rock: RockId,
-  indent: F64,
-  top: F64,
-) -> F64 {
-  view = View.fitting(site, vec2(indent + key_left, top), thumbnail_size)
-  allowed = outermost(of_rock(face.allowed, rock)).map(patch => view.polygon(patch.outline))
-  expected = of_rock(face.expected, rock).map(patch => view.polygon(patch.outline))
+fn Layout.draw_key_entry(self, edit picture: Canvas, rock: RockId, top: F64) -> F64 {
+  view = View.fitting(@site, @indented(key_left, top), thumbnail_size)
+  allowed = outermost(of_rock(@face.allowed, rock)).map(patch => view.polygon(patch.outline))
+  expected = of_rock(@face.expected, rock).map(patch => view.polygon(patch.outline))
 
   // The fill hides the dashes inside overlapping patches, and leaves those around them all.
   picture.polygons(allowed, Paint { stroke: ink, width: 2.5, is_dashed: true })
   picture.polygons(allowed, Paint { fill: possible_color })
-  picture.polygons(expected, Paint { fill: rock_color(site, rock), stroke: ink, width: 0.5 })
-  picture.polygons([view.polygon(site.bore.outline)], Paint { stroke: faint_ink, width: 0.7 })
+  picture.polygons(expected, Paint { fill: rock_color(@site, rock), stroke: ink, width: 0.5 })
+  picture.polygons([view.polygon(@site.bore.outline)], Paint { stroke: faint_ink, width: 0.7 })
 
   left = key_left + thumbnail_size + 10.0
-  name = "{rock + 1}. {site.rocks[rock].name}"
-  next = picture.paragraph(vec2(indent + left, top + 17.0), width - left, name, :strong)
-  detail = "{site.rocks[rock].support.name}, {likelihood(face, rock)}"
-  picture.paragraph(vec2(indent + left, next), width - left, detail, :plain)
+  name = "{rock + 1}. {@site.rocks[rock].name}"
+  next = picture.paragraph(@indented(left, top + 17.0), width - left, name, :strong)
+  detail = "{@site.rocks[rock].support.name}, {likelihood(@face, rock)}"
+  picture.paragraph(@indented(left, next), width - left, detail, :plain)
 }
 
 // Leaves out the patches that lie inside a larger one. A swarm of faults makes hundreds of those.
