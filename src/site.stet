@@ -6,7 +6,7 @@ import vectors { vec3 }
 import ./bore { Bore, Profile }
 import ./fault { Fault, Rake, Slip, Zone }
 import ./geology { Boundary, Geology, Layer }
-import ./logbook { Checked, Entry, Met }
+import ./logbook { Checked, Entry, Met, Status }
 import ./plane { AngleMargin, Dip, Margin, Plane, Tilt, upward_normal }
 import ./rocks { Color, Hatching, Rock, RockId, SupportClass }
 import ./route { Alignment, Route }
@@ -87,6 +87,20 @@ pub fn Site.read(source: Str) -> Site {
     fail Invalid { message: explain(e, source) }
   }
 
+  Site.of(described)
+}
+
+// Of several mistakes, the one that's named is the first that these steps come to.
+fn Site.of(described: Description) -> Site {
+  // The mountain is worked out from confirmed finds alone.
+  claim if succeeds {
+    any Geology.new(_, _, _, finds) returned made {
+      identical(result.geology, made) and every find in finds {
+        any entry in described.log { entry.name == find.name and not entry.is_unconfirmed() }
+      }
+    }
+  }
+
   tunnel = Bore.new(described.route, described.profile) catch e { fail invalid("route", e.message) }
   classes = described.support_classes.map(entry => {
     SupportClass { name: entry.name, demand: entry.demand, measures: entry.measures }
@@ -98,12 +112,18 @@ pub fn Site.read(source: Str) -> Site {
   }
 
   rocks = read_rocks(described.rocks, classes)
-  (geology, log) = reader.mountain(described.faults, described.layers, described.log)
+  faults = reader.faults(described.faults)
+  (layers, basement) = reader.layers(described.layers)
+  entries = reader.log(described.log, Boundaries.of(faults, layers))
+  geology = Geology.new(faults, layers, basement, logbook.confirmed_finds(entries)) catch e {
+    fail invalid(e.name, "its point is on the fault \"{e.fault}\", so give one in either wall")
+  }
+
   Site {
     name: described.name,
     rocks,
+    log: logbook.check(geology, entries),
     geology,
-    log,
     classes: classes.sorted_by(class => class.demand),
     bore: tunnel,
   }
@@ -122,6 +142,7 @@ fn explain(problem: json.Error, source: Str) -> Text {
 // The names in one of the description's lists, with their positions.
 type Names { list: Text, positions: Map<Text, Int> }
 
+// Refuses a name that's listed twice.
 fn Names.new(list: Str, names: [Name]) -> Names {
   claim if succeeds { points_into(result.positions, names) }
 
@@ -142,6 +163,9 @@ spec fn points_into(positions: Map<Text, Int>, names: [Name]) -> Bool {
 fn Names.find(self, name: Str, path: Str) -> Int {
   @positions.get(unicode.name_key(name)) else fail invalid(path, "\"{name}\" isn't in {@list}")
 }
+
+// For a list whose names aren't looked up by their positions.
+fn refuse_repeated_names(list: Str, names: [Name]) { _ = Names.new(list, names) }
 
 fn read_rocks(entries: [RockEntry], classes: [SupportClass]) -> List<Rock> {
   // Each rock gets the class that its entry names.
@@ -186,40 +210,24 @@ fn read_rocks(entries: [RockEntry], classes: [SupportClass]) -> List<Rock> {
 // What the entries for layers, faults and the log refer to.
 type Reader { route: read Route, rocks: Names }
 
-fn Reader.mountain(
-  self,
-  fault_entries: [FaultEntry],
-  layer_entries: [LayerEntry],
-  log_entries: [LogEntry],
-) -> (Geology, List<Checked>) {
-  // The mountain is worked out from confirmed finds alone.
-  claim if succeeds {
-    any Geology.new(_, _, _, finds) returned made {
-      identical(result.0, made) and every find in finds {
-        any entry in log_entries { entry.name == find.name and not entry.is_unconfirmed() }
-      }
-    }
-  }
+fn Reader.faults(self, entries: [FaultEntry]) -> List<Fault> {
+  refuse_repeated_names("faults", entries.map(entry => entry.name))
+  var faults = List<Fault>()
+  for at, entry in entries { faults.push(@fault(entry, "faults[{at}]")) }
+  faults
+}
 
-  _ = Names.new("faults", fault_entries.map(entry => entry.name))
-  var faults = List<Fault>(), layers = List<Layer>()
-  for at, entry in fault_entries { faults.push(@fault(entry, "faults[{at}]")) }
-
-  basement = layer_entries.last() else fail invalid("layers", "needs at least one layer")
-  last = layer_entries.size - 1
+// The layers that have a base, and the rock of the last one, which doesn't.
+fn Reader.layers(self, entries: [LayerEntry]) -> (List<Layer>, RockId) {
+  basement = entries.last() else fail invalid("layers", "needs at least one layer")
+  last = entries.size - 1
   if basement.base is not none {
     fail invalid("layers[{last}]", "has a base, so add a layer to say what lies beyond it")
   }
 
-  for at, entry in layer_entries[..last] { layers.push(@layer(entry, "layers[{at}]")) }
-  rock = @rocks.find(basement.rock, "layers[{last}]")
-  log = @log(log_entries, Boundaries.of(faults, layers))
-  geology = Geology.new(faults, layers, rock, logbook.confirmed_finds(log)) catch e {
-    fail invalid(e.name, "its point is on the fault \"{e.fault}\", so give one in either wall")
-  }
-
-  checked = logbook.check(geology, log)
-  (geology, checked)
+  var layers = List<Layer>()
+  for at, entry in entries[..last] { layers.push(@layer(entry, "layers[{at}]")) }
+  (layers, @rocks.find(basement.rock, "layers[{last}]"))
 }
 
 fn Reader.layer(self, entry: LayerEntry, path: Str) -> Layer {
@@ -297,33 +305,62 @@ fn Reader.log(self, entries: [LogEntry], boundaries: Boundaries) -> List<Entry> 
     }
   }
 
-  _ = Names.new("log", entries.map(entry => entry.name))
+  refuse_repeated_names("log", entries.map(entry => entry.name))
   var found = List<Entry>()
   for at, entry in entries {
     invariant found.size == at
 
     path = "log[{at}] ({entry.name})"
-    var place = @place(entry.chainage, path, entry.right, entry.up)
-    if entry.hole is some(hole) { place = place + hole.direction() * hole.depth }
-    met: Met = match (entry.rock, entry.boundary, entry.uncertainty) {
-      (some(_), none, _) if entry.confirmed is not none => {
-        fail invalid(path, "has a rock, so it can't have \"confirmed\"")
-      }
-      (some(rock), none, none) => :rock(@rocks.find(rock, path))
-      (none, some(name), some(uncertainty)) => match entry.confirmed {
-        none | some(:bool(true)) => :find(boundaries.find(name, path), uncertainty, :confirmed)
-        some(:bool(false)) => :find(boundaries.find(name, path), uncertainty, :unconfirmed)
-        else => fail invalid(path, "\"confirmed\" must be true or false")
-      }
-      (none, some(_), none) => fail invalid(path, "needs an uncertainty, since it has a boundary")
-      (some(_), none, some(_)) => fail invalid(path, "has a rock, so it can't have an uncertainty")
-      else => fail invalid(path, "needs a rock or a boundary, but not both")
-    }
-
+    place = @entry_place(entry, path)
+    met = @met(entry, boundaries, path)
     found.push(Entry { name: entry.name, place, met })
   }
 
   found
+}
+
+fn Reader.entry_place(self, entry: LogEntry, path: Str) -> Vector {
+  start = @place(entry.chainage, path, entry.right, entry.up)
+  hole = entry.hole else return start
+  start + hole.direction() * hole.depth
+}
+
+fn Reader.met(self, entry: LogEntry, boundaries: Boundaries, path: Str) -> Met {
+  claim if succeeds {
+    (result is :find(_, _, :unconfirmed)) == entry.is_unconfirmed()
+  }
+
+  match (entry.rock, entry.boundary) {
+    (some(rock), none) => {
+      entry.refuse_fields_of_find(path)
+      :rock(@rocks.find(rock, path))
+    }
+    (none, some(name)) => {
+      uncertainty =
+        entry.uncertainty else fail invalid(path, "needs an uncertainty, since it has a boundary")
+      status = entry.status(path)
+      :find(boundaries.find(name, path), uncertainty, status)
+    }
+    else => fail invalid(path, "needs a rock or a boundary, but not both")
+  }
+}
+
+fn LogEntry.refuse_fields_of_find(self, path: Str) {
+  if @confirmed is not none {
+    fail invalid(path, "has a rock, so it can't have \"confirmed\"")
+  }
+
+  if @uncertainty is not none {
+    fail invalid(path, "has a rock, so it can't have an uncertainty")
+  }
+}
+
+fn LogEntry.status(self, path: Str) -> Status {
+  match @confirmed {
+    none | some(:bool(true)) => :confirmed
+    some(:bool(false)) => :unconfirmed
+    else => fail invalid(path, "\"confirmed\" must be true or false")
+  }
 }
 
 fn HoleEntry.direction(self) -> Vector {

@@ -33,6 +33,13 @@ test "a name has to mean just one thing" {
   expect complaint(`"rock": "Marl"`, `"rock": "marl"`) == "accepted"
 }
 
+test "two faults can't share a name" {
+  faults = [samples.upright_fault("F", 50.0, 0.0), samples.upright_fault("f", 90.0, 0.0)]
+  expect samples.straight(`{ "rock": "Granite" }`, faults.join(", ")) fails Invalid {
+    message: `faults[1]: "f" is listed twice`,
+  }
+}
+
 test "two classes can't tie" {
   expect complaint(`"demand": 5`, `"demand": 2`)
     == `support_classes[4]: has the same demand as "SK2"`
