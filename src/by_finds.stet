@@ -33,11 +33,6 @@ fn Evidence.quick_bands_by_finds(
   reading: Reading,
   reach: F64,
 ) -> Bands {
-  anywhere = @description.anywhere
-  if anywhere.overlap(solid, reach + @drift) is :clear {
-    return Bands.single(anywhere, solid, reading)
-  }
-
   rough = @description.rough_place(block)
   if rough.overlap(solid, reach + @drift) is :clear { return Bands.single(rough, solid, reading) }
 

@@ -70,9 +70,6 @@ pub fn Described.quick_bands(
   reading: Reading,
   reach: F64,
 ) -> Bands {
-  // Nearly every plane is far from nearly every meter.
-  if @anywhere.overlap(solid, reach) is :clear { return Bands.single(@anywhere, solid, reading) }
-
   if reading is :expected or @anchor.possible_homes.size == 1 {
     return Bands.single(@expected_in(block), solid, reading)
   }

@@ -66,6 +66,12 @@ pub fn Evidence.quick_bands(
   reading: Reading,
   reach: F64 = 0.0,
 ) -> Bands {
+  // Nearly every plane is far from nearly every meter, with finds or without.
+  anywhere = @description.anywhere
+  if anywhere.overlap(solid, reach + @drift) is :clear {
+    return Bands.single(anywhere, solid, reading)
+  }
+
   if @finds.is_empty() {
     @description.quick_bands(block, solid, reading, reach)
   } else {

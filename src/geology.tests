@@ -212,7 +212,7 @@ test "skipping a plane's far places changes nothing in the solid" (seed: u32, is
           :possible => Bands.any_of(evidence.description.exact_places(block), solid)
         }
 
-        quick = evidence.description.quick_bands(block, solid, reading, reach)
+        quick = evidence.quick_bands(block, solid, reading, reach)
         expect sides_by_height(quick, solid, anchor.plane.normal, reach)
           == sides_by_height(plain, solid, anchor.plane.normal, reach)
       }
