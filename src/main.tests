@@ -35,6 +35,17 @@ test "the table is printed" with scenarios {
   })
 }
 
+const readme: Str = embed "../README.md"
+
+test "the example in README.md prints what it shows" with scenarios {
+  with_tool(() => {
+    after = readme.cut_text("$ tmp/main table examples/hochjoch.json\n").1 else panic("it's there")
+    shown = after.cut_text("\n\n").0.lines().map(line => "{line.trim_prefix("    ")}\n").join("")
+    write_file("site.json", samples.hochjoch_json)
+    expect run_command("table site.json") == CommandResult { stdout: shown }
+  })
+}
+
 test "the table is saved as CSV" with scenarios {
   with_tool(() => {
     write_file(
